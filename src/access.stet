@@ -1,0 +1,13 @@
+// Who may do what. A handler's first parameter is one of these callers.
+import server/http
+import server/verbs
+
+// A role includes the ones below it.
+pub const planner_role = 1
+pub const manager_role = 2
+
+// Reads the inventory, and books and looks after campaigns.
+pub type Planner = http.Staff<Text>
+
+// Also keeps the inventory and the accounts.
+pub type Manager = verbs.HasRole<Text, manager_role>

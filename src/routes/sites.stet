@@ -1,0 +1,57 @@
+// The agency's sites.
+import json { Json }
+import server/http { Request, Response }
+import server/verbs { Verbs }
+import /src/access { Manager, Planner }
+import /src/site { Code, DailyAudience, DailyRate, Meters, Place, Site }
+import /src/state { database }
+import ./paging { Listing, Wanted }
+
+pub fn add_routes(edit router: http.Router<Text>) {
+  router.read("GET /sites", list)
+  router.write("PUT /sites/:id", save)
+}
+
+data SiteForm is Json {
+  district: Code,
+  road: Code,
+  position_m: Meters,
+  daily_audience: DailyAudience,
+  daily_rate_cents: DailyRate,
+}
+
+data SiteView is Json {
+  id: Text,
+  district: Text,
+  road: Text,
+  position_m: Int,
+  daily_audience: Int,
+  daily_rate_cents: Int,
+}
+
+fn view(id: Str, site: Site) -> SiteView {
+  SiteView {
+    id,
+    district: site.place.district,
+    road: site.place.road,
+    position_m: site.place.position,
+    daily_audience: site.audience,
+    daily_rate_cents: site.rate,
+  }
+}
+
+fn list(_: Planner, request: Request, wanted: Wanted) -> Listing<SiteView> {
+  database.read(request, state => {
+    page = state.sites.all().page(wanted.from, wanted.limit, (id, site) => view(id, site))
+    Listing { items: page.items, next: page.next }
+  })
+}
+
+fn save(manager: Manager, request: Request, id: Code, form: SiteForm) -> Response {
+  database.write(request, manager.caller, (state, _) => {
+    place = Place { district: form.district, road: form.road, position: form.position_m }
+    site = Site { place, audience: form.daily_audience, rate: form.daily_rate_cents }
+    state.sites.put(id, site)
+    http.json_of(200, view(id, site))
+  })
+}

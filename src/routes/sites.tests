@@ -1,0 +1,29 @@
+import server/scenarios { anonymous, kill, start }
+import /src/scenes { log_in, site_form, with_server }
+
+with scenarios
+
+test "a site is saved, can be changed, and survives a crash" {
+  with_server(() => {
+    boss = log_in("boss")
+    expect boss.put("/sites/n1", site_form("north", 0, 900, 100)).status() == 200
+    expect boss.put("/sites/n1", site_form("north", 0, 950, 100)).status() == 200
+
+    kill()
+    start([])
+    listed = boss.get("/sites")
+    expect listed.int_at("items.size") == 1 and listed.int_at("items.0.daily_audience") == 950
+    expect anonymous().get("/sites").status() == 401
+  })
+}
+
+test "a site with a bad figure or a misspelled district is refused" {
+  with_server(() => {
+    boss = log_in("boss")
+    expect boss.put("/sites/n1", site_form("North", 0, 900, 100)).text_at("field") == "district"
+    expect boss.put("/sites/n1", site_form("north", -1, 900, 100)).status() == 400
+    expect boss.put("/sites/n1", site_form("north", 0, 0, 100)).status() == 400
+    expect boss.put("/sites/n1", site_form("north", 0, 900, -1)).status() == 400
+    expect boss.get("/sites").int_at("items.size") == 0
+  })
+}
