@@ -6,6 +6,13 @@ import server/verbs
 pub const planner_role = 1
 pub const manager_role = 2
 
+// A partner is a buyer or a crew's foreman, and sees only their own campaigns or jobs.
+pub table Role | level: Int {
+  partner      | 0
+  planner      | planner_role
+  manager      | manager_role
+}
+
 // Reads the inventory, and books and looks after campaigns.
 pub type Planner = http.Staff<Text>
 

@@ -8,7 +8,7 @@ pub fn with_server(scene: fn()) {
   scenarios.run(main.main, settings: ["ADMIN_NAME=boss", "ADMIN_PASSWORD=boss password"], scene)
 }
 
-pub fn log_in(name: Str) -> TestClient {
+pub fn logged_in(name: Str) -> TestClient {
   as_user(name)
     .with_login(anonymous().post("/login", "name={name}&password={name}+password", :form))
 }
@@ -21,4 +21,10 @@ pub fn site_form(district: Str, position: Int, audience: Int, rate: Int) -> Text
     .put("daily_audience", audience)
     .put("daily_rate_cents", rate)
     .finish()
+}
+
+// Returns the new account's id.
+pub fn add_person(boss: TestClient, name: Str, role: Str) -> Text {
+  form = json.object().put("name", name).put("password", "{name} password").put("role", role)
+  boss.post("/people", form.finish()).text_at("id")
 }

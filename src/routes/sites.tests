@@ -1,11 +1,11 @@
 import server/scenarios { anonymous, kill, start }
-import /src/scenes { log_in, site_form, with_server }
+import /src/scenes { logged_in, site_form, with_server }
 
 with scenarios
 
 test "a site is saved, can be changed, and survives a crash" {
   with_server(() => {
-    boss = log_in("boss")
+    boss = logged_in("boss")
     expect boss.put("/sites/n1", site_form("north", 0, 900, 100)).status() == 200
     expect boss.put("/sites/n1", site_form("north", 0, 950, 100)).status() == 200
 
@@ -19,7 +19,7 @@ test "a site is saved, can be changed, and survives a crash" {
 
 test "a site with a bad figure or a misspelled district is refused" {
   with_server(() => {
-    boss = log_in("boss")
+    boss = logged_in("boss")
     expect boss.put("/sites/n1", site_form("North", 0, 900, 100)).text_at("field") == "district"
     expect boss.put("/sites/n1", site_form("north", -1, 900, 100)).status() == 400
     expect boss.put("/sites/n1", site_form("north", 0, 0, 100)).status() == 400
