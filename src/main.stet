@@ -11,11 +11,13 @@ import server/members
 import server/saved_state
 import ./access
 import ./routes/accounts
+import ./routes/brands
 import ./routes/sites
 import ./state { database }
 
 fn add_routes(edit router: http.Router<Text>) {
   accounts.add_routes(edit router)
+  brands.add_routes(edit router)
   sites.add_routes(edit router)
   router.health("/healthz", () => true)
 }

@@ -27,3 +27,17 @@ test "a site with a bad figure or a misspelled district is refused" {
     expect boss.get("/sites").int_at("items.size") == 0
   })
 }
+
+test "a sightline joins two known sites, both ways" {
+  with_server(() => {
+    boss = logged_in("boss")
+    for id in ["n1", "n2"] { _ = boss.put("/sites/{id}", site_form("north", 0, 900, 100)) }
+    expect boss.put("/sites/n1/sightlines/n1", "").status() == 400
+    expect boss.put("/sites/n1/sightlines/n3", "").status() == 404
+
+    expect boss.put("/sites/n1/sightlines/n2", "").status() == 204
+    expect boss.get("/sites").json_at("items.1.in_sight_of") == `["n1"]`
+    expect boss.delete("/sites/n2/sightlines/n1").status() == 204
+    expect boss.get("/sites").json_at("items.0.in_sight_of") == "[]"
+  })
+}
