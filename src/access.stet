@@ -1,5 +1,7 @@
 // Who may do what. A handler's first parameter is one of these callers.
+import error
 import server/http
+import server/saved_state { Tx }
 import server/verbs
 
 // A role includes the ones below it.
@@ -18,3 +20,9 @@ pub type Planner = http.Staff<Text>
 
 // Also keeps the inventory and the accounts.
 pub type Manager = verbs.HasRole<Text, manager_role>
+
+// Fails unless `id`, which a request sent as `field`, is someone who can log in.
+pub fn check_account(tx: Tx, field: Str, id: Str) {
+  if tx.members.get(id) is some(member) and not member.disabled { return }
+  fail error.with_field(error.bad_request("No account in use has that id."), field)
+}

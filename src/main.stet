@@ -12,12 +12,14 @@ import server/saved_state
 import ./access
 import ./routes/accounts
 import ./routes/brands
+import ./routes/crews
 import ./routes/sites
 import ./state { database }
 
 fn add_routes(edit router: http.Router<Text>) {
   accounts.add_routes(edit router)
   brands.add_routes(edit router)
+  crews.add_routes(edit router)
   sites.add_routes(edit router)
   router.health("/healthz", () => true)
 }

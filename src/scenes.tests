@@ -28,3 +28,12 @@ pub fn add_person(boss: TestClient, name: Str, role: Str) -> Text {
   form = json.object().put("name", name).put("password", "{name} password").put("role", role)
   boss.post("/people", form.finish()).text_at("id")
 }
+
+pub fn crew_form(foreman: Str, jobs_per_day: Int) -> Text {
+  districts: List<Text> = ["north", "south"]
+  json.object()
+    .put("foreman", foreman)
+    .put("districts", districts)
+    .put("jobs_per_day", jobs_per_day)
+    .finish()
+}

@@ -1,0 +1,26 @@
+// A crew pastes posters, and covers them when their days are over. Each of those is one job.
+import ./days { Day, Weekday }
+import ./site { Code }
+
+pub type JobsPerDay = Int where 0 <= it <= 1_000
+
+pub data Crew {
+  foreman: Text,  // the account that reports this crew's jobs
+  districts: List<Code>,
+  jobs_per_day: JobsPerDay,
+  weekdays: List<Weekday>,
+  days_off: List<Day> = [],
+}
+
+// How many jobs the crew can do on that day.
+pub fn Crew.capacity(self, day: Day) -> JobsPerDay {
+  is_working = @weekdays.has(days.weekday_of(day)) and not @days_off.has(day)
+  if is_working { @jobs_per_day } else { 0 }
+}
+
+test "a crew works on its weekdays, apart from its days off" {
+  monday = 4
+  crew = Crew { foreman: "", districts: [], jobs_per_day: 3, weekdays: [:mon], days_off: [11] }
+  expect crew.capacity(monday) == 3 and crew.capacity(monday + 14) == 3
+  expect crew.capacity(monday + 1) == 0 and crew.capacity(monday + 7) == 0
+}
