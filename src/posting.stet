@@ -1,0 +1,105 @@
+// A posting is one campaign's poster on one board, from when it's booked until it's covered.
+import ./days { Day, Span }
+import ./site { Code, DailyAudience, DailyRate, Place }
+
+pub data Brand { name: Code, category: Code }
+
+pub fn Brand.competes_with(self, other: Brand) -> Bool {
+  claim result == (@category == other.category and @name != other.name)
+
+  @name != other.name and @category == other.category
+}
+
+// A job that a crew is booked for.
+pub data Visit { day: Day, crew: Text }
+
+// The days here are the ones that the crew reported, which can be later than were booked.
+pub type Stage = booked | up(since: Day) | covered(since: Day, on: Day) | dropped
+
+// The site's figures are copied in, so that a later change to them doesn't alter what was sold.
+pub data Posting {
+  brand: Brand,
+  site: Text,
+  place: Place,
+  audience: DailyAudience,
+  rate: DailyRate,
+  sold: Span,  // the days that the buyer gets and pays for
+  paste: Visit,
+  cover: Visit,
+  stage: Stage = :booked,
+} where paste.day <= sold.from and sold.until <= cover.day
+
+pub fn Posting.is_up(self) -> Bool { @stage is :up(_) }
+
+// Whether the poster is up or is still to go up.
+pub fn Posting.is_open(self) -> Bool { @stage is :booked | :up(_) }
+
+// ## Who may share a board or a view
+
+// The days that the board is taken. The next poster can go up on the day that this one is covered.
+pub fn Posting.hold(self) -> Span { Span { from: @paste.day, until: @cover.day } }
+
+// The days on which passers-by may see the poster. That includes those when it's waiting to be
+// covered, and the day of the crew's visit.
+spec fn Posting.may_be_seen(self, day: Int) -> Bool { @paste.day <= day <= @cover.day }
+
+// Whether two postings would break the rule on rivals if their boards were in sight of each other.
+pub fn Posting.clashes_in_sight(self, other: Posting) -> Bool {
+  claim result
+    == (@brand.competes_with(other.brand)
+      and any day: Int { @may_be_seen(day) and other.may_be_seen(day) })
+
+  // No day that one of two rivals has bought is one that the other has bought.
+  claim if not result and @brand.competes_with(other.brand) { not @sold.overlaps(other.sold) }
+
+  first = max(@paste.day, other.paste.day)
+  are_together = first <= min(@cover.day, other.cover.day)
+  prove if are_together { @may_be_seen(first) and other.may_be_seen(first) }
+  are_together and @brand.competes_with(other.brand)
+}
+
+// ## What it costs and delivers
+
+// Whether the crew's reports put the poster on the board on that day.
+spec fn Posting.was_up(self, day: Int) -> Bool {
+  match @stage {
+    :up(since) => since <= day
+    :covered(since, on) => since <= day < on
+    :booked | :dropped => false
+  }
+}
+
+// The days that are charged for so far. A day is charged once it's over.
+pub fn Posting.shown(self, today: Day) -> Span {
+  claim every day: Int {
+    result.has(day) == (@was_up(day) and @sold.has(day) and day < today)
+  }
+
+  claim result.size() <= @sold.size()
+
+  (since, gone) = match @stage {
+    :up(since) => (since, today)
+    :covered(since, on) => (since, min(on, today))
+    :booked | :dropped => (today, today)
+  }
+
+  from = max(since, @sold.from)
+  Span { from, until: max(from, min(gone, @sold.until)) }
+}
+
+pub fn Posting.charge(self, today: Day) -> Int {
+  claim result == @rate * @shown(today).size()
+  claim 0 <= result <= @price()
+
+  Int(@rate) * @shown(today).size()
+}
+
+// What the posting will have cost, and how many it will have reached, if it runs as it's now
+// booked.
+pub fn Posting.price(self) -> Int {
+  claim result == @rate * (@sold.until - @sold.from)
+
+  Int(@rate) * @sold.size()
+}
+
+pub fn Posting.expected_audience(self) -> Int { Int(@audience) * @sold.size() }
