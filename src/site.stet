@@ -19,6 +19,13 @@ pub type DailyAudience = Int where 1 <= it <= 100_000_000
 // `position` is measured along the road, which may run through several districts.
 pub data Place { district: Code, road: Code, position: Meters }
 
+// Whether two boards are too close together for one campaign.
+pub fn Place.is_near(self, other: Place, spacing: Meters) -> Bool {
+  claim result == (@road == other.road and -spacing < @position - other.position < spacing)
+
+  (@position - other.position).abs() < spacing and @road == other.road
+}
+
 pub data Site { place: Place, audience: DailyAudience, rate: DailyRate }
 
 expect Code.of("a40-west") is not none
