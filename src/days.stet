@@ -2,6 +2,7 @@
 import time
 
 pub const end_of_time = 2_932_896  // the last day of the year 9999
+pub const fortnight = 14
 
 pub type Day = Int where 0 <= it <= end_of_time
 
@@ -19,6 +20,8 @@ pub data Span { from: Day, until: Day } where from <= until
 
 pub fn Span.size(self) -> Day { @until - @from }
 pub fn Span.has(self, day: Int) -> Bool { @from <= day < @until }
+
+pub fn Span.covers(self, other: Span) -> Bool { @from <= other.from and other.until <= @until }
 
 pub fn Span.overlaps(self, other: Span) -> Bool {
   claim result == any day: Int { @has(day) and other.has(day) }

@@ -34,6 +34,15 @@ pub fn Posting.is_up(self) -> Bool { @stage is :up(_) }
 // Whether the poster is up or is still to go up.
 pub fn Posting.is_open(self) -> Bool { @stage is :booked | :up(_) }
 
+// The visits that are still to be made.
+pub fn Posting.visits(self) -> List<Visit> {
+  match @stage {
+    :booked => [@paste, @cover]
+    :up(_) => [@cover]
+    :covered(_, _) | :dropped => []
+  }
+}
+
 // ## Who may share a board or a view
 
 // The days that the board is taken. The next poster can go up on the day that this one is covered.

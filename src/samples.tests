@@ -1,7 +1,12 @@
 // Values that several modules' tests start from.
-import ./days { Day, Span }
+import server/saved_state
+import ./campaign { Terms }
+import ./crew { Crew }
+import ./days { Day, Span, Weekday }
 import ./posting { Brand, Posting, Visit }
-import ./site { Code, Place }
+import ./selection { Want }
+import ./site { Code, Place, Site }
+import ./state { State }
 
 pub fn cola(name: Code) -> Brand { Brand { name, category: "cola" } }
 
@@ -17,4 +22,39 @@ pub fn sample_posting(brand: Brand, from: Day, until: Day, wait: Int = 0) -> Pos
     paste: Visit { day: from, crew: "van" },
     cover: Visit { day: until + wait, crew: "van" },
   }
+}
+
+// Asks for a fortnight of a cola in the north, with plenty of money.
+pub fn sample_terms(brand: Code, start: Day, boards: Int) -> Terms {
+  Terms {
+    brand: cola(brand),
+    start,
+    fortnights: 1,
+    stagger_days: 3,
+    spacing: 0,
+    budget: 1_000_000,
+    wants: [Want { district: "north", boards }],
+  }
+}
+
+// An agency with the sites n1, n2 and so on, 100 meters apart, and a crew that works every day.
+// Each site costs 100 cents a day. n1 has 1,000 people a day, and each of the others 10 fewer.
+pub fn agency(sites: Int, jobs_per_day: Int = 9) -> State {
+  var state = State {}
+  for i in 0..sites {
+    place = Place { district: "north", road: "high-street", position: 100 * i }
+    state.sites.put("n{i + 1}", Site { place, audience: 1_000 - 10 * i, rate: 100 })
+  }
+
+  weekdays = copy Weekday.all[..]
+  state.crews.put("van", Crew { foreman: "fred", districts: ["north"], jobs_per_day, weekdays })
+  state
+}
+
+// Returns the first of the store's rules that an edit breaks.
+pub fn broken_rule(before: State, make_edit: fn(edit State)) -> Text? {
+  var after = copy before, tx = saved_state.fake_tx("boss", Moment.epoch())
+  make_edit(edit after)
+  saved_state.run_rules(before, after, edit tx)
+  "{(try tx.broken_rule).text()}"
 }

@@ -1,7 +1,10 @@
 // The stored data, and the rules that every change to it has to follow.
 import server/saved_state { Tx }
 import server/store
+import ./campaign { Campaign }
 import ./crew { Crew }
+import ./posting { Posting, Visit }
+import ./rules
 import ./site { Code, Site }
 
 // Two boards that can be seen together. It's stored under both (a, b) and (b, a).
@@ -15,11 +18,29 @@ pub CrewIndexes is store.Indexes<Text, Crew> {
   }
 }
 
+// A campaign's id, and a number from 1 up.
+pub type PostingKey = (Text, Int)
+
+pub data PostingIndexes {
+  open: store.Index<Text>,         // by site
+  jobs: store.Index<(Text, Int)>,  // by the crew and the day of each visit that's still to be made
+}
+
+pub PostingIndexes is store.Indexes<PostingKey, Posting> {
+  fn add_keys(edit self, _key: PostingKey, posting: Posting) {
+    if posting.is_open() { @open.add(posting.site) }
+    if posting.stage is :booked { @jobs.add((posting.paste.crew, posting.paste.day)) }
+    if posting.is_open() { @jobs.add((posting.cover.crew, posting.cover.day)) }
+  }
+}
+
 pub type State {
   pub sites: store.Table<Text, Site> = store.Table(),
   pub sightlines: store.Table<(Text, Text), Sightline> = store.Table(),
   pub categories: store.Table<Text, Code> = store.Table(),  // by brand
   pub crews: store.Table<Text, Crew, store.InMemory, CrewIndexes> = store.Table(),
+  pub campaigns: store.Table<Text, Campaign> = store.Table(),
+  pub postings: store.Table<PostingKey, Posting, store.InMemory, PostingIndexes> = store.Table(),
 }
 
 pub State is store.Tables
@@ -30,13 +51,84 @@ pub fn State.in_sight_of(self, site: Str) -> List<Text> {
   @sightlines.all().under(site).keys().map(((_, other)) => other)
 }
 
+// The postings that are up on a board, or are booked to go up on it.
+pub fn State.open_on(self, site: Str) -> List<(PostingKey, Posting)> {
+  @postings.all_with_key(it => it.open, site).to_list()
+}
+
+pub fn State.postings_of(self, campaign_id: Str) -> List<Posting> {
+  @postings.all().under(campaign_id).values()
+}
+
+pub fn State.jobs_booked(self, visit: Visit) -> Int {
+  @postings.count_by(it => it.jobs, (visit.crew, visit.day))
+}
+
 pub State is saved_state.Stored {
   keeps_members = true
 
   // This runs after every change, whichever route made it. If a rule is broken, nothing is saved.
   fn rules(before: State, after: State, edit tx: Tx) {
     // A new table won't compile until it's listed here. Give it a rule, or write `name: _`.
-    State { sites, sightlines, categories: _, crews } = after
+    State { sites, sightlines, categories: _, crews, campaigns, postings } = after
+
+    has_own_board = postings.all_changes(before.postings, (key, _, new) => {
+      new is some(posting) and rules.has_board_to_itself(after, key, posting)
+    })
+
+    tx.guard_rule("a board has one poster at a time", has_own_board)
+
+    // This can be broken by saving a posting, or by adding a sightline.
+    postings_are_apart = postings.all_new_values(
+      before.postings,
+      posting => posting,
+      posting => {
+        after.in_sight_of(posting.site).all(site => rules.can_face(after, posting, site))
+      },
+    )
+
+    sightlines_are_clear = sightlines.all_changes(before.sightlines, ((a, b), _, new) => {
+      new is none or rules.can_face_each_other(after, a, b)
+    })
+
+    tx.guard_rule(
+      "rivals are never in sight of each other",
+      postings_are_apart and sightlines_are_clear,
+    )
+
+    visits_fit = postings.all_changes(before.postings, (_, was, new) => {
+      posting = new else return true
+      booked_before = was?.visits() else []
+      posting.visits().all(visit => {
+        booked_before.has(visit) or rules.crew_can_make(after, posting, visit)
+      })
+    })
+
+    tx.guard_rule("a crew is booked only for what it can do", visits_fit)
+
+    keeps_terms = campaigns.all_changes(before.campaigns, (id, was, new) => {
+      campaign = new else return false
+      if was is some(earlier) { return campaign.terms == earlier.terms }
+      rules.meets_terms(after.postings_of(id), campaign.terms)
+    })
+
+    tx.guard_rule("a campaign is booked on its terms, which never change", keeps_terms)
+
+    // Only a campaign that has gained days can have lost its spacing.
+    var grown = Set<Text>()
+    _ = postings.all_changes(before.postings, ((id, _), was, new) => {
+      if new is some(posting) and not (was is some(earlier) and earlier.sold.covers(posting.sold)) {
+        grown.add(id)
+      }
+
+      true
+    })
+
+    are_spaced = grown.all(id => {
+      campaigns.get(id) is some(campaign) and rules.is_spaced(after.postings_of(id), campaign.terms)
+    })
+
+    tx.guard_rule("a campaign's boards are spaced as was asked", are_spaced)
 
     is_mutual = sightlines.all_changes(before.sightlines, ((a, b), _, _) => {
       sightlines.has((a, b)) == sightlines.has((b, a))

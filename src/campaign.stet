@@ -1,0 +1,43 @@
+// A campaign's terms, and its bill.
+import ./days { Day, fortnight }
+import ./posting { Brand, Posting }
+import ./selection { BoardCount, Want }
+import ./site { Code, Meters }
+
+pub type Budget = Int where 0 <= it <= 1_000_000_000_000  // in cents
+pub type Fortnights = Int where 1 <= it <= 26
+pub type StaggerDays = Int where 0 <= it < fortnight
+
+// What a planner asks for. None of it changes once it's booked.
+pub data Terms {
+  brand: Brand,
+  start: Day,
+  fortnights: Fortnights,
+  stagger_days: StaggerDays,  // how long after `start` a poster may go up
+  spacing: Meters,
+  budget: Budget,
+  wants: List<Want>,
+}
+
+// Each board runs this long, from its own first day.
+pub fn Terms.run_days(self) -> Int { @fortnights * fortnight }
+
+pub data Campaign { terms: Terms, buyer: Text }
+
+// `price` is what the campaign will have cost if it runs as it's now booked, and `waived` is what
+// the agency bears on top of that.
+pub data Bill { price: Int, waived: Int, charged: Int }
+
+pub fn Campaign.bill(self, postings: [Posting], today: Day) -> Bill {
+  spec at_full_rates = postings.sum(each => each.price())
+  spec for_days_up = postings.sum(each => each.charge(today))
+  claim 0 <= result.charged <= result.price <= @terms.budget
+  claim result.charged == min(for_days_up, @terms.budget)
+  claim result.price + result.waived == at_full_rates
+  claim result.waived == max(at_full_rates - @terms.budget, 0)
+
+  full_price = postings.sum(each => each.price())
+  price = min(full_price, @terms.budget)
+  charged = min(postings.sum(each => each.charge(today)), price)
+  Bill { price, waived: full_price - price, charged }
+}

@@ -1,0 +1,14 @@
+import ./samples { cola, sample_posting, sample_terms }
+
+test "the bill follows the days that are up, and stops at the budget" {
+  up = Posting { ..sample_posting(cola("fizz"), 10, 24), stage: :up(10) }
+  campaign = Campaign {
+    terms: Terms { ..sample_terms("fizz", 10, 1), budget: 2_000 },
+    buyer: "ann",
+  }
+
+  expect campaign.bill([up], 13) == Bill { price: 1_400, waived: 0, charged: 300 }
+  expect campaign.bill([up, up], 13) == Bill { price: 2_000, waived: 800, charged: 600 }
+  expect campaign.bill([up, up], 99) == Bill { price: 2_000, waived: 800, charged: 2_000 }
+  expect campaign.bill([], 99) == Bill { price: 0, waived: 0, charged: 0 }
+}

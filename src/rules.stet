@@ -1,0 +1,55 @@
+// What `State.rules` tests. These only look at the data, and share no code with the search that
+// makes the bookings, so that a mistake there is refused here.
+import ./campaign { Terms }
+import ./posting { Posting, Visit }
+import ./state { PostingKey, State }
+
+pub fn has_board_to_itself(state: State, key: PostingKey, posting: Posting) -> Bool {
+  not posting.is_open() or state.open_on(posting.site).all(((other_key, other)) => {
+    other_key == key or not other.hold().overlaps(posting.hold())
+  })
+}
+
+// Whether a posting and those on another board could be in sight of each other, both as they're
+// booked and as they are now. A poster that's covered late is only caught by the second test.
+pub fn can_face(state: State, posting: Posting, site: Str) -> Bool {
+  not posting.is_open() or state.open_on(site).all(((_, other)) => {
+    are_both_up = posting.is_up() and other.is_up()
+    not posting.clashes_in_sight(other)
+      and not (are_both_up and posting.brand.competes_with(other.brand))
+  })
+}
+
+pub fn can_face_each_other(state: State, a: Str, b: Str) -> Bool {
+  state.open_on(a).all(((_, posting)) => can_face(state, posting, b))
+}
+
+pub fn crew_can_make(state: State, posting: Posting, visit: Visit) -> Bool {
+  state.crews.get(visit.crew) is some(crew)
+    and crew.districts.has(posting.place.district)
+    and state.jobs_booked(visit) <= crew.capacity(visit.day)
+}
+
+pub fn is_spaced(postings: [Posting], terms: Terms) -> Bool {
+  for i, a in postings {
+    for b in postings[..i] {
+      if a.place.is_near(b.place, terms.spacing) and a.sold.overlaps(b.sold) { return false }
+    }
+  }
+
+  true
+}
+
+// Whether a new campaign's postings are what its planner asked for.
+pub fn meets_terms(postings: [Posting], terms: Terms) -> Bool {
+  postings.size == terms.wants.sum(want => want.boards)
+    and terms.wants.all(want => {
+      postings.count(posting => posting.place.district == want.district) == want.boards
+    })
+    and postings.all(posting => {
+      posting.brand == terms.brand
+        and terms.start <= posting.sold.from <= terms.start + terms.stagger_days
+        and posting.sold.size() == terms.run_days()
+    })
+    and postings.sum(posting => posting.price()) <= terms.budget
+}

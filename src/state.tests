@@ -1,0 +1,92 @@
+// These tests break each rule in `State.rules` on purpose. The routes never do, so nothing else
+// would notice if a rule were weakened or removed.
+import ./campaign { Terms }
+import ./samples { agency, broken_rule, cola, sample_posting, sample_terms }
+
+fn add_campaign(edit state: State, brand: Code, site: Str, start: Int) {
+  state.campaigns.put(brand, Campaign { terms: sample_terms(brand, start, 1), buyer: "ann" })
+  state.postings.put((brand, 1), Posting { ..sample_posting(cola(brand), start, start + 14), site })
+}
+
+fn join(edit state: State, a: Str, b: Str) {
+  state.sightlines.put((a, b), Sightline {})
+  state.sightlines.put((b, a), Sightline {})
+}
+
+// Fizz has n1 from day 10 until day 24, and n2 is in sight of it. The crew does two jobs a day.
+fn with_fizz() -> State {
+  var state = agency(3, jobs_per_day: 2)
+  join(edit state, "n1", "n2")
+  add_campaign(edit state, "fizz", "n1", 10)
+  state
+}
+
+fn broken_by(make_edit: fn(edit State)) -> Text? { broken_rule(with_fizz(), make_edit) }
+
+const rivals = "rivals are never in sight of each other"
+
+test "a board has one poster at a time" {
+  expect broken_by(state => add_campaign(edit state, "pop", "n1", 24)) is none
+  expect broken_by(state => add_campaign(edit state, "pop", "n1", 23))
+    == "a board has one poster at a time"
+}
+
+test "rivals can't be booked in sight of each other, or be joined by a sightline afterward" {
+  expect broken_by(state => add_campaign(edit state, "pop", "n2", 25)) is none
+  expect broken_by(state => add_campaign(edit state, "pop", "n2", 24)) == rivals
+
+  var state = with_fizz()
+  add_campaign(edit state, "pop", "n3", 10)
+  expect broken_rule(state, after => join(edit after, "n1", "n3")) == rivals
+}
+
+test "a rival can't go up in sight of a poster that's covered late" {
+  var state = with_fizz()
+  add_campaign(edit state, "pop", "n2", 25)
+  _ = state.postings.update(("fizz", 1), posting => posting.stage = :up(10))
+  expect broken_rule(state, after => {
+    _ = after.postings.update(("pop", 1), posting => posting.stage = :up(25))
+  }) == rivals
+}
+
+test "a crew is booked only for what it can do" {
+  crews = "a crew is booked only for what it can do"
+  expect broken_by(state => {
+    add_campaign(edit state, "pop", "n3", 10)
+    state.postings.put(("pop", 2), Posting { ..sample_posting(cola("pop"), 10, 11), site: "n4" })
+  }) == crews
+
+  expect broken_by(state => {
+    _ = state.postings.update(("fizz", 1), posting => posting.cover.crew = "nobody")
+  }) == crews
+}
+
+test "a new campaign gets what was asked for, and its terms never change" {
+  asked = sample_terms("pop", 30, 1)
+  for terms in [
+    Terms { ..asked, budget: 1_399 },
+    sample_terms("pop", 30, 2),
+    Terms { ..asked, start: 31 },
+  ] {
+    expect broken_by(state => {
+      add_campaign(edit state, "pop", "n3", 30)
+      state.campaigns.put("pop", Campaign { terms, buyer: "ann" })
+    }) == "a campaign is booked on its terms, which never change"
+  }
+
+  expect broken_by(state => {
+    _ = state.campaigns.update("fizz", campaign => campaign.terms.budget += 1)
+  }) == "a campaign is booked on its terms, which never change"
+}
+
+test "a campaign's boards are spaced along the road" {
+  var state = with_fizz()
+  _ = state.campaigns.update("fizz", campaign => campaign.terms.spacing = 1)
+  expect broken_rule(state, after => {
+    after.postings.put(("fizz", 2), Posting { ..sample_posting(cola("fizz"), 23, 30), site: "n3" })
+  }) == "a campaign's boards are spaced as was asked"
+}
+
+test "a sightline goes both ways" {
+  expect broken_by(state => state.sightlines.remove(("n1", "n2"))) == "a sightline goes both ways"
+}
