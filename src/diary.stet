@@ -1,0 +1,126 @@
+// When a board is free for a brand, and when there's a crew to paste or cover it.
+import ./crew { Crew }
+import ./days { Day, end_of_time, fortnight, Span }
+import ./posting { Brand, Posting, Visit }
+import ./site { Meters, Place }
+import ./state { PostingKey, State }
+
+// A poster is covered within a week of its last day, so a crew that works weekly can do it.
+pub const max_cover_wait = 6
+
+// ## Boards
+
+// Nobody knows when an overdue poster will be covered, so we plan on its taking another fortnight.
+fn expected_hold(posting: Posting, today: Day) -> Span {
+  is_overdue = posting.is_up() and posting.cover.day < today
+  if is_overdue {
+    Span { from: posting.paste.day, until: today + fortnight }
+  } else {
+    posting.hold()
+  }
+}
+
+// The days that a new poster of `brand` can't hold the site. `except` is one that's being extended.
+pub fn busy_days(
+  state: State,
+  site: Str,
+  brand: Brand,
+  today: Day,
+  except: PostingKey? = none,
+) -> List<Span> {
+  var busy = List<Span>()
+  for (key, other) in state.open_on(site) {
+    if some(key) != except { busy.push(expected_hold(other, today)) }
+  }
+
+  for neighbor in state.in_sight_of(site) {
+    for (_, other) in state.open_on(neighbor) {
+      if not other.brand.competes_with(brand) { continue }
+
+      // Crews keep no order within a day, so one rival can't be pasted on the day that the other
+      // is covered.
+      hold = expected_hold(other, today)
+      busy.push(Span { from: hold.from - 1, until: hold.until + 1 })
+    }
+  }
+
+  busy
+}
+
+// The days on which a campaign already has a board that's too near `place`.
+pub fn crowded_days(postings: [Posting], place: Place, spacing: Meters) -> List<Span> {
+  postings.filter_map(own => if own.place.is_near(place, spacing) { some(own.sold) } else { none })
+}
+
+// Returns the first busy day from `from` on.
+fn free_until(busy: [Span], from: Day) -> Day {
+  claim from <= result
+  claim every span in busy { not span.overlaps(Span { from, until: result }) }
+  claim result == end_of_time or busy.any(span => span.has(result))
+
+  var until: Day = end_of_time
+  for span in busy {
+    first = max(span.from, from)
+    if span.has(first) { until = min(until, first) }
+  }
+
+  until
+}
+
+// ## Crews
+
+// A crew with room for another job in one district, for each day that has one.
+pub type Rota { crews: List<(Text, Crew)>, free: Map<Int, Text> = Map() }
+
+pub fn Rota.new(state: State, district: Str, days: Span) -> Rota {
+  // Local crews come first, to save the ones that other districts may need.
+  crews = state.crews.all_with_key(it => it.district, district).to_list()
+  var rota = Rota { crews: crews.sorted_by(((_, crew)) => crew.districts.size) }
+  for day in days.from..=(days.until + max_cover_wait) { rota.look_up(state, day) }
+  rota
+}
+
+// Call this again for a day once a job has been booked on it.
+pub fn Rota.look_up(edit self, state: State, day: Day) {
+  for (id, crew) in @crews {
+    if state.jobs_booked(Visit { day, crew: id }) < crew.capacity(day) {
+      @free[day] = id
+      return
+    }
+  }
+
+  _ = @free.swap_remove(day)
+}
+
+pub fn Rota.visit_on(self, day: Day) -> Visit? { Visit { day, crew: try @free.get(day) } }
+
+// ## Both
+
+// Days that can be sold, and the visit that covers the poster after them.
+pub data Run { sold: Span, cover: Visit }
+
+// Returns as many of the `wanted` days as the board and the crews allow, starting with the first.
+pub fn longest_run(busy: [Span], rota: Rota, wanted: Span) -> Run? {
+  claim if result is some(run) {
+    run.sold.from == wanted.from and wanted.covers(run.sold) and run.sold.until <= run.cover.day
+  }
+
+  claim if result is some(run) {
+    every span in busy {
+      not span.overlaps(Span { from: wanted.from, until: run.cover.day })
+    }
+  }
+
+  if wanted.size() == 0 { return none }
+  limit = free_until(busy, wanted.from)
+  for day in wanted.until..=min(wanted.until + max_cover_wait, limit) {
+    if rota.visit_on(day) is some(cover) { return Run { sold: wanted, cover } }
+  }
+
+  for day in reverse (wanted.from + 1)..min(wanted.until, limit + 1) {
+    cover = rota.visit_on(day) else continue
+    return Run { sold: Span { from: wanted.from, until: day }, cover }
+  }
+
+  none
+}
