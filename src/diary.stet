@@ -2,7 +2,7 @@
 import ./crew { Crew }
 import ./days { Day, end_of_time, fortnight, Span }
 import ./posting { Brand, Posting, Visit }
-import ./site { Meters, Place }
+import ./site { Meters, Place, Site }
 import ./state { PostingKey, State }
 
 // A poster is covered within a week of its last day, so a crew that works weekly can do it.
@@ -98,6 +98,11 @@ pub fn Rota.visit_on(self, day: Day) -> Visit? { Visit { day, crew: try @free.ge
 
 // Days that can be sold, and the visit that covers the poster after them.
 pub data Run { sold: Span, cover: Visit }
+
+pub fn Run.posting(self, brand: Brand, id: Str, site: Site, paste: Visit) -> Posting {
+  Site { place, audience, rate, .. } = site
+  Posting { brand, site: id, place, audience, rate, sold: @sold, paste, cover: @cover }
+}
 
 // Returns as many of the `wanted` days as the board and the crews allow, starting with the first.
 pub fn longest_run(busy: [Span], rota: Rota, wanted: Span) -> Run? {

@@ -1,6 +1,7 @@
 // Values that several modules' tests start from.
 import server/saved_state
-import ./campaign { Terms }
+import ./booking
+import ./campaign { Campaign, Terms }
 import ./crew { Crew }
 import ./days { Day, Span, Weekday }
 import ./posting { Brand, Posting, Visit }
@@ -57,4 +58,19 @@ pub fn broken_rule(before: State, make_edit: fn(edit State)) -> Text? {
   make_edit(edit after)
   saved_state.run_rules(before, after, edit tx)
   "{(try tx.broken_rule).text()}"
+}
+
+// Makes an edit, and expects the store's rules to allow it.
+pub fn change<E>(edit state: State, make_edit: fn(edit State) fails E) {
+  var after = copy state
+  make_edit(edit after)
+  expect broken_rule(state, draft => draft = copy after) is none
+  state = after
+}
+
+// Books a campaign on day 0, under its brand's name, and returns its postings.
+pub fn booked(edit state: State, terms: Terms) -> List<Posting> {
+  id = terms.brand.name
+  change(edit state, draft => booking.book(edit draft, id, Campaign { terms, buyer: "ann" }, 0))
+  state.postings_of(id)
 }

@@ -10,6 +10,12 @@ import ./site { Code, Site }
 // Two boards that can be seen together. It's stored under both (a, b) and (b, a).
 pub data Sightline {}
 
+pub data SiteIndexes { district: store.Index<Text> }
+
+pub SiteIndexes is store.Indexes<Text, Site> {
+  fn add_keys(edit self, _id: Text, site: Site) { @district.add(site.place.district) }
+}
+
 pub data CrewIndexes { district: store.Index<Text> }
 
 pub CrewIndexes is store.Indexes<Text, Crew> {
@@ -35,7 +41,7 @@ pub PostingIndexes is store.Indexes<PostingKey, Posting> {
 }
 
 pub type State {
-  pub sites: store.Table<Text, Site> = store.Table(),
+  pub sites: store.Table<Text, Site, store.InMemory, SiteIndexes> = store.Table(),
   pub sightlines: store.Table<(Text, Text), Sightline> = store.Table(),
   pub categories: store.Table<Text, Code> = store.Table(),  // by brand
   pub crews: store.Table<Text, Crew, store.InMemory, CrewIndexes> = store.Table(),
@@ -46,6 +52,10 @@ pub type State {
 pub State is store.Tables
 
 pub const database = saved_state.Database<State>.new()
+
+pub fn State.sites_in(self, district: Str) -> List<(Text, Site)> {
+  @sites.all_with_key(it => it.district, district).to_list()
+}
 
 pub fn State.in_sight_of(self, site: Str) -> List<Text> {
   @sightlines.all().under(site).keys().map(((_, other)) => other)
@@ -58,6 +68,10 @@ pub fn State.open_on(self, site: Str) -> List<(PostingKey, Posting)> {
 
 pub fn State.postings_of(self, campaign_id: Str) -> List<Posting> {
   @postings.all().under(campaign_id).values()
+}
+
+pub fn State.add_posting(edit self, campaign_id: Str, take posting: Posting) {
+  @postings.insert((campaign_id, @postings.count_under(campaign_id) + 1), posting)
 }
 
 pub fn State.jobs_booked(self, visit: Visit) -> Int {

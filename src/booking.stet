@@ -1,0 +1,135 @@
+// Books a campaign's boards and crews.
+import error
+import ./campaign { Campaign, Terms }
+import ./days { Day, Span }
+import ./diary { Rota, Run }
+import ./posting { Posting, Visit }
+import ./selection { BoardCount, Shortage, Want }
+import ./site { Site }
+import ./state { State }
+
+// A failure can leave some boards booked, so the caller has to discard the State.
+pub fn book(edit state: State, id: Str, campaign: Campaign, today: Day) {
+  terms = campaign.terms
+  if terms.start <= today {
+    fail error.conflict("A campaign can start tomorrow at the earliest.", code: "too_late")
+  }
+
+  state.campaigns.insert(id, campaign)
+
+  // Boards that each had a crew may not all get one, so the rest are chosen again around those that
+  // did. Every round books at least one.
+  loop {
+    booked = state.postings_of(id)
+    wants = terms.wants.filter_map(want => {
+      have = booked.count(posting => posting.place.district == want.district)
+      Want { district: want.district, boards: try BoardCount.of(want.boards - have) }
+    })
+
+    if wants.is_empty() { return }
+    chosen = choose(state, terms, wants, booked, today)
+    for want in wants.sorted_by(want => state.crews.count_by(it => it.district, want.district)) {
+      in_district = chosen.filter(each => each.site.place.district == want.district)
+      book_crews(edit state, id, terms, want.district, in_district)
+    }
+  }
+}
+
+// A site that the campaign could have, and on how many different days it could start.
+data Opening { id: Text, site: Site, busy: List<Span>, start_count: Int }
+
+// A way to give a board its whole run.
+data Start { paste: Visit, run: Run }
+
+fn rota_for(state: State, terms: Terms, district: Str) -> Rota {
+  until = terms.start + terms.stagger_days + terms.run_days()
+  Rota(state, district, Span { from: terms.start, until })
+}
+
+// Earliest first.
+fn starts(terms: Terms, busy: [Span], rota: Rota) -> List<Start> {
+  var found = List<Start>()
+  for day in terms.start..=(terms.start + terms.stagger_days) {
+    wanted = Span { from: day, until: day + terms.run_days() }
+    paste = rota.visit_on(day) else continue
+    run = diary.longest_run(busy, rota, wanted) else continue
+    if run.sold == wanted { found.push(Start { paste, run }) }
+  }
+
+  found
+}
+
+fn choose(
+  state: State,
+  terms: Terms,
+  wants: [Want],
+  booked: [Posting],
+  today: Day,
+) -> List<Opening> {
+  var openings = List<Opening>()
+  for want in wants {
+    sites = state.sites_in(want.district)
+    rota = rota_for(state, terms, want.district)
+    if not sites.is_empty() and starts(terms, [], rota).is_empty() { fail no_crew(want.district) }
+
+    for (id, site) in sites {
+      busy = diary.busy_days(state, id, terms.brand, today)
+        + diary.crowded_days(booked, site.place, terms.spacing)
+      start_count = starts(terms, busy, rota).size
+      if start_count > 0 { openings.push(Opening { id, site, busy, start_count }) }
+    }
+  }
+
+  spent = booked.sum(posting => posting.price())
+  daily_budget = (terms.budget - spent) / terms.run_days()
+  chosen = selection.choose(
+    openings.map(each => each.site),
+    wants,
+    terms.spacing,
+    daily_budget,
+  ) catch shortage {
+    fail match shortage {
+      :too_few_sites(district) => too_few_sites(district)
+      :over_budget(daily_price) => over_budget(spent + daily_price * terms.run_days())
+    }
+  }
+
+  chosen.map(at => openings[at])
+}
+
+// Gives each board the earliest start that a crew has room for. Those with the least choice go
+// first, and then those with the largest audience.
+fn book_crews(edit state: State, id: Str, terms: Terms, district: Str, chosen: [Opening]) {
+  var rota = rota_for(state, terms, district)
+  for opening in chosen.sorted_by(each => (each.start_count, -each.site.audience)) {
+    possible = starts(terms, opening.busy, rota)
+    Start { paste, run } = possible.first() else continue
+    state.add_posting(id, run.posting(terms.brand, opening.id, opening.site, paste))
+    rota.look_up(state, paste.day)
+    rota.look_up(state, run.cover.day)
+  }
+}
+
+fn no_crew(district: Str) -> error.Error {
+  error.with_sentence(
+    error.conflict(code: "no_crew"),
+    `The crews in {district} can't paste and cover that many posters on those dates.`,
+    [("district", district)],
+  )
+}
+
+fn too_few_sites(district: Str) -> error.Error {
+  error.with_sentence(
+    error.conflict(code: "too_few_sites"),
+    `Too few sites in {district} are free, clear of rivals and far enough apart on those dates.`,
+    [("district", district)],
+  )
+}
+
+fn over_budget(price: Int) -> error.Error {
+  error.with_sentence(
+    error.conflict(code: "over_budget"),
+    `The cheapest set of boards that was found costs {price_cents} cents.`,
+    [("price_cents", "{price}")],
+  )
+}

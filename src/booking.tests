@@ -1,0 +1,85 @@
+import ./crew { Crew }
+import ./inventory
+import ./samples { agency, booked, sample_terms }
+import ./site { Place }
+
+fn sites_of(postings: [Posting]) -> List<Text> { postings.map(each => each.site).sorted() }
+
+fn starts_of(postings: [Posting]) -> List<Int> {
+  postings.map(each => Int(each.sold.from)).sorted()
+}
+
+fn refusal(state: State, terms: Terms) -> Text {
+  var draft = copy state
+  book(edit draft, "refused", Campaign { terms, buyer: "ann" }, 0) catch e {
+    return e.client_code()
+  }
+
+  "booked"
+}
+
+test "a campaign gets the best sites that are far enough apart" {
+  var state = agency(6)
+  postings = booked(edit state, Terms { ..sample_terms("fizz", 10, 3), spacing: 150 })
+  expect sites_of(postings) == ["n1", "n3", "n5"] and starts_of(postings) == [10, 10, 10]
+}
+
+test "starts are staggered to suit the crew, and each board still gets its whole fortnight" {
+  var state = agency(9, jobs_per_day: 2)
+  expect refusal(state, sample_terms("fizz", 10, 9)) == "no_crew"
+
+  postings = booked(edit state, sample_terms("fizz", 10, 5))
+  expect starts_of(postings) == [10, 10, 11, 11, 12]
+  expect postings.all(each => each.sold.size() == 14 and each.cover.day == each.sold.until)
+}
+
+test "a rival is kept out of sight, and the same brand isn't" {
+  var state = agency(3)
+  inventory.add_sightline(edit state, "n1", "n2")
+  _ = booked(edit state, sample_terms("fizz", 10, 1))
+  expect refusal(state, sample_terms("pop", 10, 2)) == "too_few_sites"
+  expect refusal(state, sample_terms("fizz", 10, 2)) == "booked"
+  expect sites_of(booked(edit state, sample_terms("pop", 10, 1))) == ["n3"]
+}
+
+test "a rival waits for a poster that's only covered after the weekend" {
+  var state = agency(2)
+  inventory.add_sightline(edit state, "n1", "n2")
+  _ = state.crews.update("van", crew => crew.days_off = [24, 25])
+  expect booked(edit state, sample_terms("fizz", 10, 1))[0].cover.day == 26
+
+  // The same board can change hands on the day that it's covered.
+  expect starts_of(booked(edit state, sample_terms("pop", 24, 2))) == [26, 27]
+}
+
+test "a board that loses the last crew to another is replaced by one that can start sooner" {
+  var state = agency(3, jobs_per_day: 1)
+  for i in 1..=2 {
+    sample = samples.sample_posting(samples.cola("fizz"), 2, 11)
+    cover = Visit { day: 11, crew: "other" }
+    state.postings.put(("earlier", i), Posting { ..sample, site: "n{i}", cover })
+  }
+
+  terms = Terms { ..sample_terms("pop", 10, 2), stagger_days: 1 }
+  expect sites_of(booked(edit state, terms)) == ["n1", "n3"]
+}
+
+test "a shared crew is saved for the district that has no other" {
+  var state = agency(2, jobs_per_day: 1)
+  place = Place { district: "south", road: "quay", position: 0 }
+  state.sites.put("s1", Site { place, audience: 5, rate: 100 })
+  van = state.crews.get("van") else panic("the sample has one")
+  state.crews.put("a-rover", Crew { ..van, districts: ["north", "south"] })
+
+  wants: List<Want> = [Want { district: "north", boards: 1 }, Want { district: "south", boards: 1 }]
+  terms = Terms { ..sample_terms("pop", 10, 1), wants, stagger_days: 0 }
+  expect sites_of(booked(edit state, terms)) == ["n1", "s1"]
+}
+
+test "a campaign is refused if it's a cent over its budget, or would start today" {
+  state = agency(2)
+  expect refusal(state, Terms { ..sample_terms("fizz", 10, 2), budget: 2_800 }) == "booked"
+  expect refusal(state, Terms { ..sample_terms("fizz", 10, 2), budget: 2_799 }) == "over_budget"
+  expect refusal(state, sample_terms("fizz", 0, 1)) == "too_late"
+  expect refusal(state, sample_terms("fizz", 1, 1)) == "booked"
+}
