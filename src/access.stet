@@ -1,8 +1,11 @@
 // Who may do what. A handler's first parameter is one of these callers.
 import error
-import server/http
+import server/http { SignedIn }
 import server/saved_state { Tx }
+import server/store
 import server/verbs
+import ./campaign { Campaign }
+import ./state { State }
 
 // A role includes the ones below it.
 pub const planner_role = 1
@@ -25,4 +28,28 @@ pub type Manager = verbs.HasRole<Text, manager_role>
 pub fn check_account(tx: Tx, field: Str, id: Str) {
   if tx.members.get(id) is some(member) and not member.disabled { return }
   fail error.with_field(error.bad_request("No account in use has that id."), field)
+}
+
+// Someone else's campaign gets 404, as if it didn't exist.
+pub fn campaign(state: State, caller: SignedIn<Text>, id: Str) -> Campaign {
+  claim if succeeds { caller.role >= planner_role or result.buyer == caller.id }
+
+  found = error.found(state.campaigns.get(id))
+  if caller.role < planner_role and found.buyer != caller.id { fail error.not_found() }
+  found
+}
+
+// The campaigns that the caller may see, with their ids, newest first.
+pub fn campaigns_page(
+  state: State,
+  caller: SignedIn<Text>,
+  cursor: Str,
+  limit: Int,
+) -> store.Page<(Text, Campaign)> {
+  if caller.role >= planner_role {
+    return state.campaigns.all().reversed().page(cursor, limit, (id, each) => (id, each))
+  }
+
+  own = state.campaigns.all_with_key(it => it.buyer, caller.id)
+  own.reversed().page(cursor, limit, (id, each) => (id, each))
 }

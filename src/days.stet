@@ -1,5 +1,7 @@
 // Days, which are counted from 1970 in the agency's time zone, and runs of them.
+import settings
 import time
+import zone
 
 pub const end_of_time = 2_932_896  // the last day of the year 9999
 pub const fortnight = 14
@@ -14,6 +16,8 @@ pub type Weekday = mon | tue | wed | thu | fri | sat | sun
 pub fn day_of(date: time.Date) -> Day { date.day_number() }
 pub fn date_of(day: Day) -> time.Date { time.Date.from_day_number(day) }
 pub fn weekday_of(day: Day) -> Weekday { Weekday.all[date_of(day).weekday() - 1] }
+
+pub fn today(now: Moment) -> Day { day_of(settings.Given<zone.Zone>.get().to_local(now).date) }
 
 // The days from `from` up to, but not including, `until`.
 pub data Span { from: Day, until: Day } where from <= until

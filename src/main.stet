@@ -4,6 +4,8 @@
 import cores
 import settings
 import system
+import tzdata
+import zone
 import server/auth
 import server/config
 import server/http
@@ -12,13 +14,16 @@ import server/saved_state
 import ./access
 import ./routes/accounts
 import ./routes/brands
+import ./routes/campaigns
 import ./routes/crews
+import ./routes/errors
 import ./routes/sites
 import ./state { database }
 
 fn add_routes(edit router: http.Router<Text>) {
   accounts.add_routes(edit router)
   brands.add_routes(edit router)
+  campaigns.add_routes(edit router)
   crews.add_routes(edit router)
   sites.add_routes(edit router)
   router.health("/healthz", () => true)
@@ -33,6 +38,8 @@ pub fn main() {
   system.private_file_modes()  // so that this machine's other users can't read what it saves
   host = settings.host("HOST") else "127.0.0.1"
   port = settings.port("PORT") else 8080
+  time_zone = settings.parsed("TIME_ZONE", tzdata.load, "a zone's name, such as Europe/London")
+    else zone.Zone.new_utc()
 
   http_config = http.Config {
     max_body: 65_536,
@@ -42,7 +49,7 @@ pub fn main() {
 
   // Check the settings first, since opening the data may upgrade it, and that can't be undone.
   http_config.validate(host)
-  with saved_state.Store = database.open() {
+  with settings.Given = settings.give(time_zone), saved_state.Store = database.open() {
     members.add_admin_from_env("ADMIN_NAME", "ADMIN_PASSWORD", database, role: access.manager_role)
     cores.each(config.core_count(port), _ => {
       http.serve(
@@ -50,7 +57,7 @@ pub fn main() {
         port,
         http_config,
         sign_in,
-        http.coded_errors,
+        errors.respond,
         add_routes,
         store: database.upkeep(),
       )

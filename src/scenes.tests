@@ -4,8 +4,11 @@ import json
 import server/scenarios { TestClient, anonymous, as_user }
 import ./main
 
-pub fn with_server(scene: fn()) {
-  scenarios.run(main.main, settings: ["ADMIN_NAME=boss", "ADMIN_PASSWORD=boss password"], scene)
+pub fn with_server(scene: fn()) { with_settings([], scene) }
+
+pub fn with_settings(extra: [Text], scene: fn()) {
+  admin: List<Text> = ["ADMIN_NAME=boss", "ADMIN_PASSWORD=boss password"]
+  scenarios.run(main.main, settings: admin + extra, scene)
 }
 
 pub fn logged_in(name: Str) -> TestClient {
@@ -37,3 +40,32 @@ pub fn crew_form(foreman: Str, jobs_per_day: Int) -> Text {
     .put("jobs_per_day", jobs_per_day)
     .finish()
 }
+
+pub data Agency { boss: TestClient, buyer_id: Text, foreman_id: Text }
+
+// Sets up two rival brands, the buyer Ann, and Fred's crew, which does two jobs each weekday. The
+// sites n1 to n4 cost 100 cents a day. n1 has 1,000 people a day, and each of the others 10 fewer.
+pub fn open_agency() -> Agency {
+  boss = logged_in("boss")
+  (buyer_id, foreman_id) = (add_person(boss, "ann", "partner"), add_person(boss, "fred", "partner"))
+  for i in 0..4 {
+    _ = boss.put("/sites/n{i + 1}", site_form("north", 500 * i, 1_000 - 10 * i, 100))
+  }
+
+  for brand in ["fizz", "pop"] { _ = boss.put("/brands/{brand}", `{"category":"cola"}`) }
+  _ = boss.put("/crews/van", crew_form(foreman_id, 2))
+  Agency { boss, buyer_id, foreman_id }
+}
+
+// Asks for a fortnight in the north, with plenty of money.
+pub fn campaign_form(brand: Str, buyer: Str, start: Str, boards: Int) -> Text {
+  terms = json.object()
+    .put("brand", brand)
+    .put("buyer", buyer)
+    .put("start", start)
+    .put("fortnights", 1)
+    .put("budget_cents", 1_000_000)
+  terms.put("districts", [Want { district: "north", boards }]).finish()
+}
+
+data Want is json.Json { district: Text, boards: Int }

@@ -24,6 +24,12 @@ pub CrewIndexes is store.Indexes<Text, Crew> {
   }
 }
 
+pub data CampaignIndexes { buyer: store.Index<Text> }
+
+pub CampaignIndexes is store.Indexes<Text, Campaign> {
+  fn add_keys(edit self, _id: Text, campaign: Campaign) { @buyer.add(campaign.buyer) }
+}
+
 // A campaign's id, and a number from 1 up.
 pub type PostingKey = (Text, Int)
 
@@ -45,7 +51,7 @@ pub type State {
   pub sightlines: store.Table<(Text, Text), Sightline> = store.Table(),
   pub categories: store.Table<Text, Code> = store.Table(),  // by brand
   pub crews: store.Table<Text, Crew, store.InMemory, CrewIndexes> = store.Table(),
-  pub campaigns: store.Table<Text, Campaign> = store.Table(),
+  pub campaigns: store.Table<Text, Campaign, store.InMemory, CampaignIndexes> = store.Table(),
   pub postings: store.Table<PostingKey, Posting, store.InMemory, PostingIndexes> = store.Table(),
 }
 

@@ -1,0 +1,93 @@
+// Booking campaigns, and looking at them.
+import error
+import json { Json }
+import server/http { Created, Reply, Request, Response, SignedIn }
+import server/saved_state { Tx }
+import server/verbs { Verbs }
+import /src/access { Planner }
+import /src/booking
+import /src/campaign { Budget, Campaign, Fortnights, StaggerDays, Terms }
+import /src/days { SentDate }
+import /src/posting { Brand }
+import /src/selection { BoardCount, max_boards, Want }
+import /src/site { Code, Meters }
+import /src/state { database, State }
+import ./paging { Listing, Wanted }
+import ./views { CampaignView, Summary }
+
+pub fn add_routes(edit router: http.Router<Text>) {
+  router.read("GET /campaigns", list)
+  router.read("GET /campaigns/:id", show)
+  router.write("POST /campaigns", book)
+  router.write("POST /quotes", quote)
+}
+
+fn list(caller: SignedIn<Text>, request: Request, wanted: Wanted) -> Listing<Summary> {
+  today = days.today(Clock.now())
+  database.read(request, state => {
+    page = access.campaigns_page(state, caller, wanted.from, wanted.limit)
+    items = page.items.map(((id, campaign)) => views.summary(state, id, campaign, today))
+    Listing { items, next: page.next }
+  })
+}
+
+fn show(caller: SignedIn<Text>, request: Request, id: Str) -> CampaignView {
+  today = days.today(Clock.now())
+  database.read(
+    request,
+    state => views.in_full(state, id, access.campaign(state, caller, id), today),
+  )
+}
+
+data WantForm is Json { district: Code, boards: BoardCount }
+
+type Wants = List<WantForm>
+  where are_valid(it), "must ask for 1 to 500 boards, and name each district once"
+
+fn are_valid(wants: [WantForm]) -> Bool {
+  1 <= wants.sum(want => want.boards) <= max_boards
+    and Set.of(wants.map(want => want.district)).size == wants.size
+}
+
+data CampaignForm is Json {
+  brand: Code,
+  buyer: Text,
+  start: SentDate,
+  fortnights: Fortnights,
+  budget_cents: Budget,
+  districts: Wants,
+  spacing_m: Meters = 300,
+  stagger_days: StaggerDays = 3,
+}
+
+fn book(planner: Planner, request: Request, form: CampaignForm) -> Response {
+  database.write(request, planner, (state, tx) => {
+    Created(add_campaign(edit state, edit tx, form)).respond()
+  })
+}
+
+// Shows what a booking would get now, and holds nothing.
+fn quote(planner: Planner, request: Request, form: CampaignForm) -> Response {
+  database.write(request, planner, (state, tx) => {
+    tx.dry_run()
+    http.json_of(200, add_campaign(edit state, edit tx, form))
+  })
+}
+
+fn add_campaign(edit state: State, edit tx: Tx, form: CampaignForm) -> CampaignView {
+  access.check_account(tx, "buyer", form.buyer)
+  category = error.check_field("brand", state.categories.get(form.brand), "isn't a known brand")
+  terms = Terms {
+    brand: Brand { name: form.brand, category },
+    start: days.day_of(form.start),
+    fortnights: form.fortnights,
+    stagger_days: form.stagger_days,
+    spacing: form.spacing_m,
+    budget: form.budget_cents,
+    wants: form.districts.map(want => Want { district: want.district, boards: want.boards }),
+  }
+
+  (id, campaign, today) = (tx.new_id(), Campaign { terms, buyer: form.buyer }, days.today(tx.now))
+  booking.book(edit state, id, campaign, today)
+  views.in_full(state, id, campaign, today)
+}

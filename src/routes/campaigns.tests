@@ -1,0 +1,83 @@
+import tasks
+import server/scenarios { kill, start, wait, hour }
+import /src/scenes { add_person, campaign_form, logged_in, open_agency, with_server }
+
+with scenarios
+
+test "a booking is saved once, survives a crash, and is seen by its buyer alone" {
+  with_server(() => {
+    agency = open_agency()
+    form = campaign_form("fizz", agency.buyer_id, "2027-03-08", 3)
+    planner = agency.boss.with_header("idempotency-key", "k")
+    made = planner.post("/campaigns", form)
+    expect made.status() == 201 and planner.post("/campaigns", form).body == made.body
+    expect made.int_at("price_cents") == 3 * 14 * 100
+    expect made.text_at("postings.0.last_day") == "2027-03-21"
+    expect made.text_at("postings.2.paste.date") == "2027-03-09"
+
+    kill()
+    start([])
+    (ann, fred, path) = (logged_in("ann"), logged_in("fred"), "/campaigns/{made.text_at("id")}")
+    expect ann.get(path).body == made.body and ann.get("/campaigns").int_at("items.size") == 1
+    expect fred.get(path).status() == 404 and fred.get("/campaigns").int_at("items.size") == 0
+    expect ann.post("/campaigns", form).status() == 403
+  })
+}
+
+test "a quote holds nothing, and a refusal says why" {
+  with_server(() => {
+    agency = open_agency()
+    form = campaign_form("fizz", agency.buyer_id, "2027-03-08", 4)
+    for _ in 0..2 {
+      expect agency.boss.post("/quotes", form).int_at("postings.size") == 4
+    }
+
+    refused = agency.boss.post("/campaigns", form.replace("1000000", "5599"))
+    expect refused.status() == 409 and refused.text_at("error") == "over_budget"
+    expect refused.text_at("message").contains("costs 5600 cents")
+    too_many = agency.boss.post("/campaigns", form.replace(`"boards":4`, `"boards":5`))
+    expect too_many.text_at("error") == "too_few_sites" and too_many.text_at("district") == "north"
+    expect agency.boss.get("/campaigns").int_at("items.size") == 0
+  })
+}
+
+test "a request that makes no sense gets 400" {
+  with_server(() => {
+    agency = open_agency()
+    form = campaign_form("fizz", agency.buyer_id, "2027-03-08", 1)
+    want = `{"district":"north","boards":1}`
+    for bad in [
+      form.replace("fizz", "unknown"),
+      form.replace(agency.buyer_id, "nobody"),
+      form.replace("2027", "9999"),
+      form.replace(want, ""),
+      form.replace(want, "{want},{want}"),
+    ] {
+      expect agency.boss.post("/campaigns", bad).status() == 400
+    }
+  })
+}
+
+test "when planners race to book rivals on boards in sight of each other, only one gets them" {
+  with_server(() => {
+    agency = open_agency()
+    for other in 2..=4 { _ = agency.boss.put("/sites/n1/sightlines/n{other}", "") }
+    brands = ["fizz", "pop"]
+    statuses = simulate(only: [], () => tasks.map_index(2, i => {
+      form = campaign_form(brands[i], agency.buyer_id, "2027-03-08", 1)
+      agency.boss.post("/campaigns", form).status()
+    }))
+
+    expect statuses.has(201) and statuses.has(409)
+  })
+}
+
+test "the day changes at midnight in the agency's time zone" {
+  scenes.with_settings(["TIME_ZONE=Australia/Sydney"], () => {
+    agency = open_agency()
+    form = campaign_form("fizz", agency.buyer_id, "2027-03-02", 1)
+    expect agency.boss.post("/quotes", form).status() == 200
+    wait(hour * 4)
+    expect agency.boss.post("/quotes", form).text_at("error") == "too_late"
+  })
+}

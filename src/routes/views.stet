@@ -1,0 +1,92 @@
+// A campaign as its buyer and the planners see it.
+import format
+import json { Json }
+import time { Date }
+import /src/campaign { Campaign }
+import /src/days { date_of, Day }
+import /src/posting { Posting, Visit }
+import /src/state { State }
+
+pub data Summary {
+  id: Text,
+  brand: Text,
+  buyer: Text,
+  start: Date,
+  fortnights: Int,
+  budget_cents: Int,
+  price_cents: Int,
+  waived_cents: Int,
+  charged_cents: Int,
+  expected_audience: Int,
+}
+
+pub Summary is Json
+
+pub data CampaignView { summary: format.Flat<Summary>, postings: List<PostingView> }
+pub CampaignView is Json
+
+pub data VisitView { date: Date, crew: Text }
+
+// A posting that has no days left has no first or last one.
+pub data PostingView {
+  number: Int,
+  site: Text,
+  district: Text,
+  stage: Text,
+  first_day: Date?,
+  last_day: Date?,
+  paste: VisitView,
+  cover: VisitView,
+  daily_audience: Int,
+  daily_rate_cents: Int,
+  days_charged: Int,
+}
+
+pub PostingView is Json { writes_null = true }
+
+pub fn summary(state: State, id: Str, campaign: Campaign, today: Day) -> Summary {
+  postings = state.postings_of(id)
+  bill = campaign.bill(postings, today)
+  Summary {
+    id,
+    brand: campaign.terms.brand.name,
+    buyer: campaign.buyer,
+    start: date_of(campaign.terms.start),
+    fortnights: campaign.terms.fortnights,
+    budget_cents: campaign.terms.budget,
+    price_cents: bill.price,
+    waived_cents: bill.waived,
+    charged_cents: bill.charged,
+    expected_audience: postings.sum(posting => posting.expected_audience()),
+  }
+}
+
+pub fn in_full(state: State, id: Str, campaign: Campaign, today: Day) -> CampaignView {
+  var postings = List<PostingView>()
+  for at, posting in state.postings_of(id) { postings.push(of_posting(at + 1, posting, today)) }
+  CampaignView { summary: format.Flat { value: summary(state, id, campaign, today) }, postings }
+}
+
+fn of_posting(number: Int, posting: Posting, today: Day) -> PostingView {
+  has_days = posting.sold.size() > 0
+  PostingView {
+    number,
+    site: posting.site,
+    district: posting.place.district,
+    stage: match posting.stage {
+      :booked => "booked"
+      :up(_) => if today < posting.sold.until { "up" } else { "awaiting_cover" }
+      :covered(_, _) => "covered"
+      :dropped => "dropped"
+    },
+    first_day: if has_days { date_of(posting.sold.from) } else { none },
+    last_day: if has_days { date_of(posting.sold.until - 1) } else { none },
+    paste: of_visit(posting.paste),
+    cover: of_visit(posting.cover),
+    daily_audience: posting.audience,
+    daily_rate_cents: posting.rate,
+    days_charged: posting.shown(today).size(),
+  }
+}
+
+fn of_visit(visit: Visit) -> VisitView { VisitView { date: date_of(visit.day), crew: visit.crew } }
