@@ -5,7 +5,8 @@ import server/saved_state { Tx }
 import server/store
 import server/verbs
 import ./campaign { Campaign }
-import ./state { State }
+import ./jobs { Task }
+import ./state { PostingKey, State }
 
 // A role includes the ones below it.
 pub const planner_role = 1
@@ -52,4 +53,15 @@ pub fn campaigns_page(
 
   own = state.campaigns.all_with_key(it => it.buyer, caller.id)
   own.reversed().page(cursor, limit, (id, each) => (id, each))
+}
+
+// A crew's jobs are for its foreman. Planners can see and report them too, as when one is phoned
+// in.
+pub fn check_speaks_for(state: State, caller: SignedIn<Text>, crew_id: Str) {
+  crew = error.found(state.crews.get(crew_id))
+  if caller.role < planner_role and crew.foreman != caller.id { fail error.not_found() }
+}
+
+pub fn check_may_report(state: State, caller: SignedIn<Text>, key: PostingKey, task: Task) {
+  check_speaks_for(state, caller, task.visit(error.found(state.postings.get(key))).crew)
 }

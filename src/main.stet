@@ -18,6 +18,7 @@ import ./routes/campaigns
 import ./routes/crews
 import ./routes/errors
 import ./routes/sites
+import ./routes/work
 import ./state { database }
 
 fn add_routes(edit router: http.Router<Text>) {
@@ -26,6 +27,7 @@ fn add_routes(edit router: http.Router<Text>) {
   campaigns.add_routes(edit router)
   crews.add_routes(edit router)
   sites.add_routes(edit router)
+  work.add_routes(edit router)
   router.health("/healthz", () => true)
 }
 

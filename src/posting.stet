@@ -43,6 +43,20 @@ pub fn Posting.visits(self) -> List<Visit> {
   }
 }
 
+// Takes off the days that have gone by without the poster's being pasted.
+pub fn Posting.as_of(self, today: Day) -> Posting {
+  claim @sold.covers(result.sold)
+  claim result.charge(today) == @charge(today)
+
+  if @stage is not :booked or today <= @sold.from { return self }
+  if @sold.until <= today { return @dropped() }
+  Posting { ..self, sold: Span { from: today, until: @sold.until } }
+}
+
+fn Posting.dropped(self) -> Posting {
+  Posting { ..self, sold: Span { from: @sold.from, until: @sold.from }, stage: :dropped }
+}
+
 // ## Who may share a board or a view
 
 // The days that the board is taken. The next poster can go up on the day that this one is covered.

@@ -3,6 +3,7 @@ import server/saved_state { Tx }
 import server/store
 import ./campaign { Campaign }
 import ./crew { Crew }
+import ./days { Day }
 import ./posting { Posting, Visit }
 import ./rules
 import ./site { Code, Site }
@@ -74,6 +75,10 @@ pub fn State.open_on(self, site: Str) -> List<(PostingKey, Posting)> {
 
 pub fn State.postings_of(self, campaign_id: Str) -> List<Posting> {
   @postings.all().under(campaign_id).values()
+}
+
+pub fn State.postings_as_of(self, campaign_id: Str, today: Day) -> List<Posting> {
+  @postings_of(campaign_id).map(posting => posting.as_of(today))
 }
 
 pub fn State.add_posting(edit self, campaign_id: Str, take posting: Posting) {

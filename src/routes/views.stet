@@ -45,7 +45,7 @@ pub data PostingView {
 pub PostingView is Json { writes_null = true }
 
 pub fn summary(state: State, id: Str, campaign: Campaign, today: Day) -> Summary {
-  postings = state.postings_of(id)
+  postings = state.postings_as_of(id, today)
   bill = campaign.bill(postings, today)
   Summary {
     id,
@@ -63,7 +63,10 @@ pub fn summary(state: State, id: Str, campaign: Campaign, today: Day) -> Summary
 
 pub fn in_full(state: State, id: Str, campaign: Campaign, today: Day) -> CampaignView {
   var postings = List<PostingView>()
-  for at, posting in state.postings_of(id) { postings.push(of_posting(at + 1, posting, today)) }
+  for at, posting in state.postings_as_of(id, today) {
+    postings.push(of_posting(at + 1, posting, today))
+  }
+
   CampaignView { summary: format.Flat { value: summary(state, id, campaign, today) }, postings }
 }
 
