@@ -10,12 +10,7 @@ fn starts_of(postings: [Posting]) -> List<Int> {
 }
 
 fn refusal(state: State, terms: Terms) -> Text {
-  var draft = copy state
-  book(edit draft, "refused", Campaign { terms, buyer: "ann" }, 0) catch e {
-    return e.client_code()
-  }
-
-  "booked"
+  samples.refusal(state, draft => book(edit draft, "tried", Campaign { terms, buyer: "ann" }, 0))
 }
 
 test "a campaign gets the best sites that are far enough apart" {
@@ -35,16 +30,16 @@ test "starts are staggered to suit the crew, and each board still gets its whole
 
 test "a rival is kept out of sight, and the same brand isn't" {
   var state = agency(3)
-  inventory.add_sightline(edit state, "n1", "n2")
+  inventory.add_sightline(edit state, "n1", "n2", 0)
   _ = booked(edit state, sample_terms("fizz", 10, 1))
   expect refusal(state, sample_terms("pop", 10, 2)) == "too_few_sites"
-  expect refusal(state, sample_terms("fizz", 10, 2)) == "booked"
+  expect refusal(state, sample_terms("fizz", 10, 2)) == "done"
   expect sites_of(booked(edit state, sample_terms("pop", 10, 1))) == ["n3"]
 }
 
 test "a rival waits for a poster that's only covered after the weekend" {
   var state = agency(2)
-  inventory.add_sightline(edit state, "n1", "n2")
+  inventory.add_sightline(edit state, "n1", "n2", 0)
   _ = state.crews.update("van", crew => crew.days_off = [24, 25])
   expect booked(edit state, sample_terms("fizz", 10, 1))[0].cover.day == 26
 
@@ -78,8 +73,8 @@ test "a shared crew is saved for the district that has no other" {
 
 test "a campaign is refused if it's a cent over its budget, or would start today" {
   state = agency(2)
-  expect refusal(state, Terms { ..sample_terms("fizz", 10, 2), budget: 2_800 }) == "booked"
+  expect refusal(state, Terms { ..sample_terms("fizz", 10, 2), budget: 2_800 }) == "done"
   expect refusal(state, Terms { ..sample_terms("fizz", 10, 2), budget: 2_799 }) == "over_budget"
   expect refusal(state, sample_terms("fizz", 0, 1)) == "too_late"
-  expect refusal(state, sample_terms("fizz", 1, 1)) == "booked"
+  expect refusal(state, sample_terms("fizz", 1, 1)) == "done"
 }

@@ -5,7 +5,7 @@ fn span(from: Day, until: Day) -> Span { Span { from, until } }
 
 test "a poster takes its own board, and keeps rivals off those in sight for a day on each side" {
   var state = agency(3)
-  inventory.add_sightline(edit state, "n1", "n2")
+  inventory.add_sightline(edit state, "n1", "n2", 0)
   state.postings.put(("a", 1), sample_posting(cola("fizz"), 10, 24, wait: 2))
 
   expect busy_days(state, "n1", cola(each("fizz", "pop")), 0) == [span(10, 26)]

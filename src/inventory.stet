@@ -1,11 +1,35 @@
-// Changes to what the agency knows about its sites.
+// Changes to the agency's sites, brands and crews. None may spoil what's already booked.
 import error
+import ./crew { Crew }
+import ./days { Day, Span }
+import ./diary { Rota }
+import ./posting { Visit }
+import ./rules
+import ./site { Code, Site }
 import ./state { Sightline, State }
 
-pub fn add_sightline(edit state: State, a: Str, b: Str) {
+// New figures only apply to later bookings.
+pub fn save_site(edit state: State, id: Str, site: Site, today: Day) {
+  state.catch_up(id, today)
+  if state.open_on(id).any(((_, posting)) => posting.place != site.place) {
+    fail error.conflict("A site can't move while it has bookings.", code: "in_use")
+  }
+
+  state.sites.put(id, site)
+}
+
+pub fn add_sightline(edit state: State, a: Str, b: Str, today: Day) {
   if not state.sites.has(a) or not state.sites.has(b) { fail error.not_found() }
   if a == b {
     fail error.bad_request("A sightline joins two different sites.")
+  }
+
+  for site in [a, b] { state.catch_up(site, today) }
+  if not rules.can_face_each_other(state, a, b) {
+    fail error.conflict(
+      "Rivals have these two sites at the same time. Report one as lost, and have it covered.",
+      code: "rivals_in_sight",
+    )
   }
 
   state.sightlines.put((a, b), Sightline {})
@@ -16,4 +40,39 @@ pub fn remove_sightline(edit state: State, a: Str, b: Str) {
   if not state.sightlines.has((a, b)) { fail error.not_found() }
   state.sightlines.remove((a, b))
   state.sightlines.remove((b, a))
+}
+
+// Postings keep a copy of their brand's category, so it can't change under them.
+pub fn save_brand(edit state: State, id: Str, category: Code) {
+  if state.categories.get(id) != category and state.campaigns.count_by(it => it.brand, id) > 0 {
+    fail error.conflict("A brand's category is fixed once it has a campaign.", code: "in_use")
+  }
+
+  state.categories.put(id, category)
+}
+
+// Jobs after today that the crew can no longer do go to other crews, on the same days.
+pub fn save_crew(edit state: State, id: Str, crew: Crew, today: Day) {
+  state.crews.put(id, crew)
+  ahead = state.postings.all_by(it => it.jobs).under(id).from((id, today + 1)).to_map()
+  for key, stored in ahead {
+    var posting = stored.as_of(today)
+    for visit in posting.visits() {
+      if visit.crew != id or visit.day <= today { continue }
+      if rules.crew_can_make(state, posting, visit) { continue }
+      other = stand_in(state, posting.place.district, visit.day)
+      if visit == posting.paste { posting.paste = other } else { posting.cover = other }
+    }
+
+    if posting != stored { state.postings.put(key, posting) }
+  }
+}
+
+fn stand_in(state: State, district: Str, day: Day) -> Visit {
+  Rota(state, district, Span { from: day, until: day }).visit_on(day)
+    else fail error.with_sentence(
+      error.conflict(code: "no_crew"),
+      `No other crew in {district} can take over this crew's jobs on {date}.`,
+      [("district", district), ("date", "{days.date_of(day)}")],
+    )
 }

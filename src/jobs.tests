@@ -1,13 +1,7 @@
 import ./campaign { Terms }
 import ./inventory
 import ./posting { Brand }
-import ./samples { agency, booked, change, sample_terms }
-
-fn refusal(state: State, make_edit: fn(edit State) fails error.Error) -> Text {
-  var draft = copy state
-  make_edit(edit draft) catch e { return e.client_code() }
-  "done"
-}
+import ./samples { agency, booked, change, refusal, sample_terms }
 
 const fizz: PostingKey = ("fizz", 1)
 
@@ -30,7 +24,7 @@ test "a poster is pasted once within its days, and covered once after them" {
 
 test "a poster that's covered late holds up its own board, and rivals in sight of it" {
   var state = agency(3)
-  for other in ["n2", "n3"] { inventory.add_sightline(edit state, "n1", other) }
+  for other in ["n2", "n3"] { inventory.add_sightline(edit state, "n1", other, 0) }
   _ = booked(edit state, sample_terms("fizz", 10, 1))
   _ = booked(edit state, sample_terms("pop", 25, 2))
   car = sample_terms("zoom", 25, 1)

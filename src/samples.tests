@@ -1,4 +1,5 @@
 // Values that several modules' tests start from.
+import error
 import server/saved_state
 import ./booking
 import ./campaign { Campaign, Terms }
@@ -73,4 +74,11 @@ pub fn booked(edit state: State, terms: Terms) -> List<Posting> {
   id = terms.brand.name
   change(edit state, draft => booking.book(edit draft, id, Campaign { terms, buyer: "ann" }, 0))
   state.postings_of(id)
+}
+
+// Tries an edit on a copy, and returns the code that it's refused with, or "done".
+pub fn refusal(state: State, make_edit: fn(edit State) fails error.Error) -> Text {
+  var draft = copy state
+  make_edit(edit draft) catch e { return e.client_code() }
+  "done"
 }

@@ -25,10 +25,13 @@ pub CrewIndexes is store.Indexes<Text, Crew> {
   }
 }
 
-pub data CampaignIndexes { buyer: store.Index<Text> }
+pub data CampaignIndexes { buyer: store.Index<Text>, brand: store.Index<Text> }
 
 pub CampaignIndexes is store.Indexes<Text, Campaign> {
-  fn add_keys(edit self, _id: Text, campaign: Campaign) { @buyer.add(campaign.buyer) }
+  fn add_keys(edit self, _id: Text, campaign: Campaign) {
+    @buyer.add(campaign.buyer)
+    @brand.add(campaign.terms.brand.name)
+  }
 }
 
 // A campaign's id, and a number from 1 up.
@@ -71,6 +74,14 @@ pub fn State.in_sight_of(self, site: Str) -> List<Text> {
 // The postings that are up on a board, or are booked to go up on it.
 pub fn State.open_on(self, site: Str) -> List<(PostingKey, Posting)> {
   @postings.all_with_key(it => it.open, site).to_list()
+}
+
+// Gives up the days that have gone by on a board without their posters' being pasted.
+pub fn State.catch_up(edit self, site: Str, today: Day) {
+  for (key, posting) in @open_on(site) {
+    current = posting.as_of(today)
+    if current != posting { @postings.put(key, current) }
+  }
 }
 
 pub fn State.postings_of(self, campaign_id: Str) -> List<Posting> {

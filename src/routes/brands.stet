@@ -3,6 +3,7 @@ import json { Json }
 import server/http { Request, Response }
 import server/verbs { Verbs }
 import /src/access { Manager, Planner }
+import /src/inventory
 import /src/site { Code }
 import /src/state { database }
 import ./paging { Listing, Wanted }
@@ -25,7 +26,7 @@ fn list(_: Planner, request: Request, wanted: Wanted) -> Listing<BrandView> {
 
 fn save(manager: Manager, request: Request, id: Code, form: BrandForm) -> Response {
   database.write(request, manager.caller, (state, _) => {
-    state.categories.put(id, form.category)
+    inventory.save_brand(edit state, id, form.category)
     http.json_of(200, BrandView { id, category: form.category })
   })
 }

@@ -6,6 +6,7 @@ import server/verbs { Verbs }
 import /src/access { Manager, Planner }
 import /src/crew { Crew, JobsPerDay }
 import /src/days { SentDate, Weekday }
+import /src/inventory
 import /src/site { Code }
 import /src/state { database }
 import ./paging { Listing, Wanted }
@@ -59,7 +60,7 @@ fn save(manager: Manager, request: Request, id: Code, form: CrewForm) -> Respons
       days_off: form.days_off.map(date => days.day_of(date)),
     }
 
-    state.crews.put(id, crew)
+    inventory.save_crew(edit state, id, crew, days.today(tx.now))
     http.json_of(200, view(id, crew))
   })
 }

@@ -3,6 +3,7 @@ import json { Json }
 import server/http { Request, Response }
 import server/verbs { Verbs }
 import /src/access { Manager, Planner }
+import /src/days
 import /src/inventory
 import /src/site { Code, DailyAudience, DailyRate, Meters, Place, Site }
 import /src/state { database, State }
@@ -53,17 +54,17 @@ fn list(_: Planner, request: Request, wanted: Wanted) -> Listing<SiteView> {
 }
 
 fn save(manager: Manager, request: Request, id: Code, form: SiteForm) -> Response {
-  database.write(request, manager.caller, (state, _) => {
+  database.write(request, manager.caller, (state, tx) => {
     place = Place { district: form.district, road: form.road, position: form.position_m }
     site = Site { place, audience: form.daily_audience, rate: form.daily_rate_cents }
-    state.sites.put(id, site)
+    inventory.save_site(edit state, id, site, days.today(tx.now))
     http.json_of(200, view(state, id, site))
   })
 }
 
 fn add_sightline(manager: Manager, request: Request, id: Code, other: Code) -> Response {
-  database.write(request, manager.caller, (state, _) => {
-    inventory.add_sightline(edit state, id, other)
+  database.write(request, manager.caller, (state, tx) => {
+    inventory.add_sightline(edit state, id, other, days.today(tx.now))
     http.empty(204)
   })
 }

@@ -1,0 +1,42 @@
+import ./samples { agency, booked, change, refusal, sample_terms }
+
+test "a sightline can't be added between rivals, unless their posters never went up" {
+  var state = agency(2)
+  for brand in ["fizz", "pop"] { _ = booked(edit state, sample_terms(brand, 10, 1)) }
+  expect refusal(state, draft => add_sightline(edit draft, "n1", "n2", 0)) == "rivals_in_sight"
+  change(edit state, draft => add_sightline(edit draft, "n1", "n2", 24))
+}
+
+test "a booked site can be repriced for later campaigns, but can't move" {
+  var state = agency(1)
+  _ = booked(edit state, sample_terms("fizz", 10, 1))
+  var site = state.sites.get("n1") else panic("the sample has one")
+  site.rate = 999
+  change(edit state, draft => save_site(edit draft, "n1", site, 0))
+  expect state.postings_of("fizz")[0].price() == 1_400
+
+  site.place.position = 50
+  expect refusal(state, draft => save_site(edit draft, "n1", site, 0)) == "in_use"
+}
+
+test "a brand's category is fixed by its first campaign" {
+  var state = agency(1)
+  for category in ["car", "cola"] { save_brand(edit state, "fizz", category) }
+  _ = booked(edit state, sample_terms("fizz", 10, 1))
+  expect refusal(state, draft => save_brand(edit draft, "fizz", "cola")) == "done"
+  expect refusal(state, draft => save_brand(edit draft, "fizz", "car")) == "in_use"
+}
+
+test "a crew that's cut back hands over only the jobs that it can't do" {
+  var state = agency(3)
+  _ = booked(edit state, sample_terms("fizz", 10, 3))
+  van = state.crews.get("van") else panic("the sample has one")
+  smaller = Crew { ..van, jobs_per_day: 2, days_off: [24] }
+  expect refusal(state, draft => save_crew(edit draft, "van", smaller, 0)) == "no_crew"
+
+  change(edit state, draft => save_crew(edit draft, "truck", van, 0))
+  change(edit state, draft => save_crew(edit draft, "van", smaller, 0))
+  postings = state.postings_of("fizz")
+  expect postings.count(each => each.paste == Visit { day: 10, crew: "van" }) == 2
+  expect postings.all(each => each.cover == Visit { day: 24, crew: "truck" })
+}
