@@ -22,7 +22,7 @@ pub data Terms {
 // Each board runs this long, from its own first day.
 pub fn Terms.run_days(self) -> Int { @fortnights * fortnight }
 
-pub data Campaign { terms: Terms, buyer: Text }
+pub data Campaign { terms: Terms, buyer: Text, is_canceled: Bool = false }
 
 // `price` is what the campaign will have cost if it runs as it's now booked, and `waived` is what
 // the agency bears on top of that.

@@ -28,7 +28,7 @@ pub fn busy_days(
   today: Day,
   except: PostingKey? = none,
 ) -> List<Span> {
-  var busy = List<Span>()
+  var busy = state.lost_days(site)
   for (key, other) in state.open_on(site) {
     if some(key) != except { busy.push(expected_hold(other, today)) }
   }
@@ -93,6 +93,14 @@ pub fn Rota.look_up(edit self, state: State, day: Day) {
 }
 
 pub fn Rota.visit_on(self, day: Day) -> Visit? { Visit { day, crew: try @free.get(day) } }
+
+pub fn Rota.first_visit(self, days: Span) -> Visit? {
+  for day in days.from..days.until {
+    if @visit_on(day) is some(visit) { return visit }
+  }
+
+  none
+}
 
 // ## Both
 

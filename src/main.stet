@@ -17,6 +17,7 @@ import ./routes/brands
 import ./routes/campaigns
 import ./routes/crews
 import ./routes/errors
+import ./routes/losses
 import ./routes/sites
 import ./routes/work
 import ./state { database }
@@ -26,6 +27,7 @@ fn add_routes(edit router: http.Router<Text>) {
   brands.add_routes(edit router)
   campaigns.add_routes(edit router)
   crews.add_routes(edit router)
+  losses.add_routes(edit router)
   sites.add_routes(edit router)
   work.add_routes(edit router)
   router.health("/healthz", () => true)

@@ -53,6 +53,15 @@ pub fn Posting.as_of(self, today: Day) -> Posting {
   Posting { ..self, sold: Span { from: today, until: @sold.until } }
 }
 
+// Takes off the days from `day` on.
+pub fn Posting.stopped(self, day: Day) -> Posting {
+  claim every other: Int { result.sold.has(other) == (@sold.has(other) and other < day) }
+  claim result.is_up() == @is_up()
+
+  if @stage is :booked and day <= @sold.from { return @dropped() }
+  Posting { ..self, sold: Span { from: @sold.from, until: max(@sold.from, min(day, @sold.until)) } }
+}
+
 fn Posting.dropped(self) -> Posting {
   Posting { ..self, sold: Span { from: @sold.from, until: @sold.from }, stage: :dropped }
 }

@@ -3,7 +3,7 @@ import server/saved_state { Tx }
 import server/store
 import ./campaign { Campaign }
 import ./crew { Crew }
-import ./days { Day }
+import ./days { Day, Span }
 import ./posting { Posting, Visit }
 import ./rules
 import ./site { Code, Site }
@@ -38,12 +38,14 @@ pub CampaignIndexes is store.Indexes<Text, Campaign> {
 pub type PostingKey = (Text, Int)
 
 pub data PostingIndexes {
+  site: store.Index<Text>,
   open: store.Index<Text>,         // by site
   jobs: store.Index<(Text, Int)>,  // by the crew and the day of each visit that's still to be made
 }
 
 pub PostingIndexes is store.Indexes<PostingKey, Posting> {
   fn add_keys(edit self, _key: PostingKey, posting: Posting) {
+    @site.add(posting.site)
     if posting.is_open() { @open.add(posting.site) }
     if posting.stage is :booked { @jobs.add((posting.paste.crew, posting.paste.day)) }
     if posting.is_open() { @jobs.add((posting.cover.crew, posting.cover.day)) }
@@ -53,7 +55,8 @@ pub PostingIndexes is store.Indexes<PostingKey, Posting> {
 pub type State {
   pub sites: store.Table<Text, Site, store.InMemory, SiteIndexes> = store.Table(),
   pub sightlines: store.Table<(Text, Text), Sightline> = store.Table(),
-  pub categories: store.Table<Text, Code> = store.Table(),  // by brand
+  pub losses: store.Table<(Text, Text), Span> = store.Table(),  // by site and id
+  pub categories: store.Table<Text, Code> = store.Table(),      // by brand
   pub crews: store.Table<Text, Crew, store.InMemory, CrewIndexes> = store.Table(),
   pub campaigns: store.Table<Text, Campaign, store.InMemory, CampaignIndexes> = store.Table(),
   pub postings: store.Table<PostingKey, Posting, store.InMemory, PostingIndexes> = store.Table(),
@@ -69,6 +72,13 @@ pub fn State.sites_in(self, district: Str) -> List<(Text, Site)> {
 
 pub fn State.in_sight_of(self, site: Str) -> List<Text> {
   @sightlines.all().under(site).keys().map(((_, other)) => other)
+}
+
+pub fn State.lost_days(self, site: Str) -> List<Span> { @losses.all().under(site).values() }
+
+// For an id that came from the stored data.
+pub fn State.campaign(self, id: Str) -> Campaign {
+  @campaigns.get(id) else panic("campaigns are never removed")
 }
 
 // The postings that are up on a board, or are booked to go up on it.
@@ -106,7 +116,7 @@ pub State is saved_state.Stored {
   // This runs after every change, whichever route made it. If a rule is broken, nothing is saved.
   fn rules(before: State, after: State, edit tx: Tx) {
     // A new table won't compile until it's listed here. Give it a rule, or write `name: _`.
-    State { sites, sightlines, categories: _, crews, campaigns, postings } = after
+    State { sites, sightlines, losses, categories: _, crews, campaigns, postings } = after
 
     has_own_board = postings.all_changes(before.postings, (key, _, new) => {
       new is some(posting) and rules.has_board_to_itself(after, key, posting)
@@ -131,6 +141,21 @@ pub State is saved_state.Stored {
       "rivals are never in sight of each other",
       postings_are_apart and sightlines_are_clear,
     )
+
+    sells_no_lost_day = postings.all_new_values(
+      before.postings,
+      posting => posting,
+      posting => {
+        after.lost_days(posting.site).all(lost => not lost.overlaps(posting.sold))
+      },
+    )
+
+    loses_no_sold_day = losses.all_changes(before.losses, ((site, _), _, new) => {
+      lost = new else return true
+      postings.all_with_key(it => it.site, site).values().all(each => not each.sold.overlaps(lost))
+    })
+
+    tx.guard_rule("a lost day is never sold", sells_no_lost_day and loses_no_sold_day)
 
     visits_fit = postings.all_changes(before.postings, (_, was, new) => {
       posting = new else return true

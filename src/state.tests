@@ -49,6 +49,16 @@ test "a rival can't go up in sight of a poster that's covered late" {
   }) == rivals
 }
 
+test "a lost day is never sold, whichever was saved first" {
+  lost = Span { from: 23, until: 40 }
+  expect broken_by(state => state.losses.put(("n1", "a"), lost)) == "a lost day is never sold"
+
+  var state = with_fizz()
+  state.losses.put(("n3", "a"), lost)
+  expect broken_rule(state, after => add_campaign(edit after, "pop", "n3", 10))
+    == "a lost day is never sold"
+}
+
 test "a crew is booked only for what it can do" {
   crews = "a crew is booked only for what it can do"
   expect broken_by(state => {

@@ -12,6 +12,7 @@ import /src/posting { Brand }
 import /src/selection { BoardCount, max_boards, Want }
 import /src/site { Code, Meters }
 import /src/state { database, State }
+import /src/stopping
 import ./paging { Listing, Wanted }
 import ./views { CampaignView, Summary }
 
@@ -20,6 +21,7 @@ pub fn add_routes(edit router: http.Router<Text>) {
   router.read("GET /campaigns/:id", show)
   router.write("POST /campaigns", book)
   router.write("POST /quotes", quote)
+  router.write("POST /campaigns/:id/cancel", cancel)
 }
 
 fn list(caller: SignedIn<Text>, request: Request, wanted: Wanted) -> Listing<Summary> {
@@ -90,4 +92,12 @@ fn add_campaign(edit state: State, edit tx: Tx, form: CampaignForm) -> CampaignV
   (id, campaign, today) = (tx.new_id(), Campaign { terms, buyer: form.buyer }, days.today(tx.now))
   booking.book(edit state, id, campaign, today)
   views.in_full(state, id, campaign, today)
+}
+
+fn cancel(planner: Planner, request: Request, id: Str) -> Response {
+  database.write(request, planner, (state, tx) => {
+    today = days.today(tx.now)
+    stopping.cancel(edit state, id, today)
+    http.json_of(200, views.in_full(state, id, state.campaign(id), today))
+  })
 }

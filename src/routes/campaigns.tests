@@ -81,3 +81,15 @@ test "the day changes at midnight in the agency's time zone" {
     expect agency.boss.post("/quotes", form).text_at("error") == "too_late"
   })
 }
+
+test "a campaign that's canceled before it starts costs nothing, and its sites can be sold again" {
+  with_server(() => {
+    agency = open_agency()
+    form = campaign_form("fizz", agency.buyer_id, "2027-03-08", 4)
+    id = agency.boss.post("/campaigns", form).text_at("id")
+    expect agency.boss.post("/campaigns", form).status() == 409
+    expect agency.boss.post("/campaigns/{id}/cancel", "").int_at("price_cents") == 0
+    expect agency.boss.post("/campaigns", form).status() == 201
+    expect agency.boss.post("/campaigns/nothing/cancel", "").status() == 404
+  })
+}

@@ -13,6 +13,7 @@ pub data Summary {
   buyer: Text,
   start: Date,
   fortnights: Int,
+  is_canceled: Bool,
   budget_cents: Int,
   price_cents: Int,
   waived_cents: Int,
@@ -53,6 +54,7 @@ pub fn summary(state: State, id: Str, campaign: Campaign, today: Day) -> Summary
     buyer: campaign.buyer,
     start: date_of(campaign.terms.start),
     fortnights: campaign.terms.fortnights,
+    is_canceled: campaign.is_canceled,
     budget_cents: campaign.terms.budget,
     price_cents: bill.price,
     waived_cents: bill.waived,

@@ -1,0 +1,47 @@
+// Posters that stop early, because their site is lost or their campaign is canceled.
+import error
+import ./days { Day, Span }
+import ./diary { Rota }
+import ./posting { Posting }
+import ./state { PostingKey, State }
+
+// Takes a site off sale for those days, which may have begun already. Each poster that had any of
+// them stops at the first. Returns the ids of the campaigns that they belong to, oldest first.
+pub fn lose_site(edit state: State, site: Str, loss_id: Str, lost: Span, today: Day) -> List<Text> {
+  if not state.sites.has(site) { fail error.not_found() }
+
+  state.catch_up(site, today)
+  state.losses.insert((site, loss_id), lost)
+  var affected = Set<Text>()
+  for (key, posting) in state.postings.all_with_key(it => it.site, site).to_list() {
+    if not posting.sold.overlaps(lost) { continue }
+    stop(edit state, key, posting, lost.from, today)
+    affected.add(key.0)
+  }
+
+  affected.keys()
+}
+
+pub fn cancel(edit state: State, id: Str, today: Day) {
+  if not state.campaigns.update(id, campaign => campaign.is_canceled = true) {
+    fail error.not_found()
+  }
+
+  for (key, posting) in state.postings.all().under(id).to_list() {
+    if posting.is_open() { stop(edit state, key, posting.as_of(today), today, today) }
+  }
+}
+
+// A poster that has gone up keeps its board, and keeps rivals away, until it's covered.
+fn stop(edit state: State, key: PostingKey, posting: Posting, day: Day, today: Day) {
+  var stopped = posting.stopped(day)
+  first = max(stopped.sold.until, today + 1)
+  if stopped.is_open() and first < stopped.cover.day {
+    sooner = Span { from: first, until: stopped.cover.day }
+    if Rota(state, stopped.place.district, sooner).first_visit(sooner) is some(visit) {
+      stopped.cover = visit
+    }
+  }
+
+  state.postings.put(key, stopped)
+}
