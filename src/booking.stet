@@ -2,8 +2,8 @@
 import error
 import ./campaign { Campaign, Terms }
 import ./days { Day, Span }
-import ./diary { Rota, Run }
-import ./posting { Posting, Visit }
+import ./diary { Rota, Start }
+import ./posting { Posting }
 import ./selection { BoardCount, Shortage, Want }
 import ./site { Site }
 import ./state { State }
@@ -38,15 +38,12 @@ pub fn book(edit state: State, id: Str, campaign: Campaign, today: Day) {
 // A site that the campaign could have, and on how many different days it could start.
 data Opening { id: Text, site: Site, busy: List<Span>, start_count: Int }
 
-// A way to give a board its whole run.
-data Start { paste: Visit, run: Run }
-
 fn rota_for(state: State, terms: Terms, district: Str) -> Rota {
   until = terms.start + terms.stagger_days + terms.run_days()
   Rota(state, district, Span { from: terms.start, until })
 }
 
-// Earliest first.
+// The ways to give a board its whole run, earliest first.
 fn starts(terms: Terms, busy: [Span], rota: Rota) -> List<Start> {
   var found = List<Start>()
   for day in terms.start..=(terms.start + terms.stagger_days) {
@@ -103,10 +100,10 @@ fn book_crews(edit state: State, id: Str, terms: Terms, district: Str, chosen: [
   var rota = rota_for(state, terms, district)
   for opening in chosen.sorted_by(each => (each.start_count, -each.site.audience)) {
     possible = starts(terms, opening.busy, rota)
-    Start { paste, run } = possible.first() else continue
-    state.add_posting(id, run.posting(terms.brand, opening.id, opening.site, paste))
-    rota.look_up(state, paste.day)
-    rota.look_up(state, run.cover.day)
+    start = possible.first() else continue
+    state.add_posting(id, start.posting(terms.brand, opening.id, opening.site))
+    rota.look_up(state, start.paste.day)
+    rota.look_up(state, start.run.cover.day)
   }
 }
 

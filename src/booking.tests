@@ -1,5 +1,6 @@
 import ./crew { Crew }
 import ./inventory
+import ./posting { Visit }
 import ./samples { agency, booked, sample_terms }
 import ./site { Place }
 

@@ -7,6 +7,7 @@ import ./site { Code, Meters }
 pub type Budget = Int where 0 <= it <= 1_000_000_000_000  // in cents
 pub type Fortnights = Int where 1 <= it <= 26
 pub type StaggerDays = Int where 0 <= it < fortnight
+pub type GraceDays = Int where 0 <= it <= 4 * fortnight
 
 // What a planner asks for. None of it changes once it's booked.
 pub data Terms {
@@ -14,6 +15,7 @@ pub data Terms {
   start: Day,
   fortnights: Fortnights,
   stagger_days: StaggerDays,  // how long after `start` a poster may go up
+  grace_days: GraceDays,      // how much longer the campaign may run, to make up a missing audience
   spacing: Meters,
   budget: Budget,
   wants: List<Want>,
@@ -21,6 +23,9 @@ pub data Terms {
 
 // Each board runs this long, from its own first day.
 pub fn Terms.run_days(self) -> Int { @fortnights * fortnight }
+
+// Nothing is sold from this day on.
+pub fn Terms.deadline(self) -> Day { @start + @stagger_days + @run_days() + @grace_days }
 
 pub data Campaign { terms: Terms, buyer: Text, is_canceled: Bool = false }
 
@@ -40,4 +45,18 @@ pub fn Campaign.bill(self, postings: [Posting], today: Day) -> Bill {
   price = min(full_price, @terms.budget)
   charged = min(postings.sum(each => each.charge(today)), price)
   Bill { price, waived: full_price - price, charged }
+}
+
+// Each of these counts a person once for each day and board.
+pub data Audience { promised: Int, expected: Int, missing: Int }
+
+// The buyer was promised a whole run on each of the boards that were first booked.
+pub fn Campaign.audience(self, postings: [Posting]) -> Audience {
+  daily = postings.sum(each => if each.is_replacement { 0 } else { Int(each.audience) })
+  (promised, expected) = (daily * @terms.run_days(), postings.sum(each => each.expected_audience()))
+  Audience {
+    promised,
+    expected,
+    missing: if @is_canceled { 0 } else { max(promised - expected, 0) },
+  }
 }

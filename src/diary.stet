@@ -94,6 +94,12 @@ pub fn Rota.look_up(edit self, state: State, day: Day) {
 
 pub fn Rota.visit_on(self, day: Day) -> Visit? { Visit { day, crew: try @free.get(day) } }
 
+// A visit that's being moved can stay where it is, even if its crew is now full.
+pub fn Rota.with_visit(take self, visit: Visit) -> Rota {
+  @free[visit.day] = visit.crew
+  self
+}
+
 pub fn Rota.first_visit(self, days: Span) -> Visit? {
   for day in days.from..days.until {
     if @visit_on(day) is some(visit) { return visit }
@@ -107,9 +113,21 @@ pub fn Rota.first_visit(self, days: Span) -> Visit? {
 // Days that can be sold, and the visit that covers the poster after them.
 pub data Run { sold: Span, cover: Visit }
 
-pub fn Run.posting(self, brand: Brand, id: Str, site: Site, paste: Visit) -> Posting {
-  Site { place, audience, rate, .. } = site
-  Posting { brand, site: id, place, audience, rate, sold: @sold, paste, cover: @cover }
+// A run, and the visit that pastes the poster for it.
+pub data Start { paste: Visit, run: Run }
+
+pub fn Start.posting(self, brand: Brand, id: Str, site: Site) -> Posting {
+  Site { place, audience, rate } = site
+  Posting {
+    brand,
+    site: id,
+    place,
+    audience,
+    rate,
+    sold: @run.sold,
+    paste: @paste,
+    cover: @run.cover,
+  }
 }
 
 // Returns as many of the `wanted` days as the board and the crews allow, starting with the first.
@@ -136,4 +154,25 @@ pub fn longest_run(busy: [Span], rota: Rota, wanted: Span) -> Run? {
   }
 
   none
+}
+
+// Returns the earliest run of that many days within `window`, or else the longest.
+pub fn best_start(busy: [Span], rota: Rota, days: Int, window: Span) -> Start? {
+  var best: Start? = none, day = window.from
+  while day < window.until {
+    if busy.first_where(span => span.has(day)) is some(span) {
+      day = span.until
+      continue
+    }
+
+    gap = Span { from: day, until: min(free_until(busy, day), window.until) }
+    day = gap.until
+    paste = rota.first_visit(gap) else continue
+    wanted = Span { from: paste.day, until: min(paste.day + days, window.until) }
+    run = longest_run(busy, rota, wanted) else continue
+    if run.sold.size() == days { return Start { paste, run } }
+    if run.sold.size() > (best?.run.sold.size() else 0) { best = Start { paste, run } }
+  }
+
+  best
 }

@@ -27,6 +27,7 @@ pub data Posting {
   paste: Visit,
   cover: Visit,
   stage: Stage = :booked,
+  is_replacement: Bool = false,
 } where paste.day <= sold.from and sold.until <= cover.day
 
 pub fn Posting.is_up(self) -> Bool { @stage is :up(_) }

@@ -33,6 +33,7 @@ pub fn sample_terms(brand: Code, start: Day, boards: Int) -> Terms {
     start,
     fortnights: 1,
     stagger_days: 3,
+    grace_days: 14,
     spacing: 0,
     budget: 1_000_000,
     wants: [Want { district: "north", boards }],

@@ -6,7 +6,7 @@ import server/saved_state { Tx }
 import server/verbs { Verbs }
 import /src/access { Planner }
 import /src/booking
-import /src/campaign { Budget, Campaign, Fortnights, StaggerDays, Terms }
+import /src/campaign { Budget, Campaign, Fortnights, GraceDays, StaggerDays, Terms }
 import /src/days { SentDate }
 import /src/posting { Brand }
 import /src/selection { BoardCount, max_boards, Want }
@@ -60,6 +60,7 @@ data CampaignForm is Json {
   districts: Wants,
   spacing_m: Meters = 300,
   stagger_days: StaggerDays = 3,
+  grace_days: GraceDays = 14,
 }
 
 fn book(planner: Planner, request: Request, form: CampaignForm) -> Response {
@@ -84,6 +85,7 @@ fn add_campaign(edit state: State, edit tx: Tx, form: CampaignForm) -> CampaignV
     start: days.day_of(form.start),
     fortnights: form.fortnights,
     stagger_days: form.stagger_days,
+    grace_days: form.grace_days,
     spacing: form.spacing_m,
     budget: form.budget_cents,
     wants: form.districts.map(want => Want { district: want.district, boards: want.boards }),

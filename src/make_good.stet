@@ -1,0 +1,191 @@
+// Makes up a campaign's missing audience, with replacement sites or extra days.
+import ./campaign { Campaign }
+import ./days { Day, Span }
+import ./diary { Rota, Start }
+import ./posting { Posting }
+import ./site { DailyAudience, Site }
+import ./state { PostingKey, State }
+
+// `preferred` is when replacements should start if they can, such as the first day of a loss. What
+// can't be made up is left missing, and this can be called again once more is free.
+pub fn make_good(edit state: State, id: Str, preferred: Day, today: Day) {
+  campaign = state.campaign(id)
+  (earliest, deadline) = (max(campaign.terms.start, today + 1), campaign.terms.deadline())
+  if earliest >= deadline { return }
+
+  for (key, posting) in state.postings.all().under(id).to_list() {
+    if posting.as_of(today) != posting { state.postings.put(key, posting.as_of(today)) }
+  }
+
+  var search = Search { id, campaign, today, postings: state.postings_of(id) }
+  if earliest < preferred < deadline {
+    search.run(edit state, Span { from: preferred, until: deadline })
+  }
+
+  search.run(edit state, Span { from: earliest, until: deadline })
+}
+
+// `postings` is kept the same as the campaign's rows. `rotas` is by district, and is filled as it's
+// needed.
+type Search {
+  id: Text,
+  campaign: Campaign,
+  today: Day,
+  postings: List<Posting>,
+  rotas: Map<Text, Rota> = Map(),
+}
+
+// A way to reach more people, and what one day of it costs and reaches.
+data Offer { remedy: Remedy, rate: Int, audience: DailyAudience }
+type Remedy = extra_days(at: Int) | replacement(id: Text, site: Site)
+
+// A district's audience is made up in that district if it can be, and otherwise in the campaign's
+// others. Replacements go up and come down within `window`.
+fn Search.run(edit self, edit state: State, window: Span) {
+  districts = @campaign.terms.wants.map(want => Text(want.district))
+  for district in districts {
+    local = @postings.filter(posting => posting.place.district == district)
+    @make_up(edit state, [district], min(@campaign.audience(local).missing, @missing()), window)
+  }
+
+  if districts.size > 1 { @make_up(edit state, districts, @missing(), window) }
+}
+
+fn Search.missing(self) -> Int { @campaign.audience(@postings).missing }
+
+fn Search.make_up(edit self, edit state: State, districts: [Text], missing: Int, window: Span) {
+  if missing == 0 { return }
+  @load_rotas(state, districts)
+  offers = @offers(state, districts)
+  if @replace_with_one_site(edit state, offers, missing, window) { return }
+
+  // Taking the best value first keeps down what the agency has to waive.
+  var left = missing
+  for offer in offers.sorted_by(
+    each => (F64(each.rate) / F64(each.audience), each.remedy is :replacement(_, _), -each.audience)
+  ) {
+    days = days_to_reach(left, offer.audience)
+    added = match offer.remedy {
+      :extra_days(at) => @extend(edit state, at, days)
+      :replacement(id, site) => {
+        start = @best_start(state, id, site, days, window) else continue
+        @replace(edit state, id, site, start)
+        start.run.sold.size()
+      }
+    }
+
+    left -= added * offer.audience
+    if left <= 0 { return }
+  }
+}
+
+fn Search.offers(self, state: State, districts: [Text]) -> List<Offer> {
+  var offers = List<Offer>()
+  for at, posting in @postings {
+    is_running = posting.is_open() and @today < posting.sold.until
+    if is_running and districts.has(posting.place.district) {
+      offers.push(Offer { remedy: :extra_days(at), rate: posting.rate, audience: posting.audience })
+    }
+  }
+
+  for district in districts {
+    for (id, site) in state.sites_in(district) {
+      offers.push(Offer {
+        remedy: :replacement(id, site),
+        rate: site.rate,
+        audience: site.audience,
+      })
+    }
+  }
+
+  offers
+}
+
+// The first choice is the cheapest single site that makes it all up within the budget.
+fn Search.replace_with_one_site(
+  edit self,
+  edit state: State,
+  offers: [Offer],
+  missing: Int,
+  window: Span,
+) -> Bool {
+  unspent = @campaign.terms.budget - @campaign.bill(@postings, @today).price
+  possible = offers.filter(offer => {
+    days = days_to_reach(missing, offer.audience)
+    days <= window.size() and days * offer.rate <= unspent
+  })
+
+  for offer in possible.sorted_by(
+    each => (days_to_reach(missing, each.audience) * each.rate, -each.audience)
+  ) {
+    :replacement(id, site) = offer.remedy else continue
+    days = days_to_reach(missing, offer.audience)
+    start = @best_start(state, id, site, days, window) else continue
+    if start.run.sold.size() < days { continue }
+    @replace(edit state, id, site, start)
+    return true
+  }
+
+  false
+}
+
+// The fewest days on a board that reach `missing` people.
+fn days_to_reach(missing: Int, audience: DailyAudience) -> Int {
+  require missing > 0
+  claim (result - 1) * audience < missing <= result * audience
+
+  missing.ceil_div(audience)
+}
+
+fn Search.best_start(self, state: State, id: Str, site: Site, days: Int, window: Span) -> Start? {
+  terms = @campaign.terms
+  busy = diary.busy_days(state, id, terms.brand, @today)
+    + diary.crowded_days(@postings, site.place, terms.spacing)
+  diary.best_start(busy, @rota(site.place.district), days, window)
+}
+
+fn Search.replace(edit self, edit state: State, id: Str, site: Site, start: Start) {
+  posting = Posting { ..start.posting(@campaign.terms.brand, id, site), is_replacement: true }
+  state.add_posting(@id, posting)
+  @postings.push(posting)
+  @refresh(state, [start.paste.day, start.run.cover.day])
+}
+
+// Keeps a poster up for as many as it can of `days` more, and returns how many that is.
+fn Search.extend(edit self, edit state: State, at: Int, days: Int) -> Int {
+  (terms, posting) = (@campaign.terms, @postings[at])
+  key: PostingKey = (@id, at + 1)
+  busy = diary.busy_days(state, posting.site, terms.brand, @today, except: key)
+    + diary.crowded_days(@postings, posting.place, terms.spacing)
+  wanted = Span {
+    from: posting.sold.until,
+    until: min(posting.sold.until + days, terms.deadline()),
+  }
+
+  rota = @rota(posting.place.district).with_visit(posting.cover)
+  run = diary.longest_run(busy, rota, wanted) else return 0
+
+  sold = Span { from: posting.sold.from, until: run.sold.until }
+  @postings[at] = Posting { ..posting, sold, cover: run.cover }
+  state.postings.put(key, @postings[at])
+  @refresh(state, [posting.cover.day, run.cover.day])
+  run.sold.size()
+}
+
+fn Search.load_rotas(edit self, state: State, districts: [Text]) {
+  days = Span { from: max(@campaign.terms.start, @today + 1), until: @campaign.terms.deadline() }
+  for district in districts {
+    if not @rotas.has(district) { @rotas[district] = Rota(state, district, days) }
+  }
+}
+
+fn Search.rota(self, district: Str) -> read Rota {
+  @rotas.get(district) else panic("make_up loads its districts' rotas")
+}
+
+// Districts can share a crew, so a job in one can change the rota of another.
+fn Search.refresh(edit self, state: State, changed: [Day]) {
+  for _, edit rota in @rotas {
+    for day in changed { rota.look_up(state, day) }
+  }
+}

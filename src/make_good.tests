@@ -1,0 +1,108 @@
+import ./campaign { Terms }
+import ./days { end_of_time }
+import ./inventory
+import ./jobs
+import ./samples { agency, booked, change, sample_terms }
+import ./selection { Want }
+import ./site { Place }
+import ./stopping
+
+// Loses n1 for good from day 17, which takes 7 days of 1,000 people from a campaign that starts on
+// day 10. Returns Fizz's postings afterward.
+fn lose_n1(edit state: State) -> List<Posting> {
+  change(edit state, draft => {
+    lost = Span { from: 17, until: end_of_time }
+    for id in stopping.lose_site(edit draft, "n1", "loss", lost, 5) {
+      make_good(edit draft, id, 17, 5)
+    }
+  })
+
+  state.postings_of("fizz")
+}
+
+fn runs(postings: [Posting]) -> List<Text> {
+  postings.map(each => "{each.site} {each.sold.from}..{each.sold.until}")
+}
+
+fn missing(state: State) -> Int {
+  state.campaign("fizz").audience(state.postings_of("fizz")).missing
+}
+
+test "a lost site is replaced from the day that it's lost, for long enough to make up its audience" {
+  var state = agency(2)
+  _ = booked(edit state, Terms { ..sample_terms("fizz", 10, 1), spacing: 300 })
+  expect runs(lose_n1(edit state)) == ["n1 10..17", "n2 17..25"] and missing(state) == 0
+}
+
+test "with no site to spare, the other boards get extra days" {
+  var state = agency(2)
+  _ = booked(edit state, sample_terms("fizz", 10, 2))
+  _ = state.sites.update("n2", site => site.rate = 1_000_000)
+  expect runs(lose_n1(edit state)) == ["n1 10..17", "n2 10..32"] and missing(state) == 0
+}
+
+test "a replacement that costs more than the budget has left is waived, and never charged" {
+  var state = agency(2)
+  _ = booked(edit state, Terms { ..sample_terms("fizz", 10, 1), budget: 1_400 })
+  _ = state.sites.update("n2", site => site.rate = 300)
+  postings = lose_n1(edit state)
+  bill = state.campaign("fizz").bill(postings, 5)
+  expect missing(state) == 0 and bill.price == 1_400 and bill.waived == 700 + 8 * 300 - 1_400
+}
+
+test "a replacement keeps out of a rival's sight, and away from the campaign's other boards" {
+  var state = agency(6)
+  _ = booked(edit state, Terms { ..sample_terms("fizz", 10, 2), spacing: 150, grace_days: 0 })
+  inventory.add_sightline(edit state, "n2", "n5", 0)
+  expect booked(edit state, sample_terms("pop", 10, 1))[0].site == "n2"
+
+  // n4 is too near n3, and n5 can be seen with Pop's n2.
+  expect runs(lose_n1(edit state)) == ["n1 10..17", "n3 10..24", "n6 17..25"]
+}
+
+test "extra days stop short of a rival's booking, and the rest can be made up once it's canceled" {
+  var state = agency(3)
+  _ = booked(edit state, sample_terms("fizz", 10, 2))
+  state.losses.put(("n3", "closed"), Span { from: 0, until: 28 })
+  for site in ["n1", "n2"] { _ = state.sites.update(site, each => each.audience = 1) }
+  inventory.add_sightline(edit state, "n2", "n3", 0)
+  expect booked(edit state, sample_terms("pop", 28, 1))[0].site == "n3"
+
+  expect runs(lose_n1(edit state)) == ["n1 10..17", "n2 10..27"]
+  expect missing(state) == 7_000 - 3 * 990
+
+  change(edit state, draft => stopping.cancel(edit draft, "pop", 5))
+  change(edit state, draft => make_good(edit draft, "fizz", 0, 5))
+  expect missing(state) == 0
+}
+
+test "another of the campaign's districts makes up what the lost site's can't" {
+  var state = agency(1)
+  place = Place { district: "south", road: "quay", position: 0 }
+  state.sites.put("s1", Site { place, audience: 3_500, rate: 100 })
+  _ = state.crews.update("van", crew => crew.districts.push("south"))
+  wants: List<Want> = [Want { district: "north", boards: 1 }, Want { district: "south", boards: 1 }]
+  _ = booked(edit state, Terms { ..sample_terms("fizz", 10, 1), wants, budget: 2_800 })
+  _ = state.sites.update("s1", site => site.rate = 1_000)
+  expect runs(lose_n1(edit state)) == ["n1 10..17", "s1 10..26"]
+}
+
+test "days that a late crew missed can be made up, but not after the deadline or a cancellation" {
+  var state = agency(1)
+  _ = booked(edit state, Terms {
+    ..sample_terms("fizz", 10, 1),
+    stagger_days: 0,
+    grace_days: 2,
+    budget: 1_400,
+  })
+
+  jobs.paste(edit state, ("fizz", 1), 13)
+
+  var canceled = copy state
+  stopping.cancel(edit canceled, "fizz", 14)
+  make_good(edit canceled, "fizz", 0, 14)
+  expect runs(canceled.postings_of("fizz")) == ["n1 13..14"]
+
+  change(edit state, draft => make_good(edit draft, "fizz", 0, 14))
+  expect runs(state.postings_of("fizz")) == ["n1 13..26"] and missing(state) == 1_000
+}
