@@ -6,9 +6,9 @@ import ./posting { Posting }
 import ./site { DailyAudience, Site }
 import ./state { PostingKey, State }
 
-// `preferred` is when replacements should start if they can, such as the first day of a loss. What
-// can't be made up is left missing, and this can be called again once more is free.
-pub fn make_good(edit state: State, id: Str, preferred: Day, today: Day) {
+// `lost_from` is the first day of the loss that led to this, if one did. What can't be made up is
+// left missing, and this can be called again once more is free.
+pub fn make_good(edit state: State, id: Str, lost_from: Day?, today: Day) {
   campaign = state.campaign(id)
   (earliest, deadline) = (max(campaign.terms.start, today + 1), campaign.terms.deadline())
   if earliest >= deadline { return }
@@ -17,9 +17,12 @@ pub fn make_good(edit state: State, id: Str, preferred: Day, today: Day) {
     if posting.as_of(today) != posting { state.postings.put(key, posting.as_of(today)) }
   }
 
-  var search = Search { id, campaign, today, postings: state.postings_of(id) }
-  if earliest < preferred < deadline {
-    search.run(edit state, Span { from: preferred, until: deadline })
+  postings = state.postings_of(id)
+  var search = Search { id, campaign, today, has_lost_site: lost_from is not none, postings }
+
+  // Replacements begin with the loss if they can, and otherwise run before it.
+  if lost_from is some(from) and earliest < from < deadline {
+    search.run(edit state, Span { from, until: deadline })
   }
 
   search.run(edit state, Span { from: earliest, until: deadline })
@@ -31,6 +34,7 @@ type Search {
   id: Text,
   campaign: Campaign,
   today: Day,
+  has_lost_site: Bool,
   postings: List<Posting>,
   rotas: Map<Text, Rota> = Map(),
 }
@@ -57,7 +61,7 @@ fn Search.make_up(edit self, edit state: State, districts: [Text], missing: Int,
   if missing == 0 { return }
   @load_rotas(state, districts)
   offers = @offers(state, districts)
-  if @replace_with_one_site(edit state, offers, missing, window) { return }
+  if @has_lost_site and @replace_with_one_site(edit state, offers, missing, window) { return }
 
   // Taking the best value first keeps down what the agency has to waive.
   var left = missing
@@ -101,7 +105,8 @@ fn Search.offers(self, state: State, districts: [Text]) -> List<Offer> {
   offers
 }
 
-// The first choice is the cheapest single site that makes it all up within the budget.
+// The first choice for a lost site is the cheapest single one that makes it all up within the
+// budget.
 fn Search.replace_with_one_site(
   edit self,
   edit state: State,

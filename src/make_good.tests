@@ -72,7 +72,7 @@ test "extra days stop short of a rival's booking, and the rest can be made up on
   expect missing(state) == 7_000 - 3 * 990
 
   change(edit state, draft => stopping.cancel(edit draft, "pop", 5))
-  change(edit state, draft => make_good(edit draft, "fizz", 0, 5))
+  change(edit state, draft => make_good(edit draft, "fizz", none, 5))
   expect missing(state) == 0
 }
 
@@ -100,9 +100,9 @@ test "days that a late crew missed can be made up, but not after the deadline or
 
   var canceled = copy state
   stopping.cancel(edit canceled, "fizz", 14)
-  make_good(edit canceled, "fizz", 0, 14)
+  make_good(edit canceled, "fizz", none, 14)
   expect runs(canceled.postings_of("fizz")) == ["n1 13..14"]
 
-  change(edit state, draft => make_good(edit draft, "fizz", 0, 14))
+  change(edit state, draft => make_good(edit draft, "fizz", none, 14))
   expect runs(state.postings_of("fizz")) == ["n1 13..26"] and missing(state) == 1_000
 }

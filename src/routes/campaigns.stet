@@ -1,4 +1,4 @@
-// Booking campaigns, and looking at them.
+// Booking campaigns, and looking after them.
 import error
 import json { Json }
 import server/http { Created, Reply, Request, Response, SignedIn }
@@ -8,6 +8,7 @@ import /src/access { Planner }
 import /src/booking
 import /src/campaign { Budget, Campaign, Fortnights, GraceDays, StaggerDays, Terms }
 import /src/days { SentDate }
+import /src/make_good
 import /src/posting { Brand }
 import /src/selection { BoardCount, max_boards, Want }
 import /src/site { Code, Meters }
@@ -22,6 +23,7 @@ pub fn add_routes(edit router: http.Router<Text>) {
   router.write("POST /campaigns", book)
   router.write("POST /quotes", quote)
   router.write("POST /campaigns/:id/cancel", cancel)
+  router.write("POST /campaigns/:id/make-good", make_up)
 }
 
 fn list(caller: SignedIn<Text>, request: Request, wanted: Wanted) -> Listing<Summary> {
@@ -101,5 +103,14 @@ fn cancel(planner: Planner, request: Request, id: Str) -> Response {
     today = days.today(tx.now)
     stopping.cancel(edit state, id, today)
     http.json_of(200, views.in_full(state, id, state.campaign(id), today))
+  })
+}
+
+// For days that a late crew missed, or a loss that couldn't be made up when it was reported.
+fn make_up(planner: Planner, request: Request, id: Str) -> Response {
+  database.write(request, planner, (state, tx) => {
+    (campaign, today) = (error.found(state.campaigns.get(id)), days.today(tx.now))
+    make_good.make_good(edit state, id, none, today)
+    http.json_of(200, views.in_full(state, id, campaign, today))
   })
 }

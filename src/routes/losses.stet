@@ -6,6 +6,7 @@ import server/http { Created, Reply, Request, Response }
 import server/verbs { Verbs }
 import /src/access { Planner }
 import /src/days { date_of, day_of, end_of_time, SentDate, Span }
+import /src/make_good
 import /src/site { Code }
 import /src/state { database }
 import /src/stopping
@@ -49,6 +50,8 @@ fn report(planner: Planner, request: Request, id: Code, form: LossForm) -> Respo
   database.write(request, planner, (state, tx) => {
     (loss_id, lost, today) = (tx.new_id(), Span { from, until }, days.today(tx.now))
     affected = stopping.lose_site(edit state, id, loss_id, lost, today)
+    for each in affected { make_good.make_good(edit state, each, from, today) }
+
     campaigns = affected.map(each => views.summary(state, each, state.campaign(each), today))
     Created(Reported { loss: view(id, loss_id, lost), campaigns }).respond()
   })

@@ -1,5 +1,5 @@
-import server/scenarios
-import /src/scenes { campaign_form, open_agency, with_server }
+import server/scenarios { day, wait }
+import /src/scenes { campaign_form, logged_in, open_agency, with_server }
 
 with scenarios
 
@@ -16,5 +16,34 @@ test "a lost site is off sale until the loss is withdrawn" {
     expect boss.post("/quotes", form).text_at("error") == "too_few_sites"
     expect boss.delete("/sites/n1/losses/{id}").status() == 204
     expect boss.post("/quotes", form).status() == 200
+  })
+}
+
+test "a buyer who loses a site gets another, and pays for neither twice nor over the budget" {
+  with_server(() => {
+    agency = open_agency()
+    (boss, ann, fred) = (agency.boss, logged_in("ann"), logged_in("fred"))
+    form = campaign_form("fizz", agency.buyer_id, "2027-03-02", 1).replace("1000000", "1500")
+    path = "/campaigns/{boss.post("/campaigns", form).text_at("id")}"
+    wait(day)
+    expect fred.post("{path}/postings/1/paste", "").status() == 204
+
+    wait(day * 7)
+    reported = boss.post("/sites/n1/losses", `{"first_day":"2027-03-09"}`)
+    expect reported.json_at("campaigns.0.audience")
+      == `{"promised":14000,"expected":14920,"missing":0}`
+    seen = ann.get(path)
+    expect seen.text_at("postings.0.stage") == "awaiting_cover"
+    expect seen.text_at("postings.1.site") == "n2" and seen.int_at("price_cents") == 1_500
+
+    // The crew is two days late with the replacement, which a planner then makes up for.
+    wait(day * 3)
+    expect fred.post("{path}/postings/2/paste", "").status() == 204
+    expect ann.get(path).int_at("audience.missing") == 1_060
+    made_good = boss.post("{path}/make-good", "")
+    expect made_good.int_at("audience.missing") == 0 and made_good.int_at("postings.size") == 2
+
+    wait(day * 20)  // That's long enough for Ann's session to end.
+    expect logged_in("ann").get(path).int_at("charged_cents") == 1_500
   })
 }

@@ -2,7 +2,7 @@
 import format
 import json { Json }
 import time { Date }
-import /src/campaign { Campaign }
+import /src/campaign { Audience, Campaign }
 import /src/days { date_of, Day }
 import /src/posting { Posting, Visit }
 import /src/state { State }
@@ -18,7 +18,7 @@ pub data Summary {
   price_cents: Int,
   waived_cents: Int,
   charged_cents: Int,
-  expected_audience: Int,
+  audience: Audience,
 }
 
 pub Summary is Json
@@ -33,6 +33,7 @@ pub data PostingView {
   number: Int,
   site: Text,
   district: Text,
+  is_replacement: Bool,
   stage: Text,
   first_day: Date?,
   last_day: Date?,
@@ -59,7 +60,7 @@ pub fn summary(state: State, id: Str, campaign: Campaign, today: Day) -> Summary
     price_cents: bill.price,
     waived_cents: bill.waived,
     charged_cents: bill.charged,
-    expected_audience: postings.sum(posting => posting.expected_audience()),
+    audience: campaign.audience(postings),
   }
 }
 
@@ -78,6 +79,7 @@ fn of_posting(number: Int, posting: Posting, today: Day) -> PostingView {
     number,
     site: posting.site,
     district: posting.place.district,
+    is_replacement: posting.is_replacement,
     stage: match posting.stage {
       :booked => "booked"
       :up(_) => if today < posting.sold.until { "up" } else { "awaiting_cover" }
