@@ -25,7 +25,12 @@ pub fn make_good(edit state: State, id: Str, lost_from: Day?, today: Day) {
     search.run(edit state, Span { from, until: deadline })
   }
 
-  search.run(edit state, Span { from: earliest, until: deadline })
+  // A pass takes one stretch of days on each site, and a site may be free for several.
+  loop {
+    before = search.missing()
+    search.run(edit state, Span { from: earliest, until: deadline })
+    if search.missing() == before { return }
+  }
 }
 
 // `postings` is kept the same as the campaign's rows. `rotas` is by district, and is filled as it's

@@ -106,3 +106,13 @@ test "days that a late crew missed can be made up, but not after the deadline or
   change(edit state, draft => make_good(edit draft, "fizz", none, 14))
   expect runs(state.postings_of("fizz")) == ["n1 13..26"] and missing(state) == 1_000
 }
+
+test "a site that's only free for short stretches is used for each of them" {
+  var state = agency(2)
+  _ = booked(edit state, sample_terms("fizz", 10, 1))
+  for (from, until) in [(12, 13), (15, 16), (18, 19), (21, 99)] {
+    state.losses.put(("n2", "{from}"), Span { from, until })
+  }
+
+  expect lose_n1(edit state).size == 5 and missing(state) == 0
+}
