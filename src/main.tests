@@ -1,0 +1,94 @@
+// Tests that cover every route, and what survives a failure.
+import json
+import tasks
+import time
+import server/access_test { Customer }
+import server/request_search
+import server/scenarios { Reply, TestClient, day, wait }
+import ./scenes { add_person, campaign_form, crew_form, logged_in, open_agency, site_form }
+import ./scenes { with_server }
+
+with scenarios
+
+fn date_in(days: Int) -> Text { "{time.date(Clock.now() + day * days)}" }
+
+// A customer is a partner who buys a campaign and leads the crew that posts it, in a district of
+// their own. The campaign has begun, and has had a site lost and replaced.
+fn set_up_customer(name: Str) -> Customer {
+  boss = logged_in("boss")
+  id = add_person(boss, name, "partner")
+  for i in 1..=5 {
+    _ = boss.put("/sites/{name}-{i}", site_form(name, 500 * i, 1_000 - i, 100))
+  }
+
+  _ = boss.put("/sites/{name}-1/sightlines/{name}-2", "")
+  _ = boss.put("/brands/{name}", `{"category":"cola"}`)
+  every_day = `"weekdays":["mon","tue","wed","thu","fri","sat","sun"]`
+  crew = crew_form(id, 3).replace(`["north","south"]`, "[\"{name}\"],{every_day}")
+  expect boss.put("/crews/{name}", crew).status() == 200
+
+  form = campaign_form(name, id, date_in(1), 3).replace("north", name)
+  expect boss.post("/quotes", form).status() == 200
+  postings = "/campaigns/{boss.post("/campaigns", form).text_at("id")}/postings"
+  wait(day)
+
+  partner = logged_in(name)
+  for i in 1..=2 {
+    expect partner.post("{postings}/{i}/paste", "").status() == 204
+  }
+
+  loss = json.object().put("first_day", date_in(0)).finish()
+  expect boss.post("/sites/{name}-1/losses", loss).status() == 201
+  expect partner.post("{postings}/1/cover", "").status() == 204
+
+  Customer {
+    people: [partner],
+    staff: [boss],
+    staff_only: [
+      "/people/*",
+      "/sites/*",
+      "/losses",
+      "/brands/*",
+      "/crews",
+      "/crews/:id",
+      "/quotes",
+      "POST /campaigns",
+      "/campaigns/:id/cancel",
+      "/campaigns/:id/make-good",
+    ],
+  }
+}
+
+test "each route keeps partners apart" {
+  set_time_limit(5m)
+  access_test.run(with_server, set_up_customer)
+}
+
+// This fails if a generated request breaks a rule in state.stet, causes a panic or gets a 500. A
+// quote is never saved, so the search has nothing to find there.
+test "no sequence of requests breaks a rule" (seed: request_search.Seed) {
+  set_time_limit(5m)
+  request_search.run(with_server, seed, set_up_customer, except: ["POST /quotes"])
+}
+
+fn book(planner: TestClient, buyer_id: Str, i: Int) -> Reply {
+  form = campaign_form("fizz", buyer_id, "2027-03-08", 2)
+  planner.with_header("idempotency-key", "key-{i}").post("/campaigns", form)
+}
+
+// This runs many times, with a crash, a power loss, a full disk or a failed sync at each write.
+test "whatever fails, a confirmed booking is kept whole, and a retry doesn't book it twice" {
+  set_time_limit(5m)
+  with_server(() => {
+    agency = open_agency()
+    replies = simulate(() => tasks.map_index(2, i => book(agency.boss, agency.buyer_id, i)))
+    for reply in replies {
+      if reply.end is not :status(201) { continue }
+      expect agency.boss.get("/campaigns/{reply.text_at("id")}").body == reply.body
+    }
+
+    retries = tasks.map_index(2, i => book(agency.boss, agency.buyer_id, i))
+    expect retries.all(reply => reply.status() == 201 and reply.int_at("postings.size") == 2)
+    expect agency.boss.get("/campaigns").int_at("items.size") == 2
+  })
+}
