@@ -29,12 +29,17 @@ pub fn busy_days(
   except: PostingKey? = none,
 ) -> List<Span> {
   var busy = state.lost_days(site)
-  for (key, other) in state.open_on(site) {
-    if some(key) != except { busy.push(expected_hold(other, today)) }
+
+  // This runs for every site in a search, so it reads the rows in place, and doesn't call
+  // `open_on`.
+  for row in state.postings.all_with_key(it => it.open, site) {
+    if except is some(key) and row.key() == key { continue }
+    busy.push(expected_hold(row.value(), today))
   }
 
   for neighbor in state.in_sight_of(site) {
-    for (_, other) in state.open_on(neighbor) {
+    for row in state.postings.all_with_key(it => it.open, neighbor) {
+      other = row.value()
       if not other.brand.competes_with(brand) { continue }
 
       // Crews keep no order within a day, so one rival can't be pasted on the day that the other

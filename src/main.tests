@@ -23,9 +23,13 @@ fn set_up_customer(name: Str) -> Customer {
 
   _ = boss.put("/sites/{name}-1/sightlines/{name}-2", "")
   _ = boss.put("/brands/{name}", `{"category":"cola"}`)
+
+  // The idle crew has no jobs, so any change to it is allowed.
   every_day = `"weekdays":["mon","tue","wed","thu","fri","sat","sun"]`
-  crew = crew_form(id, 3).replace(`["north","south"]`, "[\"{name}\"],{every_day}")
-  expect boss.put("/crews/{name}", crew).status() == 200
+  for (crew_id, district) in [("{name}-idle", "{name}-elsewhere"), ("{name}", "{name}")] {
+    crew = crew_form(id, 3).replace(`["north","south"]`, "[\"{district}\"],{every_day}")
+    expect boss.put("/crews/{crew_id}", crew).status() == 200
+  }
 
   form = campaign_form(name, id, date_in(1), 3).replace("north", name)
   expect boss.post("/quotes", form).status() == 200
@@ -40,6 +44,7 @@ fn set_up_customer(name: Str) -> Customer {
   loss = json.object().put("first_day", date_in(0)).finish()
   expect boss.post("/sites/{name}-1/losses", loss).status() == 201
   expect partner.post("{postings}/1/cover", "").status() == 204
+  expect partner.get("/crews/{name}/jobs").int_at("jobs.size") > 0
 
   Customer {
     people: [partner],

@@ -33,8 +33,8 @@ pub fn make_good(edit state: State, id: Str, lost_from: Day?, today: Day) {
   }
 }
 
-// `postings` is kept the same as the campaign's rows. `rotas` is by district, and is filled as it's
-// needed.
+// `postings` is kept the same as the campaign's rows. `rotas`, by district, and `busy`, by site,
+// are filled as they're needed, since a search may come back to each of them several times.
 type Search {
   id: Text,
   campaign: Campaign,
@@ -42,6 +42,7 @@ type Search {
   has_lost_site: Bool,
   postings: List<Posting>,
   rotas: Map<Text, Rota> = Map(),
+  busy: Map<Text, List<Span>> = Map(),
 }
 
 // A way to reach more people, and what one day of it costs and reaches.
@@ -147,9 +148,16 @@ fn days_to_reach(missing: Int, audience: DailyAudience) -> Int {
   missing.ceil_div(audience)
 }
 
-fn Search.best_start(self, state: State, id: Str, site: Site, days: Int, window: Span) -> Start? {
-  terms = @campaign.terms
-  busy = diary.busy_days(state, id, terms.brand, @today)
+fn Search.best_start(
+  edit self,
+  state: State,
+  id: Str,
+  site: Site,
+  days: Int,
+  window: Span,
+) -> Start? {
+  (terms, today) = (@campaign.terms, @today)
+  busy = @busy.get_or_insert_by(id, () => diary.busy_days(state, id, terms.brand, today))
     + diary.crowded_days(@postings, site.place, terms.spacing)
   diary.best_start(busy, @rota(site.place.district), days, window)
 }
@@ -158,7 +166,7 @@ fn Search.replace(edit self, edit state: State, id: Str, site: Site, start: Star
   posting = Posting { ..start.posting(@campaign.terms.brand, id, site), is_replacement: true }
   state.add_posting(@id, posting)
   @postings.push(posting)
-  @refresh(state, [start.paste.day, start.run.cover.day])
+  @refresh(state, id, [start.paste.day, start.run.cover.day])
 }
 
 // Keeps a poster up for as many as it can of `days` more, and returns how many that is.
@@ -178,7 +186,7 @@ fn Search.extend(edit self, edit state: State, at: Int, days: Int) -> Int {
   sold = Span { from: posting.sold.from, until: run.sold.until }
   @postings[at] = Posting { ..posting, sold, cover: run.cover }
   state.postings.put(key, @postings[at])
-  @refresh(state, [posting.cover.day, run.cover.day])
+  @refresh(state, posting.site, [posting.cover.day, run.cover.day])
   run.sold.size()
 }
 
@@ -193,8 +201,10 @@ fn Search.rota(self, district: Str) -> read Rota {
   @rotas.get(district) else panic("make_up loads its districts' rotas")
 }
 
-// Districts can share a crew, so a job in one can change the rota of another.
-fn Search.refresh(edit self, state: State, changed: [Day]) {
+// A brand isn't its own rival, so only this site's days have changed. But districts can share a
+// crew, so a job in one can change the rota of another.
+fn Search.refresh(edit self, state: State, site: Str, changed: [Day]) {
+  _ = @busy.swap_remove(site)
   for _, edit rota in @rotas {
     for day in changed { rota.look_up(state, day) }
   }

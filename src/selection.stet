@@ -116,7 +116,8 @@ fn best_set(boards: [Board], lanes: [Lane], score: fn(Board) -> F64) -> Found {
   var chosen = List<Int>(), crowding = List.filled(boards.size, 0)
   for at, lane in lanes {
     free = lane.members.filter(member => crowding[member] == 0)
-    picked = best_in_lane(boards, free, lane.want.boards, score) else return :short(at)
+    short_list = contenders(boards, free, lane.want.boards, score)
+    picked = best_in_lane(boards, short_list, lane.want.boards, score) else return :short(at)
     for member in picked { add_crowding(edit crowding, boards[member], 1) }
     chosen.extend(picked)
   }
@@ -127,6 +128,25 @@ fn best_set(boards: [Board], lanes: [Lane], score: fn(Board) -> F64) -> Found {
 // `crowding` counts, for each board, the chosen ones that are too near it, including itself.
 fn add_crowding(edit crowding: List<Int>, board: Board, change: Int) {
   for at in board.near_from..board.near_until { crowding[at] += change }
+}
+
+// Leaves out the members that a best set has no need of. A board is too near at most two of any
+// spaced set. So once the top scorers include 2 * count - 1 spaced boards, one of those is always
+// free to stand in for a lower scorer.
+fn contenders(boards: [Board], members: [Int], count: Int, score: fn(Board) -> F64) -> List<Int> {
+  var ranked = members.map(member => (-score(boards[member]), member))
+  ranked.sort_by(each => each.0)
+  var kept = List<Int>(), spaced = 0, crowding = List.filled(boards.size, 0)
+  for (_, member) in ranked {
+    if spaced == 2 * count - 1 { break }
+    kept.push(member)
+    if crowding[member] == 0 {
+      add_crowding(edit crowding, boards[member], 1)
+      spaced += 1
+    }
+  }
+
+  kept.sorted()
 }
 
 // Returns the `count` spaced members with the highest total score, or none if there aren't so many.
