@@ -6,7 +6,7 @@ import ./diary { Rota }
 import ./posting { Visit }
 import ./rules
 import ./site { Code, Site }
-import ./state { Sightline, State }
+import ./state { PostingKey, Sightline, State }
 
 // New figures only apply to later bookings.
 pub fn save_site(edit state: State, id: Str, site: Site, today: Day) {
@@ -19,6 +19,18 @@ pub fn save_site(edit state: State, id: Str, site: Site, today: Day) {
 }
 
 pub fn add_sightline(edit state: State, a: Str, b: Str, today: Day) {
+  claim if succeeds {
+    every one: PostingKey, other: PostingKey {
+      if state.postings.row(one) is some(x) and state.postings.row(other) is some(y) {
+        not (x.site == a
+          and y.site == b
+          and x.is_up()
+          and y.is_up()
+          and x.brand.competes_with(y.brand))
+      }
+    }
+  }
+
   if not state.sites.has(a) or not state.sites.has(b) { fail error.not_found() }
   if a == b {
     fail error.bad_request("A sightline joins two different sites.")

@@ -36,6 +36,21 @@ pub fn due(state: State, crew: Str, day: Day, today: Day) -> List<Job> {
 
 // A booking only keeps rivals apart if every crew is on time. This keeps them apart if one isn't.
 pub fn paste(edit state: State, key: PostingKey, today: Day) {
+  // No other poster is up on its board, and no rival's is up within sight of it.
+  claim if succeeds {
+    (old state).postings.row(key) is some(posting) and every other_key: PostingKey {
+      if (old state).postings.row(other_key) is some(other) and other.stage is :up(_) {
+        other.site != posting.site
+          and not (state.sightlines.has((posting.site, other.site))
+            and other.brand.competes_with(posting.brand))
+      }
+    }
+  }
+
+  // Its days are counted from today, and nothing else goes up.
+  claim if succeeds { state.postings.row(key)?.stage == :up(today) }
+  claim state.postings.differs_only_at((old state).postings, key)
+
   posting = error.found(state.postings.get(key)).as_of(today)
   if posting.stage is not :booked {
     fail error.conflict("That poster has been pasted, or is no longer wanted.", code: "not_due")

@@ -71,6 +71,10 @@ pub fn State.sites_in(self, district: Str) -> List<(Text, Site)> {
 }
 
 pub fn State.in_sight_of(self, site: Str) -> List<Text> {
+  claim every other: Text {
+    if @sightlines.has((site, other)) { result.has(other) }
+  }
+
   @sightlines.all().under(site).keys().map(((_, other)) => other)
 }
 
@@ -83,6 +87,12 @@ pub fn State.campaign(self, id: Str) -> Campaign {
 
 // The postings that are up on a board, or are booked to go up on it.
 pub fn State.open_on(self, site: Str) -> List<(PostingKey, Posting)> {
+  claim every key: PostingKey {
+    if @postings.row(key) is some(posting) and posting.site == site and posting.is_open() {
+      result.has((key, posting))
+    }
+  }
+
   @postings.all_with_key(it => it.open, site).to_list()
 }
 
