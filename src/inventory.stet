@@ -10,7 +10,7 @@ import ./state { PostingKey, Sightline, State }
 
 // New figures only apply to later bookings.
 pub fn save_site(edit state: State, id: Str, site: Site, today: Day) {
-  state.catch_up(id, today)
+  state.catch_up_site(id, today)
   if state.open_on(id).any(((_, posting)) => posting.place != site.place) {
     fail error.conflict("A site can't move while it has bookings.", code: "in_use")
   }
@@ -36,7 +36,7 @@ pub fn add_sightline(edit state: State, a: Str, b: Str, today: Day) {
     fail error.bad_request("A sightline joins two different sites.")
   }
 
-  for site in [a, b] { state.catch_up(site, today) }
+  for site in [a, b] { state.catch_up_site(site, today) }
   if not rules.can_face_each_other(state, a, b) {
     fail error.conflict(
       "Rivals have these two sites at the same time. Report one as lost, and have it covered.",
@@ -66,18 +66,21 @@ pub fn save_brand(edit state: State, id: Str, category: Code) {
 // Jobs after today that the crew can no longer do go to other crews, on the same days.
 pub fn save_crew(edit state: State, id: Str, crew: Crew, today: Day) {
   state.crews.put(id, crew)
-  ahead = state.postings.all_by(it => it.jobs).under(id).from((id, today + 1)).to_map()
-  for key, stored in ahead {
-    var posting = stored.as_of(today)
-    for visit in posting.visits() {
-      if visit.crew != id or visit.day <= today { continue }
-      if rules.crew_can_make(state, posting, visit) { continue }
-      other = stand_in(state, posting.place.district, visit.day)
-      if visit == posting.paste { posting.paste = other } else { posting.cover = other }
+  for key in state.postings.all_by(it => it.jobs).under(id).from((id, today + 1)).keys() {
+    for visit in state.catch_up(key, today).visits() {
+      if visit.crew == id and visit.day > today { hand_over_if_needed(edit state, key, visit) }
     }
-
-    if posting != stored { state.postings.put(key, posting) }
   }
+}
+
+fn hand_over_if_needed(edit state: State, key: PostingKey, visit: Visit) {
+  claim if (old state).has_rivals_apart() { state.has_rivals_apart() }
+
+  var posting = state.posting(key)
+  if rules.crew_can_make(state, posting, visit) { return }
+  other = stand_in(state, posting.place.district, visit.day)
+  if visit == posting.paste { posting.paste = other } else { posting.cover = other }
+  state.postings.put(key, posting)
 }
 
 fn stand_in(state: State, district: Str, day: Day) -> Visit {

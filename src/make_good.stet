@@ -5,18 +5,33 @@ import ./diary { Rota, Start }
 import ./posting { Posting }
 import ./site { DailyAudience, Site }
 import ./state { PostingKey, State }
+import ./stopping
+
+// Records a loss, and makes it up to each campaign that it affects. Returns their ids.
+pub fn after_loss(
+  edit state: State,
+  site: Str,
+  loss_id: Str,
+  lost: Span,
+  today: Day,
+) -> List<Text> {
+  claim if (old state).has_rivals_apart() { state.has_rivals_apart() }
+
+  affected = stopping.lose_site(edit state, site, loss_id, lost, today)
+  for id in affected { make_good(edit state, id, lost.from, today) }
+  affected
+}
 
 // `lost_from` is the first day of the loss that led to this, if one did. What can't be made up is
 // left missing, and this can be called again once more is free.
 pub fn make_good(edit state: State, id: Str, lost_from: Day?, today: Day) {
+  claim if (old state).has_rivals_apart() { state.has_rivals_apart() }
+
   campaign = state.campaign(id)
   (earliest, deadline) = (max(campaign.terms.start, today + 1), campaign.terms.deadline())
   if earliest >= deadline { return }
 
-  for (key, posting) in state.postings.all().under(id).to_list() {
-    if posting.as_of(today) != posting { state.postings.put(key, posting.as_of(today)) }
-  }
-
+  for key in state.postings.all().under(id).keys() { _ = state.catch_up(key, today) }
   postings = state.postings_of(id)
   var search = Search { id, campaign, today, has_lost_site: lost_from is not none, postings }
 
@@ -52,6 +67,8 @@ type Remedy = extra_days(at: Int) | replacement(id: Text, site: Site)
 // A district's audience is made up in that district if it can be, and otherwise in the campaign's
 // others. Replacements go up and come down within `window`.
 fn Search.run(edit self, edit state: State, window: Span) {
+  claim if (old state).has_rivals_apart() { state.has_rivals_apart() }
+
   districts = @campaign.terms.wants.map(want => Text(want.district))
   for district in districts {
     local = @postings.filter(posting => posting.place.district == district)
@@ -64,6 +81,8 @@ fn Search.run(edit self, edit state: State, window: Span) {
 fn Search.missing(self) -> Int { @campaign.audience(@postings).missing }
 
 fn Search.make_up(edit self, edit state: State, districts: [Text], missing: Int, window: Span) {
+  claim if (old state).has_rivals_apart() { state.has_rivals_apart() }
+
   if missing == 0 { return }
   @load_rotas(state, districts)
   offers = @offers(state, districts)
@@ -120,6 +139,8 @@ fn Search.replace_with_one_site(
   missing: Int,
   window: Span,
 ) -> Bool {
+  claim if (old state).has_rivals_apart() { state.has_rivals_apart() }
+
   unspent = @campaign.terms.budget - @campaign.bill(@postings, @today).price
   possible = offers.filter(offer => {
     days = days_to_reach(missing, offer.audience)
@@ -163,6 +184,8 @@ fn Search.best_start(
 }
 
 fn Search.replace(edit self, edit state: State, id: Str, site: Site, start: Start) {
+  claim if (old state).has_rivals_apart() { state.has_rivals_apart() }
+
   posting = Posting { ..start.posting(@campaign.terms.brand, id, site), is_replacement: true }
   state.add_posting(@id, posting)
   @postings.push(posting)
@@ -171,8 +194,10 @@ fn Search.replace(edit self, edit state: State, id: Str, site: Site, start: Star
 
 // Keeps a poster up for as many as it can of `days` more, and returns how many that is.
 fn Search.extend(edit self, edit state: State, at: Int, days: Int) -> Int {
-  (terms, posting) = (@campaign.terms, @postings[at])
+  claim if (old state).has_rivals_apart() { state.has_rivals_apart() }
+
   key: PostingKey = (@id, at + 1)
+  (terms, posting) = (@campaign.terms, state.posting(key))
   busy = diary.busy_days(state, posting.site, terms.brand, @today, except: key)
     + diary.crowded_days(@postings, posting.place, terms.spacing)
   wanted = Span {

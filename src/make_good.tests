@@ -10,13 +10,8 @@ import ./stopping
 // Loses n1 for good from day 17, which takes 7 days of 1,000 people from a campaign that starts on
 // day 10. Returns Fizz's postings afterward.
 fn lose_n1(edit state: State) -> List<Posting> {
-  change(edit state, draft => {
-    lost = Span { from: 17, until: end_of_time }
-    for id in stopping.lose_site(edit draft, "n1", "loss", lost, 5) {
-      make_good(edit draft, id, 17, 5)
-    }
-  })
-
+  lost = Span { from: 17, until: end_of_time }
+  change(edit state, draft => _ = after_loss(edit draft, "n1", "loss", lost, 5))
   state.postings_of("fizz")
 }
 

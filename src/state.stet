@@ -80,9 +80,13 @@ pub fn State.in_sight_of(self, site: Str) -> List<Text> {
 
 pub fn State.lost_days(self, site: Str) -> List<Span> { @losses.all().under(site).values() }
 
-// For an id that came from the stored data.
+// This and `posting` are for a key that came from the stored data.
 pub fn State.campaign(self, id: Str) -> Campaign {
   @campaigns.get(id) else panic("campaigns are never removed")
+}
+
+pub fn State.posting(self, key: PostingKey) -> Posting {
+  @postings.get(key) else panic("postings are never removed")
 }
 
 // The postings that are up on a board, or are booked to go up on it.
@@ -97,11 +101,18 @@ pub fn State.open_on(self, site: Str) -> List<(PostingKey, Posting)> {
 }
 
 // Gives up the days that have gone by on a board without their posters' being pasted.
-pub fn State.catch_up(edit self, site: Str, today: Day) {
-  for (key, posting) in @open_on(site) {
-    current = posting.as_of(today)
-    if current != posting { @postings.put(key, current) }
-  }
+pub fn State.catch_up_site(edit self, site: Str, today: Day) {
+  claim if (old self).has_rivals_apart() { @has_rivals_apart() }
+
+  for key in @postings.all_with_key(it => it.open, site).keys() { _ = @catch_up(key, today) }
+}
+
+// The same for one posting, which it returns.
+pub fn State.catch_up(edit self, key: PostingKey, today: Day) -> Posting {
+  stored = @posting(key)
+  current = stored.as_of(today)
+  if current != stored { @postings.put(key, current) }
+  current
 }
 
 pub fn State.postings_of(self, campaign_id: Str) -> List<Posting> {
@@ -119,6 +130,22 @@ pub fn State.add_posting(edit self, campaign_id: Str, take posting: Posting) {
 pub fn State.jobs_booked(self, visit: Visit) -> Int {
   @postings.count_by(it => it.jobs, (visit.crew, visit.day))
 }
+
+// No two rivals' posters are up on boards that are in sight of each other. A poster is up from when
+// it's pasted until it's covered, whether or not its days are over.
+pub spec fn State.has_rivals_apart(self) -> Bool {
+  (every a: Text, b: Text { @sightlines.has((a, b)) == @sightlines.has((b, a)) })
+    and every one: PostingKey, other: PostingKey {
+      if @postings.row(one) is some(x) and @postings.row(other) is some(y) {
+        not (x.stage is :up(_)
+          and y.stage is :up(_)
+          and @sightlines.has((x.site, y.site))
+          and x.brand.competes_with(y.brand))
+      }
+    }
+}
+
+pub proof fn new_state_has_rivals_apart() { claim State {}.has_rivals_apart() }
 
 pub State is saved_state.Stored {
   keeps_members = true
@@ -152,6 +179,11 @@ pub State is saved_state.Stored {
       postings_are_apart and sightlines_are_clear,
     )
 
+    // Only a test that breaks a rule on purpose skips the proof.
+    if not tx.skips_proof {
+      proved require if before.has_rivals_apart() { after.has_rivals_apart() }
+    }
+
     sells_no_lost_day = postings.all_new_values(
       before.postings,
       posting => posting,
@@ -177,13 +209,19 @@ pub State is saved_state.Stored {
 
     tx.guard_rule("a crew is booked only for what it can do", visits_fit)
 
-    keeps_terms = campaigns.all_changes(before.campaigns, (id, was, new) => {
-      campaign = new else return false
-      if was is some(earlier) { return campaign.terms == earlier.terms }
-      rules.meets_terms(after.postings_of(id), campaign.terms)
+    meets_terms = campaigns.all_changes(before.campaigns, (id, was, new) => {
+      campaign = new else return true
+      was is not none or rules.meets_terms(after.postings_of(id), campaign.terms)
     })
 
-    tx.guard_rule("a campaign is booked on its terms, which never change", keeps_terms)
+    tx.guard_rule("a new campaign gets what was asked for", meets_terms)
+
+    has_same_terms = campaigns.all_changes(before.campaigns, (_, was, new) => {
+      was is none or new?.terms == was?.terms
+    })
+
+    kept_terms = tx.keeps_rule("a campaign's budget and other terms never change", has_same_terms)
+    proved require kept_terms
 
     // Only a campaign that has gained days can have lost its spacing.
     var grown = Set<Text>()

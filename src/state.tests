@@ -81,12 +81,12 @@ test "a new campaign gets what was asked for, and its terms never change" {
     expect broken_by(state => {
       add_campaign(edit state, "pop", "n3", 30)
       state.campaigns.put("pop", Campaign { terms, buyer: "ann" })
-    }) == "a campaign is booked on its terms, which never change"
+    }) == "a new campaign gets what was asked for"
   }
 
   expect broken_by(state => {
     _ = state.campaigns.update("fizz", campaign => campaign.terms.budget += 1)
-  }) == "a campaign is booked on its terms, which never change"
+  }) == "a campaign's budget and other terms never change"
 }
 
 test "a campaign's boards are spaced along the road" {

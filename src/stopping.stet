@@ -2,20 +2,23 @@
 import error
 import ./days { Day, Span }
 import ./diary { Rota }
-import ./posting { Posting }
 import ./state { PostingKey, State }
 
 // Takes a site off sale for those days, which may have begun already. Each poster that had any of
 // them stops at the first. Returns the ids of the campaigns that they belong to, oldest first.
 pub fn lose_site(edit state: State, site: Str, loss_id: Str, lost: Span, today: Day) -> List<Text> {
+  claim if (old state).has_rivals_apart() { state.has_rivals_apart() }
+
   if not state.sites.has(site) { fail error.not_found() }
 
-  state.catch_up(site, today)
+  state.catch_up_site(site, today)
   state.losses.insert((site, loss_id), lost)
   var affected = Set<Text>()
   for (key, posting) in state.postings.all_with_key(it => it.site, site).to_list() {
+    invariant if (old state).has_rivals_apart() { state.has_rivals_apart() }
+
     if not posting.sold.overlaps(lost) { continue }
-    stop(edit state, key, posting, lost.from, today)
+    stop(edit state, key, lost.from, today)
     affected.add(key.0)
   }
 
@@ -28,13 +31,15 @@ pub fn cancel(edit state: State, id: Str, today: Day) {
   }
 
   for (key, posting) in state.postings.all().under(id).to_list() {
-    if posting.is_open() { stop(edit state, key, posting.as_of(today), today, today) }
+    if posting.is_open() { stop(edit state, key, today, today) }
   }
 }
 
 // A poster that has gone up keeps its board, and keeps rivals away, until it's covered.
-fn stop(edit state: State, key: PostingKey, posting: Posting, day: Day, today: Day) {
-  var stopped = posting.stopped(day)
+fn stop(edit state: State, key: PostingKey, day: Day, today: Day) {
+  claim if (old state).has_rivals_apart() { state.has_rivals_apart() }
+
+  var stopped = state.posting(key).as_of(today).stopped(day)
   first = max(stopped.sold.until, today + 1)
   if stopped.is_open() and first < stopped.cover.day {
     sooner = Span { from: first, until: stopped.cover.day }

@@ -2,6 +2,7 @@ import ./days { end_of_time }
 import ./inventory
 import ./jobs
 import ./samples { agency, booked, change, sample_terms }
+import ./posting { Posting }
 
 // Fizz has n1 from day 10 until day 24, and n2 is in sight of it.
 fn with_fizz() -> State {

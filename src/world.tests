@@ -119,11 +119,10 @@ fn World.apply(edit self, event: Event) {
 fn World.lose(edit self, site: Str, from: Int, length: Int) {
   (today, lost, loss_id) = (@today, Span { from, until: from + length }, "{@lost.size}")
   var affected = List<Text>()
-  change(edit @state, draft => {
-    affected = stopping.lose_site(edit draft, site, loss_id, lost, today)
-    for id in affected { make_good.make_good(edit draft, id, from, today) }
-  })
-
+  change(
+    edit @state,
+    draft => affected = make_good.after_loss(edit draft, site, loss_id, lost, today),
+  )
   @lost.push((site, from, from + length))
 
   // One campaign's extra days can free a crew for another that had its turn first.

@@ -9,7 +9,6 @@ import /src/days { date_of, day_of, end_of_time, SentDate, Span }
 import /src/make_good
 import /src/site { Code }
 import /src/state { database }
-import /src/stopping
 import ./paging { Listing, Wanted }
 import ./views { Summary }
 
@@ -49,9 +48,7 @@ fn report(planner: Planner, request: Request, id: Code, form: LossForm) -> Respo
 
   database.write(request, planner, (state, tx) => {
     (loss_id, lost, today) = (tx.new_id(), Span { from, until }, days.today(tx.now))
-    affected = stopping.lose_site(edit state, id, loss_id, lost, today)
-    for each in affected { make_good.make_good(edit state, each, from, today) }
-
+    affected = make_good.after_loss(edit state, id, loss_id, lost, today)
     campaigns = affected.map(each => views.summary(state, each, state.campaign(each), today))
     Created(Reported { loss: view(id, loss_id, lost), campaigns }).respond()
   })
