@@ -52,8 +52,11 @@ pub fn paste(edit state: State, key: PostingKey, today: Day) {
   claim state.postings.differs_only_at((old state).postings, key)
 
   posting = error.found(state.postings.get(key)).as_of(today)
-  if posting.stage is not :booked {
-    fail error.conflict("That poster has been pasted, or is no longer wanted.", code: "not_due")
+  match posting.stage {
+    :booked => {}
+    :up(_) => fail error.conflict("That poster is already up.", code: "already_up")
+    :covered(_, _) | :dropped =>
+      fail error.conflict("That poster is no longer wanted.", code: "not_due")
   }
 
   if today < posting.sold.from {

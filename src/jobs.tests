@@ -14,7 +14,7 @@ test "a poster is pasted once within its days, and covered once after them" {
 
   change(edit state, draft => paste(edit draft, fizz, 12))
   expect state.postings_of("fizz")[0].price() == 1_200
-  expect refusal(state, draft => paste(edit draft, fizz, 12)) == "not_due"
+  expect refusal(state, draft => paste(edit draft, fizz, 12)) == "already_up"
   expect refusal(state, draft => cover(edit draft, fizz, 23)) == "too_early"
 
   change(edit state, draft => cover(edit draft, fizz, 30))
