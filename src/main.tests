@@ -58,6 +58,7 @@ fn set_up_customer(name: Str) -> Customer {
       "/crews/:id",
       "/quotes",
       "POST /campaigns",
+      "/campaigns/:id/buyer",
       "/campaigns/:id/cancel",
       "/campaigns/:id/make-good",
     ],

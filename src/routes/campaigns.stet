@@ -24,6 +24,7 @@ pub fn add_routes(edit router: http.Router<Text>) {
   router.write("POST /quotes", quote)
   router.write("POST /campaigns/:id/cancel", cancel)
   router.write("POST /campaigns/:id/make-good", make_up)
+  router.write("PUT /campaigns/:id/buyer", change_buyer)
 }
 
 fn list(caller: SignedIn<Text>, request: Request, wanted: Wanted) -> Listing<Summary> {
@@ -112,5 +113,17 @@ fn make_up(planner: Planner, request: Request, id: Str) -> Response {
     (campaign, today) = (error.found(state.campaigns.get(id)), days.today(tx.now))
     make_good.make_good(edit state, id, none, today)
     http.json_of(200, views.in_full(state, id, campaign, today))
+  })
+}
+
+data BuyerForm is Json { buyer: Text }
+
+// For when a buyer leaves, or the planner named the wrong one.
+fn change_buyer(planner: Planner, request: Request, id: Str, form: BuyerForm) -> Response {
+  database.write(request, planner, (state, tx) => {
+    access.check_account(tx, "buyer", form.buyer)
+    campaign = error.found(state.campaigns.get(id))
+    state.campaigns.put(id, Campaign { ..campaign, buyer: form.buyer })
+    http.empty(204)
   })
 }

@@ -93,3 +93,15 @@ test "a campaign that's canceled before it starts costs nothing, and its sites c
     expect agency.boss.post("/campaigns/nothing/cancel", "").status() == 404
   })
 }
+
+test "a campaign that's handed to another buyer is no longer seen by the first" {
+  with_server(() => {
+    agency = open_agency()
+    form = campaign_form("fizz", agency.buyer_id, "2027-03-08", 1)
+    path = "/campaigns/{agency.boss.post("/campaigns", form).text_at("id")}"
+    handover = json.object().put("buyer", add_person(agency.boss, "bo", "partner")).finish()
+    expect logged_in("ann").put("{path}/buyer", handover).status() == 403
+    expect agency.boss.put("{path}/buyer", handover).status() == 204
+    expect logged_in("ann").get(path).status() == 404 and logged_in("bo").get(path).status() == 200
+  })
+}
