@@ -11,7 +11,10 @@ from concurrent.futures import ThreadPoolExecutor
 from datetime import date, timedelta
 
 SITES, BOARDS, FORTNIGHTS = 20_000, 500, 26
-CAMPAIGNS_EACH_FORTNIGHT = int(os.environ.get("CAMPAIGNS_EACH_FORTNIGHT", 2))
+
+# Set this to 12 to try a year with 156,000 postings, which takes about three minutes.
+CAMPAIGNS_EACH_FORTNIGHT = int(os.environ.get("CAMPAIGNS_EACH_FORTNIGHT", 1))
+
 START = date.today() + timedelta(days=3)
 local, headers, slowest = threading.local(), {"content-type": "application/json"}, {}
 
@@ -78,6 +81,10 @@ def main():
         person = {"name": "ann", "password": "a long password", "role": "partner"}
         ann = call("POST", "/people", person, 201)["id"]
         add_inventory(ann)
+
+        # With room for only three boards on each road, the search can't leave any site out.
+        far_apart = {**request_for(ann, 0, 0, 1), "spacing_m": 5_000, "budget_cents": 30_000_000}
+        call("POST", "/quotes", far_apart, timed_as="quote with wide spacing")
 
         for fortnight in range(FORTNIGHTS):
             for brand in range(CAMPAIGNS_EACH_FORTNIGHT):
