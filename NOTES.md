@@ -15,3 +15,31 @@ SPEC.md is a brief, so these were decided here. The owner may want another answe
 5. A booking gives me all the boards that I asked for, spaced as I asked, and none of them is sold to anyone else for the same day.
 6. Every poster has a crew booked to paste it and to cover it, and no crew is booked for more than it can do in a day.
 7. Other buyers can't see my campaigns.
+
+## Other rules
+
+Booking
+- A campaign starts on any day from tomorrow. Each board goes up within `stagger_days` of that, as early as a crew can come, and runs whole fortnights from its own first day.
+- Spacing is measured along one road, across district borders too, and only between a campaign's own boards.
+- The search aims for the largest audience within the budget. It may miss the very best set when money is tight. It may also refuse a request that could just be filled, if crews are nearly full or districts compete for the spacing at a border.
+- A poster is booked to be covered within a week of its last day. The next one can go up on the same board that day, and a rival in sight of it the day after.
+- A poster that's overdue for covering is planned around as if it will stay for another fortnight.
+- A booking keeps the rate and the audience that its site had when it was made.
+
+Crews
+- A poster can be pasted late, up to its last day. The days that were missed aren't charged, and show as missing audience until a planner asks for a make-good.
+- A poster can't be reported covered while it has days to run. If it came down early, or never went up after its paste was cleared, report a loss.
+- When a crew is cut back, its jobs after today go to other crews on the same days. If they can't, the change is refused.
+
+Losses and cancellations
+- A poster stops for good on the first day of a loss that touches its days, even a short loss. Its cover is brought forward if a crew is free.
+- A loss can be dated in the past, and takes those days off the bill. Withdrawing it doesn't put them back.
+- The first choice for a lost site is the cheapest single site in its district that makes it all up within the budget. Otherwise extra days and replacements are taken in order of audience for the money, in that district and then in the campaign's others.
+- A make-good sells no day more than `grace_days` after the latest day that the campaign could have ended.
+- A canceled campaign pays for its days up to yesterday, and gets no make-good.
+
+Inventory
+- A sightline goes both ways, and doesn't chain. One between boards that rivals already have at the same time is refused, until one of them is reported lost and, if it's up, covered.
+- A site can't move while it has bookings, and a brand's category is fixed by its first campaign.
+- Names of sites, districts, roads, brands, categories and crews are 1 to 40 lower-case letters, digits and hyphens.
+- The limits are 20,000 sites, 100 sightlines for each, 1,000 crews, and 500 boards and 26 fortnights for a campaign. `stagger_days` goes up to 13, and `grace_days` to 56.

@@ -1,3 +1,78 @@
 # Billboards by the Fortnight
 
-An HTTP service that books sets of billboards for advertising campaigns. SPEC.md is the brief, and NOTES.md has the rules.
+An HTTP service that books sets of billboards for advertising campaigns. A planner asks for a number of boards in each district, with dates and a budget. The service picks spaced-out sites with large audiences, keeps rival brands out of each other's sight, and books crews to paste and cover each poster. When a site is lost, it makes up the audience with other sites or extra days. NOTES.md has the finer rules.
+
+## Running it
+
+    stet build
+    ADMIN_NAME=boss ADMIN_PASSWORD='a long password' TIME_ZONE=Europe/London tmp/main
+
+It listens on 127.0.0.1:8080 (`HOST`, `PORT`) and keeps its data in data/ (`DATA`). The two `ADMIN_` settings add the first manager. `TIME_ZONE` says when a day begins, and is UTC if it isn't set.
+
+This books a campaign, and then loses its site. The manager stands in as buyer and foreman.
+
+```sh
+field() { python3 -c "import json, sys; print(json.load(sys.stdin)['$1'])"; }
+login=$(curl -s 127.0.0.1:8080/login --json '{"name": "boss", "password": "a long password"}')
+token=$(echo "$login" | field token) me=$(echo "$login" | field id)
+api() { curl -s -X "$1" "127.0.0.1:8080$2" -H "Authorization: Bearer $token" --json "$3"; echo; }
+
+api PUT /sites/n1 '{"district": "north", "road": "a1", "position_m": 0, "daily_audience": 9000, "daily_rate_cents": 2500}'
+api PUT /sites/n2 '{"district": "north", "road": "a1", "position_m": 800, "daily_audience": 7000, "daily_rate_cents": 2000}'
+api PUT /brands/fizz '{"category": "cola"}'
+api PUT /crews/van '{"foreman": "'$me'", "districts": ["north"], "jobs_per_day": 8}'
+api POST /campaigns '{"brand": "fizz", "buyer": "'$me'", "start": "2040-03-05", "fortnights": 1,
+  "budget_cents": 40000, "districts": [{"district": "north", "boards": 1}]}'
+api POST /sites/n1/losses '{"first_day": "2040-03-12"}'
+```
+
+## Routes
+
+A **manager** can do everything, and a **planner** all but the first group. A **partner** is a buyer or a crew's foreman, and sees only their own campaigns and jobs.
+
+| Who | Route | Body, with defaults |
+|-|-|-|
+| Manager | `POST /people` | `name`, `password`, `role` (partner, planner or manager) |
+| | `DELETE /people/:id` | Shuts an account out |
+| | `PUT /sites/:id` | `district`, `road`, `position_m`, `daily_audience`, `daily_rate_cents` |
+| | `PUT`, `DELETE /sites/:id/sightlines/:other` | Says whether two boards can be seen together |
+| | `PUT /brands/:id` | `category` |
+| | `PUT /crews/:id` | `foreman`, `districts`, `jobs_per_day`, `weekdays` = mon to fri, `days_off` = [] |
+| Planner | `GET /people`, `/sites`, `/brands`, `/crews`, `/losses` | |
+| | `POST /campaigns` | `brand`, `buyer`, `start`, `fortnights`, `budget_cents`, `districts` (each a `district` and its `boards`), `spacing_m` = 300, `stagger_days` = 3, `grace_days` = 14 |
+| | `POST /quotes` | The same, but nothing is held or saved, not even the reply's `id` |
+| | `POST /campaigns/:id/cancel` | |
+| | `POST /campaigns/:id/make-good` | Tries to make up whatever audience is missing |
+| | `PUT /campaigns/:id/buyer` | `buyer` |
+| | `POST /sites/:id/losses` | `first_day`, `last_day` = for good. Makes good each campaign that it affects |
+| | `DELETE /sites/:id/losses/:loss` | Puts the site back on sale |
+| Buyer | `GET /campaigns`, `/campaigns/:id` | The postings, the bill and the audience |
+| Foreman | `GET /crews/:id/jobs?date=` | Without a date, today's and the overdue ones |
+| | `POST /campaigns/:id/postings/:number/paste` | Send this **before** pasting, and paste only on a 204 |
+| | `POST /campaigns/:id/postings/:number/cover` | Send this **after** covering |
+| Signed in | `POST /password`, `/logout` | `password` and `new_password`, for the first |
+| Anyone | `POST /login`, `GET /healthz` | `name` and `password`, for the first |
+
+`buyer` and `foreman` are ids from /people. Lists take `?limit=` and `?from=`, which is the last page's `next`. Send an `idempotency-key` header to retry a write safely. A booking that can't be filled books nothing, and gets 409 with `too_few_sites`, `no_crew`, `over_budget` or `too_late`.
+
+## How far to trust it
+
+The service knows what's on a board only from the crews' reports, and all of this rests on those. The proofs also trust the store.
+
+**Proved**
+- No request can leave two rivals' posters up on boards that are recorded as in sight of each other. A poster counts until it's covered, however late that is.
+- A poster isn't cleared for pasting while another is up on its board.
+- A posting is charged its rate for exactly those of its sold days that are over and on which it was up. A bill is the sum of those or the budget, whichever is less, and the price never goes over the budget either. Handing the bill the right postings and date, and writing it as JSON, are only tested.
+- No request changes a booked campaign's budget or other terms.
+
+**Checked on every change,** which is refused if it breaks one
+- Bookings don't overlap on a board, and rivals aren't booked in sight of each other, counting the days until their covers.
+- A lost day isn't sold, and a campaign's boards are spaced as was asked.
+- A new campaign has all its boards, for whole fortnights, within its budget.
+- A job goes only to a crew that serves the district and has room that day.
+
+**Only tested**
+- That the choice of boards is good. It's compared with trying every set, on small cases.
+- That a lost audience is made up whenever there's room, and that a crew that's cut back hands over its jobs. A simulated agency goes through losses, cancellations and late crews, and checks every bill against its own record of the boards.
+- That partners can't see each other's campaigns or jobs, and that a crash or a retry neither loses nor doubles a booking.
+- Speed. With 20,000 sites in one district and 156,000 postings, a booking of 500 boards took up to 1 s, and a loss that hit a year of campaigns 5 s. Other writes wait meanwhile.

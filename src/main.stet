@@ -1,5 +1,5 @@
 // Billboards by the Fortnight books sets of billboards for advertising campaigns. NOTES.md lists
-// what must never happen, and `State.rules` in state.stet holds every change to that.
+// what must always hold, and README.md says what checks each of those rules.
 
 import cores
 import settings
