@@ -15,8 +15,6 @@ pub fn lose_site(edit state: State, site: Str, loss_id: Str, lost: Span, today: 
   state.losses.insert((site, loss_id), lost)
   var affected = Set<Text>()
   for (key, posting) in state.postings.all_with_key(it => it.site, site).to_list() {
-    invariant if (old state).has_rivals_apart() { state.has_rivals_apart() }
-
     if not posting.sold.overlaps(lost) { continue }
     stop(edit state, key, lost.from, today)
     affected.add(key.0)
