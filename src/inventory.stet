@@ -65,16 +65,22 @@ pub fn save_brand(edit state: State, id: Str, category: Code) {
 
 // Jobs after today that the crew can no longer do go to other crews, on the same days.
 pub fn save_crew(edit state: State, id: Str, crew: Crew, today: Day) {
+  claim state.has_same_posters(old state)
+
   state.crews.put(id, crew)
   for key in state.postings.all_by(it => it.jobs).under(id).from((id, today + 1)).keys() {
+    invariant state.has_same_posters(old state)
+
     for visit in state.catch_up(key, today).visits() {
+      invariant state.has_same_posters(old state)
+
       if visit.crew == id and visit.day > today { hand_over_if_needed(edit state, key, visit) }
     }
   }
 }
 
 fn hand_over_if_needed(edit state: State, key: PostingKey, visit: Visit) {
-  claim if (old state).has_rivals_apart() { state.has_rivals_apart() }
+  claim state.has_same_posters(old state)
 
   var posting = state.posting(key)
   if rules.crew_can_make(state, posting, visit) { return }

@@ -15,7 +15,7 @@ pub fn after_loss(
   lost: Span,
   today: Day,
 ) -> List<Text> {
-  claim if (old state).has_rivals_apart() { state.has_rivals_apart() }
+  claim state.has_same_posters(old state)
 
   affected = stopping.lose_site(edit state, site, loss_id, lost, today)
   for id in affected { make_good(edit state, id, lost.from, today) }
@@ -25,7 +25,7 @@ pub fn after_loss(
 // `lost_from` is the first day of the loss that led to this, if one did. What can't be made up is
 // left missing, and this can be called again once more is free.
 pub fn make_good(edit state: State, id: Str, lost_from: Day?, today: Day) {
-  claim if (old state).has_rivals_apart() { state.has_rivals_apart() }
+  claim state.has_same_posters(old state)
 
   campaign = state.campaign(id)
   (earliest, deadline) = (max(campaign.terms.start, today + 1), campaign.terms.deadline())
@@ -67,7 +67,7 @@ type Remedy = extra_days(at: Int) | replacement(id: Text, site: Site)
 // A district's audience is made up in that district if it can be, and otherwise in the campaign's
 // others. Replacements go up and come down within `window`.
 fn Search.run(edit self, edit state: State, window: Span) {
-  claim if (old state).has_rivals_apart() { state.has_rivals_apart() }
+  claim state.has_same_posters(old state)
 
   districts = @campaign.terms.wants.map(want => Text(want.district))
   for district in districts {
@@ -81,7 +81,7 @@ fn Search.run(edit self, edit state: State, window: Span) {
 fn Search.missing(self) -> Int { @campaign.audience(@postings).missing }
 
 fn Search.make_up(edit self, edit state: State, districts: [Text], missing: Int, window: Span) {
-  claim if (old state).has_rivals_apart() { state.has_rivals_apart() }
+  claim state.has_same_posters(old state)
 
   if missing == 0 { return }
   @load_rotas(state, districts)
@@ -139,7 +139,7 @@ fn Search.replace_with_one_site(
   missing: Int,
   window: Span,
 ) -> Bool {
-  claim if (old state).has_rivals_apart() { state.has_rivals_apart() }
+  claim state.has_same_posters(old state)
 
   unspent = @campaign.terms.budget - @campaign.bill(@postings, @today).price
   possible = offers.filter(offer => {
@@ -184,7 +184,7 @@ fn Search.best_start(
 }
 
 fn Search.replace(edit self, edit state: State, id: Str, site: Site, start: Start) {
-  claim if (old state).has_rivals_apart() { state.has_rivals_apart() }
+  claim state.has_same_posters(old state)
 
   posting = Posting { ..start.posting(@campaign.terms.brand, id, site), is_replacement: true }
   state.add_posting(@id, posting)
@@ -194,7 +194,7 @@ fn Search.replace(edit self, edit state: State, id: Str, site: Site, start: Star
 
 // Keeps a poster up for as many as it can of `days` more, and returns how many that is.
 fn Search.extend(edit self, edit state: State, at: Int, days: Int) -> Int {
-  claim if (old state).has_rivals_apart() { state.has_rivals_apart() }
+  claim state.has_same_posters(old state)
 
   key: PostingKey = (@id, at + 1)
   (terms, posting) = (@campaign.terms, state.posting(key))

@@ -4,6 +4,26 @@ import ./campaign { Terms }
 import ./posting { Posting, Visit }
 import ./state { PostingKey, State }
 
+// Whether an edit leaves alone what was sold: the brand, the board, and the board's figures.
+pub fn is_same_poster(was: Posting, new: Posting) -> Bool {
+  new.brand == was.brand
+    and new.site == was.site
+    and new.place == was.place
+    and new.audience == was.audience
+    and new.rate == was.rate
+    and new.is_replacement == was.is_replacement
+}
+
+// Whether an edit keeps what a crew has reported. A poster that's up can only be covered, and only
+// once it has no days left to run.
+pub fn keeps_reports(was: Posting, new: Posting) -> Bool {
+  match (was.stage, new.stage) {
+    (:booked, :up(_) | :dropped) => true
+    (:up(since), :covered(from, on)) => from == since and was.sold.until <= on
+    else => new.stage == was.stage
+  }
+}
+
 pub fn has_board_to_itself(state: State, key: PostingKey, posting: Posting) -> Bool {
   not posting.is_open() or state.open_on(posting.site).all(((other_key, other)) => {
     other_key == key or not other.hold().overlaps(posting.hold())

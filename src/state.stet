@@ -102,7 +102,7 @@ pub fn State.open_on(self, site: Str) -> List<(PostingKey, Posting)> {
 
 // Gives up the days that have gone by on a board without their posters' being pasted.
 pub fn State.catch_up_site(edit self, site: Str, today: Day) {
-  claim if (old self).has_rivals_apart() { @has_rivals_apart() }
+  claim @has_same_posters(old self)
 
   for key in @postings.all_with_key(it => it.open, site).keys() { _ = @catch_up(key, today) }
 }
@@ -147,6 +147,18 @@ pub spec fn State.has_rivals_apart(self) -> Bool {
 
 pub proof fn new_state_has_rivals_apart() { claim State {}.has_rivals_apart() }
 
+// Since `before`, plans may have changed, but no poster has gone up, come down or become another.
+pub spec fn State.has_same_posters(self, before: State) -> Bool {
+  every key: PostingKey {
+    match (before.postings.row(key), @postings.row(key)) {
+      (some(was), some(new)) => rules.is_same_poster(was, new)
+        and (new.stage == was.stage or (was.stage is :booked and new.stage is :dropped))
+      (none, some(new)) => new.stage is :booked | :dropped
+      (was, none) => was is none
+    }
+  }
+}
+
 pub State is saved_state.Stored {
   keeps_members = true
 
@@ -154,6 +166,16 @@ pub State is saved_state.Stored {
   fn rules(before: State, after: State, edit tx: Tx) {
     // A new table won't compile until it's listed here. Give it a rule, or write `name: _`.
     State { sites, sightlines, losses, categories: _, crews, campaigns, postings } = after
+
+    // The proofs about rivals and charges rest on this.
+    keeps_record = postings.all_changes(before.postings, (_, was, new) => {
+      posting = new else return false
+      earlier = was else return posting.stage is :booked | :dropped
+      rules.is_same_poster(earlier, posting) and rules.keeps_reports(earlier, posting)
+    })
+
+    kept_record = tx.keeps_rule("a poster's record is never rewritten", keeps_record)
+    proved require kept_record
 
     has_own_board = postings.all_changes(before.postings, (key, _, new) => {
       new is some(posting) and rules.has_board_to_itself(after, key, posting)

@@ -1,6 +1,7 @@
 // These tests break each rule in `State.rules` on purpose. The routes never do, so nothing else
 // would notice if a rule were weakened or removed.
 import ./campaign { Terms }
+import ./posting { Stage }
 import ./samples { agency, broken_rule, cola, sample_posting, sample_terms }
 
 fn add_campaign(edit state: State, brand: Code, site: Str, start: Int) {
@@ -24,6 +25,70 @@ fn with_fizz() -> State {
 fn broken_by(make_edit: fn(edit State)) -> Text? { broken_rule(with_fizz(), make_edit) }
 
 const rivals = "rivals are never in sight of each other"
+
+const rewritten = "a poster's record is never rewritten"
+
+fn with_stage(stage: Stage) -> State {
+  var state = with_fizz()
+  _ = state.postings.update(("fizz", 1), posting => posting.stage = stage)
+  state
+}
+
+fn broken_by_editing(state: State, make_edit: fn(edit Posting)) -> Text? {
+  broken_rule(state, after => _ = after.postings.update(("fizz", 1), make_edit))
+}
+
+test "a poster goes up once, stays up until it's covered, and keeps the days that were reported" {
+  stages: List<Stage> = [
+    :booked,
+    :dropped,
+    :up(10),
+    :up(11),
+    :covered(10, 24),
+    :covered(10, 25),
+    :covered(11, 24),
+  ]
+  allowed: List<(Stage, Stage)> = [
+    (:booked, :dropped),
+    (:booked, :up(10)),
+    (:booked, :up(11)),
+    (:up(10), :covered(10, 24)),
+    (:up(10), :covered(10, 25)),
+    (:up(11), :covered(11, 24)),
+  ]
+
+  for was in stages {
+    for new in stages {
+      broken = broken_by_editing(with_stage(was), posting => posting.stage = new)
+      expect (broken == rewritten) == (was != new and not allowed.has((was, new)))
+    }
+  }
+}
+
+test "a poster isn't taken as covered just because its days are cut short" {
+  expect broken_by_editing(with_stage(:up(10)), posting => {
+    posting.sold.until = 15
+    posting.stage = :covered(10, 15)
+  }) == rewritten
+}
+
+test "a posting keeps its brand, its board and its figures" {
+  state = with_stage(each(:booked, :up(10), :covered(10, 24)))
+  expect broken_by_editing(state, posting => posting.brand.name = "pop") == rewritten
+  expect broken_by_editing(state, posting => posting.brand.category = "car") == rewritten
+  expect broken_by_editing(state, posting => posting.site = "n3") == rewritten
+  expect broken_by_editing(state, posting => posting.place.position += 1) == rewritten
+  expect broken_by_editing(state, posting => posting.rate += 1) == rewritten
+  expect broken_by_editing(state, posting => posting.audience += 1) == rewritten
+  expect broken_by_editing(state, posting => posting.is_replacement = true) == rewritten
+}
+
+test "a posting is never removed, or added with its poster already up" {
+  expect broken_by(state => state.postings.remove(("fizz", 1))) == rewritten
+
+  up = Posting { ..sample_posting(cola("fizz"), 24, 30), stage: each(:up(24), :covered(24, 30)) }
+  expect broken_by(state => state.add_posting("fizz", up)) == rewritten
+}
 
 test "a board has one poster at a time" {
   expect broken_by(state => add_campaign(edit state, "pop", "n1", 24)) is none
