@@ -4,7 +4,7 @@ test "a sightline can't be added between rivals, unless their posters never went
   var state = agency(2)
   for brand in ["fizz", "pop"] { _ = booked(edit state, sample_terms(brand, 10, 1)) }
   expect refusal(state, draft => add_sightline(edit draft, "n1", "n2", 0)) == "rivals_in_sight"
-  change(edit state, draft => add_sightline(edit draft, "n1", "n2", 24))
+  change(edit state, draft => add_sightline(edit draft, "n1", "n2", 24), today: 24)
 }
 
 test "a booked site can be repriced for later campaigns, but can't move" {

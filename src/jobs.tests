@@ -12,12 +12,12 @@ test "a poster is pasted once within its days, and covered once after them" {
   expect refusal(state, draft => paste(edit draft, fizz, 24)) == "not_due"
   expect refusal(state, draft => cover(edit draft, fizz, 24)) == "not_due"
 
-  change(edit state, draft => paste(edit draft, fizz, 12))
+  change(edit state, draft => paste(edit draft, fizz, 12), today: 12)
   expect state.postings_of("fizz")[0].price() == 1_200
   expect refusal(state, draft => paste(edit draft, fizz, 12)) == "already_up"
   expect refusal(state, draft => cover(edit draft, fizz, 23)) == "too_early"
 
-  change(edit state, draft => cover(edit draft, fizz, 30))
+  change(edit state, draft => cover(edit draft, fizz, 30), today: 30)
   expect state.postings_of("fizz")[0].charge(99) == 1_200
   expect refusal(state, draft => cover(edit draft, fizz, 30)) == "not_due"
 }
@@ -29,16 +29,16 @@ test "a poster that's covered late holds up its own board, and rivals in sight o
   _ = booked(edit state, sample_terms("pop", 25, 2))
   car = sample_terms("zoom", 25, 1)
   _ = booked(edit state, Terms { ..car, brand: Brand { name: "zoom", category: "car" } })
-  change(edit state, draft => paste(edit draft, fizz, 10))
+  change(edit state, draft => paste(edit draft, fizz, 10), today: 10)
 
   for number in 1..=2 {
     expect refusal(state, draft => paste(edit draft, ("pop", number), 25)) == "awaiting_cover"
   }
 
-  change(edit state, draft => paste(edit draft, ("zoom", 1), 25))
-  change(edit state, draft => cover(edit draft, fizz, 27))
+  change(edit state, draft => paste(edit draft, ("zoom", 1), 25), today: 25)
+  change(edit state, draft => cover(edit draft, fizz, 27), today: 27)
   for number in 1..=2 {
-    change(edit state, draft => paste(edit draft, ("pop", number), 27))
+    change(edit state, draft => paste(edit draft, ("pop", number), 27), today: 27)
   }
 
   expect state.postings_of("pop").all(each => each.charge(99) == 1_200)

@@ -11,7 +11,7 @@ import ./stopping
 // day 10. Returns Fizz's postings afterward.
 fn lose_n1(edit state: State) -> List<Posting> {
   lost = Span { from: 17, until: end_of_time }
-  change(edit state, draft => _ = after_loss(edit draft, "n1", "loss", lost, 5))
+  change(edit state, draft => _ = after_loss(edit draft, "n1", "loss", lost, 5), today: 5)
   state.postings_of("fizz")
 }
 
@@ -66,8 +66,8 @@ test "extra days stop short of a rival's booking, and the rest can be made up on
   expect runs(lose_n1(edit state)) == ["n1 10..17", "n2 10..27"]
   expect missing(state) == 7_000 - 3 * 990
 
-  change(edit state, draft => stopping.cancel(edit draft, "pop", 5))
-  change(edit state, draft => make_good(edit draft, "fizz", none, 5))
+  change(edit state, draft => stopping.cancel(edit draft, "pop", 5), today: 5)
+  change(edit state, draft => make_good(edit draft, "fizz", none, 5), today: 5)
   expect missing(state) == 0
 }
 
@@ -98,7 +98,7 @@ test "days that a late crew missed can be made up, but not after the deadline or
   make_good(edit canceled, "fizz", none, 14)
   expect runs(canceled.postings_of("fizz")) == ["n1 13..14"]
 
-  change(edit state, draft => make_good(edit draft, "fizz", none, 14))
+  change(edit state, draft => make_good(edit draft, "fizz", none, 14), today: 14)
   expect runs(state.postings_of("fizz")) == ["n1 13..26"] and missing(state) == 1_000
 }
 

@@ -1,6 +1,7 @@
 // What `State.rules` tests. These only look at the data, and share no code with the search that
 // makes the bookings, so that a mistake there is refused here.
 import ./campaign { Terms }
+import ./days { Day }
 import ./posting { Posting, Visit }
 import ./state { PostingKey, State }
 
@@ -21,6 +22,15 @@ pub fn keeps_reports(was: Posting, new: Posting) -> Bool {
     (:booked, :up(_) | :dropped) => true
     (:up(since), :covered(from, on)) => from == since and was.sold.until <= on
     else => new.stage == was.stage
+  }
+}
+
+// Whether a paste or a cover, if there has been one, is dated that day.
+pub fn is_reported_on(was: Posting?, new: Posting, day: Day) -> Bool {
+  was?.stage == new.stage or match new.stage {
+    :up(since) => since == day
+    :covered(_, on) => on == day
+    :booked | :dropped => true
   }
 }
 

@@ -1,5 +1,7 @@
 // Values that several modules' tests start from.
 import error
+import settings
+import zone
 import server/saved_state
 import ./booking
 import ./campaign { Campaign, Terms }
@@ -55,18 +57,21 @@ pub fn agency(sites: Int, jobs_per_day: Int = 9) -> State {
 }
 
 // Returns the first of the store's rules that an edit breaks.
-pub fn broken_rule(before: State, make_edit: fn(edit State)) -> Text? {
-  var after = copy before, tx = saved_state.fake_tx("boss", Moment.epoch())
+pub fn broken_rule(before: State, make_edit: fn(edit State), today: Day = 0) -> Text? {
+  var after = copy before, tx = saved_state.fake_tx("boss", Moment.epoch() + 24h * today)
   make_edit(edit after)
-  saved_state.run_rules(before, after, edit tx)
+  with settings.Given = settings.give(zone.Zone.new_utc()) {
+    saved_state.run_rules(before, after, edit tx)
+  }
+
   "{(try tx.broken_rule).text()}"
 }
 
 // Makes an edit, and expects the store's rules to allow it.
-pub fn change<E>(edit state: State, make_edit: fn(edit State) fails E) {
+pub fn change<E>(edit state: State, make_edit: fn(edit State) fails E, today: Day = 0) {
   var after = copy state
   make_edit(edit after)
-  expect broken_rule(state, draft => draft = copy after) is none
+  expect broken_rule(state, draft => draft = copy after, today) is none
   state = after
 }
 

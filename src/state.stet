@@ -159,6 +159,16 @@ pub spec fn State.has_same_posters(self, before: State) -> Bool {
   }
 }
 
+// Since `before`, posters have been pasted or covered, and nothing else has happened.
+spec fn State.has_only_reports(self, before: State) -> Bool {
+  identical(self, State { ..before, postings: @postings }) and every key: PostingKey {
+    match (before.postings.row(key)?.stage, @postings.row(key)?.stage) {
+      (some(:booked), some(:up(_))) | (some(:up(_)), some(:covered(_, _))) => true
+      else => @postings.row(key) == before.postings.row(key)
+    }
+  }
+}
+
 pub State is saved_state.Stored {
   keeps_members = true
 
@@ -176,6 +186,15 @@ pub State is saved_state.Stored {
 
     kept_record = tx.keeps_rule("a poster's record is never rewritten", keeps_record)
     proved require kept_record
+
+    today = days.today(tx.now)
+    keeps_the_past = postings.all_changes(before.postings, (_, was, new) => {
+      posting = new else return true
+      rules.is_reported_on(was, posting, today)
+    })
+
+    kept_the_past = tx.keeps_rule("nothing is backdated", keeps_the_past)
+    proved require kept_the_past
 
     has_own_board = postings.all_changes(before.postings, (key, _, new) => {
       new is some(posting) and rules.has_board_to_itself(after, key, posting)
@@ -204,6 +223,9 @@ pub State is saved_state.Stored {
     // Only a test that breaks a rule on purpose skips the proof.
     if not tx.skips_proof {
       proved require if before.has_rivals_apart() { after.has_rivals_apart() }
+
+      // No poster is taken to be up or covered as a side effect of something else.
+      proved require after.has_same_posters(before) or after.has_only_reports(before)
     }
 
     sells_no_lost_day = postings.all_new_values(

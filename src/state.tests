@@ -34,8 +34,8 @@ fn with_stage(stage: Stage) -> State {
   state
 }
 
-fn broken_by_editing(state: State, make_edit: fn(edit Posting)) -> Text? {
-  broken_rule(state, after => _ = after.postings.update(("fizz", 1), make_edit))
+fn broken_by_editing(state: State, make_edit: fn(edit Posting), today: Day = 0) -> Text? {
+  broken_rule(state, after => _ = after.postings.update(("fizz", 1), make_edit), today)
 }
 
 test "a poster goes up once, stays up until it's covered, and keeps the days that were reported" {
@@ -90,6 +90,18 @@ test "a posting is never removed, or added with its poster already up" {
   expect broken_by(state => state.add_posting("fizz", up)) == rewritten
 }
 
+test "a paste or a cover is dated the day that it's reported" {
+  late = each(-1, 0, 1)
+  expected: Text? = if late == 0 { none } else { "nothing is backdated" }
+  expect broken_by_editing(with_fizz(), posting => posting.stage = :up(10), today: 10 + late)
+    == expected
+  expect broken_by_editing(
+    with_stage(:up(10)),
+    posting => posting.stage = :covered(10, 24),
+    today: 24 + late,
+  ) == expected
+}
+
 test "a board has one poster at a time" {
   expect broken_by(state => add_campaign(edit state, "pop", "n1", 24)) is none
   expect broken_by(state => add_campaign(edit state, "pop", "n1", 23))
@@ -111,7 +123,7 @@ test "a rival can't go up in sight of a poster that's covered late" {
   _ = state.postings.update(("fizz", 1), posting => posting.stage = :up(10))
   expect broken_rule(state, after => {
     _ = after.postings.update(("pop", 1), posting => posting.stage = :up(25))
-  }) == rivals
+  }, today: 25) == rivals
 }
 
 test "a lost day is never sold, whichever was saved first" {

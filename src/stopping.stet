@@ -24,6 +24,8 @@ pub fn lose_site(edit state: State, site: Str, loss_id: Str, lost: Span, today: 
 }
 
 pub fn cancel(edit state: State, id: Str, today: Day) {
+  claim state.has_same_posters(old state)
+
   if not state.campaigns.update(id, campaign => campaign.is_canceled = true) {
     fail error.not_found()
   }

@@ -13,7 +13,11 @@ fn with_fizz() -> State {
 }
 
 fn lose(edit state: State, from: Day, until: Day, today: Day) -> Posting {
-  change(edit state, draft => _ = lose_site(edit draft, "n1", "loss", Span { from, until }, today))
+  change(
+    edit state,
+    draft => _ = lose_site(edit draft, "n1", "loss", Span { from, until }, today),
+    today,
+  )
   state.postings_of("fizz")[0]
 }
 
@@ -50,7 +54,7 @@ test "a canceled campaign pays for the days that it has had, and frees its board
   var state = agency(2)
   _ = booked(edit state, sample_terms("fizz", 10, 2))
   jobs.paste(edit state, ("fizz", 1), 10)
-  change(edit state, draft => cancel(edit draft, "fizz", 14))
+  change(edit state, draft => cancel(edit draft, "fizz", 14), today: 14)
 
   postings = state.postings_of("fizz")
   expect postings.map(each => each.price()) == [400, 0]

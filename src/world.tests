@@ -65,7 +65,7 @@ fn new_world() -> World {
 
 // Returns false if the service refuses. A refusal saves nothing.
 fn World.attempt(edit self, make_edit: fn(edit State) fails error.Error) -> Bool {
-  change(edit @state, make_edit) catch e {
+  change(edit @state, make_edit, @today) catch e {
     expect 400 <= e.status < 500
     return false
   }
@@ -95,7 +95,7 @@ fn World.apply(edit self, event: Event) {
       _ = @canceled_on.get_or_insert("{at}", today)
     }
     :make_good(at) => if at < @campaigns.size {
-      change(edit @state, draft => make_good.make_good(edit draft, "{at}", none, today))
+      change(edit @state, draft => make_good.make_good(edit draft, "{at}", none, today), today)
       @check_made_good("{at}")
     }
     :add_sightline(a, b) => {
@@ -122,6 +122,7 @@ fn World.lose(edit self, site: Str, from: Int, length: Int) {
   change(
     edit @state,
     draft => affected = make_good.after_loss(edit draft, site, loss_id, lost, today),
+    today,
   )
   @lost.push((site, from, from + length))
 
@@ -201,7 +202,7 @@ fn World.check_made_good(self, id: Str) {
         place: site.place,
       }
 
-      expect broken_rule(@state, draft => draft.add_posting(id, one_day)) is not none
+      expect broken_rule(@state, draft => draft.add_posting(id, one_day), @today) is not none
     }
   }
 }
