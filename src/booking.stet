@@ -10,6 +10,9 @@ import ./state { State }
 
 // A failure can leave some boards booked, so the caller has to discard the State.
 pub fn book(edit state: State, id: Str, campaign: Campaign, today: Day) {
+  proved require not campaign.is_canceled
+  claim if succeeds { state.is_replan_of(old state, today) }
+
   terms = campaign.terms
   if terms.start <= today {
     fail error.conflict("A campaign can start tomorrow at the earliest.", code: "too_late")
@@ -45,6 +48,11 @@ fn rota_for(state: State, terms: Terms, district: Str) -> Rota {
 
 // The ways to give a board its whole run, earliest first.
 fn starts(terms: Terms, busy: [Span], rota: Rota) -> List<Start> {
+  claim every start in result {
+    terms.start <= start.run.sold.from <= terms.start + terms.stagger_days
+      and start.run.sold.size() == terms.run_days()
+  }
+
   var found = List<Start>()
   for day in terms.start..=(terms.start + terms.stagger_days) {
     wanted = Span { from: day, until: day + terms.run_days() }
@@ -97,8 +105,18 @@ fn choose(
 // Gives each board the earliest start that a crew has room for. Those with the least choice go
 // first, and then those with the largest audience.
 fn book_crews(edit state: State, id: Str, terms: Terms, district: Str, chosen: [Opening]) {
+  proved require state.campaigns.row(id) is some(campaign)
+    and campaign.terms == terms
+    and not campaign.is_canceled
+  proved require terms.wants.any(want => want.district == district)
+  proved require every opening in chosen { opening.site.place.district == district }
+  proved require terms.start > 0
+  claim state.is_replan_of(old state, terms.start - 1)
+
   var rota = rota_for(state, terms, district)
   for opening in chosen.sorted_by(each => (each.start_count, -each.site.audience)) {
+    invariant state.is_replan_of(old state, terms.start - 1)
+
     possible = starts(terms, opening.busy, rota)
     start = possible.first() else continue
     state.add_posting(id, start.posting(terms.brand, opening.id, opening.site))

@@ -25,7 +25,12 @@ pub data Terms {
 pub fn Terms.run_days(self) -> Int { @fortnights * fortnight }
 
 // Nothing is sold from this day on.
-pub fn Terms.deadline(self) -> Day { @start + @stagger_days + @run_days() + @grace_days }
+pub fn Terms.deadline(self) -> Int {
+  spec latest_last_day = @start + @stagger_days + 14 * @fortnights - 1
+  claim result - 1 == latest_last_day + @grace_days
+
+  @start + @stagger_days + @run_days() + @grace_days
+}
 
 pub data Campaign { terms: Terms, buyer: Text, is_canceled: Bool = false }
 

@@ -106,6 +106,8 @@ pub fn Rota.with_visit(take self, visit: Visit) -> Rota {
 }
 
 pub fn Rota.first_visit(self, days: Span) -> Visit? {
+  claim if result is some(visit) { days.has(visit.day) }
+
   for day in days.from..days.until {
     if @visit_on(day) is some(visit) { return visit }
   }
@@ -163,6 +165,8 @@ pub fn longest_run(busy: [Span], rota: Rota, wanted: Span) -> Run? {
 
 // Returns the earliest run of that many days within `window`, or else the longest.
 pub fn best_start(busy: [Span], rota: Rota, days: Int, window: Span) -> Start? {
+  claim if result is some(start) { window.covers(start.run.sold) }
+
   var best: Start? = none, day = window.from
   while day < window.until {
     if busy.first_where(span => span.has(day)) is some(span) {

@@ -65,14 +65,14 @@ pub fn save_brand(edit state: State, id: Str, category: Code) {
 
 // Jobs after today that the crew can no longer do go to other crews, on the same days.
 pub fn save_crew(edit state: State, id: Str, crew: Crew, today: Day) {
-  claim state.has_same_posters(old state)
+  claim state.is_replan_of(old state, today)
 
   state.crews.put(id, crew)
   for key in state.postings.all_by(it => it.jobs).under(id).from((id, today + 1)).keys() {
-    invariant state.has_same_posters(old state)
+    invariant state.is_replan_of(old state, today)
 
     for visit in state.catch_up(key, today).visits() {
-      invariant state.has_same_posters(old state)
+      invariant state.is_replan_of(old state, today)
 
       if visit.crew == id and visit.day > today { hand_over_if_needed(edit state, key, visit) }
     }
@@ -80,8 +80,6 @@ pub fn save_crew(edit state: State, id: Str, crew: Crew, today: Day) {
 }
 
 fn hand_over_if_needed(edit state: State, key: PostingKey, visit: Visit) {
-  claim state.has_same_posters(old state)
-
   var posting = state.posting(key)
   if rules.crew_can_make(state, posting, visit) { return }
   other = stand_in(state, posting.place.district, visit.day)

@@ -15,7 +15,7 @@ pub fn after_loss(
   lost: Span,
   today: Day,
 ) -> List<Text> {
-  claim state.has_same_posters(old state)
+  claim state.is_replan_of(old state, today)
 
   affected = stopping.lose_site(edit state, site, loss_id, lost, today)
   for id in affected { make_good(edit state, id, lost.from, today) }
@@ -25,7 +25,7 @@ pub fn after_loss(
 // `lost_from` is the first day of the loss that led to this, if one did. What can't be made up is
 // left missing, and this can be called again once more is free.
 pub fn make_good(edit state: State, id: Str, lost_from: Day?, today: Day) {
-  claim state.has_same_posters(old state)
+  claim state.is_replan_of(old state, today)
 
   campaign = state.campaign(id)
   (earliest, deadline) = (max(campaign.terms.start, today + 1), campaign.terms.deadline())
@@ -60,6 +60,18 @@ type Search {
   busy: Map<Text, List<Span>> = Map(),
 }
 
+spec fn Search.is_live(self, state: State) -> Bool {
+  state.campaigns.row(@id) == @campaign and not @campaign.is_canceled
+}
+
+spec fn Search.may_sell(self, days: Span) -> Bool {
+  max(@campaign.terms.start, @today + 1) <= days.from and days.until <= @campaign.terms.deadline()
+}
+
+spec fn Search.wants(self, district: Str) -> Bool {
+  @campaign.terms.wants.any(want => want.district == district)
+}
+
 // A way to reach more people, and what one day of it costs and reaches.
 data Offer { remedy: Remedy, rate: Int, audience: DailyAudience }
 type Remedy = extra_days(at: Int) | replacement(id: Text, site: Site)
@@ -67,7 +79,8 @@ type Remedy = extra_days(at: Int) | replacement(id: Text, site: Site)
 // A district's audience is made up in that district if it can be, and otherwise in the campaign's
 // others. Replacements go up and come down within `window`.
 fn Search.run(edit self, edit state: State, window: Span) {
-  claim state.has_same_posters(old state)
+  proved require state.campaigns.row(@id) == @campaign and @may_sell(window)
+  claim state.is_replan_of(old state, @today)
 
   districts = @campaign.terms.wants.map(want => Text(want.district))
   for district in districts {
@@ -81,7 +94,9 @@ fn Search.run(edit self, edit state: State, window: Span) {
 fn Search.missing(self) -> Int { @campaign.audience(@postings).missing }
 
 fn Search.make_up(edit self, edit state: State, districts: [Text], missing: Int, window: Span) {
-  claim state.has_same_posters(old state)
+  proved require missing == 0 or @is_live(state)
+  proved require @may_sell(window) and every district in districts { @wants(district) }
+  claim state.is_replan_of(old state, @today)
 
   if missing == 0 { return }
   @load_rotas(state, districts)
@@ -109,10 +124,13 @@ fn Search.make_up(edit self, edit state: State, districts: [Text], missing: Int,
 }
 
 fn Search.offers(self, state: State, districts: [Text]) -> List<Offer> {
+  claim every offer in result {
+    if offer.remedy is :replacement(_, site) { districts.has(site.place.district) }
+  }
+
   var offers = List<Offer>()
   for at, posting in @postings {
-    is_running = posting.is_open() and @today < posting.sold.until
-    if is_running and districts.has(posting.place.district) {
+    if districts.has(posting.place.district) {
       offers.push(Offer { remedy: :extra_days(at), rate: posting.rate, audience: posting.audience })
     }
   }
@@ -139,7 +157,12 @@ fn Search.replace_with_one_site(
   missing: Int,
   window: Span,
 ) -> Bool {
-  claim state.has_same_posters(old state)
+  proved require @is_live(state) and @may_sell(window)
+  proved require every offer in offers {
+    if offer.remedy is :replacement(_, site) { @wants(site.place.district) }
+  }
+
+  claim state.is_replan_of(old state, @today)
 
   unspent = @campaign.terms.budget - @campaign.bill(@postings, @today).price
   possible = offers.filter(offer => {
@@ -184,7 +207,8 @@ fn Search.best_start(
 }
 
 fn Search.replace(edit self, edit state: State, id: Str, site: Site, start: Start) {
-  claim state.has_same_posters(old state)
+  proved require @is_live(state) and @may_sell(start.run.sold) and @wants(site.place.district)
+  claim state.is_replan_of(old state, @today)
 
   posting = Posting { ..start.posting(@campaign.terms.brand, id, site), is_replacement: true }
   state.add_posting(@id, posting)
@@ -194,10 +218,14 @@ fn Search.replace(edit self, edit state: State, id: Str, site: Site, start: Star
 
 // Keeps a poster up for as many as it can of `days` more, and returns how many that is.
 fn Search.extend(edit self, edit state: State, at: Int, days: Int) -> Int {
-  claim state.has_same_posters(old state)
+  proved require @is_live(state)
+  claim state.is_replan_of(old state, @today)
 
   key: PostingKey = (@id, at + 1)
   (terms, posting) = (@campaign.terms, state.posting(key))
+  is_running = posting.is_open() and @today < posting.sold.until
+  if not is_running { return 0 }
+
   busy = diary.busy_days(state, posting.site, terms.brand, @today, except: key)
     + diary.crowded_days(@postings, posting.place, terms.spacing)
   wanted = Span {

@@ -1,6 +1,6 @@
 // What `State.rules` tests. These only look at the data, and share no code with the search that
 // makes the bookings, so that a mistake there is refused here.
-import ./campaign { Terms }
+import ./campaign { Campaign, Terms }
 import ./days { Day }
 import ./posting { Posting, Visit }
 import ./state { PostingKey, State }
@@ -31,6 +31,21 @@ pub fn is_reported_on(was: Posting?, new: Posting, day: Day) -> Bool {
     :up(since) => since == day
     :covered(_, on) => on == day
     :booked | :dropped => true
+  }
+}
+
+// Whether a new or edited posting gives its campaign nothing that the terms don't allow. A posting
+// may lose days at either end, but only gains them after its last.
+pub fn keeps_to_terms(campaign: Campaign?, was: Posting?, new: Posting, today: Day) -> Bool {
+  if was is some(earlier) and earlier.sold.covers(new.sold) { return true }
+  Campaign { terms, is_canceled, .. } = campaign else return false
+  if is_canceled or new.sold.until > terms.deadline() { return false }
+
+  match was {
+    some(earlier) => earlier.sold.from <= new.sold.from and today < earlier.sold.until
+    none => new.brand == terms.brand
+      and terms.wants.any(want => want.district == new.place.district)
+      and max(terms.start, today + 1) <= new.sold.from
   }
 }
 

@@ -28,6 +28,12 @@ pub fn sample_posting(brand: Brand, from: Day, until: Day, wait: Int = 0) -> Pos
   }
 }
 
+// The same on one of the agency's sites, with that site's figures.
+pub fn posting_on(state: State, site: Str, brand: Brand, from: Day, until: Day) -> Posting {
+  Site { place, audience, rate } = state.sites.get(site) else panic("there's no such site")
+  Posting { ..sample_posting(brand, from, until), site, place, audience, rate }
+}
+
 // Asks for a fortnight of a cola in the north, with plenty of money.
 pub fn sample_terms(brand: Code, start: Day, boards: Int) -> Terms {
   Terms {

@@ -67,6 +67,8 @@ pub State is store.Tables
 pub const database = saved_state.Database<State>.new()
 
 pub fn State.sites_in(self, district: Str) -> List<(Text, Site)> {
+  claim every found in result { found.1.place.district == district }
+
   @sites.all_with_key(it => it.district, district).to_list()
 }
 
@@ -102,7 +104,7 @@ pub fn State.open_on(self, site: Str) -> List<(PostingKey, Posting)> {
 
 // Gives up the days that have gone by on a board without their posters' being pasted.
 pub fn State.catch_up_site(edit self, site: Str, today: Day) {
-  claim @has_same_posters(old self)
+  claim @is_replan_of(old self, today)
 
   for key in @postings.all_with_key(it => it.open, site).keys() { _ = @catch_up(key, today) }
 }
@@ -155,6 +157,15 @@ pub spec fn State.has_same_posters(self, before: State) -> Bool {
         and (new.stage == was.stage or (was.stage is :booked and new.stage is :dropped))
       (none, some(new)) => new.stage is :booked | :dropped
       (was, none) => was is none
+    }
+  }
+}
+
+// The same, and whatever has been sold since `before` is within its campaign's terms.
+pub spec fn State.is_replan_of(self, before: State, today: Day) -> Bool {
+  @has_same_posters(before) and every key: PostingKey {
+    if @postings.row(key) is some(new) {
+      rules.keeps_to_terms(@campaigns.row(key.0), before.postings.row(key), new, today)
     }
   }
 }
@@ -259,6 +270,15 @@ pub State is saved_state.Stored {
     })
 
     tx.guard_rule("a new campaign gets what was asked for", meets_terms)
+
+    sells_within_terms = postings.all_changes(before.postings, ((id, _), was, new) => {
+      posting = new else return true
+      rules.keeps_to_terms(campaigns.get(id), was, posting, today)
+    })
+
+    kept_within_terms =
+      tx.keeps_rule("a day is sold only within a campaign's terms", sells_within_terms)
+    proved require kept_within_terms
 
     has_same_terms = campaigns.all_changes(before.campaigns, (_, was, new) => {
       was is none or new?.terms == was?.terms

@@ -1,8 +1,9 @@
 // These tests break each rule in `State.rules` on purpose. The routes never do, so nothing else
 // would notice if a rule were weakened or removed.
 import ./campaign { Terms }
-import ./posting { Stage }
+import ./posting { Brand, Stage }
 import ./samples { agency, broken_rule, cola, sample_posting, sample_terms }
+import ./site { Place }
 
 fn add_campaign(edit state: State, brand: Code, site: Str, start: Int) {
   state.campaigns.put(brand, Campaign { terms: sample_terms(brand, start, 1), buyer: "ann" })
@@ -100,6 +101,60 @@ test "a paste or a cover is dated the day that it's reported" {
     posting => posting.stage = :covered(10, 24),
     today: 24 + late,
   ) == expected
+}
+
+const beyond_terms = "a day is sold only within a campaign's terms"
+
+// A replacement for Fizz, on n3. Fizz's last possible day is 40.
+fn replacement(from: Day, until: Day) -> Posting {
+  Posting {
+    ..samples.posting_on(with_fizz(), "n3", cola("fizz"), from, until),
+    is_replacement: true,
+  }
+}
+
+fn broken_by_adding(posting: Posting, today: Day = 0) -> Text? {
+  var state = with_fizz()
+  _ = state.crews.update("van", crew => crew.districts.push("south"))
+  broken_rule(state, after => after.add_posting("fizz", posting), today)
+}
+
+fn run_until(edit posting: Posting, until: Day) {
+  sold = Span { ..posting.sold, until }
+  posting = Posting { ..posting, sold, cover: Visit { day: until, crew: "van" } }
+}
+
+test "a replacement is of the campaign's brand, in its districts, and within its dates" {
+  fair = replacement(10, 41)
+  expect broken_by_adding(fair, today: 9) is none
+  expect broken_by_adding(fair, today: 10) == beyond_terms
+  expect broken_by_adding(replacement(9, 41)) == beyond_terms
+  expect broken_by_adding(replacement(10, 42)) == beyond_terms
+  expect broken_by_adding(Posting { ..fair, brand: cola("pop") }) == beyond_terms
+  expect broken_by_adding(Posting { ..fair, brand: Brand { name: "fizz", category: "car" } })
+    == beyond_terms
+  expect broken_by_adding(Posting { ..fair, place: Place { ..fair.place, district: "south" } })
+    == beyond_terms
+  expect broken_by(state => state.add_posting("nobody's", fair)) == beyond_terms
+}
+
+test "extra days follow on from a poster that's still running, and stop at the deadline" {
+  up = with_stage(:up(10))
+  expect broken_by_editing(up, posting => run_until(edit posting, 41), today: 23) is none
+  expect broken_by_editing(up, posting => run_until(edit posting, 42), today: 23) == beyond_terms
+  expect broken_by_editing(up, posting => run_until(edit posting, 30), today: 24) == beyond_terms
+  expect broken_by_editing(up, posting => {
+    posting.paste.day = 9
+    posting.sold.from = 9
+  }) == beyond_terms
+}
+
+test "a canceled campaign gains no days" {
+  var state = with_fizz()
+  _ = state.campaigns.update("fizz", campaign => campaign.is_canceled = true)
+  expect broken_by_editing(state, posting => run_until(edit posting, 25)) == beyond_terms
+  expect broken_rule(state, after => after.add_posting("fizz", replacement(10, 11))) == beyond_terms
+  expect broken_by_editing(state, posting => run_until(edit posting, 23)) is none
 }
 
 test "a board has one poster at a time" {

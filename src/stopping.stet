@@ -7,7 +7,7 @@ import ./state { PostingKey, State }
 // Takes a site off sale for those days, which may have begun already. Each poster that had any of
 // them stops at the first. Returns the ids of the campaigns that they belong to, oldest first.
 pub fn lose_site(edit state: State, site: Str, loss_id: Str, lost: Span, today: Day) -> List<Text> {
-  claim state.has_same_posters(old state)
+  claim state.is_replan_of(old state, today)
 
   if not state.sites.has(site) { fail error.not_found() }
 
@@ -24,7 +24,7 @@ pub fn lose_site(edit state: State, site: Str, loss_id: Str, lost: Span, today: 
 }
 
 pub fn cancel(edit state: State, id: Str, today: Day) {
-  claim state.has_same_posters(old state)
+  claim state.is_replan_of(old state, today)
 
   if not state.campaigns.update(id, campaign => campaign.is_canceled = true) {
     fail error.not_found()
@@ -37,7 +37,7 @@ pub fn cancel(edit state: State, id: Str, today: Day) {
 
 // A poster that has gone up keeps its board, and keeps rivals away, until it's covered.
 fn stop(edit state: State, key: PostingKey, day: Day, today: Day) {
-  claim state.has_same_posters(old state)
+  claim state.is_replan_of(old state, today)
 
   var stopped = state.posting(key).as_of(today).stopped(day)
   first = max(stopped.sold.until, today + 1)
