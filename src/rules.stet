@@ -49,6 +49,15 @@ pub fn keeps_to_terms(campaign: Campaign?, was: Posting?, new: Posting, today: D
   }
 }
 
+// Whether a poster is neither still to go up, nor up with days to run.
+pub fn has_stopped(posting: Posting, today: Day) -> Bool {
+  match posting.stage {
+    :booked => false
+    :up(_) => posting.sold.until <= max(today, posting.sold.from)
+    :covered(_, _) | :dropped => true
+  }
+}
+
 pub fn has_board_to_itself(state: State, key: PostingKey, posting: Posting) -> Bool {
   not posting.is_open() or state.open_on(posting.site).all(((other_key, other)) => {
     other_key == key or not other.hold().overlaps(posting.hold())

@@ -118,6 +118,10 @@ pub fn State.catch_up(edit self, key: PostingKey, today: Day) -> Posting {
 }
 
 pub fn State.postings_of(self, campaign_id: Str) -> List<Posting> {
+  claim every posting in result {
+    any key: PostingKey { key.0 == campaign_id and @postings.row(key) == posting }
+  }
+
   @postings.all().under(campaign_id).values()
 }
 
@@ -286,6 +290,15 @@ pub State is saved_state.Stored {
 
     kept_terms = tx.keeps_rule("a campaign's budget and other terms never change", has_same_terms)
     proved require kept_terms
+
+    stays_stopped = campaigns.all_changes(before.campaigns, (id, was, new) => {
+      is_canceled = new?.is_canceled == true
+      if was?.is_canceled == true { return is_canceled }
+      not is_canceled or after.postings_of(id).all(posting => rules.has_stopped(posting, today))
+    })
+
+    kept_stopped = tx.keeps_rule("a canceled campaign stops at once, and for good", stays_stopped)
+    proved require kept_stopped
 
     // Only a campaign that has gained days can have lost its spacing.
     var grown = Set<Text>()

@@ -149,12 +149,28 @@ test "extra days follow on from a poster that's still running, and stop at the d
   }) == beyond_terms
 }
 
+fn set_canceled(edit state: State, is_canceled: Bool) {
+  _ = state.campaigns.update("fizz", campaign => campaign.is_canceled = is_canceled)
+}
+
 test "a canceled campaign gains no days" {
   var state = with_fizz()
-  _ = state.campaigns.update("fizz", campaign => campaign.is_canceled = true)
+  set_canceled(edit state, true)
   expect broken_by_editing(state, posting => run_until(edit posting, 25)) == beyond_terms
   expect broken_rule(state, after => after.add_posting("fizz", replacement(10, 11))) == beyond_terms
   expect broken_by_editing(state, posting => run_until(edit posting, 23)) is none
+}
+
+test "a canceled campaign stops at once, and for good" {
+  stops = "a canceled campaign stops at once, and for good"
+  var state = with_stage(each(:booked, :up(10)))
+  expect broken_rule(state, after => set_canceled(edit after, true), today: 23) == stops
+
+  _ = state.postings.update(("fizz", 1), posting => posting.stage = :up(10))
+  expect broken_rule(state, after => set_canceled(edit after, true), today: 24) is none
+
+  set_canceled(edit state, true)
+  expect broken_rule(state, after => set_canceled(edit after, false)) == stops
 }
 
 test "a board has one poster at a time" {

@@ -2,6 +2,7 @@
 import error
 import ./days { Day, Span }
 import ./diary { Rota }
+import ./rules
 import ./state { PostingKey, State }
 
 // Takes a site off sale for those days, which may have begun already. Each poster that had any of
@@ -25,19 +26,35 @@ pub fn lose_site(edit state: State, site: Str, loss_id: Str, lost: Span, today: 
 
 pub fn cancel(edit state: State, id: Str, today: Day) {
   claim state.is_replan_of(old state, today)
+  claim if succeeds {
+    every key: PostingKey {
+      if key.0 == id and state.postings.row(key) is some(posting) {
+        rules.has_stopped(posting, today)
+      }
+    }
+  }
 
   if not state.campaigns.update(id, campaign => campaign.is_canceled = true) {
     fail error.not_found()
   }
 
-  for (key, posting) in state.postings.all().under(id).to_list() {
-    if posting.is_open() { stop(edit state, key, today, today) }
+  keys = state.postings.all().under(id).keys()
+  for done, key in keys {
+    invariant state.is_replan_of(old state, today)
+    invariant every i in 0..done {
+      state.postings.row(keys[i]) is some(posting) and rules.has_stopped(posting, today)
+    }
+
+    if state.posting(key).is_open() { stop(edit state, key, today, today) }
   }
 }
 
 // A poster that has gone up keeps its board, and keeps rivals away, until it's covered.
 fn stop(edit state: State, key: PostingKey, day: Day, today: Day) {
   claim state.is_replan_of(old state, today)
+  claim state.postings.differs_only_at((old state).postings, key)
+  claim state.postings.row(key) is some(posting)
+    and (day > today or rules.has_stopped(posting, today))
 
   var stopped = state.posting(key).as_of(today).stopped(day)
   first = max(stopped.sold.until, today + 1)
