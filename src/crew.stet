@@ -14,6 +14,9 @@ pub data Crew {
 
 // How many jobs the crew can do on that day.
 pub fn Crew.capacity(self, day: Day) -> JobsPerDay {
+  claim result <= @jobs_per_day
+  claim if @days_off.has(day) or not @weekdays.has(days.weekday_of(day)) { result == 0 }
+
   is_working = @weekdays.has(days.weekday_of(day)) and not @days_off.has(day)
   if is_working { @jobs_per_day } else { 0 }
 }

@@ -84,6 +84,17 @@ pub fn crew_can_make(state: State, posting: Posting, visit: Visit) -> Bool {
     and state.jobs_booked(visit) <= crew.capacity(visit.day)
 }
 
+// Today's and overdue jobs stay with a crew even if it's cut back, but they do need it to exist.
+pub fn can_do_its_jobs(state: State, crew: Str, today: Day) -> Bool {
+  booked = state.postings.all_by(it => it.jobs).under(crew)
+  if not state.crews.has(crew) { return booked.count() == 0 }
+  booked.from((crew, today + 1)).values().all(posting => {
+    posting.visits().all(visit => {
+      visit.crew != crew or visit.day <= today or crew_can_make(state, posting, visit)
+    })
+  })
+}
+
 pub fn is_spaced(postings: [Posting], terms: Terms) -> Bool {
   for i, a in postings {
     for b in postings[..i] {

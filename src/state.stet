@@ -258,6 +258,7 @@ pub State is saved_state.Stored {
 
     tx.guard_rule("a lost day is never sold", sells_no_lost_day and loses_no_sold_day)
 
+    // This can be broken by booking a visit, or by changing or removing a crew.
     visits_fit = postings.all_changes(before.postings, (_, was, new) => {
       posting = new else return true
       booked_before = was?.visits() else []
@@ -266,7 +267,9 @@ pub State is saved_state.Stored {
       })
     })
 
-    tx.guard_rule("a crew is booked only for what it can do", visits_fit)
+    crews_fit =
+      crews.all_changes(before.crews, (id, _, _) => rules.can_do_its_jobs(after, id, today))
+    tx.guard_rule("a crew is booked only for what it can do", visits_fit and crews_fit)
 
     meets_terms = campaigns.all_changes(before.campaigns, (id, was, new) => {
       campaign = new else return true

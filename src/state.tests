@@ -207,8 +207,9 @@ test "a lost day is never sold, whichever was saved first" {
     == "a lost day is never sold"
 }
 
+const crews = "a crew is booked only for what it can do"
+
 test "a crew is booked only for what it can do" {
-  crews = "a crew is booked only for what it can do"
   expect broken_by(state => {
     add_campaign(edit state, "pop", "n3", 10)
     state.postings.put(("pop", 2), Posting { ..sample_posting(cola("pop"), 10, 11), site: "n4" })
@@ -217,6 +218,32 @@ test "a crew is booked only for what it can do" {
   expect broken_by(state => {
     _ = state.postings.update(("fizz", 1), posting => posting.cover.crew = "nobody")
   }) == crews
+}
+
+// The crew has two pastes on day 10, a Sunday, and two covers on day 24.
+fn broken_by_crew(make_edit: fn(edit Crew), today: Day = 0) -> Text? {
+  var state = with_fizz()
+  add_campaign(edit state, "pop", "n3", 10)
+  broken_rule(state, after => _ = after.crews.update("van", make_edit), today)
+}
+
+test "a crew can't be cut back below its jobs after today" {
+  expect broken_by_crew(crew => crew.jobs_per_day = 1) == crews
+  expect broken_by_crew(crew => crew.districts = ["south"]) == crews
+  expect broken_by_crew(crew => crew.weekdays = [:mon]) == crews
+  expect broken_by_crew(crew => crew.days_off = [10], today: 9) == crews
+  expect broken_by_crew(crew => crew.days_off = [24], today: 23) == crews
+
+  expect broken_by_crew(crew => crew.days_off = [10], today: 10) is none
+  expect broken_by_crew(crew => crew.days_off = [9, 11, 23, 25]) is none
+  expect broken_by_crew(crew => crew.weekdays = [:sun]) is none
+}
+
+test "a crew can't be removed while it has a job, even an overdue one" {
+  today = each(0, 30)
+  expect broken_rule(with_stage(:up(10)), after => after.crews.remove("van"), today) == crews
+  expect broken_rule(with_stage(:covered(10, 24)), after => after.crews.remove("van"), today)
+    is none
 }
 
 test "a new campaign gets what was asked for, and its terms never change" {
