@@ -84,6 +84,7 @@ pub fn change<E>(edit state: State, make_edit: fn(edit State) fails E, today: Da
 // Books a campaign on day 0, under its brand's name, and returns its postings.
 pub fn booked(edit state: State, terms: Terms) -> List<Posting> {
   id = terms.brand.name
+  state.categories.put(id, terms.brand.category)
   change(edit state, draft => booking.book(edit draft, id, Campaign { terms, buyer: "ann" }, 0))
   state.postings_of(id)
 }

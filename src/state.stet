@@ -190,7 +190,7 @@ pub State is saved_state.Stored {
   // This runs after every change, whichever route made it. If a rule is broken, nothing is saved.
   fn rules(before: State, after: State, edit tx: Tx) {
     // A new table won't compile until it's listed here. Give it a rule, or write `name: _`.
-    State { sites, sightlines, losses, categories: _, crews, campaigns, postings } = after
+    State { sites, sightlines, losses, categories, crews, campaigns, postings } = after
 
     // The proofs about rivals and charges rest on this.
     keeps_record = postings.all_changes(before.postings, (_, was, new) => {
@@ -318,6 +318,33 @@ pub State is saved_state.Stored {
     })
 
     tx.guard_rule("a campaign's boards are spaced as was asked", are_spaced)
+
+    // Spacing, districts and prices are judged by a posting's copy of its site.
+    copies_site = postings.all_changes(before.postings, (_, was, new) => {
+      Posting { site, place, audience, rate, .. } = new else return true
+      was is not none or sites.get(site) == Site { place, audience, rate }
+    })
+
+    stays_in_place = sites.all_changes(before.sites, (id, _, new) => {
+      after.open_on(id).all(((_, posting)) => new?.place == posting.place)
+    })
+
+    tx.guard_rule("a posting has its site's place and figures", copies_site and stays_in_place)
+
+    // Rivals are told by a campaign's copy of its brand's category.
+    copies_category = campaigns.all_new_values(
+      before.campaigns,
+      campaign => campaign.terms.brand,
+      brand => categories.get(brand.name) == brand.category,
+    )
+
+    keeps_category = categories.all_changes(before.categories, (brand, was, _) => {
+      was is none or before.campaigns.count_by(it => it.brand, brand) == 0
+    })
+
+    kept_category =
+      tx.keeps_rule("a campaign has its brand's category", copies_category and keeps_category)
+    proved require kept_category
 
     is_mutual = sightlines.all_changes(before.sightlines, ((a, b), _, _) => {
       sightlines.has((a, b)) == sightlines.has((b, a))

@@ -2,12 +2,13 @@
 // would notice if a rule were weakened or removed.
 import ./campaign { Terms }
 import ./posting { Brand, Stage }
-import ./samples { agency, broken_rule, cola, sample_posting, sample_terms }
+import ./samples { agency, broken_rule, cola, posting_on, sample_posting, sample_terms }
 import ./site { Place }
 
 fn add_campaign(edit state: State, brand: Code, site: Str, start: Int) {
+  state.categories.put(brand, "cola")
   state.campaigns.put(brand, Campaign { terms: sample_terms(brand, start, 1), buyer: "ann" })
-  state.postings.put((brand, 1), Posting { ..sample_posting(cola(brand), start, start + 14), site })
+  state.postings.put((brand, 1), posting_on(state, site, cola(brand), start, start + 14))
 }
 
 fn join(edit state: State, a: Str, b: Str) {
@@ -107,10 +108,7 @@ const beyond_terms = "a day is sold only within a campaign's terms"
 
 // A replacement for Fizz, on n3. Fizz's last possible day is 40.
 fn replacement(from: Day, until: Day) -> Posting {
-  Posting {
-    ..samples.posting_on(with_fizz(), "n3", cola("fizz"), from, until),
-    is_replacement: true,
-  }
+  Posting { ..posting_on(with_fizz(), "n3", cola("fizz"), from, until), is_replacement: true }
 }
 
 fn broken_by_adding(posting: Posting, today: Day = 0) -> Text? {
@@ -266,10 +264,41 @@ test "a new campaign gets what was asked for, and its terms never change" {
 
 test "a campaign's boards are spaced along the road" {
   var state = with_fizz()
-  _ = state.campaigns.update("fizz", campaign => campaign.terms.spacing = 1)
-  expect broken_rule(state, after => {
-    after.postings.put(("fizz", 2), Posting { ..sample_posting(cola("fizz"), 23, 30), site: "n3" })
-  }) == "a campaign's boards are spaced as was asked"
+  _ = state.campaigns.update("fizz", campaign => campaign.terms.spacing = 200)
+  expect broken_rule(state, after => after.add_posting("fizz", replacement(23, 30))) is none
+
+  spaced = "a campaign's boards are spaced as was asked"
+  _ = state.campaigns.update("fizz", campaign => campaign.terms.spacing = 201)
+  expect broken_rule(state, after => after.add_posting("fizz", replacement(23, 30))) == spaced
+
+  state.add_posting("fizz", replacement(24, 30))
+  expect broken_by_editing(state, posting => run_until(edit posting, 25)) == spaced
+}
+
+test "a posting has its site's place and figures, and a booked site stays where it is" {
+  figures = "a posting has its site's place and figures"
+  fair = replacement(10, 20)
+  expect broken_by_adding(Posting { ..fair, rate: fair.rate + 1 }) == figures
+  expect broken_by_adding(Posting { ..fair, audience: fair.audience + 1 }) == figures
+  expect broken_by_adding(Posting { ..fair, place: Place { ..fair.place, road: "lane" } })
+    == figures
+  expect broken_by_adding(Posting { ..fair, site: "nowhere" }) == figures
+
+  expect broken_by(state => _ = state.sites.update("n1", site => site.place.position = 5))
+    == figures
+  expect broken_by(state => state.sites.remove("n1")) == figures
+  expect broken_by(state => _ = state.sites.update("n2", site => site.place.position = 5)) is none
+  expect broken_by(state => _ = state.sites.update("n1", site => site.rate = 5)) is none
+}
+
+test "a campaign has its brand's category" {
+  category = "a campaign has its brand's category"
+  expect broken_by(state => state.categories.put("fizz", "car")) == category
+  expect broken_by(state => state.categories.remove("fizz")) == category
+  expect broken_by(state => {
+    add_campaign(edit state, "pop", "n3", 10)
+    state.categories.put("pop", "car")
+  }) == category
 }
 
 test "a sightline goes both ways" {

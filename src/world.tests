@@ -53,6 +53,8 @@ fn new_world() -> World {
     _ = state.sites.update("n{i}", site => site.rate = 60 + (i * 37) % 90)
   }
 
+  for advertiser in Advertiser.all { state.categories.put(advertiser.name, advertiser.category) }
+
   weekend = Crew { foreman: "sam", districts: ["north"], jobs_per_day: 1, weekdays: [:sat] }
   state.crews.put("weekend", weekend)
   var world = World { state }
@@ -194,12 +196,11 @@ fn World.check_bill(self, id: Str, budget: Int) {
 fn World.check_made_good(self, id: Str) {
   campaign = @state.campaign(id)
   if @was_late or campaign.audience(@state.postings_of(id)).missing == 0 { return }
-  for (site_id, site) in @state.sites.all().to_list() {
+  for site_id in @state.sites.all().keys() {
     for day in max(@today + 1, campaign.terms.start)..campaign.terms.deadline() {
       one_day = Posting {
-        ..samples.sample_posting(campaign.terms.brand, day, day + 1),
-        site: site_id,
-        place: site.place,
+        ..samples.posting_on(@state, site_id, campaign.terms.brand, day, day + 1),
+        is_replacement: true,
       }
 
       expect broken_rule(@state, draft => draft.add_posting(id, one_day), @today) is not none
