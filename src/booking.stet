@@ -11,7 +11,9 @@ import ./state { State }
 // A failure can leave some boards booked, so the caller has to discard the State.
 pub fn book(edit state: State, id: Str, campaign: Campaign, today: Day) {
   proved require not campaign.is_canceled
-  claim if succeeds { state.is_replan_of(old state, today) }
+  claim if succeeds {
+    not (old state).campaigns.has(id) and state.sells_fairly(old state, today, booking: id)
+  }
 
   terms = campaign.terms
   if terms.start <= today {
@@ -111,11 +113,11 @@ fn book_crews(edit state: State, id: Str, terms: Terms, district: Str, chosen: [
   proved require terms.wants.any(want => want.district == district)
   proved require every opening in chosen { opening.site.place.district == district }
   proved require terms.start > 0
-  claim state.is_replan_of(old state, terms.start - 1)
+  claim state.sells_fairly(old state, terms.start - 1, booking: id)
 
   var rota = rota_for(state, terms, district)
   for opening in chosen.sorted_by(each => (each.start_count, -each.site.audience)) {
-    invariant state.is_replan_of(old state, terms.start - 1)
+    invariant state.sells_fairly(old state, terms.start - 1, booking: id)
 
     possible = starts(terms, opening.busy, rota)
     start = possible.first() else continue

@@ -57,6 +57,15 @@ pub data Audience { promised: Int, expected: Int, missing: Int }
 
 // The buyer was promised a whole run on each of the boards that were first booked.
 pub fn Campaign.audience(self, postings: [Posting]) -> Audience {
+  spec first_booked = postings.sum(each => if each.is_replacement { 0 } else { Int(each.audience) })
+  claim result.promised == first_booked * 14 * @terms.fortnights
+  claim result.expected == postings.sum(each => each.expected_audience())
+
+  // Nobody is left short without being shown it, and nobody is shown short who isn't.
+  claim @is_canceled or result.expected + result.missing >= result.promised
+  claim result.missing == 0
+    or (not @is_canceled and 0 < result.missing == result.promised - result.expected)
+
   daily = postings.sum(each => if each.is_replacement { 0 } else { Int(each.audience) })
   (promised, expected) = (daily * @terms.run_days(), postings.sum(each => each.expected_audience()))
   Audience {

@@ -12,3 +12,19 @@ test "the bill follows the days that are up, and stops at the budget" {
   expect campaign.bill([up, up], 99) == Bill { price: 2_000, waived: 800, charged: 2_000 }
   expect campaign.bill([], 99) == Bill { price: 0, waived: 0, charged: 0 }
 }
+
+test "the promise is a whole run on the first boards, and replacements count toward it" {
+  campaign = Campaign {
+    terms: Terms { ..sample_terms("fizz", 10, 1), fortnights: 2 },
+    buyer: "ann",
+  }
+
+  cut_short = sample_posting(cola("fizz"), 10, 30)
+  spare = Posting { ..sample_posting(cola("fizz"), 30, 35), audience: 900, is_replacement: true }
+  expect campaign.audience([cut_short])
+    == Audience { promised: 28_000, expected: 20_000, missing: 8_000 }
+  expect campaign.audience([spare, cut_short]).missing == 3_500
+  expect campaign.audience([cut_short, spare, spare])
+    == Audience { promised: 28_000, expected: 29_000, missing: 0 }
+  expect Campaign { ..campaign, is_canceled: true }.audience([cut_short]).missing == 0
+}

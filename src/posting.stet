@@ -48,6 +48,15 @@ pub fn Posting.visits(self) -> List<Visit> {
 pub fn Posting.as_of(self, today: Day) -> Posting {
   claim @sold.covers(result.sold)
   claim result.charge(today) == @charge(today)
+  claim result.audience == @audience and result.is_replacement == @is_replacement
+
+  // What's left is the sold days that the poster was up, and those that it still can be.
+  claim if @agrees_with_reports() {
+    every day: Int {
+      result.sold.has(day)
+        == (@sold.has(day) and (@was_up(day) or (@stage is :booked and today <= day)))
+    }
+  }
 
   if @stage is not :booked or today <= @sold.from { return self }
   if @sold.until <= today { return @dropped() }
@@ -102,6 +111,16 @@ spec fn Posting.was_up(self, day: Int) -> Bool {
   }
 }
 
+// Whether no sold day is from before the poster went up, or from after it was covered or dropped.
+pub fn Posting.agrees_with_reports(self) -> Bool {
+  match @stage {
+    :booked => true
+    :up(since) => since <= @sold.from
+    :covered(since, on) => since <= @sold.from and @sold.until <= on
+    :dropped => @sold.size() == 0
+  }
+}
+
 // The days that are charged for so far. A day is charged once it's over.
 pub fn Posting.shown(self, today: Day) -> Span {
   claim every day: Int {
@@ -135,4 +154,8 @@ pub fn Posting.price(self) -> Int {
   Int(@rate) * @sold.size()
 }
 
-pub fn Posting.expected_audience(self) -> Int { Int(@audience) * @sold.size() }
+pub fn Posting.expected_audience(self) -> Int {
+  claim result == @audience * (@sold.until - @sold.from)
+
+  Int(@audience) * @sold.size()
+}

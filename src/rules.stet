@@ -25,6 +25,10 @@ pub fn keeps_reports(was: Posting, new: Posting) -> Bool {
   }
 }
 
+pub fn still_agrees_with_reports(was: Posting?, new: Posting) -> Bool {
+  new.agrees_with_reports() or (was is some(earlier) and not earlier.agrees_with_reports())
+}
+
 // Whether a paste or a cover, if there has been one, is dated that day.
 pub fn is_reported_on(was: Posting?, new: Posting, day: Day) -> Bool {
   was?.stage == new.stage or match new.stage {

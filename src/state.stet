@@ -118,6 +118,11 @@ pub fn State.catch_up(edit self, key: PostingKey, today: Day) -> Posting {
 }
 
 pub fn State.postings_of(self, campaign_id: Str) -> List<Posting> {
+  claim result.size == @postings.count_under(campaign_id)
+  claim every key: PostingKey {
+    if key.0 == campaign_id and @postings.row(key) is some(posting) { result.has(posting) }
+  }
+
   claim every posting in result {
     any key: PostingKey { key.0 == campaign_id and @postings.row(key) == posting }
   }
@@ -165,13 +170,22 @@ pub spec fn State.has_same_posters(self, before: State) -> Bool {
   }
 }
 
-// The same, and whatever has been sold since `before` is within its campaign's terms.
-pub spec fn State.is_replan_of(self, before: State, today: Day) -> Bool {
+// The same, and whatever has been sold since `before` can be delivered, within its campaign's
+// terms. Each new posting is a replacement, unless its campaign is the one that's being booked.
+pub spec fn State.sells_fairly(self, before: State, today: Day, booking: Str?) -> Bool {
   @has_same_posters(before) and every key: PostingKey {
     if @postings.row(key) is some(new) {
-      rules.keeps_to_terms(@campaigns.row(key.0), before.postings.row(key), new, today)
+      was = before.postings.row(key)
+      rules.keeps_to_terms(@campaigns.row(key.0), was, new, today)
+        and rules.still_agrees_with_reports(was, new)
+        and (was is not none or new.is_replacement == (booking != key.0))
     }
   }
+}
+
+// What any change to campaigns that are already booked keeps to, unless it's a crew's report.
+pub spec fn State.is_replan_of(self, before: State, today: Day) -> Bool {
+  @sells_fairly(before, today, booking: none)
 }
 
 // Since `before`, posters have been pasted or covered, and nothing else has happened.
@@ -286,6 +300,22 @@ pub State is saved_state.Stored {
     kept_within_terms =
       tx.keeps_rule("a day is sold only within a campaign's terms", sells_within_terms)
     proved require kept_within_terms
+
+    // The promised audience is that of the postings that aren't replacements.
+    keeps_promise = postings.all_changes(before.postings, ((id, _), was, new) => {
+      was is not none or new?.is_replacement == before.campaigns.has(id)
+    })
+
+    kept_promise = tx.keeps_rule("the promised audience never changes", keeps_promise)
+    proved require kept_promise
+
+    // The expected audience is that of the days that are sold.
+    sells_days_up = postings.all_changes(before.postings, (_, was, new) => {
+      rules.still_agrees_with_reports(was, new else return true)
+    })
+
+    kept_days_up = tx.keeps_rule("a day that a poster missed isn't counted", sells_days_up)
+    proved require kept_days_up
 
     has_same_terms = campaigns.all_changes(before.campaigns, (_, was, new) => {
       was is none or new?.terms == was?.terms

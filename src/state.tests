@@ -171,6 +171,29 @@ test "a canceled campaign stops at once, and for good" {
   expect broken_rule(state, after => set_canceled(edit after, false)) == stops
 }
 
+test "the promised audience is that of the boards that were first booked" {
+  promise = "the promised audience never changes"
+  expect broken_by_adding(Posting { ..replacement(10, 24), is_replacement: false }) == promise
+  expect broken_by(state => {
+    add_campaign(edit state, "pop", "n3", 10)
+    _ = state.postings.update(("pop", 1), posting => posting.is_replacement = true)
+  }) == promise
+}
+
+test "a poster that's dropped or pasted late gives up the days that it missed" {
+  missed = "a day that a poster missed isn't counted"
+  expect broken_by_editing(with_fizz(), posting => posting.stage = :dropped) == missed
+  expect broken_by_editing(with_fizz(), posting => posting.stage = :up(11), today: 11) == missed
+  expect broken_by_editing(with_fizz(), posting => {
+    posting.stage = :up(11)
+    posting.sold.from = 11
+  }, today: 11) is none
+
+  var dropped = with_stage(:dropped)
+  _ = dropped.postings.update(("fizz", 1), posting => posting.sold.until = 10)
+  expect broken_by_editing(dropped, posting => run_until(edit posting, 11)) == missed
+}
+
 test "a board has one poster at a time" {
   expect broken_by(state => add_campaign(edit state, "pop", "n1", 24)) is none
   expect broken_by(state => add_campaign(edit state, "pop", "n1", 23))

@@ -47,6 +47,18 @@ pub data PostingView {
 pub PostingView is Json { writes_null = true }
 
 pub fn summary(state: State, id: Str, campaign: Campaign, today: Day) -> Summary {
+  spec stored = state.postings_of(id)
+  claim result.id == id and result.buyer == campaign.buyer
+
+  claim 0 <= result.charged_cents <= result.price_cents <= campaign.terms.budget
+  claim result.charged_cents == min(stored.sum(each => each.charge(today)), campaign.terms.budget)
+
+  spec first_booked = stored.sum(each => if each.is_replacement { 0 } else { Int(each.audience) })
+  claim result.audience.promised == first_booked * 14 * campaign.terms.fortnights
+  claim result.audience.expected == stored.sum(each => each.as_of(today).expected_audience())
+  claim campaign.is_canceled
+    or result.audience.missing == max(result.audience.promised - result.audience.expected, 0)
+
   postings = state.postings_as_of(id, today)
   bill = campaign.bill(postings, today)
   Summary {
@@ -65,6 +77,8 @@ pub fn summary(state: State, id: Str, campaign: Campaign, today: Day) -> Summary
 }
 
 pub fn in_full(state: State, id: Str, campaign: Campaign, today: Day) -> CampaignView {
+  claim result.summary.value == summary(state, id, campaign, today)
+
   var postings = List<PostingView>()
   for at, posting in state.postings_as_of(id, today) {
     postings.push(of_posting(at + 1, posting, today))
