@@ -2,14 +2,17 @@
 // what's on each board, and judges the service by that and by the words of NOTES.md.
 import error
 import ./booking
-import ./campaign { Campaign, Terms }
+import ./campaign { Audience, Campaign, Terms }
 import ./crew { Crew }
 import ./days { Span }
 import ./inventory
 import ./jobs
 import ./make_good
 import ./posting { Brand, Posting, Visit }
+import ./routes/views
 import ./samples { agency, broken_rule, change, sample_terms }
+import ./selection { Want }
+import ./site { Place, Site }
 import ./state { PostingKey, State }
 import ./stopping
 
@@ -22,48 +25,65 @@ table Advertiser | category: Str {
 type Few = Int where 0 <= it <= 5
 type Diligence = on_time | forgets_to_cover | forgets_to_paste
 
+// These are in order along one road, which runs from the north into the south.
+type Board = n1 | n2 | n3 | n4 | n5 | n6 | s1 | s2 | s3
+type Area = north | south | both
+
 type Event =
-  | book(advertiser: Advertiser, lead: Few, size: Few, is_tight: Bool)
-  | lose(site: Few, start: Few, length: Few)
+  | book(advertiser: Advertiser, area: Area, lead: Few, size: Few, is_tight: Bool)
+  | lose(site: Board, start: Few, length: Few)
+  | withdraw_loss(loss: Few)
   | cancel(campaign: Few)
   | make_good(campaign: Few)
-  | add_sightline(a: Few, b: Few)
+  | add_sightline(a: Board, b: Board)
+  | change_site(site: Board, rate: Few, audience: Few)
   | change_crew(jobs_per_day: Few, day_off: Few)
   | work(days: Few, diligence: Diligence)
 
 type Events = List<Event> where it.size <= 24
 
 data Poster { key: PostingKey, advertiser: Advertiser }
+data Order { advertiser: Advertiser, terms: Terms, promised: Int }
+
+// A posting's site as it was when it was booked, and the day after its last.
+data Sale { site: Site, until: Int }
 
 type World {
   state: State,
   today: Int = 100,
-  campaigns: List<(Advertiser, Int)> = [],  // with their budgets. An id is a position here.
+  campaigns: List<Order> = [],  // An id is a position here.
+  sales: Map<PostingKey, Sale> = Map(),
   sightlines: List<(Text, Text)> = [],
   boards: Map<Text, Poster> = Map(),           // what's on each board now
   nights: List<(PostingKey, Text, Int)> = [],  // each poster's board at the end of each day
-  lost: List<(Text, Int, Int)> = [],
+  lost: List<(Text, Span)> = [],               // A withdrawn loss has no days.
   canceled_on: Map<Text, Int> = Map(),
   was_late: Bool = false,
 }
 
+// The van serves both districts, and each of them has a part-time crew too.
 fn new_world() -> World {
-  var state = agency(6, jobs_per_day: 2)
-  for i in 1..=6 {
-    _ = state.sites.update("n{i}", site => site.rate = 60 + (i * 37) % 90)
+  var state = agency(0)
+  for at, board in Board.all {
+    district: site.Code = if board.name.starts_with("n") { "north" } else { "south" }
+    place = Place { district, road: "high-street", position: 100 * at }
+    rate = 60 + ((at + 1) * 37) % 90
+    state.sites.put(board.name, Site { place, audience: 1_000 - 10 * at, rate })
   }
 
   for advertiser in Advertiser.all { state.categories.put(advertiser.name, advertiser.category) }
 
   weekend = Crew { foreman: "sam", districts: ["north"], jobs_per_day: 1, weekdays: [:sat] }
   state.crews.put("weekend", weekend)
+  state.crews.put("barrow", Crew { ..weekend, districts: ["south"], weekdays: [:mon, :thu] })
   var world = World { state }
-  for event in [Event.add_sightline(0, 1), :add_sightline(1, 2), :change_crew(2, 0)] {
-    world.apply(event)
-  }
-
+  for (a, b) in [(Board.n1, Board.n2), (:n2, :n3), (:n6, :s1)] { world.apply(:add_sightline(a, b)) }
+  world.apply(:change_crew(2, 0))
   world
 }
+
+fn World.order(self, id: Str) -> Order { @campaigns[id.to_int() else panic("it's a position")] }
+fn World.site(self, id: Str) -> Site { @state.sites.get(id) else panic("sites are never removed") }
 
 // Returns false if the service refuses. A refusal saves nothing.
 fn World.attempt(edit self, make_edit: fn(edit State) fails error.Error) -> Bool {
@@ -77,48 +97,95 @@ fn World.attempt(edit self, make_edit: fn(edit State) fails error.Error) -> Bool
 
 fn World.apply(edit self, event: Event) {
   today = @today
+  var made_good: Text? = none
   match event {
-    :book(advertiser, lead, size, is_tight) => {
-      (id, boards) = ("{@campaigns.size}", size % 3 + 1)
-      terms = Terms {
-        ..sample_terms(advertiser.name, today + 1 + lead * lead, boards),
-        brand: Brand { name: advertiser.name, category: advertiser.category },
-        spacing: 150 * (size / 3),
-        budget: boards * 14 * if is_tight { 90 } else { 500 },
-      }
+    :book(advertiser, area, lead, size, is_tight) => @book(advertiser, area, lead, size, is_tight)
+    :lose(site, start, length) => {
+      affected = @lose(site.name, today + 3 * start - 3, 1 + length.pow(3))
 
-      campaign = Campaign { terms, buyer: "ann" }
-      if @attempt(draft => booking.book(edit draft, id, campaign, today)) {
-        @campaigns.push((advertiser, terms.budget))
-      }
+      // One campaign's extra days can free a crew for another that had its turn first.
+      made_good = affected.last()
     }
-    :lose(site, start, length) => @lose("n{site + 1}", today + 3 * start - 3, 1 + length.pow(3))
+    :withdraw_loss(at) => if at < @lost.size {
+      @state.losses.remove((@lost[at].0, "{at}"))
+      @lost[at].1 = Span { from: 0, until: 0 }
+    }
     :cancel(at) => if @attempt(draft => stopping.cancel(edit draft, "{at}", today)) {
       _ = @canceled_on.get_or_insert("{at}", today)
     }
     :make_good(at) => if at < @campaigns.size {
       change(edit @state, draft => make_good.make_good(edit draft, "{at}", none, today), today)
-      @check_made_good("{at}")
+      made_good = "{at}"
     }
     :add_sightline(a, b) => {
-      pair = ("n{a + 1}", "n{b + 1}")
+      pair = (Text(a.name), Text(b.name))
       if @attempt(draft => inventory.add_sightline(edit draft, pair.0, pair.1, today)) {
         @sightlines.push(pair)
       }
     }
+    :change_site(id, rate, audience) => {
+      site = Site { ..@site(id.name), rate: 50 * rate, audience: 100 + 600 * audience }
+      expect @attempt(draft => inventory.save_site(edit draft, id.name, site, today))
+    }
     :change_crew(jobs_per_day, day_off) => {
       weekdays: List<days.Weekday> = [:mon, :tue, :wed, :thu, :fri]
       days_off: List<days.Day> = [today + 3 * day_off]
-      crew = Crew { foreman: "fred", districts: ["north"], jobs_per_day, weekdays, days_off }
+      crew = Crew {
+        foreman: "fred",
+        districts: ["north", "south"],
+        jobs_per_day,
+        weekdays,
+        days_off,
+      }
+
       _ = @attempt(draft => inventory.save_crew(edit draft, "van", crew, today))
     }
     :work(count, diligence) => for _ in 0..(2 * count) { @work_a_day(diligence) }
   }
 
+  @record_sales(event)
   @check()
+  if made_good is some(id) { @check_made_good(id) }
 }
 
-fn World.lose(edit self, site: Str, from: Int, length: Int) {
+fn World.book(edit self, advertiser: Advertiser, area: Area, lead: Few, size: Few, is_tight: Bool) {
+  (id, today, boards) = ("{@campaigns.size}", @today, size % 3 + 1)
+  wants: List<Want> = match area {
+    :north => [Want { district: "north", boards }]
+    :south => [Want { district: "south", boards }]
+    :both => [Want { district: "north", boards }, Want { district: "south", boards: 1 }]
+  }
+
+  terms = Terms {
+    ..sample_terms(advertiser.name, today + 1 + lead * lead, boards),
+    brand: Brand { name: advertiser.name, category: advertiser.category },
+    spacing: 150 * (size / 3),
+    budget: wants.sum(want => want.boards) * 14 * if is_tight { 90 } else { 500 },
+    wants,
+  }
+
+  campaign = Campaign { terms, buyer: "ann" }
+  if not @attempt(draft => booking.book(edit draft, id, campaign, today)) { return }
+  promised = 14 * @state.postings_of(id).sum(posting => @site(posting.site).audience)
+  @campaigns.push(Order { advertiser, terms, promised })
+}
+
+// Only the loss of its site or the canceling of its campaign may cut a poster short.
+fn World.record_sales(edit self, event: Event) {
+  for (key, posting) in @state.postings.all().to_list() {
+    sale = @sales.get(key) else Sale { site: @site(posting.site), until: 0 }
+    is_stopped = match event {
+      :lose(site, _, _) => site.name == posting.site
+      :cancel(at) => key.0 == "{at}"
+      else => false
+    }
+
+    expect is_stopped or sale.until <= max(posting.sold.until, @today)
+    @sales[key] = Sale { ..sale, until: posting.sold.until }
+  }
+}
+
+fn World.lose(edit self, site: Str, from: Int, length: Int) -> List<Text> {
   (today, lost, loss_id) = (@today, Span { from, until: from + length }, "{@lost.size}")
   var affected = List<Text>()
   change(
@@ -126,16 +193,14 @@ fn World.lose(edit self, site: Str, from: Int, length: Int) {
     draft => affected = make_good.after_loss(edit draft, site, loss_id, lost, today),
     today,
   )
-  @lost.push((site, from, from + length))
-
-  // One campaign's extra days can free a crew for another that had its turn first.
-  if affected.last() is some(id) { @check_made_good(id) }
+  @lost.push((site, lost))
+  affected
 }
 
 fn World.work_a_day(edit self, diligence: Diligence) {
   today = @today
   if diligence is not :on_time { @was_late = true }
-  due = ["van", "weekend"].flat_map(crew => jobs.due(@state, crew, today, today))
+  due = ["van", "weekend", "barrow"].flat_map(crew => jobs.due(@state, crew, today, today))
   for job in due {
     if job.task is not :cover or diligence is :forgets_to_cover { continue }
     expect @attempt(draft => jobs.cover(edit draft, job.key, today))
@@ -150,7 +215,9 @@ fn World.work_a_day(edit self, diligence: Diligence) {
     }
 
     expect not @boards.has(job.posting.site)
-    advertiser = Advertiser.from_name(job.posting.brand.name) else panic("there are no others")
+    Order { advertiser, terms, .. } = @order(job.key.0)
+    expect job.posting.brand.name == advertiser.name
+    expect terms.wants.any(want => want.district == @site(job.posting.site).place.district)
     @boards[job.posting.site] = Poster { key: job.key, advertiser }
     @check_rivals()
   }
@@ -161,7 +228,7 @@ fn World.work_a_day(edit self, diligence: Diligence) {
 
 fn World.check(self) {
   @check_rivals()
-  for at, (_, budget) in @campaigns { @check_bill("{at}", budget) }
+  for at in 0..@campaigns.size { @check_summary("{at}") }
 
   visits = @state.postings.all().values().flat_map(posting => posting.as_of(@today).visits())
   for visit in visits {
@@ -178,28 +245,55 @@ fn World.check_rivals(self) {
   }
 }
 
-fn World.check_bill(self, id: Str, budget: Int) {
-  var owed = 0
+fn World.is_lost(self, site: Str, day: Int) -> Bool {
+  @lost.any(((lost_site, days)) => lost_site == site and days.has(day))
+}
+
+fn World.sale(self, key: PostingKey) -> Sale { @sales.get(key) else panic("each one is recorded") }
+
+// What a campaign has run up, and how many people it has reached or is still to reach.
+fn World.tally(self, id: Str) -> (Int, Int) {
+  var owed = 0, reached = 0
   for (key, site, day) in @nights {
-    posting = @state.postings.get(key) else panic("postings are never removed")
-    if key.0 != id or not posting.sold.has(day) { continue }
-    expect not @lost.any(((lost_site, from, until)) => lost_site == site and from <= day < until)
-    expect day < (@canceled_on.get(id) else @today)
-    owed += posting.rate
+    if key.0 != id or not @state.posting(key).sold.has(day) { continue }
+    expect not @is_lost(site, day) and day < (@canceled_on.get(id) else @today)
+    owed += @sale(key).site.rate
+    reached += @sale(key).site.audience
   }
 
-  bill = @state.campaign(id).bill(@state.postings_as_of(id, @today), @today)
-  expect bill.charged == min(owed, budget) and bill.price <= budget
+  for (key, posting) in @state.postings.all().under(id).to_list() {
+    for day in max(posting.sold.from, @today)..posting.sold.until {
+      expect not @is_lost(posting.site, day) and not @canceled_on.has(id)
+      expect day < last_chance(@order(id).terms)
+      reached += @sale(key).site.audience
+    }
+  }
+
+  (owed, reached)
+}
+
+// The sample terms run for a fortnight, with 3 days of stagger and 14 of grace.
+fn last_chance(terms: Terms) -> Int { terms.start + 31 }
+
+fn World.missing(self, id: Str) -> Int {
+  if @canceled_on.has(id) { 0 } else { max(@order(id).promised - @tally(id).1, 0) }
+}
+
+fn World.check_summary(self, id: Str) {
+  (Order { terms, promised, .. }, (owed, expected)) = (@order(id), @tally(id))
+  shown = views.summary(@state, id, @state.campaign(id), @today)
+  expect shown.charged_cents == min(owed, terms.budget) and shown.price_cents <= terms.budget
+  expect shown.audience == Audience { promised, expected, missing: @missing(id) }
 }
 
 // If any audience is still missing, there's no day on any board that the rules would let it have.
 fn World.check_made_good(self, id: Str) {
-  campaign = @state.campaign(id)
-  if @was_late or campaign.audience(@state.postings_of(id)).missing == 0 { return }
+  terms = @order(id).terms
+  if @was_late or @missing(id) == 0 { return }
   for site_id in @state.sites.all().keys() {
-    for day in max(@today + 1, campaign.terms.start)..campaign.terms.deadline() {
+    for day in max(@today + 1, terms.start)..last_chance(terms) {
       one_day = Posting {
-        ..samples.posting_on(@state, site_id, campaign.terms.brand, day, day + 1),
+        ..samples.posting_on(@state, site_id, terms.brand, day, day + 1),
         is_replacement: true,
       }
 
@@ -208,11 +302,12 @@ fn World.check_made_good(self, id: Str) {
   }
 }
 
-test "whatever happens, rivals stay apart, bills are right and crews aren't overbooked" (
+test "whatever happens, rivals stay apart, bills and audiences are right and crews aren't overbooked" (
   events: Events,
 ) {
   var world = new_world()
-  for advertiser in [Advertiser.fizz, :pop] { world.apply(:book(advertiser, 0, 1, true)) }
+  for advertiser in [Advertiser.fizz, :pop] { world.apply(:book(advertiser, :north, 0, 1, true)) }
+  world.apply(:book(:zoom, :both, 2, 0, false))
   for event in events { world.apply(event) }
 
   // Once the crews have caught up, every board is empty.
