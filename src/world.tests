@@ -10,7 +10,7 @@ import ./jobs
 import ./make_good
 import ./posting { Brand, Posting, Visit }
 import ./routes/views
-import ./samples { agency, broken_rule, change, sample_terms }
+import ./samples { agency, change, sample_terms }
 import ./selection { Want }
 import ./site { Place, Site }
 import ./state { PostingKey, State }
@@ -21,6 +21,8 @@ table Advertiser | category: Str {
   pop            | "cola"
   zoom           | "car"
 }
+
+fn are_rivals(a: Advertiser, b: Advertiser) -> Bool { a != b and a.category == b.category }
 
 type Few = Int where 0 <= it <= 5
 type Diligence = on_time | forgets_to_cover | forgets_to_paste
@@ -37,7 +39,7 @@ type Event =
   | make_good(campaign: Few)
   | add_sightline(a: Board, b: Board)
   | change_site(site: Board, rate: Few, audience: Few)
-  | change_crew(jobs_per_day: Few, day_off: Few)
+  | change_crew(jobs_per_day: Few, day_off: Few, holiday: Few, serves_south: Bool)
   | work(days: Few, diligence: Diligence)
 
 type Events = List<Event> where it.size <= 24
@@ -78,7 +80,7 @@ fn new_world() -> World {
   state.crews.put("barrow", Crew { ..weekend, districts: ["south"], weekdays: [:mon, :thu] })
   var world = World { state }
   for (a, b) in [(Board.n1, Board.n2), (:n2, :n3), (:n6, :s1)] { world.apply(:add_sightline(a, b)) }
-  world.apply(:change_crew(2, 0))
+  world.apply(:change_crew(2, 0, 0, true))
   world
 }
 
@@ -127,7 +129,7 @@ fn World.apply(edit self, event: Event) {
       site = Site { ..@site(id.name), rate: 50 * rate, audience: 100 + 600 * audience }
       expect @attempt(draft => inventory.save_site(edit draft, id.name, site, today))
     }
-    :change_crew(jobs_per_day, day_off) => {
+    :change_crew(jobs_per_day, day_off, holiday, serves_south) => {
       weekdays: List<days.Weekday> = [:mon, :tue, :wed, :thu, :fri]
       days_off: List<days.Day> = [today + 3 * day_off]
       crew = Crew {
@@ -230,18 +232,26 @@ fn World.check(self) {
   @check_rivals()
   for at in 0..@campaigns.size { @check_summary("{at}") }
 
-  visits = @state.postings.all().values().flat_map(posting => posting.as_of(@today).visits())
-  for visit in visits {
-    capacity = @state.crews.get(visit.crew)?.capacity(visit.day) else 0
-    expect visit.day <= @today or visits.count(other => other == visit) <= capacity
+  postings = @state.postings.all().values().map(posting => posting.as_of(@today))
+  visits = postings.flat_map(posting => posting.visits())
+  for posting in postings {
+    for visit in posting.visits() {
+      crew = @state.crews.get(visit.crew) else panic("crews are never removed")
+      expect visit.day <= @today
+        or (crew.districts.has(posting.place.district)
+          and visits.count(other => other == visit) <= jobs_possible(crew, visit.day))
+    }
+
+    // No day on a board is sold twice.
+    expect postings.count(other => other.site == posting.site and other.sold.overlaps(posting.sold))
+      <= 1
   }
 }
 
 fn World.check_rivals(self) {
   for (a, b) in @sightlines {
     (one, other) = (@boards.get(a) else continue, @boards.get(b) else continue)
-    expect one.advertiser == other.advertiser
-      or one.advertiser.category != other.advertiser.category
+    expect not are_rivals(one.advertiser, other.advertiser)
   }
 }
 
@@ -286,20 +296,70 @@ fn World.check_summary(self, id: Str) {
   expect shown.audience == Audience { promised, expected, missing: @missing(id) }
 }
 
-// If any audience is still missing, there's no day on any board that the rules would let it have.
+// If any audience is still missing, there's no day on any board that the campaign could have, by
+// a replacement or by keeping a poster up. This doesn't ask the store's rules, since any new one
+// that refused its trial posting would make it pass.
 fn World.check_made_good(self, id: Str) {
-  terms = @order(id).terms
-  if @was_late or @missing(id) == 0 { return }
-  for site_id in @state.sites.all().keys() {
+  if @missing(id) == 0 { return }
+  (terms, rows) = (@order(id).terms, @state.postings.all().to_list())
+  for (site_id, site) in @state.sites.all().to_list() {
+    district = site.place.district
+    if not terms.wants.any(want => want.district == district) { continue }
     for day in max(@today + 1, terms.start)..last_chance(terms) {
-      one_day = Posting {
-        ..samples.posting_on(@state, site_id, terms.brand, day, day + 1),
-        is_replacement: true,
-      }
-
-      expect broken_rule(@state, draft => draft.add_posting(id, one_day), @today) is not none
+      if not @has_crew(rows, district, day) { continue }
+      expect not @can_run(rows, id, site_id, day)
     }
   }
+
+  for (key, posting) in rows {
+    if key.0 != id or not posting.is_open() { continue }
+    if not (@today < posting.sold.until < last_chance(terms)) { continue }
+    others = rows.filter(row => row.0 != key)
+    expect not @can_run(others, id, posting.site, posting.sold.until)
+  }
+}
+
+// Whether a campaign could have a board on that day, and keep it until a crew comes within a week.
+fn World.can_run(self, rows: [(PostingKey, Posting)], id: Str, site: Str, day: Int) -> Bool {
+  for held in day..(day + 7) {
+    if not @is_free(rows, id, site, held) { return false }
+    if @has_crew(rows, @site(site).place.district, held + 1) { return true }
+  }
+
+  false
+}
+
+fn World.is_free(self, rows: [(PostingKey, Posting)], id: Str, site: Str, day: Int) -> Bool {
+  Order { advertiser, terms, .. } = @order(id)
+  position = @site(site).place.position
+  not @is_lost(site, day) and rows.all(((key, other)) => {
+    is_near = (other.place.position - position).abs() < terms.spacing
+    if key.0 == id and is_near and other.sold.has(day) { return false }
+    if not other.is_open() { return true }
+
+    is_overdue = @boards.get(other.site)?.key == key and other.cover.day < @today
+    (from, until) = (other.paste.day, if is_overdue { @today + 14 } else { other.cover.day })
+    if other.site == site { return not (from <= day < until) }
+
+    is_in_sight = @sightlines.has((site, other.site)) or @sightlines.has((other.site, site))
+    not (is_in_sight
+      and are_rivals(advertiser, @order(key.0).advertiser)
+      and from - 1 <= day <= until)
+  })
+}
+
+fn World.has_crew(self, rows: [(PostingKey, Posting)], district: Str, day: Int) -> Bool {
+  @state.crews.all().to_list().any(((id, crew)) => {
+    visit = Visit { day, crew: id }
+    crew.districts.any(served => served == district)
+      and rows.count(row => row.1.visits().has(visit)) < jobs_possible(crew, day)
+  })
+}
+
+// Day 0 was a Thursday.
+fn jobs_possible(crew: Crew, day: Int) -> Int {
+  works = crew.weekdays.has(days.Weekday.all[(day + 3) % 7]) and not crew.days_off.has(day)
+  if works { crew.jobs_per_day } else { 0 }
 }
 
 test "whatever happens, rivals stay apart, bills and audiences are right and crews aren't overbooked" (
