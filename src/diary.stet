@@ -177,6 +177,9 @@ pub fn best_start(busy: [Span], rota: Rota, days: Int, window: Span) -> Start? {
     gap = Span { from: day, until: min(free_until(busy, day), window.until) }
     day = gap.until
     paste = rota.first_visit(gap) else continue
+
+    // If the gap has days to spare, a later start may suit the crews where this one doesn't.
+    if paste.day + days < gap.until { day = paste.day + 1 }
     wanted = Span { from: paste.day, until: min(paste.day + days, window.until) }
     run = longest_run(busy, rota, wanted) else continue
     if run.sold.size() == days { return Start { paste, run } }

@@ -39,3 +39,41 @@ test "a full crew passes its jobs to one that serves more districts" {
   rota = Rota(state, "north", span(9, 10))
   expect rota.visit_on(9)?.crew == "van" and rota.visit_on(10)?.crew == "rover"
 }
+
+type NearDay = Int where 0 <= it <= 30
+type Length = Int where 1 <= it <= 12
+type Stretches = List<(NearDay, Length)> where it.size <= 4
+
+fn spans(stretches: Stretches) -> List<Span> {
+  stretches.map(((from, size)) => span(from, from + size))
+}
+
+// The earliest of the longest runs, found by trying every paste, length and cover.
+fn best_by_trying(busy: [Span], crew_days: [Int], days: Int, window: Span) -> Span? {
+  for size in reverse 1..=days {
+    for from in crew_days {
+      if from < window.from or from + size > window.until { continue }
+      can_cover = crew_days.any(cover => {
+        from + size <= cover < from + size + 7
+          and not busy.any(each => each.overlaps(span(from, cover)))
+      })
+
+      if can_cover { return span(from, from + size) }
+    }
+  }
+
+  none
+}
+
+test "a replacement gets the earliest of the longest runs that the board and the crew allow" (
+  busy: Stretches,
+  holidays: Stretches,
+  days: Length,
+  from: NearDay,
+) {
+  (window, away) = (span(from, 36), spans(holidays))
+  crew_days = List.filled_by(50, day => day).filter(day => not away.any(each => each.has(day)))
+  rota = Rota { crews: [], free: Map.of(crew_days, day => (day, Text("van"))) }
+  expect best_start(spans(busy), rota, days, window)?.run.sold
+    == best_by_trying(spans(busy), crew_days, days, window)
+}

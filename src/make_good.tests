@@ -111,3 +111,14 @@ test "a site that's only free for short stretches is used for each of them" {
 
   expect lose_n1(edit state).size == 5 and missing(state) == 0
 }
+
+test "a replacement goes up after the crew's holiday, if it couldn't be covered before that" {
+  var state = agency(2)
+  _ = booked(edit state, sample_terms("fizz", 10, 1))
+  jobs.paste(edit state, ("fizz", 1), 10)
+  _ = state.crews.update("van", crew => crew.days_off = List.filled_by(15, i => 18 + i))
+
+  lost = Span { from: 16, until: end_of_time }
+  change(edit state, draft => _ = after_loss(edit draft, "n1", "loss", lost, 16), today: 16)
+  expect runs(state.postings_of("fizz")) == ["n1 10..16", "n2 33..41"] and missing(state) == 80
+}
