@@ -31,9 +31,16 @@ pub fn check_account(tx: Tx, field: Str, id: Str) {
   fail error.with_field(error.bad_request("No account in use has that id."), field)
 }
 
+pub spec fn may_see(state: State, caller: SignedIn<Text>, id: Str) -> Bool {
+  state.campaigns.row(id) is some(found)
+    and (caller.role >= planner_role or found.buyer == caller.id)
+}
+
 // Someone else's campaign gets 404, as if it didn't exist.
 pub fn campaign(state: State, caller: SignedIn<Text>, id: Str) -> Campaign {
   claim if succeeds { caller.role >= planner_role or result.buyer == caller.id }
+  claim succeeds == may_see(state, caller, id)
+  claim if succeeds { state.campaigns.row(id) == result }
 
   found = error.found(state.campaigns.get(id))
   if caller.role < planner_role and found.buyer != caller.id { fail error.not_found() }
@@ -47,6 +54,10 @@ pub fn campaigns_page(
   cursor: Str,
   limit: Int,
 ) -> store.Page<(Text, Campaign)> {
+  claim every item in result.items {
+    may_see(state, caller, item.0) and state.campaigns.row(item.0) == item.1
+  }
+
   if caller.role >= planner_role {
     return state.campaigns.all().reversed().page(cursor, limit, (id, each) => (id, each))
   }
@@ -55,13 +66,28 @@ pub fn campaigns_page(
   own.reversed().page(cursor, limit, (id, each) => (id, each))
 }
 
+spec fn speaks_for(state: State, caller: SignedIn<Text>, crew_id: Str) -> Bool {
+  state.crews.row(crew_id) is some(crew)
+    and (caller.role >= planner_role or crew.foreman == caller.id)
+}
+
 // A crew's jobs are for its foreman. Planners can see and report them too, as when one is phoned
 // in.
 pub fn check_speaks_for(state: State, caller: SignedIn<Text>, crew_id: Str) {
+  claim succeeds == speaks_for(state, caller, crew_id)
+
   crew = error.found(state.crews.get(crew_id))
   if caller.role < planner_role and crew.foreman != caller.id { fail error.not_found() }
 }
 
 pub fn check_may_report(state: State, caller: SignedIn<Text>, key: PostingKey, task: Task) {
+  claim succeeds
+    == (state.postings.row(key) is some(posting)
+      and speaks_for(
+        state,
+        caller,
+        if task is :paste { posting.paste.crew } else { posting.cover.crew },
+      ))
+
   check_speaks_for(state, caller, task.visit(error.found(state.postings.get(key))).crew)
 }

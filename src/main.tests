@@ -4,7 +4,8 @@ import tasks
 import time
 import server/access_test { Customer }
 import server/request_search
-import server/scenarios { Reply, TestClient, day, wait }
+import server/scenarios { Reply, TestClient, anonymous, day, wait }
+import server/two_worlds
 import ./scenes { add_person, campaign_form, crew_form, logged_in, open_agency, site_form }
 import ./scenes { with_server }
 
@@ -75,6 +76,41 @@ test "each route keeps partners apart" {
 test "no sequence of requests breaks a rule" (seed: request_search.Seed) {
   set_time_limit(5m)
   request_search.run(with_server, seed, set_up_customer, except: ["POST /quotes"])
+}
+
+// Bo's own campaigns are in another district, since a board that's taken changes what he's given.
+test "a buyer can't tell that another has a campaign" {
+  set_time_limit(5m)
+  two_worlds.run(with_server, worlds => {
+    agency = open_agency()
+    (boss, bo_id) = (agency.boss, add_person(agency.boss, "bo", "partner"))
+    _ = boss.put("/sites/s1", site_form("south", 9_000, 500, 100))
+    for_bo = campaign_form("pop", bo_id, "2027-04-05", 1).replace("north", "south")
+    expect boss.post("/campaigns", for_bo).status() == 201
+
+    (ann, bo) = (logged_in("ann"), logged_in("bo"))
+    hidden = worlds.secretly(
+      owner: ann,
+      outsiders: [bo, anonymous()],
+      () => boss.post("/campaigns", campaign_form("fizz", agency.buyer_id, "2027-03-02", 2)),
+    )
+
+    // Ann's campaign is now between the two pages of Bo's list.
+    expect boss.post("/campaigns", for_bo.replace("2027-04-05", "2027-05-03")).status() == 201
+    next = bo.get("/campaigns?limit=1").text_at("next")
+    last_page = bo.get("/campaigns?limit=1&from={next}")
+    expect last_page.text_at("items.0.start") == "2027-04-05"
+      and last_page.json_at("next") == "null"
+
+    wait(day)
+    for task in ["paste", "cover"] {
+      expect bo.post("/campaigns/{hidden.text_at("id")}/postings/1/{task}", "").status() == 404
+    }
+
+    passwords = `{"password":"bo password","new_password":"only bo knows"}`
+    expect anonymous().post("/password", passwords).status() == 401
+    expect bo.post("/password", passwords).status() == 200
+  })
 }
 
 fn book(planner: TestClient, buyer_id: Str, i: Int) -> Reply {

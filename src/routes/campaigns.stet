@@ -15,6 +15,7 @@ import /src/site { Code, Meters }
 import /src/state { database, State }
 import /src/stopping
 import ./paging { Listing, Wanted }
+import ./privacy
 import ./views { CampaignView, Summary }
 
 pub fn add_routes(edit router: http.Router<Text>) {
@@ -27,21 +28,15 @@ pub fn add_routes(edit router: http.Router<Text>) {
   router.write("PUT /campaigns/:id/buyer", change_buyer)
 }
 
+// Each of these two only passes its inputs on to privacy.stet, so put any new logic there.
 fn list(caller: SignedIn<Text>, request: Request, wanted: Wanted) -> Listing<Summary> {
   today = days.today(Clock.now())
-  database.read(request, state => {
-    page = access.campaigns_page(state, caller, wanted.from, wanted.limit)
-    items = page.items.map(((id, campaign)) => views.summary(state, id, campaign, today))
-    Listing { items, next: page.next }
-  })
+  database.read(request, state => privacy.list(state, caller, wanted, today))
 }
 
 fn show(caller: SignedIn<Text>, request: Request, id: Str) -> CampaignView {
   today = days.today(Clock.now())
-  database.read(
-    request,
-    state => views.in_full(state, id, access.campaign(state, caller, id), today),
-  )
+  database.read(request, state => privacy.show(state, caller, id, today))
 }
 
 data WantForm is Json { district: Code, boards: BoardCount }

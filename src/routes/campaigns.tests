@@ -1,5 +1,5 @@
 import tasks
-import server/scenarios { kill, start, wait, hour }
+import server/scenarios { TestClient, kill, start, wait, hour }
 import /src/scenes { add_person, campaign_form, logged_in, open_agency, with_server }
 
 with scenarios
@@ -103,5 +103,36 @@ test "a campaign that's handed to another buyer is no longer seen by the first" 
     expect logged_in("ann").put("{path}/buyer", handover).status() == 403
     expect agency.boss.put("{path}/buyer", handover).status() == 204
     expect logged_in("ann").get(path).status() == 404 and logged_in("bo").get(path).status() == 200
+  })
+}
+
+fn ids_listed(client: TestClient, from: Str = "") -> List<Text> {
+  var ids = List<Text>(), cursor: Text = from
+  loop {
+    page = client.get("/campaigns?limit=2&from={cursor}")
+    for i in 0..page.int_at("items.size") { ids.push(page.text_at("items.{i}.id")) }
+    if page.json_at("next") == "null" { return ids }
+    cursor = page.text_at("next")
+  }
+}
+
+test "a buyer's pages have all their own campaigns and no others, even from someone else's cursor" {
+  with_server(() => {
+    agency = open_agency()
+    buyers = [agency.buyer_id, add_person(agency.boss, "bo", "partner")]
+    ids = List.filled_by(6, i => {
+      form = campaign_form("fizz", buyers[i % 2], "2027-0{4 + i}-01", 1)
+      agency.boss.post("/campaigns", form).text_at("id")
+    })
+
+    (ann, bo) = (logged_in("ann"), logged_in("bo"))
+    expect ids_listed(agency.boss) == ids.reversed()
+    expect ids_listed(ann) == [ids[4], ids[2], ids[0]]
+      and ids_listed(bo) == [ids[5], ids[3], ids[1]]
+
+    for other in [agency.boss, bo] {
+      cursor = other.get("/campaigns?limit=1").text_at("next")
+      expect ids_listed(ann, cursor) == [ids[4], ids[2], ids[0]]
+    }
   })
 }
