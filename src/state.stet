@@ -158,6 +158,17 @@ pub spec fn State.has_rivals_apart(self) -> Bool {
 
 pub proof fn new_state_has_rivals_apart() { claim State {}.has_rivals_apart() }
 
+// No poster is up on top of another, so two buyers never pay for the same view.
+pub spec fn State.has_one_poster_a_board(self) -> Bool {
+  every one: PostingKey, other: PostingKey {
+    if @postings.row(one) is some(x) and @postings.row(other) is some(y) {
+      one == other or not (x.stage is :up(_) and y.stage is :up(_) and x.site == y.site)
+    }
+  }
+}
+
+pub proof fn new_state_has_one_poster_a_board() { claim State {}.has_one_poster_a_board() }
+
 // Since `before`, plans may have changed, but no poster has gone up, come down or become another.
 pub spec fn State.has_same_posters(self, before: State) -> Bool {
   every key: PostingKey {
@@ -252,6 +263,7 @@ pub State is saved_state.Stored {
     // Only a test that breaks a rule on purpose skips the proof.
     if not tx.skips_proof {
       proved require if before.has_rivals_apart() { after.has_rivals_apart() }
+      proved require if before.has_one_poster_a_board() { after.has_one_poster_a_board() }
 
       // No poster is taken to be up or covered as a side effect of something else.
       proved require after.has_same_posters(before) or after.has_only_reports(before)

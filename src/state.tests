@@ -3,6 +3,7 @@
 import ./campaign { Terms }
 import ./posting { Brand, Stage }
 import ./samples { agency, broken_rule, cola, posting_on, sample_posting, sample_terms }
+import ./selection { Want }
 import ./site { Place }
 
 fn add_campaign(edit state: State, brand: Code, site: Str, start: Int) {
@@ -273,6 +274,10 @@ test "a new campaign gets what was asked for, and its terms never change" {
     Terms { ..asked, budget: 1_399 },
     sample_terms("pop", 30, 2),
     Terms { ..asked, start: 31 },
+    Terms { ..asked, start: 26 },
+    Terms { ..asked, fortnights: 2 },
+    Terms { ..asked, brand: cola("fizz") },
+    Terms { ..asked, wants: [Want { district: "south", boards: 1 }] },
   ] {
     expect broken_by(state => {
       add_campaign(edit state, "pop", "n3", 30)
@@ -326,4 +331,26 @@ test "a campaign has its brand's category" {
 
 test "a sightline goes both ways" {
   expect broken_by(state => state.sightlines.remove(("n1", "n2"))) == "a sightline goes both ways"
+}
+
+test "the quotas refuse one more site, crew or sightline" {
+  var state = with_fizz()
+  site = state.sites.get("n1") else panic("the sample has one")
+  van = state.crews.get("van") else panic("the sample has one")
+  for i in 4..20_000 { state.sites.put("n{i}", site) }
+  for i in 2..1_000 { state.crews.put("van-{i}", van) }
+  for i in 3..=100 { join(edit state, "n1", "n{i}") }
+
+  samples.change(edit state, after => {
+    after.sites.put("last", site)
+    after.crews.put("last", van)
+    join(edit after, "n1", "last")
+  })
+
+  expect broken_rule(state, after => after.sites.put("extra", site))
+    == "The agency has too many sites."
+  expect broken_rule(state, after => after.crews.put("extra", van))
+    == "The agency has too many crews."
+  expect broken_rule(state, after => join(edit after, "n1", "n101"))
+    == "A site has too many sightlines."
 }
