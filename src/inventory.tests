@@ -27,6 +27,20 @@ test "a brand's category is fixed by its first campaign" {
   expect refusal(state, draft => save_brand(edit draft, "fizz", "car")) == "in_use"
 }
 
+test "a crew that's cut back hands over tomorrow's jobs, and keeps today's" {
+  var state = agency(1)
+  _ = booked(edit state, sample_terms("fizz", 10, 1))
+  van = state.crews.get("van") else panic("the sample has one")
+  state.crews.put("truck", van)
+  (today, crew) = each((9, "truck"), (10, "van"))
+  change(
+    edit state,
+    draft => save_crew(edit draft, "van", Crew { ..van, days_off: [10] }, today),
+    today,
+  )
+  expect state.postings_of("fizz")[0].paste.crew == crew
+}
+
 test "a crew that's cut back hands over only the jobs that it can't do" {
   var state = agency(3)
   _ = booked(edit state, sample_terms("fizz", 10, 3))

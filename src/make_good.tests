@@ -122,3 +122,73 @@ test "a replacement goes up after the crew's holiday, if it couldn't be covered 
   change(edit state, draft => _ = after_loss(edit draft, "n1", "loss", lost, 16), today: 16)
   expect runs(state.postings_of("fizz")) == ["n1 10..16", "n2 33..41"] and missing(state) == 80
 }
+
+test "every campaign that a loss affects is made good" {
+  var state = agency(2)
+  for (brand, start) in [("fizz", 10), ("pop", 24), ("cherry", 38)] {
+    expect booked(edit state, sample_terms(brand, start, 1))[0].site == "n1"
+  }
+
+  _ = lose_n1(edit state)
+  for id, campaign in state.campaigns.all().to_map() {
+    postings = state.postings_of(id)
+    expect postings.size > 1 and campaign.audience(postings).missing == 0
+  }
+}
+
+test "the first choice is the cheapest site that makes it all up, and not the best value" {
+  var state = agency(4)
+  _ = booked(edit state, sample_terms("fizz", 10, 1))
+
+  // To reach 7,000 people, these cost 700, 600 and 900 cents.
+  for (id, audience, rate) in [("n2", 1_000, 100), ("n3", 3_500, 300), ("n4", 50_000, 900)] {
+    _ = state.sites.update(id, site => site = Site { ..site, audience, rate })
+  }
+
+  expect runs(lose_n1(edit state)) == ["n1 10..17", "n3 17..19"]
+}
+
+test "a lost audience is made up in its own district, even if another is cheaper" {
+  var state = agency(2)
+  place = Place { district: "south", road: "quay", position: 0 }
+  state.sites.put("s1", Site { place, audience: 7_000, rate: 1 })
+  _ = state.crews.update("van", crew => crew.districts.push("south"))
+  wants: List<Want> = [Want { district: "south", boards: 1 }, Want { district: "north", boards: 1 }]
+  _ = booked(edit state, Terms { ..sample_terms("fizz", 10, 1), wants })
+  expect runs(lose_n1(edit state)).sorted() == ["n1 10..17", "n2 17..25", "s1 10..24"]
+}
+
+test "days are made up for a poster that still hasn't been pasted" {
+  var state = agency(1)
+  _ = booked(edit state, sample_terms("fizz", 10, 1))
+  change(edit state, draft => make_good(edit draft, "fizz", none, 13), today: 13)
+  expect runs(state.postings_of("fizz")) == ["n1 13..27"]
+}
+
+test "a poster that's only waiting to be covered isn't sold the days that it waits" {
+  var state = agency(1)
+  _ = booked(edit state, sample_terms("fizz", 10, 1))
+  jobs.paste(edit state, ("fizz", 1), 12)
+  change(edit state, draft => make_good(edit draft, "fizz", none, 24), today: 24)
+  expect runs(state.postings_of("fizz")) == ["n1 12..24", "n1 25..27"]
+}
+
+test "extra days can run up to a poster's own cover, even if that fills the crew's day" {
+  var state = agency(1, jobs_per_day: 1)
+  _ = state.crews.update("van", crew => crew.weekdays = [:mon])  // Those are days 4, 11, 18 and 25.
+  _ = booked(edit state, Terms { ..sample_terms("fizz", 11, 1), grace_days: 0 })
+  _ = state.postings.update(("fizz", 1), posting => posting.sold.until = 22)
+  _ = state.crews.update("van", crew => crew.days_off = [32])
+  change(edit state, draft => make_good(edit draft, "fizz", none, 5), today: 5)
+  expect runs(state.postings_of("fizz")) == ["n1 11..25"]
+}
+
+test "a crew that extra days have freed can paste a replacement" {
+  var state = agency(2, jobs_per_day: 1)
+  _ = state.crews.update("van", crew => crew.weekdays = [:mon])
+  _ = state.sites.update("n2", site => site.rate = 200)
+  _ = booked(edit state, Terms { ..sample_terms("fizz", 4, 1), stagger_days: 0, grace_days: 11 })
+  jobs.paste(edit state, ("fizz", 1), 17)
+  change(edit state, draft => make_good(edit draft, "fizz", none, 17), today: 17)
+  expect runs(state.postings_of("fizz")) == ["n1 17..29", "n2 18..21"]
+}

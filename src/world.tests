@@ -374,3 +374,20 @@ test "whatever happens, rivals stay apart, bills and audiences are right and cre
   for _ in 0..9 { world.apply(:work(5, :on_time)) }
   expect world.boards.is_empty()
 }
+
+// With every board on sale, a make-good seldom runs out of room, so there's little to check.
+test "when boards are scarce and crews are late, whatever can be made up is" (
+  days_late: Few,
+  events: Events,
+) {
+  var world = new_world()
+  for board in [Board.n3, :n4, :n5, :n6, :s2, :s3] { _ = world.lose(board.name, 1, 999) }
+  world.apply(:book(:fizz, :north, 0, 0, false))
+  world.apply(:book(:pop, :both, 4, 0, false))
+  world.apply(:work(days_late, :forgets_to_paste))
+  for _ in 0..2 { world.apply(:work(4, :forgets_to_cover)) }
+  for event in events {
+    world.apply(event)
+    for at in 0..min(world.campaigns.size, 6) { world.apply(:make_good(at)) }
+  }
+}
