@@ -107,9 +107,11 @@ test "a buyer can't tell that another has a campaign" {
       expect bo.post("/campaigns/{hidden.text_at("id")}/postings/1/{task}", "").status() == 404
     }
 
-    passwords = `{"password":"bo password","new_password":"only bo knows"}`
+    // A new password would end Bo's session, and the requests after the scene would all get 401.
+    passwords = `{"password":"a wrong guess","new_password":"only bo knows"}`
     expect anonymous().post("/password", passwords).status() == 401
-    expect bo.post("/password", passwords).status() == 200
+    expect bo.post("/password", passwords).status() == 403
+    expect bo.get("/campaigns").int_at("items.size") == 2
   })
 }
 
