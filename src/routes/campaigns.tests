@@ -136,3 +136,42 @@ test "a buyer's pages have all their own campaigns and no others, even from some
     }
   })
 }
+
+// Adds fields to a JSON object.
+fn with_fields(form: Str, fields: Str) -> Text { "\{{fields},{form[1..]}" }
+
+test "a booking follows the length, spacing and stagger that were sent, and the crew's days off" {
+  with_server(() => {
+    agency = open_agency()
+    (boss, form) = (agency.boss, campaign_form("fizz", agency.buyer_id, "2027-03-08", 3))
+    longer = boss.post("/quotes", form.replace(`"fortnights":1`, `"fortnights":2`))
+    expect longer.text_at("postings.0.last_day") == "2027-04-04"
+
+    expect boss.post("/quotes", with_fields(form, `"spacing_m":500`)).status() == 200
+    expect boss.post("/quotes", with_fields(form, `"spacing_m":501`)).text_at("error")
+      == "too_few_sites"
+    expect boss.post("/quotes", with_fields(form, `"stagger_days":1`)).status() == 200
+    expect boss.post("/quotes", with_fields(form, `"stagger_days":0`)).text_at("error") == "no_crew"
+
+    crew = with_fields(scenes.crew_form(agency.foreman_id, 2), `"days_off":["2027-03-08"]`)
+    expect boss.put("/crews/van", crew).status() == 200
+    expect boss.post("/quotes", form).text_at("postings.0.paste.date") == "2027-03-09"
+  })
+}
+
+test "a make-good stops at the days of grace that were sent, and shows what's still missing" {
+  with_server(() => {
+    agency = open_agency()
+    for i in 2..=4 {
+      _ = agency.boss.post("/sites/n{i}/losses", `{"first_day":"2027-03-01"}`)
+    }
+
+    form = campaign_form("fizz", agency.buyer_id, "2027-03-02", 1)
+    made = agency.boss.post("/campaigns", with_fields(form, `"stagger_days":0,"grace_days":1`))
+
+    wait(hour * 72)  // The crew is two days late.
+    made_good = agency.boss.post("/campaigns/{made.text_at("id")}/make-good", "")
+    expect made_good.text_at("postings.0.last_day") == "2027-03-16"
+    expect made_good.json_at("audience") == `{"promised":14000,"expected":13000,"missing":1000}`
+  })
+}

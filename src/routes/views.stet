@@ -51,6 +51,7 @@ pub fn summary(state: State, id: Str, campaign: Campaign, today: Day) -> Summary
   claim result.id == id and result.buyer == campaign.buyer
 
   claim 0 <= result.charged_cents <= result.price_cents <= campaign.terms.budget
+  claim result.price_cents + result.waived_cents == stored.sum(each => each.as_of(today).price())
   claim result.charged_cents == min(stored.sum(each => each.charge(today)), campaign.terms.budget)
 
   spec first_booked = stored.sum(each => if each.is_replacement { 0 } else { Int(each.audience) })
@@ -77,7 +78,14 @@ pub fn summary(state: State, id: Str, campaign: Campaign, today: Day) -> Summary
 }
 
 pub fn in_full(state: State, id: Str, campaign: Campaign, today: Day) -> CampaignView {
+  spec stored = state.postings_of(id)
   claim result.summary.value == summary(state, id, campaign, today)
+
+  // A buyer can check the bill against the lines.
+  claim result.postings.size == stored.size
+  claim every at, line in result.postings {
+    line.daily_rate_cents * line.days_charged == stored[at].charge(today)
+  }
 
   var postings = List<PostingView>()
   for at, posting in state.postings_as_of(id, today) {
@@ -88,6 +96,8 @@ pub fn in_full(state: State, id: Str, campaign: Campaign, today: Day) -> Campaig
 }
 
 fn of_posting(number: Int, posting: Posting, today: Day) -> PostingView {
+  claim result.daily_rate_cents * result.days_charged == posting.charge(today)
+
   has_days = posting.sold.size() > 0
   PostingView {
     number,
