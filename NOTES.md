@@ -6,6 +6,8 @@ SPEC.md is a brief, so these were decided here. The owner may want another answe
 - **Who pays when making up a lost audience costs more than the budget has left?** The agency does. The buyer gets the audience, the price stops at the budget, and the bill shows what was waived. The other reading is to stop at the budget and leave the buyer short.
 - **Who approves a budget?** The planner enters one that the buyer has already approved. It never changes afterward.
 - **Which brands compete?** Two different brands in the same category. A brand has one category.
+- **Does rule 6 cover a crew that's cut back on the day?** No. Today's and overdue jobs stay with it, so it can be left with more than it can do, and they stay on its list until they're done. The other reading is to refuse the change.
+- **May a buyer also be a foreman?** Yes, and they then see the brands, sites and dates of their crew's jobs, whoever's campaigns those are, though no prices. If rule 7 should rule that out, the two need separate roles.
 
 ## Rules that must always hold
 1. My poster is never up within sight of a rival's, even one that is only waiting to be covered.
@@ -35,6 +37,7 @@ Losses and cancellations
 - A poster stops for good on the first day of a loss that touches its days, even a short loss. Its cover is brought forward if a crew is free.
 - A loss can be dated in the past, and takes those days off the bill. Withdrawing it doesn't put them back.
 - The first choice for a lost site is the cheapest single site in its district that makes it all up within the budget. Otherwise extra days and replacements are taken in order of audience for the money, in that district and then in the campaign's others.
+- Extra days go only to a poster that still has days to run. The days that one waits for its cover are never sold afterward.
 - A make-good sells no day more than `grace_days` after the latest day that the campaign could have ended.
 - A canceled campaign pays for its days up to yesterday, and gets no make-good.
 

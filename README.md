@@ -57,22 +57,33 @@ A **manager** can do everything, and a **planner** all but the first group. A **
 
 ## How far to trust it
 
-The service knows what's on a board only from the crews' reports, and all of this rests on those. The proofs also trust the store.
+The service knows what's on a board only from the crews' reports, and all of this rests on those. The proofs also trust the store and the machine's clock. They say what each change keeps true, so they don't vouch for rows that another version saved.
 
-**Proved**
-- No request can leave two rivals' posters up on boards that are recorded as in sight of each other. A poster counts until it's covered, however late that is.
-- A poster isn't cleared for pasting while another is up on its board.
-- A posting is charged its rate for exactly those of its sold days that are over and on which it was up. A bill is the sum of those or the budget, whichever is less, and the price never goes over the budget either. Handing the bill the right postings and date, and writing it as JSON, are only tested.
-- No request changes a booked campaign's budget or other terms.
+**Proved for every route,** including any that's added later
+- Two rivals' posters are never up on boards that are recorded as in sight of each other, and two posters are never up on one board. A poster counts until it's covered, however late that is.
+- A poster that's up stays up until it's covered. A paste or a cover is dated the day that it's reported, and is never a side effect of another change. A posting is never removed, and its reported days, brand, site, rate and audience never change.
+- A campaign's budget and other terms never change. Its category is its brand's, which is then fixed.
+- Every posting, including a replacement, is of its campaign's brand and in one of its districts. No day is sold that has already begun, or is before the campaign's start or after its days of grace.
+- A canceled campaign stops at once, stays canceled, and gains no days.
+- The promised audience never changes, and a poster that's pasted late or dropped gives up the days that it missed.
+
+**Proved of what a buyer is shown.** That the handlers pass on the right caller and date, and send the result as JSON, is only tested. So is the campaign that a write shows in its reply.
+- A posting is charged its rate for exactly those of its sold days that are over and on which it was up. The bill is the sum of those for the campaign's stored postings, or the budget if that's less. The price never goes over the budget either.
+- The promised audience is a whole run on the boards that were first booked. The expected audience counts only sold days on which a poster was up or still can be. Unless the campaign is canceled, any shortfall is shown as missing.
+- A buyer's list has only their own campaigns, and they can open each of their own. Asking for someone else's gets just the refusal that it would if there were no campaigns.
 
 **Checked on every change,** which is refused if it breaks one
 - Bookings don't overlap on a board, and rivals aren't booked in sight of each other, counting the days until their covers.
 - A lost day isn't sold, and a campaign's boards are spaced as was asked.
 - A new campaign has all its boards, for whole fortnights, within its budget.
-- A job goes only to a crew that serves the district and has room that day.
+- A new posting has its site's district, position, rate and audience, and a booked site doesn't move.
+- A job goes only to a crew that serves the district and has room that day. A crew can't be cut back below its jobs from tomorrow on.
 
 **Only tested**
-- That the choice of boards is good. It's compared with trying every set, on small cases.
-- That a lost audience is made up whenever there's room, and that a crew that's cut back hands over its jobs. A simulated agency goes through losses, cancellations and late crews, and checks every bill against its own record of the boards.
-- That partners can't see each other's campaigns or jobs, and that a crash or a retry neither loses nor doubles a booking.
+- That a valid booking, paste or cover is accepted, and that a booking has the terms that were sent.
+- That the choice of boards, and of a replacement's days, is good. Each is compared with trying them all, on small cases.
+- That a lost audience is made up whenever there's room, and that a crew that's cut back hands over its jobs. A simulated agency with two districts goes through losses, cancellations and late crews. It checks every bill and audience against its own record of the boards, and looks for a free day whenever any is still missing.
+- That a buyer's list leaves none of their own out, and that nothing else, such as its cursor, gives another's campaign away. The server is played with and without one, and an outsider's replies are compared.
+- That only a crew's foreman or a planner can see or report its jobs.
+- That a crash or a retry neither loses nor doubles a booking.
 - Speed. With 20,000 sites in one district and 156,000 postings, a booking of 500 boards took up to 1 s, and a loss that hit a year of campaigns 5 s. Other writes wait meanwhile.
