@@ -72,8 +72,6 @@ pub fn save_crew(edit state: State, id: Str, crew: Crew, today: Day) {
     invariant state.is_replan_of(old state, today)
 
     for visit in state.catch_up(key, today).visits() {
-      invariant state.is_replan_of(old state, today)
-
       if visit.crew == id and visit.day > today { hand_over_if_needed(edit state, key, visit) }
     }
   }
