@@ -37,7 +37,7 @@ Losses and cancellations
 - A poster stops for good on the first day of a loss that touches its days, even a short loss. Its cover is brought forward if a crew is free.
 - A loss can be dated in the past, and takes those days off the bill. Withdrawing it doesn't put them back.
 - The first choice for a lost site is the cheapest single site in its district that makes it all up within the budget. Otherwise extra days and replacements are taken in order of audience for the money, in that district and then in the campaign's others.
-- Extra days go only to a poster that still has days to run. The days that one waits for its cover are never sold afterward.
+- Extra days go only to a poster that still has days to run.
 - A make-good sells no day more than `grace_days` after the latest day that the campaign could have ended.
 - A canceled campaign pays for its days up to yesterday, and gets no make-good.
 

@@ -63,7 +63,7 @@ The service knows what's on a board only from the crews' reports, and all of thi
 - Two rivals' posters are never up on boards that are recorded as in sight of each other, and two posters are never up on one board. A poster counts until it's covered, however late that is.
 - A poster that's up stays up until it's covered. A paste or a cover is dated the day that it's reported, and is never a side effect of another change. A posting is never removed, and its reported days, brand, site, rate and audience never change.
 - A campaign's budget and other terms never change. Its category is its brand's, which is then fixed.
-- Every posting, including a replacement, is of its campaign's brand and in one of its districts. No day is sold that has already begun, or is before the campaign's start or after its days of grace.
+- Every posting, including a replacement, is of its campaign's brand, and is recorded as in one of its districts. No day is sold that has already begun, or is before the campaign's start or after its days of grace.
 - A canceled campaign stops at once, stays canceled, and gains no days.
 - The promised audience never changes, and a poster that's pasted late or dropped gives up the days that it missed.
 
