@@ -131,15 +131,9 @@ fn World.apply(edit self, event: Event) {
     }
     :change_crew(jobs_per_day, day_off, holiday, serves_south) => {
       weekdays: List<days.Weekday> = [:mon, :tue, :wed, :thu, :fri]
-      days_off: List<days.Day> = [today + 3 * day_off]
-      crew = Crew {
-        foreman: "fred",
-        districts: ["north", "south"],
-        jobs_per_day,
-        weekdays,
-        days_off,
-      }
-
+      days_off: List<days.Day> = List.filled_by(1 + 3 * holiday, i => today + 3 * day_off + i)
+      districts: List<site.Code> = if serves_south { ["north", "south"] } else { ["north"] }
+      crew = Crew { foreman: "fred", districts, jobs_per_day, weekdays, days_off }
       _ = @attempt(draft => inventory.save_crew(edit draft, "van", crew, today))
     }
     :work(count, diligence) => for _ in 0..(2 * count) { @work_a_day(diligence) }
