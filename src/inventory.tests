@@ -1,4 +1,7 @@
+import ./campaign { Terms }
 import ./samples { agency, booked, change, refusal, sample_terms }
+import ./selection { Want }
+import ./site { Place }
 
 test "a sightline can't be added between rivals, unless their posters never went up" {
   var state = agency(2)
@@ -53,4 +56,23 @@ test "a crew that's cut back hands over only the jobs that it can't do" {
   postings = state.postings_of("fizz")
   expect postings.count(each => each.paste == Visit { day: 10, crew: "van" }) == 2
   expect postings.all(each => each.cover == Visit { day: 24, crew: "truck" })
+}
+
+test "a crew that's cut back keeps the job that no other can take" {
+  var state = agency(1, jobs_per_day: 2)
+  place = Place { district: "south", road: "quay", position: 0 }
+  state.sites.put("s1", Site { place, audience: 5, rate: 100 })
+  van = state.crews.get("van") else panic("the sample has one")
+  state.crews.put("van", Crew { ..van, districts: ["north", "south"] })
+  wants: List<Want> = [Want { district: "north", boards: 1 }, Want { district: "south", boards: 1 }]
+  _ = booked(edit state, Terms { ..sample_terms("fizz", 10, 1), wants })
+
+  state.crews.put("barrow", Crew { ..van, districts: ["south"] })
+  districts: List<Code> = each(["north"], ["north", "south"])
+  change(
+    edit state,
+    draft => save_crew(edit draft, "van", Crew { ..van, districts, jobs_per_day: 1 }, 0),
+  )
+  expect state.postings_of("fizz").map(each => "{each.site} {each.paste.crew} {each.cover.crew}")
+    == ["n1 van van", "s1 barrow barrow"]
 }
