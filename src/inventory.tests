@@ -76,3 +76,57 @@ test "a crew that's cut back keeps the job that no other can take" {
   expect state.postings_of("fizz").map(each => "{each.site} {each.paste.crew} {each.cover.crew}")
     == ["n1 van van", "s1 barrow barrow"]
 }
+
+type District = east | north | south
+type Room = Int where 0 <= it <= 3
+type Districts = List<District> where it.size <= 4
+data SmallCrew { serves: Districts, room: Room }
+
+fn SmallCrew.crew(self) -> Crew {
+  Crew {
+    foreman: "fred",
+    districts: Set.of(@serves).map(district => district.name),
+    jobs_per_day: @room,
+    weekdays: copy days.Weekday.all[..],
+  }
+}
+
+// The most of these jobs that the first crew can keep, found by trying each job with each crew.
+// It's none if they can't all be done.
+fn most_kept(jobs: [District], crews: [SmallCrew]) -> Int? {
+  job = jobs.first() else return 0
+  var counts = List<Int>()
+  for at, crew in crews {
+    if crew.room == 0 or not crew.serves.has(job) { continue }
+    var rest = copy crews
+    rest[at].room -= 1
+    kept = most_kept(jobs[1..], rest) else continue
+    counts.push(if at == 0 { kept + 1 } else { kept })
+  }
+
+  counts.max()
+}
+
+test "a crew can be cut back whenever its jobs can be shared out, and keeps as many as it can" (
+  jobs: Districts,
+  van: SmallCrew,
+  barrow: SmallCrew,
+  truck: SmallCrew,
+) {
+  var state = agency(0)
+  for (id, crew) in [("barrow", barrow), ("truck", truck)] { state.crews.put(id, crew.crew()) }
+  for at, district in jobs {
+    var posting = samples.sample_posting(samples.cola("fizz"), 10, 24)
+    posting.site = "{at}"
+    posting.place.district = district.name
+    state.postings.put(("fizz", at + 1), posting)
+  }
+
+  best = most_kept(jobs, [van, barrow, truck])
+  change(edit state, draft => save_crew(edit draft, "van", van.crew(), 0)) catch e {
+    expect e.client_code() == "no_crew" and best is none
+    return
+  }
+
+  for day in [10, 24] { expect state.jobs_booked(Visit { day, crew: "van" }) == best }
+}
