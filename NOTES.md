@@ -31,7 +31,7 @@ Booking
 Crews
 - A poster can be pasted late, up to its last day. The days that were missed aren't charged, and show as missing audience until a planner asks for a make-good.
 - A poster can't be reported covered while it has days to run. If it came down early, or never went up after its paste was cleared, report a loss.
-- When a crew is cut back, its jobs after today go to other crews on the same days. If they can't, the change is refused.
+- When a crew is cut back, it keeps as many as it can of its jobs after today, and the rest go to other crews that have room on the same days. If there's no way to share them out, the change is refused. Other crews' jobs aren't moved to make room.
 
 Losses and cancellations
 - A poster stops for good on the first day of a loss that touches its days, even a short loss. Its cover is brought forward if a crew is free.

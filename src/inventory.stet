@@ -1,8 +1,8 @@
 // Changes to the agency's sites, brands and crews. None may spoil what's already booked.
 import error
 import ./crew { Crew }
-import ./days { Day, Span }
-import ./diary { Rota }
+import ./days { Day }
+import ./handover
 import ./posting { Visit }
 import ./rules
 import ./site { Code, Site }
@@ -68,28 +68,34 @@ pub fn save_crew(edit state: State, id: Str, crew: Crew, today: Day) {
   claim state.is_replan_of(old state, today)
 
   state.crews.put(id, crew)
+  var keys_by_day = Map<Day, Set<PostingKey>>()
   for key in state.postings.all_by(it => it.jobs).under(id).from((id, today + 1)).keys() {
     invariant state.is_replan_of(old state, today)
 
     for visit in state.catch_up(key, today).visits() {
-      if visit.crew == id and visit.day > today { hand_over_if_needed(edit state, key, visit) }
+      if visit.crew == id and visit.day > today {
+        keys_by_day.get_or_insert(visit.day, Set()).add(key)
+      }
     }
+  }
+
+  for day, keys in keys_by_day {
+    invariant state.is_replan_of(old state, today)
+
+    hand_over_if_needed(edit state, Visit { day, crew: id }, keys.keys(), today)
   }
 }
 
-fn hand_over_if_needed(edit state: State, key: PostingKey, visit: Visit) {
-  var posting = state.posting(key)
-  if rules.crew_can_make(state, posting, visit) { return }
-  other = stand_in(state, posting.place.district, visit.day)
-  if visit == posting.paste { posting.paste = other } else { posting.cover = other }
-  state.postings.put(key, posting)
-}
+// `keys` are all the postings that have that visit still to come.
+fn hand_over_if_needed(edit state: State, visit: Visit, keys: [PostingKey], today: Day) {
+  claim state.is_replan_of(old state, today)
 
-fn stand_in(state: State, district: Str, day: Day) -> Visit {
-  Rota(state, district, Span { from: day, until: day }).visit_on(day)
-    else fail error.with_sentence(
-      error.conflict(code: "no_crew"),
-      `No other crew in {district} can take over this crew's jobs on {date}.`,
-      [("district", district), ("date", "{days.date_of(day)}")],
-    )
+  postings = keys.map(key => state.posting(key))
+  if postings.all(posting => rules.crew_can_make(state, posting, visit)) { return }
+  districts = postings.map(posting => Text(posting.place.district))
+  for at, crew in handover.share_out(state, visit.crew, visit.day, districts) {
+    var posting = state.posting(keys[at])
+    if visit == posting.paste { posting.paste.crew = crew } else { posting.cover.crew = crew }
+    state.postings.put(keys[at], posting)
+  }
 }
