@@ -79,3 +79,16 @@ test "a campaign is refused if it's a cent over its budget, or would start today
   expect refusal(state, sample_terms("fizz", 0, 1)) == "too_late"
   expect refusal(state, sample_terms("fizz", 1, 1)) == "done"
 }
+
+test "a poster whose days went by unpasted doesn't hold up a booking until its cover" {
+  var state = agency(1)
+  _ = state.crews.update("van", crew => crew.days_off = [24, 25, 26, 27])
+  expect booked(edit state, sample_terms("fizz", 10, 1))[0].cover.day == 28
+
+  // The crew's holiday is called off, and from day 24 Fizz is shown its poster as dropped.
+  _ = state.crews.update("van", crew => crew.days_off = [])
+  state.categories.put("pop", "cola")
+  pop = Campaign { terms: Terms { ..sample_terms("pop", 25, 1), stagger_days: 0 }, buyer: "bo" }
+  samples.change(edit state, draft => book(edit draft, "pop", pop, 24), today: 24)
+  expect starts_of(state.postings_of("pop")) == [25]
+}

@@ -192,3 +192,14 @@ test "a crew that extra days have freed can paste a replacement" {
   change(edit state, draft => make_good(edit draft, "fizz", none, 17), today: 17)
   expect runs(state.postings_of("fizz")) == ["n1 17..29", "n2 18..21"]
 }
+
+test "a replacement can go in sight of a rival's poster whose days went by unpasted" {
+  var state = agency(2)
+  inventory.add_sightline(edit state, "n1", "n2", 0)
+  _ = booked(edit state, Terms { ..sample_terms("fizz", 2, 1), grace_days: 17 })
+  lapsed = samples.sample_posting(samples.cola("pop"), 17, 30, wait: 6)
+  state.postings.put(("pop", 1), Posting { ..lapsed, site: "n2" })
+
+  change(edit state, draft => make_good(edit draft, "fizz", none, 30), today: 30)
+  expect runs(state.postings_of("fizz")).has("n1 31..36")
+}
