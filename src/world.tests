@@ -290,12 +290,18 @@ fn World.check_summary(self, id: Str) {
   expect shown.audience == Audience { promised, expected, missing: @missing(id) }
 }
 
+// The postings as buyers are shown them today, apart from those that are dropped.
+fn World.live_rows(self) -> List<(PostingKey, Posting)> {
+  rows = @state.postings.all().to_list().map(((key, posting)) => (key, posting.as_of(@today)))
+  rows.filter(row => row.1.stage is not :dropped)
+}
+
 // If any audience is still missing, there's no day on any board that the campaign could have, by
 // a replacement or by keeping a poster up. This doesn't ask the store's rules, since any new one
 // that refused its trial posting would make it pass.
 fn World.check_made_good(self, id: Str) {
   if @missing(id) == 0 { return }
-  (terms, rows) = (@order(id).terms, @state.postings.all().to_list())
+  (terms, rows) = (@order(id).terms, @live_rows())
   for (site_id, site) in @state.sites.all().to_list() {
     district = site.place.district
     if not terms.wants.any(want => want.district == district) { continue }
@@ -383,5 +389,25 @@ test "when boards are scarce and crews are late, whatever can be made up is" (
   for event in events {
     world.apply(event)
     for at in 0..min(world.campaigns.size, 6) { world.apply(:make_good(at)) }
+  }
+}
+
+// Missed days are only taken off a stored posting when something next looks at it.
+test "whether a poster's missed days have been stored yet makes no difference to what happens" (
+  events: Events,
+) {
+  var world = new_world()
+  world.apply(:change_crew(2, 5, 1, true))  // The first covers have to wait for this holiday.
+  for advertiser in [Advertiser.fizz, :pop] { world.apply(:book(advertiser, :north, 0, 1, true)) }
+  for _ in 0..2 { world.apply(:work(4, :forgets_to_paste)) }
+  for event in events {
+    var stored = copy world
+    for (key, posting) in world.state.postings.all().to_list() {
+      stored.state.postings.put(key, posting.as_of(world.today))
+    }
+
+    world.apply(event)
+    stored.apply(event)
+    expect world.live_rows() == stored.live_rows()
   }
 }
