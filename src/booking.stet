@@ -20,6 +20,7 @@ pub fn book(edit state: State, id: Str, campaign: Campaign, today: Day) {
     fail error.conflict("A campaign can start tomorrow at the earliest.", code: "too_late")
   }
 
+  state.drop_lapsed(today)
   state.campaigns.insert(id, campaign)
 
   // Boards that each had a crew may not all get one, so the rest are chosen again around those that

@@ -67,12 +67,11 @@ pub fn save_brand(edit state: State, id: Str, category: Code) {
 pub fn save_crew(edit state: State, id: Str, crew: Crew, today: Day) {
   claim state.is_replan_of(old state, today)
 
+  state.drop_lapsed(today)
   state.crews.put(id, crew)
   var keys_by_day = Map<Day, Set<PostingKey>>()
   for key in state.postings.all_by(it => it.jobs).under(id).from((id, today + 1)).keys() {
-    invariant state.is_replan_of(old state, today)
-
-    for visit in state.catch_up(key, today).visits() {
+    for visit in state.posting(key).visits() {
       if visit.crew == id and visit.day > today {
         keys_by_day.get_or_insert(visit.day, Set()).add(key)
       }

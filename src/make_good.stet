@@ -31,6 +31,7 @@ pub fn make_good(edit state: State, id: Str, lost_from: Day?, today: Day) {
   (earliest, deadline) = (max(campaign.terms.start, today + 1), campaign.terms.deadline())
   if earliest >= deadline { return }
 
+  state.drop_lapsed(today)
   for key in state.postings.all().under(id).keys() { _ = state.catch_up(key, today) }
   postings = state.postings_of(id)
   var search = Search { id, campaign, today, has_lost_site: lost_from is not none, postings }

@@ -41,6 +41,7 @@ pub data PostingIndexes {
   site: store.Index<Text>,
   open: store.Index<Text>,         // by site
   jobs: store.Index<(Text, Int)>,  // by the crew and the day of each visit that's still to be made
+  unpasted: store.Index<Int>,      // by the day after the last that each could be pasted
 }
 
 pub PostingIndexes is store.Indexes<PostingKey, Posting> {
@@ -49,6 +50,7 @@ pub PostingIndexes is store.Indexes<PostingKey, Posting> {
     if posting.is_open() { @open.add(posting.site) }
     if posting.stage is :booked { @jobs.add((posting.paste.crew, posting.paste.day)) }
     if posting.is_open() { @jobs.add((posting.cover.crew, posting.cover.day)) }
+    if posting.stage is :booked { @unpasted.add(posting.sold.until) }
   }
 }
 
@@ -100,6 +102,14 @@ pub fn State.open_on(self, site: Str) -> List<(PostingKey, Posting)> {
   }
 
   @postings.all_with_key(it => it.open, site).to_list()
+}
+
+// Drops each poster whose days have all gone by without its being pasted. Until then it takes up a
+// board, a view and a crew's job, so call this before looking for any of those.
+pub fn State.drop_lapsed(edit self, today: Day) {
+  claim @is_replan_of(old self, today)
+
+  for key in @postings.all_by(it => it.unpasted).through(today).keys() { _ = @catch_up(key, today) }
 }
 
 // Gives up the days that have gone by on a board without their posters' being pasted.

@@ -12,6 +12,7 @@ pub fn lose_site(edit state: State, site: Str, loss_id: Str, lost: Span, today: 
 
   if not state.sites.has(site) { fail error.not_found() }
 
+  state.drop_lapsed(today)
   state.catch_up_site(site, today)
   state.losses.insert((site, loss_id), lost)
   var affected = Set<Text>()
@@ -38,6 +39,7 @@ pub fn cancel(edit state: State, id: Str, today: Day) {
     fail error.not_found()
   }
 
+  state.drop_lapsed(today)
   keys = state.postings.all().under(id).keys()
   for done, key in keys {
     invariant state.is_replan_of(old state, today)
