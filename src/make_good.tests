@@ -203,3 +203,15 @@ test "a replacement can go in sight of a rival's poster whose days went by unpas
   change(edit state, draft => make_good(edit draft, "fizz", none, 30), today: 30)
   expect runs(state.postings_of("fizz")).has("n1 31..36")
 }
+
+test "a crew that one campaign's extra days have freed is used for another that lost the site" {
+  var state = agency(3, jobs_per_day: 1)
+  _ = booked(edit state, sample_terms("fizz", 10, 1))
+  expect runs(booked(edit state, sample_terms("pop", 25, 2))) == ["n1 25..39", "n2 26..40"]
+
+  // Day 40 is Fizz's last chance, and the crew is booked to cover Pop's n2 then.
+  days_off = List.filled_by(70, day => day).filter(day => day is not 10 | 24 | 26 | 40 | 45 | 55)
+  _ = state.crews.update("van", crew => crew.days_off = days_off.map(day => day))
+  expect runs(lose_n1(edit state)) == ["n1 10..17", "n3 40..41"]
+  expect runs(state.postings_of("pop")) == ["n1 25..25", "n2 26..55"]
+}
