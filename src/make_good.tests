@@ -215,3 +215,25 @@ test "a crew that one campaign's extra days have freed is used for another that 
   expect runs(lose_n1(edit state)) == ["n1 10..17", "n3 40..41"]
   expect runs(state.postings_of("pop")) == ["n1 25..25", "n2 26..55"]
 }
+
+type CrewDay = Int where 17 <= it <= 60
+type CrewDays = List<CrewDay> where it.size <= 6
+
+test "after a loss, asking for a make-good finds nothing more for any campaign" (extra: CrewDays) {
+  var state = agency(3, jobs_per_day: 1)
+  for (brand, start, boards) in [("fizz", 10, 1), ("pop", 25, 2)] {
+    _ = booked(edit state, sample_terms(brand, start, boards))
+  }
+
+  // The crew works only on the days of the visits that outlast the loss, and on a few more.
+  days_off = List
+    .filled_by(70, day => day)
+    .filter(day => day is not 10 | 24 | 26 | 40 and not extra.any(other => other == day))
+  _ = state.crews.update("van", crew => crew.days_off = days_off.map(day => day))
+  _ = lose_n1(edit state)
+  for id in ["fizz", "pop"] {
+    var asked = copy state
+    make_good(edit asked, id, none, 5)
+    expect runs(asked.postings_of(id)) == runs(state.postings_of(id))
+  }
+}

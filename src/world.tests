@@ -99,15 +99,11 @@ fn World.attempt(edit self, make_edit: fn(edit State) fails error.Error) -> Bool
 
 fn World.apply(edit self, event: Event) {
   today = @today
-  var made_good: Text? = none
+  var made_good = List<Text>()
   match event {
     :book(advertiser, area, lead, size, is_tight) => @book(advertiser, area, lead, size, is_tight)
-    :lose(site, start, length) => {
-      affected = @lose(site.name, today + 3 * start - 3, 1 + length.pow(3))
-
-      // One campaign's extra days can free a crew for another that had its turn first.
-      made_good = affected.last()
-    }
+    :lose(site, start, length) =>
+      made_good = @lose(site.name, today + 3 * start - 3, 1 + length.pow(3))
     :withdraw_loss(at) => if at < @lost.size {
       @state.losses.remove((@lost[at].0, "{at}"))
       @lost[at].1 = Span { from: 0, until: 0 }
@@ -117,7 +113,7 @@ fn World.apply(edit self, event: Event) {
     }
     :make_good(at) => if at < @campaigns.size {
       change(edit @state, draft => make_good.make_good(edit draft, "{at}", none, today), today)
-      made_good = "{at}"
+      made_good.push("{at}")
     }
     :add_sightline(a, b) => {
       pair = (Text(a.name), Text(b.name))
@@ -141,7 +137,7 @@ fn World.apply(edit self, event: Event) {
 
   @record_sales(event)
   @check()
-  if made_good is some(id) { @check_made_good(id) }
+  for id in made_good { @check_made_good(id) }
 }
 
 fn World.book(edit self, advertiser: Advertiser, area: Area, lead: Few, size: Few, is_tight: Bool) {
