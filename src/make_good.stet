@@ -2,7 +2,7 @@
 import ./campaign { Campaign }
 import ./days { Day, Span }
 import ./diary { Rota, Start }
-import ./posting { Posting }
+import ./posting { Posting, Visit }
 import ./site { DailyAudience, Site }
 import ./state { PostingKey, State }
 import ./stopping
@@ -18,9 +18,23 @@ pub fn after_loss(
   claim state.is_replan_of(old state, today)
 
   affected = stopping.lose_site(edit state, site, loss_id, lost, today)
-  for id in affected { make_good(edit state, id, lost.from, today) }
-  affected
+
+  // Extra days can move a cover, which frees a crew for a campaign that has had its turn.
+  loop {
+    invariant state.is_replan_of(old state, today)
+
+    covers = affected.map(id => covers_of(state, id))
+    for id in affected { make_good(edit state, id, lost.from, today) }
+    var has_moved = false
+    for at, id in affected {
+      if covers_of(state, id).first_items(covers[at].size) != covers[at] { has_moved = true }
+    }
+
+    if not has_moved { return affected }
+  }
 }
+
+fn covers_of(state: State, id: Str) -> List<Visit> { state.postings_of(id).map(each => each.cover) }
 
 // `lost_from` is the first day of the loss that led to this, if one did. What can't be made up is
 // left missing, and this can be called again once more is free.
