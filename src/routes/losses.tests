@@ -47,3 +47,22 @@ test "a buyer who loses a site gets another, and pays for neither twice nor over
     expect logged_in("ann").get(path).int_at("charged_cents") == 1_500
   })
 }
+
+test "a loss that kept a poster from going up is made good, however late it's reported" {
+  (last_day, days_later, is_pasted) =
+    each(("2027-03-04", 3, false), ("2027-03-04", 3, true), ("2027-03-15", 14, false))
+  with_server(() => {
+    agency = open_agency()
+    form = campaign_form("fizz", agency.buyer_id, "2027-03-02", 1)
+    path = "/campaigns/{agency.boss.post("/campaigns", form).text_at("id")}"
+    wait(day * (1 + days_later))
+    boss = logged_in("boss")
+    if is_pasted {
+      expect boss.post("{path}/postings/1/paste", "").status() == 204
+    }
+
+    loss = json.object().put("first_day", "2027-03-02").put("last_day", last_day).finish()
+    expect boss.post("/sites/n1/losses", loss).int_at("campaigns.size") == 1
+    expect boss.get(path).int_at("audience.missing") == 0
+  })
+}
