@@ -47,8 +47,8 @@ type Events = List<Event> where it.size <= 24
 data Poster { key: PostingKey, advertiser: Advertiser }
 data Order { advertiser: Advertiser, terms: Terms, promised: Int }
 
-// A posting's site as it was when it was booked, and the day after its last.
-data Sale { site: Site, until: Int }
+// A posting's site as it was when it was booked, and its days, including any that the crew missed.
+data Sale { site: Site, from: Int, until: Int }
 
 type World {
   state: State,
@@ -165,7 +165,8 @@ fn World.book(edit self, advertiser: Advertiser, area: Area, lead: Few, size: Fe
 // Only the loss of its site or the canceling of its campaign may cut a poster short.
 fn World.record_sales(edit self, event: Event) {
   for (key, posting) in @state.postings.all().to_list() {
-    sale = @sales.get(key) else Sale { site: @site(posting.site), until: 0 }
+    sale = @sales.get(key)
+      else Sale { site: @site(posting.site), from: posting.sold.from, until: 0 }
     is_stopped = match event {
       :lose(site, _, _) => site.name == posting.site
       :cancel(at) => key.0 == "{at}"
@@ -173,10 +174,12 @@ fn World.record_sales(edit self, event: Event) {
     }
 
     expect is_stopped or sale.until <= max(posting.sold.until, @today)
-    @sales[key] = Sale { ..sale, until: posting.sold.until }
+    was_missed = posting.stage is :dropped and 0 < sale.until <= @today
+    if not was_missed { @sales[key] = Sale { ..sale, until: posting.sold.until } }
   }
 }
 
+// Returns the campaigns that had any of those days, by the service's account or by the test's.
 fn World.lose(edit self, site: Str, from: Int, length: Int) -> List<Text> {
   (today, lost, loss_id) = (@today, Span { from, until: from + length }, "{@lost.size}")
   var affected = List<Text>()
@@ -186,6 +189,11 @@ fn World.lose(edit self, site: Str, from: Int, length: Int) -> List<Text> {
     today,
   )
   @lost.push((site, lost))
+  for key, sale in @sales {
+    had_a_day = max(sale.from, lost.from) < min(sale.until, lost.until)
+    if had_a_day and @state.posting(key).site == site { affected.push_unique(key.0) }
+  }
+
   affected
 }
 
@@ -406,4 +414,20 @@ test "whether a poster's missed days have been stored yet makes no difference to
     stored.apply(event)
     expect world.live_rows() == stored.live_rows()
   }
+}
+
+test "a loss is made good however late its poster is" (
+  days_late: Few,
+  is_pasted: Bool,
+  site: Board,
+  days_ago: Few,
+  length: Few,
+) {
+  var world = new_world()
+  world.apply(:book(:fizz, :both, 0, 2, false))
+  for _ in 0..2 { world.apply(:work(days_late, :forgets_to_paste)) }
+  if is_pasted { world.apply(:work(1, :on_time)) }
+  affected = world.lose(site.name, world.today - 3 * days_ago, 1 + 2 * length)
+  world.record_sales(:lose(site, 0, 0))
+  for id in affected { world.check_made_good(id) }
 }
