@@ -36,6 +36,7 @@ Crews
 Losses and cancellations
 - A poster stops for good on the first day of a loss that touches its days, even a short loss. Its cover is brought forward if a crew is free.
 - A loss can be dated in the past, and takes those days off the bill. Withdrawing it doesn't put them back.
+- A loss is also made good if it has days on which a poster was booked but didn't go up. That poster keeps its later days.
 - The first choice for a lost site is the cheapest single site in its district that makes it all up within the budget. Otherwise extra days and replacements are taken in order of audience for the money, in that district and then in the campaign's others.
 - Extra days go only to a poster that still has days to run.
 - A make-good sells no day more than `grace_days` after the latest day that the campaign could have ended.

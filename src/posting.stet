@@ -63,6 +63,12 @@ pub fn Posting.as_of(self, today: Day) -> Posting {
   Posting { ..self, sold: Span { from: today, until: @sold.until } }
 }
 
+// The days for which the poster was booked but didn't go up. A dropped one no longer has its last
+// day, so its days run until its cover.
+pub fn Posting.missed(self) -> Span {
+  if @stage is :dropped { @hold() } else { Span { from: @paste.day, until: @sold.from } }
+}
+
 // Takes off the days from `day` on.
 pub fn Posting.stopped(self, day: Day) -> Posting {
   claim every other: Int { result.sold.has(other) == (@sold.has(other) and other < day) }

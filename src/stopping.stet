@@ -6,7 +6,8 @@ import ./rules
 import ./state { PostingKey, State }
 
 // Takes a site off sale for those days, which may have begun already. Each poster that had any of
-// them stops at the first. Returns the ids of the campaigns that they belong to, oldest first.
+// them stops at the first. Returns the ids of their campaigns, and of any that's short because its
+// poster didn't go up on those days, oldest first.
 pub fn lose_site(edit state: State, site: Str, loss_id: Str, lost: Span, today: Day) -> List<Text> {
   claim state.is_replan_of(old state, today)
 
@@ -17,12 +18,19 @@ pub fn lose_site(edit state: State, site: Str, loss_id: Str, lost: Span, today: 
   state.losses.insert((site, loss_id), lost)
   var affected = Set<Text>()
   for (key, posting) in state.postings.all_with_key(it => it.site, site).to_list() {
-    if not posting.sold.overlaps(lost) { continue }
-    stop(edit state, key, lost.from, today)
-    affected.add(key.0)
+    if posting.sold.overlaps(lost) {
+      stop(edit state, key, lost.from, today)
+      affected.add(key.0)
+    } else if posting.missed().overlaps(lost) and is_short(state, key.0, today) {
+      affected.add(key.0)
+    }
   }
 
   affected.keys()
+}
+
+fn is_short(state: State, id: Str, today: Day) -> Bool {
+  state.campaign(id).audience(state.postings_as_of(id, today)).missing > 0
 }
 
 pub fn cancel(edit state: State, id: Str, today: Day) {

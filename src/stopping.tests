@@ -61,3 +61,12 @@ test "a canceled campaign pays for the days that it has had, and frees its board
   expect postings[0].cover.day == 15 and postings[1].stage is :dropped
   expect jobs.due(state, "van", 24, 14).is_empty()
 }
+
+test "a loss affects a campaign whose poster missed its days, unless that's canceled" {
+  var state = with_fizz()
+  is_canceled = each(false, true)
+  if is_canceled { cancel(edit state, "fizz", 5) }
+  affected = lose_site(edit state, "n1", "loss", Span { from: 10, until: 12 }, 12)
+  expect affected.size == if is_canceled { 0 } else { 1 }
+  expect is_canceled or state.postings_of("fizz")[0].sold == Span { from: 12, until: 24 }
+}
