@@ -124,4 +124,5 @@ def main():
             print(f"{name}: {seconds:.3f} s")
 
 
-main()
+if __name__ == "__main__":
+    main()
