@@ -11,7 +11,8 @@ import tempfile
 from concurrent.futures import ThreadPoolExecutor
 
 sys.path.insert(0, os.path.join(os.path.dirname(os.path.abspath(__file__)), "..", "test"))
-from largest import FORTNIGHTS, SITES, START, call, headers, request_for, slowest, start_server
+from largest import BOARDS, FORTNIGHTS, SITES, START
+from largest import call, headers, request_for, slowest, start_server
 
 SITES_ON_A_ROAD = 40
 
@@ -60,6 +61,14 @@ def too_near(buyer):
     return site
 
 
+def sold_out(buyer):
+    """Longer campaigns have every other site."""
+    site = book_a_year(buyer)
+    for _ in range(SITES // BOARDS - 1):
+        book_a_year(buyer, fortnights=4)
+    return site
+
+
 def check(fill):
     with tempfile.TemporaryDirectory() as folder:
         os.chdir(folder)
@@ -73,9 +82,11 @@ def check(fill):
             campaigns = lose(site, timed_as=fill.__name__)["campaigns"]
             print(f"{fill.__name__}: {slowest[fill.__name__]:.3f} s")
             assert [each["audience"]["missing"] for each in campaigns] == [14_000] * FORTNIGHTS
+            assert slowest[fill.__name__] < 12, "that's half of the time that a request may take"
         finally:
             server.kill()
             server.wait()
 
 
-check(too_near)
+for reason in [sold_out, too_near]:
+    check(reason)
