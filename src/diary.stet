@@ -28,6 +28,11 @@ pub fn busy_days(
   today: Day,
   except: PostingKey? = none,
 ) -> List<Span> {
+  taken_days(state, site, today, except) + rival_days(state, site, brand, today)
+}
+
+// The days that the board itself is lost or has another poster.
+pub fn taken_days(state: State, site: Str, today: Day, except: PostingKey? = none) -> List<Span> {
   var busy = state.lost_days(site)
 
   // This runs for every site in a search, so it reads the rows in place, and doesn't call
@@ -37,6 +42,12 @@ pub fn busy_days(
     busy.push(expected_hold(row.value(), today))
   }
 
+  busy
+}
+
+// The days that one of the brand's rivals is in sight of the board.
+pub fn rival_days(state: State, site: Str, brand: Brand, today: Day) -> List<Span> {
+  var busy = List<Span>()
   for neighbor in state.in_sight_of(site) {
     for row in state.postings.all_with_key(it => it.open, neighbor) {
       other = row.value()

@@ -63,8 +63,9 @@ pub fn make_good(edit state: State, id: Str, lost_from: Day?, today: Day) {
   }
 }
 
-// `postings` is kept the same as the campaign's rows. `rotas`, by district, and `busy`, by site,
-// are filled as they're needed, since a search may come back to each of them several times.
+// `postings` is kept the same as the campaign's rows. `rotas`, by district, and `taken` and
+// `rivals`, by site, are filled as they're needed, since a search may come back to each of them
+// several times.
 type Search {
   id: Text,
   campaign: Campaign,
@@ -72,7 +73,8 @@ type Search {
   has_lost_site: Bool,
   postings: List<Posting>,
   rotas: Map<Text, Rota> = Map(),
-  busy: Map<Text, List<Span>> = Map(),
+  taken: Map<Text, List<Span>> = Map(),
+  rivals: Map<Text, List<Span>> = Map(),
 }
 
 spec fn Search.is_live(self, state: State) -> Bool {
@@ -215,10 +217,17 @@ fn Search.best_start(
   days: Int,
   window: Span,
 ) -> Start? {
-  (terms, today) = (@campaign.terms, @today)
-  busy = @busy.get_or_insert_by(id, () => diary.busy_days(state, id, terms.brand, today))
-    + diary.crowded_days(@postings, site.place, terms.spacing)
-  diary.best_start(busy, @rota(site.place.district), days, window)
+  (terms, today, district) = (@campaign.terms, @today, site.place.district)
+
+  // A search that finds nothing tries every site, so each is ruled out by the fewest reads.
+  var busy = diary.crowded_days(@postings, site.place, terms.spacing)
+  if diary.best_start(busy, @rota(district), days, window) is none { return none }
+
+  busy += @taken.get_or_insert_by(id, () => diary.taken_days(state, id, today))
+  if diary.best_start(busy, @rota(district), days, window) is none { return none }
+
+  busy += @rivals.get_or_insert_by(id, () => diary.rival_days(state, id, terms.brand, today))
+  diary.best_start(busy, @rota(district), days, window)
 }
 
 fn Search.replace(edit self, edit state: State, id: Str, site: Site, start: Start) {
@@ -272,7 +281,7 @@ fn Search.rota(self, district: Str) -> read Rota {
 // A brand isn't its own rival, so only this site's days have changed. But districts can share a
 // crew, so a job in one can change the rota of another.
 fn Search.refresh(edit self, state: State, site: Str, changed: [Day]) {
-  _ = @busy.swap_remove(site)
+  _ = @taken.swap_remove(site)
   for _, edit rota in @rotas {
     for day in changed { rota.look_up(state, day) }
   }
