@@ -1,35 +1,55 @@
-// Shares out one day's jobs of a crew that can no longer do them all.
+// Shares out the jobs of a crew that can no longer do them all.
 //
-// The jobs can't be settled one at a time, since one may take the only room that another could use.
-// So this finds a flow of jobs from their districts, through the crews that serve those.
+// A day's jobs can't be settled one at a time, since one may take the only room that another could
+// use. So this finds a flow of jobs from their districts, through the crews that serve those.
 import error
 import graph { Network }
 import ./days { Day }
 import ./posting { Visit }
 import ./state { State }
 
-// `jobs` has the district of each of `owner`'s jobs on that day. Returns a crew for each. The owner
-// keeps as many as it can, and the rest go to the most local crews that have room.
-pub fn share_out(state: State, owner: Str, day: Day, jobs: [Text]) -> List<Text> {
+// `crews` has each district's crews, cheapest first. It's filled as it's needed, and serves each
+// day.
+pub type Handover { owner: Text, crews: Map<Text, List<(Int, Text)>> = Map() }
+
+pub fn Handover.new(owner: Str) -> Handover { Handover { owner } }
+
+// `jobs` has the district of each of the owner's jobs on that day. Returns a crew for each. The
+// owner keeps as many as it can, and the rest go to the most local crews that have room.
+pub fn Handover.share_out(edit self, state: State, day: Day, jobs: [Text]) -> List<Text> {
+  owner = copy @owner
   var plan = Plan {}
   for district in Set.of(jobs) {
     plan.link(:source, :district(district), jobs.count(each => each == district))
-    for row in state.crews.all_with_key(it => it.district, district) {
-      (id, crew) = (row.key(), row.value())
-      is_owner = id == owner
-      taken = if is_owner { 0 } else { state.jobs_booked(Visit { day, crew: id }) }
+
+    // Once a district's first crews have room for every job, it has no need of the rest.
+    var offered = 0
+    crews = @crews.get_or_insert_by(district, () => crews_by_cost(state, owner, district))
+    for (cost, id) in crews {
+      if offered >= jobs.size { break }
+      crew = state.crews.get(id) else panic("it was just found")
+      taken = if id == owner { 0 } else { state.jobs_booked(Visit { day, crew: id }) }
       room = crew.capacity(day) - taken
       if room <= 0 { continue }
-      if not plan.nodes.has(:crew(id)) {
-        plan.link(:crew(id), :sink, room, cost: if is_owner { 0 } else { crew.districts.size })
-      }
-
+      if not plan.nodes.has(:crew(id)) { plan.link(:crew(id), :sink, room, cost) }
       plan.link(:district(district), :crew(id), room)
+      offered += room
     }
   }
 
   var takers = plan.takers()
   jobs.map(district => takers.get_or_insert(district, []).pop() else fail no_crew(district, day))
+}
+
+// A job costs nothing to leave with the owner. Otherwise it costs as many as the crew has
+// districts.
+fn crews_by_cost(state: State, owner: Str, district: Str) -> List<(Int, Text)> {
+  var crews = List<(Int, Text)>()
+  for row in state.crews.all_with_key(it => it.district, district) {
+    crews.push((if row.key() == owner { 0 } else { row.value().districts.size }, row.key()))
+  }
+
+  crews.sorted()
 }
 
 type Node = source | district(Text) | crew(Text) | sink

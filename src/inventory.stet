@@ -2,7 +2,7 @@
 import error
 import ./crew { Crew }
 import ./days { Day }
-import ./handover
+import ./handover { Handover }
 import ./posting { Visit }
 import ./rules
 import ./site { Code, Site }
@@ -78,21 +78,28 @@ pub fn save_crew(edit state: State, id: Str, crew: Crew, today: Day) {
     }
   }
 
+  var sharing = Handover(id)
   for day, keys in keys_by_day {
     invariant state.is_replan_of(old state, today)
 
-    hand_over_if_needed(edit state, Visit { day, crew: id }, keys.keys(), today)
+    hand_over_if_needed(edit state, edit sharing, Visit { day, crew: id }, keys.keys(), today)
   }
 }
 
 // `keys` are all the postings that have that visit still to come.
-fn hand_over_if_needed(edit state: State, visit: Visit, keys: [PostingKey], today: Day) {
+fn hand_over_if_needed(
+  edit state: State,
+  edit sharing: Handover,
+  visit: Visit,
+  keys: [PostingKey],
+  today: Day,
+) {
   claim state.is_replan_of(old state, today)
 
   postings = keys.map(key => state.posting(key))
   if postings.all(posting => rules.crew_can_make(state, posting, visit)) { return }
   districts = postings.map(posting => Text(posting.place.district))
-  for at, crew in handover.share_out(state, visit.crew, visit.day, districts) {
+  for at, crew in sharing.share_out(state, visit.day, districts) {
     var posting = state.posting(keys[at])
     if visit == posting.paste { posting.paste.crew = crew } else { posting.cover.crew = crew }
     state.postings.put(keys[at], posting)

@@ -130,3 +130,13 @@ test "a crew can be cut back whenever its jobs can be shared out, and keeps as m
 
   for day in [10, 24] { expect state.jobs_booked(Visit { day, crew: "van" }) == best }
 }
+
+test "a job is handed to the most local crew, to save the ones that other districts may need" {
+  var state = agency(1)
+  _ = booked(edit state, sample_terms("fizz", 10, 1))
+  van = state.crews.get("van") else panic("the sample has one")
+  state.crews.put("rover", Crew { ..van, districts: ["north", "south"] })
+  state.crews.put("truck", van)
+  change(edit state, draft => save_crew(edit draft, "van", Crew { ..van, jobs_per_day: 0 }, 0))
+  expect state.postings_of("fizz")[0].visits().all(visit => visit.crew == "truck")
+}
