@@ -41,3 +41,21 @@ test "people can replace the password that the manager gave them" {
     expect anonymous().post("/login", "name=ann&password=only+ann+knows", :form).status() == 200
   })
 }
+
+test "a planner can't touch sightlines, brands or crews, or shut anyone out" {
+  with_server(() => {
+    agency = scenes.open_agency()
+    _ = add_person(agency.boss, "pat", "planner")
+    for (client, is_allowed) in [(logged_in("pat"), false), (agency.boss, true)] {
+      for reply in [
+        client.put("/sites/n1/sightlines/n2", ""),
+        client.delete("/sites/n1/sightlines/n2"),
+        client.put("/brands/fizz", `{"category":"car"}`),
+        client.put("/crews/van", scenes.crew_form(agency.foreman_id, 5)),
+        client.delete("/people/{agency.buyer_id}"),
+      ] {
+        expect if is_allowed { reply.status() is 200 | 204 } else { reply.status() == 403 }
+      }
+    }
+  })
+}
