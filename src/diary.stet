@@ -154,6 +154,9 @@ pub fn longest_run(busy: [Span], rota: Rota, wanted: Span) -> Run? {
     run.sold.from == wanted.from and wanted.covers(run.sold) and run.sold.until <= run.cover.day
   }
 
+  // No poster is booked to wait more than a week for its cover.
+  claim if result is some(run) { run.cover.day <= (run.sold.until - 1) + 7 }
+
   claim if result is some(run) {
     every span in busy {
       not span.overlaps(Span { from: wanted.from, until: run.cover.day })
