@@ -6,8 +6,11 @@ SPEC.md is a brief, so these were decided here. The owner may want another answe
 - **Who pays when making up a lost audience costs more than the budget has left?** The agency does. The buyer gets the audience, the price stops at the budget, and the bill shows what was waived. The other reading is to stop at the budget and leave the buyer short.
 - **Who approves a budget?** The planner enters one that the buyer has already approved. It never changes afterward.
 - **Which brands compete?** Two different brands in the same category. A brand has one category.
-- **Does rule 6 cover a crew that's cut back on the day?** No. Today's and overdue jobs stay with it, so it can be left with more than it can do, and they stay on its list until they're done. The other reading is to refuse the change.
+- **Does rule 6 cover a crew that's cut back on the day?** No. Today's and overdue jobs stay with it, so it can be left with more than it can do, and they stay on its list until they're done. No other crew can be given one, even a cover that's holding up a rival, though a planner can report it. The other readings are to refuse the change, or to move those jobs to the next free day.
 - **May a buyer also be a foreman?** Yes, and they then see the brands, sites and dates of their crew's jobs, whoever's campaigns those are, though no prices. If rule 7 should rule that out, the two need separate roles.
+- **Should a make-good go for the best value, or the least cost?** The best value, once no single site makes it all up within the budget, and always when a planner asks for one. So 1,000 missing people can be made up by a day on a board of 50,000 at 4,000 cents, where two extra days at 50 would do. The buyer pays for that up to the budget. One large board can also be replaced by any number of small ones, even past 500. The other reading is to take the cheapest way that's enough, from a limited number of boards.
+- **Must a request that can be filled always be filled?** No. Districts choose their boards and crews one after another, and don't go back. With 300 m spacing, boards at 800 and 900 m in one district and at 1,000 and 1,150 m in the next get `too_few_sites` if the inner two are cheaper, though the outer two would do. Likewise one district can take the last of a shared crew that another needed, which gives `no_crew`. An exact search could hold up other writes for much longer.
+- **Does a short loss end a poster's whole run?** Yes, even one that's dated in the past. So a loss of a run's first day, reported after its last, takes the whole run off the bill. The other reading is to take off only the lost days.
 
 ## Rules that must always hold
 1. My poster is never up within sight of a rival's, even one that is only waiting to be covered.
@@ -23,13 +26,13 @@ SPEC.md is a brief, so these were decided here. The owner may want another answe
 Booking
 - A campaign starts on any day from tomorrow. Each board goes up within `stagger_days` of that, as early as a crew can come, and runs whole fortnights from its own first day.
 - Spacing is measured along one road, across district borders too, and only between a campaign's own boards.
-- The search aims for the largest audience within the budget. It may miss the very best set when money is tight. It may also refuse a request that could just be filled, if crews are nearly full or districts compete for the spacing at a border.
+- The search aims for the largest audience within the budget. It may miss the very best set when money is tight.
 - A poster is booked to be covered within a week of its last day. The next one can go up on the same board that day, and a rival in sight of it the day after.
 - A poster that's overdue for covering is planned around as if it will stay for another fortnight.
 - A booking keeps the rate and the audience that its site had when it was made.
 
 Crews
-- A poster can be pasted late, up to its last day. The days that were missed aren't charged, and show as missing audience until a planner asks for a make-good.
+- A poster can be pasted late, up to its last day. The days that were missed aren't charged, and show as missing audience until a planner asks for a make-good or reports them lost. Once all its days have gone by, it's dropped, and frees its board and its crew.
 - A poster can't be reported covered while it has days to run. If it came down early, or never went up after its paste was cleared, report a loss.
 - When a crew is cut back, it keeps as many as it can of its jobs after today, and the rest go to other crews that have room on the same days. If there's no way to share them out, the change is refused. Other crews' jobs aren't moved to make room.
 
@@ -46,4 +49,4 @@ Inventory
 - A sightline goes both ways, and doesn't chain. One between boards that rivals already have at the same time is refused, until one of them is reported lost and, if it's up, covered.
 - A site can't move while it has bookings, and a brand's category is fixed by its first campaign.
 - Names of sites, districts, roads, brands, categories and crews are 1 to 40 lower-case letters, digits and hyphens.
-- The limits are 20,000 sites, 100 sightlines for each, 1,000 crews, and 500 boards and 26 fortnights for a campaign. `stagger_days` goes up to 13, and `grace_days` to 56.
+- The limits are 20,000 sites, 100 sightlines for each, 1,000 crews, and 500 boards and 26 fortnights for a booking. `stagger_days` goes up to 13, and `grace_days` to 56.

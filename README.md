@@ -81,9 +81,9 @@ The service knows what's on a board only from the crews' reports, and all of thi
 
 **Only tested**
 - That a valid booking, paste or cover is accepted, and that a booking has the terms that were sent.
-- That the choice of boards, and of a replacement's days, is good. Each is compared with trying them all, on small cases.
-- That a lost audience is made up whenever there's room, and that a crew that's cut back hands over its jobs. A simulated agency with two districts goes through losses, cancellations and late crews. It checks every bill and audience against its own record of the boards, and looks for a free day whenever any is still missing.
+- That the choice of boards, and of a replacement's days, is good, and that a crew that's cut back hands over its jobs whenever others have room. Each is compared with trying them all, on small cases.
+- That a lost audience is made up whenever there's room, however late the loss is reported. A simulated agency with two districts goes through losses, cancellations, holidays and late crews. It checks every bill and audience against its own record of the boards, and looks for a free day whenever any is still missing.
 - That a buyer's list leaves none of their own out, and that nothing else, such as its cursor, gives another's campaign away. The server is played with and without one, and an outsider's replies are compared.
-- That only a crew's foreman or a planner can see or report its jobs.
+- That only a crew's foreman or a planner can see or report its jobs, and that a planner can't use a manager's routes.
 - That a crash or a retry neither loses nor doubles a booking.
-- Speed. With 20,000 sites in one district and 156,000 postings, a booking of 500 boards took up to 1 s, and a loss that hit a year of campaigns 5 s. Other writes wait meanwhile.
+- Speed. With 20,000 sites in one district and 156,000 postings, a booking of 500 boards took up to 1 s, and a loss that hit a year of campaigns 5 s. One that none of them could make up took 6 s (slow/big_loss.py). Other writes wait meanwhile. A request that needs over 25 s gets 422 `over_cpu` and saves nothing. A loss could need that if thousands of free sites are in sight of rivals, and can then be reported a few months at a time.

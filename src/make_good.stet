@@ -120,7 +120,7 @@ fn Search.make_up(edit self, edit state: State, districts: [Text], missing: Int,
   offers = @offers(state, districts)
   if @has_lost_site and @replace_with_one_site(edit state, offers, missing, window) { return }
 
-  // Taking the best value first keeps down what the agency has to waive.
+  // The best value comes first, even if one day of it is far more than is missing.
   var left = missing
   for offer in offers.sorted_by(
     each => (F64(each.rate) / F64(each.audience), each.remedy is :replacement(_, _), -each.audience)
