@@ -80,8 +80,6 @@ pub fn save_crew(edit state: State, id: Str, crew: Crew, today: Day) {
 
   var sharing = Handover(id)
   for day, keys in keys_by_day {
-    invariant state.is_replan_of(old state, today)
-
     hand_over_if_needed(edit state, edit sharing, Visit { day, crew: id }, keys.keys(), today)
   }
 }

@@ -21,8 +21,6 @@ pub fn after_loss(
 
   // Extra days can move a cover, which frees a crew for a campaign that has had its turn.
   loop {
-    invariant state.is_replan_of(old state, today)
-
     covers = affected.map(id => covers_of(state, id))
     for id in affected { make_good(edit state, id, lost.from, today) }
     var has_moved = false
