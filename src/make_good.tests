@@ -237,3 +237,85 @@ test "after a loss, asking for a make-good finds nothing more for any campaign" 
     expect runs(asked.postings_of(id)) == runs(state.postings_of(id))
   }
 }
+
+// ## What a make-good buys
+// In these, a day's number is its date in March, and a site is its name, audience and rate.
+
+type Listed = (Text, DailyAudience, site.DailyRate)
+
+const big: Listed = ("big", 50_000, 4_000)
+const small_ones: List<Listed> = [("e", 600, 60), ("f", 600, 66), ("g", 400, 48)]
+
+fn march_terms(budget: Int = 10_000) -> Terms { Terms { ..sample_terms("fizz", 5, 1), budget } }
+fn no_slack() -> Terms { Terms { ..march_terms(), stagger_days: 0, grace_days: 0 } }
+
+fn add_sites(edit state: State, sites: [Listed], district: site.Code = "north") {
+  for (id, audience, rate) in sites {
+    place = Place { district, road: id, position: 0 }
+    state.sites.put(id, Site { place, audience, rate })
+  }
+}
+
+// Fizz has all of `own`, and the `free` sites are added once it's booked.
+fn march_agency(terms: Terms, own: [Listed], free: [Listed]) -> State {
+  var state = agency(0)
+  add_sites(edit state, own)
+  _ = booked(edit state, Terms { ..terms, wants: [Want { district: "north", boards: own.size }] })
+  add_sites(edit state, free)
+  state
+}
+
+fn lose_a(edit state: State, from: Day) {
+  lost = Span { from, until: end_of_time }
+  change(edit state, draft => _ = after_loss(edit draft, "a", "loss", lost, 1), today: 1)
+}
+
+fn outcome(state: State) -> Text {
+  postings = state.postings_of("fizz")
+  bill = state.campaign("fizz").bill(postings, 1)
+  listed = runs(postings).sorted().join(", ")
+  "{listed}: {bill.price} to pay, {bill.waived} waived, {missing(state)} missing"
+}
+
+test "a poster that went up two days late gets two more, and not a day on a huge board" {
+  var state = march_agency(march_terms(), [("a", 500, 50)], [big])
+  jobs.paste(edit state, ("fizz", 1), 7)
+  change(edit state, draft => make_good(edit draft, "fizz", none, 7), today: 7)
+  expect outcome(state) == "a 7..21: 700 to pay, 0 waived, 0 missing"
+}
+
+test "the agency waives no more than it takes to reach the people who are missing" {
+  free: List<Listed> = [("huge", 500_000, 40_000), ("b", 1_000, 110)]
+  var state = march_agency(march_terms(budget: 1_400), [("a", 1_000, 100)], free)
+  lose_a(edit state, 17)
+  expect outcome(state) == "a 5..17, b 17..19: 1400 to pay, 20 waived, 0 missing"
+}
+
+test "a poster stays up, rather than being covered and pasted again on the same day" {
+  var state = march_agency(march_terms(), [("a", 500, 50), ("c", 500, 50)], [big])
+  lose_a(edit state, 17)
+  expect outcome(state) == "a 5..17, c 5..21: 1400 to pay, 0 waived, 0 missing"
+}
+
+test "ways are compared afresh, by the people who are still missing" {
+  var state = march_agency(no_slack(), [("a", 1_000, 100)], [big] + small_ones)
+  lose_a(edit state, 18)
+  expect outcome(state) == "a 5..18, e 18..19, g 18..19: 1408 to pay, 0 waived, 0 missing"
+}
+
+test "a first choice may reach twice the missing audience, and no more" {
+  (audience, expected) = each(
+    (2_000, "a 5..18, d 18..19: 1450 to pay, 0 waived, 0 missing"),
+    (2_001, "a 5..18, e 18..19, g 18..19: 1408 to pay, 0 waived, 0 missing"),
+  )
+  var state = march_agency(no_slack(), [("a", 1_000, 100)], [big] + small_ones)
+  add_sites(edit state, [("d", audience, 150)])
+  lose_a(edit state, 18)
+  expect outcome(state) == expected
+}
+
+test "a board that's far too large is taken when there's nothing else" {
+  var state = march_agency(march_terms(), [("a", 500, 50)], [big])
+  lose_a(edit state, 17)
+  expect outcome(state) == "a 5..17, big 17..18: 4600 to pay, 0 waived, 0 missing"
+}
