@@ -1,0 +1,210 @@
+// Compares make-goods with a slow version of the rules in NOTES.md, which finds every way afresh
+// before it takes one. It leaves a board's free days to diary.stet, which has a model of its own.
+import ./campaign { Terms }
+import ./days { Day, end_of_time, Span }
+import ./diary { Rota }
+import ./inventory
+import ./make_good
+import ./posting { Posting }
+import ./samples { agency, booked, change, cola, posting_on, sample_terms }
+import ./selection { Want }
+import ./site { Code, Place, Site }
+import ./state { State }
+import ./stopping
+
+// ## The rules
+
+// A way, as the posting that it would store.
+data Way { number: Int, posting: Posting, is_extra: Bool, price: Int, reach: Int }
+
+fn missing_in(state: State, districts: [Text]) -> Int {
+  (campaign, postings) = (state.campaign("fizz"), state.postings_of("fizz"))
+  local = postings.filter(posting => districts.has(posting.place.district))
+  min(campaign.audience(local).missing, campaign.audience(postings).missing)
+}
+
+fn open_ways(state: State, districts: [Text], missing: Int, window: Span, today: Day) -> List<Way> {
+  (terms, postings) = (state.campaign("fizz").terms, state.postings_of("fizz"))
+  var ways = List<Way>()
+  for at, was in postings {
+    if not (districts.has(was.place.district) and was.is_open() and today < was.sold.until) {
+      continue
+    }
+
+    busy = diary.busy_days(state, was.site, terms.brand, today, except: ("fizz", at + 1))
+      + diary.crowded_days(postings, was.place, terms.spacing)
+    until = min(was.sold.until + missing.ceil_div(was.audience), terms.deadline())
+    wanted = Span { from: was.sold.until, until }
+    rota = Rota(state, was.place.district, wanted).with_visit(was.cover)
+    run = diary.longest_run(busy, rota, wanted) else continue
+    posting = Posting { ..was, sold: Span { ..was.sold, until: run.sold.until }, cover: run.cover }
+    (price, reach) = (run.sold.size() * was.rate, run.sold.size() * was.audience)
+    ways.push(Way { number: at + 1, posting, is_extra: true, price, reach })
+  }
+
+  for district in districts {
+    rota = Rota(state, district, window)
+    for (id, site) in state.sites_in(district) {
+      busy = diary.busy_days(state, id, terms.brand, today)
+        + diary.crowded_days(postings, site.place, terms.spacing)
+      start = diary.best_start(busy, rota, missing.ceil_div(site.audience), window) else continue
+      posting = Posting { ..start.posting(terms.brand, id, site), is_replacement: true }
+      (price, reach) = (posting.price(), posting.expected_audience())
+      ways.push(Way { number: postings.size + 1, posting, is_extra: false, price, reach })
+    }
+  }
+
+  ways
+}
+
+// The numbers here are small, so two floats are equal just when their fractions are.
+fn cheapest(ways: [Way], missing: Int) -> Way? {
+  ways.min_by(way => {
+    (F64(way.price) / F64(min(way.reach, missing)), not way.is_extra, -way.posting.audience)
+  })
+}
+
+fn first_choice(state: State, ways: [Way], missing: Int) -> Way? {
+  budget = state.campaign("fizz").terms.budget
+  unspent = max(budget - state.postings_of("fizz").sum(posting => posting.price()), 0)
+  cheapest(
+    ways.filter(way => missing <= way.reach <= 2 * missing and way.price <= unspent),
+    missing,
+  )
+}
+
+fn plain_make_good(edit state: State, lost_from: Day?, today: Day) {
+  terms = state.campaign("fizz").terms
+  for key in state.postings.all().keys() { _ = state.catch_up(key, today) }
+  if today >= terms.deadline() { return }
+  all_days = Span { from: max(terms.start, today + 1), until: terms.deadline() }
+  var windows: List<Span> = [all_days]
+  if lost_from is some(from) and all_days.has(from) { windows.insert(0, Span { ..all_days, from }) }
+
+  all = terms.wants.map(want => Text(want.district))
+  var groups = all.map(district => all.filter(other => other == district))
+  groups.push(all)
+  var begun = List<Text>()
+  for window in windows {
+    for districts in groups {
+      var missing = missing_in(state, districts)
+      while missing > 0 {
+        ways = open_ways(state, districts, missing, window, today)
+        is_first = lost_from is not none and not districts.any(district => begun.has(district))
+        first = if is_first { first_choice(state, ways, missing) } else { none }
+        way = first else cheapest(ways, missing) else break
+        if first is none { begun.extend(districts) }
+        state.postings.put(("fizz", way.number), way.posting)
+        missing -= way.reach
+      }
+    }
+  }
+}
+
+// ## The agencies that they're tried on
+
+type Few = Int where 0 <= it <= 5
+type Offset = Int where 0 <= it <= 20
+
+const audiences = [100, 400, 500, 1_000, 2_001, 50_000]
+const cents_for_a_hundred = [10, 8, 9, 11, 20, 0]
+
+// A board that's closed for a while, or that a rival is in sight of, has only some days to offer.
+data Board { size: Few, value: Few, position: Few, is_south: Bool, closed: Closures, is_seen: Bool }
+type Closures = List<(Offset, Few)> where it.size <= 2
+type OwnBoards = List<Board> where it.size <= 2
+type FreeBoards = List<Board> where it.size <= 6
+type DaysOff = List<Offset> where it.size <= 8
+
+data Market {
+  size: Few,
+  others: OwnBoards,
+  free: FreeBoards,
+  is_spaced: Bool,
+  grace_days: Few,
+  spare_money: Few,
+  spare_jobs: Few,
+  days_off: DaysOff,
+}
+
+fn Board.site(self, road: Code) -> Site {
+  district: Code = if @is_south { "south" } else { "north" }
+  (place, audience) = (Place { district, road, position: 100 * @position }, audiences[@size])
+  Site { place, audience, rate: audience / 100 * cents_for_a_hundred[@value] }
+}
+
+// Fizz has the site a, and any others, from day 10 until day 24.
+fn Market.open(self) -> State {
+  var state = agency(0)
+  _ = state.crews.update("van", crew => crew.districts.push("south"))
+  place = Place { district: "north", road: "high-street", position: 0 }
+  state.sites.put("a", Site { place, audience: audiences[@size], rate: audiences[@size] / 10 })
+  for at, board in @others { state.sites.put("own-{at}", board.site("road-{at}")) }
+
+  sites = state.sites.all().values()
+  wants = ["north", "south"].filter_map(district => {
+    boards = try selection.BoardCount.of(sites.count(site => site.place.district == district))
+    Want { district, boards }
+  })
+
+  _ = booked(edit state, Terms {
+    ..sample_terms("fizz", 10, 1),
+    stagger_days: 0,
+    grace_days: 2 * @grace_days,
+    spacing: if @is_spaced { 150 } else { 0 },
+    budget: 14 * sites.sum(site => site.rate) + 10 * @spare_money.pow(4),
+    wants,
+  })
+
+  state.sites.put("rival", Site {
+    place: Place { ..place, district: "east" },
+    audience: 1,
+    rate: 1,
+  })
+
+  state.postings.put(("pop", 1), posting_on(state, "rival", cola("pop"), 26, 40))
+  for at, board in @free {
+    id = "free-{at}"
+    state.sites.put(id, board.site("high-street"))
+    if board.is_seen { inventory.add_sightline(edit state, id, "rival", 0) }
+    for n, (from, length) in board.closed {
+      state.losses.put((id, "{n}"), Span { from: 10 + from, until: 11 + from + length.pow(2) })
+    }
+  }
+
+  _ = state.crews.update("van", crew => {
+    crew.jobs_per_day = sites.size + @spare_jobs
+    crew.days_off = @days_off.filter(day => day + 11 != 24).map(day => day + 11)
+  })
+
+  state
+}
+
+fn plan(state: State, today: Day) -> List<Text> {
+  state.postings_as_of("fizz", today).map(each => {
+    "{each.site} {each.sold.from}..{each.sold.until}, covered on {each.cover.day}"
+  })
+}
+
+test "after a loss, a make-good takes the ways that trying them all would" (
+  market: Market,
+  days_lost: Offset,
+) {
+  var state = market.open(), plain = copy state
+  lost = Span { from: 23 - days_lost % 14, until: end_of_time }
+  change(edit state, draft => _ = make_good.after_loss(edit draft, "a", "loss", lost, 5), today: 5)
+  _ = stopping.lose_site(edit plain, "a", "loss", lost, 5)
+  plain_make_good(edit plain, lost.from, 5)
+  expect plan(state, 5) == plan(plain, 5)
+}
+
+test "when a planner asks, a make-good takes the ways that trying them all would" (
+  market: Market,
+  days_late: Offset,
+) {
+  today = 11 + days_late % 14
+  var state = market.open(), plain = copy state
+  change(edit state, draft => make_good.make_good(edit draft, "fizz", none, today), today)
+  plain_make_good(edit plain, none, today)
+  expect plan(state, today) == plan(plain, today)
+}
