@@ -8,7 +8,6 @@ SPEC.md is a brief, so these were decided here. The owner may want another answe
 - **Which brands compete?** Two different brands in the same category. A brand has one category.
 - **Does rule 6 cover a crew that's cut back on the day?** No. Today's and overdue jobs stay with it, so it can be left with more than it can do, and they stay on its list until they're done. No other crew can be given one, even a cover that's holding up a rival, though a planner can report it. The other readings are to refuse the change, or to move those jobs to the next free day.
 - **May a buyer also be a foreman?** Yes, and they then see the brands, sites and dates of their crew's jobs, whoever's campaigns those are, though no prices. If rule 7 should rule that out, the two need separate roles.
-- **Should a make-good go for the best value, or the least cost?** The best value, once no single site makes it all up within the budget, and always when a planner asks for one. So 1,000 missing people can be made up by a day on a board of 50,000 at 4,000 cents, where two extra days at 50 would do. The buyer pays for that up to the budget. One large board can also be replaced by any number of small ones, even past 500. The other reading is to take the cheapest way that's enough, from a limited number of boards.
 - **Must a request that can be filled always be filled?** No. Districts choose their boards and crews one after another, and don't go back. With 300 m spacing, boards at 800 and 900 m in one district and at 1,000 and 1,150 m in the next get `too_few_sites` if the inner two are cheaper, though the outer two would do. Likewise one district can take the last of a shared crew that another needed, which gives `no_crew`. An exact search could hold up other writes for much longer.
 - **Does a short loss end a poster's whole run?** Yes, even one that's dated in the past. So a loss of a run's first day, reported after its last, takes the whole run off the bill. The other reading is to take off only the lost days.
 
@@ -16,10 +15,11 @@ SPEC.md is a brief, so these were decided here. The owner may want another answe
 1. My poster is never up within sight of a rival's, even one that is only waiting to be covered.
 2. I pay only for days that I booked and on which my poster was really up.
 3. I never pay more than the budget that I approved, whatever had to be replaced.
-4. When I lose a site, I get its audience back from other sites or extra days, or I'm shown how much is still missing.
+4. When I lose a site, I get its audience back from other sites or extra days whenever there's room, and otherwise I'm shown how much is still missing.
 5. A booking gives me all the boards that I asked for, spaced as I asked, and none of them is sold to anyone else for the same day.
 6. Every poster has a crew booked to paste it and to cover it, and no crew is booked for more than it can do in a day.
 7. Other buyers can't see my campaigns.
+8. A make-good never takes a way when another that's open to it costs less for each person I'm missing, unless it's the first choice after a loss.
 
 ## Other rules
 
@@ -40,10 +40,16 @@ Losses and cancellations
 - A poster stops for good on the first day of a loss that touches its days, even a short loss. Its cover is brought forward if a crew is free.
 - A loss can be dated in the past, and takes those days off the bill. Withdrawing it doesn't put them back.
 - A loss is also made good if it has days on which a poster was booked but didn't go up. That poster keeps its later days.
-- The first choice for a lost site is the cheapest single site in its district that makes it all up within the budget. Otherwise extra days and replacements are taken in order of audience for the money, in that district and then in the campaign's others.
+- A canceled campaign pays for its days up to yesterday, and gets no make-good.
+
+Make-goods
+- A *way* is extra days on one of the campaign's posters, or one stretch of days on a replacement site. It runs for the fewest days that are enough, or else for as many as it can have. Its price is its rate times those days, whoever ends up paying.
+- After a loss, the first choice is the cheapest single way that makes it all up within the budget, and reaches no more than twice the missing audience. There's none for what's left once other ways have been taken.
+- If there's no first choice, and whenever a planner asks, ways are taken one at a time, by the lowest price for each missing person. People beyond those still missing count for nothing, so the ways are compared afresh each time.
+- A tie goes to extra days, and then to the larger daily audience. A board that's far too large is still taken when nothing does better.
+- The ways that are open to a make-good are first those in the district that's short, and then those in any of the campaign's districts. After a loss, it goes through both with replacements that begin no earlier than the loss, and only then with any days.
 - Extra days go only to a poster that still has days to run.
 - A make-good sells no day more than `grace_days` after the latest day that the campaign could have ended.
-- A canceled campaign pays for its days up to yesterday, and gets no make-good.
 
 Inventory
 - A sightline goes both ways, and doesn't chain. One between boards that rivals already have at the same time is refused, until one of them is reported lost and, if it's up, covered.

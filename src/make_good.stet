@@ -1,11 +1,12 @@
 // Makes up a campaign's missing audience, with replacement sites or extra days.
 import ./campaign { Campaign }
 import ./days { Day, Span }
-import ./diary { Rota, Start }
+import ./diary { Rota, Run, Start }
 import ./posting { Posting, Visit }
-import ./site { DailyAudience, Site }
+import ./site { Site }
 import ./state { PostingKey, State }
 import ./stopping
+import ./ways { Offer, Rank }
 
 // Records a loss, and makes it up to each campaign that it affects. Returns their ids.
 pub fn after_loss(
@@ -20,9 +21,14 @@ pub fn after_loss(
   affected = stopping.lose_site(edit state, site, loss_id, lost, today)
 
   // Extra days can move a cover, which frees a crew for a campaign that has had its turn.
+  var has_first_choice = true
   loop {
     covers = affected.map(id => covers_of(state, id))
-    for id in affected { make_good(edit state, id, lost.from, today) }
+    for id in affected {
+      make_good(edit state, id, lost.from, today, has_first_choice)
+    }
+
+    has_first_choice = false
     var has_moved = false
     for at, id in affected {
       if covers_of(state, id).first_items(covers[at].size) != covers[at] { has_moved = true }
@@ -36,7 +42,13 @@ fn covers_of(state: State, id: Str) -> List<Visit> { state.postings_of(id).map(e
 
 // `lost_from` is the first day of the loss that led to this, if one did. What can't be made up is
 // left missing, and this can be called again once more is free.
-pub fn make_good(edit state: State, id: Str, lost_from: Day?, today: Day) {
+pub fn make_good(
+  edit state: State,
+  id: Str,
+  lost_from: Day?,
+  today: Day,
+  has_first_choice: Bool = false,
+) {
   claim state.is_replan_of(old state, today)
 
   campaign = state.campaign(id)
@@ -46,19 +58,14 @@ pub fn make_good(edit state: State, id: Str, lost_from: Day?, today: Day) {
   state.drop_lapsed(today)
   for key in state.postings.all().under(id).keys() { _ = state.catch_up(key, today) }
   postings = state.postings_of(id)
-  var search = Search { id, campaign, today, has_lost_site: lost_from is not none, postings }
+  var search = Search { id, campaign, today, has_first_choice, postings }
 
   // Replacements begin with the loss if they can, and otherwise run before it.
   if lost_from is some(from) and earliest < from < deadline {
     search.run(edit state, Span { from, until: deadline })
   }
 
-  // A pass takes one stretch of days on each site, and a site may be free for several.
-  loop {
-    before = search.missing()
-    search.run(edit state, Span { from: earliest, until: deadline })
-    if search.missing() == before { return }
-  }
+  search.run(edit state, Span { from: earliest, until: deadline })
 }
 
 // `postings` is kept the same as the campaign's rows. `rotas`, by district, and `taken` and
@@ -68,8 +75,9 @@ type Search {
   id: Text,
   campaign: Campaign,
   today: Day,
-  has_lost_site: Bool,
+  has_first_choice: Bool,
   postings: List<Posting>,
+  begun: Set<Text> = Set(),  // the districts for which ways have been taken one at a time
   rotas: Map<Text, Rota> = Map(),
   taken: Map<Text, List<Span>> = Map(),
   rivals: Map<Text, List<Span>> = Map(),
@@ -86,10 +94,6 @@ spec fn Search.may_sell(self, days: Span) -> Bool {
 spec fn Search.wants(self, district: Str) -> Bool {
   @campaign.terms.wants.any(want => want.district == district)
 }
-
-// A way to reach more people, and what one day of it costs and reaches.
-data Offer { remedy: Remedy, rate: Int, audience: DailyAudience }
-type Remedy = extra_days(at: Int) | replacement(id: Text, site: Site)
 
 // A district's audience is made up in that district if it can be, and otherwise in the campaign's
 // others. Replacements go up and come down within `window`.
@@ -115,26 +119,22 @@ fn Search.make_up(edit self, edit state: State, districts: [Text], missing: Int,
 
   if missing == 0 { return }
   @load_rotas(state, districts)
-  offers = @offers(state, districts)
-  if @has_lost_site and @replace_with_one_site(edit state, offers, missing, window) { return }
+  is_first = @has_first_choice and not districts.any(district => @begun.has(district))
+  if is_first and @take_first_choice(edit state, districts, missing, window) { return }
 
-  // The best value comes first, even if one day of it is far more than is missing.
   var left = missing
-  for offer in offers.sorted_by(
-    each => (F64(each.rate) / F64(each.audience), each.remedy is :replacement(_, _), -each.audience)
-  ) {
-    days = days_to_reach(left, offer.audience)
-    added = match offer.remedy {
-      :extra_days(at) => @extend(edit state, at, days)
-      :replacement(id, site) => {
-        start = @best_start(state, id, site, days, window) else continue
-        @replace(edit state, id, site, start)
-        start.run.sold.size()
-      }
+  while left > 0 {
+    offers = @offers(state, districts)
+    var best: Rank? = none
+    for at, offer in offers {
+      rank = offer.rank(at, @days_open(state, offer, left, window), left)
+      if rank.people > 0 and not (best is some(other) and other.is_before(rank)) { best = rank }
     }
 
-    left -= added * offer.audience
-    if left <= 0 { return }
+    cheapest = best else return
+    @take_way(edit state, offers[cheapest.at], left, window)
+    @begun.extend(districts)
+    left -= cheapest.people
   }
 }
 
@@ -163,48 +163,61 @@ fn Search.offers(self, state: State, districts: [Text]) -> List<Offer> {
   offers
 }
 
-// The first choice for a lost site is the cheapest single one that makes it all up within the
-// budget.
-fn Search.replace_with_one_site(
+// The first choice after a loss is the cheapest single way that makes it all up within the budget,
+// and doesn't reach over twice as many people.
+fn Search.take_first_choice(
   edit self,
   edit state: State,
-  offers: [Offer],
+  districts: [Text],
   missing: Int,
   window: Span,
 ) -> Bool {
   proved require @is_live(state) and @may_sell(window)
-  proved require every offer in offers {
-    if offer.remedy is :replacement(_, site) { @wants(site.place.district) }
-  }
-
+  proved require every district in districts { @wants(district) }
   claim state.is_replan_of(old state, @today)
 
   unspent = @campaign.terms.budget - @campaign.bill(@postings, @today).price
-  possible = offers.filter(offer => {
-    days = days_to_reach(missing, offer.audience)
-    days <= window.size() and days * offer.rate <= unspent
-  })
+  offers = @offers(state, districts)
+  var ranks = List<Rank>()
+  for at, offer in offers {
+    if offer.is_in_proportion(missing, unspent) {
+      ranks.push(offer.rank(at, offer.days_to_reach(missing), missing))
+    }
+  }
 
-  for offer in possible.sorted_by(
-    each => (days_to_reach(missing, each.audience) * each.rate, -each.audience)
-  ) {
-    :replacement(id, site) = offer.remedy else continue
-    days = days_to_reach(missing, offer.audience)
-    start = @best_start(state, id, site, days, window) else continue
-    if start.run.sold.size() < days { continue }
-    @replace(edit state, id, site, start)
+  ranks.sort_with((a, b) => a.is_before(b))
+  for rank in ranks {
+    offer = offers[rank.at]
+    if @days_open(state, offer, missing, window) < offer.days_to_reach(missing) { continue }
+    @take_way(edit state, offer, missing, window)
     return true
   }
 
   false
 }
 
-// The fewest days on a board that reach `missing` people.
-fn days_to_reach(missing: Int, audience: DailyAudience) -> Int {
-  require missing > 0
-  claim (result - 1) * audience < missing <= result * audience
+// A way runs for the fewest days that are enough, or else for as many as it can have.
+fn Search.days_open(edit self, state: State, offer: Offer, missing: Int, window: Span) -> Int {
+  days = offer.days_to_reach(missing)
+  match offer.remedy {
+    :extra_days(at) => @extra_run(state, at, days)?.sold.size() else 0
+    :replacement(id, site) => @best_start(state, id, site, days, window)?.run.sold.size() else 0
+  }
+}
 
-  missing.ceil_div(audience)
+fn Search.take_way(edit self, edit state: State, offer: Offer, missing: Int, window: Span) {
+  proved require @is_live(state) and @may_sell(window)
+  proved require if offer.remedy is :replacement(_, site) { @wants(site.place.district) }
+  claim state.is_replan_of(old state, @today)
+
+  days = offer.days_to_reach(missing)
+  match offer.remedy {
+    :extra_days(at) => @extend(edit state, at, days)
+    :replacement(id, site) => {
+      start = @best_start(state, id, site, days, window) else panic("only an open way is taken")
+      @replace(edit state, id, site, start)
+    }
+  }
 }
 
 fn Search.best_start(
@@ -238,15 +251,12 @@ fn Search.replace(edit self, edit state: State, id: Str, site: Site, start: Star
   @refresh(state, id, [start.paste.day, start.run.cover.day])
 }
 
-// Keeps a poster up for as many as it can of `days` more, and returns how many that is.
-fn Search.extend(edit self, edit state: State, at: Int, days: Int) -> Int {
-  proved require @is_live(state)
-  claim state.is_replan_of(old state, @today)
-
+// As many as a poster can have of `days` more.
+fn Search.extra_run(self, state: State, at: Int, days: Int) -> Run? {
   key: PostingKey = (@id, at + 1)
   (terms, posting) = (@campaign.terms, state.posting(key))
   is_running = posting.is_open() and @today < posting.sold.until
-  if not is_running { return 0 }
+  if not is_running { return none }
 
   busy = diary.busy_days(state, posting.site, terms.brand, @today, except: key)
     + diary.crowded_days(@postings, posting.place, terms.spacing)
@@ -255,14 +265,20 @@ fn Search.extend(edit self, edit state: State, at: Int, days: Int) -> Int {
     until: min(posting.sold.until + days, terms.deadline()),
   }
 
-  rota = @rota(posting.place.district).with_visit(posting.cover)
-  run = diary.longest_run(busy, rota, wanted) else return 0
+  diary.longest_run(busy, @rota(posting.place.district).with_visit(posting.cover), wanted)
+}
 
+fn Search.extend(edit self, edit state: State, at: Int, days: Int) {
+  proved require @is_live(state)
+  claim state.is_replan_of(old state, @today)
+
+  key: PostingKey = (@id, at + 1)
+  posting = state.posting(key)
+  run = @extra_run(state, at, days) else panic("only an open way is taken")
   sold = Span { from: posting.sold.from, until: run.sold.until }
   @postings[at] = Posting { ..posting, sold, cover: run.cover }
   state.postings.put(key, @postings[at])
   @refresh(state, posting.site, [posting.cover.day, run.cover.day])
-  run.sold.size()
 }
 
 fn Search.load_rotas(edit self, state: State, districts: [Text]) {

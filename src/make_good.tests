@@ -4,7 +4,7 @@ import ./inventory
 import ./jobs
 import ./samples { agency, booked, change, sample_terms }
 import ./selection { Want }
-import ./site { Place }
+import ./site { Code, DailyAudience, DailyRate, Place }
 import ./stopping
 
 // Loses n1 for good from day 17, which takes 7 days of 1,000 people from a campaign that starts on
@@ -109,7 +109,10 @@ test "a site that's only free for short stretches is used for each of them" {
     state.losses.put(("n2", "{from}"), Span { from, until })
   }
 
-  expect lose_n1(edit state).size == 5 and missing(state) == 0
+  // Every day from the loss on is used before any that's earlier.
+  expect runs(lose_n1(edit state))
+    == ["n1 10..17", "n2 19..21", "n2 17..18", "n2 10..12", "n2 13..15", "n2 16..17"]
+  expect missing(state) == 0
 }
 
 test "a replacement goes up after the crew's holiday, if it couldn't be covered before that" {
@@ -241,7 +244,7 @@ test "after a loss, asking for a make-good finds nothing more for any campaign" 
 // ## What a make-good buys
 // In these, a day's number is its date in March, and a site is its name, audience and rate.
 
-type Listed = (Text, DailyAudience, site.DailyRate)
+type Listed = (Text, DailyAudience, DailyRate)
 
 const big: Listed = ("big", 50_000, 4_000)
 const small_ones: List<Listed> = [("e", 600, 60), ("f", 600, 66), ("g", 400, 48)]
@@ -249,7 +252,7 @@ const small_ones: List<Listed> = [("e", 600, 60), ("f", 600, 66), ("g", 400, 48)
 fn march_terms(budget: Int = 10_000) -> Terms { Terms { ..sample_terms("fizz", 5, 1), budget } }
 fn no_slack() -> Terms { Terms { ..march_terms(), stagger_days: 0, grace_days: 0 } }
 
-fn add_sites(edit state: State, sites: [Listed], district: site.Code = "north") {
+fn add_sites(edit state: State, sites: [Listed], district: Code = "north") {
   for (id, audience, rate) in sites {
     place = Place { district, road: id, position: 0 }
     state.sites.put(id, Site { place, audience, rate })
@@ -318,4 +321,45 @@ test "a board that's far too large is taken when there's nothing else" {
   var state = march_agency(march_terms(), [("a", 500, 50)], [big])
   lose_a(edit state, 17)
   expect outcome(state) == "a 5..17, big 17..18: 4600 to pay, 0 waived, 0 missing"
+}
+
+test "a tie goes to extra days, and then to the larger daily audience" {
+  (own, expected) = each(
+    (2, "a 5..17, c 5..21: 1400 to pay, 0 waived, 0 missing"),
+    (1, "a 5..17, large 17..18: 700 to pay, 0 waived, 0 missing"),
+  )
+  boards: List<Listed> = [("a", 500, 50), ("c", 500, 50)]
+  free: List<Listed> = [("half", 250, 25), ("large", 1_000, 100), ("same", 500, 50)]
+  var state = march_agency(march_terms(), boards[..own], free)
+  lose_a(edit state, 17)
+  expect outcome(state) == expected
+}
+
+test "a cheap site's second stretch is taken before a dearer site" {
+  free: List<Listed> = [("cheap", 1_000, 110), ("dear", 1_000, 120)]
+  var state = march_agency(Terms { ..no_slack(), budget: 1_400 }, [("a", 1_000, 100)], free)
+  for (from, until) in [(0, 16), (17, 18)] {
+    state.losses.put(("cheap", "{from}"), Span { from, until })
+  }
+
+  lose_a(edit state, 16)
+  expect outcome(state)
+    == "a 5..16, cheap 16..17, cheap 18..19, dear 16..17: 1400 to pay, 40 waived, 0 missing"
+}
+
+test "another district has the first choice only if it would make up the whole loss" {
+  (has_local_site, expected) = each(
+    (false, "a 5..18, d 18..19, s 5..19: 1464 to pay, 0 waived, 0 missing"),
+    (true, "a 5..18, e 18..19, g 18..19, n 18..19, s 5..19: 1423 to pay, 0 waived, 0 missing"),
+  )
+  var state = agency(0)
+  _ = state.crews.update("van", crew => crew.districts.push("south"))
+  add_sites(edit state, [("a", 1_000, 100)])
+  add_sites(edit state, [("s", 1, 1)], "south")
+  wants: List<Want> = [Want { district: "north", boards: 1 }, Want { district: "south", boards: 1 }]
+  _ = booked(edit state, Terms { ..no_slack(), wants })
+  add_sites(edit state, small_ones + [("d", 1_500, 150)], "south")
+  if has_local_site { add_sites(edit state, [("n", 1, 1)]) }
+  lose_a(edit state, 18)
+  expect outcome(state) == expected
 }
