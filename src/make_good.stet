@@ -6,7 +6,7 @@ import ./posting { Posting, Visit }
 import ./site { Site }
 import ./state { PostingKey, State }
 import ./stopping
-import ./ways { Offer, Rank }
+import ./ways { Effect, Offer, Queue, Rank, Way }
 
 // Records a loss, and makes it up to each campaign that it affects. Returns their ids.
 pub fn after_loss(
@@ -95,6 +95,10 @@ spec fn Search.wants(self, district: Str) -> Bool {
   @campaign.terms.wants.any(want => want.district == district)
 }
 
+spec fn Search.may_take(self, offer: Offer) -> Bool {
+  if offer.remedy is :replacement(_, site) { @wants(site.place.district) } else { true }
+}
+
 // A district's audience is made up in that district if it can be, and otherwise in the campaign's
 // others. Replacements go up and come down within `window`.
 fn Search.run(edit self, edit state: State, window: Span) {
@@ -119,22 +123,23 @@ fn Search.make_up(edit self, edit state: State, districts: [Text], missing: Int,
 
   if missing == 0 { return }
   @load_rotas(state, districts)
+  var offers = @offers(state, districts)
   is_first = @has_first_choice and not districts.any(district => @begun.has(district))
-  if is_first and @take_first_choice(edit state, districts, missing, window) { return }
+  if is_first and @take_first_choice(edit state, offers, missing, window) { return }
 
-  var left = missing
-  while left > 0 {
-    offers = @offers(state, districts)
-    var best: Rank? = none
-    for at, offer in offers {
-      rank = offer.rank(at, @days_open(state, offer, left, window), left)
-      if rank.people > 0 and not (best is some(other) and other.is_before(rank)) { best = rank }
-    }
-
-    cheapest = best else return
-    @take_way(edit state, offers[cheapest.at], left, window)
+  var queue = Queue(offers, missing), left = missing
+  loop {
+    best = queue.cheapest(offers, left, offer => @find_way(state, offer, left, window)) else return
+    effect = @take_way(edit state, offers[best.at], left, window)
     @begun.extend(districts)
-    left -= cheapest.people
+    left -= best.people
+    if left == 0 { return }
+
+    queue.update(offers, offers[best.at], effect, left, @campaign.terms.spacing)
+    if best.is_replacement {
+      queue.add_shut(offers.size)
+      offers.push(ways.extra_days(@postings.size - 1, @postings[@postings.size - 1]))
+    }
   }
 }
 
@@ -145,19 +150,11 @@ fn Search.offers(self, state: State, districts: [Text]) -> List<Offer> {
 
   var offers = List<Offer>()
   for at, posting in @postings {
-    if districts.has(posting.place.district) {
-      offers.push(Offer { remedy: :extra_days(at), rate: posting.rate, audience: posting.audience })
-    }
+    if districts.has(posting.place.district) { offers.push(ways.extra_days(at, posting)) }
   }
 
   for district in districts {
-    for (id, site) in state.sites_in(district) {
-      offers.push(Offer {
-        remedy: :replacement(id, site),
-        rate: site.rate,
-        audience: site.audience,
-      })
-    }
+    for (id, site) in state.sites_in(district) { offers.push(ways.replacement(id, site)) }
   }
 
   offers
@@ -168,16 +165,15 @@ fn Search.offers(self, state: State, districts: [Text]) -> List<Offer> {
 fn Search.take_first_choice(
   edit self,
   edit state: State,
-  districts: [Text],
+  offers: [Offer],
   missing: Int,
   window: Span,
 ) -> Bool {
   proved require @is_live(state) and @may_sell(window)
-  proved require every district in districts { @wants(district) }
+  proved require every offer in offers { @may_take(offer) }
   claim state.is_replan_of(old state, @today)
 
   unspent = @campaign.terms.budget - @campaign.bill(@postings, @today).price
-  offers = @offers(state, districts)
   var ranks = List<Rank>()
   for at, offer in offers {
     if offer.is_in_proportion(missing, unspent) {
@@ -188,8 +184,8 @@ fn Search.take_first_choice(
   ranks.sort_with((a, b) => a.is_before(b))
   for rank in ranks {
     offer = offers[rank.at]
-    if @days_open(state, offer, missing, window) < offer.days_to_reach(missing) { continue }
-    @take_way(edit state, offer, missing, window)
+    if @find_way(state, offer, missing, window)?.days != offer.days_to_reach(missing) { continue }
+    _ = @take_way(edit state, offer, missing, window)
     return true
   }
 
@@ -197,17 +193,28 @@ fn Search.take_first_choice(
 }
 
 // A way runs for the fewest days that are enough, or else for as many as it can have.
-fn Search.days_open(edit self, state: State, offer: Offer, missing: Int, window: Span) -> Int {
+fn Search.find_way(edit self, state: State, offer: Offer, missing: Int, window: Span) -> Way? {
   days = offer.days_to_reach(missing)
   match offer.remedy {
-    :extra_days(at) => @extra_run(state, at, days)?.sold.size() else 0
-    :replacement(id, site) => @best_start(state, id, site, days, window)?.run.sold.size() else 0
+    :extra_days(at) => {
+      run = try @extra_run(state, at, days)
+      Way { days: run.sold.size(), visits: [run.cover.day] }
+    }
+    :replacement(id, site) => {
+      Start { paste, run } = try @best_start(state, id, site, days, window)
+      Way { days: run.sold.size(), visits: [paste.day, run.cover.day] }
+    }
   }
 }
 
-fn Search.take_way(edit self, edit state: State, offer: Offer, missing: Int, window: Span) {
-  proved require @is_live(state) and @may_sell(window)
-  proved require if offer.remedy is :replacement(_, site) { @wants(site.place.district) }
+fn Search.take_way(
+  edit self,
+  edit state: State,
+  offer: Offer,
+  missing: Int,
+  window: Span,
+) -> Effect {
+  proved require @is_live(state) and @may_sell(window) and @may_take(offer)
   claim state.is_replan_of(old state, @today)
 
   days = offer.days_to_reach(missing)
@@ -241,7 +248,7 @@ fn Search.best_start(
   diary.best_start(busy, @rota(district), days, window)
 }
 
-fn Search.replace(edit self, edit state: State, id: Str, site: Site, start: Start) {
+fn Search.replace(edit self, edit state: State, id: Str, site: Site, start: Start) -> Effect {
   proved require @is_live(state) and @may_sell(start.run.sold) and @wants(site.place.district)
   claim state.is_replan_of(old state, @today)
 
@@ -268,7 +275,7 @@ fn Search.extra_run(self, state: State, at: Int, days: Int) -> Run? {
   diary.longest_run(busy, @rota(posting.place.district).with_visit(posting.cover), wanted)
 }
 
-fn Search.extend(edit self, edit state: State, at: Int, days: Int) {
+fn Search.extend(edit self, edit state: State, at: Int, days: Int) -> Effect {
   proved require @is_live(state)
   claim state.is_replan_of(old state, @today)
 
@@ -294,9 +301,18 @@ fn Search.rota(self, district: Str) -> read Rota {
 
 // A brand isn't its own rival, so only this site's days have changed. But districts can share a
 // crew, so a job in one can change the rota of another.
-fn Search.refresh(edit self, state: State, site: Str, changed: [Day]) {
+fn Search.refresh(edit self, state: State, site: Str, changed: [Day]) -> Effect {
   _ = @taken.swap_remove(site)
+  var effect = Effect {}
   for _, edit rota in @rotas {
-    for day in changed { rota.look_up(state, day) }
+    for day in changed {
+      had_crew = rota.visit_on(day) is not none
+      rota.look_up(state, day)
+      has_crew = rota.visit_on(day) is not none
+      if had_crew and not has_crew { effect.filled.push_unique(day) }
+      if has_crew and not had_crew { effect.has_freed_crew = true }
+    }
   }
+
+  effect
 }
