@@ -20,18 +20,13 @@ fn expected_hold(posting: Posting, today: Day) -> Span {
   }
 }
 
-// The days that a new poster of `brand` can't hold the site. `except` is one that's being extended.
-pub fn busy_days(
-  state: State,
-  site: Str,
-  brand: Brand,
-  today: Day,
-  except: PostingKey? = none,
-) -> List<Span> {
-  taken_days(state, site, today, except) + rival_days(state, site, brand, today)
+// The days that a new poster of `brand` can't hold the site.
+pub fn busy_days(state: State, site: Str, brand: Brand, today: Day) -> List<Span> {
+  taken_days(state, site, today) + rival_days(state, site, brand, today)
 }
 
-// The days that the board itself is lost or has another poster.
+// The days that the board itself is lost or has another poster. `except` is one that's being
+// extended.
 pub fn taken_days(state: State, site: Str, today: Day, except: PostingKey? = none) -> List<Span> {
   var busy = state.lost_days(site)
 
@@ -51,16 +46,55 @@ pub fn rival_days(state: State, site: Str, brand: Brand, today: Day) -> List<Spa
   for neighbor in state.in_sight_of(site) {
     for row in state.postings.all_with_key(it => it.open, neighbor) {
       other = row.value()
-      if not other.brand.competes_with(brand) { continue }
-
-      // Crews keep no order within a day, so one rival can't be pasted on the day that the other
-      // is covered.
-      hold = expected_hold(other, today)
-      busy.push(Span { from: hold.from - 1, until: hold.until + 1 })
+      if other.brand.competes_with(brand) { busy.push(days_in_view(other, today)) }
     }
   }
 
   busy
+}
+
+// Crews keep no order within a day, so one rival can't be pasted on the day that the other is
+// covered.
+fn days_in_view(posting: Posting, today: Day) -> Span {
+  hold = expected_hold(posting, today)
+  Span { from: hold.from - 1, until: hold.until + 1 }
+}
+
+// Gives the same answers as `taken_days` and `rival_days`, but reads each board only once. A loss
+// may look at every site for each of its campaigns.
+pub type Boards {
+  today: Day,
+  taken: Map<Text, List<Span>> = Map(),
+  in_view: Map<Text, List<(Brand, Span)>> = Map(),
+}
+
+pub fn Boards.new(today: Day) -> Boards { Boards { today } }
+
+pub fn Boards.taken_days(edit self, state: State, site: Str) -> List<Span> {
+  today = @today
+  @taken.get_or_insert_by(site, () => taken_days(state, site, today))
+}
+
+pub fn Boards.rival_days(edit self, state: State, site: Str, brand: Brand) -> List<Span> {
+  today = @today
+  var busy = List<Span>()
+  for neighbor in state.in_sight_of(site) {
+    posters = @in_view.get_or_insert_by(neighbor, () => {
+      state.open_on(neighbor).map(((_, each)) => (each.brand, days_in_view(each, today)))
+    })
+
+    for (other, days) in posters {
+      if other.competes_with(brand) { busy.push(days) }
+    }
+  }
+
+  busy
+}
+
+// Call this once a posting on the board has changed.
+pub fn Boards.forget(edit self, site: Str) {
+  _ = @taken.swap_remove(site)
+  _ = @in_view.swap_remove(site)
 }
 
 // The days on which a campaign already has a board that's too near `place`.

@@ -1,7 +1,7 @@
 // Makes up a campaign's missing audience, with replacement sites or extra days.
 import ./campaign { Campaign }
 import ./days { Day, Span }
-import ./diary { Rota, Run, Start }
+import ./diary { Boards, Rota, Run, Start }
 import ./posting { Posting, Visit }
 import ./site { Site }
 import ./state { PostingKey, State }
@@ -21,11 +21,11 @@ pub fn after_loss(
   affected = stopping.lose_site(edit state, site, loss_id, lost, today)
 
   // Extra days can move a cover, which frees a crew for a campaign that has had its turn.
-  var has_first_choice = true
+  var boards = Boards(today), has_first_choice = true
   loop {
     covers = affected.map(id => covers_of(state, id))
     for id in affected {
-      make_good(edit state, id, lost.from, today, has_first_choice)
+      take_turn(edit state, edit boards, id, lost.from, has_first_choice, today)
     }
 
     has_first_choice = false
@@ -40,14 +40,22 @@ pub fn after_loss(
 
 fn covers_of(state: State, id: Str) -> List<Visit> { state.postings_of(id).map(each => each.cover) }
 
-// `lost_from` is the first day of the loss that led to this, if one did. What can't be made up is
-// left missing, and this can be called again once more is free.
-pub fn make_good(
+// What can't be made up is left missing, and this can be called again once more is free.
+pub fn make_good(edit state: State, id: Str, today: Day) {
+  claim state.is_replan_of(old state, today)
+
+  var boards = Boards(today)
+  take_turn(edit state, edit boards, id, none, has_first_choice: false, today)
+}
+
+// `lost_from` is the first day of the loss that led to this, if one did.
+fn take_turn(
   edit state: State,
+  edit boards: Boards,
   id: Str,
   lost_from: Day?,
+  has_first_choice: Bool,
   today: Day,
-  has_first_choice: Bool = false,
 ) {
   claim state.is_replan_of(old state, today)
 
@@ -58,7 +66,7 @@ pub fn make_good(
   state.drop_lapsed(today)
   for key in state.postings.all().under(id).keys() { _ = state.catch_up(key, today) }
   postings = state.postings_of(id)
-  var search = Search { id, campaign, today, has_first_choice, postings }
+  var search = Search { id, campaign, today, has_first_choice, postings, boards }
 
   // Replacements begin with the loss if they can, and otherwise run before it.
   if lost_from is some(from) and earliest < from < deadline {
@@ -66,20 +74,20 @@ pub fn make_good(
   }
 
   search.run(edit state, Span { from: earliest, until: deadline })
+  boards = take search.boards
 }
 
-// `postings` is kept the same as the campaign's rows. `rotas`, by district, and `taken` and
-// `rivals`, by site, are filled as they're needed, since a search may come back to each of them
-// several times.
+// `postings` is kept the same as the campaign's rows. `rotas`, by district, and `rivals`, by site,
+// are filled as they're needed, since a search may come back to each of them several times.
 type Search {
   id: Text,
   campaign: Campaign,
   today: Day,
   has_first_choice: Bool,
   postings: List<Posting>,
+  boards: Boards,
   begun: Set<Text> = Set(),  // the districts for which ways have been taken one at a time
   rotas: Map<Text, Rota> = Map(),
-  taken: Map<Text, List<Span>> = Map(),
   rivals: Map<Text, List<Span>> = Map(),
 }
 
@@ -235,17 +243,25 @@ fn Search.best_start(
   days: Int,
   window: Span,
 ) -> Start? {
-  (terms, today, district) = (@campaign.terms, @today, site.place.district)
+  district = site.place.district
 
-  // A search that finds nothing tries every site, so each is ruled out by the fewest reads.
-  var busy = diary.crowded_days(@postings, site.place, terms.spacing)
+  // A search that finds nothing tries every site, so each is ruled out by the least work.
+  var busy = @boards.taken_days(state, id)
   if diary.best_start(busy, @rota(district), days, window) is none { return none }
 
-  busy += @taken.get_or_insert_by(id, () => diary.taken_days(state, id, today))
+  busy += diary.crowded_days(@postings, site.place, @campaign.terms.spacing)
   if diary.best_start(busy, @rota(district), days, window) is none { return none }
 
-  busy += @rivals.get_or_insert_by(id, () => diary.rival_days(state, id, terms.brand, today))
+  busy += @rival_days(state, id)
   diary.best_start(busy, @rota(district), days, window)
+}
+
+fn Search.rival_days(edit self, state: State, site: Str) -> List<Span> {
+  if not @rivals.has(site) {
+    @rivals[site] = @boards.rival_days(state, site, @campaign.terms.brand)
+  }
+
+  @rivals[site]
 }
 
 fn Search.replace(edit self, edit state: State, id: Str, site: Site, start: Start) -> Effect {
@@ -259,13 +275,14 @@ fn Search.replace(edit self, edit state: State, id: Str, site: Site, start: Star
 }
 
 // As many as a poster can have of `days` more.
-fn Search.extra_run(self, state: State, at: Int, days: Int) -> Run? {
+fn Search.extra_run(edit self, state: State, at: Int, days: Int) -> Run? {
   key: PostingKey = (@id, at + 1)
   (terms, posting) = (@campaign.terms, state.posting(key))
   is_running = posting.is_open() and @today < posting.sold.until
   if not is_running { return none }
 
-  busy = diary.busy_days(state, posting.site, terms.brand, @today, except: key)
+  busy = diary.taken_days(state, posting.site, @today, except: key)
+    + @rival_days(state, posting.site)
     + diary.crowded_days(@postings, posting.place, terms.spacing)
   wanted = Span {
     from: posting.sold.until,
@@ -302,7 +319,7 @@ fn Search.rota(self, district: Str) -> read Rota {
 // A brand isn't its own rival, so only this site's days have changed. But districts can share a
 // crew, so a job in one can change the rota of another.
 fn Search.refresh(edit self, state: State, site: Str, changed: [Day]) -> Effect {
-  _ = @taken.swap_remove(site)
+  @boards.forget(site)
   var effect = Effect {}
   for _, edit rota in @rotas {
     for day in changed {

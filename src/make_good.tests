@@ -67,7 +67,7 @@ test "extra days stop short of a rival's booking, and the rest can be made up on
   expect missing(state) == 7_000 - 3 * 990
 
   change(edit state, draft => stopping.cancel(edit draft, "pop", 5), today: 5)
-  change(edit state, draft => make_good(edit draft, "fizz", none, 5), today: 5)
+  change(edit state, draft => make_good(edit draft, "fizz", 5), today: 5)
   expect missing(state) == 0
 }
 
@@ -95,10 +95,10 @@ test "days that a late crew missed can be made up, but not after the deadline or
 
   var canceled = copy state
   stopping.cancel(edit canceled, "fizz", 14)
-  make_good(edit canceled, "fizz", none, 14)
+  make_good(edit canceled, "fizz", 14)
   expect runs(canceled.postings_of("fizz")) == ["n1 13..14"]
 
-  change(edit state, draft => make_good(edit draft, "fizz", none, 14), today: 14)
+  change(edit state, draft => make_good(edit draft, "fizz", 14), today: 14)
   expect runs(state.postings_of("fizz")) == ["n1 13..26"] and missing(state) == 1_000
 }
 
@@ -139,6 +139,22 @@ test "every campaign that a loss affects is made good" {
   }
 }
 
+test "each of a loss's campaigns keeps clear of the replacements that the others were given" {
+  var state = agency(1)
+  _ = booked(edit state, Terms { ..sample_terms("fizz", 10, 1), grace_days: 4 })
+  _ = booked(edit state, sample_terms("pop", 24, 1))
+
+  // Fizz has looked at both boards by the time that it takes b. That leaves c a day short for Pop.
+  add_sites(edit state, [("b", 1_000, 20), ("c", 1_000, 10)])
+  inventory.add_sightline(edit state, "b", "c", 0)
+  for (site, from, until) in [("b", 0, 24), ("c", 0, 28), ("c", 45, 99)] {
+    state.losses.put((site, "{from}"), Span { from, until })
+  }
+
+  expect runs(lose_n1(edit state)) == ["n1 10..17", "b 24..31"]
+  expect runs(state.postings_of("pop")) == ["n1 24..24", "b 31..45"]
+}
+
 test "the first choice is the cheapest site that makes it all up, and not the best value" {
   var state = agency(4)
   _ = booked(edit state, sample_terms("fizz", 10, 1))
@@ -164,7 +180,7 @@ test "a lost audience is made up in its own district, even if another is cheaper
 test "days are made up for a poster that still hasn't been pasted" {
   var state = agency(1)
   _ = booked(edit state, sample_terms("fizz", 10, 1))
-  change(edit state, draft => make_good(edit draft, "fizz", none, 13), today: 13)
+  change(edit state, draft => make_good(edit draft, "fizz", 13), today: 13)
   expect runs(state.postings_of("fizz")) == ["n1 13..27"]
 }
 
@@ -172,7 +188,7 @@ test "a poster that's only waiting to be covered isn't sold the days that it wai
   var state = agency(1)
   _ = booked(edit state, sample_terms("fizz", 10, 1))
   jobs.paste(edit state, ("fizz", 1), 12)
-  change(edit state, draft => make_good(edit draft, "fizz", none, 24), today: 24)
+  change(edit state, draft => make_good(edit draft, "fizz", 24), today: 24)
   expect runs(state.postings_of("fizz")) == ["n1 12..24", "n1 25..27"]
 }
 
@@ -182,7 +198,7 @@ test "extra days can run up to a poster's own cover, even if that fills the crew
   _ = booked(edit state, Terms { ..sample_terms("fizz", 11, 1), grace_days: 0 })
   _ = state.postings.update(("fizz", 1), posting => posting.sold.until = 22)
   _ = state.crews.update("van", crew => crew.days_off = [32])
-  change(edit state, draft => make_good(edit draft, "fizz", none, 5), today: 5)
+  change(edit state, draft => make_good(edit draft, "fizz", 5), today: 5)
   expect runs(state.postings_of("fizz")) == ["n1 11..25"]
 }
 
@@ -192,7 +208,7 @@ test "a crew that extra days have freed can paste a replacement" {
   _ = state.sites.update("n2", site => site.rate = 200)
   _ = booked(edit state, Terms { ..sample_terms("fizz", 4, 1), stagger_days: 0, grace_days: 11 })
   jobs.paste(edit state, ("fizz", 1), 17)
-  change(edit state, draft => make_good(edit draft, "fizz", none, 17), today: 17)
+  change(edit state, draft => make_good(edit draft, "fizz", 17), today: 17)
   expect runs(state.postings_of("fizz")) == ["n1 17..29", "n2 18..21"]
 }
 
@@ -203,7 +219,7 @@ test "a replacement can go in sight of a rival's poster whose days went by unpas
   lapsed = samples.sample_posting(samples.cola("pop"), 17, 30, wait: 6)
   state.postings.put(("pop", 1), Posting { ..lapsed, site: "n2" })
 
-  change(edit state, draft => make_good(edit draft, "fizz", none, 30), today: 30)
+  change(edit state, draft => make_good(edit draft, "fizz", 30), today: 30)
   expect runs(state.postings_of("fizz")).has("n1 31..36")
 }
 
@@ -236,7 +252,7 @@ test "after a loss, asking for a make-good finds nothing more for any campaign" 
   _ = lose_n1(edit state)
   for id in ["fizz", "pop"] {
     var asked = copy state
-    make_good(edit asked, id, none, 5)
+    make_good(edit asked, id, 5)
     expect runs(asked.postings_of(id)) == runs(state.postings_of(id))
   }
 }
@@ -283,7 +299,7 @@ fn outcome(state: State) -> Text {
 test "a poster that went up two days late gets two more, and not a day on a huge board" {
   var state = march_agency(march_terms(), [("a", 500, 50)], [big])
   jobs.paste(edit state, ("fizz", 1), 7)
-  change(edit state, draft => make_good(edit draft, "fizz", none, 7), today: 7)
+  change(edit state, draft => make_good(edit draft, "fizz", 7), today: 7)
   expect outcome(state) == "a 7..21: 700 to pay, 0 waived, 0 missing"
 }
 

@@ -31,7 +31,8 @@ fn open_ways(state: State, districts: [Text], missing: Int, window: Span, today:
       continue
     }
 
-    busy = diary.busy_days(state, was.site, terms.brand, today, except: ("fizz", at + 1))
+    busy = diary.taken_days(state, was.site, today, except: ("fizz", at + 1))
+      + diary.rival_days(state, was.site, terms.brand, today)
       + diary.crowded_days(postings, was.place, terms.spacing)
     until = min(was.sold.until + missing.ceil_div(was.audience), terms.deadline())
     wanted = Span { from: was.sold.until, until }
@@ -204,7 +205,7 @@ test "when a planner asks, a make-good takes the ways that trying them all would
 ) {
   today = 11 + days_late % 14
   var state = market.open(), plain = copy state
-  change(edit state, draft => make_good.make_good(edit draft, "fizz", none, today), today)
+  change(edit state, draft => make_good.make_good(edit draft, "fizz", today), today)
   plain_make_good(edit plain, none, today)
   expect plan(state, today) == plan(plain, today)
 }

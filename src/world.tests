@@ -112,7 +112,7 @@ fn World.apply(edit self, event: Event) {
       _ = @canceled_on.get_or_insert("{at}", today)
     }
     :make_good(at) => if at < @campaigns.size {
-      change(edit @state, draft => make_good.make_good(edit draft, "{at}", none, today), today)
+      change(edit @state, draft => make_good.make_good(edit draft, "{at}", today), today)
       made_good.push("{at}")
     }
     :add_sightline(a, b) => {

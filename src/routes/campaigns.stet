@@ -106,7 +106,7 @@ fn cancel(planner: Planner, request: Request, id: Str) -> Response {
 fn make_up(planner: Planner, request: Request, id: Str) -> Response {
   database.write(request, planner, (state, tx) => {
     (campaign, today) = (error.found(state.campaigns.get(id)), days.today(tx.now))
-    make_good.make_good(edit state, id, none, today)
+    make_good.make_good(edit state, id, today)
     http.json_of(200, views.in_full(state, id, campaign, today))
   })
 }
