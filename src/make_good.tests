@@ -379,3 +379,21 @@ test "another district has the first choice only if it would make up the whole l
   lose_a(edit state, 18)
   expect outcome(state) == expected
 }
+
+test "a small board isn't taken if it would shut out the only one that's enough" {
+  var state = march_agency(Terms { ..no_slack(), spacing: 300 }, [("a", 1_000, 100)], [big])
+  add_sites(edit state, [("e", 600, 60)])
+  for site in ["big", "e"] {
+    state.losses.put((site, "closed"), Span { from: 0, until: 18 })
+  }
+
+  is_too_near = each(true, false)
+  if is_too_near {
+    _ = state.sites.update("e", site => site.place.road = "big")
+  } else {
+    _ = state.crews.update("van", crew => crew.jobs_per_day = 2)  // One of those covers a.
+  }
+
+  lose_a(edit state, 18)
+  expect outcome(state) == "a 5..18, big 18..19: 5300 to pay, 0 waived, 0 missing"
+}
