@@ -209,3 +209,20 @@ test "when a planner asks, a make-good takes the ways that trying them all would
   plain_make_good(edit plain, none, today)
   expect plan(state, today) == plan(plain, today)
 }
+
+test "whatever it costs, a buyer isn't left short when one way would make up their loss" (
+  market: Market,
+  days_lost: Offset,
+) {
+  var state = market.open(), stopped = copy state
+  lost = Span { from: 23 - days_lost % 14, until: end_of_time }
+  _ = stopping.lose_site(edit stopped, "a", "loss", lost, 5)
+  missing = missing_in(stopped, ["north"])
+  window = Span { from: lost.from, until: state.campaign("fizz").terms.deadline() }
+  if not open_ways(stopped, ["north"], missing, window, 5).any(way => way.reach >= missing) {
+    return
+  }
+
+  change(edit state, draft => _ = make_good.after_loss(edit draft, "a", "loss", lost, 5), today: 5)
+  expect missing_in(state, ["north", "south"]) == 0
+}
