@@ -60,23 +60,26 @@ fn days_in_view(posting: Posting, today: Day) -> Span {
   Span { from: hold.from - 1, until: hold.until + 1 }
 }
 
-// Gives the same answers as `taken_days` and `rival_days`, but reads each board only once. A loss
-// may look at every site for each of its campaigns.
+// Gives the same answers as `taken_days` and `rival_days` on one day, but reads each board only
+// once. A loss may look at every site for each of its campaigns.
 pub type Boards {
-  today: Day,
   taken: Map<Text, List<Span>> = Map(),
   in_view: Map<Text, List<(Brand, Span)>> = Map(),
 }
 
-pub fn Boards.new(today: Day) -> Boards { Boards { today } }
+pub fn Boards.new() -> Boards { Boards {} }
 
-pub fn Boards.taken_days(edit self, state: State, site: Str) -> List<Span> {
-  today = @today
+pub fn Boards.taken_days(edit self, state: State, site: Str, today: Day) -> List<Span> {
   @taken.get_or_insert_by(site, () => taken_days(state, site, today))
 }
 
-pub fn Boards.rival_days(edit self, state: State, site: Str, brand: Brand) -> List<Span> {
-  today = @today
+pub fn Boards.rival_days(
+  edit self,
+  state: State,
+  site: Str,
+  brand: Brand,
+  today: Day,
+) -> List<Span> {
   var busy = List<Span>()
   for neighbor in state.in_sight_of(site) {
     posters = @in_view.get_or_insert_by(neighbor, () => {

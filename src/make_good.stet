@@ -21,7 +21,7 @@ pub fn after_loss(
   affected = stopping.lose_site(edit state, site, loss_id, lost, today)
 
   // Extra days can move a cover, which frees a crew for a campaign that has had its turn.
-  var boards = Boards(today), has_first_choice = true
+  var boards = Boards(), has_first_choice = true
   loop {
     covers = affected.map(id => covers_of(state, id))
     for id in affected {
@@ -44,7 +44,7 @@ fn covers_of(state: State, id: Str) -> List<Visit> { state.postings_of(id).map(e
 pub fn make_good(edit state: State, id: Str, today: Day) {
   claim state.is_replan_of(old state, today)
 
-  var boards = Boards(today)
+  var boards = Boards()
   take_turn(edit state, edit boards, id, none, has_first_choice: false, today)
 }
 
@@ -60,23 +60,23 @@ fn take_turn(
   claim state.is_replan_of(old state, today)
 
   campaign = state.campaign(id)
-  (earliest, deadline) = (max(campaign.terms.start, today + 1), campaign.terms.deadline())
-  if earliest >= deadline { return }
+  if max(campaign.terms.start, today + 1) >= campaign.terms.deadline() { return }
 
   state.drop_lapsed(today)
   for key in state.postings.all().under(id).keys() { _ = state.catch_up(key, today) }
-  postings = state.postings_of(id)
-  var search = Search { id, campaign, today, has_first_choice, postings, boards }
+  start = Search { id, campaign, today, has_first_choice, postings: state.postings_of(id) }
+  var thrifty = copy start, other_state = copy state
+  thrifty.attempt(edit state, edit boards, lost_from)
+  if thrifty.missing() == 0 or thrifty.begun.is_empty() { return }
 
-  // Replacements begin with the loss if they can, and otherwise run before it.
-  if lost_from is some(from) and earliest < from < deadline {
-    search.run(edit state, Span { from, until: deadline })
-  }
-
-  search.run(edit state, Span { from: earliest, until: deadline })
-  boards = take search.boards
+  // A cheap way may have used the crew or the spacing that a larger one needed, and nobody is left
+  // short to save money.
+  var other = Search { ..start, is_thrifty: false }
+  other.attempt(edit other_state, edit boards, lost_from)
+  if other.missing() < thrifty.missing() { state = other_state }
 }
 
+// One attempt at a make-good. One that isn't thrifty doesn't mind reaching too many people.
 // `postings` is kept the same as the campaign's rows. `rotas`, by district, and `rivals`, by site,
 // are filled as they're needed, since a search may come back to each of them several times.
 type Search {
@@ -85,7 +85,8 @@ type Search {
   today: Day,
   has_first_choice: Bool,
   postings: List<Posting>,
-  boards: Boards,
+  is_thrifty: Bool = true,
+  boards: Boards = Boards(),
   begun: Set<Text> = Set(),  // the districts for which ways have been taken one at a time
   rotas: Map<Text, Rota> = Map(),
   rivals: Map<Text, List<Span>> = Map(),
@@ -105,6 +106,26 @@ spec fn Search.wants(self, district: Str) -> Bool {
 
 spec fn Search.may_take(self, offer: Offer) -> Bool {
   if offer.remedy is :replacement(_, site) { @wants(site.place.district) } else { true }
+}
+
+fn Search.attempt(edit self, edit state: State, edit boards: Boards, lost_from: Day?) {
+  proved require state.campaigns.row(@id) == @campaign
+  proved require max(@campaign.terms.start, @today + 1) < @campaign.terms.deadline()
+  claim state.is_replan_of(old state, @today)
+
+  (earliest, deadline) = (max(@campaign.terms.start, @today + 1), @campaign.terms.deadline())
+  swap(edit boards, edit @boards)
+
+  // Replacements begin with the loss if they can, and otherwise run before it.
+  if lost_from is some(from) and earliest < from < deadline {
+    @run(edit state, Span { from, until: deadline })
+  }
+
+  @run(edit state, Span { from: earliest, until: deadline })
+
+  // This attempt may not be the one that's kept.
+  for posting in @postings { @boards.forget(posting.site) }
+  swap(edit boards, edit @boards)
 }
 
 // A district's audience is made up in that district if it can be, and otherwise in the campaign's
@@ -133,22 +154,35 @@ fn Search.make_up(edit self, edit state: State, districts: [Text], missing: Int,
   @load_rotas(state, districts)
   var offers = @offers(state, districts)
   is_first = @has_first_choice and not districts.any(district => @begun.has(district))
-  if is_first and @take_first_choice(edit state, offers, missing, window) { return }
+  if (is_first or not @is_thrifty) and @take_single_way(edit state, offers, missing, window) {
+    return
+  }
 
-  var queue = Queue(offers, missing), left = missing
+  var queue = Queue(offers, @counted(missing)), left = missing
   loop {
-    best = queue.cheapest(offers, left, offer => @find_way(state, offer, left, window)) else return
+    best = queue.cheapest(offers, @counted(left), offer => @find_way(state, offer, left, window))
+      else return
+
+    // Even when it isn't thrifty, a search ends with the cheapest way that's enough.
+    is_last = not @is_thrifty and best.people >= left
+    if is_last and @take_single_way(edit state, offers, left, window) { return }
+
     effect = @take_way(edit state, offers[best.at], left, window)
     @begun.extend(districts)
     left -= best.people
-    if left == 0 { return }
+    if left <= 0 { return }
 
-    queue.update(offers, offers[best.at], effect, left, @campaign.terms.spacing)
+    queue.update(offers, offers[best.at], effect, @counted(left), @campaign.terms.spacing)
     if best.is_replacement {
       queue.add_shut(offers.size)
       offers.push(ways.extra_days(@postings.size - 1, @postings[@postings.size - 1]))
     }
   }
+}
+
+// How many people count when ways are compared. If they all do, a large board isn't passed over.
+fn Search.counted(self, missing: Int) -> Int {
+  if @is_thrifty { missing } else { Int.max_value() }
 }
 
 fn Search.offers(self, state: State, districts: [Text]) -> List<Offer> {
@@ -168,9 +202,9 @@ fn Search.offers(self, state: State, districts: [Text]) -> List<Offer> {
   offers
 }
 
-// The first choice after a loss is the cheapest single way that makes it all up within the budget,
-// and doesn't reach over twice as many people.
-fn Search.take_first_choice(
+// Takes the cheapest single way that makes it all up. In a thrifty search that's the first choice,
+// which has to be in proportion.
+fn Search.take_single_way(
   edit self,
   edit state: State,
   offers: [Offer],
@@ -184,7 +218,7 @@ fn Search.take_first_choice(
   unspent = @campaign.terms.budget - @campaign.bill(@postings, @today).price
   var ranks = List<Rank>()
   for at, offer in offers {
-    if offer.is_in_proportion(missing, unspent) {
+    if not @is_thrifty or offer.is_in_proportion(missing, unspent) {
       ranks.push(offer.rank(at, offer.days_to_reach(missing), missing))
     }
   }
@@ -246,7 +280,7 @@ fn Search.best_start(
   district = site.place.district
 
   // A search that finds nothing tries every site, so each is ruled out by the least work.
-  var busy = @boards.taken_days(state, id)
+  var busy = @boards.taken_days(state, id, @today)
   if diary.best_start(busy, @rota(district), days, window) is none { return none }
 
   busy += diary.crowded_days(@postings, site.place, @campaign.terms.spacing)
@@ -258,7 +292,7 @@ fn Search.best_start(
 
 fn Search.rival_days(edit self, state: State, site: Str) -> List<Span> {
   if not @rivals.has(site) {
-    @rivals[site] = @boards.rival_days(state, site, @campaign.terms.brand)
+    @rivals[site] = @boards.rival_days(state, site, @campaign.terms.brand, @today)
   }
 
   @rivals[site]

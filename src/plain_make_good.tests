@@ -74,7 +74,21 @@ fn first_choice(state: State, ways: [Way], missing: Int) -> Way? {
   )
 }
 
+// What's taken instead, if going by `cheapest` leaves the buyer shorter.
+fn unthrifty_choice(ways: [Way], missing: Int, is_start: Bool) -> Way? {
+  best_value = try cheapest(ways, Int.max_value())
+  if not is_start and best_value.reach < missing { return best_value }
+  cheapest(ways.filter(way => way.reach >= missing), missing) else best_value
+}
+
 fn plain_make_good(edit state: State, lost_from: Day?, today: Day) {
+  var other = copy state
+  attempt(edit state, lost_from, today, is_thrifty: true)
+  attempt(edit other, lost_from, today, is_thrifty: false)
+  if missing_in(other, ["north", "south"]) < missing_in(state, ["north", "south"]) { state = other }
+}
+
+fn attempt(edit state: State, lost_from: Day?, today: Day, is_thrifty: Bool) {
   terms = state.campaign("fizz").terms
   for key in state.postings.all().keys() { _ = state.catch_up(key, today) }
   if today >= terms.deadline() { return }
@@ -88,12 +102,19 @@ fn plain_make_good(edit state: State, lost_from: Day?, today: Day) {
   var begun = List<Text>()
   for window in windows {
     for districts in groups {
-      var missing = missing_in(state, districts)
+      var missing = missing_in(state, districts), is_start = true
       while missing > 0 {
         ways = open_ways(state, districts, missing, window, today)
         is_first = lost_from is not none and not districts.any(district => begun.has(district))
         first = if is_first { first_choice(state, ways, missing) } else { none }
-        way = first else cheapest(ways, missing) else break
+        choice = if is_thrifty {
+          first else cheapest(ways, missing)
+        } else {
+          unthrifty_choice(ways, missing, is_start)
+        }
+
+        way = choice else break
+        is_start = false
         if first is none { begun.extend(districts) }
         state.postings.put(("fizz", way.number), way.posting)
         missing -= way.reach

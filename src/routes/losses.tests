@@ -1,5 +1,5 @@
-import server/scenarios { day, wait }
-import /src/scenes { campaign_form, logged_in, open_agency, with_server }
+import server/scenarios { day, kill, start, wait }
+import /src/scenes { campaign_form, logged_in, open_agency, site_form, with_server }
 
 with scenarios
 
@@ -64,5 +64,30 @@ test "a loss that kept a poster from going up is made good, however late it's re
     loss = json.object().put("first_day", "2027-03-02").put("last_day", last_day).finish()
     expect boss.post("/sites/n1/losses", loss).int_at("campaigns.size") == 1
     expect boss.get(path).int_at("audience.missing") == 0
+  })
+}
+
+test "of two attempts at a make-good, only the one that's kept is saved" {
+  with_server(() => {
+    agency = open_agency()
+    (boss, form) = (agency.boss, campaign_form("fizz", agency.buyer_id, "2027-03-02", 1))
+    path = "/campaigns/{boss.post("/campaigns", form).text_at("id")}"
+
+    // Only 15 March is free. n2 is cheaper but isn't enough, and it's too near n3.
+    _ = boss.put("/sites/n2", site_form("north", 500, 600, 60))
+    _ = boss.put("/sites/n3", site_form("north", 600, 50_000, 4_000))
+    _ = boss.post("/sites/n4/losses", `{"first_day":"2027-03-01"}`)
+    for site in ["n2", "n3"] {
+      _ = boss.post("/sites/{site}/losses", `{"first_day":"2027-03-01","last_day":"2027-03-14"}`)
+      _ = boss.post("/sites/{site}/losses", `{"first_day":"2027-03-16"}`)
+    }
+
+    expect boss.post("/sites/n1/losses", `{"first_day":"2027-03-15"}`).status() == 201
+    kill()
+    start([])
+    seen = boss.get(path)
+    expect seen.int_at("postings.size") == 2 and seen.text_at("postings.1.site") == "n3"
+    expect seen.int_at("audience.missing") == 0
+    expect boss.get("/crews/van/jobs?date=2027-03-16").int_at("jobs.size") == 1
   })
 }
