@@ -73,7 +73,7 @@ fn take_turn(
   // short to save money.
   var other = Search { ..start, is_thrifty: false }
   other.attempt(edit other_state, edit boards, lost_from)
-  if other.missing() < thrifty.missing() { state = other_state }
+  if other.missing() < thrifty.missing() { state.postings = take other_state.postings }
 }
 
 // One attempt at a make-good. One that isn't thrifty doesn't mind reaching too many people.

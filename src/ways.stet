@@ -63,6 +63,12 @@ pub fn Rank.is_before(self, other: Rank) -> Bool {
 // fewer people are missing.
 fn Offer.best_rank(self, at: Int, missing: Int) -> Rank { @rank(at, 1, missing) }
 
+// So the queue never leaves an offer untried whose way would have been cheaper, now or later.
+pub proof fn no_way_beats_its_best_rank(offer: Offer, at: Int, missing: Int, left: Int, days: Day) {
+  require 0 < left <= missing and days > 0
+  claim not offer.rank(at, days, left).is_before(offer.best_rank(at, missing))
+}
+
 // How long an offer's way runs, and the days on which it needs a crew.
 pub data Way { days: Int, visits: List<Day> }
 
