@@ -397,3 +397,36 @@ test "a small board isn't taken if it would shut out the only one that's enough"
   lose_a(edit state, 18)
   expect outcome(state) == "a 5..18, big 18..19: 5300 to pay, 0 waived, 0 missing"
 }
+
+test "a way that was passed over is priced again once another has taken its crew" {
+  free: List<Listed> = [("m", 1_500, 120), ("s", 100, 10), ("t", 200, 22)]
+  var state = march_agency(Terms { ..no_slack(), budget: 1_400 }, [("a", 1_000, 100)], free)
+  _ = state.crews.update("van", crew => crew.jobs_per_day = 2)
+
+  // Two days of m are dearer than t for each missing person, but one day is cheaper.
+  lose_a(edit state, 17)
+  expect runs(state.postings_of("fizz")).first_items(3) == ["a 5..17", "s 17..19", "m 18..19"]
+  expect missing(state) == 0
+}
+
+test "a board is used again when extra days have brought its cover forward" {
+  var state = march_agency(Terms { ..no_slack(), grace_days: 4 }, [("a", 500, 50)], [])
+  _ = state.postings.update(("fizz", 1), posting => posting.cover.day = 24)
+  _ = state.sites.update("a", site => site.rate = 40)
+  state.losses.put(("a", "closed"), Span { from: 20, until: 21 })
+  jobs.paste(edit state, ("fizz", 1), 8)
+  change(edit state, draft => make_good(edit draft, "fizz", 8), today: 8)
+  expect outcome(state) == "a 21..23, a 8..20: 680 to pay, 0 waived, 0 missing"
+}
+
+test "when cheap ways would use up the crew, the last is the cheapest that's enough" {
+  free: List<Listed> = [("e", 600, 30), ("g", 300, 33), ("h", 500, 70), ("i", 900, 80)]
+  var state = march_agency(no_slack(), [("a", 1_000, 100)], free)
+  _ = state.crews.update("van", crew => crew.jobs_per_day = 3)  // One of those covers a.
+  for (site, _, _) in free {
+    state.losses.put((site, "closed"), Span { from: 0, until: 18 })
+  }
+
+  lose_a(edit state, 18)
+  expect outcome(state) == "a 5..18, e 18..19, h 18..19: 1400 to pay, 0 waived, 0 missing"
+}
