@@ -1,5 +1,5 @@
 #!/usr/bin/env python3
-"""Reports a loss that a year of campaigns can't make up, so that each has to try all 20,000 sites.
+"""Reports losses for which each of a year of campaigns has to try all 20,000 sites.
 
 It takes a few minutes, so the gate doesn't run it:
 
@@ -22,13 +22,18 @@ def for_each_site(send):
         list(pool.map(send, range(SITES)))
 
 
+def save_site(i, audience=1_000):
+    call("PUT", f"/sites/s{i}", {
+        "district": "city", "road": f"road-{i // SITES_ON_A_ROAD}",
+        "position_m": i % SITES_ON_A_ROAD * 100, "daily_audience": audience,
+        "daily_rate_cents": 100,
+    })
+
+
 def open_agency():
     login = call("POST", "/login", {"name": "boss", "password": "a long password"})
     headers["authorization"] = f"Bearer {login['token']}"
-    for_each_site(lambda i: call("PUT", f"/sites/s{i}", {
-        "district": "city", "road": f"road-{i // SITES_ON_A_ROAD}",
-        "position_m": i % SITES_ON_A_ROAD * 100, "daily_audience": 1_000, "daily_rate_cents": 100,
-    }))
+    for_each_site(save_site)
     for i in range(200):
         crew = {"foreman": login["id"], "districts": ["city"], "jobs_per_day": 1_000}
         call("PUT", f"/crews/c{i}", {**crew, "weekdays": "mon tue wed thu fri sat sun".split()})
@@ -36,11 +41,11 @@ def open_agency():
     return login["id"]
 
 
-def book_a_year(buyer, fortnights=1, spacing=0):
+def book_a_year(buyer, fortnights=1, spacing=0, **terms):
     """Books 500 boards all year, with no days to spare, and returns one of them."""
     for start in range(0, FORTNIGHTS, fortnights):
         request = request_for(buyer, 0, start, min(fortnights, FORTNIGHTS - start))
-        request.update(spacing_m=spacing, stagger_days=0, grace_days=0)
+        request.update(spacing_m=spacing, stagger_days=0, grace_days=0, **terms)
         site = call("POST", "/campaigns", request, 201)["postings"][0]["site"]
     return site
 
@@ -69,7 +74,16 @@ def sold_out(buyer):
     return site
 
 
-def check(fill):
+def no_money_to_spare(buyer):
+    """There's no first choice. Every free site overshoots, so any could be beaten by the next."""
+    site = book_a_year(buyer, budget_cents=BOARDS * 14 * 100)
+    for _ in range(7):
+        book_a_year(buyer)
+    for_each_site(lambda i: save_site(i, audience=1_500))
+    return site
+
+
+def check(fill, missing):
     with tempfile.TemporaryDirectory() as folder:
         os.chdir(folder)
         server = start_server()
@@ -81,12 +95,13 @@ def check(fill):
             ])
             campaigns = lose(site, timed_as=fill.__name__)["campaigns"]
             print(f"{fill.__name__}: {slowest[fill.__name__]:.3f} s")
-            assert [each["audience"]["missing"] for each in campaigns] == [14_000] * FORTNIGHTS
+            assert [each["audience"]["missing"] for each in campaigns] == [missing] * FORTNIGHTS
             assert slowest[fill.__name__] < 12, "that's half of the time that a request may take"
         finally:
             server.kill()
             server.wait()
 
 
-for reason in [sold_out, too_near]:
-    check(reason)
+check(sold_out, missing=14_000)
+check(too_near, missing=14_000)
+check(no_money_to_spare, missing=0)
