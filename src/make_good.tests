@@ -430,3 +430,25 @@ test "when cheap ways would use up the crew, the last is the cheapest that's eno
   lose_a(edit state, 18)
   expect outcome(state) == "a 5..18, e 18..19, h 18..19: 1400 to pay, 0 waived, 0 missing"
 }
+
+test "a cheap site's second stretch isn't taken if it would leave the buyer shorter" {
+  free: List<Listed> = [("cheap", 600, 30), ("dear", 1_000, 100)]
+  var state = march_agency(no_slack(), [("a", 1_000, 100)], free)
+  for (site, from, until) in [
+    ("cheap", 0, 13),
+    ("cheap", 14, 15),
+    ("cheap", 16, 99),
+    ("dear", 0, 15),
+  ] {
+    state.losses.put((site, "{from}"), Span { from, until })
+  }
+
+  // The crew has one job a day, so a second stretch of cheap would leave no day to paste dear.
+  _ = state.crews.update("van", crew => {
+    crew.jobs_per_day = 1
+    crew.days_off = [17, 18]
+  })
+
+  lose_a(edit state, 12)
+  expect outcome(state) == "a 5..12, cheap 13..14, dear 15..19: 1130 to pay, 0 waived, 2400 missing"
+}
