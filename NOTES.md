@@ -47,7 +47,7 @@ Make-goods
 - After a loss, the first choice is the cheapest single way that makes it all up within the budget, and reaches no more than twice the missing audience. There's none for what's left once other ways have been taken.
 - If there's no first choice, and whenever a planner asks, ways are taken one at a time, by the lowest price for each missing person. People beyond those still missing count for nothing, so the ways are compared afresh each time.
 - A tie goes to extra days, and then to the larger daily audience. A board that's far too large is still taken when nothing does better.
-- A cheap way can use the crew or the spacing that a larger one needed. So if those rules leave a buyer short, the make-good is tried again, and that's kept if it leaves fewer people missing. It then takes the cheapest single way that's enough, whatever its size or price. If there's none, it takes ways by audience for the money until the next would be enough, and ends with the cheapest that is.
+- A cheap way can use the crew or the spacing that a larger one needed. So if those rules leave a buyer short, the make-good is tried again, and that's kept if it leaves fewer people missing. It then takes the cheapest single way that's enough, whatever its size or price. If there's none, it takes one way from each poster and site in turn, by audience for the money, until the next would be enough, and ends with the cheapest that is.
 - The ways that are open to a make-good are first those in the district that's short, and then those in any of the campaign's districts. After a loss, it goes through both with replacements that begin no earlier than the loss, and only then with any days.
 - Extra days go only to a poster that still has days to run.
 - A make-good sells no day more than `grace_days` after the latest day that the campaign could have ended.

@@ -121,7 +121,12 @@ fn Search.attempt(edit self, edit state: State, edit boards: Boards, lost_from: 
     @run(edit state, Span { from, until: deadline })
   }
 
-  @run(edit state, Span { from: earliest, until: deadline })
+  // `take_by_value` gives a site one stretch of days at a time, and it may be free for several.
+  loop {
+    before = @missing()
+    @run(edit state, Span { from: earliest, until: deadline })
+    if @is_thrifty or @missing() == before { break }
+  }
 
   // This attempt may not be the one that's kept.
   for posting in @postings { @boards.forget(posting.site) }
@@ -153,26 +158,19 @@ fn Search.make_up(edit self, edit state: State, districts: [Text], missing: Int,
   if missing == 0 { return }
   @load_rotas(state, districts)
   var offers = @offers(state, districts)
+  if not @is_thrifty { return @take_by_value(edit state, offers, missing, window) }
   is_first = @has_first_choice and not districts.any(district => @begun.has(district))
-  if (is_first or not @is_thrifty) and @take_single_way(edit state, offers, missing, window) {
-    return
-  }
+  if is_first and @take_single_way(edit state, offers, missing, window) { return }
 
-  var queue = Queue(offers, @counted(missing)), left = missing
+  var queue = Queue(offers, missing), left = missing
   loop {
-    best = queue.cheapest(offers, @counted(left), offer => @find_way(state, offer, left, window))
-      else return
-
-    // Even when it isn't thrifty, a search ends with the cheapest way that's enough.
-    is_last = not @is_thrifty and best.people >= left
-    if is_last and @take_single_way(edit state, offers, left, window) { return }
-
+    best = queue.cheapest(offers, left, offer => @find_way(state, offer, left, window)) else return
     effect = @take_way(edit state, offers[best.at], left, window)
     @begun.extend(districts)
     left -= best.people
-    if left <= 0 { return }
+    if left == 0 { return }
 
-    queue.update(offers, offers[best.at], effect, @counted(left), @campaign.terms.spacing)
+    queue.update(offers, offers[best.at], effect, left, @campaign.terms.spacing)
     if best.is_replacement {
       queue.add_shut(offers.size)
       offers.push(ways.extra_days(@postings.size - 1, @postings[@postings.size - 1]))
@@ -180,9 +178,26 @@ fn Search.make_up(edit self, edit state: State, districts: [Text], missing: Int,
   }
 }
 
-// How many people count when ways are compared. If they all do, a large board isn't passed over.
-fn Search.counted(self, missing: Int) -> Int {
-  if @is_thrifty { missing } else { Int.max_value() }
+// Goes through the offers once, by audience for the money, so that a large board isn't passed over.
+// As soon as one would be enough, it ends with the cheapest that is.
+fn Search.take_by_value(edit self, edit state: State, offers: [Offer], missing: Int, window: Span) {
+  proved require @is_live(state) and @may_sell(window)
+  proved require every offer in offers { @may_take(offer) }
+  claim state.is_replan_of(old state, @today)
+
+  if @take_single_way(edit state, offers, missing, window) { return }
+  var ranks = List.filled_by(offers.size, at => offers[at].rank(at, 1, offers[at].audience))
+  ranks.sort_with((a, b) => a.is_before(b))
+  var left = missing
+  for rank in ranks {
+    offer = offers[rank.at]
+    way = @find_way(state, offer, left, window) else continue
+    if way.days * offer.audience >= left { break }
+    _ = @take_way(edit state, offer, left, window)
+    left -= way.days * offer.audience
+  }
+
+  if left < missing { _ = @take_single_way(edit state, offers, left, window) }
 }
 
 fn Search.offers(self, state: State, districts: [Text]) -> List<Offer> {

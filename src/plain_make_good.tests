@@ -74,21 +74,45 @@ fn first_choice(state: State, ways: [Way], missing: Int) -> Way? {
   )
 }
 
-// What's taken instead, if going by `cheapest` leaves the buyer shorter.
-fn unthrifty_choice(ways: [Way], missing: Int, is_start: Bool) -> Way? {
-  best_value = try cheapest(ways, Int.max_value())
-  if not is_start and best_value.reach < missing { return best_value }
-  cheapest(ways.filter(way => way.reach >= missing), missing) else best_value
+// The second attempt, which goes through the posters and sites once each.
+fn take_by_value(edit state: State, districts: [Text], window: Span, today: Day) {
+  postings = state.postings_of("fizz")
+  var order = List<(F64, Bool, Int, Int, Text)>()
+  for at, each in postings {
+    order.push((F64(each.rate) / F64(each.audience), false, -each.audience, at + 1, each.site))
+  }
+
+  for at, district in districts {
+    for (id, site) in state.sites_in(district) {
+      order.push((F64(site.rate) / F64(site.audience), true, -site.audience, at, id))
+    }
+  }
+
+  var missing = missing_in(state, districts)
+  if missing == 0 { return }
+  var ways = open_ways(state, districts, missing, window, today)
+  if not ways.any(way => way.reach >= missing) {
+    for (_, is_site, _, number, site) in order.sorted_by(each => (each.0, each.1, each.2)) {
+      way = ways.first_where(way => {
+        if is_site {
+          not way.is_extra and way.posting.site == site
+        } else {
+          way.is_extra and way.number == number
+        }
+      }) else continue
+
+      if way.reach >= missing { break }
+      state.postings.put(("fizz", way.number), way.posting)
+      missing -= way.reach
+      ways = open_ways(state, districts, missing, window, today)
+    }
+  }
+
+  last = cheapest(ways.filter(way => way.reach >= missing), missing) else return
+  state.postings.put(("fizz", last.number), last.posting)
 }
 
 fn plain_make_good(edit state: State, lost_from: Day?, today: Day) {
-  var other = copy state
-  attempt(edit state, lost_from, today, is_thrifty: true)
-  attempt(edit other, lost_from, today, is_thrifty: false)
-  if missing_in(other, ["north", "south"]) < missing_in(state, ["north", "south"]) { state = other }
-}
-
-fn attempt(edit state: State, lost_from: Day?, today: Day, is_thrifty: Bool) {
   terms = state.campaign("fizz").terms
   for key in state.postings.all().keys() { _ = state.catch_up(key, today) }
   if today >= terms.deadline() { return }
@@ -98,29 +122,32 @@ fn attempt(edit state: State, lost_from: Day?, today: Day, is_thrifty: Bool) {
 
   all = terms.wants.map(want => Text(want.district))
   var groups = all.map(district => all.filter(other => other == district))
-  groups.push(all)
-  var begun = List<Text>()
+  if all.size > 1 { groups.push(all) }
+  var other = copy state, begun = List<Text>()
   for window in windows {
     for districts in groups {
-      var missing = missing_in(state, districts), is_start = true
+      var missing = missing_in(state, districts)
       while missing > 0 {
         ways = open_ways(state, districts, missing, window, today)
         is_first = lost_from is not none and not districts.any(district => begun.has(district))
         first = if is_first { first_choice(state, ways, missing) } else { none }
-        choice = if is_thrifty {
-          first else cheapest(ways, missing)
-        } else {
-          unthrifty_choice(ways, missing, is_start)
-        }
-
-        way = choice else break
-        is_start = false
+        way = first else cheapest(ways, missing) else break
         if first is none { begun.extend(districts) }
         state.postings.put(("fizz", way.number), way.posting)
         missing -= way.reach
       }
     }
   }
+
+  for window in windows {
+    loop {
+      before = missing_in(other, all)
+      for districts in groups { take_by_value(edit other, districts, window, today) }
+      if window != all_days or missing_in(other, all) == before { break }
+    }
+  }
+
+  if missing_in(other, all) < missing_in(state, all) { state = other }
 }
 
 // ## The agencies that they're tried on
