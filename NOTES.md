@@ -1,15 +1,7 @@
 # Notes
 
 ## Open questions
-SPEC.md is a brief, so these were decided here. The owner may want another answer.
-
-- **Who pays when making up a lost audience costs more than the budget has left?** The agency does. The buyer gets the audience, the price stops at the budget, and the bill shows what was waived. The other reading is to stop at the budget and leave the buyer short.
-- **Who approves a budget?** The planner enters one that the buyer has already approved. It never changes afterward.
-- **Which brands compete?** Two different brands in the same category. A brand has one category.
-- **Does rule 6 cover a crew that's cut back on the day?** No. Today's and overdue jobs stay with it, so it can be left with more than it can do, and they stay on its list until they're done. No other crew can be given one, even a cover that's holding up a rival, though a planner can report it. The other readings are to refuse the change, or to move those jobs to the next free day.
-- **May a buyer also be a foreman?** Yes, and they then see the brands, sites and dates of their crew's jobs, whoever's campaigns those are, though no prices. If rule 7 should rule that out, the two need separate roles.
-- **Must a request that can be filled always be filled?** No. Districts choose their boards and crews one after another, and don't go back. With 300 m spacing, boards at 800 and 900 m in one district and at 1,000 and 1,150 m in the next get `too_few_sites` if the inner two are cheaper, though the outer two would do. Likewise one district can take the last of a shared crew that another needed, which gives `no_crew`. An exact search could hold up other writes for much longer.
-- **Does a short loss end a poster's whole run?** Yes, even one that's dated in the past. So a loss of a run's first day, reported after its last, takes the whole run off the bill. The other reading is to take off only the lost days.
+None.
 
 ## Rules that must always hold
 1. My poster is never up within sight of a rival's, even one that is only waiting to be covered.
@@ -17,16 +9,19 @@ SPEC.md is a brief, so these were decided here. The owner may want another answe
 3. I never pay more than the budget that I approved, whatever had to be replaced.
 4. When I lose a site, I get its audience back from other sites or extra days whenever there's room, and otherwise I'm shown how much is still missing.
 5. A booking gives me all the boards that I asked for, spaced as I asked, and none of them is sold to anyone else for the same day.
-6. Every poster has a crew booked to paste it and to cover it, and no crew is booked for more than it can do in a day.
-7. Other buyers can't see my campaigns.
+6. Every poster has a crew booked to paste it and to cover it, and no crew is booked for more than it can do in a day. After a crew is cut back, its limit holds from tomorrow.
+7. Other buyers can't see my campaigns. A buyer may also be a foreman, and then sees their crew's jobs, whoever's they are, without prices.
 8. A make-good never takes a way when another that's open to it costs less for each person I'm missing, unless it's the first choice after a loss. Rule 4 comes first: it doesn't leave me short to save money.
 
 ## Other rules
 
 Booking
+- The planner enters a budget that the buyer has approved. It never changes afterward.
+- Rivals are different brands in one category. A brand has one category.
 - A campaign starts on any day from tomorrow. Each board goes up within `stagger_days` of that, as early as a crew can come, and runs whole fortnights from its own first day.
 - Spacing is measured along one road, across district borders too, and only between a campaign's own boards.
 - The search aims for the largest audience within the budget. It may miss the very best set when money is tight.
+- A request that could be filled may be refused, at a district border or over a shared crew.
 - A poster is booked to be covered within a week of its last day. The next one can go up on the same board that day, and a rival in sight of it the day after.
 - A poster that's overdue for covering is planned around as if it will stay for another fortnight.
 - A booking keeps the rate and the audience that its site had when it was made.
@@ -35,16 +30,18 @@ Crews
 - A poster can be pasted late, up to its last day. The days that were missed aren't charged, and show as missing audience until a planner asks for a make-good or reports them lost. Once all its days have gone by, it's dropped, and frees its board and its crew.
 - A poster can't be reported covered while it has days to run. If it came down early, or never went up after its paste was cleared, report a loss.
 - When a crew is cut back, it keeps as many as it can of its jobs after today, and the rest go to other crews that have room on the same days. If there's no way to share them out, the change is refused. Other crews' jobs aren't moved to make room.
+- A crew that's cut back keeps today's and overdue jobs, which stay on its list until they're done. No other crew can be given one, though a planner can report it.
 
 Losses and cancellations
-- A poster stops for good on the first day of a loss that touches its days, even a short loss. Its cover is brought forward if a crew is free.
+- A loss means that the poster is gone, so it stops for good on the first day of a loss that touches its days, even a short loss or one in the past. Its cover is brought forward if a crew is free.
 - A loss can be dated in the past, and takes those days off the bill. Withdrawing it doesn't put them back.
 - A loss is also made good if it has days on which a poster was booked but didn't go up. That poster keeps its later days.
 - A canceled campaign pays for its days up to yesterday, and gets no make-good.
 
 Make-goods
-- A *way* is extra days on one of the campaign's posters, or one stretch of days on a replacement site. It runs for the fewest days that are enough, or else for as many as it can have. Its price is its rate times those days, whoever ends up paying.
-- After a loss, the first choice is the cheapest single way that makes it all up within the budget, and reaches no more than twice the missing audience. There's none for what's left once other ways have been taken.
+- A *way* is extra days on one of the campaign's posters, or one stretch of days on a replacement site. It runs for the fewest days that are enough, or else for as many as it can have. Its price is its rate times those days, whoever ends up paying. It's never made longer than is enough just to reach a day when a crew could cover it.
+- The agency waives what a make-good costs over the budget, and the bill shows how much.
+- After a loss, the first choice is the cheapest single way that makes it all up within the budget, and reaches no more than twice the missing audience. There's none for what's left once other ways have been taken, or when a campaign gets another turn because the loss's make-goods have freed a crew.
 - If there's no first choice, and whenever a planner asks, ways are taken one at a time, by the lowest price for each missing person. People beyond those still missing count for nothing, so the ways are compared afresh each time.
 - A tie goes to extra days, and then to the larger daily audience. A board that's far too large is still taken when nothing does better.
 - A cheap way can use the crew or the spacing that a larger one needed. So if those rules leave a buyer short, the make-good is tried again, and that's kept if it leaves fewer people missing. It then takes the cheapest single way that's enough, whatever its size or price. If there's none, it takes one way from each poster and site in turn, by audience for the money, until the next would be enough, and ends with the cheapest that is.
