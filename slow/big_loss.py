@@ -22,11 +22,11 @@ def for_each_site(send):
         list(pool.map(send, range(SITES)))
 
 
-def save_site(i, audience=1_000):
+def save_site(i, audience=1_000, rate=100):
     call("PUT", f"/sites/s{i}", {
         "district": "city", "road": f"road-{i // SITES_ON_A_ROAD}",
         "position_m": i % SITES_ON_A_ROAD * 100, "daily_audience": audience,
-        "daily_rate_cents": 100,
+        "daily_rate_cents": rate,
     })
 
 
@@ -79,7 +79,7 @@ def no_money_to_spare(buyer):
     site = book_a_year(buyer, budget_cents=BOARDS * 14 * 100)
     for _ in range(7):
         book_a_year(buyer)
-    for_each_site(lambda i: save_site(i, audience=1_500))
+    for_each_site(lambda i: save_site(i, audience=1_500, rate=200))
     return site
 
 
