@@ -55,6 +55,12 @@ A **manager** can do everything, and a **planner** all but the first group. A **
 
 `buyer` and `foreman` are ids from /people. Lists take `?limit=` and `?from=`, which is the last page's `next`. Send an `idempotency-key` header to retry a write safely. A booking that can't be filled books nothing, and gets 409 with `too_few_sites`, `no_crew`, `over_budget` or `too_late`.
 
+## What the searches may miss
+
+- **A request that could be filled may be refused,** at a district border or over a shared crew. Districts choose their boards and crews one after another, and don't go back. So one district's board can be too near those that the next needed (`too_few_sites`), or it can take the last of a crew that they share (`no_crew`).
+- **A make-good needn't find the very cheapest set of ways.** It takes extra days and replacements one at a time, by the lowest price for each missing person. If that leaves the buyer short, it makes one more attempt with the larger boards, but it doesn't try every combination.
+- **There's no limit on how many replacements a campaign gets.** One large board can be replaced by thousands of small ones.
+
 ## How far to trust it
 
 The service knows what's on a board only from the crews' reports, and all of this rests on those. The proofs also trust the store and the machine's clock. They say what each change keeps true, so they don't vouch for rows that another version saved.
@@ -82,8 +88,9 @@ The service knows what's on a board only from the crews' reports, and all of thi
 **Only tested**
 - That a valid booking, paste or cover is accepted, and that a booking has the terms that were sent.
 - That the choice of boards, and of a replacement's days, is good, and that a crew that's cut back hands over its jobs whenever others have room. Each is compared with trying them all, on small cases.
+- That a make-good takes the first choice or the cheapest way for each missing person, and that it doesn't leave a buyer short when one way in their district, from the loss on, would make it all up. It's compared with a slow version that finds every way afresh, on small agencies.
 - That a lost audience is made up whenever there's room, however late the loss is reported. A simulated agency with two districts goes through losses, cancellations, holidays and late crews. It checks every bill and audience against its own record of the boards, and looks for a free day whenever any is still missing.
 - That a buyer's list leaves none of their own out, and that nothing else, such as its cursor, gives another's campaign away. The server is played with and without one, and an outsider's replies are compared.
 - That only a crew's foreman or a planner can see or report its jobs, and that a planner can't use a manager's routes.
 - That a crash or a retry neither loses nor doubles a booking.
-- Speed. With 20,000 sites in one district and 156,000 postings, a booking of 500 boards took up to 1 s, and a loss that hit a year of campaigns 5 s. One that none of them could make up took 6 s (slow/big_loss.py). Other writes wait meanwhile. A request that needs over 25 s gets 422 `over_cpu` and saves nothing. A loss could need that if thousands of free sites are in sight of rivals, and can then be reported a few months at a time.
+- Speed. With 20,000 sites in one district and 156,000 postings, a booking of 500 boards took up to 1 s, and a loss that hit a year of campaigns 2 s. One for which each of them had to try every site took up to 3 s (slow/big_loss.py), and giving one campaign 19,999 replacements up to 8 s. Other writes wait meanwhile. A request that needs over 25 s gets 422 `over_cpu` and saves nothing. A loss could need that if thousands of free sites are in sight of rivals, and can then be reported a few months at a time.

@@ -76,7 +76,7 @@ fn take_turn(
   if other.missing() < thrifty.missing() { state.postings = take other_state.postings }
 }
 
-// One attempt at a make-good. One that isn't thrifty doesn't mind reaching too many people.
+// One attempt at a make-good. One that isn't thrifty goes by `take_by_value`.
 // `postings` is kept the same as the campaign's rows. `rotas`, by district, and `rivals`, by site,
 // are filled as they're needed, since a search may come back to each of them several times.
 type Search {
@@ -164,6 +164,8 @@ fn Search.make_up(edit self, edit state: State, districts: [Text], missing: Int,
 
   var queue = Queue(offers, missing), left = missing
   loop {
+    invariant @is_live(state) and every offer in offers { @may_take(offer) }
+
     best = queue.cheapest(offers, left, offer => @find_way(state, offer, left, window)) else return
     effect = @take_way(edit state, offers[best.at], left, window)
     @begun.extend(districts)
