@@ -307,9 +307,14 @@ fn Search.best_start(
   diary.best_start(busy, @rota(district), days, window)
 }
 
+// Leaves out the rivals that are gone before a poster could go up, or come after it's covered. To
+// keep them all for every site could take more memory than a request has.
 fn Search.rival_days(edit self, state: State, site: Str) -> List<Span> {
   if not @rivals.has(site) {
-    @rivals[site] = @boards.rival_days(state, site, @campaign.terms.brand, @today)
+    terms = @campaign.terms
+    in_use = Span { from: terms.start, until: terms.deadline() + diary.max_cover_wait }
+    all = @boards.rival_days(state, site, terms.brand, @today)
+    @rivals[site] = all.filter(days => days.overlaps(in_use))
   }
 
   @rivals[site]

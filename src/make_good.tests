@@ -452,3 +452,18 @@ test "a cheap site's second stretch isn't taken if it would leave the buyer shor
   lose_a(edit state, 12)
   expect outcome(state) == "a 5..12, cheap 13..14, dear 15..19: 1130 to pay, 0 waived, 2400 missing"
 }
+
+test "a replacement that waits a week for its cover keeps clear of a rival that goes up that day" {
+  (rival_start, expected) = each((25, 1_000), (26, 0))
+  var state = march_agency(no_slack(), [("a", 1_000, 100)], [("b", 1_000, 100), ("c", 1, 1)])
+  inventory.add_sightline(edit state, "b", "c", 0)
+  rival = samples.posting_on(state, "c", samples.cola("pop"), rival_start, 40)
+  state.postings.put(("pop", 1), rival)
+  for (site, until) in [("b", 18), ("c", 25)] {
+    state.losses.put((site, "closed"), Span { from: 0, until })
+  }
+
+  _ = state.crews.update("van", crew => crew.days_off = List.filled_by(6, i => 19 + i))
+  lose_a(edit state, 18)
+  expect missing(state) == expected
+}
