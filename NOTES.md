@@ -4,14 +4,16 @@
 None.
 
 ## Rules that must always hold
-1. My poster is never up within sight of a rival's, even one that is only waiting to be covered.
+1. My poster is never up within sight of a rival's, even one that is hidden by an outage or is only waiting to be covered.
 2. I pay only for days that I booked and on which my poster was really up.
 3. I never pay more than the budget that I approved, whatever had to be replaced.
-4. When I lose a site, I get its audience back from other sites or extra days whenever there's room, and otherwise I'm shown how much is still missing.
+4. When I lose a site or my board is out, I get its audience back from other sites or extra days whenever there's room, and otherwise I'm shown how much is still missing.
 5. A booking gives me all the boards that I asked for, spaced as I asked, and none of them is sold to anyone else for the same day.
 6. Every poster has a crew booked to paste it and to cover it, and no crew is booked for more than it can do in a day. After a crew is cut back, its limit holds from tomorrow.
 7. Other buyers can't see my campaigns. A buyer may also be a foreman, and then sees their crew's jobs, whoever's they are, without prices.
-8. A make-good never takes a way when another that's open to it costs less for each person I'm missing, unless it's the first choice after a loss. Rule 4 comes first: it doesn't leave me short to save money.
+8. A make-good never takes a way when another that's open to it costs less for each person I'm missing, unless it's the first choice after a loss or an outage. Rule 4 comes first: it doesn't leave me short to save money.
+9. I'm never charged for a day on which my board was out, nor told that it reached anyone, and an outage takes no other day from me.
+10. Withdrawing an outage never leaves me with more audience missing, and never takes a day that has begun or that I first booked.
 
 ## Other rules
 
@@ -38,6 +40,15 @@ Losses and cancellations
 - A loss is also made good if it has days on which a poster was booked but didn't go up. That poster keeps its later days.
 - A canceled campaign pays for its days up to yesterday, and gets no make-good.
 
+Outages
+- An outage takes nothing down. The poster keeps its days and its crews' visits, holds its board, and counts for rivals and spacing. Crews can paste and cover during one.
+- A posting's sold day that's in an outage is a *day out*. It counts for nothing in the price, the charge, `days_charged` or the expected audience, even in a finished or canceled campaign, and comes off once however many outages it's in. The promised audience stays. `days_out` counts past and future ones together.
+- A booking, a quote or a replacement never takes a day that's in an outage, though its poster may await its cover in one.
+- An outage's campaigns are those that have a sold day in it. A day that a late poster missed isn't sold. Reporting an outage makes them good, just as after a loss from its first day.
+- Withdrawing an outage makes its days count again, unless another has them, and books nothing new. Each of its campaigns then gives back make-good days from tomorrow on, whatever they were making up for. Those are a replacement's days, and any after the last for which a poster was first booked.
+- Postings give back from the highest number to the lowest, each as many of its last days as it can with no audience missing afterward. So a campaign that's still short gives back nothing, not even days out.
+- A replacement that has given back all its days is dropped. Any other poster that's shortened has its cover brought forward if a crew is free when its turn comes.
+
 Make-goods
 - A *way* is extra days on one of the campaign's posters, or one stretch of days on a replacement site. It runs for the fewest days that are enough, or else for as many as it can have. Its price is its rate times those days, whoever ends up paying. It's never made longer than is enough just to reach a day when a crew could cover it.
 - The agency waives what a make-good costs over the budget, and the bill shows how much.
@@ -46,7 +57,8 @@ Make-goods
 - A tie goes to extra days, and then to the larger daily audience. A board that's far too large is still taken when nothing does better.
 - A cheap way can use the crew or the spacing that a larger one needed. So if those rules leave a buyer short, the make-good is tried again, and that's kept if it leaves fewer people missing. It then takes the cheapest single way that's enough, whatever its size or price. If there's none, it takes one way from each poster and site in turn, by audience for the money, until the next would be enough, and ends with the cheapest that is.
 - The ways that are open to a make-good are first those in the district that's short, and then those in any of the campaign's districts. After a loss, it goes through both with replacements that begin no earlier than the loss, and only then with any days.
-- Extra days go only to a poster that still has days to run.
+- Extra days go only to a poster that still has days to run, hidden or not.
+- Extra days may run on through an outage, but never end in one. Its days become days out, and add nothing to the way's price or audience. A replacement that stops for an outage can get such days too, even in the make-good that booked it.
 - A make-good sells no day more than `grace_days` after the latest day that the campaign could have ended.
 
 Inventory
