@@ -38,7 +38,7 @@ A **manager** can do everything, and a **planner** all but the first group. A **
 | | `PUT`, `DELETE /sites/:id/sightlines/:other` | Says whether two boards can be seen together |
 | | `PUT /brands/:id` | `category` |
 | | `PUT /crews/:id` | `foreman`, `districts`, `jobs_per_day`, `weekdays` = mon to fri, `days_off` = [] |
-| Planner | `GET /people`, `/sites`, `/brands`, `/crews`, `/losses` | |
+| Planner | `GET /people`, `/sites`, `/brands`, `/crews`, `/losses`, `/outages` | |
 | | `POST /campaigns` | `brand`, `buyer`, `start`, `fortnights`, `budget_cents`, `districts` (each a `district` and its `boards`), `spacing_m` = 300, `stagger_days` = 3, `grace_days` = 14 |
 | | `POST /quotes` | The same, but nothing is held or saved, not even the reply's `id` |
 | | `POST /campaigns/:id/cancel` | |
@@ -46,6 +46,8 @@ A **manager** can do everything, and a **planner** all but the first group. A **
 | | `PUT /campaigns/:id/buyer` | `buyer` |
 | | `POST /sites/:id/losses` | `first_day`, `last_day` = for good. Makes good each campaign that it affects |
 | | `DELETE /sites/:id/losses/:loss` | Puts the site back on sale |
+| | `POST /sites/:id/outages` | `first_day`, `last_day`. For a board that's hidden while its poster stays up |
+| | `DELETE /sites/:id/outages/:outage` | Withdraws an outage |
 | Buyer | `GET /campaigns`, `/campaigns/:id` | The postings, the bill and the audience |
 | Foreman | `GET /crews/:id/jobs?date=` | Without a date, today's and the overdue ones |
 | | `POST /campaigns/:id/postings/:number/paste` | Send this **before** pasting, and paste only on a 204 |

@@ -18,6 +18,7 @@ import ./routes/campaigns
 import ./routes/crews
 import ./routes/errors
 import ./routes/losses
+import ./routes/outages
 import ./routes/sites
 import ./routes/work
 import ./state { database }
@@ -33,6 +34,7 @@ fn add_routes(edit router: http.Router<Text>) {
     campaigns.add_routes(edit group)
     crews.add_routes(edit group)
     losses.add_routes(edit group)
+    outages.add_routes(edit group)
   })
 
   router.health("/healthz", () => true)

@@ -14,7 +14,7 @@ with scenarios
 fn date_in(days: Int) -> Text { "{time.date(Clock.now() + day * days)}" }
 
 // A customer is a partner who buys a campaign and leads the crew that posts it, in a district of
-// their own. The campaign has begun, and has had a site lost and replaced.
+// their own. The campaign has begun, and has had a site lost and replaced, and has an outage.
 fn set_up_customer(name: Str) -> Customer {
   boss = logged_in("boss")
   id = add_person(boss, name, "partner")
@@ -45,6 +45,8 @@ fn set_up_customer(name: Str) -> Customer {
   loss = json.object().put("first_day", date_in(0)).finish()
   expect boss.post("/sites/{name}-1/losses", loss).status() == 201
   expect partner.post("{postings}/1/cover", "").status() == 204
+  outage = json.object().put("first_day", date_in(2)).put("last_day", date_in(3)).finish()
+  expect boss.post("/sites/{name}-2/outages", outage).int_at("campaigns.size") == 1
   expect partner.get("/crews/{name}/jobs").int_at("jobs.size") > 0
 
   Customer {
@@ -54,6 +56,7 @@ fn set_up_customer(name: Str) -> Customer {
       "/people/*",
       "/sites/*",
       "/losses",
+      "/outages",
       "/brands/*",
       "/crews",
       "/crews/:id",

@@ -4,6 +4,7 @@ import server/store
 import ./campaign { Campaign }
 import ./crew { Crew }
 import ./days { Day, Span }
+import ./outage { Outages }
 import ./posting { Posting, Visit }
 import ./rules
 import ./site { Code, Site }
@@ -62,6 +63,7 @@ pub type State {
   pub crews: store.Table<Text, Crew, store.InMemory, CrewIndexes> = store.Table(),
   pub campaigns: store.Table<Text, Campaign, store.InMemory, CampaignIndexes> = store.Table(),
   pub postings: store.Table<PostingKey, Posting, store.InMemory, PostingIndexes> = store.Table(),
+  pub outages: Outages = store.Table(),
 }
 
 pub State is store.Tables
@@ -225,7 +227,7 @@ pub State is saved_state.Stored {
   // This runs after every change, whichever route made it. If a rule is broken, nothing is saved.
   fn rules(before: State, after: State, edit tx: Tx) {
     // A new table won't compile until it's listed here. Give it a rule, or write `name: _`.
-    State { sites, sightlines, losses, categories, crews, campaigns, postings } = after
+    State { sites, sightlines, losses, categories, crews, campaigns, postings, outages: _ } = after
 
     // The proofs about rivals and charges rest on this.
     keeps_record = postings.all_changes(before.postings, (_, was, new) => {

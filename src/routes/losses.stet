@@ -39,15 +39,20 @@ data LossForm is Json { first_day: SentDate, last_day: SentDate? }
 
 data Reported is Json { loss: LossView, campaigns: List<Summary> }
 
-fn report(planner: Planner, request: Request, id: Code, form: LossForm) -> Response {
-  from = day_of(form.first_day)
-  until = if form.last_day is some(last) { day_of(last) + 1 } else { end_of_time }
+pub fn sent_days(first_day: SentDate, last_day: SentDate?) -> Span {
+  from = day_of(first_day)
+  until = if last_day is some(last) { day_of(last) + 1 } else { end_of_time }
   if until <= from {
     fail error.with_field(error.bad_request("It ends before it begins."), "last_day")
   }
 
+  Span { from, until }
+}
+
+fn report(planner: Planner, request: Request, id: Code, form: LossForm) -> Response {
+  lost = sent_days(form.first_day, form.last_day)
   database.write(request, planner, (state, tx) => {
-    (loss_id, lost, today) = (tx.new_id(), Span { from, until }, days.today(tx.now))
+    (loss_id, today) = (tx.new_id(), days.today(tx.now))
     affected = make_good.after_loss(edit state, id, loss_id, lost, today)
     campaigns = affected.map(each => views.summary(state, each, state.campaign(each), today))
     Created(Reported { loss: view(id, loss_id, lost), campaigns }).respond()
