@@ -88,7 +88,7 @@ fn choose(
     }
   }
 
-  spent = booked.sum(posting => posting.price())
+  spent = booked.sum(posting => posting.price(state.outages))
   daily_budget = (terms.budget - spent) / terms.run_days()
   chosen = selection.choose(
     openings.map(each => each.site),

@@ -1,5 +1,6 @@
 // A campaign's terms, and its bill.
 import ./days { Day, fortnight }
+import ./outage { Outages }
 import ./posting { Brand, Posting }
 import ./selection { BoardCount, Want }
 import ./site { Code, Meters }
@@ -38,17 +39,17 @@ pub data Campaign { terms: Terms, buyer: Text, is_canceled: Bool = false }
 // the agency bears on top of that.
 pub data Bill { price: Int, waived: Int, charged: Int }
 
-pub fn Campaign.bill(self, postings: [Posting], today: Day) -> Bill {
-  spec at_full_rates = postings.sum(each => each.price())
-  spec for_days_up = postings.sum(each => each.charge(today))
+pub fn Campaign.bill(self, postings: [Posting], outages: Outages, today: Day) -> Bill {
+  spec at_full_rates = postings.sum(each => each.price(outages))
+  spec for_days_up = postings.sum(each => each.charge(outages, today))
   claim 0 <= result.charged <= result.price <= @terms.budget
   claim result.charged == min(for_days_up, @terms.budget)
   claim result.price + result.waived == at_full_rates
   claim result.waived == max(at_full_rates - @terms.budget, 0)
 
-  full_price = postings.sum(each => each.price())
+  full_price = postings.sum(each => each.price(outages))
   price = min(full_price, @terms.budget)
-  charged = min(postings.sum(each => each.charge(today)), price)
+  charged = min(postings.sum(each => each.charge(outages, today)), price)
   Bill { price, waived: full_price - price, charged }
 }
 
@@ -56,10 +57,10 @@ pub fn Campaign.bill(self, postings: [Posting], today: Day) -> Bill {
 pub data Audience { promised: Int, expected: Int, missing: Int }
 
 // The buyer was promised a whole run on each of the boards that were first booked.
-pub fn Campaign.audience(self, postings: [Posting]) -> Audience {
+pub fn Campaign.audience(self, postings: [Posting], outages: Outages) -> Audience {
   spec first_booked = postings.sum(each => if each.is_replacement { 0 } else { Int(each.audience) })
   claim result.promised == first_booked * 14 * @terms.fortnights
-  claim result.expected == postings.sum(each => each.expected_audience())
+  claim result.expected == postings.sum(each => each.expected_audience(outages))
 
   // Nobody is left short without being shown it, and nobody is shown short who isn't.
   claim @is_canceled or result.expected + result.missing >= result.promised
@@ -67,7 +68,8 @@ pub fn Campaign.audience(self, postings: [Posting]) -> Audience {
     or (not @is_canceled and 0 < result.missing == result.promised - result.expected)
 
   daily = postings.sum(each => if each.is_replacement { 0 } else { Int(each.audience) })
-  (promised, expected) = (daily * @terms.run_days(), postings.sum(each => each.expected_audience()))
+  (promised, expected) =
+    (daily * @terms.run_days(), postings.sum(each => each.expected_audience(outages)))
   Audience {
     promised,
     expected,

@@ -16,7 +16,7 @@ test "a booked site can be repriced for later campaigns, but can't move" {
   var site = state.sites.get("n1") else panic("the sample has one")
   site.rate = 999
   change(edit state, draft => save_site(edit draft, "n1", site, 0))
-  expect state.postings_of("fizz")[0].price() == 1_400
+  expect state.postings_of("fizz")[0].price(state.outages) == 1_400
 
   site.place.position = 50
   expect refusal(state, draft => save_site(edit draft, "n1", site, 0)) == "in_use"

@@ -13,12 +13,12 @@ test "a poster is pasted once within its days, and covered once after them" {
   expect refusal(state, draft => cover(edit draft, fizz, 24)) == "not_due"
 
   change(edit state, draft => paste(edit draft, fizz, 12), today: 12)
-  expect state.postings_of("fizz")[0].price() == 1_200
+  expect state.postings_of("fizz")[0].price(state.outages) == 1_200
   expect refusal(state, draft => paste(edit draft, fizz, 12)) == "already_up"
   expect refusal(state, draft => cover(edit draft, fizz, 23)) == "too_early"
 
   change(edit state, draft => cover(edit draft, fizz, 30), today: 30)
-  expect state.postings_of("fizz")[0].charge(99) == 1_200
+  expect state.postings_of("fizz")[0].charge(state.outages, 99) == 1_200
   expect refusal(state, draft => cover(edit draft, fizz, 30)) == "not_due"
 }
 
@@ -41,7 +41,7 @@ test "a poster that's covered late holds up its own board, and rivals in sight o
     change(edit state, draft => paste(edit draft, ("pop", number), 27), today: 27)
   }
 
-  expect state.postings_of("pop").all(each => each.charge(99) == 1_200)
+  expect state.postings_of("pop").all(each => each.charge(state.outages, 99) == 1_200)
 }
 
 fn tasks_due(state: State, day: Day, today: Day) -> List<Text> {

@@ -67,13 +67,15 @@ fn take_turn(
   start = Search { id, campaign, today, has_first_choice, postings: state.postings_of(id) }
   var thrifty = copy start, other_state = copy state
   thrifty.attempt(edit state, edit boards, lost_from)
-  if thrifty.missing() == 0 or thrifty.begun.is_empty() { return }
+  if thrifty.missing(state) == 0 or thrifty.begun.is_empty() { return }
 
   // A cheap way may have used the crew or the spacing that a larger one needed, and nobody is left
   // short to save money.
   var other = Search { ..start, is_thrifty: false }
   other.attempt(edit other_state, edit boards, lost_from)
-  if other.missing() < thrifty.missing() { state.postings = take other_state.postings }
+  if other.missing(other_state) < thrifty.missing(state) {
+    state.postings = take other_state.postings
+  }
 }
 
 // One attempt at a make-good. One that isn't thrifty goes by `take_by_value`.
@@ -123,9 +125,9 @@ fn Search.attempt(edit self, edit state: State, edit boards: Boards, lost_from: 
 
   // `take_by_value` gives a site one stretch of days at a time, and it may be free for several.
   loop {
-    before = @missing()
+    before = @missing(state)
     @run(edit state, Span { from: earliest, until: deadline })
-    if @is_thrifty or @missing() == before { break }
+    if @is_thrifty or @missing(state) == before { break }
   }
 
   // This attempt may not be the one that's kept.
@@ -142,13 +144,20 @@ fn Search.run(edit self, edit state: State, window: Span) {
   districts = @campaign.terms.wants.map(want => Text(want.district))
   for district in districts {
     local = @postings.filter(posting => posting.place.district == district)
-    @make_up(edit state, [district], min(@campaign.audience(local).missing, @missing()), window)
+    @make_up(
+      edit state,
+      [district],
+      min(@campaign.audience(local, state.outages).missing, @missing(state)),
+      window,
+    )
   }
 
-  if districts.size > 1 { @make_up(edit state, districts, @missing(), window) }
+  if districts.size > 1 { @make_up(edit state, districts, @missing(state), window) }
 }
 
-fn Search.missing(self) -> Int { @campaign.audience(@postings).missing }
+fn Search.missing(self, state: State) -> Int {
+  @campaign.audience(@postings, state.outages).missing
+}
 
 fn Search.make_up(edit self, edit state: State, districts: [Text], missing: Int, window: Span) {
   proved require missing == 0 or @is_live(state)
@@ -232,7 +241,7 @@ fn Search.take_single_way(
   proved require every offer in offers { @may_take(offer) }
   claim state.is_replan_of(old state, @today)
 
-  unspent = @campaign.terms.budget - @campaign.bill(@postings, @today).price
+  unspent = @campaign.terms.budget - @campaign.bill(@postings, state.outages, @today).price
   var ranks = List<Rank>()
   for at, offer in offers {
     if not @is_thrifty or offer.is_in_proportion(missing, unspent) {

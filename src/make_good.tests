@@ -20,7 +20,7 @@ fn runs(postings: [Posting]) -> List<Text> {
 }
 
 fn missing(state: State) -> Int {
-  state.campaign("fizz").audience(state.postings_of("fizz")).missing
+  state.campaign("fizz").audience(state.postings_of("fizz"), state.outages).missing
 }
 
 test "a lost site is replaced from the day that it's lost, for long enough to make up its audience" {
@@ -41,7 +41,7 @@ test "a replacement that costs more than the budget has left is waived, and neve
   _ = booked(edit state, Terms { ..sample_terms("fizz", 10, 1), budget: 1_400 })
   _ = state.sites.update("n2", site => site.rate = 300)
   postings = lose_n1(edit state)
-  bill = state.campaign("fizz").bill(postings, 5)
+  bill = state.campaign("fizz").bill(postings, state.outages, 5)
   expect missing(state) == 0 and bill.price == 1_400 and bill.waived == 700 + 8 * 300 - 1_400
 }
 
@@ -135,7 +135,7 @@ test "every campaign that a loss affects is made good" {
   _ = lose_n1(edit state)
   for id, campaign in state.campaigns.all().to_map() {
     postings = state.postings_of(id)
-    expect postings.size > 1 and campaign.audience(postings).missing == 0
+    expect postings.size > 1 and campaign.audience(postings, state.outages).missing == 0
   }
 }
 
@@ -291,7 +291,7 @@ fn lose_a(edit state: State, from: Day) {
 
 fn outcome(state: State) -> Text {
   postings = state.postings_of("fizz")
-  bill = state.campaign("fizz").bill(postings, 1)
+  bill = state.campaign("fizz").bill(postings, state.outages, 1)
   listed = runs(postings).sorted().join(", ")
   "{listed}: {bill.price} to pay, {bill.waived} waived, {missing(state)} missing"
 }

@@ -20,7 +20,10 @@ data Way { number: Int, posting: Posting, is_extra: Bool, price: Int, reach: Int
 fn missing_in(state: State, districts: [Text]) -> Int {
   (campaign, postings) = (state.campaign("fizz"), state.postings_of("fizz"))
   local = postings.filter(posting => districts.has(posting.place.district))
-  min(campaign.audience(local).missing, campaign.audience(postings).missing)
+  min(
+    campaign.audience(local, state.outages).missing,
+    campaign.audience(postings, state.outages).missing,
+  )
 }
 
 fn open_ways(state: State, districts: [Text], missing: Int, window: Span, today: Day) -> List<Way> {
@@ -50,7 +53,7 @@ fn open_ways(state: State, districts: [Text], missing: Int, window: Span, today:
         + diary.crowded_days(postings, site.place, terms.spacing)
       start = diary.best_start(busy, rota, missing.ceil_div(site.audience), window) else continue
       posting = Posting { ..start.posting(terms.brand, id, site), is_replacement: true }
-      (price, reach) = (posting.price(), posting.expected_audience())
+      (price, reach) = (posting.price(state.outages), posting.expected_audience(state.outages))
       ways.push(Way { number: postings.size + 1, posting, is_extra: false, price, reach })
     }
   }
@@ -67,7 +70,7 @@ fn cheapest(ways: [Way], missing: Int) -> Way? {
 
 fn first_choice(state: State, ways: [Way], missing: Int) -> Way? {
   budget = state.campaign("fizz").terms.budget
-  unspent = max(budget - state.postings_of("fizz").sum(posting => posting.price()), 0)
+  unspent = max(budget - state.postings_of("fizz").sum(posting => posting.price(state.outages)), 0)
   cheapest(
     ways.filter(way => missing <= way.reach <= 2 * missing and way.price <= unspent),
     missing,

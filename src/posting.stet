@@ -1,5 +1,6 @@
 // A posting is one campaign's poster on one board, from when it's booked until it's covered.
 import ./days { Day, Span }
+import ./outage { Outages }
 import ./site { Code, DailyAudience, DailyRate, Place }
 
 pub data Brand { name: Code, category: Code }
@@ -23,7 +24,7 @@ pub data Posting {
   place: Place,
   audience: DailyAudience,
   rate: DailyRate,
-  sold: Span,  // the days that the buyer gets and pays for
+  sold: Span,  // the days that the buyer gets, and pays for unless they're in an outage
   paste: Visit,
   cover: Visit,
   stage: Stage = :booked,
@@ -47,7 +48,7 @@ pub fn Posting.visits(self) -> List<Visit> {
 // Takes off the days that have gone by without the poster's being pasted.
 pub fn Posting.as_of(self, today: Day) -> Posting {
   claim @sold.covers(result.sold)
-  claim result.charge(today) == @charge(today)
+  claim every outages: Outages { result.charge(outages, today) == @charge(outages, today) }
   claim result.audience == @audience and result.is_replacement == @is_replacement
 
   // What's left is the sold days that the poster was up, and those that it still can be.
@@ -127,7 +128,7 @@ pub fn Posting.agrees_with_reports(self) -> Bool {
   }
 }
 
-// The days that are charged for so far. A day is charged once it's over.
+// The sold days that are over, and on which the poster was up.
 pub fn Posting.shown(self, today: Day) -> Span {
   claim every day: Int {
     result.has(day) == (@was_up(day) and @sold.has(day) and day < today)
@@ -145,23 +146,32 @@ pub fn Posting.shown(self, today: Day) -> Span {
   Span { from, until: max(from, min(gone, @sold.until)) }
 }
 
-pub fn Posting.charge(self, today: Day) -> Int {
-  claim result == @rate * @shown(today).size()
-  claim 0 <= result <= @price()
+pub fn Posting.days_charged(self, outages: Outages, today: Day) -> Int {
+  outage.count_clear(outages, @site, @shown(today))
+}
 
-  Int(@rate) * @shown(today).size()
+pub fn Posting.charge(self, outages: Outages, today: Day) -> Int {
+  claim result == @rate * @days_charged(outages, today)
+  claim 0 <= result <= @price(outages)
+
+  Int(@rate) * @days_charged(outages, today)
+}
+
+// The sold days that are in no outage. The others are its days out.
+pub fn Posting.clear_days(self, outages: Outages) -> Int {
+  outage.count_clear(outages, @site, @sold)
 }
 
 // What the posting will have cost, and how many it will have reached, if it runs as it's now
 // booked.
-pub fn Posting.price(self) -> Int {
-  claim result == @rate * (@sold.until - @sold.from)
+pub fn Posting.price(self, outages: Outages) -> Int {
+  claim result == @rate * @clear_days(outages)
 
-  Int(@rate) * @sold.size()
+  Int(@rate) * @clear_days(outages)
 }
 
-pub fn Posting.expected_audience(self) -> Int {
-  claim result == @audience * (@sold.until - @sold.from)
+pub fn Posting.expected_audience(self, outages: Outages) -> Int {
+  claim result == @audience * @clear_days(outages)
 
-  Int(@audience) * @sold.size()
+  Int(@audience) * @clear_days(outages)
 }

@@ -120,5 +120,5 @@ pub fn meets_terms(postings: [Posting], terms: Terms) -> Bool {
         and terms.start <= posting.sold.from <= terms.start + terms.stagger_days
         and posting.sold.size() == terms.run_days()
     })
-    and postings.sum(posting => posting.price()) <= terms.budget
+    and postings.sum(posting => Int(posting.rate) * posting.sold.size()) <= terms.budget
 }

@@ -7,12 +7,15 @@ import ./booking
 import ./campaign { Campaign, Terms }
 import ./crew { Crew }
 import ./days { Day, Span, Weekday }
+import ./outage { Outages }
 import ./posting { Brand, Posting, Visit }
 import ./selection { Want }
 import ./site { Code, Place, Site }
 import ./state { State }
 
 pub fn cola(name: Code) -> Brand { Brand { name, category: "cola" } }
+
+pub fn no_outages() -> Outages { State {}.outages }
 
 // A posting at 100 cents and 1,000 people a day, which is covered `wait` days after it ends.
 pub fn sample_posting(brand: Brand, from: Day, until: Day, wait: Int = 0) -> Posting {

@@ -30,7 +30,7 @@ pub fn lose_site(edit state: State, site: Str, loss_id: Str, lost: Span, today: 
 }
 
 fn is_short(state: State, id: Str, today: Day) -> Bool {
-  state.campaign(id).audience(state.postings_as_of(id, today)).missing > 0
+  state.campaign(id).audience(state.postings_as_of(id, today), state.outages).missing > 0
 }
 
 pub fn cancel(edit state: State, id: Str, today: Day) {

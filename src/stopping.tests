@@ -39,7 +39,7 @@ test "a loss that's reported late gives back its days, and rivals wait for the p
   jobs.paste(edit state, ("fizz", 1), 10)
   _ = state.crews.update("van", crew => crew.days_off = [16])
   posting = lose(edit state, 13, end_of_time, 15)
-  expect posting.charge(99) == 300 and posting.is_up() and posting.cover.day == 17
+  expect posting.charge(state.outages, 99) == 300 and posting.is_up() and posting.cover.day == 17
   expect booked(edit state, sample_terms("pop", 16, 1))[0].sold.from == 18
 }
 
@@ -47,7 +47,7 @@ test "a loss gives back days even after the poster has been covered" {
   var state = with_fizz()
   jobs.paste(edit state, ("fizz", 1), 10)
   jobs.cover(edit state, ("fizz", 1), 24)
-  expect lose(edit state, 20, 24, 30).charge(30) == 1_000
+  expect lose(edit state, 20, 24, 30).charge(state.outages, 30) == 1_000
 }
 
 test "a canceled campaign pays for the days that it has had, and frees its boards and crews" {
@@ -57,7 +57,7 @@ test "a canceled campaign pays for the days that it has had, and frees its board
   change(edit state, draft => cancel(edit draft, "fizz", 14), today: 14)
 
   postings = state.postings_of("fizz")
-  expect postings.map(each => each.price()) == [400, 0]
+  expect postings.map(each => each.price(state.outages)) == [400, 0]
   expect postings[0].cover.day == 15 and postings[1].stage is :dropped
   expect jobs.due(state, "van", 24, 14).is_empty()
 }

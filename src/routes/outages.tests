@@ -52,6 +52,36 @@ fn Agency.hide_a(self, first: Int, last: Int) -> Text {
   "/sites/a/outages/{reported.text_at("outage.id")}"
 }
 
+// Moves on by that many days, and signs in again.
+fn Agency.skip(edit self, count: Int) {
+  move_clock(day * count)
+  @boss = logged_in("boss")
+}
+
+fn Agency.report(self, task: Str, number: Int = 1) {
+  expect @boss.post("{@campaign}/postings/{number}/{task}", "").status() == 204
+}
+
+// Those fields of Fizz's campaign.
+fn Agency.figures(self, fields: [Str]) -> List<Int> {
+  shown = @boss.get(@campaign)
+  fields.map(field => shown.int_at(field))
+}
+
+// Each of Fizz's postings, by the days of the month.
+fn Agency.plan(self) -> List<Text> {
+  shown = @boss.get(@campaign)
+  List.filled_by(shown.int_at("postings.size"), at => {
+    site = shown.text_at("postings.{at}.site")
+    if shown.text_at("postings.{at}.stage") == "dropped" { return "{site} dropped" }
+    dates = ["first_day", "last_day", "cover.date"].map(field => {
+      Text(shown.text_at("postings.{at}.{field}").trim_prefix("2040-03-").trim_prefix("0"))
+    })
+
+    "{site} {dates[0]} to {dates[1]}, {shown.int_at("postings.{at}.days_out")} out, cover {dates[2]}"
+  })
+}
+
 test "an outage is listed, even after a restart, until it's withdrawn" {
   with_server(() => {
     agency = with_fizz()
@@ -85,5 +115,58 @@ test "an outage needs both its days, a known site and a planner" {
     (ann, outage) = (logged_in("ann"), agency.hide_a(5, 5))
     expect ann.post("/sites/a/outages", outage_form(5, 5)).status() == 403
     expect ann.get("/outages").status() == 403 and ann.delete(outage).status() == 403
+  })
+}
+
+test "an outage comes off a finished campaign's bill until it's withdrawn" {
+  with_server(() => {
+    var agency = with_fizz()
+    agency.skip(4)
+    agency.report("paste")
+    agency.skip(14)
+    agency.report("cover")
+    agency.skip(43)
+    outage = agency.hide_a(10, 10)
+    fields = ["price_cents", "charged_cents", "audience.missing", "audience.promised"]
+    expect agency.figures(fields) == [1_300, 1_300, 1_000, 14_000]
+    expect agency.boss.delete(outage).status() == 204
+    expect agency.figures(fields) == [1_400, 1_400, 0, 14_000]
+  })
+}
+
+test "an outage comes off a canceled campaign's bill, and isn't made good" {
+  with_server(() => {
+    var agency = with_fizz()
+    agency.skip(4)
+    agency.report("paste")
+    agency.skip(5)
+    expect agency.boss.post("{agency.campaign}/cancel", "").int_at("charged_cents") == 500
+    reported = agency.boss.post("/sites/a/outages", outage_form(7, 12))
+    expect reported.int_at("campaigns.0.charged_cents") == 200
+    expect agency.plan() == ["a 5 to 9, 3 out, cover 11"]
+  })
+}
+
+const no_slack = `,"stagger_days":0,"grace_days":0`
+
+test "a hidden poster is pasted and covered as it was booked, and keeps rivals out of sight" {
+  with_server(() => {
+    var agency = with_fizz(no_slack)
+    _ = agency.hide_a(5, 18)
+    expect agency.figures(["price_cents", "audience.missing"]) == [0, 14_000]
+
+    agency.add_site("b", 1_000, 100)
+    expect agency.boss.put("/sites/a/sightlines/b", "").status() == 204
+    refused = agency.boss.post("/campaigns", agency.form("pop"))
+    expect refused.status() == 409 and refused.text_at("error") == "too_few_sites"
+
+    for (count, task) in [(4, "paste"), (14, "cover")] {
+      agency.skip(count)
+      expect agency.boss.get("/crews/van/jobs").text_at("jobs.0.task") == task
+      agency.report(task)
+    }
+
+    expect agency.plan() == ["a 5 to 18, 14 out, cover 19"]
+    expect agency.figures(["charged_cents", "postings.0.days_charged"]) == [0, 0]
   })
 }

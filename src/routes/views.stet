@@ -4,6 +4,7 @@ import json { Json }
 import time { Date }
 import /src/campaign { Audience, Campaign }
 import /src/days { date_of, Day }
+import /src/outage { Outages }
 import /src/posting { Posting, Visit }
 import /src/state { State }
 
@@ -42,6 +43,7 @@ pub data PostingView {
   daily_audience: Int,
   daily_rate_cents: Int,
   days_charged: Int,
+  days_out: Int,
 }
 
 pub PostingView is Json { writes_null = true }
@@ -51,17 +53,20 @@ pub fn summary(state: State, id: Str, campaign: Campaign, today: Day) -> Summary
   claim result.id == id and result.buyer == campaign.buyer
 
   claim 0 <= result.charged_cents <= result.price_cents <= campaign.terms.budget
-  claim result.price_cents + result.waived_cents == stored.sum(each => each.as_of(today).price())
-  claim result.charged_cents == min(stored.sum(each => each.charge(today)), campaign.terms.budget)
+  claim result.price_cents + result.waived_cents
+    == stored.sum(each => each.as_of(today).price(state.outages))
+  claim result.charged_cents
+    == min(stored.sum(each => each.charge(state.outages, today)), campaign.terms.budget)
 
   spec first_booked = stored.sum(each => if each.is_replacement { 0 } else { Int(each.audience) })
   claim result.audience.promised == first_booked * 14 * campaign.terms.fortnights
-  claim result.audience.expected == stored.sum(each => each.as_of(today).expected_audience())
+  claim result.audience.expected
+    == stored.sum(each => each.as_of(today).expected_audience(state.outages))
   claim campaign.is_canceled
     or result.audience.missing == max(result.audience.promised - result.audience.expected, 0)
 
   postings = state.postings_as_of(id, today)
-  bill = campaign.bill(postings, today)
+  bill = campaign.bill(postings, state.outages, today)
   Summary {
     id,
     brand: campaign.terms.brand.name,
@@ -73,7 +78,7 @@ pub fn summary(state: State, id: Str, campaign: Campaign, today: Day) -> Summary
     price_cents: bill.price,
     waived_cents: bill.waived,
     charged_cents: bill.charged,
-    audience: campaign.audience(postings),
+    audience: campaign.audience(postings, state.outages),
   }
 }
 
@@ -84,19 +89,19 @@ pub fn in_full(state: State, id: Str, campaign: Campaign, today: Day) -> Campaig
   // A buyer can check the bill against the lines.
   claim result.postings.size == stored.size
   claim every at, line in result.postings {
-    line.daily_rate_cents * line.days_charged == stored[at].charge(today)
+    line.daily_rate_cents * line.days_charged == stored[at].charge(state.outages, today)
   }
 
   var postings = List<PostingView>()
   for at, posting in state.postings_as_of(id, today) {
-    postings.push(of_posting(at + 1, posting, today))
+    postings.push(of_posting(at + 1, posting, state.outages, today))
   }
 
   CampaignView { summary: format.Flat { value: summary(state, id, campaign, today) }, postings }
 }
 
-fn of_posting(number: Int, posting: Posting, today: Day) -> PostingView {
-  claim result.daily_rate_cents * result.days_charged == posting.charge(today)
+fn of_posting(number: Int, posting: Posting, outages: Outages, today: Day) -> PostingView {
+  claim result.daily_rate_cents * result.days_charged == posting.charge(outages, today)
 
   has_days = posting.sold.size() > 0
   PostingView {
@@ -116,7 +121,8 @@ fn of_posting(number: Int, posting: Posting, today: Day) -> PostingView {
     cover: of_visit(posting.cover),
     daily_audience: posting.audience,
     daily_rate_cents: posting.rate,
-    days_charged: posting.shown(today).size(),
+    days_charged: posting.days_charged(outages, today),
+    days_out: posting.sold.size() - posting.clear_days(outages),
   }
 }
 
