@@ -42,15 +42,16 @@ pub fn book(edit state: State, id: Str, campaign: Campaign, today: Day) {
 }
 
 // A site that the campaign could have, and on how many different days it could start.
-data Opening { id: Text, site: Site, busy: List<Span>, start_count: Int }
+data Opening { id: Text, site: Site, busy: List<Span>, out: List<Span>, start_count: Int }
 
 fn rota_for(state: State, terms: Terms, district: Str) -> Rota {
   until = terms.start + terms.stagger_days + terms.run_days()
   Rota(state, district, Span { from: terms.start, until })
 }
 
-// The ways to give a board its whole run, earliest first.
-fn starts(terms: Terms, busy: [Span], rota: Rota) -> List<Start> {
+// The ways to give a board its whole run, earliest first. `out` is its outages, in which a poster
+// may only await its cover.
+fn starts(terms: Terms, busy: [Span], out: [Span], rota: Rota) -> List<Start> {
   claim every start in result {
     terms.start <= start.run.sold.from <= terms.start + terms.stagger_days
       and start.run.sold.size() == terms.run_days()
@@ -59,6 +60,7 @@ fn starts(terms: Terms, busy: [Span], rota: Rota) -> List<Start> {
   var found = List<Start>()
   for day in terms.start..=(terms.start + terms.stagger_days) {
     wanted = Span { from: day, until: day + terms.run_days() }
+    if out.any(days => days.overlaps(wanted)) { continue }
     paste = rota.visit_on(day) else continue
     run = diary.longest_run(busy, rota, wanted) else continue
     if run.sold == wanted { found.push(Start { paste, run }) }
@@ -78,13 +80,16 @@ fn choose(
   for want in wants {
     sites = state.sites_in(want.district)
     rota = rota_for(state, terms, want.district)
-    if not sites.is_empty() and starts(terms, [], rota).is_empty() { fail no_crew(want.district) }
+    if not sites.is_empty() and starts(terms, [], [], rota).is_empty() {
+      fail no_crew(want.district)
+    }
 
     for (id, site) in sites {
       busy = diary.busy_days(state, id, terms.brand, today)
         + diary.crowded_days(booked, site.place, terms.spacing)
-      start_count = starts(terms, busy, rota).size
-      if start_count > 0 { openings.push(Opening { id, site, busy, start_count }) }
+      out = state.outage_days(id)
+      start_count = starts(terms, busy, out, rota).size
+      if start_count > 0 { openings.push(Opening { id, site, busy, out, start_count }) }
     }
   }
 
@@ -120,7 +125,7 @@ fn book_crews(edit state: State, id: Str, terms: Terms, district: Str, chosen: [
   for opening in chosen.sorted_by(each => (each.start_count, -each.site.audience)) {
     invariant state.sells_fairly(old state, terms.start - 1, booking: id)
 
-    possible = starts(terms, opening.busy, rota)
+    possible = starts(terms, opening.busy, opening.out, rota)
     start = possible.first() else continue
     state.add_posting(id, start.posting(terms.brand, opening.id, opening.site))
     rota.look_up(state, start.paste.day)

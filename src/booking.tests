@@ -92,3 +92,11 @@ test "a poster whose days went by unpasted doesn't hold up a booking until its c
   samples.change(edit state, draft => book(edit draft, "pop", pop, 24), today: 24)
   expect starts_of(state.postings_of("pop")) == [25]
 }
+
+test "a poster may await its cover in an outage" {
+  var state = agency(1)
+  state.outages.put(("n1", "dark"), Span { from: 24, until: 40 })
+  _ = state.crews.update("van", crew => crew.days_off = [24, 25])
+  expect refusal(state, sample_terms("fizz", 11, 1)) == "too_few_sites"
+  expect booked(edit state, sample_terms("fizz", 10, 1))[0].cover.day == 26
+}

@@ -214,24 +214,27 @@ pub fn longest_run(busy: [Span], rota: Rota, wanted: Span) -> Run? {
   none
 }
 
-// Returns the earliest run of that many days within `window`, or else the longest.
-pub fn best_start(busy: [Span], rota: Rota, days: Int, window: Span) -> Start? {
+// Returns the earliest run of that many days within `window`, or else the longest. It has no day
+// that's `out`, though it may await its cover on one.
+pub fn best_start(busy: [Span], out: [Span], rota: Rota, days: Int, window: Span) -> Start? {
   claim if result is some(start) { window.covers(start.run.sold) }
 
   var best: Start? = none, day = window.from
   while day < window.until {
-    if busy.first_where(span => span.has(day)) is some(span) {
+    if (busy.first_where(span => span.has(day)) else out.first_where(span => span.has(day)))
+        is some(span) {
       day = span.until
       continue
     }
 
-    gap = Span { from: day, until: min(free_until(busy, day), window.until) }
+    limit = min(free_until(out, day), window.until)
+    gap = Span { from: day, until: min(free_until(busy, day), limit) }
     day = gap.until
     paste = rota.first_visit(gap) else continue
 
     // If the gap has days to spare, a later start may suit the crews where this one doesn't.
     if paste.day + days < gap.until { day = paste.day + 1 }
-    wanted = Span { from: paste.day, until: min(paste.day + days, window.until) }
+    wanted = Span { from: paste.day, until: min(paste.day + days, limit) }
     run = longest_run(busy, rota, wanted) else continue
     if run.sold.size() == days { return Start { paste, run } }
     if run.sold.size() > (best?.run.sold.size() else 0) { best = Start { paste, run } }

@@ -49,10 +49,11 @@ fn spans(stretches: Stretches) -> List<Span> {
 }
 
 // The earliest of the longest runs, found by trying every paste, length and cover.
-fn best_by_trying(busy: [Span], crew_days: [Int], days: Int, window: Span) -> Span? {
+fn best_by_trying(busy: [Span], out: [Span], crew_days: [Int], days: Int, window: Span) -> Span? {
   for size in reverse 1..=days {
     for from in crew_days {
       if from < window.from or from + size > window.until { continue }
+      if out.any(each => each.overlaps(span(from, from + size))) { continue }
       can_cover = crew_days.any(cover => {
         from + size <= cover < from + size + 7
           and not busy.any(each => each.overlaps(span(from, cover)))
@@ -67,6 +68,7 @@ fn best_by_trying(busy: [Span], crew_days: [Int], days: Int, window: Span) -> Sp
 
 test "a replacement gets the earliest of the longest runs that the board and the crew allow" (
   busy: Stretches,
+  out: Stretches,
   holidays: Stretches,
   days: Length,
   from: NearDay,
@@ -74,6 +76,6 @@ test "a replacement gets the earliest of the longest runs that the board and the
   (window, away) = (span(from, 36), spans(holidays))
   crew_days = List.filled_by(50, day => day).filter(day => not away.any(each => each.has(day)))
   rota = Rota { crews: [], free: Map.of(crew_days, day => (day, Text("van"))) }
-  expect best_start(spans(busy), rota, days, window)?.run.sold
-    == best_by_trying(spans(busy), crew_days, days, window)
+  expect best_start(spans(busy), spans(out), rota, days, window)?.run.sold
+    == best_by_trying(spans(busy), spans(out), crew_days, days, window)
 }

@@ -303,17 +303,17 @@ fn Search.best_start(
   days: Int,
   window: Span,
 ) -> Start? {
-  district = site.place.district
+  (district, out) = (site.place.district, state.outage_days(id))
 
   // A search that finds nothing tries every site, so each is ruled out by the least work.
   var busy = @boards.taken_days(state, id, @today)
-  if diary.best_start(busy, @rota(district), days, window) is none { return none }
+  if diary.best_start(busy, out, @rota(district), days, window) is none { return none }
 
   busy += diary.crowded_days(@postings, site.place, @campaign.terms.spacing)
-  if diary.best_start(busy, @rota(district), days, window) is none { return none }
+  if diary.best_start(busy, out, @rota(district), days, window) is none { return none }
 
   busy += @rival_days(state, id)
-  diary.best_start(busy, @rota(district), days, window)
+  diary.best_start(busy, out, @rota(district), days, window)
 }
 
 // Leaves out the rivals that are gone before a poster could go up, or come after it's covered. To

@@ -51,7 +51,8 @@ fn open_ways(state: State, districts: [Text], missing: Int, window: Span, today:
     for (id, site) in state.sites_in(district) {
       busy = diary.busy_days(state, id, terms.brand, today)
         + diary.crowded_days(postings, site.place, terms.spacing)
-      start = diary.best_start(busy, rota, missing.ceil_div(site.audience), window) else continue
+      days = missing.ceil_div(site.audience)
+      start = diary.best_start(busy, state.outage_days(id), rota, days, window) else continue
       posting = Posting { ..start.posting(terms.brand, id, site), is_replacement: true }
       (price, reach) = (posting.price(state.outages), posting.expected_audience(state.outages))
       ways.push(Way { number: postings.size + 1, posting, is_extra: false, price, reach })

@@ -86,6 +86,8 @@ pub fn State.in_sight_of(self, site: Str) -> List<Text> {
 
 pub fn State.lost_days(self, site: Str) -> List<Span> { @losses.all().under(site).values() }
 
+pub fn State.outage_days(self, site: Str) -> List<Span> { outage.on_site(@outages, site) }
+
 // This and `posting` are for a key that came from the stored data.
 pub fn State.campaign(self, id: Str) -> Campaign {
   @campaigns.get(id) else panic("campaigns are never removed")

@@ -170,3 +170,16 @@ test "a hidden poster is pasted and covered as it was booked, and keeps rivals o
     expect agency.figures(["charged_cents", "postings.0.days_charged"]) == [0, 0]
   })
 }
+
+test "a booking or a quote takes no day that's in an outage" {
+  (dark, expected) = each((6, "a 7 to 20, 0 out, cover 21"), (10, "b 5 to 18, 0 out, cover 19"))
+  with_server(() => {
+    var agency = open_agency()
+    agency.add_site("b", 500, 50)
+    _ = agency.hide_a(dark, dark)
+    quoted = agency.boss.post("/quotes", agency.form("fizz"))
+    booked = agency.boss.post("/campaigns", agency.form("fizz"))
+    agency.campaign = "/campaigns/{booked.text_at("id")}"
+    expect agency.plan() == [expected] and quoted.json_at("postings") == booked.json_at("postings")
+  })
+}
