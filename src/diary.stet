@@ -214,6 +214,28 @@ pub fn longest_run(busy: [Span], rota: Rota, wanted: Span) -> Run? {
   none
 }
 
+// Returns as many as it can of `days` more for a poster, from the start of `window`. The run may go
+// on through days that are `out`, which don't count, but it never ends on one.
+pub fn extra_run(busy: [Span], out: [Span], rota: Rota, days: Int, window: Span) -> Run? {
+  claim if result is some(run) {
+    run.sold.from == window.from
+      and window.covers(run.sold)
+      and every span in out { not span.has(run.sold.until - 1) }
+  }
+
+  var until = window.from, left = days
+  while left > 0 and until < window.until {
+    if not out.any(span => span.has(until)) { left -= 1 }
+    until += 1
+  }
+
+  loop {
+    run = try longest_run(busy, rota, Span { from: window.from, until })
+    hidden = out.first_where(span => span.has(run.sold.until - 1)) else return run
+    until = max(hidden.from, window.from)
+  }
+}
+
 // Returns the earliest run of that many days within `window`, or else the longest. It has no day
 // that's `out`, though it may await its cover on one.
 pub fn best_start(busy: [Span], out: [Span], rota: Rota, days: Int, window: Span) -> Start? {

@@ -79,3 +79,33 @@ test "a replacement gets the earliest of the longest runs that the board and the
   expect best_start(spans(busy), spans(out), rota, days, window)?.run.sold
     == best_by_trying(spans(busy), spans(out), crew_days, days, window)
 }
+
+// The longest run that has no more than `days` clear days and ends on one, by trying every end.
+fn extra_by_trying(busy: [Span], out: [Span], crew_days: [Int], days: Int, window: Span) -> Run? {
+  clear = List
+    .filled_by(window.size(), i => window.from + i)
+    .filter(day => not out.any(each => each.has(day)))
+  for last in reverse clear.first_items(days) {
+    cover = crew_days.first_where(cover => {
+      last < cover <= last + 7 and not busy.any(each => each.overlaps(span(window.from, cover)))
+    }) else continue
+
+    return Run { sold: span(window.from, last + 1), cover: Visit { day: cover, crew: "van" } }
+  }
+
+  none
+}
+
+test "extra days run on through an outage, but never end in one" (
+  busy: Stretches,
+  out: Stretches,
+  holidays: Stretches,
+  days: Length,
+  from: NearDay,
+) {
+  (window, away) = (span(from, 36), spans(holidays))
+  crew_days = List.filled_by(50, day => day).filter(day => not away.any(each => each.has(day)))
+  rota = Rota { crews: [], free: Map.of(crew_days, day => (day, Text("van"))) }
+  expect extra_run(spans(busy), spans(out), rota, days, window)
+    == extra_by_trying(spans(busy), spans(out), crew_days, days, window)
+}

@@ -2,6 +2,7 @@
 import ./campaign { Campaign }
 import ./days { Day, Span }
 import ./diary { Boards, Rota, Run, Start }
+import ./outage
 import ./posting { Posting, Visit }
 import ./site { Site }
 import ./state { PostingKey, State }
@@ -183,8 +184,10 @@ fn Search.make_up(edit self, edit state: State, districts: [Text], missing: Int,
 
     queue.update(offers, offers[best.at], effect, left, @campaign.terms.spacing)
     if best.is_replacement {
-      queue.add_shut(offers.size)
-      offers.push(ways.extra_days(@postings.size - 1, @postings[@postings.size - 1]))
+      posting = @postings[@postings.size - 1]
+      offers.push(ways.extra_days(@postings.size - 1, posting))
+      has_outage_ahead = state.outage_days(posting.site).any(out => out.from >= posting.sold.until)
+      queue.add_replacement(offers, has_outage_ahead, left)
     }
   }
 }
@@ -266,7 +269,8 @@ fn Search.find_way(edit self, state: State, offer: Offer, missing: Int, window: 
   match offer.remedy {
     :extra_days(at) => {
       run = try @extra_run(state, at, days)
-      Way { days: run.sold.size(), visits: [run.cover.day] }
+      clear_days = outage.count_clear(state.outages, @postings[at].site, run.sold)
+      Way { days: clear_days, visits: [run.cover.day] }
     }
     :replacement(id, site) => {
       Start { paste, run } = try @best_start(state, id, site, days, window)
@@ -349,12 +353,9 @@ fn Search.extra_run(edit self, state: State, at: Int, days: Int) -> Run? {
   busy = diary.taken_days(state, posting.site, @today, except: key)
     + @rival_days(state, posting.site)
     + diary.crowded_days(@postings, posting.place, terms.spacing)
-  wanted = Span {
-    from: posting.sold.until,
-    until: min(posting.sold.until + days, terms.deadline()),
-  }
-
-  diary.longest_run(busy, @rota(posting.place.district).with_visit(posting.cover), wanted)
+  rota = @rota(posting.place.district).with_visit(posting.cover)
+  window = Span { from: posting.sold.until, until: terms.deadline() }
+  diary.extra_run(busy, state.outage_days(posting.site), rota, days, window)
 }
 
 fn Search.extend(edit self, edit state: State, at: Int, days: Int) -> Effect {

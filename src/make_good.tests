@@ -467,3 +467,18 @@ test "a replacement that waits a week for its cover keeps clear of a rival that 
   lose_a(edit state, 18)
   expect missing(state) == expected
 }
+
+test "days out add nothing to the price of extra days, or to their audience" {
+  var state = march_agency(march_terms(), [("a", 500, 50), ("c", 500, 50)], [("b", 500, 51)])
+  state.outages.put(("c", "dark"), Span { from: 20, until: 25 })
+  lose_a(edit state, 17)
+  expect outcome(state) == "a 5..17, c 5..26: 1400 to pay, 0 waived, 0 missing"
+}
+
+test "a replacement that stops for an outage stays up through it, if that's the cheapest way" {
+  free: List<Listed> = [("b", 1_000, 100), ("dear", 500, 60)]
+  var state = march_agency(Terms { ..no_slack(), budget: 1_400 }, [("a", 1_000, 100)], free)
+  state.outages.put(("b", "dark"), Span { from: 17, until: 18 })
+  lose_a(edit state, 15)
+  expect outcome(state) == "a 5..15, b 15..19, dear 15..17: 1400 to pay, 20 waived, 0 missing"
+}

@@ -37,12 +37,14 @@ fn open_ways(state: State, districts: [Text], missing: Int, window: Span, today:
     busy = diary.taken_days(state, was.site, today, except: ("fizz", at + 1))
       + diary.rival_days(state, was.site, terms.brand, today)
       + diary.crowded_days(postings, was.place, terms.spacing)
-    until = min(was.sold.until + missing.ceil_div(was.audience), terms.deadline())
-    wanted = Span { from: was.sold.until, until }
-    rota = Rota(state, was.place.district, wanted).with_visit(was.cover)
-    run = diary.longest_run(busy, rota, wanted) else continue
+    rest = Span { from: was.sold.until, until: terms.deadline() }
+    rota = Rota(state, was.place.district, rest).with_visit(was.cover)
+    out = state.outage_days(was.site)
+    run = diary.extra_run(busy, out, rota, missing.ceil_div(was.audience), rest) else continue
     posting = Posting { ..was, sold: Span { ..was.sold, until: run.sold.until }, cover: run.cover }
-    (price, reach) = (run.sold.size() * was.rate, run.sold.size() * was.audience)
+    added = List.filled_by(run.sold.size(), i => run.sold.from + i)
+    in_view = added.count(day => not out.any(days => days.has(day)))
+    (price, reach) = (in_view * was.rate, in_view * was.audience)
     ways.push(Way { number: at + 1, posting, is_extra: true, price, reach })
   }
 
@@ -162,8 +164,18 @@ type Offset = Int where 0 <= it <= 20
 const audiences = [100, 400, 500, 1_000, 2_001, 50_000]
 const cents_for_a_hundred = [10, 8, 9, 11, 20, 0]
 
-// A board that's closed for a while, or that a rival is in sight of, has only some days to offer.
-data Board { size: Few, value: Few, position: Few, is_south: Bool, closed: Closures, is_seen: Bool }
+// A board that's closed or hidden for a while, or that a rival is in sight of, has only some days
+// to offer.
+data Board {
+  size: Few,
+  value: Few,
+  position: Few,
+  is_south: Bool,
+  closed: Closures,
+  hidden: Closures,
+  is_seen: Bool,
+}
+
 type Closures = List<(Offset, Few)> where it.size <= 2
 type OwnBoards = List<Board> where it.size <= 2
 type FreeBoards = List<Board> where it.size <= 6
@@ -184,6 +196,12 @@ fn Board.site(self, road: Code) -> Site {
   district: Code = if @is_south { "south" } else { "north" }
   (place, audience) = (Place { district, road, position: 100 * @position }, audiences[@size])
   Site { place, audience, rate: audience / 100 * cents_for_a_hundred[@value] }
+}
+
+fn hide(edit state: State, site: Str, stretches: Closures, first: Day) {
+  for n, (from, length) in stretches {
+    state.outages.put((site, "{n}"), Span { from: first + from, until: first + from + 1 + length })
+  }
 }
 
 // Fizz has the site a, and any others, from day 10 until day 24.
@@ -220,11 +238,14 @@ fn Market.open(self) -> State {
     id = "free-{at}"
     state.sites.put(id, board.site("high-street"))
     if board.is_seen { inventory.add_sightline(edit state, id, "rival", 0) }
+    hide(edit state, id, board.hidden, first: 10)
     for n, (from, length) in board.closed {
       state.losses.put((id, "{n}"), Span { from: 10 + from, until: 11 + from + length.pow(2) })
     }
   }
 
+  // Fizz's own boards are hidden only after its days, so that it isn't short to begin with.
+  for at, board in @others { hide(edit state, "own-{at}", board.hidden, first: 24) }
   _ = state.crews.update("van", crew => {
     crew.jobs_per_day = sites.size + @spare_jobs
     crew.days_off = @days_off.filter(day => day + 11 != 24).map(day => day + 11)

@@ -1,7 +1,7 @@
 // What `State.rules` tests. These only look at the data, and share no code with the search that
 // makes the bookings, so that a mistake there is refused here.
 import ./campaign { Campaign, Terms }
-import ./days { Day }
+import ./days { Day, Span }
 import ./posting { Posting, Visit }
 import ./state { PostingKey, State }
 
@@ -51,6 +51,16 @@ pub fn keeps_to_terms(campaign: Campaign?, was: Posting?, new: Posting, today: D
       and terms.wants.any(want => want.district == new.place.district)
       and max(terms.start, today + 1) <= new.sold.from
   }
+}
+
+// Whether the days that a posting has gained keep clear of its site's outages, apart from those
+// that extra days run on through. A replacement can get such days in the change that books it.
+pub fn avoids_outages(out: [Span], was: Posting?, new: Posting) -> Bool {
+  if was is some(earlier) and earlier.sold.covers(new.sold) { return true }
+  out.all(days => {
+    if was is none and not new.is_replacement { return not days.overlaps(new.sold) }
+    not days.has(new.sold.until - 1) and not (was is none and days.has(new.sold.from))
+  })
 }
 
 // Whether a poster is neither still to go up, nor up with days to run.

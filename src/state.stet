@@ -229,7 +229,7 @@ pub State is saved_state.Stored {
   // This runs after every change, whichever route made it. If a rule is broken, nothing is saved.
   fn rules(before: State, after: State, edit tx: Tx) {
     // A new table won't compile until it's listed here. Give it a rule, or write `name: _`.
-    State { sites, sightlines, losses, categories, crews, campaigns, postings, outages: _ } = after
+    State { sites, sightlines, losses, categories, crews, campaigns, postings, outages } = after
 
     // The proofs about rivals and charges rest on this.
     keeps_record = postings.all_changes(before.postings, (_, was, new) => {
@@ -297,6 +297,13 @@ pub State is saved_state.Stored {
     })
 
     tx.guard_rule("a lost day is never sold", sells_no_lost_day and loses_no_sold_day)
+
+    sells_no_day_out = postings.all_changes(before.postings, (_, was, new) => {
+      posting = new else return true
+      rules.avoids_outages(outage.on_site(outages, posting.site), was, posting)
+    })
+
+    tx.guard_rule("only extra days run through an outage", sells_no_day_out)
 
     // This can be broken by booking a visit, or by changing or removing a crew.
     visits_fit = postings.all_changes(before.postings, (_, was, new) => {

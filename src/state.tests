@@ -229,6 +229,22 @@ test "a lost day is never sold, whichever was saved first" {
     == "a lost day is never sold"
 }
 
+test "only extra days run through an outage, and nothing is sold that begins or ends in one" {
+  through = "only extra days run through an outage"
+  var state = with_fizz()
+  for site in ["n1", "n3"] { state.outages.put((site, "a"), Span { from: 23, until: 26 }) }
+  expect broken_by_editing(state, posting => run_until(edit posting, 26)) == through
+  expect broken_by_editing(state, posting => run_until(edit posting, 27)) is none
+  expect broken_by_editing(state, posting => posting.cover.day = 25) is none
+
+  expect broken_rule(state, after => add_campaign(edit after, "pop", "n3", 15)) == through
+  expect broken_rule(state, after => add_campaign(edit after, "pop", "n3", 9)) is none
+  for (from, until) in [(20, 24), (25, 30)] {
+    expect broken_rule(state, after => after.add_posting("fizz", replacement(from, until)))
+      == through
+  }
+}
+
 const crews = "a crew is booked only for what it can do"
 
 test "a crew is booked only for what it can do" {

@@ -69,7 +69,7 @@ pub proof fn no_way_beats_its_best_rank(offer: Offer, at: Int, missing: Int, lef
   claim not offer.rank(at, days, left).is_before(offer.best_rank(at, missing))
 }
 
-// How long an offer's way runs, and the days on which it needs a crew.
+// How long an offer's way runs, leaving out any days out, and the days on which it needs a crew.
 pub data Way { days: Int, visits: List<Day> }
 
 // What taking a way did to the others: the days on which it took a district's last crew, and
@@ -146,8 +146,13 @@ pub fn Queue.update(
   for at in changed { @try_again(offers, at, missing) }
 }
 
-// A new replacement already has all the days that it can, until something makes room.
-pub fn Queue.add_shut(edit self, at: Int) { @shut.push(at) }
+// The last of `offers` is extra days on a new replacement. That already has all the days that it
+// can until something makes room, unless it stopped for an outage, which extra days can run
+// through.
+pub fn Queue.add_replacement(edit self, offers: [Offer], has_outage_ahead: Bool, missing: Int) {
+  at = offers.size - 1
+  if has_outage_ahead { @try_again(offers, at, missing) } else { @shut.push(at) }
+}
 
 fn Queue.try_again(edit self, offers: [Offer], at: Int, missing: Int) {
   @untried.push(offers[at].best_rank(at, missing), (a, b) => a.is_before(b))
