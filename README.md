@@ -46,7 +46,7 @@ A **manager** can do everything, and a **planner** all but the first group. A **
 | | `PUT /campaigns/:id/buyer` | `buyer` |
 | | `POST /sites/:id/losses` | `first_day`, `last_day` = for good. Makes good each campaign that it affects |
 | | `DELETE /sites/:id/losses/:loss` | Puts the site back on sale |
-| | `POST /sites/:id/outages` | `first_day`, `last_day`. For a board that's hidden while its poster stays up |
+| | `POST /sites/:id/outages` | `first_day`, `last_day`. For a board that's hidden while its poster stays up. Makes good each campaign that has a sold day in it |
 | | `DELETE /sites/:id/outages/:outage` | Withdraws an outage |
 | Buyer | `GET /campaigns`, `/campaigns/:id` | The postings, the bill and the audience |
 | Foreman | `GET /crews/:id/jobs?date=` | Without a date, today's and the overdue ones |

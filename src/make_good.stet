@@ -2,6 +2,7 @@
 import ./campaign { Campaign }
 import ./days { Day, Span }
 import ./diary { Boards, Rota, Run, Start }
+import ./hiding
 import ./outage
 import ./posting { Posting, Visit }
 import ./site { Site }
@@ -20,13 +21,34 @@ pub fn after_loss(
   claim state.is_replan_of(old state, today)
 
   affected = stopping.lose_site(edit state, site, loss_id, lost, today)
+  take_turns(edit state, affected, lost.from, today)
+  affected
+}
+
+// The same for an outage, which is made good just as a loss from its first day is.
+pub fn after_outage(
+  edit state: State,
+  site: Str,
+  outage_id: Str,
+  out: Span,
+  today: Day,
+) -> List<Text> {
+  claim state.is_replan_of(old state, today)
+
+  affected = hiding.hide_site(edit state, site, outage_id, out, today)
+  take_turns(edit state, affected, out.from, today)
+  affected
+}
+
+fn take_turns(edit state: State, affected: [Text], lost_from: Day, today: Day) {
+  claim state.is_replan_of(old state, today)
 
   // Extra days can move a cover, which frees a crew for a campaign that has had its turn.
   var boards = Boards(), has_first_choice = true
   loop {
     covers = affected.map(id => covers_of(state, id))
     for id in affected {
-      take_turn(edit state, edit boards, id, lost.from, has_first_choice, today)
+      take_turn(edit state, edit boards, id, lost_from, has_first_choice, today)
     }
 
     has_first_choice = false
@@ -35,7 +57,7 @@ pub fn after_loss(
       if covers_of(state, id).first_items(covers[at].size) != covers[at] { has_moved = true }
     }
 
-    if not has_moved { return affected }
+    if not has_moved { return }
   }
 }
 
@@ -49,7 +71,7 @@ pub fn make_good(edit state: State, id: Str, today: Day) {
   take_turn(edit state, edit boards, id, none, has_first_choice: false, today)
 }
 
-// `lost_from` is the first day of the loss that led to this, if one did.
+// `lost_from` is the first day of the loss or the outage that led to this, if one did.
 fn take_turn(
   edit state: State,
   edit boards: Boards,

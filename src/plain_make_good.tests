@@ -3,6 +3,7 @@
 import ./campaign { Terms }
 import ./days { Day, end_of_time, Span }
 import ./diary { Rota }
+import ./hiding
 import ./inventory
 import ./make_good
 import ./posting { Posting }
@@ -269,6 +270,20 @@ test "after a loss, a make-good takes the ways that trying them all would" (
   change(edit state, draft => _ = make_good.after_loss(edit draft, "a", "loss", lost, 5), today: 5)
   _ = stopping.lose_site(edit plain, "a", "loss", lost, 5)
   plain_make_good(edit plain, lost.from, 5)
+  expect plan(state, 5) == plan(plain, 5)
+}
+
+test "after an outage, a make-good takes the ways that trying them all would" (
+  market: Market,
+  days_before_end: Offset,
+  length: Offset,
+) {
+  var state = market.open(), plain = copy state
+  from = 23 - days_before_end % 14
+  out = Span { from, until: from + 1 + length }
+  change(edit state, draft => _ = make_good.after_outage(edit draft, "a", "out", out, 5), today: 5)
+  _ = hiding.hide_site(edit plain, "a", "out", out, 5)
+  plain_make_good(edit plain, out.from, 5)
   expect plan(state, 5) == plan(plain, 5)
 }
 

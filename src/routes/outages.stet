@@ -6,6 +6,7 @@ import server/verbs { Verbs }
 import /src/access { Planner }
 import /src/days { date_of, SentDate, Span }
 import /src/hiding
+import /src/make_good
 import /src/site { Code }
 import /src/state { database }
 import ./losses
@@ -40,7 +41,7 @@ fn report(planner: Planner, request: Request, id: Code, form: OutageForm) -> Res
   out = losses.sent_days(form.first_day, form.last_day)
   database.write(request, planner, (state, tx) => {
     (outage_id, today) = (tx.new_id(), days.today(tx.now))
-    affected = hiding.hide_site(edit state, id, outage_id, out, today)
+    affected = make_good.after_outage(edit state, id, outage_id, out, today)
     campaigns = affected.map(each => views.summary(state, each, state.campaign(each), today))
     Created(Reported { outage: view(id, outage_id, out), campaigns }).respond()
   })

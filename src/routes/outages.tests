@@ -183,3 +183,58 @@ test "a booking or a quote takes no day that's in an outage" {
     expect agency.plan() == [expected] and quoted.json_at("postings") == booked.json_at("postings")
   })
 }
+
+const totals = ["price_cents", "audience.expected", "audience.missing"]
+
+test "past days out are made up at the end of the run, once each" {
+  with_server(() => {
+    var agency = with_fizz()
+    agency.skip(4)
+    agency.report("paste")
+    agency.skip(5)
+    so_far = ["postings.0.days_charged", "charged_cents"]
+    _ = agency.hide_a(7, 8)
+    expect agency.plan() == ["a 5 to 20, 2 out, cover 21"]
+    expect agency.figures(so_far) == [3, 300] and agency.figures(totals) == [1_400, 14_000, 0]
+    _ = agency.hide_a(8, 9)
+    expect agency.plan() == ["a 5 to 21, 3 out, cover 22"]
+    expect agency.figures(so_far) == [2, 200] and agency.figures(totals) == [1_400, 14_000, 0]
+  })
+}
+
+test "a cheaper site stands in while a board is out" {
+  with_server(() => {
+    agency = with_fizz()
+    agency.add_site("b", 1_000, 90)
+    _ = agency.hide_a(12, 14)
+    expect agency.plan() == ["a 5 to 18, 3 out, cover 19", "b 12 to 14, 0 out, cover 15"]
+    expect agency.figures(totals) == [1_370, 14_000, 0]
+  })
+}
+
+test "a poster stays up through an outage, if there are days to be had after it" {
+  (terms, plan, figures) = each(
+    ("", "a 5 to 22, 4 out, cover 23", [1_400, 14_000, 0]),
+    (`,"stagger_days":0,"grace_days":2`, "a 5 to 18, 2 out, cover 19", [1_200, 12_000, 2_000]),
+  )
+  with_server(() => {
+    agency = with_fizz(terms)
+    _ = agency.hide_a(17, 20)
+    expect agency.plan() == [plan] and agency.figures(totals) == figures
+  })
+}
+
+test "an outage on a day that's already out changes nothing" {
+  with_server(() => {
+    agency = with_fizz(no_slack)
+    agency.add_site("e", 600, 60)
+    agency.add_site("g", 400, 48)
+    _ = agency.hide_a(17, 18)
+    expect agency.plan()[1..] == ["e 17 to 18, 0 out, cover 19", "g 17 to 18, 0 out, cover 19"]
+    expect agency.figures(totals) == [1_416, 14_000, 0]
+
+    before = agency.boss.get(agency.campaign).body
+    _ = agency.hide_a(18, 18)
+    expect agency.boss.get(agency.campaign).body == before
+  })
+}
