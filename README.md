@@ -47,7 +47,7 @@ A **manager** can do everything, and a **planner** all but the first group. A **
 | | `POST /sites/:id/losses` | `first_day`, `last_day` = for good. Makes good each campaign that it affects |
 | | `DELETE /sites/:id/losses/:loss` | Puts the site back on sale |
 | | `POST /sites/:id/outages` | `first_day`, `last_day`. For a board that's hidden while its poster stays up. Makes good each campaign that has a sold day in it |
-| | `DELETE /sites/:id/outages/:outage` | Withdraws an outage |
+| | `DELETE /sites/:id/outages/:outage` | Its days count again, and its campaigns give back the make-good days that they no longer need |
 | Buyer | `GET /campaigns`, `/campaigns/:id` | The postings, the bill and the audience |
 | Foreman | `GET /crews/:id/jobs?date=` | Without a date, today's and the overdue ones |
 | | `POST /campaigns/:id/postings/:number/paste` | Send this **before** pasting, and paste only on a 204 |

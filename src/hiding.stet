@@ -1,7 +1,11 @@
 // Boards that are hidden for some days, and come back.
 import error
+import ./campaign { Terms }
 import ./days { Day, Span }
+import ./outage { Outages }
+import ./posting { Posting }
 import ./state { State }
+import ./stopping
 
 // Records an outage, which takes nothing down. Returns its campaigns.
 pub fn hide_site(
@@ -27,7 +31,49 @@ fn campaigns_in(state: State, site: Str, out: Span, today: Day) -> List<Text> {
   found.keys()
 }
 
-pub fn withdraw(edit state: State, site: Str, outage_id: Str) {
-  if not state.outages.has((site, outage_id)) { fail error.not_found() }
+// The outage's days count again, so its campaigns give back the make-goods that they no longer
+// need.
+pub fn withdraw(edit state: State, site: Str, outage_id: Str, today: Day) {
+  claim state.is_replan_of(old state, today)
+
+  out = error.found(state.outages.get((site, outage_id)))
   state.outages.remove((site, outage_id))
+  state.drop_lapsed(today)
+  for id in campaigns_in(state, site, out, today) { give_back(edit state, id, today) }
+}
+
+fn give_back(edit state: State, id: Str, today: Day) {
+  claim state.is_replan_of(old state, today)
+
+  campaign = state.campaign(id)
+  audience = campaign.audience(state.postings_as_of(id, today), state.outages)
+  var spare = audience.expected - audience.promised
+  if spare < 0 { return }
+
+  for key in state.postings.all().under(id).reversed().keys() {
+    posting = state.posting(key).as_of(today)
+    until = earliest_end(posting, campaign.terms, state.outages, spare, today)
+    if until == posting.sold.until { continue }
+    stopping.stop(edit state, key, until, today)
+    spare -= posting.expected_audience(state.outages)
+      - posting.stopped(until).expected_audience(state.outages)
+  }
+}
+
+// The first day that a posting can give back, along with all those after it, if its campaign has
+// `spare` people more than it was promised.
+fn earliest_end(posting: Posting, terms: Terms, outages: Outages, spare: Int, today: Day) -> Day {
+  // A poster is booked to be pasted on its first day, and that visit's day never moves.
+  first_booked = if posting.is_replacement { 0 } else { terms.run_days() }
+  floor = max(max(posting.sold.from, today + 1), posting.paste.day + first_booked)
+
+  out = outage.on_site(outages, posting.site)
+  var until = posting.sold.until, left = spare
+  while until > floor {
+    if not out.any(days => days.has(until - 1)) { left -= posting.audience }
+    if left < 0 { break }
+    until -= 1
+  }
+
+  until
 }

@@ -60,7 +60,7 @@ pub fn cancel(edit state: State, id: Str, today: Day) {
 }
 
 // A poster that has gone up keeps its board, and keeps rivals away, until it's covered.
-fn stop(edit state: State, key: PostingKey, day: Day, today: Day) {
+pub fn stop(edit state: State, key: PostingKey, day: Day, today: Day) {
   claim state.is_replan_of(old state, today)
   claim state.postings.differs_only_at((old state).postings, key)
   claim state.postings.row(key) is some(posting)

@@ -48,8 +48,8 @@ fn report(planner: Planner, request: Request, id: Code, form: OutageForm) -> Res
 }
 
 fn withdraw(planner: Planner, request: Request, id: Code, outage: Str) -> Response {
-  database.write(request, planner, (state, _) => {
-    hiding.withdraw(edit state, id, outage)
+  database.write(request, planner, (state, tx) => {
+    hiding.withdraw(edit state, id, outage, days.today(tx.now))
     http.empty(204)
   })
 }

@@ -186,29 +186,62 @@ test "a booking or a quote takes no day that's in an outage" {
 
 const totals = ["price_cents", "audience.expected", "audience.missing"]
 
-test "past days out are made up at the end of the run, once each" {
+test "past days out are made up at the end of the run, once each, and given back if they're withdrawn" {
   with_server(() => {
     var agency = with_fizz()
     agency.skip(4)
     agency.report("paste")
     agency.skip(5)
     so_far = ["postings.0.days_charged", "charged_cents"]
-    _ = agency.hide_a(7, 8)
+    first = agency.hide_a(7, 8)
     expect agency.plan() == ["a 5 to 20, 2 out, cover 21"]
     expect agency.figures(so_far) == [3, 300] and agency.figures(totals) == [1_400, 14_000, 0]
-    _ = agency.hide_a(8, 9)
+    second = agency.hide_a(8, 9)
     expect agency.plan() == ["a 5 to 21, 3 out, cover 22"]
     expect agency.figures(so_far) == [2, 200] and agency.figures(totals) == [1_400, 14_000, 0]
+
+    kill()
+    start([])
+    expect agency.boss.delete(first).status() == 204
+    expect agency.plan() == ["a 5 to 20, 2 out, cover 21"]
+    expect agency.boss.delete(second).status() == 204
+    expect agency.plan() == ["a 5 to 18, 0 out, cover 19"]
+    expect agency.figures(so_far) == [5, 500] and agency.figures(totals) == [1_400, 14_000, 0]
+    expect agency.boss.get("/outages").int_at("items.size") == 0
+    expect [first, second].all(outage => agency.boss.delete(outage).status() == 404)
   })
 }
 
-test "a cheaper site stands in while a board is out" {
+test "a cheaper site stands in while a board is out, and is dropped if that's withdrawn at once" {
   with_server(() => {
     agency = with_fizz()
     agency.add_site("b", 1_000, 90)
-    _ = agency.hide_a(12, 14)
+    outage = agency.hide_a(12, 14)
     expect agency.plan() == ["a 5 to 18, 3 out, cover 19", "b 12 to 14, 0 out, cover 15"]
     expect agency.figures(totals) == [1_370, 14_000, 0]
+
+    expect agency.boss.delete(outage).status() == 204
+    expect agency.plan() == ["a 5 to 18, 0 out, cover 19", "b dropped"]
+    expect agency.figures(totals) == [1_400, 14_000, 0]
+    for date in [march(12), march(15)] {
+      expect agency.boss.get("/crews/van/jobs?date={date}").int_at("jobs.size") == 0
+    }
+  })
+}
+
+test "a replacement keeps the day that has begun when its outage is withdrawn" {
+  is_pasted = each(true, false)
+  with_server(() => {
+    var agency = with_fizz()
+    agency.add_site("b", 1_000, 90)
+    outage = agency.hide_a(12, 14)
+    agency.skip(4)
+    agency.report("paste")
+    agency.skip(7)
+    if is_pasted { agency.report("paste", 2) }
+    expect agency.boss.delete(outage).status() == 204
+    expect agency.plan() == ["a 5 to 18, 0 out, cover 19", "b 12 to 12, 0 out, cover 13"]
+    expect agency.figures(totals) == [1_490, 15_000, 0]
   })
 }
 
@@ -224,17 +257,21 @@ test "a poster stays up through an outage, if there are days to be had after it"
   })
 }
 
-test "an outage on a day that's already out changes nothing" {
+test "an outage's dates are corrected by reporting the right ones and withdrawing the old" {
   with_server(() => {
     agency = with_fizz(no_slack)
     agency.add_site("e", 600, 60)
     agency.add_site("g", 400, 48)
-    _ = agency.hide_a(17, 18)
+    wrong = agency.hide_a(17, 18)
     expect agency.plan()[1..] == ["e 17 to 18, 0 out, cover 19", "g 17 to 18, 0 out, cover 19"]
     expect agency.figures(totals) == [1_416, 14_000, 0]
 
     before = agency.boss.get(agency.campaign).body
     _ = agency.hide_a(18, 18)
     expect agency.boss.get(agency.campaign).body == before
+
+    expect agency.boss.delete(wrong).status() == 204
+    expect agency.plan()[1..] == ["e 17 to 18, 0 out, cover 19", "g dropped"]
+    expect agency.figures(totals) == [1_420, 14_200, 0]
   })
 }
