@@ -63,6 +63,20 @@ pub fn avoids_outages(out: [Span], was: Posting?, new: Posting) -> Bool {
   })
 }
 
+// Whether an edit gains no days, and keeps all those that have begun or were first booked.
+pub fn only_gives_back(terms: Terms, was: Posting, new: Posting, today: Day) -> Bool {
+  (had, has) = (was.as_of(today).sold, new.as_of(today).sold)
+  had.covers(has)
+    and has.from == had.from
+    and (has.until == had.until
+      or (has.until > today
+        and (was.is_replacement or has.until - was.paste.day >= terms.run_days())))
+}
+
+pub fn missing(state: State, id: Str, campaign: Campaign, today: Day) -> Int {
+  campaign.audience(state.postings_as_of(id, today), state.outages).missing
+}
+
 // Whether a poster is neither still to go up, nor up with days to run.
 pub fn has_stopped(posting: Posting, today: Day) -> Bool {
   match posting.stage {

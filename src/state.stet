@@ -305,6 +305,34 @@ pub State is saved_state.Stored {
 
     tx.guard_rule("only extra days run through an outage", sells_no_day_out)
 
+    if not outages.all_changes(before.outages, (_, was, _) => was is not none) {
+      takes_no_day = postings.all_changes(before.postings, (_, was, new) => {
+        (earlier, posting) = (was else return true, new else return true)
+        posting.as_of(today).sold.covers(earlier.as_of(today).sold)
+      })
+
+      tx.guard_rule("an outage takes no day from a buyer", takes_no_day)
+    }
+
+    if not outages.all_old_rows(before.outages, _ => false) {
+      var edited = Map<Text, Campaign>()
+      only_gives_back = postings.all_changes(before.postings, ((id, _), was, new) => {
+        (earlier, posting) = (was else return false, new else return false)
+        campaign = campaigns.get(id) else return false
+        edited[id] = campaign
+        rules.only_gives_back(campaign.terms, earlier, posting, today)
+      })
+
+      none_is_shorter = edited.all((id, campaign) => {
+        rules.missing(after, id, campaign, today) <= rules.missing(before, id, campaign, today)
+      })
+
+      tx.guard_rule(
+        "withdrawing an outage takes only days that are spare",
+        only_gives_back and none_is_shorter,
+      )
+    }
+
     // This can be broken by booking a visit, or by changing or removing a crew.
     visits_fit = postings.all_changes(before.postings, (_, was, new) => {
       posting = new else return true

@@ -245,6 +245,45 @@ test "only extra days run through an outage, and nothing is sold that begins or 
   }
 }
 
+test "an outage takes no day from a buyer" {
+  (until, expected) = each((23, some("an outage takes no day from a buyer")), (25, none))
+  expect broken_by(state => {
+    state.outages.put(("n1", "a"), Span { from: 23, until: 24 })
+    _ = state.postings.update(("fizz", 1), posting => run_until(edit posting, until))
+  }) == expected
+}
+
+// Fizz's n1 is up, and runs until day 27. It's out on days 11 and 12, and the second of those is
+// withdrawn. `spare` days on n3 add to its audience.
+fn broken_by_withdrawing(make_edit: fn(edit State), spare: Int = 0, today: Day = 10) -> Text? {
+  var state = with_stage(:up(10))
+  _ = state.postings.update(("fizz", 1), posting => run_until(edit posting, 27))
+  if spare > 0 { state.add_posting("fizz", replacement(30, 30 + spare)) }
+  for day in [11, 12] {
+    state.outages.put(("n1", "{day}"), Span { from: day, until: day + 1 })
+  }
+
+  broken_rule(state, after => {
+    after.outages.remove(("n1", "12"))
+    make_edit(edit after)
+  }, today)
+}
+
+fn end_n1(edit state: State, until: Day) {
+  _ = state.postings.update(("fizz", 1), posting => posting.sold.until = until)
+}
+
+test "withdrawing an outage takes only days that are spare, and books nothing" {
+  spare = "withdrawing an outage takes only days that are spare"
+  expect broken_by_withdrawing(state => end_n1(edit state, 25)) is none
+  expect broken_by_withdrawing(state => end_n1(edit state, 24)) == spare
+  expect broken_by_withdrawing(state => end_n1(edit state, 25), today: 24) is none
+  expect broken_by_withdrawing(state => end_n1(edit state, 25), today: 25) == spare
+  expect broken_by_withdrawing(state => end_n1(edit state, 24), spare: 9) is none
+  expect broken_by_withdrawing(state => end_n1(edit state, 23), spare: 9) == spare
+  expect broken_by_withdrawing(state => state.add_posting("fizz", replacement(30, 31))) == spare
+}
+
 const crews = "a crew is booked only for what it can do"
 
 test "a crew is booked only for what it can do" {
