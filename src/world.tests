@@ -5,6 +5,7 @@ import ./booking
 import ./campaign { Audience, Campaign, Terms }
 import ./crew { Crew }
 import ./days { Span }
+import ./hiding
 import ./inventory
 import ./jobs
 import ./make_good
@@ -35,6 +36,8 @@ type Event =
   | book(advertiser: Advertiser, area: Area, lead: Few, size: Few, is_tight: Bool)
   | lose(site: Board, start: Few, length: Few)
   | withdraw_loss(loss: Few)
+  | hide(site: Board, start: Few, length: Few)
+  | withdraw_outage(outage: Few)
   | cancel(campaign: Few)
   | make_good(campaign: Few)
   | add_sightline(a: Board, b: Board)
@@ -59,6 +62,7 @@ type World {
   boards: Map<Text, Poster> = Map(),           // what's on each board now
   nights: List<(PostingKey, Text, Int)> = [],  // each poster's board at the end of each day
   lost: List<(Text, Span)> = [],               // A withdrawn loss has no days.
+  hidden: List<(Text, Span)> = [],             // Nor has a withdrawn outage.
   canceled_on: Map<Text, Int> = Map(),
   was_late: Bool = false,
 }
@@ -108,6 +112,9 @@ fn World.apply(edit self, event: Event) {
       @state.losses.remove((@lost[at].0, "{at}"))
       @lost[at].1 = Span { from: 0, until: 0 }
     }
+    :hide(site, start, length) =>
+      made_good = @hide(site.name, today + 4 * start - 4, 1 + length.pow(2))
+    :withdraw_outage(at) => if not @hidden.is_empty() { @withdraw_outage(at % @hidden.size) }
     :cancel(at) => if @attempt(draft => stopping.cancel(edit draft, "{at}", today)) {
       _ = @canceled_on.get_or_insert("{at}", today)
     }
@@ -163,6 +170,7 @@ fn World.book(edit self, advertiser: Advertiser, area: Area, lead: Few, size: Fe
 }
 
 // Only the loss of its site or the canceling of its campaign may cut a poster short.
+// `withdraw_outage` records the days that it gives back.
 fn World.record_sales(edit self, event: Event) {
   for (key, posting) in @state.postings.all().to_list() {
     sale = @sales.get(key)
@@ -195,6 +203,59 @@ fn World.lose(edit self, site: Str, from: Int, length: Int) -> List<Text> {
   }
 
   affected
+}
+
+// The campaigns that have one of those days on the site, on which their poster was up or still can
+// be.
+fn World.sold_in(self, site: Str, days: Span) -> List<Text> {
+  var found = List<Text>()
+  for key, sale in @sales {
+    if @state.posting(key).site != site { continue }
+    for day in max(sale.from, days.from)..min(sale.until, days.until) {
+      if day >= @today or @nights.has((key, site, day)) { found.push_unique(key.0) }
+    }
+  }
+
+  found.sorted()
+}
+
+fn World.hide(edit self, site: Str, from: Int, length: Int) -> List<Text> {
+  (today, out, outage_id) = (@today, Span { from, until: from + length }, "{@hidden.size}")
+  var affected = List<Text>()
+  change(
+    edit @state,
+    draft => affected = make_good.after_outage(edit draft, site, outage_id, out, today),
+    today,
+  )
+  expect affected == @sold_in(site, out)
+  @hidden.push((site, out))
+  affected
+}
+
+fn World.withdraw_outage(edit self, at: Int) {
+  (before, today, (site, out)) = (copy self, @today, @hidden[at])
+  is_done = @attempt(draft => hiding.withdraw(edit draft, site, "{at}", today))
+  expect is_done == (out.size() > 0) and @state.postings.size() == before.state.postings.size()
+  @hidden[at].1 = Span { from: 0, until: 0 }
+
+  for id in before.sold_in(site, out) {
+    expect @missing(id) <= before.missing(id)
+    spare = @tally(id).1 - @order(id).promised
+    for (key, posting) in @state.postings.all().under(id).to_list() {
+      (sale, until) = (@sale(key), posting.sold.until)
+      first_spare_day = max(today + 1, sale.from + if posting.is_replacement { 0 } else { 14 })
+      if until < sale.until and today < sale.until {
+        expect until >= first_spare_day and spare >= 0
+        expect (posting.stage is :dropped) == (until == sale.from)
+        @sales[key] = Sale { ..sale, until }
+      }
+
+      // It couldn't have given back another day.
+      if until > first_spare_day {
+        expect spare < if @is_out(posting.site, until - 1) { 0 } else { sale.site.audience }
+      }
+    }
+  }
 }
 
 fn World.work_a_day(edit self, diligence: Diligence) {
@@ -257,14 +318,20 @@ fn World.is_lost(self, site: Str, day: Int) -> Bool {
   @lost.any(((lost_site, days)) => lost_site == site and days.has(day))
 }
 
+fn World.is_out(self, site: Str, day: Int) -> Bool {
+  @hidden.any(((hidden_site, days)) => hidden_site == site and days.has(day))
+}
+
 fn World.sale(self, key: PostingKey) -> Sale { @sales.get(key) else panic("each one is recorded") }
 
-// What a campaign has run up, and how many people it has reached or is still to reach.
-fn World.tally(self, id: Str) -> (Int, Int) {
-  var owed = 0, reached = 0
+// What a campaign has run up, how many people it has reached or is still to reach, and what its
+// days from today on will cost.
+fn World.tally(self, id: Str) -> (Int, Int, Int) {
+  var owed = 0, reached = 0, to_come = 0
   for (key, site, day) in @nights {
     if key.0 != id or not @state.posting(key).sold.has(day) { continue }
     expect not @is_lost(site, day) and day < (@canceled_on.get(id) else @today)
+    if @is_out(site, day) { continue }
     owed += @sale(key).site.rate
     reached += @sale(key).site.audience
   }
@@ -273,11 +340,13 @@ fn World.tally(self, id: Str) -> (Int, Int) {
     for day in max(posting.sold.from, @today)..posting.sold.until {
       expect not @is_lost(posting.site, day) and not @canceled_on.has(id)
       expect day < last_chance(@order(id).terms)
+      if @is_out(posting.site, day) { continue }
+      to_come += @sale(key).site.rate
       reached += @sale(key).site.audience
     }
   }
 
-  (owed, reached)
+  (owed, reached, to_come)
 }
 
 // The sample terms run for a fortnight, with 3 days of stagger and 14 of grace.
@@ -288,9 +357,10 @@ fn World.missing(self, id: Str) -> Int {
 }
 
 fn World.check_summary(self, id: Str) {
-  (Order { terms, promised, .. }, (owed, expected)) = (@order(id), @tally(id))
+  (Order { terms, promised, .. }, (owed, expected, to_come)) = (@order(id), @tally(id))
   shown = views.summary(@state, id, @state.campaign(id), @today)
-  expect shown.charged_cents == min(owed, terms.budget) and shown.price_cents <= terms.budget
+  expect shown.charged_cents == min(owed, terms.budget)
+  expect shown.price_cents == min(owed + to_come, terms.budget)
   expect shown.audience == Audience { promised, expected, missing: @missing(id) }
 }
 
@@ -310,7 +380,7 @@ fn World.check_made_good(self, id: Str) {
     district = site.place.district
     if not terms.wants.any(want => want.district == district) { continue }
     for day in max(@today + 1, terms.start)..last_chance(terms) {
-      if not @has_crew(rows, district, day) { continue }
+      if @is_out(site_id, day) or not @has_crew(rows, district, day) { continue }
       expect not @can_run(rows, id, site_id, day)
     }
   }
@@ -319,7 +389,11 @@ fn World.check_made_good(self, id: Str) {
     if key.0 != id or not posting.is_open() { continue }
     if not (@today < posting.sold.until < last_chance(terms)) { continue }
     others = rows.filter(row => row.0 != key)
-    expect not @can_run(others, id, posting.site, posting.sold.until)
+
+    // It would have to stay up through any outage first.
+    var day = posting.sold.until
+    while @is_out(posting.site, day) and @is_free(others, id, posting.site, day) { day += 1 }
+    expect day >= last_chance(terms) or not @can_run(others, id, posting.site, day)
   }
 }
 
@@ -394,6 +468,37 @@ test "when boards are scarce and crews are late, whatever can be made up is" (
     world.apply(event)
     for at in 0..min(world.campaigns.size, 6) { world.apply(:make_good(at)) }
   }
+}
+
+// Few outages on a board that's picked at random would have a sold day.
+type Spell = hide(posting: Few, start: Few, length: Few) | withdraw(Few) | other(Event)
+type Spells = List<Spell> where it.size <= 16
+
+test "outages on booked boards are made good, and what isn't needed is given back" (
+  is_scarce: Bool,
+  spells: Spells,
+) {
+  var world = new_world()
+  if is_scarce {
+    for board in [Board.n4, :n5, :n6, :s2, :s3] { _ = world.lose(board.name, 1, 999) }
+  }
+
+  world.apply(:book(:fizz, :north, 0, 0, false))
+  world.apply(:book(:pop, :both, 2, 0, false))
+  world.apply(:work(2, :on_time))
+  for spell in spells {
+    postings = world.state.postings.all().values()
+    world.apply(match spell {
+      :hide(at, start, length) => {
+        site = Board.from_name(postings[at % postings.size].site) else panic("each site is a Board")
+        :hide(site, start, length)
+      }
+      :withdraw(at) => :withdraw_outage(at)
+      :other(event) => event
+    })
+  }
+
+  for at in 0..min(world.hidden.size, 6) { world.apply(:withdraw_outage(at)) }
 }
 
 // Missed days are only taken off a stored posting when something next looks at it.

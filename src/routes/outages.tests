@@ -1,4 +1,5 @@
 // These follow the cases in the ticket on outages. Each begins on 1 March 2040.
+import tasks
 import server/scenarios { TestClient, day, kill, move_clock, start }
 import /src/scenes { add_person, campaign_form, crew_form, logged_in, site_form, with_server }
 
@@ -273,5 +274,20 @@ test "an outage's dates are corrected by reporting the right ones and withdrawin
     expect agency.boss.delete(wrong).status() == 204
     expect agency.plan()[1..] == ["e 17 to 18, 0 out, cover 19", "g dropped"]
     expect agency.figures(totals) == [1_420, 14_200, 0]
+  })
+}
+
+test "when planners withdraw one outage and report another at once, the buyer gets what was promised" {
+  with_server(() => {
+    agency = with_fizz()
+    wrong = agency.hide_a(7, 9)
+    statuses = simulate(only: [], () => tasks.map_index(3, i => {
+      if i < 2 { return agency.boss.delete(wrong).status() }
+      agency.boss.post("/sites/a/outages", outage_form(9, 10)).status()
+    }))
+
+    expect statuses.sorted() == [201, 204, 404]
+    expect agency.plan() == ["a 5 to 20, 2 out, cover 21"]
+    expect agency.figures(totals) == [1_400, 14_000, 0]
   })
 }
