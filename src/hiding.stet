@@ -15,6 +15,8 @@ pub fn hide_site(
   out: Span,
   today: Day,
 ) -> List<Text> {
+  claim identical(state, State { ..old state, outages: state.outages })
+
   if not state.sites.has(site) { fail error.not_found() }
 
   state.outages.insert((site, outage_id), out)
@@ -63,6 +65,17 @@ fn give_back(edit state: State, id: Str, today: Day) {
 // The first day that a posting can give back, along with all those after it, if its campaign has
 // `spare` people more than it was promised.
 fn earliest_end(posting: Posting, terms: Terms, outages: Outages, spare: Int, today: Day) -> Day {
+  require spare >= 0
+  claim posting.sold.from <= result <= posting.sold.until
+
+  // No day that's given back has begun or was first booked, and they reach only spare people.
+  claim every day in result..posting.sold.until {
+    day > today and (posting.is_replacement or day >= posting.paste.day + 14 * terms.fortnights)
+  }
+
+  claim posting.audience * outage.clear_between(outages, posting.site, result, posting.sold.until)
+    <= spare
+
   // A poster is booked to be pasted on its first day, and that visit's day never moves.
   first_booked = if posting.is_replacement { 0 } else { terms.run_days() }
   floor = max(max(posting.sold.from, today + 1), posting.paste.day + first_booked)
@@ -70,6 +83,14 @@ fn earliest_end(posting: Posting, terms: Terms, outages: Outages, spare: Int, to
   out = outage.on_site(outages, posting.site)
   var until = posting.sold.until, left = spare
   while until > floor {
+    invariant posting.sold.from <= until <= posting.sold.until
+    invariant 0
+      <= left
+      == spare
+        - posting.audience * outage.clear_between(outages, posting.site, until, posting.sold.until)
+
+    proof outage.clear_days_add_up(outages, posting.site, until - 1, until, posting.sold.until)
+
     if not out.any(days => days.has(until - 1)) { left -= posting.audience }
     if left < 0 { break }
     until -= 1

@@ -147,7 +147,19 @@ pub fn Posting.shown(self, today: Day) -> Span {
 }
 
 pub fn Posting.days_charged(self, outages: Outages, today: Day) -> Int {
-  outage.count_clear(outages, @site, @shown(today))
+  claim result == outage.clear_between(outages, @site, @shown(today).from, @shown(today).until)
+  claim 0 <= result <= @clear_days(outages)
+
+  shown = @shown(today)
+  prove outage.clear_between(outages, @site, shown.from, shown.until)
+      <= outage.clear_between(outages, @site, @sold.from, @sold.until) by {
+    if shown.size() > 0 {
+      outage.clear_days_add_up(outages, @site, @sold.from, shown.from, @sold.until)
+      outage.clear_days_add_up(outages, @site, shown.from, shown.until, @sold.until)
+    }
+  }
+
+  outage.count_clear(outages, @site, shown)
 }
 
 pub fn Posting.charge(self, outages: Outages, today: Day) -> Int {
@@ -159,6 +171,8 @@ pub fn Posting.charge(self, outages: Outages, today: Day) -> Int {
 
 // The sold days that are in no outage. The others are its days out.
 pub fn Posting.clear_days(self, outages: Outages) -> Int {
+  claim result == outage.clear_between(outages, @site, @sold.from, @sold.until)
+
   outage.count_clear(outages, @site, @sold)
 }
 
