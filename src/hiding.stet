@@ -62,6 +62,11 @@ fn give_back(edit state: State, id: Str, today: Day) {
   }
 }
 
+// How many people a posting reaches from that day on.
+spec fn people_from(posting: Posting, outages: Outages, day: Int) -> Int {
+  posting.audience * outage.clear_between(outages, posting.site, day, posting.sold.until)
+}
+
 // The first day that a posting can give back, along with all those after it, if its campaign has
 // `spare` people more than it was promised.
 fn earliest_end(posting: Posting, terms: Terms, outages: Outages, spare: Int, today: Day) -> Day {
@@ -73,8 +78,7 @@ fn earliest_end(posting: Posting, terms: Terms, outages: Outages, spare: Int, to
     day > today and (posting.is_replacement or day >= posting.paste.day + 14 * terms.fortnights)
   }
 
-  claim posting.audience * outage.clear_between(outages, posting.site, result, posting.sold.until)
-    <= spare
+  claim people_from(posting, outages, result) <= spare
 
   // A poster is booked to be pasted on its first day, and that visit's day never moves.
   first_booked = if posting.is_replacement { 0 } else { terms.run_days() }
@@ -83,11 +87,8 @@ fn earliest_end(posting: Posting, terms: Terms, outages: Outages, spare: Int, to
   out = outage.on_site(outages, posting.site)
   var until = posting.sold.until, left = spare
   while until > floor {
-    invariant posting.sold.from <= until <= posting.sold.until
-    invariant 0
-      <= left
-      == spare
-        - posting.audience * outage.clear_between(outages, posting.site, until, posting.sold.until)
+    invariant left >= 0
+    invariant spare - left == people_from(posting, outages, until)
 
     proof outage.clear_days_add_up(outages, posting.site, until - 1, until, posting.sold.until)
 

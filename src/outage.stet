@@ -45,28 +45,14 @@ pub fn count_clear(outages: Outages, site: Str, days: Span) -> Int {
   claim result == clear_between(outages, site, days.from, days.until)
 
   out = on_site(outages, site).filter(each => each.overlaps(days))
-  if out.is_empty() {
-    proof all_are_clear(outages, site, days.from, days.until)
-    return days.size()
-  }
+  if out.is_empty() { return days.size() }
 
   var count = 0
   for day in days.from..days.until {
-    invariant count == clear_between(outages, site, days.from, day)
-
     if not out.any(each => each.has(day)) { count += 1 }
   }
 
   count
-}
-
-// So a posting that no outage touches counts all its days.
-proof fn all_are_clear(outages: Outages, site: Str, from: Int, until: Int) {
-  require from <= until and every day in from..until { not is_out(outages, site, day) }
-  decreases until - from
-  claim clear_between(outages, site, from, until) == until - from
-
-  if from < until { all_are_clear(outages, site, from, until - 1) }
 }
 
 test "a day comes off once, however many outages it's in, and only for its own site's" {

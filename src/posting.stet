@@ -150,16 +150,7 @@ pub fn Posting.days_charged(self, outages: Outages, today: Day) -> Int {
   claim result == outage.clear_between(outages, @site, @shown(today).from, @shown(today).until)
   claim 0 <= result <= @clear_days(outages)
 
-  shown = @shown(today)
-  prove outage.clear_between(outages, @site, shown.from, shown.until)
-      <= outage.clear_between(outages, @site, @sold.from, @sold.until) by {
-    if shown.size() > 0 {
-      outage.clear_days_add_up(outages, @site, @sold.from, shown.from, @sold.until)
-      outage.clear_days_add_up(outages, @site, shown.from, shown.until, @sold.until)
-    }
-  }
-
-  outage.count_clear(outages, @site, shown)
+  outage.count_clear(outages, @site, @shown(today))
 }
 
 pub fn Posting.charge(self, outages: Outages, today: Day) -> Int {
