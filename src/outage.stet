@@ -44,6 +44,9 @@ pub fn on_site(outages: Outages, site: Str) -> List<Span> {
 pub fn count_clear(outages: Outages, site: Str, days: Span) -> Int {
   claim result == clear_between(outages, site, days.from, days.until)
 
+  // A list of campaigns asks this of every posting, and few sites have any outages.
+  if outages.size() == 0 or outages.count_under(site) == 0 { return days.size() }
+
   out = on_site(outages, site).filter(each => each.overlaps(days))
   if out.is_empty() { return days.size() }
 

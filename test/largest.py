@@ -16,6 +16,7 @@ SITES, BOARDS, FORTNIGHTS = 20_000, 500, 26
 CAMPAIGNS_EACH_FORTNIGHT = int(os.environ.get("CAMPAIGNS_EACH_FORTNIGHT", 1))
 
 START = date.today() + timedelta(days=3)
+FOR_YEARS = {"first_day": "2000-01-01", "last_day": "2999-12-31"}
 local, headers, slowest = threading.local(), {"content-type": "application/json"}, {}
 
 
@@ -95,9 +96,18 @@ def main():
         assert len(campaign["postings"]) == BOARDS
         assert campaign["price_cents"] <= campaign["budget_cents"]
 
-        # The first site is lost by a campaign in most fortnights, and the second for a whole year.
+        # This hides the year's board for all its days, and then one that many campaigns have.
         oldest = call("GET", "/campaigns?limit=500", timed_as="list")["items"][-1]
         first = call("GET", f"/campaigns/{oldest['id']}")["postings"][0]
+        for site in [campaign["postings"][0]["site"], first["site"]]:
+            outage = call("POST", f"/sites/{site}/outages", FOR_YEARS, 201, "outage")
+            assert outage["campaigns"], site
+            assert all(each["audience"]["missing"] == 0 for each in outage["campaigns"])
+            call("DELETE", f"/sites/{site}/outages/{outage['outage']['id']}", None, 204, "withdrawal")
+        restored = call("GET", f"/campaigns/{campaign['id']}")
+        assert all(restored[field] == campaign[field] for field in ["price_cents", "audience"])
+
+        # The first site is lost by a campaign in most fortnights, and the second for a whole year.
         for site in [first["site"], campaign["postings"][0]["site"]]:
             loss = call("POST", f"/sites/{site}/losses", {"first_day": str(START)}, 201, "loss")
             assert loss["campaigns"], site

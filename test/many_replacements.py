@@ -1,8 +1,9 @@
 #!/usr/bin/env python3
 """Makes up for one large board with all the other sites, which is the most ways that there can be."""
 from concurrent.futures import ThreadPoolExecutor
+from datetime import timedelta
 
-from largest import SITES, START, call, headers, request_for, slowest, start_server
+from largest import FOR_YEARS, SITES, START, call, headers, request_for, slowest, start_server
 
 
 def add_site(i, audience, rate):
@@ -37,6 +38,18 @@ try:
     add_small_sites(range(SITES // 2, SITES))
     campaign = call("POST", f"{path}/make-good", timed_as="make-good")
     assert campaign["audience"]["missing"] == 0 and len(campaign["postings"]) == SITES
+
+    # The same for an outage, once those are covered. Withdrawing it drops every replacement.
+    add_site(SITES - 1, SITES - 2, 100)
+    request.update(start=str(START + timedelta(days=15)))
+    path = f"/campaigns/{call('POST', '/campaigns', request, 201)['id']}"
+    outages = f"/sites/s{SITES - 1}/outages"
+    dark = {**FOR_YEARS, "first_day": request["start"]}
+    outage = call("POST", outages, dark, 201, "outage")
+    assert outage["campaigns"][0]["audience"]["missing"] == 0
+    call("DELETE", f"{outages}/{outage['outage']['id']}", None, 204, "withdrawal")
+    stages = [posting["stage"] for posting in call("GET", path)["postings"]]
+    assert stages == ["booked"] + ["dropped"] * (SITES - 2)
 finally:
     server.kill()
     for name, seconds in slowest.items():
