@@ -125,10 +125,14 @@ fn free_until(busy: [Span], from: Day) -> Day {
 // A crew with room for another job in one district, for each day that has one.
 pub type Rota { crews: List<(Text, Crew)>, free: Map<Int, Text> = Map() }
 
-pub fn Rota.new(state: State, district: Str, days: Span) -> Rota {
-  // Local crews come first, to save the ones that other districts may need.
+// Local crews come first, to save the ones that other districts may need.
+fn crews_for(state: State, district: Str) -> List<(Text, Crew)> {
   crews = state.crews.all_with_key(it => it.district, district).to_list()
-  var rota = Rota { crews: crews.sorted_by(((_, crew)) => crew.districts.size) }
+  crews.sorted_by(((_, crew)) => crew.districts.size)
+}
+
+pub fn Rota.new(state: State, district: Str, days: Span) -> Rota {
+  var rota = Rota { crews: crews_for(state, district) }
   for day in days.from..=(days.until + max_cover_wait) { rota.look_up(state, day) }
   rota
 }
@@ -158,6 +162,20 @@ pub fn Rota.first_visit(self, days: Span) -> Visit? {
 
   for day in days.from..days.until {
     if @visit_on(day) is some(visit) { return visit }
+  }
+
+  none
+}
+
+// The same as a new rota's `first_visit`, but it looks no further than the day that it finds.
+// Withdrawing an outage can bring thousands of covers forward by a year.
+pub fn first_free_visit(state: State, district: Str, days: Span) -> Visit? {
+  claim if result is some(visit) { days.has(visit.day) }
+
+  var rota = Rota { crews: crews_for(state, district) }
+  for day in days.from..days.until {
+    rota.look_up(state, day)
+    if rota.visit_on(day) is some(visit) { return visit }
   }
 
   none
