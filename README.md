@@ -1,6 +1,6 @@
 # Billboards by the Fortnight
 
-An HTTP service that books sets of billboards for advertising campaigns. A planner asks for a number of boards in each district, with dates and a budget. The service picks spaced-out sites with large audiences, keeps rival brands out of each other's sight, and books crews to paste and cover each poster. When a site is lost, it makes up the audience with other sites or extra days. NOTES.md has the finer rules.
+An HTTP service that books sets of billboards for advertising campaigns. A planner asks for a number of boards in each district, with dates and a budget. The service picks spaced-out sites with large audiences, keeps rival brands out of each other's sight, and books crews to paste and cover each poster. When a site is lost, or is hidden for some days by an *outage*, it makes up the audience with other sites or extra days. NOTES.md has the finer rules.
 
 ## Running it
 
@@ -76,13 +76,15 @@ The service knows what's on a board only from the crews' reports, and all of thi
 - The promised audience never changes, and a poster that's pasted late or dropped gives up the days that it missed.
 
 **Proved of what a buyer is shown.** That the handlers pass on the right caller and date, and send the result as JSON, is only tested. So is the campaign that a write shows in its reply.
-- A posting is charged its rate for exactly those of its sold days that are over and on which it was up. The bill is the sum of those for the campaign's stored postings, or the budget if that's less. The price never goes over the budget either.
-- The promised audience is a whole run on the boards that were first booked. The expected audience counts only sold days on which a poster was up or still can be. Unless the campaign is canceled, any shortfall is shown as missing.
+- A posting is charged its rate for exactly those of its sold days that are over, on which it was up, and that are in no outage. The bill is the sum of those for the campaign's stored postings, or the budget if that's less. The price never goes over the budget either.
+- The promised audience is a whole run on the boards that were first booked. The expected audience counts only sold days on which a poster was up or still can be, and that are in no outage. Nor does the price count any other. Unless the campaign is canceled, any shortfall is shown as missing.
 - A buyer's list has only their own campaigns, and they can open each of their own. Asking for someone else's gets just the refusal that it would if there were no campaigns.
 
 **Checked on every change,** which is refused if it breaks one
 - Bookings don't overlap on a board, and rivals aren't booked in sight of each other, counting the days until their covers.
 - A lost day isn't sold, and a campaign's boards are spaced as was asked.
+- A booking has no day in an outage. A replacement doesn't begin or end in one, and extra days don't end in one.
+- Reporting an outage takes no sold day. Withdrawing one books nothing, takes no day that has begun or that was first booked, and leaves no campaign that gives days back with more audience missing.
 - A new campaign has all its boards, for whole fortnights, within its budget.
 - A new posting has its site's district, position, rate and audience, and a booked site doesn't move.
 - A job goes only to a crew that serves the district and has room that day. A crew can't be cut back below its jobs from tomorrow on.
@@ -90,9 +92,10 @@ The service knows what's on a board only from the crews' reports, and all of thi
 **Only tested**
 - That a valid booking, paste or cover is accepted, and that a booking has the terms that were sent.
 - That the choice of boards, and of a replacement's days, is good, and that a crew that's cut back hands over its jobs whenever others have room. Each is compared with trying them all, on small cases.
-- That a make-good takes the first choice or the cheapest way for each missing person, and that it doesn't leave a buyer short when one way in their district, from the loss on, would make it all up. It's compared with a slow version that finds every way afresh, on small agencies.
-- That a lost audience is made up whenever there's room, however late the loss is reported. A simulated agency with two districts goes through losses, cancellations, holidays and late crews. It checks every bill and audience against its own record of the boards, and looks for a free day whenever any is still missing.
+- That a make-good takes the first choice or the cheapest way for each missing person, and that it doesn't leave a buyer short when one way in their district, from the loss on, would make it all up. It's compared with a slow version that finds every way afresh, on small agencies, after losses and outages.
+- That a lost audience is made up whenever there's room, however late the loss is reported. A simulated agency with two districts goes through losses, outages, cancellations, holidays and late crews. It checks every bill and audience against its own record of the boards, and looks for a free day whenever any is still missing.
+- That an outage names the right campaigns, that `days_out` is right, and that a withdrawal gives back all that it can, from the highest number down, and frees the crews.
 - That a buyer's list leaves none of their own out, and that nothing else, such as its cursor, gives another's campaign away. The server is played with and without one, and an outsider's replies are compared.
 - That only a crew's foreman or a planner can see or report its jobs, and that a planner can't use a manager's routes.
 - That a crash or a retry neither loses nor doubles a booking.
-- Speed. With 20,000 sites in one district and 156,000 postings, a booking of 500 boards took up to 1 s, and a loss that hit a year of campaigns 2 s. One for which each of them had to try every site took up to 3 s (slow/big_loss.py), or 14 s with 100 sightlines for each site, and giving one campaign 19,999 replacements up to 8 s. Other writes wait meanwhile. A request that needs over 25 s gets 422 `over_cpu` and saves nothing. A loss could need that if thousands of free sites are in sight of rivals, and can then be reported a few months at a time.
+- Speed. With 20,000 sites in one district and 156,000 postings, a booking of 500 boards took up to 1 s, and a loss that hit a year of campaigns 2 s. One for which each of them had to try every site took up to 3 s (slow/big_loss.py), or 14 s with 100 sightlines for each site, and giving one campaign 19,999 replacements up to 8 s. Other writes wait meanwhile. A request that needs over 25 s gets 422 `over_cpu` and saves nothing. A loss could need that if thousands of free sites are in sight of rivals, and can then be reported a few months at a time. So could one that takes many thousands of replacements and fills up hundreds of crews. An outage takes about as long as a loss, and withdrawing one that had 19,999 replacements took under 2 s with 20 crews.
