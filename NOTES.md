@@ -1,7 +1,7 @@
 # Notes
 
 ## Open questions
-None.
+- May a replacement get extra days through an outage in the same make-good that books it? A replacement never takes a day in an outage, but in every make-good extra days may run on through one. For now it may, since that can be the cheapest way, or the only one. So a new replacement can show days out, though it never begins or ends on one.
 
 ## Rules that must always hold
 1. My poster is never up within sight of a rival's, even one that is hidden by an outage or is only waiting to be covered.

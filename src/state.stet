@@ -305,7 +305,8 @@ pub State is saved_state.Stored {
 
     tx.guard_rule("only extra days run through an outage", sells_no_day_out)
 
-    if not outages.all_changes(before.outages, (_, was, _) => was is not none) {
+    adds_outage = not outages.all_changes(before.outages, (_, was, _) => was is not none)
+    if adds_outage {
       takes_no_day = postings.all_changes(before.postings, (_, was, new) => {
         (earlier, posting) = (was else return true, new else return true)
         posting.as_of(today).sold.covers(earlier.as_of(today).sold)
@@ -314,7 +315,8 @@ pub State is saved_state.Stored {
       tx.guard_rule("an outage takes no day from a buyer", takes_no_day)
     }
 
-    if not outages.all_old_rows(before.outages, _ => false) {
+    withdraws_outage = not outages.all_old_rows(before.outages, _ => false)
+    if withdraws_outage {
       var edited = Map<Text, Campaign>()
       only_gives_back = postings.all_changes(before.postings, ((id, _), was, new) => {
         (earlier, posting) = (was else return false, new else return false)
