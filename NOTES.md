@@ -1,7 +1,7 @@
 # Notes
 
 ## Open questions
-- May a replacement get extra days through an outage in the same make-good that books it? A replacement never takes a day in an outage, but in every make-good extra days may run on through one. For now it may, since that can be the cheapest way, or the only one. So a new replacement can show days out, though it never begins or ends on one.
+- What should a correction do when it would make rivals of two brands that have boards in sight of each other at the same time? The ticket says that a correction works for any brand, and moves nothing, but then rule 1 would be broken, or one buyer's paste would be held up and cost them days. For now it gets 409 `rivals_in_sight` and changes nothing, as a new sightline between them does. It works once one of the two posters is covered or dropped, which a loss or a cancellation can bring forward.
 
 ## Rules that must always hold
 1. My poster is never up within sight of a rival's, even one that is hidden by an outage or is only waiting to be covered.
@@ -14,12 +14,14 @@
 8. A make-good never takes a way when another that's open to it costs less for each person I'm missing, unless it's the first choice after a loss or an outage. Rule 4 comes first: it doesn't leave me short to save money.
 9. I'm never charged for a day on which my board was out, nor told that it reached anyone, and an outage takes no other day from me.
 10. Withdrawing an outage never leaves me with more audience missing, and never takes a day that has begun or that I first booked.
+11. Correcting a category never changes my boards, my days, my bill or my audience.
+12. A brand has just one category at a time, in all of its campaigns, old and new.
 
 ## Other rules
 
 Booking
 - The planner enters a budget that the buyer has approved. It never changes afterward.
-- Rivals are different brands in one category. A brand has one category.
+- Rivals are different brands in one category.
 - A campaign starts on any day from tomorrow. Each board goes up within `stagger_days` of that, as early as a crew can come, and runs whole fortnights from its own first day.
 - Spacing is measured along one road, across district borders too, and only between a campaign's own boards.
 - The search aims for the largest audience within the budget. It may miss the very best set when money is tight.
@@ -58,11 +60,13 @@ Make-goods
 - A cheap way can use the crew or the spacing that a larger one needed. So if those rules leave a buyer short, the make-good is tried again, and that's kept if it leaves fewer people missing. It then takes the cheapest single way that's enough, whatever its size or price. If there's none, it takes one way from each poster and site in turn, by audience for the money, until the next would be enough, and ends with the cheapest that is.
 - The ways that are open to a make-good are first those in the district that's short, and then those in any of the campaign's districts. After a loss, it goes through both with replacements that begin no earlier than the loss, and only then with any days.
 - Extra days go only to a poster that still has days to run, hidden or not.
-- Extra days may run on through an outage, but never end in one. Its days become days out, and add nothing to the way's price or audience. A replacement that stops for an outage can get such days too, even in the make-good that booked it.
+- Extra days may run on through an outage, but never end in one. Its days become days out, and add nothing to the way's price or audience. A replacement that stops for an outage can get such days too, even in the make-good that books it, so long as it neither begins nor ends on a day out.
 - A make-good sells no day more than `grace_days` after the latest day that the campaign could have ended.
 
 Inventory
 - A sightline goes both ways, and doesn't chain. One between boards that rivals already have at the same time is refused, until one of them is reported lost and, if it's up, covered.
-- A site can't move while it has bookings, and a brand's category is fixed by its first campaign.
+- A site can't move while it has bookings.
+- A brand's category can be corrected at any time, and again. From then on only the new one counts, in the campaigns that it already has too. A correction starts no make-good.
+- A correction is refused only if it would put rivals in sight of each other: their posters are both up, or are booked for the same day, counting the days of their pastes and covers. A poster that's overdue for covering doesn't stop one if the other is booked for after its cover's day, but that paste then has to wait for it.
 - Names of sites, districts, roads, brands, categories and crews are 1 to 40 lower-case letters, digits and hyphens.
 - The limits are 20,000 sites, 100 sightlines for each, 1,000 crews, and 500 boards and 26 fortnights for a booking. `stagger_days` goes up to 13, and `grace_days` to 56.
