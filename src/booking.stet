@@ -76,6 +76,7 @@ fn choose(
   booked: [Posting],
   today: Day,
 ) -> List<Opening> {
+  rivals = state.rivals_of(terms.brand)
   var openings = List<Opening>()
   for want in wants {
     sites = state.sites_in(want.district)
@@ -85,7 +86,7 @@ fn choose(
     }
 
     for (id, site) in sites {
-      busy = diary.busy_days(state, id, terms.brand, today)
+      busy = diary.busy_days(state, id, rivals, today)
         + diary.crowded_days(booked, site.place, terms.spacing)
       out = state.outage_days(id)
       start_count = starts(terms, busy, out, rota).size

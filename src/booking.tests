@@ -51,7 +51,7 @@ test "a rival waits for a poster that's only covered after the weekend" {
 test "a board that loses the last crew to another is replaced by one that can start sooner" {
   var state = agency(3, jobs_per_day: 1)
   for i in 1..=2 {
-    sample = samples.sample_posting(samples.cola("fizz"), 2, 11)
+    sample = samples.sample_posting("fizz", 2, 11)
     cover = Visit { day: 11, crew: "other" }
     state.postings.put(("earlier", i), Posting { ..sample, site: "n{i}", cover })
   }
@@ -87,7 +87,6 @@ test "a poster whose days went by unpasted doesn't hold up a booking until its c
 
   // The crew's holiday is called off, and from day 24 Fizz is shown its poster as dropped.
   _ = state.crews.update("van", crew => crew.days_off = [])
-  state.categories.put("pop", "cola")
   pop = Campaign { terms: Terms { ..sample_terms("pop", 25, 1), stagger_days: 0 }, buyer: "bo" }
   samples.change(edit state, draft => book(edit draft, "pop", pop, 24), today: 24)
   expect starts_of(state.postings_of("pop")) == [25]

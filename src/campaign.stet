@@ -1,7 +1,9 @@
 // A campaign's terms, and its bill.
+import server/store
 import ./days { Day, fortnight }
+import ./old_rows { TermsV1 }
 import ./outage { Outages }
-import ./posting { Brand, Posting }
+import ./posting { Posting }
 import ./selection { BoardCount, Want }
 import ./site { Code, Meters }
 
@@ -12,7 +14,7 @@ pub type GraceDays = Int where 0 <= it <= 4 * fortnight
 
 // What a planner asks for. None of it changes once it's booked.
 pub data Terms {
-  brand: Brand,
+  brand: Code,
   start: Day,
   fortnights: Fortnights,
   stagger_days: StaggerDays,  // how long after `start` a poster may go up
@@ -20,6 +22,22 @@ pub data Terms {
   spacing: Meters,
   budget: Budget,
   wants: List<Want>,
+}
+
+pub Terms is store.Row {
+  version = 2
+  fn upgrade(take old: TermsV1) -> Terms {
+    Terms {
+      brand: old.brand.name,
+      start: old.start,
+      fortnights: old.fortnights,
+      stagger_days: old.stagger_days,
+      grace_days: old.grace_days,
+      spacing: old.spacing,
+      budget: old.budget,
+      wants: old.wants,
+    }
+  }
 }
 
 // Each board runs this long, from its own first day.

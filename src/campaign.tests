@@ -1,7 +1,7 @@
-import ./samples { cola, no_outages, sample_posting, sample_terms }
+import ./samples { no_outages, sample_posting, sample_terms }
 
 test "the bill follows the days that are up, and stops at the budget" {
-  up = Posting { ..sample_posting(cola("fizz"), 10, 24), stage: :up(10) }
+  up = Posting { ..sample_posting("fizz", 10, 24), stage: :up(10) }
   campaign = Campaign {
     terms: Terms { ..sample_terms("fizz", 10, 1), budget: 2_000 },
     buyer: "ann",
@@ -21,8 +21,8 @@ test "the promise is a whole run on the first boards, and replacements count tow
     buyer: "ann",
   }
 
-  cut_short = sample_posting(cola("fizz"), 10, 30)
-  spare = Posting { ..sample_posting(cola("fizz"), 30, 35), audience: 900, is_replacement: true }
+  cut_short = sample_posting("fizz", 10, 30)
+  spare = Posting { ..sample_posting("fizz", 30, 35), audience: 900, is_replacement: true }
   expect campaign.audience([cut_short], no_outages())
     == Audience { promised: 28_000, expected: 20_000, missing: 8_000 }
   expect campaign.audience([spare, cut_short], no_outages()).missing == 3_500

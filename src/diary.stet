@@ -1,8 +1,9 @@
 // When a board is free for a brand, and when there's a crew to paste or cover it.
+import ./brand { Brand }
 import ./crew { Crew }
 import ./days { Day, end_of_time, fortnight, Span }
-import ./posting { Brand, Posting, Visit }
-import ./site { Meters, Place, Site }
+import ./posting { Posting, Visit }
+import ./site { Code, Meters, Place, Site }
 import ./state { PostingKey, State }
 
 // A poster is covered within a week of its last day, so a crew that works weekly can do it.
@@ -20,9 +21,9 @@ fn expected_hold(posting: Posting, today: Day) -> Span {
   }
 }
 
-// The days that a new poster of `brand` can't hold the site.
-pub fn busy_days(state: State, site: Str, brand: Brand, today: Day) -> List<Span> {
-  taken_days(state, site, today) + rival_days(state, site, brand, today)
+// The days that a new poster can't hold the site, if its brand has those rivals.
+pub fn busy_days(state: State, site: Str, rivals: Set<Text>, today: Day) -> List<Span> {
+  taken_days(state, site, today) + rival_days(state, site, rivals, today)
 }
 
 // The days that the board itself is lost or has another poster. `except` is one that's being
@@ -40,13 +41,13 @@ pub fn taken_days(state: State, site: Str, today: Day, except: PostingKey? = non
   busy
 }
 
-// The days that one of the brand's rivals is in sight of the board.
-pub fn rival_days(state: State, site: Str, brand: Brand, today: Day) -> List<Span> {
+// The days that one of those brands is in sight of the board.
+pub fn rival_days(state: State, site: Str, rivals: Set<Text>, today: Day) -> List<Span> {
   var busy = List<Span>()
   for neighbor in state.in_sight_of(site) {
     for row in state.postings.all_with_key(it => it.open, neighbor) {
       other = row.value()
-      if other.brand.competes_with(brand) { busy.push(days_in_view(other, today)) }
+      if rivals.has(other.brand) { busy.push(days_in_view(other, today)) }
     }
   }
 
@@ -83,7 +84,8 @@ pub fn Boards.rival_days(
   var busy = List<Span>()
   for neighbor in state.in_sight_of(site) {
     posters = @in_view.get_or_insert_by(neighbor, () => {
-      state.open_on(neighbor).map(((_, each)) => (each.brand, days_in_view(each, today)))
+      state.open_on(neighbor)
+        .map(((_, each)) => (state.brand(each.brand), days_in_view(each, today)))
     })
 
     for (other, days) in posters {
@@ -189,7 +191,7 @@ pub data Run { sold: Span, cover: Visit }
 // A run, and the visit that pastes the poster for it.
 pub data Start { paste: Visit, run: Run }
 
-pub fn Start.posting(self, brand: Brand, id: Str, site: Site) -> Posting {
+pub fn Start.posting(self, brand: Code, id: Str, site: Site) -> Posting {
   Site { place, audience, rate } = site
   Posting {
     brand,

@@ -1,24 +1,24 @@
 import ./inventory
-import ./samples { agency, cola, sample_posting }
+import ./samples { agency, sample_posting }
 
 fn span(from: Day, until: Day) -> Span { Span { from, until } }
 
 test "a poster takes its own board, and keeps rivals off those in sight for a day on each side" {
   var state = agency(3)
   inventory.add_sightline(edit state, "n1", "n2", 0)
-  state.postings.put(("a", 1), sample_posting(cola("fizz"), 10, 24, wait: 2))
+  state.postings.put(("a", 1), sample_posting("fizz", 10, 24, wait: 2))
 
-  expect busy_days(state, "n1", cola(each("fizz", "pop")), 0) == [span(10, 26)]
-  expect busy_days(state, "n2", cola("pop"), 0) == [span(9, 27)]
-  expect busy_days(state, "n2", cola("fizz"), 0).is_empty()
-  expect busy_days(state, "n3", cola("pop"), 0).is_empty()
+  expect busy_days(state, "n1", state.rivals_of(each("fizz", "pop")), 0) == [span(10, 26)]
+  expect busy_days(state, "n2", state.rivals_of("pop"), 0) == [span(9, 27)]
+  expect busy_days(state, "n2", state.rivals_of("fizz"), 0).is_empty()
+  expect busy_days(state, "n3", state.rivals_of("pop"), 0).is_empty()
 }
 
 test "an overdue poster is expected to stay for another fortnight" {
   var state = agency(1)
-  state.postings.put(("a", 1), Posting { ..sample_posting(cola("fizz"), 10, 24), stage: :up(10) })
-  expect busy_days(state, "n1", cola("pop"), 24) == [span(10, 24)]
-  expect busy_days(state, "n1", cola("pop"), 25) == [span(10, 39)]
+  state.postings.put(("a", 1), Posting { ..sample_posting("fizz", 10, 24), stage: :up(10) })
+  expect busy_days(state, "n1", state.rivals_of("pop"), 24) == [span(10, 24)]
+  expect busy_days(state, "n1", state.rivals_of("pop"), 25) == [span(10, 39)]
 }
 
 test "a run ends in time for a crew to cover it" {
@@ -35,7 +35,7 @@ test "a full crew passes its jobs to one that serves more districts" {
   var state = agency(1, jobs_per_day: 1)
   van = state.crews.get("van") else panic("the sample has one")
   state.crews.put("rover", Crew { ..van, districts: ["north", "south"] })
-  state.postings.put(("a", 1), sample_posting(cola("fizz"), 10, 24))
+  state.postings.put(("a", 1), sample_posting("fizz", 10, 24))
   rota = Rota(state, "north", span(9, 10))
   expect rota.visit_on(9)?.crew == "van" and rota.visit_on(10)?.crew == "rover"
 }

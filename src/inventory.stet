@@ -26,7 +26,7 @@ pub fn add_sightline(edit state: State, a: Str, b: Str, today: Day) {
           and y.site == b
           and x.is_up()
           and y.is_up()
-          and x.brand.competes_with(y.brand))
+          and state.may_be_rivals(x.brand, y.brand))
       }
     }
   }
@@ -54,7 +54,6 @@ pub fn remove_sightline(edit state: State, a: Str, b: Str) {
   state.sightlines.remove((b, a))
 }
 
-// Postings keep a copy of their brand's category, so it can't change under them.
 pub fn save_brand(edit state: State, id: Str, category: Code) {
   if state.categories.get(id) != category and state.campaigns.count_by(it => it.brand, id) > 0 {
     fail error.conflict("A brand's category is fixed once it has a campaign.", code: "in_use")

@@ -116,7 +116,7 @@ test "a crew can be cut back whenever its jobs can be shared out, and keeps as m
   var state = agency(0)
   for (id, crew) in [("barrow", barrow), ("truck", truck)] { state.crews.put(id, crew.crew()) }
   for at, district in jobs {
-    var posting = samples.sample_posting(samples.cola("fizz"), 10, 24)
+    var posting = samples.sample_posting("fizz", 10, 24)
     posting.site = "{at}"
     posting.place.district = district.name
     state.postings.put(("fizz", at + 1), posting)

@@ -42,7 +42,7 @@ pub fn paste(edit state: State, key: PostingKey, today: Day) {
       if (old state).postings.row(other_key) is some(other) and other.stage is :up(_) {
         other.site != posting.site
           and not (state.sightlines.has((posting.site, other.site))
-            and other.brand.competes_with(posting.brand))
+            and state.may_be_rivals(other.brand, posting.brand))
       }
     }
   }
@@ -68,8 +68,9 @@ pub fn paste(edit state: State, key: PostingKey, today: Day) {
   }
 
   for site in state.in_sight_of(posting.site) {
-    has_rival = state.open_on(site)
-      .any(((_, other)) => { other.is_up() and other.brand.competes_with(posting.brand) })
+    has_rival = state.open_on(site).any(((_, other)) => {
+      other.is_up() and state.are_rivals(other.brand, posting.brand)
+    })
 
     if has_rival { fail blocked_by(site) }
   }

@@ -1,6 +1,4 @@
-import ./campaign { Terms }
 import ./inventory
-import ./posting { Brand }
 import ./samples { agency, booked, change, refusal, sample_terms }
 
 const fizz: PostingKey = ("fizz", 1)
@@ -27,8 +25,7 @@ test "a poster that's covered late holds up its own board, and rivals in sight o
   for other in ["n2", "n3"] { inventory.add_sightline(edit state, "n1", other, 0) }
   _ = booked(edit state, sample_terms("fizz", 10, 1))
   _ = booked(edit state, sample_terms("pop", 25, 2))
-  car = sample_terms("zoom", 25, 1)
-  _ = booked(edit state, Terms { ..car, brand: Brand { name: "zoom", category: "car" } })
+  _ = booked(edit state, sample_terms("zoom", 25, 1))
   change(edit state, draft => paste(edit draft, fizz, 10), today: 10)
 
   for number in 1..=2 {

@@ -348,7 +348,7 @@ fn Search.rival_days(edit self, state: State, site: Str) -> List<Span> {
   if not @rivals.has(site) {
     terms = @campaign.terms
     in_use = Span { from: terms.start, until: terms.deadline() + diary.max_cover_wait }
-    all = @boards.rival_days(state, site, terms.brand, @today)
+    all = @boards.rival_days(state, site, state.brand(terms.brand), @today)
     @rivals[site] = all.filter(days => days.overlaps(in_use))
   }
 

@@ -216,7 +216,7 @@ test "a replacement can go in sight of a rival's poster whose days went by unpas
   var state = agency(2)
   inventory.add_sightline(edit state, "n1", "n2", 0)
   _ = booked(edit state, Terms { ..sample_terms("fizz", 2, 1), grace_days: 17 })
-  lapsed = samples.sample_posting(samples.cola("pop"), 17, 30, wait: 6)
+  lapsed = samples.sample_posting("pop", 17, 30, wait: 6)
   state.postings.put(("pop", 1), Posting { ..lapsed, site: "n2" })
 
   change(edit state, draft => make_good(edit draft, "fizz", 30), today: 30)
@@ -457,7 +457,7 @@ test "a replacement that waits a week for its cover keeps clear of a rival that 
   (rival_start, expected) = each((25, 1_000), (26, 0))
   var state = march_agency(no_slack(), [("a", 1_000, 100)], [("b", 1_000, 100), ("c", 1, 1)])
   inventory.add_sightline(edit state, "b", "c", 0)
-  rival = samples.posting_on(state, "c", samples.cola("pop"), rival_start, 40)
+  rival = samples.posting_on(state, "c", "pop", rival_start, 40)
   state.postings.put(("pop", 1), rival)
   for (site, until) in [("b", 18), ("c", 25)] {
     state.losses.put((site, "closed"), Span { from: 0, until })

@@ -7,7 +7,7 @@ import ./hiding
 import ./inventory
 import ./make_good
 import ./posting { Posting }
-import ./samples { agency, booked, change, cola, posting_on, sample_terms }
+import ./samples { agency, booked, change, posting_on, sample_terms }
 import ./selection { Want }
 import ./site { Code, Place, Site }
 import ./state { State }
@@ -36,7 +36,7 @@ fn open_ways(state: State, districts: [Text], missing: Int, window: Span, today:
     }
 
     busy = diary.taken_days(state, was.site, today, except: ("fizz", at + 1))
-      + diary.rival_days(state, was.site, terms.brand, today)
+      + diary.rival_days(state, was.site, state.rivals_of(terms.brand), today)
       + diary.crowded_days(postings, was.place, terms.spacing)
     rest = Span { from: was.sold.until, until: terms.deadline() }
     rota = Rota(state, was.place.district, rest).with_visit(was.cover)
@@ -52,7 +52,7 @@ fn open_ways(state: State, districts: [Text], missing: Int, window: Span, today:
   for district in districts {
     rota = Rota(state, district, window)
     for (id, site) in state.sites_in(district) {
-      busy = diary.busy_days(state, id, terms.brand, today)
+      busy = diary.busy_days(state, id, state.rivals_of(terms.brand), today)
         + diary.crowded_days(postings, site.place, terms.spacing)
       days = missing.ceil_div(site.audience)
       start = diary.best_start(busy, state.outage_days(id), rota, days, window) else continue
@@ -234,7 +234,7 @@ fn Market.open(self) -> State {
     rate: 1,
   })
 
-  state.postings.put(("pop", 1), posting_on(state, "rival", cola("pop"), 26, 40))
+  state.postings.put(("pop", 1), posting_on(state, "rival", "pop", 26, 40))
   for at, board in @free {
     id = "free-{at}"
     state.sites.put(id, board.site("high-street"))

@@ -1,15 +1,9 @@
 // A posting is one campaign's poster on one board, from when it's booked until it's covered.
+import server/store
 import ./days { Day, Span }
+import ./old_rows { PostingV1 }
 import ./outage { Outages }
 import ./site { Code, DailyAudience, DailyRate, Place }
-
-pub data Brand { name: Code, category: Code }
-
-pub fn Brand.competes_with(self, other: Brand) -> Bool {
-  claim result == (@category == other.category and @name != other.name)
-
-  @name != other.name and @category == other.category
-}
 
 // A job that a crew is booked for.
 pub data Visit { day: Day, crew: Text }
@@ -19,7 +13,7 @@ pub type Stage = booked | up(since: Day) | covered(since: Day, on: Day) | droppe
 
 // The site's figures are copied in, so that a later change to them doesn't alter what was sold.
 pub data Posting {
-  brand: Brand,
+  brand: Code,
   site: Text,
   place: Place,
   audience: DailyAudience,
@@ -30,6 +24,24 @@ pub data Posting {
   stage: Stage = :booked,
   is_replacement: Bool = false,
 } where paste.day <= sold.from and sold.until <= cover.day
+
+pub Posting is store.Row {
+  version = 2
+  fn upgrade(take old: PostingV1) -> Posting {
+    Posting {
+      brand: old.brand.name,
+      site: old.site,
+      place: old.place,
+      audience: old.audience,
+      rate: old.rate,
+      sold: old.sold,
+      paste: old.paste,
+      cover: old.cover,
+      stage: old.stage,
+      is_replacement: old.is_replacement,
+    }
+  }
+}
 
 pub fn Posting.is_up(self) -> Bool { @stage is :up(_) }
 
@@ -92,19 +104,18 @@ pub fn Posting.hold(self) -> Span { Span { from: @paste.day, until: @cover.day }
 // covered, and the day of the crew's visit.
 spec fn Posting.may_be_seen(self, day: Int) -> Bool { @paste.day <= day <= @cover.day }
 
-// Whether two postings would break the rule on rivals if their boards were in sight of each other.
-pub fn Posting.clashes_in_sight(self, other: Posting) -> Bool {
-  claim result
-    == (@brand.competes_with(other.brand)
-      and any day: Int { @may_be_seen(day) and other.may_be_seen(day) })
+// Whether two posters are booked to be seen on the same day, which rivals in sight of each other
+// mustn't be.
+pub fn Posting.shares_a_day(self, other: Posting) -> Bool {
+  claim result == any day: Int { @may_be_seen(day) and other.may_be_seen(day) }
 
-  // No day that one of two rivals has bought is one that the other has bought.
-  claim if not result and @brand.competes_with(other.brand) { not @sold.overlaps(other.sold) }
+  // If they aren't, no day that one has bought is one that the other has bought.
+  claim if not result { not @sold.overlaps(other.sold) }
 
   first = max(@paste.day, other.paste.day)
   are_together = first <= min(@cover.day, other.cover.day)
   prove if are_together { @may_be_seen(first) and other.may_be_seen(first) }
-  are_together and @brand.competes_with(other.brand)
+  are_together
 }
 
 // ## What it costs and delivers

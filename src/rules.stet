@@ -92,13 +92,14 @@ pub fn has_board_to_itself(state: State, key: PostingKey, posting: Posting) -> B
   })
 }
 
-// Whether a posting and those on another board could be in sight of each other, both as they're
-// booked and as they are now. A poster that's covered late is only caught by the second test.
+// Whether two posters are seen at the same time, either as they're booked or as they are now. A
+// poster that's covered late is only caught by the second test.
+fn are_together(a: Posting, b: Posting) -> Bool { a.shares_a_day(b) or (a.is_up() and b.is_up()) }
+
+// Whether a posting and those on another board could be in sight of each other.
 pub fn can_face(state: State, posting: Posting, site: Str) -> Bool {
   not posting.is_open() or state.open_on(site).all(((_, other)) => {
-    are_both_up = posting.is_up() and other.is_up()
-    not posting.clashes_in_sight(other)
-      and not (are_both_up and posting.brand.competes_with(other.brand))
+    not (are_together(posting, other) and state.are_rivals(posting.brand, other.brand))
   })
 }
 

@@ -8,17 +8,15 @@ import ./campaign { Campaign, Terms }
 import ./crew { Crew }
 import ./days { Day, Span, Weekday }
 import ./outage { Outages }
-import ./posting { Brand, Posting, Visit }
+import ./posting { Posting, Visit }
 import ./selection { Want }
 import ./site { Code, Place, Site }
 import ./state { State }
 
-pub fn cola(name: Code) -> Brand { Brand { name, category: "cola" } }
-
 pub fn no_outages() -> Outages { State {}.outages }
 
 // A posting at 100 cents and 1,000 people a day, which is covered `wait` days after it ends.
-pub fn sample_posting(brand: Brand, from: Day, until: Day, wait: Int = 0) -> Posting {
+pub fn sample_posting(brand: Code, from: Day, until: Day, wait: Int = 0) -> Posting {
   Posting {
     brand,
     site: "n1",
@@ -32,15 +30,15 @@ pub fn sample_posting(brand: Brand, from: Day, until: Day, wait: Int = 0) -> Pos
 }
 
 // The same on one of the agency's sites, with that site's figures.
-pub fn posting_on(state: State, site: Str, brand: Brand, from: Day, until: Day) -> Posting {
+pub fn posting_on(state: State, site: Str, brand: Code, from: Day, until: Day) -> Posting {
   Site { place, audience, rate } = state.sites.get(site) else panic("there's no such site")
   Posting { ..sample_posting(brand, from, until), site, place, audience, rate }
 }
 
-// Asks for a fortnight of a cola in the north, with plenty of money.
+// Asks for a fortnight in the north, with plenty of money.
 pub fn sample_terms(brand: Code, start: Day, boards: Int) -> Terms {
   Terms {
-    brand: cola(brand),
+    brand,
     start,
     fortnights: 1,
     stagger_days: 3,
@@ -53,12 +51,16 @@ pub fn sample_terms(brand: Code, start: Day, boards: Int) -> Terms {
 
 // An agency with the sites n1, n2 and so on, 100 meters apart, and a crew that works every day.
 // Each site costs 100 cents a day. n1 has 1,000 people a day, and each of the others 10 fewer.
+// Its brands are the colas fizz and pop, and the car zoom.
 pub fn agency(sites: Int, jobs_per_day: Int = 9) -> State {
   var state = State {}
   for i in 0..sites {
     place = Place { district: "north", road: "high-street", position: 100 * i }
     state.sites.put("n{i + 1}", Site { place, audience: 1_000 - 10 * i, rate: 100 })
   }
+
+  for brand in ["fizz", "pop"] { state.categories.put(brand, "cola") }
+  state.categories.put("zoom", "car")
 
   weekdays = copy Weekday.all[..]
   state.crews.put("van", Crew { foreman: "fred", districts: ["north"], jobs_per_day, weekdays })
@@ -84,10 +86,11 @@ pub fn change<E>(edit state: State, make_edit: fn(edit State) fails E, today: Da
   state = after
 }
 
-// Books a campaign on day 0, under its brand's name, and returns its postings.
+// Books a campaign on day 0, under its brand's name, and returns its postings. A new brand is a
+// cola.
 pub fn booked(edit state: State, terms: Terms) -> List<Posting> {
-  id = terms.brand.name
-  state.categories.put(id, terms.brand.category)
+  id = terms.brand
+  if not state.categories.has(id) { state.categories.put(id, "cola") }
   change(edit state, draft => booking.book(edit draft, id, Campaign { terms, buyer: "ann" }, 0))
   state.postings_of(id)
 }

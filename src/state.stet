@@ -1,6 +1,7 @@
 // The stored data, and the rules that every change to it has to follow.
 import server/saved_state { Tx }
 import server/store
+import ./brand { Brand }
 import ./campaign { Campaign }
 import ./crew { Crew }
 import ./days { Day, Span }
@@ -18,6 +19,12 @@ pub SiteIndexes is store.Indexes<Text, Site> {
   fn add_keys(edit self, _id: Text, site: Site) { @district.add(site.place.district) }
 }
 
+pub data BrandIndexes { category: store.Index<Text> }
+
+pub BrandIndexes is store.Indexes<Text, Code> {
+  fn add_keys(edit self, _brand: Text, category: Code) { @category.add(category) }
+}
+
 pub data CrewIndexes { district: store.Index<Text> }
 
 pub CrewIndexes is store.Indexes<Text, Crew> {
@@ -31,7 +38,7 @@ pub data CampaignIndexes { buyer: store.Index<Text>, brand: store.Index<Text> }
 pub CampaignIndexes is store.Indexes<Text, Campaign> {
   fn add_keys(edit self, _id: Text, campaign: Campaign) {
     @buyer.add(campaign.buyer)
-    @brand.add(campaign.terms.brand.name)
+    @brand.add(campaign.terms.brand)
   }
 }
 
@@ -59,7 +66,8 @@ pub type State {
   pub sites: store.Table<Text, Site, store.InMemory, SiteIndexes> = store.Table(),
   pub sightlines: store.Table<(Text, Text), Sightline> = store.Table(),
   pub losses: store.Table<(Text, Text), Span> = store.Table(),  // by site and id
-  pub categories: store.Table<Text, Code> = store.Table(),      // by brand
+  // by brand
+  pub categories: store.Table<Text, Code, store.InMemory, BrandIndexes> = store.Table(),
   pub crews: store.Table<Text, Crew, store.InMemory, CrewIndexes> = store.Table(),
   pub campaigns: store.Table<Text, Campaign, store.InMemory, CampaignIndexes> = store.Table(),
   pub postings: store.Table<PostingKey, Posting, store.InMemory, PostingIndexes> = store.Table(),
@@ -95,6 +103,31 @@ pub fn State.campaign(self, id: Str) -> Campaign {
 
 pub fn State.posting(self, key: PostingKey) -> Posting {
   @postings.get(key) else panic("postings are never removed")
+}
+
+// This is for the brand of a campaign or a posting.
+pub fn State.brand(self, name: Code) -> Brand {
+  Brand { name, category: @categories.get(name) else panic("a campaign's brand has a category") }
+}
+
+// A brand that had no category would count as everyone's rival, so adding a brand makes no rivals.
+pub spec fn State.may_be_rivals(self, a: Str, b: Str) -> Bool {
+  a != b and match (@categories.row(a), @categories.row(b)) {
+    (some(one), some(other)) => one == other
+    else => true
+  }
+}
+
+pub fn State.are_rivals(self, a: Code, b: Code) -> Bool {
+  claim result == @may_be_rivals(a, b)
+
+  @brand(a).competes_with(@brand(b))
+}
+
+// For a search, which would otherwise look up the brand of every posting that it meets.
+pub fn State.rivals_of(self, name: Code) -> Set<Text> {
+  names = @categories.all_with_key(it => it.category, @brand(name).category).keys()
+  Set.of(names.filter(other => other != name))
 }
 
 // The postings that are up on a board, or are booked to go up on it.
@@ -165,7 +198,7 @@ pub spec fn State.has_rivals_apart(self) -> Bool {
         not (x.stage is :up(_)
           and y.stage is :up(_)
           and @sightlines.has((x.site, y.site))
-          and x.brand.competes_with(y.brand))
+          and @may_be_rivals(x.brand, y.brand))
       }
     }
 }
@@ -424,11 +457,11 @@ pub State is saved_state.Stored {
 
     tx.guard_rule("a posting has its site's place and figures", copies_site and stays_in_place)
 
-    // Rivals are told by a campaign's copy of its brand's category.
-    copies_category = campaigns.all_new_values(
+    // Rivals are told by this table alone.
+    names_a_brand = campaigns.all_new_values(
       before.campaigns,
       campaign => campaign.terms.brand,
-      brand => categories.get(brand.name) == brand.category,
+      brand => categories.has(brand),
     )
 
     keeps_category = categories.all_changes(before.categories, (brand, was, _) => {
@@ -436,7 +469,7 @@ pub State is saved_state.Stored {
     })
 
     kept_category =
-      tx.keeps_rule("a campaign has its brand's category", copies_category and keeps_category)
+      tx.keeps_rule("a campaign's brand has a category", names_a_brand and keeps_category)
     proved require kept_category
 
     is_mutual = sightlines.all_changes(before.sightlines, ((a, b), _, _) => {

@@ -1,15 +1,14 @@
 // These tests break each rule in `State.rules` on purpose. The routes never do, so nothing else
 // would notice if a rule were weakened or removed.
 import ./campaign { Terms }
-import ./posting { Brand, Stage }
-import ./samples { agency, broken_rule, cola, posting_on, sample_posting, sample_terms }
+import ./posting { Stage }
+import ./samples { agency, broken_rule, posting_on, sample_posting, sample_terms }
 import ./selection { Want }
 import ./site { Place }
 
 fn add_campaign(edit state: State, brand: Code, site: Str, start: Int) {
-  state.categories.put(brand, "cola")
   state.campaigns.put(brand, Campaign { terms: sample_terms(brand, start, 1), buyer: "ann" })
-  state.postings.put((brand, 1), posting_on(state, site, cola(brand), start, start + 14))
+  state.postings.put((brand, 1), posting_on(state, site, brand, start, start + 14))
 }
 
 fn join(edit state: State, a: Str, b: Str) {
@@ -77,8 +76,7 @@ test "a poster isn't taken as covered just because its days are cut short" {
 
 test "a posting keeps its brand, its board and its figures" {
   state = with_stage(each(:booked, :up(10), :covered(10, 24)))
-  expect broken_by_editing(state, posting => posting.brand.name = "pop") == rewritten
-  expect broken_by_editing(state, posting => posting.brand.category = "car") == rewritten
+  expect broken_by_editing(state, posting => posting.brand = "pop") == rewritten
   expect broken_by_editing(state, posting => posting.site = "n3") == rewritten
   expect broken_by_editing(state, posting => posting.place.position += 1) == rewritten
   expect broken_by_editing(state, posting => posting.rate += 1) == rewritten
@@ -89,7 +87,7 @@ test "a posting keeps its brand, its board and its figures" {
 test "a posting is never removed, or added with its poster already up" {
   expect broken_by(state => state.postings.remove(("fizz", 1))) == rewritten
 
-  up = Posting { ..sample_posting(cola("fizz"), 24, 30), stage: each(:up(24), :covered(24, 30)) }
+  up = Posting { ..sample_posting("fizz", 24, 30), stage: each(:up(24), :covered(24, 30)) }
   expect broken_by(state => state.add_posting("fizz", up)) == rewritten
 }
 
@@ -109,7 +107,7 @@ const beyond_terms = "a day is sold only within a campaign's terms"
 
 // A replacement for Fizz, on n3. Fizz's last possible day is 40.
 fn replacement(from: Day, until: Day) -> Posting {
-  Posting { ..posting_on(with_fizz(), "n3", cola("fizz"), from, until), is_replacement: true }
+  Posting { ..posting_on(with_fizz(), "n3", "fizz", from, until), is_replacement: true }
 }
 
 fn broken_by_adding(posting: Posting, today: Day = 0) -> Text? {
@@ -129,9 +127,8 @@ test "a replacement is of the campaign's brand, in its districts, and within its
   expect broken_by_adding(fair, today: 10) == beyond_terms
   expect broken_by_adding(replacement(9, 41)) == beyond_terms
   expect broken_by_adding(replacement(10, 42)) == beyond_terms
-  expect broken_by_adding(Posting { ..fair, brand: cola("pop") }) == beyond_terms
-  expect broken_by_adding(Posting { ..fair, brand: Brand { name: "fizz", category: "car" } })
-    == beyond_terms
+  expect broken_by_adding(Posting { ..fair, brand: "pop" }) == beyond_terms
+  expect broken_by_adding(Posting { ..fair, brand: "zoom" }) == beyond_terms
   expect broken_by_adding(Posting { ..fair, place: Place { ..fair.place, district: "south" } })
     == beyond_terms
   expect broken_by(state => state.add_posting("nobody's", fair)) == beyond_terms
@@ -289,7 +286,7 @@ const crews = "a crew is booked only for what it can do"
 test "a crew is booked only for what it can do" {
   expect broken_by(state => {
     add_campaign(edit state, "pop", "n3", 10)
-    state.postings.put(("pop", 2), Posting { ..sample_posting(cola("pop"), 10, 11), site: "n4" })
+    state.postings.put(("pop", 2), Posting { ..sample_posting("pop", 10, 11), site: "n4" })
   }) == crews
 
   expect broken_by(state => {
@@ -331,7 +328,7 @@ test "a new campaign gets what was asked for, and its terms never change" {
     Terms { ..asked, start: 31 },
     Terms { ..asked, start: 26 },
     Terms { ..asked, fortnights: 2 },
-    Terms { ..asked, brand: cola("fizz") },
+    Terms { ..asked, brand: "fizz" },
     Terms { ..asked, wants: [Want { district: "south", boards: 1 }] },
   ] {
     expect broken_by(state => {
@@ -374,13 +371,13 @@ test "a posting has its site's place and figures, and a booked site stays where 
   expect broken_by(state => _ = state.sites.update("n1", site => site.rate = 5)) is none
 }
 
-test "a campaign has its brand's category" {
-  category = "a campaign has its brand's category"
+test "a campaign's brand has a category" {
+  category = "a campaign's brand has a category"
   expect broken_by(state => state.categories.put("fizz", "car")) == category
   expect broken_by(state => state.categories.remove("fizz")) == category
   expect broken_by(state => {
     add_campaign(edit state, "pop", "n3", 10)
-    state.categories.put("pop", "car")
+    state.categories.remove("pop")
   }) == category
 }
 

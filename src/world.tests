@@ -9,7 +9,7 @@ import ./hiding
 import ./inventory
 import ./jobs
 import ./make_good
-import ./posting { Brand, Posting, Visit }
+import ./posting { Posting, Visit }
 import ./routes/views
 import ./samples { agency, change, sample_terms }
 import ./selection { Want }
@@ -157,7 +157,6 @@ fn World.book(edit self, advertiser: Advertiser, area: Area, lead: Few, size: Fe
 
   terms = Terms {
     ..sample_terms(advertiser.name, today + 1 + lead * lead, boards),
-    brand: Brand { name: advertiser.name, category: advertiser.category },
     spacing: 150 * (size / 3),
     budget: wants.sum(want => want.boards) * 14 * if is_tight { 90 } else { 500 },
     wants,
@@ -277,7 +276,7 @@ fn World.work_a_day(edit self, diligence: Diligence) {
 
     expect not @boards.has(job.posting.site)
     Order { advertiser, terms, .. } = @order(job.key.0)
-    expect job.posting.brand.name == advertiser.name
+    expect job.posting.brand == advertiser.name
     expect terms.wants.any(want => want.district == @site(job.posting.site).place.district)
     @boards[job.posting.site] = Poster { key: job.key, advertiser }
     @check_rivals()

@@ -9,7 +9,6 @@ import /src/booking
 import /src/campaign { Budget, Campaign, Fortnights, GraceDays, StaggerDays, Terms }
 import /src/days { SentDate }
 import /src/make_good
-import /src/posting { Brand }
 import /src/selection { BoardCount, max_boards, Want }
 import /src/site { Code, Meters }
 import /src/state { database, State }
@@ -77,9 +76,9 @@ fn quote(planner: Planner, request: Request, form: CampaignForm) -> Response {
 
 fn add_campaign(edit state: State, edit tx: Tx, form: CampaignForm) -> CampaignView {
   access.check_account(tx, "buyer", form.buyer)
-  category = error.check_field("brand", state.categories.get(form.brand), "isn't a known brand")
+  _ = error.check_field("brand", state.categories.get(form.brand), "isn't a known brand")
   terms = Terms {
-    brand: Brand { name: form.brand, category },
+    brand: form.brand,
     start: days.day_of(form.start),
     fortnights: form.fortnights,
     stagger_days: form.stagger_days,

@@ -69,7 +69,7 @@ pub fn summary(state: State, id: Str, campaign: Campaign, today: Day) -> Summary
   bill = campaign.bill(postings, state.outages, today)
   Summary {
     id,
-    brand: campaign.terms.brand.name,
+    brand: campaign.terms.brand,
     buyer: campaign.buyer,
     start: date_of(campaign.terms.start),
     fortnights: campaign.terms.fortnights,

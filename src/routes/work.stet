@@ -36,7 +36,7 @@ fn view(job: Job) -> JobView {
     date: days.date_of(job.task.visit(job.posting).day),
     campaign: job.key.0,
     number: job.key.1,
-    brand: job.posting.brand.name,
+    brand: job.posting.brand,
     site: job.posting.site,
     road: job.posting.place.road,
     position_m: job.posting.place.position,
