@@ -54,12 +54,22 @@ pub fn remove_sightline(edit state: State, a: Str, b: Str) {
   state.sightlines.remove((b, a))
 }
 
-pub fn save_brand(edit state: State, id: Str, category: Code) {
-  if state.categories.get(id) != category and state.campaigns.count_by(it => it.brand, id) > 0 {
-    fail error.conflict("A brand's category is fixed once it has a campaign.", code: "in_use")
-  }
-
+// A corrected category counts at once, in the brand's old campaigns too, so it can make rivals of
+// posters that are already booked. The caller has to discard the State after a failure.
+pub fn save_brand(edit state: State, id: Code, category: Code, today: Day) {
+  was = state.categories.get(id)
+  if was == category { return }
   state.categories.put(id, category)
+  if was is none { return }
+
+  state.drop_lapsed(today)
+  if rules.find_rival_in_sight(state, id) is some((site, other)) {
+    fail error.with_sentence(
+      error.conflict(code: "rivals_in_sight"),
+      `Its poster on {site} would be in sight of a rival's on {rival_site}. Report one as lost, and have it covered.`,
+      [("site", site), ("rival_site", other)],
+    )
+  }
 }
 
 // Jobs after today that the crew can no longer do go to other crews, on the same days.

@@ -1,7 +1,9 @@
 import ./campaign { Terms }
+import ./jobs
 import ./samples { agency, booked, change, refusal, sample_terms }
 import ./selection { Want }
 import ./site { Place }
+import ./stopping
 
 test "a sightline can't be added between rivals, unless their posters never went up" {
   var state = agency(2)
@@ -22,12 +24,57 @@ test "a booked site can be repriced for later campaigns, but can't move" {
   expect refusal(state, draft => save_site(edit draft, "n1", site, 0)) == "in_use"
 }
 
-test "a brand's category is fixed by its first campaign" {
-  var state = agency(1)
-  for category in ["car", "cola"] { save_brand(edit state, "fizz", category) }
+// Fizz has n1 from day 10 until day 24, and the car Zoom has n2, in sight of it, from `start`.
+fn with_fizz_facing_zoom(start: Day) -> State {
+  var state = agency(2)
+  add_sightline(edit state, "n1", "n2", 0)
   _ = booked(edit state, sample_terms("fizz", 10, 1))
-  expect refusal(state, draft => save_brand(edit draft, "fizz", "cola")) == "done"
-  expect refusal(state, draft => save_brand(edit draft, "fizz", "car")) == "in_use"
+  _ = state.sites.update("n2", site => site.audience = 2_000)
+  expect booked(edit state, sample_terms("zoom", start, 1))[0].site == "n2"
+  state
+}
+
+fn making_zoom_a_cola(state: State, today: Day) -> Text {
+  refusal(state, draft => save_brand(edit draft, "zoom", "cola", today))
+}
+
+test "a correction is refused if new rivals are booked in sight, even just on the day of a cover" {
+  expect making_zoom_a_cola(with_fizz_facing_zoom(each(10, 24)), 0) == "rivals_in_sight"
+  expect making_zoom_a_cola(with_fizz_facing_zoom(25), 0) == "done"
+}
+
+test "a brand's own boards may face each other in its new category" {
+  var state = agency(2)
+  add_sightline(edit state, "n1", "n2", 0)
+  _ = booked(edit state, sample_terms("zoom", 10, 2))
+  change(edit state, draft => save_brand(edit draft, "zoom", "cola", 0))
+}
+
+test "a canceled campaign's poster stops a correction until it's covered" {
+  var state = with_fizz_facing_zoom(10)
+  for id in ["fizz", "zoom"] { jobs.paste(edit state, (id, 1), 10) }
+  stopping.cancel(edit state, "zoom", 12)
+  expect making_zoom_a_cola(state, 12) == "rivals_in_sight"
+  jobs.cover(edit state, ("zoom", 1), 12)
+  expect making_zoom_a_cola(state, 12) == "done"
+}
+
+test "an overdue poster stops a correction once the other is up, and else holds up its paste" {
+  var state = with_fizz_facing_zoom(26)
+  jobs.paste(edit state, ("fizz", 1), 10)
+  var both_up = copy state
+  jobs.paste(edit both_up, ("zoom", 1), 26)
+  expect making_zoom_a_cola(both_up, 26) == "rivals_in_sight"
+
+  change(edit state, draft => save_brand(edit draft, "zoom", "cola", 26), today: 26)
+  expect refusal(state, draft => jobs.paste(edit draft, ("zoom", 1), 26)) == "awaiting_cover"
+}
+
+test "a poster whose days went by unpasted stops neither a correction nor its new rival's paste" {
+  var state = with_fizz_facing_zoom(20)
+  expect making_zoom_a_cola(state, 23) == "rivals_in_sight"
+  change(edit state, draft => save_brand(edit draft, "zoom", "cola", 24), today: 24)
+  change(edit state, draft => jobs.paste(edit draft, ("zoom", 1), 24), today: 24)
 }
 
 test "a crew that's cut back hands over tomorrow's jobs, and keeps today's" {

@@ -25,12 +25,13 @@ import ./state { database }
 
 fn add_routes(edit router: http.Router<Text>) {
   accounts.add_routes(edit router)
-  brands.add_routes(edit router)
   sites.add_routes(edit router)
   work.add_routes(edit router)
 
-  // These may search every site in a campaign's districts, or move a year of a crew's jobs.
+  // These may search every site in a campaign's districts, check all of a brand's boards, or move
+  // a year of a crew's jobs.
   router.with(http.Options { cpu: 25s }, group => {
+    brands.add_routes(edit group)
     campaigns.add_routes(edit group)
     crews.add_routes(edit group)
     losses.add_routes(edit group)

@@ -3,6 +3,7 @@
 import ./campaign { Campaign, Terms }
 import ./days { Day, Span }
 import ./posting { Posting, Visit }
+import ./site { Code }
 import ./state { PostingKey, State }
 
 // Whether an edit leaves alone what was sold: the brand, the board, and the board's figures.
@@ -105,6 +106,29 @@ pub fn can_face(state: State, posting: Posting, site: Str) -> Bool {
 
 pub fn can_face_each_other(state: State, a: Str, b: Str) -> Bool {
   state.open_on(a).all(((_, posting)) => can_face(state, posting, b))
+}
+
+// Returns one of a brand's boards, and a rival's that it can't face. A brand can have a year of
+// postings on thousands of boards, so this reads each posting once, and doesn't call `can_face`.
+pub fn find_rival_in_sight(state: State, brand: Code) -> (Text, Text)? {
+  var own = Map<Text, List<Posting>>(), rivals = Map<Text, List<Posting>>()
+  for row in state.postings.all_by(it => it.open) {
+    posting = row.value()
+    if posting.brand == brand {
+      own.get_or_insert(posting.site, []).push(posting)
+    } else if state.are_rivals(brand, posting.brand) {
+      rivals.get_or_insert(posting.site, []).push(posting)
+    }
+  }
+
+  for site, ours in own {
+    for other in state.in_sight_of(site) {
+      theirs = rivals.get(other) else continue
+      if ours.any(a => theirs.any(b => are_together(a, b))) { return (site, other) }
+    }
+  }
+
+  none
 }
 
 pub fn crew_can_make(state: State, posting: Posting, visit: Visit) -> Bool {

@@ -289,7 +289,7 @@ pub State is saved_state.Stored {
 
     tx.guard_rule("a board has one poster at a time", has_own_board)
 
-    // This can be broken by saving a posting, or by adding a sightline.
+    // This can be broken by saving a posting, adding a sightline or correcting a category.
     postings_are_apart = postings.all_new_values(
       before.postings,
       posting => posting,
@@ -302,9 +302,13 @@ pub State is saved_state.Stored {
       new is none or rules.can_face_each_other(after, a, b)
     })
 
+    brands_are_clear = categories.all_changes(before.categories, (brand, was, new) => {
+      was is none or new is none or rules.find_rival_in_sight(after, brand) is none
+    })
+
     tx.guard_rule(
       "rivals are never in sight of each other",
-      postings_are_apart and sightlines_are_clear,
+      postings_are_apart and sightlines_are_clear and brands_are_clear,
     )
 
     // Only a test that breaks a rule on purpose skips the proof.
@@ -464,8 +468,8 @@ pub State is saved_state.Stored {
       brand => categories.has(brand),
     )
 
-    keeps_category = categories.all_changes(before.categories, (brand, was, _) => {
-      was is none or before.campaigns.count_by(it => it.brand, brand) == 0
+    keeps_category = categories.all_changes(before.categories, (brand, _, new) => {
+      new is not none or before.campaigns.count_by(it => it.brand, brand) == 0
     })
 
     kept_category =

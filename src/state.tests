@@ -207,6 +207,15 @@ test "rivals can't be booked in sight of each other, or be joined by a sightline
   expect broken_rule(state, after => join(edit after, "n1", "n3")) == rivals
 }
 
+test "a category can't be corrected to that of a brand in sight" {
+  var state = with_fizz()
+  (start, expected) = each((24, some(rivals)), (25, none))
+  add_campaign(edit state, "zoom", "n2", start)
+  expect broken_rule(state, after => after.categories.put("zoom", "cola")) == expected
+  expect broken_rule(state, after => after.categories.put("fizz", "car")) == expected
+  expect broken_rule(state, after => after.categories.put("zoom", "bank")) is none
+}
+
 test "a rival can't go up in sight of a poster that's covered late" {
   var state = with_fizz()
   add_campaign(edit state, "pop", "n2", 25)
@@ -373,7 +382,7 @@ test "a posting has its site's place and figures, and a booked site stays where 
 
 test "a campaign's brand has a category" {
   category = "a campaign's brand has a category"
-  expect broken_by(state => state.categories.put("fizz", "car")) == category
+  expect broken_by(state => state.categories.put("fizz", "car")) is none
   expect broken_by(state => state.categories.remove("fizz")) == category
   expect broken_by(state => {
     add_campaign(edit state, "pop", "n3", 10)

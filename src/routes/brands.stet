@@ -3,6 +3,7 @@ import json { Json }
 import server/http { Request, Response }
 import server/verbs { Verbs }
 import /src/access { Manager, Planner }
+import /src/days
 import /src/inventory
 import /src/site { Code }
 import /src/state { database }
@@ -25,8 +26,8 @@ fn list(_: Planner, request: Request, wanted: Wanted) -> Listing<BrandView> {
 }
 
 fn save(manager: Manager, request: Request, id: Code, form: BrandForm) -> Response {
-  database.write(request, manager.caller, (state, _) => {
-    inventory.save_brand(edit state, id, form.category)
+  database.write(request, manager.caller, (state, tx) => {
+    inventory.save_brand(edit state, id, form.category, days.today(tx.now))
     http.json_of(200, BrandView { id, category: form.category })
   })
 }
