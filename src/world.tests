@@ -1,6 +1,7 @@
 // Runs a small agency through generated events, a day at a time. The test keeps its own record of
 // what's on each board, and judges the service by that and by the words of NOTES.md.
 import error
+import json
 import ./booking
 import ./campaign { Audience, Campaign, Terms }
 import ./crew { Crew }
@@ -17,13 +18,8 @@ import ./site { Place, Site }
 import ./state { PostingKey, State }
 import ./stopping
 
-table Advertiser | category: Str {
-  fizz           | "cola"
-  pop            | "cola"
-  zoom           | "car"
-}
-
-fn are_rivals(a: Advertiser, b: Advertiser) -> Bool { a != b and a.category == b.category }
+type Advertiser = fizz | pop | zoom
+type Category = cola | car
 
 type Few = Int where 0 <= it <= 5
 type Diligence = on_time | forgets_to_cover | forgets_to_paste
@@ -40,6 +36,7 @@ type Event =
   | withdraw_outage(outage: Few)
   | cancel(campaign: Few)
   | make_good(campaign: Few)
+  | correct(advertiser: Advertiser, category: Category)
   | add_sightline(a: Board, b: Board)
   | change_site(site: Board, rate: Few, audience: Few)
   | change_crew(jobs_per_day: Few, day_off: Few, holiday: Few, serves_south: Bool)
@@ -56,7 +53,8 @@ data Sale { site: Site, from: Int, until: Int }
 type World {
   state: State,
   today: Int = 100,
-  campaigns: List<Order> = [],  // An id is a position here.
+  categories: List<Category> = [:cola, :cola, :car],  // by Advertiser
+  campaigns: List<Order> = [],                        // An id is a position here.
   sales: Map<PostingKey, Sale> = Map(),
   sightlines: List<(Text, Text)> = [],
   boards: Map<Text, Poster> = Map(),           // what's on each board now
@@ -77,8 +75,6 @@ fn new_world() -> World {
     state.sites.put(board.name, Site { place, audience: 1_000 - 10 * at, rate })
   }
 
-  for advertiser in Advertiser.all { state.categories.put(advertiser.name, advertiser.category) }
-
   weekend = Crew { foreman: "sam", districts: ["north"], jobs_per_day: 1, weekdays: [:sat] }
   state.crews.put("weekend", weekend)
   state.crews.put("barrow", Crew { ..weekend, districts: ["south"], weekdays: [:mon, :thu] })
@@ -90,6 +86,10 @@ fn new_world() -> World {
 
 fn World.order(self, id: Str) -> Order { @campaigns[id.to_int() else panic("it's a position")] }
 fn World.site(self, id: Str) -> Site { @state.sites.get(id) else panic("sites are never removed") }
+
+fn World.are_rivals(self, a: Advertiser, b: Advertiser) -> Bool {
+  a != b and @categories[Int(a)] == @categories[Int(b)]
+}
 
 // Returns false if the service refuses. A refusal saves nothing.
 fn World.attempt(edit self, make_edit: fn(edit State) fails error.Error) -> Bool {
@@ -122,6 +122,7 @@ fn World.apply(edit self, event: Event) {
       change(edit @state, draft => make_good.make_good(edit draft, "{at}", today), today)
       made_good.push("{at}")
     }
+    :correct(advertiser, category) => @correct(advertiser, category)
     :add_sightline(a, b) => {
       pair = (Text(a.name), Text(b.name))
       if @attempt(draft => inventory.add_sightline(edit draft, pair.0, pair.1, today)) {
@@ -257,6 +258,34 @@ fn World.withdraw_outage(edit self, at: Int) {
   }
 }
 
+// It's refused just when it would put rivals in sight, and every campaign reads as it did.
+fn World.correct(edit self, advertiser: Advertiser, category: Category) {
+  (before, today) = (copy self, @today)
+  @categories[Int(advertiser)] = category
+  is_done = @attempt(draft => {
+    inventory.save_brand(edit draft, advertiser.name, category.name, today)
+  })
+
+  expect is_done == not @has_rivals_in_sight()
+  if not is_done { @categories = before.categories }
+  for (id, campaign) in before.state.campaigns.all().to_list() {
+    expect json.encode(views.in_full(@state, id, @state.campaign(id), today))
+      == json.encode(views.in_full(before.state, id, campaign, today))
+  }
+}
+
+// Whether rivals in sight of each other are both up, or are booked to be seen on the same day.
+fn World.has_rivals_in_sight(self) -> Bool {
+  rows = @live_rows().filter(row => row.1.stage is not :covered(_, _))
+  rows.any(((key, one)) => rows.any(((other_key, other)) => {
+    are_both_up = @boards.get(one.site)?.key == key and @boards.get(other.site)?.key == other_key
+    share_a_day = one.paste.day <= other.cover.day and other.paste.day <= one.cover.day
+    @sightlines.has((one.site, other.site))
+      and @are_rivals(@order(key.0).advertiser, @order(other_key.0).advertiser)
+      and (are_both_up or share_a_day)
+  }))
+}
+
 fn World.work_a_day(edit self, diligence: Diligence) {
   today = @today
   if diligence is not :on_time { @was_late = true }
@@ -309,7 +338,7 @@ fn World.check(self) {
 fn World.check_rivals(self) {
   for (a, b) in @sightlines {
     (one, other) = (@boards.get(a) else continue, @boards.get(b) else continue)
-    expect not are_rivals(one.advertiser, other.advertiser)
+    expect not @are_rivals(one.advertiser, other.advertiser)
   }
 }
 
@@ -420,7 +449,7 @@ fn World.is_free(self, rows: [(PostingKey, Posting)], id: Str, site: Str, day: I
 
     is_in_sight = @sightlines.has((site, other.site)) or @sightlines.has((other.site, site))
     not (is_in_sight
-      and are_rivals(advertiser, @order(key.0).advertiser)
+      and @are_rivals(advertiser, @order(key.0).advertiser)
       and from - 1 <= day <= until)
   })
 }
@@ -498,6 +527,26 @@ test "outages on booked boards are made good, and what isn't needed is given bac
   }
 
   for at in 0..min(world.hidden.size, 6) { world.apply(:withdraw_outage(at)) }
+}
+
+// Few corrections at random would meet another brand's poster in sight.
+type Filing = correct(Advertiser, Category) | book(Advertiser, lead: Few) | other(Event)
+type Filings = List<Filing> where it.size <= 20
+
+test "among boards that all face each other, only the latest categories count" (filings: Filings) {
+  var world = new_world()
+  for board in [Board.n4, :n5, :n6] { _ = world.lose(board.name, 1, 999) }
+  world.apply(:add_sightline(:n1, :n3))
+  for advertiser in [Advertiser.fizz, :zoom] { world.apply(:book(advertiser, :north, 0, 0, false)) }
+  for at, filing in filings {
+    world.apply(match filing {
+      :correct(advertiser, category) => :correct(advertiser, category)
+      :book(advertiser, lead) => :book(advertiser, :north, lead, 0, false)
+      :other(event) => event
+    })
+
+    world.apply(:work(1, Diligence.all[at / 7]))
+  }
 }
 
 // Missed days are only taken off a stored posting when something next looks at it.
