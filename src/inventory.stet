@@ -57,6 +57,19 @@ pub fn remove_sightline(edit state: State, a: Str, b: Str) {
 // A corrected category counts at once, in the brand's old campaigns too, so it can make rivals of
 // posters that are already booked. The caller has to discard the State after a failure.
 pub fn save_brand(edit state: State, id: Code, category: Code, today: Day) {
+  claim if succeeds { state.categories.row(id) == category }
+  claim state.categories.differs_only_at((old state).categories, id)
+  claim if succeeds and (old state).has_rivals_apart() { state.has_rivals_apart() }
+
+  // Nobody's boards, days, bill or audience change.
+  claim identical(state, State {
+    ..old state,
+    categories: state.categories,
+    postings: state.postings,
+  })
+
+  claim state.is_replan_of(old state, today) and state.shows_same_postings(old state, today)
+
   was = state.categories.get(id)
   if was == category { return }
   state.categories.put(id, category)

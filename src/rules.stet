@@ -109,10 +109,79 @@ pub fn can_face_each_other(state: State, a: Str, b: Str) -> Bool {
 }
 
 // Returns one of a brand's boards, and a rival's that it can't face. A brand can have a year of
-// postings on thousands of boards, so this reads each posting once, and doesn't call `can_face`.
+// postings on thousands of boards, so this doesn't read a board again for each that it faces.
 pub fn find_rival_in_sight(state: State, brand: Code) -> (Text, Text)? {
-  var own = Map<Text, List<Posting>>(), rivals = Map<Text, List<Posting>>()
+  claim if result is none {
+    every one: PostingKey, other: PostingKey {
+      if state.postings.row(one) is some(x) and state.postings.row(other) is some(y) {
+        not (x.brand == brand
+          and state.may_be_rivals(brand, y.brand)
+          and state.sightlines.has((x.site, y.site))
+          and x.is_open()
+          and y.is_open()
+          and are_together(x, y))
+      }
+    }
+  }
+
+  (own, rivals) = own_and_rivals(state, brand)
+  for site, ours in own {
+    invariant every done: Text {
+      if not _rest.has(done) and own.get(done) is some(checked) {
+        is_clear(state, done, checked, rivals)
+      }
+    }
+
+    if find_facing(state, site, ours, rivals) is some(other) { return (site, other) }
+  }
+
+  none
+}
+
+type BySite = Map<Text, List<Posting>>
+
+// No board in sight of `site` has one of `rivals` at the same time as it has one of `ours`.
+spec fn is_clear(state: State, site: Str, ours: [Posting], rivals: BySite) -> Bool {
+  every other: Text {
+    if state.sightlines.has((site, other)) and rivals.get(other) is some(theirs) {
+      every a in ours {
+        every b in theirs { not are_together(a, b) }
+      }
+    }
+  }
+}
+
+fn find_facing(state: State, site: Str, ours: [Posting], rivals: BySite) -> Text? {
+  claim if result is none { is_clear(state, site, ours, rivals) }
+
+  state.in_sight_of(site).first_where(other => {
+    rivals.get(other) is some(theirs) and ours.any(a => theirs.any(b => are_together(a, b)))
+  })
+}
+
+spec fn is_listed(by_site: BySite, posting: Posting) -> Bool {
+  by_site.get(posting.site) is some(found) and found.has(posting)
+}
+
+// The open postings of a brand, and those of its rivals.
+fn own_and_rivals(state: State, brand: Code) -> (BySite, BySite) {
+  claim every key: PostingKey {
+    if state.postings.row(key) is some(each) and each.is_open() {
+      (if each.brand == brand { is_listed(result.0, each) })
+        and if state.may_be_rivals(brand, each.brand) { is_listed(result.1, each) }
+    }
+  }
+
+  var own: BySite = Map(), rivals: BySite = Map()
   for row in state.postings.all_by(it => it.open) {
+    invariant every key: PostingKey {
+      if state.postings.row(key) is some(each) and each.is_open() {
+        _rest.rows_left().get(key) == each
+          or ((if each.brand == brand { is_listed(own, each) })
+            and if state.may_be_rivals(brand, each.brand) { is_listed(rivals, each) })
+      }
+    }
+
     posting = row.value()
     if posting.brand == brand {
       own.get_or_insert(posting.site, []).push(posting)
@@ -121,14 +190,7 @@ pub fn find_rival_in_sight(state: State, brand: Code) -> (Text, Text)? {
     }
   }
 
-  for site, ours in own {
-    for other in state.in_sight_of(site) {
-      theirs = rivals.get(other) else continue
-      if ours.any(a => theirs.any(b => are_together(a, b))) { return (site, other) }
-    }
-  }
-
-  none
+  (own, rivals)
 }
 
 pub fn crew_can_make(state: State, posting: Posting, visit: Visit) -> Bool {

@@ -145,6 +145,7 @@ pub fn State.open_on(self, site: Str) -> List<(PostingKey, Posting)> {
 // board, a view and a crew's job, so call this before looking for any of those.
 pub fn State.drop_lapsed(edit self, today: Day) {
   claim @is_replan_of(old self, today)
+  claim @shows_same_postings(old self, today)
 
   for key in @postings.all_by(it => it.unpasted).through(today).keys() { _ = @catch_up(key, today) }
 }
@@ -244,6 +245,13 @@ pub spec fn State.sells_fairly(self, before: State, today: Day, booking: Str?) -
 // What any change to campaigns that are already booked keeps to, unless it's a crew's report.
 pub spec fn State.is_replan_of(self, before: State, today: Day) -> Bool {
   @sells_fairly(before, today, booking: none)
+}
+
+// Buyers are shown each posting just as they would have been in `before`.
+pub spec fn State.shows_same_postings(self, before: State, today: Day) -> Bool {
+  every key: PostingKey {
+    @postings.row(key)?.as_of(today) == before.postings.row(key)?.as_of(today)
+  }
 }
 
 // Since `before`, posters have been pasted or covered, and nothing else has happened.
@@ -475,6 +483,17 @@ pub State is saved_state.Stored {
     kept_category =
       tx.keeps_rule("a campaign's brand has a category", names_a_brand and keeps_category)
     proved require kept_category
+
+    // A lapsed poster may be stored as dropped, which is how its buyer was already shown it.
+    keeps_bookings = categories.all_changes(before.categories, (_, was, _) => was is none)
+      or (campaigns.all_changes(before.campaigns, (_, _, _) => false)
+        and outages.all_changes(before.outages, (_, _, _) => false)
+        and postings.all_changes(before.postings, (_, was, new) => {
+          was?.as_of(today) == new?.as_of(today)
+        }))
+
+    kept_bookings = tx.keeps_rule("correcting a category changes no campaign", keeps_bookings)
+    proved require kept_bookings
 
     is_mutual = sightlines.all_changes(before.sightlines, ((a, b), _, _) => {
       sightlines.has((a, b)) == sightlines.has((b, a))

@@ -390,6 +390,28 @@ test "a campaign's brand has a category" {
   }) == category
 }
 
+fn broken_by_correcting(make_edit: fn(edit State), today: Day = 0) -> Text? {
+  broken_rule(with_fizz(), after => {
+    after.categories.put("fizz", "car")
+    make_edit(edit after)
+  }, today)
+}
+
+test "correcting a category changes no campaign" {
+  unchanged = "correcting a category changes no campaign"
+  expect broken_by_correcting(state => end_n1(edit state, 23)) == unchanged
+  expect broken_by_correcting(state => state.add_posting("fizz", replacement(30, 31))) == unchanged
+  expect broken_by_correcting(state => {
+    _ = state.campaigns.update("fizz", campaign => campaign.buyer = "bo")
+  }) == unchanged
+
+  expect broken_by_correcting(state => state.outages.put(("n1", "a"), Span { from: 11, until: 12 }))
+    == unchanged
+
+  expect broken_by_correcting(state => state.drop_lapsed(24), today: 23) == unchanged
+  expect broken_by_correcting(state => state.drop_lapsed(24), today: 24) is none
+}
+
 test "a sightline goes both ways" {
   expect broken_by(state => state.sightlines.remove(("n1", "n2"))) == "a sightline goes both ways"
 }
