@@ -107,6 +107,10 @@ def main():
         restored = call("GET", f"/campaigns/{campaign['id']}")
         assert all(restored[field] == campaign[field] for field in ["price_cents", "audience"])
 
+        for category in ["corrected", "category-0"]:
+            call("PUT", "/brands/b0", {"category": category}, timed_as="correction")
+            assert call("GET", f"/campaigns/{campaign['id']}") == restored
+
         # The first site is lost by a campaign in most fortnights, and the second for a whole year.
         for site in [first["site"], campaign["postings"][0]["site"]]:
             loss = call("POST", f"/sites/{site}/losses", {"first_day": str(START)}, 201, "loss")
