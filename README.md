@@ -36,7 +36,7 @@ A **manager** can do everything, and a **planner** all but the first group. A **
 | | `DELETE /people/:id` | Shuts an account out |
 | | `PUT /sites/:id` | `district`, `road`, `position_m`, `daily_audience`, `daily_rate_cents` |
 | | `PUT`, `DELETE /sites/:id/sightlines/:other` | Says whether two boards can be seen together |
-| | `PUT /brands/:id` | `category` |
+| | `PUT /brands/:id` | `category`. Adds a brand, or corrects its category in all its campaigns. A correction that would put rivals in sight of each other gets 409 `rivals_in_sight`, with the brand's `site` and the `rival_site` |
 | | `PUT /crews/:id` | `foreman`, `districts`, `jobs_per_day`, `weekdays` = mon to fri, `days_off` = [] |
 | Planner | `GET /people`, `/sites`, `/brands`, `/crews`, `/losses`, `/outages` | |
 | | `POST /campaigns` | `brand`, `buyer`, `start`, `fortnights`, `budget_cents`, `districts` (each a `district` and its `boards`), `spacing_m` = 300, `stagger_days` = 3, `grace_days` = 14 |
@@ -68,9 +68,10 @@ A **manager** can do everything, and a **planner** all but the first group. A **
 The service knows what's on a board only from the crews' reports, and all of this rests on those. The proofs also trust the store and the machine's clock. They say what each change keeps true, so they don't vouch for rows that another version saved.
 
 **Proved for every route,** including any that's added later
-- Two rivals' posters are never up on boards that are recorded as in sight of each other, and two posters are never up on one board. A poster counts until it's covered, however late that is.
+- Two rivals' posters are never up on boards that are recorded as in sight of each other, and two posters are never up on one board. A poster counts until it's covered, however late that is, and rivals are told by the categories that their brands have now.
 - A poster that's up stays up until it's covered. A paste or a cover is dated the day that it's reported, and is never a side effect of another change. A posting is never removed, and its reported days, brand, site, rate and audience never change.
-- A campaign's budget and other terms never change. Its category is its brand's, which is then fixed.
+- A campaign's budget and other terms never change. Its brand always has a category, which is stored in just one place.
+- Correcting a category changes no campaign, no outage, and no posting as its buyer is shown it. So it changes nobody's boards, days, bill or audience.
 - Every posting, including a replacement, is of its campaign's brand, and is recorded as in one of its districts. No day is sold that has already begun, or is before the campaign's start or after its days of grace.
 - A canceled campaign stops at once, stays canceled, and gains no days.
 - The promised audience never changes, and a poster that's pasted late or dropped gives up the days that it missed.
@@ -81,7 +82,7 @@ The service knows what's on a board only from the crews' reports, and all of thi
 - A buyer's list has only their own campaigns, and they can open each of their own. Asking for someone else's gets just the refusal that it would if there were no campaigns.
 
 **Checked on every change,** which is refused if it breaks one
-- Bookings don't overlap on a board, and rivals aren't booked in sight of each other, counting the days until their covers.
+- Bookings don't overlap on a board, and rivals aren't booked in sight of each other, counting the days until their covers. That holds after a correction too.
 - A lost day isn't sold, and a campaign's boards are spaced as was asked.
 - A booking has no day in an outage. A replacement doesn't begin or end in one, and extra days don't end in one.
 - Reporting an outage takes no sold day. Withdrawing one books nothing, takes no day that has begun or that was first booked, and leaves no campaign that gives days back with more audience missing.
@@ -95,7 +96,8 @@ The service knows what's on a board only from the crews' reports, and all of thi
 - That a make-good takes the first choice or the cheapest way for each missing person, and that it doesn't leave a buyer short when one way in their district, from the loss on, would make it all up. It's compared with a slow version that finds every way afresh, on small agencies, after losses and outages.
 - That a lost audience is made up whenever there's room, however late the loss is reported. A simulated agency with two districts goes through losses, outages, cancellations, holidays and late crews. It checks every bill and audience against its own record of the boards, and looks for a free day whenever any is still missing.
 - That an outage names the right campaigns, that `days_out` is right, and that a withdrawal gives back all that it can, from the highest number down, and frees the crews.
+- That a correction is refused only when it would put rivals in sight, and that later bookings and make-goods aren't held back by the old category. The simulated agency corrects its brands too.
 - That a buyer's list leaves none of their own out, and that nothing else, such as its cursor, gives another's campaign away. The server is played with and without one, and an outsider's replies are compared.
 - That only a crew's foreman or a planner can see or report its jobs, and that a planner can't use a manager's routes.
 - That a crash or a retry neither loses nor doubles a booking.
-- Speed. With 20,000 sites in one district and 156,000 postings, a booking of 500 boards took up to 1 s, and a loss that hit a year of campaigns 2 s. One for which each of them had to try every site took up to 3 s (slow/big_loss.py), or 14 s with 100 sightlines for each site, and giving one campaign 19,999 replacements up to 8 s. Other writes wait meanwhile. A request that needs over 25 s gets 422 `over_cpu` and saves nothing. A loss could need that if thousands of free sites are in sight of rivals, and can then be reported a few months at a time. So could one that takes many thousands of replacements and fills up hundreds of crews. An outage takes about as long as a loss, and withdrawing one that had 19,999 replacements took under 2 s with 20 crews.
+- Speed. With 20,000 sites in one district and 156,000 postings, a booking of 500 boards took up to 1 s, and a loss that hit a year of campaigns 2 s. One for which each of them had to try every site took up to 3 s (slow/big_loss.py), or 14 s with 100 sightlines for each site, and giving one campaign 19,999 replacements up to 8 s. Other writes wait meanwhile. A request that needs over 25 s gets 422 `over_cpu` and saves nothing. A loss could need that if thousands of free sites are in sight of rivals, and can then be reported a few months at a time. So could one that takes many thousands of replacements and fills up hundreds of crews. An outage takes about as long as a loss, and withdrawing one that had 19,999 replacements took under 2 s with 20 crews. Correcting a category took under 2 s with 520,000 postings (slow/big_correction.py), and under 1 s with 156,000 and 100 sightlines for each site.
