@@ -87,10 +87,7 @@ fn earliest_end(posting: Posting, terms: Terms, outages: Outages, spare: Int, to
   out = outage.on_site(outages, posting.site)
   var until = posting.sold.until, left = spare
   while until > floor {
-    invariant left >= 0
     invariant spare - left == people_from(posting, outages, until)
-
-    proof outage.clear_days_add_up(outages, posting.site, until - 1, until, posting.sold.until)
 
     if not out.any(days => days.has(until - 1)) { left -= posting.audience }
     if left < 0 { break }

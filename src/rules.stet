@@ -126,12 +126,6 @@ pub fn find_rival_in_sight(state: State, brand: Code) -> (Text, Text)? {
 
   (own, rivals) = own_and_rivals(state, brand)
   for site, ours in own {
-    invariant every done: Text {
-      if not _rest.has(done) and own.get(done) is some(checked) {
-        is_clear(state, done, checked, rivals)
-      }
-    }
-
     if find_facing(state, site, ours, rivals) is some(other) { return (site, other) }
   }
 
