@@ -89,6 +89,9 @@ fn earliest_end(posting: Posting, terms: Terms, outages: Outages, spare: Int, to
   while until > floor {
     invariant spare - left == people_from(posting, outages, until)
 
+    // Giving back one more day adds just that day's people.
+    proof outage.clear_days_add_up(outages, posting.site, until - 1, until, posting.sold.until)
+
     if not out.any(days => days.has(until - 1)) { left -= posting.audience }
     if left < 0 { break }
     until -= 1
