@@ -69,19 +69,20 @@ The service knows what's on a board only from the crews' reports, and all of thi
 
 **Proved for every route,** including any that's added later
 - Two rivals' posters are never up on boards that are recorded as in sight of each other, and two posters are never up on one board. A poster counts until it's covered, however late that is, and rivals are told by the categories that their brands have now.
-- A poster that's up stays up until it's covered. A paste or a cover is dated the day that it's reported, and is never a side effect of another change. A posting is never removed, and its reported days, brand, site, rate and audience never change.
-- A campaign's budget and other terms never change. Its brand always has a category, which is stored in just one place.
-- Correcting a category changes no campaign, no outage, and no posting as its buyer is shown it. So it changes nobody's boards, days, bill or audience.
+- A poster that's up stays up until it's covered. A paste or a cover is dated the day that it's reported, and is never a side effect of another change. Those dates never change.
+- A *posting*, which is one campaign's poster on one board, is never removed. Its brand, site, rate and daily audience never change.
+- A campaign's budget and other terms never change. Its brand always has just one category.
+- At the moment that a category is corrected, nobody's boards, days, bill or audience change. It can still cost a buyer days afterward, if their paste has to wait for a new rival's overdue poster to be covered.
 - Every posting, including a replacement, is of its campaign's brand, and is recorded as in one of its districts. No day is sold that has already begun, or is before the campaign's start or after its days of grace.
-- A canceled campaign stops at once, stays canceled, and gains no days.
+- A canceled campaign has no days from the day that it's canceled, and never gains any. It stays canceled. Its posters stay up until they're covered.
 - The promised audience never changes, and a poster that's pasted late or dropped gives up the days that it missed.
 
-**Proved of what a buyer is shown.** That the handlers pass on the right caller and date, and send the result as JSON, is only tested. So is the campaign that a write shows in its reply.
-- A posting is charged its rate for exactly those of its sold days that are over, on which it was up, and that are in no outage. The bill is the sum of those for the campaign's stored postings, or the budget if that's less. The price never goes over the budget either.
-- The promised audience is a whole run on the boards that were first booked. The expected audience counts only sold days on which a poster was up or still can be, and that are in no outage. Nor does the price count any other. Unless the campaign is canceled, any shortfall is shown as missing.
+**Proved of what a buyer is shown.** This covers a campaign's totals, and who can read them. The sites, dates and stages that are listed for its postings are only tested. So are the campaign that a write shows in its reply, and that the routes pass on the right caller and date and send the result as JSON.
+- A posting is charged its rate for each of its sold days that's over, if its poster was up and the day is in no outage, and for no other day. The bill is the sum of those charges, or the budget if that's less. The price never goes over the budget either. That a loss or a cancellation leaves the earlier days sold, and so on the bill, is only tested.
+- The promised audience is a whole run on the boards that were first booked. The expected audience and the price count only the sold days on which a poster was up or still can be, and that are in no outage. Unless the campaign is canceled, any shortfall is shown as missing.
 - A buyer's list has only their own campaigns, and they can open each of their own. Asking for someone else's gets just the refusal that it would if there were no campaigns.
 
-**Checked on every change,** which is refused if it breaks one
+**Checked on every change.** One that would break any of these gets 500, and nothing is saved. That no valid request is refused in this way isn't proved.
 - Bookings don't overlap on a board, and rivals aren't booked in sight of each other, counting the days until their covers. That holds after a correction too.
 - A lost day isn't sold, and a campaign's boards are spaced as was asked.
 - A booking has no day in an outage. A replacement doesn't begin or end in one, and extra days don't end in one.
