@@ -82,7 +82,7 @@ The service knows what's on a board only from the crews' reports, and all of thi
 - The promised audience is a whole run on the boards that were first booked. The expected audience and the price count only the sold days on which a poster was up or still can be, and that are in no outage. Unless the campaign is canceled, any shortfall is shown as missing.
 - A buyer's list has only their own campaigns, and they can open each of their own. Asking for someone else's gets just the refusal that it would if there were no campaigns.
 
-**Checked on every change.** One that would break any of these gets 500, and nothing is saved. That no valid request is refused in this way isn't proved.
+**Checked on every change.** One that would break any of these is refused, and nothing is saved. So if a search makes a mistake, a valid request can get 500.
 - Bookings don't overlap on a board, and rivals aren't booked in sight of each other, counting the days until their covers. That holds after a correction too.
 - A lost day isn't sold, and a campaign's boards are spaced as was asked.
 - A booking has no day in an outage. A replacement doesn't begin or end in one, and extra days don't end in one.
