@@ -50,3 +50,79 @@ README.md or NOTES.md names each of these, unless it says otherwise. Each was tr
 - Strangers, other buyers, planners and a shut-out account on routes that aren't theirs. A booking repeated with its idempotency key across a kill. Eight bookings at once for one board.
 - Bad dates, cursors, posting numbers and field names, and a year's campaign from the last day of 2999.
 - Data written by the build from before corrections, and then corrected. The largest sizes in test/largest.py.
+
+## 9 January 2027, a second review, at c9becc3
+
+The code is the same as above. Six more bugs were found, and all show in the built program. They're numbered on from the first review's, and use its dates, notation and defaults. Bugs 3, 4 and 6 need only a few sites, and the others need very large input.
+
+### Bug 3. With money to spare, a booking across a border gets under a quarter of the audience that it could
+
+**Input:** One road has a (1,900, 100) at 0 m and b (2,000, 90) at 900 m in north, and c (9,000, 100) at 1,000 m and d (500, 100) at 2,000 m in south. The crew serves both. Ask for one board in north and one in south, in that order, from 5 March.
+
+**Right answer:** a and c, which reach 152,600 for 2,800. The same request with south listed first gets just that. NOTES.md says that the search aims for the largest audience, and may miss the very best set only when money is tight. The only gap that it or README.md gives for a border is a refusal.
+
+**What it did:** 201 with b and d, which reach 35,000 for 2,660, and no warning. A budget of 100,000,000 makes no difference. With ample money, 38 of 604 random quotes for two districts that shared roads missed the best set.
+
+### Bug 4. A make-good leaves a buyer short, though a free site would make it all up
+
+**Input**
+1. The crew does 1 job a day, Monday to Friday. Add a (1,000, 100), and book it from Wednesday 7 March.
+2. On one road, add b (1,000, 100) at 0 m and c (500, 50) at 200 m.
+3. Report b lost from 1 to 11 March and from 19 March, and c lost from 14 March.
+4. Report a lost from 12 March, so that 9,000 are missing.
+
+**Right answer:** b from 13 to 18 March, and c from 8 to 12 March with its cover on the 14th. Nobody is then missing (rule 4 in NOTES.md), and b and c share no sold day. c would await its cover while b runs, which the program allows elsewhere: it will book a replacement 200 m from one of the campaign's posters that's awaiting its cover.
+
+**What it did:** b runs from 13 to 18 March, but c on 8 March alone, and 2,500 are missing. A planner's make-good adds nothing. A buyer was left short in this way in 95 of 1,600 random small agencies, which had few crews.
+
+### Bug 5. A loss in a campaign with many districts can get 413, and can't be recorded
+
+**Input:** Add 200 districts, district-0 to district-199, with one site (1,000, 100) in each. Add 200 crews that each serve them all. Book one board in each district from 5 March, with a budget of 1,000,000. Report the first site lost from 5 March.
+
+**Right answer:** 201, as it is with 150 crews. All of this is within the limits in NOTES.md, and README.md warns only of a limit on time.
+
+**What it did:** 413 `over_memory`, and again after a restart. The buyer keeps the lost board at its full price with nobody shown missing, and it's sold again to the next request, from 9 April. An outage from 5 March to 31 December gets 413 too. So does a loss with 100 districts and 700 crews, in a campaign with no stagger and no grace.
+
+### Bug 6. A request in one district is refused, though both boards and the crew are free
+
+This is like bug 2, but needs no loss and no stagger, so try it again once that's mended.
+
+**Input:** The crew does 2 jobs a day. Put fizz in cola and zoom in car. Add a (800, 80), and book zoom from 19 March. Add b (1,000, 100), and ask for 2 boards for fizz from 5 March, with `stagger_days` 0.
+
+**Right answer:** 201, with both from 5 to 18 March, a covered on the 19th and b on the 20th. The same request gets just that if b's audience is 700. A request that could be filled may be refused only between districts.
+
+**What it did:** 409 `too_few_sites`.
+
+### Bug 7. A large booking takes dearer boards, when cheaper ones with the same audience are free
+
+**Input:** The crew does 1,000 jobs a day. Add s0000 to s0999, each with an audience of 90,000. The even ones cost 5,000, and the odd ones 5,100. Ask for a quote for 500 boards for 26 fortnights, with a budget of 10,000,000,000.
+
+**Right answer:** The 500 even ones, for 910,000,000, which is what a budget of just that gets. No written rule settles a tie, but nobody would want to pay more for the same audience, and a quote for 2 boards does take the cheaper ones.
+
+**What it did:** It took 157 of the dearer ones, for 915,714,800. Smaller differences showed with 20 boards.
+
+### Bug 8. A loss panics at the largest figures that a site may have
+
+No real board has these figures, but they're accepted.
+
+**Input:** Add a, b and c, each (100,000,000, 100), and book all three from 5 March for 26 fortnights, with a budget of 1,000,000. Add z (1, 100,000,000). Report a, b and c lost from 5 March, in turn.
+
+**Right answer:** 201 each time, with the rest of the audience shown as missing.
+
+**What it did:** The third gets 500 `unsure` from a panic, again on a retry, and isn't saved.
+
+### For the owner to decide
+
+These weren't in the first review. README.md or NOTES.md names each, unless it says otherwise. Each was tried, and could hurt a user.
+- **A way is never made longer to reach a crew, so a shorter outage can leave a buyer worse off.** The crew works Monday to Friday, and is off from 20 to 29 March. a (1,000, 100) is booked from 5 March, with `grace_days` 7. An outage from 14 to 18 March is all made up by extra days. One from 16 to 18 March gets none, and 3,000 stay missing. Does rule 4 allow that?
+- **A shared crew can refuse a request for the order of its districts.** Each crew does 1 job a day. x serves n and s, y serves n and e, and z serves s and e on Sundays alone. With no stagger, one board in n and one in s gets `no_crew`, and the same with s first is filled.
+- **A tight budget can miss the best set.** a (9,000, 200) and b (3,000, 100) are 200 m apart, and c (1,000, 200) and d (9,000, 500) are on other roads. Two boards for 8,400 get a and c, which reach 140,000, where b and d reach 168,000. In one district, that was 2 of 1,004 random quotes.
+- **One board can be replaced by hundreds, to save next to nothing.** a (100,000, 1,000) is booked with a budget of 14,000, and lost. One site of (100,000, 1,001) is free, and 200 of (200, 2). The campaign gets 201 replacements and 402 cents are waived, where the one large site would have needed one paste, and 14 waived.
+- **Cutting back a very busy crew can run out of time.** With 4,000 sites, and 78,000 postings on one crew, it took 18 s with 10 sightlines for each site, while other writes wait. With 40 it got 422 `over_cpu`. README.md gives the limit, but no figure for this.
+- **A shut-out foreman's crew is still given new jobs,** which only a planner can then see. The crew can't be cut back without naming another foreman. Nor is there a way to let an account back in, reset its password, or use its name again. Neither file says so.
+
+### What else was tried, with nothing found
+- 1,600 random agencies of up to 90 steps, over HTTP, with up to three districts that share roads and crews, crews that work few weekdays or take holidays, and runs of up to three fortnights. An independent model checked bills, each withdrawal's days given back, each handover's refusal, crews' job lists, and that a quote matches its booking. None got a 500. In half, days went by, on a scratch copy whose only change shifts today's date.
+- Two managers shutting each other out at once. Odd names and passwords, and sessions after a new password, a logout and a restart. A 500-board booking repeated under a key that a quote had used.
+- Every list, read to its end at three page sizes. The 101st sightline. Odd numbers and repeated fields in JSON. The first day that can be booked, in three time zones.
+- Data from the first build that landed, and going back to that build, which is refused. A journal that's cut short or has a bit changed, a data folder reached through a link, and a second server on the same data.
