@@ -1,4 +1,5 @@
 import server/scenarios { day, kill, start, wait }
+import /src/march { Order }
 import /src/scenes { campaign_form, logged_in, open_agency, site_form, with_server }
 
 with scenarios
@@ -89,5 +90,34 @@ test "of two attempts at a make-good, only the one that's kept is saved" {
     expect seen.int_at("postings.size") == 2 and seen.text_at("postings.1.site") == "n3"
     expect seen.int_at("audience.missing") == 0
     expect boss.get("/crews/van/jobs?date=2027-03-16").int_at("jobs.size") == 1
+  })
+}
+
+test "a loss or an outage that hits two campaigns makes each good as far as there's room" {
+  is_outage = each(false, true)
+  with_server(() => {
+    agency = march.open_agency()
+    agency.add_site("a", 10_000, 100)
+    paths = [
+      agency.book(Order { stagger: 0 }),
+      agency.book(Order { brand: "zoom", start: 19, stagger: 0, spacing: 0 }),
+    ]
+
+    for (id, rate, position, first_lost) in [
+      ("w", 10, 0, 20),
+      ("y", 11, 200, 1),
+      ("x", 12, 400, 1),
+    ] {
+      agency.add_site(id, 100, rate, position)
+      agency.lose(id, first_lost, 20)
+    }
+
+    if is_outage { agency.hide("a", 5, 306) } else { agency.lose("a", 5) }
+    (fizz, zoom) = (agency.boss.get(paths[0]), agency.boss.get(paths[1]))
+    expect march.runs(fizz).trim_prefix("a 03-05 to 03-18, ")
+      == "w 03-05 to 03-19, w 03-21 to 04-01, x 03-21 to 04-01"
+    expect march.runs(zoom).trim_prefix("a 03-19 to 04-01, ")
+      == "w 04-02 to 04-15, x 04-02 to 04-15, y 03-21 to 04-15"
+    expect fizz.int_at("audience.missing") == 136_100 and zoom.int_at("audience.missing") == 134_600
   })
 }
