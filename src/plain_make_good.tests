@@ -1,5 +1,6 @@
 // Compares make-goods with a slow version of the rules in NOTES.md, which finds every way afresh
 // before it takes one. It leaves a board's free days to diary.stet, which has a model of its own.
+import random
 import ./campaign { Terms }
 import ./days { Day, end_of_time, Span }
 import ./diary { Rota }
@@ -18,8 +19,8 @@ import ./stopping
 // A way, as the posting that it would store.
 data Way { number: Int, posting: Posting, is_extra: Bool, price: Int, reach: Int }
 
-fn missing_in(state: State, districts: [Text]) -> Int {
-  (campaign, postings) = (state.campaign("fizz"), state.postings_of("fizz"))
+fn missing_in(state: State, id: Str, districts: [Text]) -> Int {
+  (campaign, postings) = (state.campaign(id), state.postings_of(id))
   local = postings.filter(posting => districts.has(posting.place.district))
   min(
     campaign.audience(local, state.outages).missing,
@@ -27,15 +28,22 @@ fn missing_in(state: State, districts: [Text]) -> Int {
   )
 }
 
-fn open_ways(state: State, districts: [Text], missing: Int, window: Span, today: Day) -> List<Way> {
-  (terms, postings) = (state.campaign("fizz").terms, state.postings_of("fizz"))
+fn open_ways(
+  state: State,
+  id: Str,
+  districts: [Text],
+  missing: Int,
+  window: Span,
+  today: Day,
+) -> List<Way> {
+  (terms, postings) = (state.campaign(id).terms, state.postings_of(id))
   var ways = List<Way>()
   for at, was in postings {
     if not (districts.has(was.place.district) and was.is_open() and today < was.sold.until) {
       continue
     }
 
-    busy = diary.taken_days(state, was.site, today, except: ("fizz", at + 1))
+    busy = diary.taken_days(state, was.site, today, except: (id, at + 1))
       + diary.rival_days(state, was.site, state.rivals_of(terms.brand), today)
       + diary.crowded_days(postings, was.place, terms.spacing)
     rest = Span { from: was.sold.until, until: terms.deadline() }
@@ -51,12 +59,12 @@ fn open_ways(state: State, districts: [Text], missing: Int, window: Span, today:
 
   for district in districts {
     rota = Rota(state, district, window)
-    for (id, site) in state.sites_in(district) {
-      busy = diary.busy_days(state, id, state.rivals_of(terms.brand), today)
+    for (site_id, site) in state.sites_in(district) {
+      busy = diary.busy_days(state, site_id, state.rivals_of(terms.brand), today)
         + diary.crowded_days(postings, site.place, terms.spacing)
       days = missing.ceil_div(site.audience)
-      start = diary.best_start(busy, state.outage_days(id), rota, days, window) else continue
-      posting = Posting { ..start.posting(terms.brand, id, site), is_replacement: true }
+      start = diary.best_start(busy, state.outage_days(site_id), rota, days, window) else continue
+      posting = Posting { ..start.posting(terms.brand, site_id, site), is_replacement: true }
       (price, reach) = (posting.price(state.outages), posting.expected_audience(state.outages))
       ways.push(Way { number: postings.size + 1, posting, is_extra: false, price, reach })
     }
@@ -72,9 +80,9 @@ fn cheapest(ways: [Way], missing: Int) -> Way? {
   })
 }
 
-fn first_choice(state: State, ways: [Way], missing: Int) -> Way? {
-  budget = state.campaign("fizz").terms.budget
-  unspent = max(budget - state.postings_of("fizz").sum(posting => posting.price(state.outages)), 0)
+fn first_choice(state: State, id: Str, ways: [Way], missing: Int) -> Way? {
+  budget = state.campaign(id).terms.budget
+  unspent = max(budget - state.postings_of(id).sum(posting => posting.price(state.outages)), 0)
   cheapest(
     ways.filter(way => missing <= way.reach <= 2 * missing and way.price <= unspent),
     missing,
@@ -82,22 +90,22 @@ fn first_choice(state: State, ways: [Way], missing: Int) -> Way? {
 }
 
 // The second attempt, which goes through the posters and sites once each.
-fn take_by_value(edit state: State, districts: [Text], window: Span, today: Day) {
-  postings = state.postings_of("fizz")
+fn take_by_value(edit state: State, id: Str, districts: [Text], window: Span, today: Day) {
+  postings = state.postings_of(id)
   var order = List<(F64, Bool, Int, Int, Text)>()
   for at, each in postings {
     order.push((F64(each.rate) / F64(each.audience), false, -each.audience, at + 1, each.site))
   }
 
   for at, district in districts {
-    for (id, site) in state.sites_in(district) {
-      order.push((F64(site.rate) / F64(site.audience), true, -site.audience, at, id))
+    for (site_id, site) in state.sites_in(district) {
+      order.push((F64(site.rate) / F64(site.audience), true, -site.audience, at, site_id))
     }
   }
 
-  var missing = missing_in(state, districts)
+  var missing = missing_in(state, id, districts)
   if missing == 0 { return }
-  var ways = open_ways(state, districts, missing, window, today)
+  var ways = open_ways(state, id, districts, missing, window, today)
   if not ways.any(way => way.reach >= missing) {
     for (_, is_site, _, number, site) in order.sorted_by(each => (each.0, each.1, each.2)) {
       way = ways.first_where(way => {
@@ -109,18 +117,18 @@ fn take_by_value(edit state: State, districts: [Text], window: Span, today: Day)
       }) else continue
 
       if way.reach >= missing { break }
-      state.postings.put(("fizz", way.number), way.posting)
+      state.postings.put((id, way.number), way.posting)
       missing -= way.reach
-      ways = open_ways(state, districts, missing, window, today)
+      ways = open_ways(state, id, districts, missing, window, today)
     }
   }
 
   last = cheapest(ways.filter(way => way.reach >= missing), missing) else return
-  state.postings.put(("fizz", last.number), last.posting)
+  state.postings.put((id, last.number), last.posting)
 }
 
-fn plain_make_good(edit state: State, lost_from: Day?, today: Day) {
-  terms = state.campaign("fizz").terms
+fn take_turn(edit state: State, id: Str, lost_from: Day?, has_first_choice: Bool, today: Day) {
+  terms = state.campaign(id).terms
   for key in state.postings.all().keys() { _ = state.catch_up(key, today) }
   if today >= terms.deadline() { return }
   all_days = Span { from: max(terms.start, today + 1), until: terms.deadline() }
@@ -133,14 +141,14 @@ fn plain_make_good(edit state: State, lost_from: Day?, today: Day) {
   var other = copy state, begun = List<Text>()
   for window in windows {
     for districts in groups {
-      var missing = missing_in(state, districts)
+      var missing = missing_in(state, id, districts)
       while missing > 0 {
-        ways = open_ways(state, districts, missing, window, today)
-        is_first = lost_from is not none and not districts.any(district => begun.has(district))
-        first = if is_first { first_choice(state, ways, missing) } else { none }
+        ways = open_ways(state, id, districts, missing, window, today)
+        is_first = has_first_choice and not districts.any(district => begun.has(district))
+        first = if is_first { first_choice(state, id, ways, missing) } else { none }
         way = first else cheapest(ways, missing) else break
         if first is none { begun.extend(districts) }
-        state.postings.put(("fizz", way.number), way.posting)
+        state.postings.put((id, way.number), way.posting)
         missing -= way.reach
       }
     }
@@ -148,13 +156,27 @@ fn plain_make_good(edit state: State, lost_from: Day?, today: Day) {
 
   for window in windows {
     loop {
-      before = missing_in(other, all)
-      for districts in groups { take_by_value(edit other, districts, window, today) }
-      if window != all_days or missing_in(other, all) == before { break }
+      before = missing_in(other, id, all)
+      for districts in groups { take_by_value(edit other, id, districts, window, today) }
+      if window != all_days or missing_in(other, id, all) == before { break }
     }
   }
 
-  if missing_in(other, all) < missing_in(state, all) { state = other }
+  if missing_in(other, id, all) < missing_in(state, id, all) { state = other }
+}
+
+// The campaigns take turns, until a round moves no cover.
+fn plain_make_good(edit state: State, ids: [Text], lost_from: Day?, today: Day) {
+  var has_first_choice = lost_from is not none
+  loop {
+    before = state.postings.all().to_list()
+    for id in ids {
+      take_turn(edit state, id, lost_from, has_first_choice, today)
+    }
+
+    if before.all(((key, was)) => state.posting(key).cover == was.cover) { return }
+    has_first_choice = false
+  }
 }
 
 // ## The agencies that they're tried on
@@ -256,8 +278,8 @@ fn Market.open(self) -> State {
 }
 
 fn plan(state: State, today: Day) -> List<Text> {
-  state.postings_as_of("fizz", today).map(each => {
-    "{each.site} {each.sold.from}..{each.sold.until}, covered on {each.cover.day}"
+  state.postings.all().values().map(each => each.as_of(today)).map(each => {
+    "{each.brand}: {each.site} {each.sold.from}..{each.sold.until}, covered on {each.cover.day}"
   })
 }
 
@@ -269,7 +291,7 @@ test "after a loss, a make-good takes the ways that trying them all would" (
   lost = Span { from: 23 - days_lost % 14, until: end_of_time }
   change(edit state, draft => _ = make_good.after_loss(edit draft, "a", "loss", lost, 5), today: 5)
   _ = stopping.lose_site(edit plain, "a", "loss", lost, 5)
-  plain_make_good(edit plain, lost.from, 5)
+  plain_make_good(edit plain, ["fizz"], lost.from, 5)
   expect plan(state, 5) == plan(plain, 5)
 }
 
@@ -283,7 +305,7 @@ test "after an outage, a make-good takes the ways that trying them all would" (
   out = Span { from, until: from + 1 + length }
   change(edit state, draft => _ = make_good.after_outage(edit draft, "a", "out", out, 5), today: 5)
   _ = hiding.hide_site(edit plain, "a", "out", out, 5)
-  plain_make_good(edit plain, out.from, 5)
+  plain_make_good(edit plain, ["fizz"], out.from, 5)
   expect plan(state, 5) == plan(plain, 5)
 }
 
@@ -294,7 +316,7 @@ test "when a planner asks, a make-good takes the ways that trying them all would
   today = 11 + days_late % 14
   var state = market.open(), plain = copy state
   change(edit state, draft => make_good.make_good(edit draft, "fizz", today), today)
-  plain_make_good(edit plain, none, today)
+  plain_make_good(edit plain, ["fizz"], none, today)
   expect plan(state, today) == plan(plain, today)
 }
 
@@ -305,12 +327,69 @@ test "whatever it costs, a buyer isn't left short when one way would make up the
   var state = market.open(), stopped = copy state
   lost = Span { from: 23 - days_lost % 14, until: end_of_time }
   _ = stopping.lose_site(edit stopped, "a", "loss", lost, 5)
-  missing = missing_in(stopped, ["north"])
+  missing = missing_in(stopped, "fizz", ["north"])
   window = Span { from: lost.from, until: state.campaign("fizz").terms.deadline() }
-  if not open_ways(stopped, ["north"], missing, window, 5).any(way => way.reach >= missing) {
+  if not open_ways(stopped, "fizz", ["north"], missing, window, 5)
+      .any(way => way.reach >= missing) {
     return
   }
 
   change(edit state, draft => _ = make_good.after_loss(edit draft, "a", "loss", lost, 5), today: 5)
-  expect missing_in(state, ["north", "south"]) == 0
+  expect missing_in(state, "fizz", ["north", "south"]) == 0
+}
+
+// ## Several campaigns at once
+
+// Fizz, Zoom and Pop have the large site a in turn, and the small ones that could replace it are
+// close together. Generated lists are mostly too short for that, so this goes by a seed.
+fn crowded_agency(edit rng: random.Rng) -> State {
+  var state = agency(0, jobs_per_day: 2 + rng.below(8))
+  place = Place { district: "north", road: "high-street", position: 0 }
+  state.sites.put("a", Site { place, audience: 200 + 1_000 * rng.below(5), rate: 100 })
+  for at, brand in ["fizz", "zoom", "pop"] {
+    terms = sample_terms(brand, 10 + 14 * at, 1)
+    spacing = if rng.below(at + 1) == 0 { 150 } else { 0 }
+    _ = booked(edit state, Terms { ..terms, stagger_days: 0, spacing })
+  }
+
+  // They all reopen on one day, so that they compete for the same days and the same crew.
+  reopening = 26 + rng.below(8)
+  for at in 0..(4 + rng.below(5)) {
+    (id, position) = ("free-{at}", 100 * at)
+    (audience, rate) = (100 + 10 * rng.below(3), 10 + rng.below(10))
+    state.sites.put(id, Site { place: Place { ..place, position }, audience, rate })
+    if at > 0 and rng.below(4) == 0 { inventory.add_sightline(edit state, id, "free-0", 0) }
+    closed = Span { from: if rng.below(2) == 0 { reopening - 1 } else { 0 }, until: reopening }
+    if rng.below(8) == 0 {
+      state.outages.put((id, "1"), closed)
+    } else {
+      state.losses.put((id, "1"), closed)
+    }
+  }
+
+  state
+}
+
+test "campaigns that lose one site are all made good, each around what the others were given" (
+  seed: u32,
+) {
+  var rng = random.new(seed)
+  for is_outage in [false, true, false, true] {
+    var state = crowded_agency(edit rng), plain = copy state
+    days = Span { from: 10 + rng.below(3).pow(3), until: 99 }
+    affected = if is_outage {
+      change(
+        edit state,
+        draft => _ = make_good.after_outage(edit draft, "a", "1", days, 5),
+        today: 5,
+      )
+      hiding.hide_site(edit plain, "a", "1", days, 5)
+    } else {
+      change(edit state, draft => _ = make_good.after_loss(edit draft, "a", "1", days, 5), today: 5)
+      stopping.lose_site(edit plain, "a", "1", days, 5)
+    }
+
+    plain_make_good(edit plain, affected, days.from, 5)
+    expect affected.size == 3 and plan(state, 5) == plan(plain, 5)
+  }
 }
