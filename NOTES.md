@@ -16,6 +16,7 @@
 10. Withdrawing an outage never leaves me with more audience missing, and never takes a day that has begun or that I first booked.
 11. Correcting a category never changes my boards, my days, my bill or my audience.
 12. A brand has just one category at a time, in all of its campaigns, old and new.
+13. A loss or an outage is never refused because its make-goods get in each other's way.
 
 ## Other rules
 

@@ -98,6 +98,9 @@ fn take_turn(
   other.attempt(edit other_state, edit boards, lost_from)
   if other.missing(other_state) < thrifty.missing(state) {
     state.postings = take other_state.postings
+  } else {
+    // The second attempt has read these boards without the first one's posters on them.
+    for posting in thrifty.postings { boards.forget(posting.site) }
   }
 }
 
