@@ -482,3 +482,20 @@ test "a replacement that stops for an outage stays up through it, if that's the 
   lose_a(edit state, 15)
   expect outcome(state) == "a 5..15, b 15..19, dear 15..17: 1400 to pay, 20 waived, 0 missing"
 }
+
+test "a poster with extra days may await its cover near another of the campaign's boards" {
+  var state = march_agency(Terms { ..march_terms(), spacing: 300 }, [("a", 1_000, 100)], [])
+  place = Place { district: "north", road: "a", position: 200 }
+  state.sites.put("b", Site { place, audience: 1, rate: 100 })
+  state.add_posting("fizz", Posting {
+    ..samples.posting_on(state, "b", "fizz", 22, 36),
+    is_replacement: true,
+  })
+
+  _ = state.crews.update("van", crew => crew.days_off = [20, 21, 23])
+  _ = state.crews.update("van", crew => crew.jobs_per_day = 1)
+  jobs.paste(edit state, ("fizz", 1), 9)
+  change(edit state, draft => make_good(edit draft, "fizz", 9), today: 9)
+  expect runs(state.postings_of("fizz")) == ["a 9..22", "b 22..36"]
+  expect state.posting(("fizz", 1)).cover.day == 24
+}

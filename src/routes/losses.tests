@@ -121,3 +121,23 @@ test "a loss or an outage that hits two campaigns makes each good as far as ther
     expect fizz.int_at("audience.missing") == 136_100 and zoom.int_at("audience.missing") == 134_600
   })
 }
+
+test "a replacement may await its cover near another of the campaign's boards" {
+  with_server(() => {
+    agency = march.open_agency()
+    agency.set_crew(1, march.monday_to_friday)
+    agency.add_site("a", 1_000, 100)
+    path = agency.book(Order { start: 7 })
+    agency.add_site("b", 1_000, 100, position: 0)
+    agency.add_site("c", 600, 60, position: 200)
+    agency.lose("b", 1, 11)
+    agency.lose("b", 19)
+    agency.lose("c", 14)
+
+    agency.lose("a", 12)
+    shown = agency.boss.get(path)
+    expect march.outcome(shown)
+      == "a 03-07 to 03-11, b 03-13 to 03-18, c 03-08 to 03-12: 1400 to pay, 0 missing"
+    expect shown.text_at("postings.2.cover.date") == "2040-03-14"
+  })
+}
