@@ -420,13 +420,14 @@ fn World.check_made_good(self, id: Str) {
 
     // It would have to stay up through any outage first.
     var day = posting.sold.until
-    while @is_out(posting.site, day) and @is_free(others, id, posting.site, day) { day += 1 }
+    while @is_out(posting.site, day) and @can_sell(others, id, posting.site, day) { day += 1 }
     expect day >= last_chance(terms) or not @can_run(others, id, posting.site, day)
   }
 }
 
 // Whether a campaign could have a board on that day, and keep it until a crew comes within a week.
 fn World.can_run(self, rows: [(PostingKey, Posting)], id: Str, site: Str, day: Int) -> Bool {
+  if not @can_sell(rows, id, site, day) { return false }
   for held in day..(day + 7) {
     if not @is_free(rows, id, site, held) { return false }
     if @has_crew(rows, @site(site).place.district, held + 1) { return true }
@@ -435,12 +436,17 @@ fn World.can_run(self, rows: [(PostingKey, Posting)], id: Str, site: Str, day: I
   false
 }
 
+// Spacing counts only sold days.
+fn World.can_sell(self, rows: [(PostingKey, Posting)], id: Str, site: Str, day: Int) -> Bool {
+  (spacing, position) = (@order(id).terms.spacing, @site(site).place.position)
+  @is_free(rows, id, site, day) and not rows.any(((key, other)) => {
+    key.0 == id and other.sold.has(day) and (other.place.position - position).abs() < spacing
+  })
+}
+
 fn World.is_free(self, rows: [(PostingKey, Posting)], id: Str, site: Str, day: Int) -> Bool {
-  Order { advertiser, terms, .. } = @order(id)
-  position = @site(site).place.position
+  advertiser = @order(id).advertiser
   not @is_lost(site, day) and rows.all(((key, other)) => {
-    is_near = (other.place.position - position).abs() < terms.spacing
-    if key.0 == id and is_near and other.sold.has(day) { return false }
     if not other.is_open() { return true }
 
     is_overdue = @boards.get(other.site)?.key == key and other.cover.day < @today
@@ -495,6 +501,37 @@ test "when boards are scarce and crews are late, whatever can be made up is" (
   for event in events {
     world.apply(event)
     for at in 0..min(world.campaigns.size, 6) { world.apply(:make_good(at)) }
+  }
+}
+
+// The agency has only n1 to n3, and a crew that does one job on each weekday, apart from a holiday.
+// Fizz's boards have to be spaced, so it can't have n2 along with either of the others.
+type Setback =
+  | lose(posting: Few, start: Few, length: Few)
+  | hide(posting: Few, start: Few, length: Few)
+
+type Setbacks = List<Setback> where it.size <= 6
+
+test "when crews are few and boards are close together, whatever can be made up is" (
+  day_off: Few,
+  holiday: Few,
+  audiences: [Few; 3],
+  setbacks: Setbacks,
+) {
+  var world = new_world()
+  for board in [Board.n4, :n5, :n6] { _ = world.lose(board.name, 1, 999) }
+  world.state.crews.remove("weekend")
+  world.apply(:change_crew(1, day_off, holiday, false))
+  world.apply(:book(:fizz, :north, 1, 3, false))
+  if world.campaigns.is_empty() { return }
+  for at, audience in audiences { world.apply(:change_site(Board.all[at], 1, audience)) }
+  for setback in setbacks {
+    postings = world.state.postings.all().values()
+    sites = postings.map(each => Board.from_name(each.site) else panic("each site is a Board"))
+    world.apply(match setback {
+      :lose(at, start, length) => :lose(sites[at % sites.size], start, length)
+      :hide(at, start, length) => :hide(sites[at % sites.size], start, length)
+    })
   }
 }
 
