@@ -24,7 +24,7 @@ Booking
 - The planner enters a budget that the buyer has approved. It never changes afterward.
 - Rivals are different brands in one category.
 - A campaign starts on any day from tomorrow. Each board goes up within `stagger_days` of that, as early as a crew can come, and runs whole fortnights from its own first day.
-- Spacing is measured along one road, across district borders too, and only between a campaign's own boards.
+- Spacing is measured along one road, across district borders too, and only between a campaign's own boards. It counts only sold days, so a poster may await its cover near another of them.
 - The search aims for the largest audience within the budget. It may miss the very best set when money is tight.
 - A request that could be filled may be refused, at a district border or over a shared crew.
 - A poster is booked to be covered within a week of its last day. The next one can go up on the same board that day, and a rival in sight of it the day after.

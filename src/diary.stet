@@ -102,13 +102,14 @@ pub fn Boards.forget(edit self, site: Str) {
   _ = @in_view.swap_remove(site)
 }
 
-// The days on which a campaign already has a board that's too near `place`.
+// The days on which a campaign already has a board that's too near `place`. They can't be sold, but
+// a poster may await its cover on them.
 pub fn crowded_days(postings: [Posting], place: Place, spacing: Meters) -> List<Span> {
   postings.filter_map(own => if own.place.is_near(place, spacing) { some(own.sold) } else { none })
 }
 
 // Returns the first busy day from `from` on.
-fn free_until(busy: [Span], from: Day) -> Day {
+pub fn free_until(busy: [Span], from: Day) -> Day {
   claim from <= result
   claim every span in busy { not span.overlaps(Span { from, until: result }) }
   claim result == end_of_time or busy.any(span => span.has(result))

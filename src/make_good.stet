@@ -332,13 +332,13 @@ fn Search.best_start(
   days: Int,
   window: Span,
 ) -> Start? {
-  (district, out) = (site.place.district, state.outage_days(id))
+  district = site.place.district
 
   // A search that finds nothing tries every site, so each is ruled out by the least work.
-  var busy = @boards.taken_days(state, id, @today)
+  var busy = @boards.taken_days(state, id, @today), out = state.outage_days(id)
   if diary.best_start(busy, out, @rota(district), days, window) is none { return none }
 
-  busy += diary.crowded_days(@postings, site.place, @campaign.terms.spacing)
+  out += diary.crowded_days(@postings, site.place, @campaign.terms.spacing)
   if diary.best_start(busy, out, @rota(district), days, window) is none { return none }
 
   busy += @rival_days(state, id)
@@ -375,11 +375,12 @@ fn Search.extra_run(edit self, state: State, at: Int, days: Int) -> Run? {
   is_running = posting.is_open() and @today < posting.sold.until
   if not is_running { return none }
 
-  busy = diary.taken_days(state, posting.site, @today, except: key)
-    + @rival_days(state, posting.site)
-    + diary.crowded_days(@postings, posting.place, terms.spacing)
+  busy =
+    diary.taken_days(state, posting.site, @today, except: key) + @rival_days(state, posting.site)
+  crowded = diary.crowded_days(@postings, posting.place, terms.spacing)
   rota = @rota(posting.place.district).with_visit(posting.cover)
-  window = Span { from: posting.sold.until, until: terms.deadline() }
+  from = posting.sold.until
+  window = Span { from, until: min(terms.deadline(), diary.free_until(crowded, from)) }
   diary.extra_run(busy, state.outage_days(posting.site), rota, days, window)
 }
 

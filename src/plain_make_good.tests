@@ -45,8 +45,12 @@ fn open_ways(
 
     busy = diary.taken_days(state, was.site, today, except: (id, at + 1))
       + diary.rival_days(state, was.site, state.rivals_of(terms.brand), today)
-      + diary.crowded_days(postings, was.place, terms.spacing)
-    rest = Span { from: was.sold.until, until: terms.deadline() }
+    crowded = diary.crowded_days(postings, was.place, terms.spacing)
+    var rest = Span { from: was.sold.until, until: was.sold.until }
+    while rest.until < terms.deadline() and not crowded.any(days => days.has(rest.until)) {
+      rest.until += 1
+    }
+
     rota = Rota(state, was.place.district, rest).with_visit(was.cover)
     out = state.outage_days(was.site)
     run = diary.extra_run(busy, out, rota, missing.ceil_div(was.audience), rest) else continue
@@ -61,9 +65,9 @@ fn open_ways(
     rota = Rota(state, district, window)
     for (site_id, site) in state.sites_in(district) {
       busy = diary.busy_days(state, site_id, state.rivals_of(terms.brand), today)
-        + diary.crowded_days(postings, site.place, terms.spacing)
+      unsold = state.outage_days(site_id) + diary.crowded_days(postings, site.place, terms.spacing)
       days = missing.ceil_div(site.audience)
-      start = diary.best_start(busy, state.outage_days(site_id), rota, days, window) else continue
+      start = diary.best_start(busy, unsold, rota, days, window) else continue
       posting = Posting { ..start.posting(terms.brand, site_id, site), is_replacement: true }
       (price, reach) = (posting.price(state.outages), posting.expected_audience(state.outages))
       ways.push(Way { number: postings.size + 1, posting, is_extra: false, price, reach })
