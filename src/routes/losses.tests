@@ -1,4 +1,4 @@
-import server/scenarios { day, kill, start, wait }
+import server/scenarios { day, kill, move_clock, start, wait }
 import /src/march { Order }
 import /src/scenes { campaign_form, logged_in, open_agency, site_form, with_server }
 
@@ -139,5 +139,38 @@ test "a replacement may await its cover near another of the campaign's boards" {
     expect march.outcome(shown)
       == "a 03-07 to 03-11, b 03-13 to 03-18, c 03-08 to 03-12: 1400 to pay, 0 missing"
     expect shown.text_at("postings.2.cover.date") == "2040-03-14"
+  })
+}
+
+test "a replacement runs on until a crew can cover it, if the buyer would otherwise be short" {
+  with_server(() => {
+    var agency = march.open_agency()
+    agency.set_crew(9, off: (11, 18))
+    agency.add_site("a", 1_000, 100)
+    path = agency.book(Order { stagger: 0, grace: 0 })
+    agency.add_site("b", 9_000, 200)
+    move_clock(day * 4)
+    expect logged_in("boss").post("{path}/postings/1/paste", "").status() == 204
+    move_clock(day * 4)
+    agency.boss = logged_in("boss")
+
+    agency.lose("a", 10)
+    shown = agency.boss.get(path)
+    expect march.outcome(shown) == "a 03-05 to 03-09, b 03-10 to 03-12: 1100 to pay, 0 missing"
+    expect shown.text_at("postings.1.cover.date") == "2040-03-19"
+  })
+}
+
+test "extra days run on until a crew can cover them, if the buyer would otherwise be short" {
+  with_server(() => {
+    agency = march.open_agency()
+    agency.set_crew(9, march.monday_to_friday, off: (20, 29))
+    agency.add_site("a", 1_000, 100)
+    path = agency.book(Order { grace: 7 })
+
+    agency.hide("a", 16, 18)
+    shown = agency.boss.get(path)
+    expect march.outcome(shown) == "a 03-05 to 03-23: 1600 to pay, 0 missing"
+    expect shown.text_at("postings.0.cover.date") == "2040-03-30"
   })
 }
