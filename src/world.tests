@@ -409,7 +409,7 @@ fn World.check_made_good(self, id: Str) {
     if not terms.wants.any(want => want.district == district) { continue }
     for day in max(@today + 1, terms.start)..last_chance(terms) {
       if @is_out(site_id, day) or not @has_crew(rows, district, day) { continue }
-      expect not @can_run(rows, id, site_id, day)
+      expect not @can_run(rows, id, site_id, day, is_extra: false)
     }
   }
 
@@ -417,20 +417,31 @@ fn World.check_made_good(self, id: Str) {
     if key.0 != id or not posting.is_open() { continue }
     if not (@today < posting.sold.until < last_chance(terms)) { continue }
     others = rows.filter(row => row.0 != key)
-
-    // It would have to stay up through any outage first.
-    var day = posting.sold.until
-    while @is_out(posting.site, day) and @can_sell(others, id, posting.site, day) { day += 1 }
-    expect day >= last_chance(terms) or not @can_run(others, id, posting.site, day)
+    expect not @can_run(others, id, posting.site, posting.sold.until, is_extra: true)
   }
 }
 
-// Whether a campaign could have a board on that day, and keep it until a crew comes within a week.
-fn World.can_run(self, rows: [(PostingKey, Posting)], id: Str, site: Str, day: Int) -> Bool {
-  if not @can_sell(rows, id, site, day) { return false }
-  for held in day..(day + 7) {
-    if not @is_free(rows, id, site, held) { return false }
-    if @has_crew(rows, @site(site).place.district, held + 1) { return true }
+// Whether a campaign could have a board for any number of days from `first`, and keep it until a
+// crew comes within a week. Only extra days may run through an outage, and they can't end in one.
+fn World.can_run(
+  self,
+  rows: [(PostingKey, Posting)],
+  id: Str,
+  site: Str,
+  first: Int,
+  is_extra: Bool,
+) -> Bool {
+  deadline = last_chance(@order(id).terms)
+  var is_selling = true, last: Int? = none
+  for day in first..(deadline + 7) {
+    if not @is_free(rows, id, site, day) { return false }
+    is_selling = is_selling
+      and day < deadline
+      and @can_sell(rows, id, site, day)
+      and (is_extra or not @is_out(site, day))
+    if is_selling and not @is_out(site, day) { last = day }
+    is_in_time = last is some(ended) and day + 1 <= ended + 7
+    if is_in_time and @has_crew(rows, @site(site).place.district, day + 1) { return true }
   }
 
   false
