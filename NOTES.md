@@ -53,7 +53,8 @@ Outages
 - A replacement that has given back all its days is dropped. Any other poster that's shortened has its cover brought forward if a crew is free when its turn comes.
 
 Make-goods
-- A *way* is extra days on one of the campaign's posters, or one stretch of days on a replacement site. It runs for the fewest days that are enough, or else for as many as it can have. Its price is its rate times those days, whoever ends up paying. It's never made longer than is enough just to reach a day when a crew could cover it.
+- A *way* is extra days on one of the campaign's posters, or one stretch of days on a replacement site. It runs for the fewest days that are enough, or else for as many as it can have. Its price is its rate times those days, whoever ends up paying.
+- Only where a buyer would otherwise be left short, a way may run longer than is enough, by the fewest days that let a crew cover it within the week. Those days are priced like any others, and all other limits still hold. The whole make-good is then done again with such ways open to those buyers, since one may make the smaller ways needless. If that would leave anyone with more missing, the longer ways get only the room that was left over.
 - The agency waives what a make-good costs over the budget, and the bill shows how much.
 - After a loss, the first choice is the cheapest single way that makes it all up within the budget, and reaches no more than twice the missing audience. There's none for what's left once other ways have been taken, or when a campaign gets another turn because the loss's make-goods have freed a crew.
 - If there's no first choice, and whenever a planner asks, ways are taken one at a time, by the lowest price for each missing person. People beyond those still missing count for nothing, so the ways are compared afresh each time.

@@ -235,9 +235,45 @@ pub fn longest_run(busy: [Span], rota: Rota, wanted: Span) -> Run? {
   none
 }
 
+// Returns the `wanted` days, and the fewest after them that let a crew cover the poster in time.
+// The run stops by `limit`, and doesn't end on a day that's `out`.
+fn covered_run(busy: [Span], out: [Span], rota: Rota, wanted: Span, limit: Day) -> Run? {
+  claim if result is some(run) {
+    run.sold.from == wanted.from
+      and wanted.until <= run.sold.until <= limit
+      and run.sold.until <= run.cover.day <= (run.sold.until - 1) + 7
+  }
+
+  claim if result is some(run) {
+    (every span in out { not span.has(run.sold.until - 1) }) and every span in busy {
+      not span.overlaps(Span { from: wanted.from, until: run.cover.day })
+    }
+  }
+
+  last_cover = min(free_until(busy, wanted.from), limit + max_cover_wait)
+  var until = wanted.until
+  while until <= min(limit, last_cover) {
+    cover = try rota.first_visit(Span { from: until, until: last_cover + 1 })
+    until = max(until, cover.day - max_cover_wait)
+    hidden = out.first_where(span => span.has(until - 1))
+      else return Run { sold: Span { from: wanted.from, until }, cover }
+    until = hidden.until + 1
+  }
+
+  none
+}
+
 // Returns as many as it can of `days` more for a poster, from the start of `window`. The run may go
-// on through days that are `out`, which don't count, but it never ends on one.
-pub fn extra_run(busy: [Span], out: [Span], rota: Rota, days: Int, window: Span) -> Run? {
+// on through days that are `out`, which don't count, but it never ends on one. If it may run longer
+// to reach a crew, it does that sooner than fall short.
+pub fn extra_run(
+  busy: [Span],
+  out: [Span],
+  rota: Rota,
+  days: Int,
+  window: Span,
+  may_run_longer: Bool = false,
+) -> Run? {
   claim if result is some(run) {
     run.sold.from == window.from
       and window.covers(run.sold)
@@ -250,6 +286,11 @@ pub fn extra_run(busy: [Span], out: [Span], rota: Rota, days: Int, window: Span)
     until += 1
   }
 
+  if may_run_longer and left == 0 {
+    enough = Span { from: window.from, until }
+    if covered_run(busy, out, rota, enough, window.until) is some(run) { return run }
+  }
+
   loop {
     run = try longest_run(busy, rota, Span { from: window.from, until })
     hidden = out.first_where(span => span.has(run.sold.until - 1)) else return run
@@ -258,11 +299,19 @@ pub fn extra_run(busy: [Span], out: [Span], rota: Rota, days: Int, window: Span)
 }
 
 // Returns the earliest run of that many days within `window`, or else the longest. It has no day
-// that's `out`, though it may await its cover on one.
-pub fn best_start(busy: [Span], out: [Span], rota: Rota, days: Int, window: Span) -> Start? {
+// that's `out`, though it may await its cover on one. If it may run longer to reach a crew, the
+// shortest that does comes before any that falls short.
+pub fn best_start(
+  busy: [Span],
+  out: [Span],
+  rota: Rota,
+  days: Int,
+  window: Span,
+  may_run_longer: Bool = false,
+) -> Start? {
   claim if result is some(start) { window.covers(start.run.sold) }
 
-  var best: Start? = none, day = window.from
+  var best: Start? = none, longer: Start? = none, day = window.from
   while day < window.until {
     if (busy.first_where(span => span.has(day)) else out.first_where(span => span.has(day)))
         is some(span) {
@@ -278,10 +327,18 @@ pub fn best_start(busy: [Span], out: [Span], rota: Rota, days: Int, window: Span
     // If the gap has days to spare, a later start may suit the crews where this one doesn't.
     if paste.day + days < gap.until { day = paste.day + 1 }
     wanted = Span { from: paste.day, until: min(paste.day + days, limit) }
-    run = longest_run(busy, rota, wanted) else continue
-    if run.sold.size() == days { return Start { paste, run } }
-    if run.sold.size() > (best?.run.sold.size() else 0) { best = Start { paste, run } }
+    if longest_run(busy, rota, wanted) is some(run) {
+      if run.sold.size() == days { return Start { paste, run } }
+      if run.sold.size() > (best?.run.sold.size() else 0) { best = Start { paste, run } }
+    }
+
+    if may_run_longer and paste.day + days < gap.until {
+      run = covered_run(busy, out, rota, wanted, limit) else continue
+      if run.sold.size() < (longer?.run.sold.size() else end_of_time) {
+        longer = Start { paste, run }
+      }
+    }
   }
 
-  best
+  longer else best
 }

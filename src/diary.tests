@@ -48,9 +48,21 @@ fn spans(stretches: Stretches) -> List<Span> {
   stretches.map(((from, size)) => span(from, from + size))
 }
 
-// The earliest of the longest runs, found by trying every paste, length and cover.
-fn best_by_trying(busy: [Span], out: [Span], crew_days: [Int], days: Int, window: Span) -> Span? {
-  for size in reverse 1..=days {
+// The lengths that a run may have, best first.
+fn sizes_to_try(days: Int, may_run_longer: Bool) -> List<Int> {
+  List.filled_by(if may_run_longer { 36 } else { 1 }, i => days + i)
+    + List.filled_by(days - 1, i => days - 1 - i)
+}
+
+// The earliest of the best runs, found by trying every paste, length and cover.
+fn best_by_trying(
+  busy: [Span],
+  out: [Span],
+  crew_days: [Int],
+  sizes: [Int],
+  window: Span,
+) -> Span? {
+  for size in sizes {
     for from in crew_days {
       if from < window.from or from + size > window.until { continue }
       if out.any(each => each.overlaps(span(from, from + size))) { continue }
@@ -76,16 +88,26 @@ test "a replacement gets the earliest of the longest runs that the board and the
   (window, away) = (span(from, 36), spans(holidays))
   crew_days = List.filled_by(50, day => day).filter(day => not away.any(each => each.has(day)))
   rota = Rota { crews: [], free: Map.of(crew_days, day => (day, Text("van"))) }
-  expect best_start(spans(busy), spans(out), rota, days, window)?.run.sold
-    == best_by_trying(spans(busy), spans(out), crew_days, days, window)
+  for may_run_longer in [false, true] {
+    sizes = sizes_to_try(days, may_run_longer)
+    expect best_start(spans(busy), spans(out), rota, days, window, may_run_longer)?.run.sold
+      == best_by_trying(spans(busy), spans(out), crew_days, sizes, window)
+  }
 }
 
-// The longest run that has no more than `days` clear days and ends on one, by trying every end.
-fn extra_by_trying(busy: [Span], out: [Span], crew_days: [Int], days: Int, window: Span) -> Run? {
+// The run with the best number of clear days that ends on one, by trying every end.
+fn extra_by_trying(
+  busy: [Span],
+  out: [Span],
+  crew_days: [Int],
+  sizes: [Int],
+  window: Span,
+) -> Run? {
   clear = List
     .filled_by(window.size(), i => window.from + i)
     .filter(day => not out.any(each => each.has(day)))
-  for last in reverse clear.first_items(days) {
+  for size in sizes {
+    last = clear.get(size - 1) else continue
     cover = crew_days.first_where(cover => {
       last < cover <= last + 7 and not busy.any(each => each.overlaps(span(window.from, cover)))
     }) else continue
@@ -106,6 +128,9 @@ test "extra days run on through an outage, but never end in one" (
   (window, away) = (span(from, 36), spans(holidays))
   crew_days = List.filled_by(50, day => day).filter(day => not away.any(each => each.has(day)))
   rota = Rota { crews: [], free: Map.of(crew_days, day => (day, Text("van"))) }
-  expect extra_run(spans(busy), spans(out), rota, days, window)
-    == extra_by_trying(spans(busy), spans(out), crew_days, days, window)
+  for may_run_longer in [false, true] {
+    sizes = sizes_to_try(days, may_run_longer)
+    expect extra_run(spans(busy), spans(out), rota, days, window, may_run_longer)
+      == extra_by_trying(spans(busy), spans(out), crew_days, sizes, window)
+  }
 }

@@ -21,7 +21,7 @@ pub fn after_loss(
   claim state.is_replan_of(old state, today)
 
   affected = stopping.lose_site(edit state, site, loss_id, lost, today)
-  take_turns(edit state, affected, lost.from, today)
+  make_all_good(edit state, affected, lost.from, today)
   affected
 }
 
@@ -36,72 +36,114 @@ pub fn after_outage(
   claim state.is_replan_of(old state, today)
 
   affected = hiding.hide_site(edit state, site, outage_id, out, today)
-  take_turns(edit state, affected, out.from, today)
+  make_all_good(edit state, affected, out.from, today)
   affected
 }
 
-fn take_turns(edit state: State, affected: [Text], lost_from: Day, today: Day) {
+// What can't be made up is left missing, and this can be called again once more is free.
+pub fn make_good(edit state: State, id: Text, today: Day) {
   claim state.is_replan_of(old state, today)
 
+  make_all_good(edit state, [id], none, today)
+}
+
+// `lost_from` is the first day of the loss or the outage that led to this, if one did.
+fn make_all_good(edit state: State, ids: [Text], lost_from: Day?, today: Day) {
+  claim state.is_replan_of(old state, today)
+
+  var afresh = copy state
+  first = Round { lost_from, today, has_first_choice: lost_from is not none }
+  has_met_longer_way = take_turns(edit state, ids, first)
+  if not has_met_longer_way { return }
+
+  // Only a buyer who would otherwise be left short may have a way that's longer than is enough.
+  short = ids.filter(id => missing_from(state, id, today) > 0)
+  if short.is_empty() { return }
+
+  // Such a way may make the others needless, or need their crew, so everything is done again.
+  _ = take_turns(edit afresh, ids, Round { ..first, may_run_longer: short })
+  is_changed = short.any(id => missing_from(afresh, id, today) != missing_from(state, id, today))
+
+  // But that can take what another buyer needed, so it has to do as well as using what's left over.
+  if ids.any(id => missing_from(afresh, id, today) > 0) {
+    _ = take_turns(edit state, short, Round { lost_from, today, may_run_longer: short })
+  }
+
+  if is_changed
+      and ids.all(id => missing_from(afresh, id, today) <= missing_from(state, id, today)) {
+    state.postings = take afresh.postings
+  }
+}
+
+fn missing_from(state: State, id: Str, today: Day) -> Int {
+  state.campaign(id).audience(state.postings_as_of(id, today), state.outages).missing
+}
+
+// What holds for every turn in a round. `may_run_longer` has the ids of campaigns.
+data Round {
+  lost_from: Day?,
+  today: Day,
+  has_first_choice: Bool = false,
+  may_run_longer: List<Text> = [],
+}
+
+// Returns whether any campaign met a way that would be enough if it ran longer.
+fn take_turns(edit state: State, ids: [Text], first: Round) -> Bool {
+  claim state.is_replan_of(old state, first.today)
+
   // Extra days can move a cover, which frees a crew for a campaign that has had its turn.
-  var boards = Boards(), has_first_choice = true
+  var boards = Boards(), round = copy first, has_met_longer_way = false
   loop {
-    covers = affected.map(id => covers_of(state, id))
-    for id in affected {
-      take_turn(edit state, edit boards, id, lost_from, has_first_choice, today)
+    covers = ids.map(id => covers_of(state, id))
+    for id in ids {
+      if take_turn(edit state, edit boards, id, round) { has_met_longer_way = true }
     }
 
-    has_first_choice = false
+    round.has_first_choice = false
     var has_moved = false
-    for at, id in affected {
+    for at, id in ids {
       if covers_of(state, id).first_items(covers[at].size) != covers[at] { has_moved = true }
     }
 
-    if not has_moved { return }
+    if not has_moved { return has_met_longer_way }
   }
 }
 
 fn covers_of(state: State, id: Str) -> List<Visit> { state.postings_of(id).map(each => each.cover) }
 
-// What can't be made up is left missing, and this can be called again once more is free.
-pub fn make_good(edit state: State, id: Str, today: Day) {
-  claim state.is_replan_of(old state, today)
+fn take_turn(edit state: State, edit boards: Boards, id: Str, round: Round) -> Bool {
+  claim state.is_replan_of(old state, round.today)
 
-  var boards = Boards()
-  take_turn(edit state, edit boards, id, none, has_first_choice: false, today)
-}
-
-// `lost_from` is the first day of the loss or the outage that led to this, if one did.
-fn take_turn(
-  edit state: State,
-  edit boards: Boards,
-  id: Str,
-  lost_from: Day?,
-  has_first_choice: Bool,
-  today: Day,
-) {
-  claim state.is_replan_of(old state, today)
-
-  campaign = state.campaign(id)
-  if max(campaign.terms.start, today + 1) >= campaign.terms.deadline() { return }
+  (campaign, today) = (state.campaign(id), round.today)
+  if max(campaign.terms.start, today + 1) >= campaign.terms.deadline() { return false }
 
   state.drop_lapsed(today)
   for key in state.postings.all().under(id).keys() { _ = state.catch_up(key, today) }
-  start = Search { id, campaign, today, has_first_choice, postings: state.postings_of(id) }
+  start = Search {
+    id,
+    campaign,
+    today,
+    has_first_choice: round.has_first_choice,
+    may_run_longer: round.may_run_longer.has(id),
+    postings: state.postings_of(id),
+  }
+
   var thrifty = copy start, other_state = copy state
-  thrifty.attempt(edit state, edit boards, lost_from)
-  if thrifty.missing(state) == 0 or thrifty.begun.is_empty() { return }
+  thrifty.attempt(edit state, edit boards, round.lost_from)
+  if thrifty.missing(state) == 0 or thrifty.begun.is_empty() { return thrifty.has_met_longer_way }
 
   // A cheap way may have used the crew or the spacing that a larger one needed, and nobody is left
   // short to save money.
   var other = Search { ..start, is_thrifty: false }
-  other.attempt(edit other_state, edit boards, lost_from)
+  other.attempt(edit other_state, edit boards, round.lost_from)
   if other.missing(other_state) < thrifty.missing(state) {
     state.postings = take other_state.postings
   } else {
     // The second attempt has read these boards without the first one's posters on them.
     for posting in thrifty.postings { boards.forget(posting.site) }
   }
+
+  thrifty.has_met_longer_way or other.has_met_longer_way
 }
 
 // One attempt at a make-good. One that isn't thrifty goes by `take_by_value`.
@@ -112,8 +154,10 @@ type Search {
   campaign: Campaign,
   today: Day,
   has_first_choice: Bool,
+  may_run_longer: Bool,
   postings: List<Posting>,
   is_thrifty: Bool = true,
+  has_met_longer_way: Bool = false,
   boards: Boards = Boards(),
   begun: Set<Text> = Set(),  // the districts for which ways have been taken one at a time
   rotas: Map<Text, Rota> = Map(),
@@ -272,34 +316,43 @@ fn Search.take_single_way(
   unspent = @campaign.terms.budget - @campaign.bill(@postings, state.outages, @today).price
   var ranks = List<Rank>()
   for at, offer in offers {
-    if not @is_thrifty or offer.is_in_proportion(missing, unspent) {
-      ranks.push(offer.rank(at, offer.days_to_reach(missing), missing))
+    days = offer.days_to_reach(missing)
+    if not @is_thrifty or offer.is_in_proportion(days, missing, unspent) {
+      ranks.push(offer.rank(at, days, missing))
     }
   }
 
+  // A way that runs longer than is enough costs more than its place here says.
   ranks.sort_with((a, b) => a.is_before(b))
+  var best: Rank? = none
   for rank in ranks {
+    if ways.earlier(rank, best) != rank { break }
     offer = offers[rank.at]
-    if @find_way(state, offer, missing, window)?.days != offer.days_to_reach(missing) { continue }
-    _ = @take_way(edit state, offer, missing, window)
-    return true
+    way = @find_way(state, offer, missing, window) else continue
+    if way.days < way.enough { continue }
+    if not @is_thrifty or offer.is_in_proportion(way.days, missing, unspent) {
+      best = ways.earlier(offer.rank(rank.at, way.days, missing), best)
+    }
   }
 
-  false
+  chosen = best else return false
+  _ = @take_way(edit state, offers[chosen.at], missing, window)
+  true
 }
 
-// A way runs for the fewest days that are enough, or else for as many as it can have.
+// A way runs for the fewest days that are enough, or longer if it must and may, or else for as many
+// as it can have.
 fn Search.find_way(edit self, state: State, offer: Offer, missing: Int, window: Span) -> Way? {
-  days = offer.days_to_reach(missing)
+  enough = offer.days_to_reach(missing)
   match offer.remedy {
     :extra_days(at) => {
-      run = try @extra_run(state, at, days)
-      clear_days = outage.count_clear(state.outages, @postings[at].site, run.sold)
-      Way { days: clear_days, visits: [run.cover.day] }
+      run = try @extra_run(state, at, enough)
+      days = outage.count_clear(state.outages, @postings[at].site, run.sold)
+      Way { days, enough, visits: [run.cover.day] }
     }
     :replacement(id, site) => {
-      Start { paste, run } = try @best_start(state, id, site, days, window)
-      Way { days: run.sold.size(), visits: [paste.day, run.cover.day] }
+      Start { paste, run } = try @best_start(state, id, site, enough, window)
+      Way { days: run.sold.size(), enough, visits: [paste.day, run.cover.day] }
     }
   }
 }
@@ -336,12 +389,15 @@ fn Search.best_start(
 
   // A search that finds nothing tries every site, so each is ruled out by the least work.
   var busy = @boards.taken_days(state, id, @today), out = state.outage_days(id)
-  if diary.best_start(busy, out, @rota(district), days, window) is none { return none }
+  _ = try diary.best_start(busy, out, @rota(district), days, window, may_run_longer: true)
 
   out += diary.crowded_days(@postings, site.place, @campaign.terms.spacing)
-  if diary.best_start(busy, out, @rota(district), days, window) is none { return none }
+  _ = try diary.best_start(busy, out, @rota(district), days, window, may_run_longer: true)
 
   busy += @rival_days(state, id)
+  start = try diary.best_start(busy, out, @rota(district), days, window, may_run_longer: true)
+  if start.run.sold.size() <= days or @may_run_longer { return start }
+  @has_met_longer_way = true
   diary.best_start(busy, out, @rota(district), days, window)
 }
 
@@ -368,7 +424,7 @@ fn Search.replace(edit self, edit state: State, id: Str, site: Site, start: Star
   @refresh(state, id, [start.paste.day, start.run.cover.day])
 }
 
-// As many as a poster can have of `days` more.
+// The run that gives a poster `days` more, or comes closest.
 fn Search.extra_run(edit self, state: State, at: Int, days: Int) -> Run? {
   key: PostingKey = (@id, at + 1)
   (terms, posting) = (@campaign.terms, state.posting(key))
@@ -381,7 +437,14 @@ fn Search.extra_run(edit self, state: State, at: Int, days: Int) -> Run? {
   rota = @rota(posting.place.district).with_visit(posting.cover)
   from = posting.sold.until
   window = Span { from, until: min(terms.deadline(), diary.free_until(crowded, from)) }
-  diary.extra_run(busy, state.outage_days(posting.site), rota, days, window)
+  out = state.outage_days(posting.site)
+  run = try diary.extra_run(busy, out, rota, days, window, may_run_longer: true)
+  if outage.count_clear(state.outages, posting.site, run.sold) <= days or @may_run_longer {
+    return run
+  }
+
+  @has_met_longer_way = true
+  diary.extra_run(busy, out, rota, days, window)
 }
 
 fn Search.extend(edit self, edit state: State, at: Int, days: Int) -> Effect {

@@ -116,14 +116,16 @@ test "a site that's only free for short stretches is used for each of them" {
 }
 
 test "a replacement goes up after the crew's holiday, if it couldn't be covered before that" {
+  // With a day less, that would leave 80 missing, so it runs into the holiday instead.
+  (grace_days, expected) = each((15, "n2 33..42"), (14, "n2 17..27"))
   var state = agency(2)
-  _ = booked(edit state, sample_terms("fizz", 10, 1))
+  _ = booked(edit state, Terms { ..sample_terms("fizz", 10, 1), grace_days })
   jobs.paste(edit state, ("fizz", 1), 10)
   _ = state.crews.update("van", crew => crew.days_off = List.filled_by(15, i => 18 + i))
 
   lost = Span { from: 16, until: end_of_time }
   change(edit state, draft => _ = after_loss(edit draft, "n1", "loss", lost, 16), today: 16)
-  expect runs(state.postings_of("fizz")) == ["n1 10..16", "n2 33..41"] and missing(state) == 80
+  expect runs(state.postings_of("fizz")) == ["n1 10..16", expected] and missing(state) == 0
 }
 
 test "every campaign that a loss affects is made good" {
@@ -498,4 +500,59 @@ test "a poster with extra days may await its cover near another of the campaign'
   change(edit state, draft => make_good(edit draft, "fizz", 9), today: 9)
   expect runs(state.postings_of("fizz")) == ["a 9..22", "b 22..36"]
   expect state.posting(("fizz", 1)).cover.day == 24
+}
+
+// ## Ways that run longer than is enough
+
+// Fizz has a, and is about to lose it from day 10. The crew is off from day 11 to day 18.
+fn before_a_holiday(free: [Listed]) -> State {
+  var state = march_agency(no_slack(), [("a", 1_000, 100)], free)
+  _ = state.crews.update("van", crew => crew.days_off = List.filled_by(8, i => 11 + i))
+  for (site, _, _) in free {
+    state.losses.put((site, "closed"), Span { from: 0, until: 10 })
+  }
+
+  state
+}
+
+test "a way doesn't run longer than is enough when a dearer one makes it all up" {
+  var state = before_a_holiday([("b", 9_000, 200), ("dear", 1_000, 500)])
+  lose_a(edit state, 10)
+  expect outcome(state) == "a 5..10, dear 10..19: 5000 to pay, 0 waived, 0 missing"
+}
+
+test "a longer way is priced by all its days, and takes the place of ways that weren't enough" {
+  var state = before_a_holiday([("b", 9_000, 200), ("c", 4_500, 150), ("small", 100, 100)])
+  if each(true, false) {
+    _ = state.crews.update("van", crew => crew.jobs_per_day = 2)  // One of those covers a.
+  }
+
+  lose_a(edit state, 10)
+  expect outcome(state) == "a 5..10, c 10..13: 950 to pay, 0 waived, 0 missing"
+}
+
+test "a longer replacement takes no day that's lost or out" {
+  var state = before_a_holiday([("b", 9_000, 200)])
+  days = Span { from: 12, until: 13 }
+  if each(true, false) {
+    state.losses.put(("b", "1"), days)
+  } else {
+    state.outages.put(("b", "1"), days)
+  }
+
+  lose_a(edit state, 10)
+  expect outcome(state) == "a 5..10: 500 to pay, 0 waived, 9000 missing"
+}
+
+test "a longer way doesn't take the board that makes another buyer whole" {
+  var state = march_agency(Terms { ..no_slack(), grace_days: 4 }, [("a", 1_000, 100)], [])
+  _ = booked(edit state, Terms { ..no_slack(), brand: "zoom", start: 19 })
+  add_sites(edit state, [("b", 2_000, 100)])
+  state.losses.put(("b", "closed"), Span { from: 0, until: 19 })
+  _ = state.crews.update("van", crew => crew.days_off = List.filled_by(7, i => 20 + i))
+
+  // Fizz needs only day 19, but its poster would then be on b until day 27.
+  state.losses.put(("b", "gone"), Span { from: 27, until: 99 })
+  lose_a(edit state, 18)
+  expect runs(state.postings_of("zoom")) == ["a 19..19", "b 19..26"] and missing(state) == 1_000
 }

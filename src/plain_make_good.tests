@@ -28,14 +28,10 @@ fn missing_in(state: State, id: Str, districts: [Text]) -> Int {
   )
 }
 
-fn open_ways(
-  state: State,
-  id: Str,
-  districts: [Text],
-  missing: Int,
-  window: Span,
-  today: Day,
-) -> List<Way> {
+data Turn { id: Text, today: Day, may_run_longer: Bool }
+
+fn open_ways(state: State, turn: Turn, districts: [Text], missing: Int, window: Span) -> List<Way> {
+  Turn { id, today, may_run_longer } = turn
   (terms, postings) = (state.campaign(id).terms, state.postings_of(id))
   var ways = List<Way>()
   for at, was in postings {
@@ -53,7 +49,8 @@ fn open_ways(
 
     rota = Rota(state, was.place.district, rest).with_visit(was.cover)
     out = state.outage_days(was.site)
-    run = diary.extra_run(busy, out, rota, missing.ceil_div(was.audience), rest) else continue
+    run = diary.extra_run(busy, out, rota, missing.ceil_div(was.audience), rest, may_run_longer)
+      else continue
     posting = Posting { ..was, sold: Span { ..was.sold, until: run.sold.until }, cover: run.cover }
     added = List.filled_by(run.sold.size(), i => run.sold.from + i)
     in_view = added.count(day => not out.any(days => days.has(day)))
@@ -67,7 +64,7 @@ fn open_ways(
       busy = diary.busy_days(state, site_id, state.rivals_of(terms.brand), today)
       unsold = state.outage_days(site_id) + diary.crowded_days(postings, site.place, terms.spacing)
       days = missing.ceil_div(site.audience)
-      start = diary.best_start(busy, unsold, rota, days, window) else continue
+      start = diary.best_start(busy, unsold, rota, days, window, may_run_longer) else continue
       posting = Posting { ..start.posting(terms.brand, site_id, site), is_replacement: true }
       (price, reach) = (posting.price(state.outages), posting.expected_audience(state.outages))
       ways.push(Way { number: postings.size + 1, posting, is_extra: false, price, reach })
@@ -94,8 +91,8 @@ fn first_choice(state: State, id: Str, ways: [Way], missing: Int) -> Way? {
 }
 
 // The second attempt, which goes through the posters and sites once each.
-fn take_by_value(edit state: State, id: Str, districts: [Text], window: Span, today: Day) {
-  postings = state.postings_of(id)
+fn take_by_value(edit state: State, turn: Turn, districts: [Text], window: Span) {
+  (id, postings) = (turn.id, state.postings_of(turn.id))
   var order = List<(F64, Bool, Int, Int, Text)>()
   for at, each in postings {
     order.push((F64(each.rate) / F64(each.audience), false, -each.audience, at + 1, each.site))
@@ -109,7 +106,7 @@ fn take_by_value(edit state: State, id: Str, districts: [Text], window: Span, to
 
   var missing = missing_in(state, id, districts)
   if missing == 0 { return }
-  var ways = open_ways(state, id, districts, missing, window, today)
+  var ways = open_ways(state, turn, districts, missing, window)
   if not ways.any(way => way.reach >= missing) {
     for (_, is_site, _, number, site) in order.sorted_by(each => (each.0, each.1, each.2)) {
       way = ways.first_where(way => {
@@ -123,7 +120,7 @@ fn take_by_value(edit state: State, id: Str, districts: [Text], window: Span, to
       if way.reach >= missing { break }
       state.postings.put((id, way.number), way.posting)
       missing -= way.reach
-      ways = open_ways(state, id, districts, missing, window, today)
+      ways = open_ways(state, turn, districts, missing, window)
     }
   }
 
@@ -131,7 +128,8 @@ fn take_by_value(edit state: State, id: Str, districts: [Text], window: Span, to
   state.postings.put((id, last.number), last.posting)
 }
 
-fn take_turn(edit state: State, id: Str, lost_from: Day?, has_first_choice: Bool, today: Day) {
+fn take_turn(edit state: State, turn: Turn, lost_from: Day?, has_first_choice: Bool) {
+  Turn { id, today, .. } = turn
   terms = state.campaign(id).terms
   for key in state.postings.all().keys() { _ = state.catch_up(key, today) }
   if today >= terms.deadline() { return }
@@ -147,7 +145,7 @@ fn take_turn(edit state: State, id: Str, lost_from: Day?, has_first_choice: Bool
     for districts in groups {
       var missing = missing_in(state, id, districts)
       while missing > 0 {
-        ways = open_ways(state, id, districts, missing, window, today)
+        ways = open_ways(state, turn, districts, missing, window)
         is_first = has_first_choice and not districts.any(district => begun.has(district))
         first = if is_first { first_choice(state, id, ways, missing) } else { none }
         way = first else cheapest(ways, missing) else break
@@ -161,7 +159,7 @@ fn take_turn(edit state: State, id: Str, lost_from: Day?, has_first_choice: Bool
   for window in windows {
     loop {
       before = missing_in(other, id, all)
-      for districts in groups { take_by_value(edit other, id, districts, window, today) }
+      for districts in groups { take_by_value(edit other, turn, districts, window) }
       if window != all_days or missing_in(other, id, all) == before { break }
     }
   }
@@ -170,16 +168,29 @@ fn take_turn(edit state: State, id: Str, lost_from: Day?, has_first_choice: Bool
 }
 
 // The campaigns take turns, until a round moves no cover.
-fn plain_make_good(edit state: State, ids: [Text], lost_from: Day?, today: Day) {
-  var has_first_choice = lost_from is not none
+fn take_turns(edit state: State, turns: [Turn], lost_from: Day?, is_first: Bool) {
+  var has_first_choice = is_first and lost_from is not none
   loop {
     before = state.postings.all().to_list()
-    for id in ids {
-      take_turn(edit state, id, lost_from, has_first_choice, today)
-    }
-
+    for turn in turns { take_turn(edit state, turn, lost_from, has_first_choice) }
     if before.all(((key, was)) => state.posting(key).cover == was.cover) { return }
     has_first_choice = false
+  }
+}
+
+fn plain_make_good(edit state: State, ids: [Text], lost_from: Day?, today: Day) {
+  var afresh = copy state
+  usual = ids.map(id => Turn { id, today, may_run_longer: false })
+  take_turns(edit state, usual, lost_from, is_first: true)
+
+  everywhere: List<Text> = ["north", "south"]
+  missing = ids.map(id => missing_in(state, id, everywhere))
+  longer = List.filled_by(ids.size, at => Turn { ..usual[at], may_run_longer: missing[at] > 0 })
+  take_turns(edit state, longer.filter(turn => turn.may_run_longer), lost_from, is_first: false)
+  take_turns(edit afresh, longer, lost_from, is_first: true)
+  if ids.map(id => missing_in(afresh, id, everywhere)) != missing
+      and ids.all(id => missing_in(afresh, id, everywhere) <= missing_in(state, id, everywhere)) {
+    state = afresh
   }
 }
 
@@ -217,6 +228,7 @@ data Market {
   spare_money: Few,
   spare_jobs: Few,
   days_off: DaysOff,
+  holiday: (Offset, Offset),  // when it begins, and how long it is
 }
 
 fn Board.site(self, road: Code) -> Site {
@@ -275,7 +287,8 @@ fn Market.open(self) -> State {
   for at, board in @others { hide(edit state, "own-{at}", board.hidden, first: 24) }
   _ = state.crews.update("van", crew => {
     crew.jobs_per_day = sites.size + @spare_jobs
-    crew.days_off = @days_off.filter(day => day + 11 != 24).map(day => day + 11)
+    away = @days_off.map(day => Int(day)) + List.filled_by(@holiday.1, i => @holiday.0 + i)
+    crew.days_off = away.filter(day => day + 11 != 24).map(day => day + 11)
   })
 
   state
@@ -333,8 +346,8 @@ test "whatever it costs, a buyer isn't left short when one way would make up the
   _ = stopping.lose_site(edit stopped, "a", "loss", lost, 5)
   missing = missing_in(stopped, "fizz", ["north"])
   window = Span { from: lost.from, until: state.campaign("fizz").terms.deadline() }
-  if not open_ways(stopped, "fizz", ["north"], missing, window, 5)
-      .any(way => way.reach >= missing) {
+  turn = Turn { id: "fizz", today: 5, may_run_longer: true }
+  if not open_ways(stopped, turn, ["north"], missing, window).any(way => way.reach >= missing) {
     return
   }
 
@@ -354,6 +367,11 @@ fn crowded_agency(edit rng: random.Rng) -> State {
     terms = sample_terms(brand, 10 + 14 * at, 1)
     spacing = if rng.below(at + 1) == 0 { 150 } else { 0 }
     _ = booked(edit state, Terms { ..terms, stagger_days: 0, spacing })
+  }
+
+  if rng.below(3) == 0 {
+    first = 12 + rng.below(40)
+    _ = state.crews.update("van", crew => crew.days_off = List.filled_by(9, i => first + i))
   }
 
   // They all reopen on one day, so that they compete for the same days and the same crew.

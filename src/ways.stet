@@ -33,9 +33,8 @@ pub fn Offer.days_to_reach(self, missing: Int) -> Int {
   missing.ceil_div(@audience)
 }
 
-// Whether those days could be the first choice after a loss.
-pub fn Offer.is_in_proportion(self, missing: Int, unspent: Int) -> Bool {
-  days = @days_to_reach(missing)
+// Whether that many days could be the first choice after a loss.
+pub fn Offer.is_in_proportion(self, days: Int, missing: Int, unspent: Int) -> Bool {
   days * @rate <= unspent and days * @audience <= 2 * missing
 }
 
@@ -69,8 +68,9 @@ pub proof fn no_way_beats_its_best_rank(offer: Offer, at: Int, missing: Int, lef
   claim not offer.rank(at, days, left).is_before(offer.best_rank(at, missing))
 }
 
-// How long an offer's way runs, leaving out any days out, and the days on which it needs a crew.
-pub data Way { days: Int, visits: List<Day> }
+// How long an offer's way runs, leaving out any days out, how long would have been enough, and the
+// days on which it needs a crew.
+pub data Way { days: Int, enough: Int, visits: List<Day> }
 
 // What taking a way did to the others: the days on which it took a district's last crew, and
 // whether it freed a crew where there was none.
@@ -110,7 +110,7 @@ pub fn Queue.cheapest(edit self, offers: [Offer], missing: Int, find: fn(Offer) 
   best
 }
 
-fn earlier(rank: Rank, best: Rank?) -> Rank {
+pub fn earlier(rank: Rank, best: Rank?) -> Rank {
   if best is some(other) and other.is_before(rank) { other } else { rank }
 }
 
@@ -127,7 +127,8 @@ pub fn Queue.update(
   reach = max(spacing, 1)
   var changed = List<Int>()
   @open.retain(((at, way)) => {
-    is_same = way.days == offers[at].days_to_reach(missing)
+    is_same = way.enough == offers[at].days_to_reach(missing)
+      and (way.days == way.enough or not effect.has_freed_crew)
       and not offers[at].place.is_near(taken.place, reach)
       and not way.visits.any(day => effect.filled.has(day))
     if not is_same { changed.push(at) }
