@@ -1,5 +1,6 @@
 import tasks
 import server/scenarios { TestClient, kill, start, wait, hour }
+import /src/march { Order }
 import /src/scenes { add_person, campaign_form, logged_in, open_agency, with_server }
 
 with scenarios
@@ -173,5 +174,77 @@ test "a make-good stops at the days of grace that were sent, and shows what's st
     made_good = agency.boss.post("/campaigns/{made.text_at("id")}/make-good", "")
     expect made_good.text_at("postings.0.last_day") == "2027-03-16"
     expect made_good.json_at("audience") == `{"promised":14000,"expected":13000,"missing":1000}`
+  })
+}
+
+// ## Requests that only some choices of sites, days and crews can fill
+
+fn two_boards() -> Order {
+  Order { wants: [march.Want { district: "north", boards: 2 }] }
+}
+
+// The crew does one job a day, and a and b both have to be covered on 19 March.
+fn with_one_cover_for_two(rates: [Int; 3], positions: [Int?; 3]) -> march.Agency {
+  agency = march.open_agency()
+  agency.set_crew(1)
+  for at, (id, audience) in [("a", 3_000), ("b", 1_000), ("c", 1_500)] {
+    agency.add_site(id, audience, rates[at], positions[at])
+  }
+
+  for id in ["a", "b"] { agency.lose(id, 19, 25) }
+  agency
+}
+
+test "the price that a refusal names is that of a set with crews, and it books the request" {
+  budget = each(840, 1_540)
+  with_server(() => {
+    agency = with_one_cover_for_two([100, 10, 50], [none, none, none])
+    refused = agency.ask(Order { ..two_boards(), budget: 839 })
+    expect refused.text_at("error") == "over_budget" and refused.text_at("price_cents") == "840"
+    expect march.outcome(agency.ask(Order { ..two_boards(), budget }))
+      == "b 03-05 to 03-18, c 03-06 to 03-19: 840 to pay, 0 missing"
+  })
+}
+
+test "no price is named for a request that the crews can't fill" {
+  with_server(() => {
+    agency = with_one_cover_for_two([100, 10, 50], [none, none, none])
+    for budget in [839, 840, 10_000] {
+      expect agency.ask(Order { ..two_boards(), budget, stagger: 0 }).text_at("error") == "no_crew"
+    }
+  })
+}
+
+test "no price is named that's more than a budget may be" {
+  with_server(() => {
+    agency = march.open_agency()
+    for at in 0..28 { agency.add_site("s{at}", 1_000, 100_000_000) }
+    order = Order { fortnights: 26, wants: [march.Want { district: "north", boards: 28 }] }
+    expect agency.ask(order).text_at("error") == "too_few_sites"
+  })
+}
+
+test "the best board is given up when it leaves no second one with a crew" {
+  with_server(() => {
+    agency = with_one_cover_for_two([100, 100, 100], [0, none, 200])
+    expect march.outcome(agency.ask(two_boards()))
+      == "b 03-05 to 03-18, c 03-06 to 03-19: 2800 to pay, 0 missing"
+  })
+}
+
+test "a board waits for its cover, when another can only be covered that day" {
+  with_server(() => {
+    agency = march.open_agency()
+    agency.set_crew(2)
+    agency.add_site("a", 800, 80)
+    _ = agency.book(Order { brand: "zoom", start: 19 })
+    agency.add_site("b", 1_000, 100)
+
+    made = agency.ask(Order { ..two_boards(), stagger: 0 })
+    expect march.outcome(made) == "a 03-05 to 03-18, b 03-05 to 03-18: 2520 to pay, 0 missing"
+    for at in 0..2 {
+      expected = if made.text_at("postings.{at}.site") == "a" { "2040-03-19" } else { "2040-03-20" }
+      expect made.text_at("postings.{at}.cover.date") == expected
+    }
   })
 }
