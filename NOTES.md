@@ -17,6 +17,7 @@
 11. Correcting a category never changes my boards, my days, my bill or my audience.
 12. A brand has just one category at a time, in all of its campaigns, old and new.
 13. A loss or an outage is never refused because its make-goods get in each other's way.
+14. When I'm told that my budget is too small, the price that I'm given would book my request.
 
 ## Other rules
 
@@ -26,7 +27,8 @@ Booking
 - A campaign starts on any day from tomorrow. Each board goes up within `stagger_days` of that, as early as a crew can come, and runs whole fortnights from its own first day.
 - Spacing is measured along one road, across district borders too, and only between a campaign's own boards. It counts only sold days, so a poster may await its cover near another of them.
 - The search aims for the largest audience within the budget. It may miss the very best set when money is tight.
-- A request that could be filled may be refused, at a district border or over a shared crew.
+- A request in one district for up to three boards, with up to eight sites free for it, is refused only if no choice of sites, days and crews fills it within the budget. README.md says what larger ones may miss.
+- `over_budget` names the price of a set that has crews. That budget, or any larger, isn't refused while nothing else changes. If no such set is found at any price that a budget may be, the refusal is `too_few_sites` or `no_crew`.
 - A poster is booked to be covered within a week of its last day. The next one can go up on the same board that day, and a rival in sight of it the day after.
 - A poster that's overdue for covering is planned around as if it will stay for another fortnight.
 - A booking keeps the rate and the audience that its site had when it was made.
@@ -71,4 +73,4 @@ Inventory
 - A brand's category can be corrected at any time, and again. From then on only the new one counts, in the campaigns that it already has too. A correction starts no make-good.
 - A correction is refused only if it would put rivals in sight of each other: their posters are both up, or are booked for the same day, counting the days of their pastes and covers. A poster that's overdue for covering doesn't stop one if the other is booked for after its cover's day, but that paste then has to wait for it.
 - Names of sites, districts, roads, brands, categories and crews are 1 to 40 lower-case letters, digits and hyphens.
-- The limits are 20,000 sites, 100 sightlines for each, 1,000 crews, and 500 boards and 26 fortnights for a booking. `stagger_days` goes up to 13, and `grace_days` to 56.
+- The limits are 20,000 sites, 100 sightlines for each, 1,000 crews, and 500 boards and 26 fortnights for a booking. `stagger_days` goes up to 13, `grace_days` to 56, and a budget to 1,000,000,000,000 cents.

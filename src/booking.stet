@@ -1,11 +1,12 @@
 // Books a campaign's boards and crews.
 import error
-import ./campaign { Campaign, Terms }
-import ./days { Day, Span }
-import ./diary { Rota, Start }
-import ./posting { Posting }
-import ./selection { BoardCount, Shortage, Want }
+import ./campaign { Campaign, max_budget, Terms }
+import ./days { Day }
+import ./diary { Rota, Run, Start }
+import ./opening { Opening }
+import ./selection { BoardCount, Want }
 import ./site { Site }
+import ./small_request { Visits }
 import ./state { State }
 
 // A failure can leave some boards booked, so the caller has to discard the State.
@@ -23,116 +24,255 @@ pub fn book(edit state: State, id: Str, campaign: Campaign, today: Day) {
   state.drop_lapsed(today)
   state.campaigns.insert(id, campaign)
 
-  // Boards that each had a crew may not all get one, so the rest are chosen again around those that
-  // did. Every round books at least one.
+  request = Request { id, terms, openings: opening.find_all(state, terms, today) }
+  fill(edit state, request, terms.wants, Aim { goal: :most_people, budget: terms.budget }) catch _ {
+    fill_at_any_price(edit state, request)
+    price = worth_of(state, request).price
+    if price > terms.budget { fail over_budget(price) }
+  }
+}
+
+// This never looks at the request's budget. So it finds the same set when the planner comes back
+// with the price of that set, or with more.
+fn fill_at_any_price(edit state: State, request: Request) {
+  proved require request.is_live(state)
+  claim request.is_sold_fairly(old state, state)
+
+  wants = request.terms.wants
+  fill(edit state, request, wants, Aim { goal: :lowest_price, budget: max_budget }) catch _ {
+    // Dearer boards may suit the crews or the spacing where the cheapest don't.
+    fill(edit state, request, wants, Aim {
+      goal: :most_people,
+      budget: max_budget,
+    }) catch shortage {
+      fail match shortage {
+        :too_few_sites(district) => too_few_sites(district)
+        :no_crew(district) => no_crew(district)
+        :too_dear => beyond_any_budget(wants[0].district)
+      }
+    }
+  }
+}
+
+// `openings` is by district.
+type Request { id: Text, terms: Terms, openings: Map<Text, List<Opening>> }
+
+spec fn Request.is_live(self, state: State) -> Bool {
+  @terms.start > 0
+    and state.campaigns.row(@id) is some(campaign)
+    and campaign.terms == @terms
+    and not campaign.is_canceled
+}
+
+spec fn Request.wants(self, district: Str) -> Bool {
+  @terms.wants.any(want => want.district == district)
+}
+
+spec fn Request.is_sold_fairly(self, before: State, after: State) -> Bool {
+  after.sells_fairly(before, @terms.start - 1, booking: @id)
+}
+
+fn Request.openings_in(self, district: Str) -> read List<Opening> {
+  @openings.get(district) else panic("each of its districts has an entry")
+}
+
+type Shortage = too_few_sites(district: Text) | no_crew(district: Text) | too_dear
+
+// ## Comparing sets
+
+type Goal = most_people | lowest_price
+
+// The budget is for all of the campaign's boards, including any that it has already.
+data Aim { goal: Goal, budget: Int }
+
+data Worth { daily_audience: Int, price: Int }
+
+fn worth_of(state: State, request: Request) -> Worth {
+  booked = state.postings_of(request.id)
+  Worth {
+    daily_audience: booked.sum(posting => posting.audience),
+    price: booked.sum(posting => posting.rate) * request.terms.run_days(),
+  }
+}
+
+fn worth_of_set(set: [Opening], terms: Terms) -> Worth {
+  Worth {
+    daily_audience: set.sum(each => each.site.audience),
+    price: set.sum(each => each.site.rate) * terms.run_days(),
+  }
+}
+
+// The lower, the better.
+fn Goal.rank(self, worth: Worth) -> (Int, Int) {
+  match self {
+    :most_people => (-worth.daily_audience, worth.price)
+    :lowest_price => (worth.price, -worth.daily_audience)
+  }
+}
+
+// ## Searching
+
+type Attempt = together(List<Want>) | every_set(Want)
+
+spec fn Request.allows(self, attempt: Attempt) -> Bool {
+  match attempt {
+    :together(wants) => every want in wants { @wants(want.district) }
+    :every_set(want) => @wants(want.district)
+  }
+}
+
+fn attempts_for(wants: [Want]) -> List<Attempt> {
+  if wants is [want] { [:together(wants), :every_set(want)] } else { [:together(wants)] }
+}
+
+// Books the best set that any attempt finds, or else nothing.
+fn fill(edit state: State, request: Request, wants: [Want], aim: Aim) {
+  proved require request.is_live(state) and every want in wants { request.wants(want.district) }
+  claim request.is_sold_fairly(old state, state)
+
+  before = copy state
+  var best: (Int, Int)? = none, shortages = List<Shortage>()
+  for attempt in attempts_for(wants) {
+    var draft = copy before
+    make_attempt(edit draft, request, attempt, aim) catch shortage {
+      shortages.push(shortage)
+      continue
+    }
+
+    rank = aim.goal.rank(worth_of(draft, request))
+    if best is some(earlier) and earlier <= rank { continue }
+    best = rank
+    state.postings = take draft.postings
+  }
+
+  if best is none { fail shortages[0] }
+}
+
+fn make_attempt(edit state: State, request: Request, attempt: Attempt, aim: Aim) {
+  proved require request.is_live(state) and request.allows(attempt)
+  claim request.is_sold_fairly(old state, state)
+
+  match attempt {
+    :together(wants) => fill_together(edit state, request, wants, aim)
+    :every_set(want) => try_every_set(edit state, request, want, aim)
+  }
+}
+
+// Chooses all the boards, and then finds their crews. Boards that each had a crew may not all get
+// one, so the rest are chosen again around those that did. Every round books at least one.
+fn fill_together(edit state: State, request: Request, wants: [Want], aim: Aim) {
+  proved require request.is_live(state) and every want in wants { request.wants(want.district) }
+  claim request.is_sold_fairly(old state, state)
+
   loop {
-    booked = state.postings_of(id)
-    wants = terms.wants.filter_map(want => {
+    booked = state.postings_of(request.id)
+    unfilled = wants.filter_map(want => {
       have = booked.count(posting => posting.place.district == want.district)
       Want { district: want.district, boards: try BoardCount.of(want.boards - have) }
     })
 
-    if wants.is_empty() { return }
-    chosen = choose(state, terms, wants, booked, today)
-    for want in wants.sorted_by(want => state.crews.count_by(it => it.district, want.district)) {
+    if unfilled.is_empty() { return }
+    chosen = choose(state, request, unfilled, aim)
+    for want in unfilled.sorted_by(want => state.crews.count_by(it => it.district, want.district)) {
       in_district = chosen.filter(each => each.site.place.district == want.district)
-      book_crews(edit state, id, terms, want.district, in_district)
+      book_crews(edit state, request, want.district, in_district)
     }
   }
 }
 
-// A site that the campaign could have, and on how many different days it could start.
-data Opening { id: Text, site: Site, busy: List<Span>, out: List<Span>, start_count: Int }
-
-fn rota_for(state: State, terms: Terms, district: Str) -> Rota {
-  until = terms.start + terms.stagger_days + terms.run_days()
-  Rota(state, district, Span { from: terms.start, until })
-}
-
-// The ways to give a board its whole run, earliest first. `out` is its outages, in which a poster
-// may only await its cover.
-fn starts(terms: Terms, busy: [Span], out: [Span], rota: Rota) -> List<Start> {
-  claim every start in result {
-    terms.start <= start.run.sold.from <= terms.start + terms.stagger_days
-      and start.run.sold.size() == terms.run_days()
-  }
-
-  var found = List<Start>()
-  for day in terms.start..=(terms.start + terms.stagger_days) {
-    wanted = Span { from: day, until: day + terms.run_days() }
-    if out.any(days => days.overlaps(wanted)) { continue }
-    paste = rota.visit_on(day) else continue
-    run = diary.longest_run(busy, rota, wanted) else continue
-    if run.sold == wanted { found.push(Start { paste, run }) }
-  }
-
-  found
-}
-
-fn choose(
-  state: State,
-  terms: Terms,
-  wants: [Want],
-  booked: [Posting],
-  today: Day,
-) -> List<Opening> {
-  rivals = state.rivals_of(terms.brand)
-  var openings = List<Opening>()
-  for want in wants {
-    sites = state.sites_in(want.district)
-    rota = rota_for(state, terms, want.district)
-    if not sites.is_empty() and starts(terms, [], [], rota).is_empty() {
-      fail no_crew(want.district)
+fn choose(state: State, request: Request, wants: [Want], aim: Aim) -> List<Opening> {
+  (terms, booked) = (request.terms, state.postings_of(request.id))
+  var left = List<Opening>()
+  for Want { district, .. } in wants {
+    rota = opening.rota_for(state, terms, district)
+    has_sites = state.sites.count_by(it => it.district, district) > 0
+    if has_sites and opening.starts(terms, [], [], rota).is_empty() {
+      fail Shortage.no_crew(district)
     }
 
-    for (id, site) in sites {
-      busy = diary.busy_days(state, id, rivals, today)
-        + diary.crowded_days(booked, site.place, terms.spacing)
-      out = state.outage_days(id)
-      start_count = starts(terms, busy, out, rota).size
-      if start_count > 0 { openings.push(Opening { id, site, busy, out, start_count }) }
-    }
+    left += request.openings_in(district).filter(each => each.is_left(terms, booked, rota))
   }
 
-  spent = booked.sum(posting => posting.price(state.outages))
-  daily_budget = (terms.budget - spent) / terms.run_days()
-  chosen = selection.choose(
-    openings.map(each => each.site),
-    wants,
-    terms.spacing,
-    daily_budget,
-  ) catch shortage {
+  sites = left.map(each => each.site)
+  daily_budget = (aim.budget - worth_of(state, request).price).floor_div(terms.run_days())
+  chosen = match aim.goal {
+    :most_people => selection.choose(sites, wants, terms.spacing, daily_budget)
+    :lowest_price => selection.choose_cheapest(sites, wants, terms.spacing, daily_budget)
+  } catch shortage {
     fail match shortage {
-      :too_few_sites(district) => too_few_sites(district)
-      :over_budget(daily_price) => over_budget(spent + daily_price * terms.run_days())
+      :too_few_sites(district) => Shortage.too_few_sites(district)
+      :over_budget(_) => Shortage.too_dear
     }
   }
 
-  chosen.map(at => openings[at])
+  chosen.map(at => left[at])
 }
 
-// Gives each board the earliest start that a crew has room for. Those with the least choice go
-// first, and then those with the largest audience.
-fn book_crews(edit state: State, id: Str, terms: Terms, district: Str, chosen: [Opening]) {
-  proved require state.campaigns.row(id) is some(campaign)
-    and campaign.terms == terms
-    and not campaign.is_canceled
-  proved require terms.wants.any(want => want.district == district)
-  proved require every opening in chosen { opening.site.place.district == district }
-  proved require terms.start > 0
-  claim state.sells_fairly(old state, terms.start - 1, booking: id)
+// Gives each board the earliest start that a crew has room for.
+fn book_crews(edit state: State, request: Request, district: Str, chosen: [Opening]) {
+  proved require request.is_live(state) and request.wants(district)
+  proved require every board in chosen { board.site.place.district == district }
+  claim request.is_sold_fairly(old state, state)
 
-  var rota = rota_for(state, terms, district)
-  for opening in chosen.sorted_by(each => (each.start_count, -each.site.audience)) {
-    invariant state.sells_fairly(old state, terms.start - 1, booking: id)
+  var rota = opening.rota_for(state, request.terms, district)
+  for board in opening.in_order_of_need(chosen, request.terms, rota) {
+    invariant request.is_sold_fairly(old state, state)
 
-    possible = starts(terms, opening.busy, opening.out, rota)
-    start = possible.first() else continue
-    state.add_posting(id, start.posting(terms.brand, opening.id, opening.site))
-    rota.look_up(state, start.paste.day)
-    rota.look_up(state, start.run.cover.day)
+    possible = board.starts(request.terms, rota)
+    book_board(edit state, edit rota, request, board, possible.first() else continue)
   }
 }
+
+fn book_board(edit state: State, edit rota: Rota, request: Request, board: Opening, start: Start) {
+  proved require request.is_live(state) and request.wants(board.site.place.district)
+  proved require opening.is_whole_run(request.terms, start.run.sold)
+  claim request.is_sold_fairly(old state, state)
+
+  state.add_posting(request.id, start.posting(request.terms.brand, board.id, board.site))
+  for day in [start.paste.day, start.run.cover.day] { rota.look_up(state, day) }
+}
+
+// Books the best of all the sets that can have crews, if there are few enough to try.
+fn try_every_set(edit state: State, request: Request, want: Want, aim: Aim) {
+  proved require request.is_live(state) and request.wants(want.district)
+  claim request.is_sold_fairly(old state, state)
+
+  if want.boards > small_request.max_boards { fail Shortage.too_few_sites(want.district) }
+  (terms, booked) = (request.terms, state.postings_of(request.id))
+  var rota = opening.rota_for(state, terms, want.district)
+  left = request.openings_in(want.district).filter(each => each.is_left(terms, booked, rota))
+  if left.size > small_request.max_sites { fail Shortage.too_few_sites(want.district) }
+
+  unspent = aim.budget - worth_of(state, request).price
+  sets = small_request.spaced_sets(left, want.boards, terms.spacing)
+  for set in sets.sorted_by(each => aim.goal.rank(worth_of_set(each, terms))) {
+    if worth_of_set(set, terms).price > unspent { continue }
+    in_district = set.filter(each => each.site.place.district == want.district)
+    boards = opening.in_order_of_need(in_district, terms, rota)
+    visits = small_request.find_visits(state, terms, rota, boards) else continue
+    for at, board in boards {
+      invariant request.is_sold_fairly(old state, state)
+
+      start =
+        start_on(visits[at], board, terms, rota) else panic("the crews have room on those days")
+      book_board(edit state, edit rota, request, board, start)
+    }
+
+    return
+  }
+
+  fail Shortage.too_few_sites(want.district)
+}
+
+fn start_on(visits: Visits, board: Opening, terms: Terms, rota: Rota) -> Start? {
+  claim if result is some(start) { opening.is_whole_run(terms, start.run.sold) }
+
+  possible = board.starts(terms, rota)
+  start = try possible.first_where(start => start.paste.day == visits.paste)
+  Start { ..start, run: Run { ..start.run, cover: try rota.visit_on(visits.cover) } }
+}
+
+// ## Refusals
 
 fn no_crew(district: Str) -> error.Error {
   error.with_sentence(
@@ -146,6 +286,15 @@ fn too_few_sites(district: Str) -> error.Error {
   error.with_sentence(
     error.conflict(code: "too_few_sites"),
     `Too few sites in {district} are free, clear of rivals and far enough apart on those dates.`,
+    [("district", district)],
+  )
+}
+
+// No budget may be as large as the price, so it's no use naming it.
+fn beyond_any_budget(district: Str) -> error.Error {
+  error.with_sentence(
+    error.conflict(code: "too_few_sites"),
+    `Too few sites in {district} are free on those dates, at a price that any budget could cover.`,
     [("district", district)],
   )
 }

@@ -1,6 +1,7 @@
 import ./crew { Crew }
+import ./days { Span }
 import ./inventory
-import ./posting { Visit }
+import ./posting { Posting, Visit }
 import ./samples { agency, booked, sample_terms }
 import ./site { Place }
 

@@ -12,6 +12,10 @@ pub type Fortnights = Int where 1 <= it <= 26
 pub type StaggerDays = Int where 0 <= it < fortnight
 pub type GraceDays = Int where 0 <= it <= 4 * fortnight
 
+pub const max_budget = 1_000_000_000_000
+
+expect Budget.of(max_budget) is not none and Budget.of(max_budget + 1) is none
+
 // What a planner asks for. None of it changes once it's booked.
 pub data Terms {
   brand: Code,

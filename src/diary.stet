@@ -152,6 +152,18 @@ pub fn Rota.look_up(edit self, state: State, day: Day) {
   _ = @free.swap_remove(day)
 }
 
+// Whether the district's crews can do that many more jobs between them.
+pub fn Rota.has_room(self, state: State, day: Day, jobs: Int) -> Bool {
+  if not @free.has(day) { return false }
+  var room = 0
+  for (id, crew) in @crews {
+    room += max(crew.capacity(day) - state.jobs_booked(Visit { day, crew: id }), 0)
+    if room >= jobs { return true }
+  }
+
+  false
+}
+
 pub fn Rota.visit_on(self, day: Day) -> Visit? { Visit { day, crew: try @free.get(day) } }
 
 // A visit that's being moved can stay where it is, even if its crew is now full.

@@ -40,6 +40,18 @@ pub fn choose(sites: [Site], wants: [Want], spacing: Meters, daily_budget: Int) 
   best.map(at => boards[at].site)
 }
 
+// The same, but for the lowest price.
+pub fn choose_cheapest(
+  sites: [Site],
+  wants: [Want],
+  spacing: Meters,
+  daily_budget: Int,
+) -> List<Int> {
+  boards = lay_out(sites, spacing)
+  var lanes = wants.map(want => lane_for(boards, want))
+  cheapest_set(boards, edit lanes, daily_budget).map(at => boards[at].site)
+}
+
 // Boards are kept in order along each road, so those that are too near one are a range around it.
 data Board { site: Int, district: Text, audience: Int, rate: Int, near_from: Int, near_until: Int }
 
