@@ -248,3 +248,42 @@ test "a board waits for its cover, when another can only be covered that day" {
     }
   })
 }
+
+// ## The order of a request's districts
+
+fn one_in_each(districts: [Str]) -> Order {
+  Order { wants: districts.map(district => march.Want { district, boards: 1 }) }
+}
+
+test "a request gets the same boards at a border, however its districts are listed or named" {
+  (near, far) = each(("north", "south"), ("south", "north"))
+  with_server(() => {
+    agency = march.open_agency()
+    agency.add_site("a", 1_900, 100, 0, near)
+    agency.add_site("b", 2_000, 90, 900, near)
+    agency.add_site("c", 9_000, 100, 1_000, far)
+    agency.add_site("d", 500, 100, 2_000, far)
+    for listed in [[near, far], [far, near]] {
+      quote = agency.ask(one_in_each(listed), "/quotes")
+      expect march.outcome(quote) == "a 03-05 to 03-18, c 03-05 to 03-18: 2800 to pay, 0 missing"
+      expect quote.int_at("audience.promised") == 152_600
+    }
+  })
+}
+
+test "a make-good is the same, however its campaign's districts were listed" {
+  listed = each(["north", "south"], ["south", "north"])
+  with_server(() => {
+    agency = march.open_agency()
+    agency.add_site("n", 1_000, 100, district: "north")
+    agency.add_site("s", 1_000, 100, district: "south")
+    path = agency.book(Order { ..one_in_each(listed), stagger: 0, grace: 0 })
+    for site in ["n", "s"] { agency.lose(site, 18) }
+
+    // Both districts are short, and either of these would be enough for both.
+    agency.add_site("n2", 2_000, 150, 0, "north")
+    agency.add_site("s2", 2_500, 300, 100, "south")
+    expect march.outcome(agency.boss.post("{path}/make-good", ""))
+      == "n 03-05 to 03-17, n2 03-05 to 03-05, s 03-05 to 03-17: 2750 to pay, 0 missing"
+  })
+}
