@@ -6,6 +6,7 @@ import ./campaign { Campaign, Terms }
 import ./crew { Crew }
 import ./days { Day, Span, Weekday }
 import ./inventory
+import ./make_good
 import ./posting { Posting, Visit }
 import ./samples { agency, change, posting_on, sample_terms }
 import ./selection { Want }
@@ -192,6 +193,53 @@ test "the price that a refusal names books any request, and so does any larger b
       :over_budget(price) => for more in [0, 1, 140, rng.below(3_000), 1_000_000] {
         expect quote(state, Terms { ..terms, budget: price + more }) is :filled(_)
       }
+    }
+  }
+}
+
+// ## The order of districts
+
+fn is_as_good(answer: Answer, other: Filled) -> Bool {
+  answer is :filled(got) and (got.audience, -got.price) >= (other.audience, -other.price)
+}
+
+test "two districts do at least as well as when either chooses its boards and crews first" (
+  seed: u32,
+) {
+  var rng = random.new(seed)
+  for sites_each in 2..=6 {
+    state = draw_agency(edit rng, 2, sites_each)
+    budget = if rng.below(2) == 0 { 1_000_000 } else { 1_000 + rng.below(2_000) }
+    terms = Terms { ..draw_terms(edit rng, 2, 2), budget }
+    answer = quote(state, terms)
+    for first in 0..2 {
+      var draft = copy state
+      if book(edit draft, Terms { ..terms, wants: [terms.wants[first]] }) is not :filled(_) {
+        continue
+      }
+
+      for filled in every_filling(draft, terms, terms.wants[1 - first]) {
+        expect filled.price > budget or is_as_good(answer, filled)
+      }
+    }
+  }
+}
+
+test "the order of a request's districts changes nothing, even after losses" (seed: u32) {
+  var rng = random.new(seed)
+  for (district_count, sites_each, most_boards) in [(2, 10, 4), (2, 4, 1), (3, 4, 2), (4, 3, 1)] {
+    var state = draw_agency(edit rng, district_count, sites_each), other = copy state
+    budget = if rng.below(2) == 0 { 1_000_000 } else { rng.below(4_000) }
+    terms = Terms { ..draw_terms(edit rng, district_count, most_boards), budget }
+    var wants = terms.wants.reversed()
+    if district_count > 2 { rng.shuffle(edit wants) }
+    expect book(edit state, terms) == book(edit other, Terms { ..terms, wants })
+
+    for posting in state.postings_of("tried") {
+      lost = Span { from: 10 + rng.below(14), until: 99 }
+      _ = make_good.after_loss(edit state, posting.site, "gone", lost, 0)
+      _ = make_good.after_loss(edit other, posting.site, "gone", lost, 0)
+      expect state.postings_of("tried") == other.postings_of("tried")
     }
   }
 }
