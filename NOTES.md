@@ -18,6 +18,7 @@
 12. A brand has just one category at a time, in all of its campaigns, old and new.
 13. A loss or an outage is never refused because its make-goods get in each other's way.
 14. When I'm told that my budget is too small, the price that I'm given would book my request.
+15. The order in which I list my districts never changes my audience or my price.
 
 ## Other rules
 
@@ -26,7 +27,9 @@ Booking
 - Rivals are different brands in one category.
 - A campaign starts on any day from tomorrow. Each board goes up within `stagger_days` of that, as early as a crew can come, and runs whole fortnights from its own first day.
 - Spacing is measured along one road, across district borders too, and only between a campaign's own boards. It counts only sold days, so a poster may await its cover near another of them.
-- The search aims for the largest audience within the budget. It may miss the very best set when money is tight.
+- The search aims for the largest audience within the budget, and then for the lower price. It may miss the very best set.
+- With two districts, a request does at least as well as with either one choosing its boards and crews first: filled before refused, then the larger audience, then the lower price.
+- Where one district has to go before another and nothing else settles it, they go by name. That holds for the numbers of a booking's postings, and for make-goods.
 - A request in one district for up to three boards, with up to eight sites free for it, is refused only if no choice of sites, days and crews fills it within the budget. README.md says what larger ones may miss.
 - `over_budget` names the price of a set that has crews. That budget, or any larger, isn't refused while nothing else changes. If no such set is found at any price that a budget may be, the refusal is `too_few_sites` or `no_crew`.
 - A poster is booked to be covered within a week of its last day. The next one can go up on the same board that day, and a rival in sight of it the day after.

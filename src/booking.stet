@@ -25,7 +25,7 @@ pub fn book(edit state: State, id: Str, campaign: Campaign, today: Day) {
   state.campaigns.insert(id, campaign)
 
   request = Request { id, terms, openings: opening.find_all(state, terms, today) }
-  fill(edit state, request, terms.wants, Aim { goal: :most_people, budget: terms.budget }) catch _ {
+  fill(edit state, request, Aim { goal: :most_people, budget: terms.budget }) catch _ {
     fill_at_any_price(edit state, request)
     price = worth_of(state, request).price
     if price > terms.budget { fail over_budget(price) }
@@ -38,17 +38,13 @@ fn fill_at_any_price(edit state: State, request: Request) {
   proved require request.is_live(state)
   claim request.is_sold_fairly(old state, state)
 
-  wants = request.terms.wants
-  fill(edit state, request, wants, Aim { goal: :lowest_price, budget: max_budget }) catch _ {
+  fill(edit state, request, Aim { goal: :lowest_price, budget: max_budget }) catch _ {
     // Dearer boards may suit the crews or the spacing where the cheapest don't.
-    fill(edit state, request, wants, Aim {
-      goal: :most_people,
-      budget: max_budget,
-    }) catch shortage {
+    fill(edit state, request, Aim { goal: :most_people, budget: max_budget }) catch shortage {
       fail match shortage {
         :too_few_sites(district) => too_few_sites(district)
         :no_crew(district) => no_crew(district)
-        :too_dear => beyond_any_budget(wants[0].district)
+        :too_dear => beyond_any_budget(request.terms.wants_by_name()[0].district)
       }
     }
   }
@@ -112,29 +108,40 @@ fn Goal.rank(self, worth: Worth) -> (Int, Int) {
 
 // ## Searching
 
-type Attempt = together(List<Want>) | every_set(Want)
+type Method = together | in_turn
 
-spec fn Request.allows(self, attempt: Attempt) -> Bool {
-  match attempt {
-    :together(wants) => every want in wants { @wants(want.district) }
-    :every_set(want) => @wants(want.district)
-  }
+// `wants` is in the order in which the districts choose.
+data Attempt { method: Method, wants: List<Want> }
+
+// A district that goes first can take the room at a border, or the crew, that another needed.
+fn first_attempts(wants: List<Want>) -> List<Attempt> {
+  if wants.size == 1 { return [Attempt { method: :in_turn, wants }] }
+  Method.all.flat_map(method => [
+    Attempt { method, wants },
+    Attempt { method, wants: wants.reversed() },
+  ])
 }
 
-fn attempts_for(wants: [Want]) -> List<Attempt> {
-  if wants is [want] { [:together(wants), :every_set(want)] } else { [:together(wants)] }
+// With three districts or more, one that's short may not have gone first in any of those.
+fn retry_for(shortage: Shortage, wants: [Want]) -> Attempt? {
+  (:too_few_sites(district) | :no_crew(district)) = shortage else return none
+  Attempt { method: :in_turn, wants: wants.sorted_by(want => want.district != district) }
 }
+
+const max_attempts = 6
 
 // Books the best set that any attempt finds, or else nothing.
-fn fill(edit state: State, request: Request, wants: [Want], aim: Aim) {
-  proved require request.is_live(state) and every want in wants { request.wants(want.district) }
+fn fill(edit state: State, request: Request, aim: Aim) {
+  proved require request.is_live(state)
   claim request.is_sold_fairly(old state, state)
 
-  before = copy state
-  var best: (Int, Int)? = none, shortages = List<Shortage>()
-  for attempt in attempts_for(wants) {
+  (before, wants) = (copy state, request.terms.wants_by_name())
+  var attempts = first_attempts(wants), best: (Int, Int)? = none, shortages = List<Shortage>()
+  for at in 0..max_attempts {
+    if at == attempts.size { break }
     var draft = copy before
-    make_attempt(edit draft, request, attempt, aim) catch shortage {
+    make_attempt(edit draft, request, attempts[at], aim) catch shortage {
+      if best is none and retry_for(shortage, wants) is some(retry) { attempts.push_unique(retry) }
       shortages.push(shortage)
       continue
     }
@@ -149,13 +156,57 @@ fn fill(edit state: State, request: Request, wants: [Want], aim: Aim) {
 }
 
 fn make_attempt(edit state: State, request: Request, attempt: Attempt, aim: Aim) {
-  proved require request.is_live(state) and request.allows(attempt)
+  proved require request.is_live(state)
+  proved require every want in attempt.wants { request.wants(want.district) }
   claim request.is_sold_fairly(old state, state)
 
-  match attempt {
-    :together(wants) => fill_together(edit state, request, wants, aim)
-    :every_set(want) => try_every_set(edit state, request, want, aim)
+  match attempt.method {
+    :together => fill_together(edit state, request, attempt.wants, aim)
+    :in_turn => fill_in_turn(edit state, request, attempt.wants, aim)
   }
+}
+
+// Each district gets its boards and crews before the next one looks. It leaves the others as much
+// money as their cheapest sites would take.
+fn fill_in_turn(edit state: State, request: Request, wants: [Want], aim: Aim) {
+  proved require request.is_live(state) and every want in wants { request.wants(want.district) }
+  claim request.is_sold_fairly(old state, state)
+
+  least_prices = wants.map(want => {
+    rates = request.openings_in(want.district).map(each => each.site.rate).sorted()
+    rates.first_items(want.boards).sum(rate => rate) * request.terms.run_days()
+  })
+
+  for at, want in wants {
+    budget = aim.budget - least_prices[(at + 1)..].sum()
+    fill_district(edit state, request, want, Aim { ..aim, budget }) catch shortage {
+      if aim.goal is :lowest_price { fail shortage }
+
+      // One district may need its cheapest boards, without the others' having to take theirs.
+      fill_district(edit state, request, want, Aim { goal: :lowest_price, budget }) catch _ {
+        fail shortage
+      }
+    }
+  }
+}
+
+// Books all of the district's boards, or else nothing.
+fn fill_district(edit state: State, request: Request, want: Want, aim: Aim) {
+  proved require request.is_live(state) and request.wants(want.district)
+  claim request.is_sold_fairly(old state, state)
+
+  var exact = copy state, usual = copy state
+  has_exact = try_every_set(edit exact, request, want, aim)
+  fill_together(edit usual, request, [want], aim) catch shortage {
+    if not has_exact { fail shortage }
+    state.postings = take exact.postings
+    return
+  }
+
+  is_better =
+    has_exact and aim.goal.rank(worth_of(exact, request)) < aim.goal.rank(worth_of(usual, request))
+  if is_better { usual.postings = take exact.postings }
+  state.postings = take usual.postings
 }
 
 // Chooses all the boards, and then finds their crews. Boards that each had a crew may not all get
@@ -232,16 +283,17 @@ fn book_board(edit state: State, edit rota: Rota, request: Request, board: Openi
   for day in [start.paste.day, start.run.cover.day] { rota.look_up(state, day) }
 }
 
-// Books the best of all the sets that can have crews, if there are few enough to try.
-fn try_every_set(edit state: State, request: Request, want: Want, aim: Aim) {
+// Books the best of all the sets that can have crews, if there are few enough to try. Returns
+// whether it did.
+fn try_every_set(edit state: State, request: Request, want: Want, aim: Aim) -> Bool {
   proved require request.is_live(state) and request.wants(want.district)
   claim request.is_sold_fairly(old state, state)
 
-  if want.boards > small_request.max_boards { fail Shortage.too_few_sites(want.district) }
+  if want.boards > small_request.max_boards { return false }
   (terms, booked) = (request.terms, state.postings_of(request.id))
   var rota = opening.rota_for(state, terms, want.district)
   left = request.openings_in(want.district).filter(each => each.is_left(terms, booked, rota))
-  if left.size > small_request.max_sites { fail Shortage.too_few_sites(want.district) }
+  if left.size > small_request.max_sites { return false }
 
   unspent = aim.budget - worth_of(state, request).price
   sets = small_request.spaced_sets(left, want.boards, terms.spacing)
@@ -258,10 +310,10 @@ fn try_every_set(edit state: State, request: Request, want: Want, aim: Aim) {
       book_board(edit state, edit rota, request, board, start)
     }
 
-    return
+    return true
   }
 
-  fail Shortage.too_few_sites(want.district)
+  false
 }
 
 fn start_on(visits: Visits, board: Opening, terms: Terms, rota: Rota) -> Start? {

@@ -100,3 +100,57 @@ test "a poster may await its cover in an outage" {
   expect refusal(state, sample_terms("fizz", 11, 1)) == "too_few_sites"
   expect booked(edit state, sample_terms("fizz", 10, 1))[0].cover.day == 26
 }
+
+// With nine sites, the north is too large for every set to be tried.
+test "a district whose best boards can't have crews takes its cheapest, and the others their best" {
+  var state = agency(9, jobs_per_day: 1)
+  van = state.crews.get("van") else panic("the sample has one")
+  state.crews.put("barrow", Crew { ..van, districts: ["south"] })
+  for (id, audience, rate) in [("s1", 5, 1), ("s2", 500, 100)] {
+    state.sites.put(id, Site {
+      place: Place { district: "south", road: id, position: 0 },
+      audience,
+      rate,
+    })
+  }
+
+  // n1 is too near n2, and has to be covered on the same day as any of the rest.
+  for (id, _) in state.sites_in("north") {
+    if id != "n2" { state.losses.put((id, "soon"), Span { from: 24, until: 99 }) }
+  }
+
+  for (id, audience, rate) in [("n1", 5_000, 200), ("n2", 990, 50), ("n4", 970, 50)] {
+    _ = state.sites.update(id, site => site = Site { ..site, audience, rate })
+  }
+
+  wants: List<Want> = [Want { district: "north", boards: 2 }, Want { district: "south", boards: 1 }]
+  terms = Terms { ..sample_terms("fizz", 10, 1), spacing: 150, wants }
+  expect sites_of(booked(edit state, terms)) == ["n2", "n4", "s2"]
+}
+
+test "the middle one of three districts can have a shared crew first" {
+  var state = agency(0, jobs_per_day: 1)
+  van = state.crews.get("van") else panic("the sample has one")
+  state.crews.remove("van")
+
+  // Either of the others would take x, and leave b with only a crew that never works.
+  for (id, other, jobs_per_day) in [("x", "b", 1), ("y", "d", 2)] {
+    state.crews.put(id, Crew { ..van, districts: ["a", "c", other], jobs_per_day })
+  }
+
+  for id in ["idle", "resting"] {
+    state.crews.put(id, Crew { ..van, districts: ["b"], jobs_per_day: 0 })
+  }
+
+  wants = ["a", "b", "c"].map(district => Want { district, boards: 1 })
+  for Want { district, .. } in wants {
+    state.sites.put(district, Site {
+      place: Place { district, road: district, position: 0 },
+      audience: 5,
+      rate: 1,
+    })
+  }
+
+  terms = Terms { ..sample_terms("fizz", 10, 1), stagger_days: 0, wants }
+  expect sites_of(booked(edit state, terms)) == ["a", "b", "c"]
+}

@@ -47,6 +47,13 @@ pub Terms is store.Row {
 // Each board runs this long, from its own first day.
 pub fn Terms.run_days(self) -> Int { @fortnights * fortnight }
 
+// Searches go by this, since the order in which the districts were listed mustn't change anything.
+pub fn Terms.wants_by_name(self) -> List<Want> {
+  claim every want in result { @wants.has(want) }
+
+  @wants.sorted_by(want => want.district[..])
+}
+
 // Nothing is sold from this day on.
 pub fn Terms.deadline(self) -> Int {
   spec latest_last_day = @start + @stagger_days + 14 * @fortnights - 1

@@ -211,7 +211,7 @@ fn Search.run(edit self, edit state: State, window: Span) {
   proved require state.campaigns.row(@id) == @campaign and @may_sell(window)
   claim state.is_replan_of(old state, @today)
 
-  districts = @campaign.terms.wants.map(want => Text(want.district))
+  districts = @campaign.terms.wants_by_name().map(want => Text(want.district))
   for district in districts {
     local = @postings.filter(posting => posting.place.district == district)
     @make_up(

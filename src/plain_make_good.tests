@@ -137,7 +137,7 @@ fn take_turn(edit state: State, turn: Turn, lost_from: Day?, has_first_choice: B
   var windows: List<Span> = [all_days]
   if lost_from is some(from) and all_days.has(from) { windows.insert(0, Span { ..all_days, from }) }
 
-  all = terms.wants.map(want => Text(want.district))
+  all = terms.wants.map(want => Text(want.district)).sorted()
   var groups = all.map(district => all.filter(other => other == district))
   if all.size > 1 { groups.push(all) }
   var other = copy state, begun = List<Text>()
