@@ -174,3 +174,21 @@ test "extra days run on until a crew can cover them, if the buyer would otherwis
     expect shown.text_at("postings.0.cover.date") == "2040-03-30"
   })
 }
+
+// With two jobs a day, the crew would have no time to cover one stretch and paste the next.
+test "a make-good's stretches that run end to end on one site are one posting" {
+  jobs_per_day = each(9, 2)
+  with_server(() => {
+    agency = march.open_agency()
+    agency.set_crew(jobs_per_day)
+    agency.add_site("a", 1_000, 100)
+    path = agency.book(Order { stagger: 0, grace: 0 })
+    agency.add_site("b", 500, 50)
+
+    agency.lose("a", 12)
+    expect march.outcome(agency.boss.get(path))
+      == "a 03-05 to 03-11, b 03-05 to 03-18: 1400 to pay, 0 missing"
+    jobs = agency.boss.get("/crews/van/jobs?date=2040-03-12")
+    expect jobs.int_at("jobs.size") == 1 and jobs.text_at("jobs.0.site") == "a"
+  })
+}
