@@ -143,6 +143,7 @@ fn World.apply(edit self, event: Event) {
     :work(count, diligence) => for _ in 0..(2 * count) { @work_a_day(diligence) }
   }
 
+  @check_new_postings()
   @record_sales(event)
   @check()
   for id in made_good { @check_made_good(id) }
@@ -167,6 +168,17 @@ fn World.book(edit self, advertiser: Advertiser, area: Area, lead: Few, size: Fe
   if not @attempt(draft => booking.book(edit draft, id, campaign, today)) { return }
   promised = 14 * @state.postings_of(id).sum(posting => @site(posting.site).audience)
   @campaigns.push(Order { advertiser, terms, promised })
+}
+
+// No crew is sent to cover a poster and paste it again, unless the site's figures have changed.
+fn World.check_new_postings(self) {
+  rows = @live_rows()
+  for (key, new) in rows.filter(row => not @sales.has(row.0)) {
+    expect not rows.any(((other_key, other)) => {
+      (other_key.0, other.site, other.sold.until) == (key.0, new.site, new.sold.from)
+        and (other.audience, other.rate) == (new.audience, new.rate)
+    })
+  }
 }
 
 // Only the loss of its site or the canceling of its campaign may cut a poster short.
