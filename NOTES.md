@@ -66,6 +66,7 @@ Make-goods
 - A tie goes to extra days, and then to the larger daily audience. A board that's far too large is still taken when nothing does better.
 - A cheap way can use the crew or the spacing that a larger one needed. So if those rules leave a buyer short, the make-good is tried again, and that's kept if it leaves fewer people missing. It then takes the cheapest single way that's enough, whatever its size or price. If there's none, it takes one way from each poster and site in turn, by audience for the money, until the next would be enough, and ends with the cheapest that is.
 - The ways that are open to a make-good are first those in the district that's short, and then those in any of the campaign's districts. After a loss, it goes through both with replacements that begin no earlier than the loss, and only then with any days.
+- Where one make-good gives a campaign stretches on one site that run end to end, they're one posting, with one paste and one cover. It takes the place of the first that was taken, and no crew has to be free on the day that they meet. A stretch is also joined to the end of a poster that the campaign already had, unless the site's rate or audience has changed, since a posting keeps its own.
 - Extra days go only to a poster that still has days to run, hidden or not.
 - Extra days may run on through an outage, but never end in one. Its days become days out, and add nothing to the way's price or audience. A replacement that stops for an outage can get such days too, even in the make-good that books it, so long as it neither begins nor ends on a day out.
 - A make-good sells no day more than `grace_days` after the latest day that the campaign could have ended.

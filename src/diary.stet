@@ -219,7 +219,9 @@ pub fn Start.posting(self, brand: Code, id: Str, site: Site) -> Posting {
 }
 
 // Returns as many of the `wanted` days as the board and the crews allow, starting with the first.
-pub fn longest_run(busy: [Span], rota: Rota, wanted: Span) -> Run? {
+// `seams` are the pastes of postings that the run would be joined to if it ended on their first
+// day. It then needs no cover, so that paste stands in for one until they're joined.
+pub fn longest_run(busy: [Span], rota: Rota, wanted: Span, seams: [Visit] = []) -> Run? {
   claim if result is some(run) {
     run.sold.from == wanted.from and wanted.covers(run.sold) and run.sold.until <= run.cover.day
   }
@@ -235,6 +237,11 @@ pub fn longest_run(busy: [Span], rota: Rota, wanted: Span) -> Run? {
 
   if wanted.size() == 0 { return none }
   limit = free_until(busy, wanted.from)
+  if wanted.from < limit <= wanted.until
+      and seams.first_where(paste => paste.day == limit) is some(paste) {
+    return Run { sold: Span { from: wanted.from, until: limit }, cover: paste }
+  }
+
   for day in wanted.until..=min(wanted.until + max_cover_wait, limit) {
     if rota.visit_on(day) is some(cover) { return Run { sold: wanted, cover } }
   }
@@ -284,6 +291,7 @@ pub fn extra_run(
   rota: Rota,
   days: Int,
   window: Span,
+  seams: [Visit] = [],
   may_run_longer: Bool = false,
 ) -> Run? {
   claim if result is some(run) {
@@ -304,7 +312,7 @@ pub fn extra_run(
   }
 
   loop {
-    run = try longest_run(busy, rota, Span { from: window.from, until })
+    run = try longest_run(busy, rota, Span { from: window.from, until }, seams)
     hidden = out.first_where(span => span.has(run.sold.until - 1)) else return run
     until = max(hidden.from, window.from)
   }
@@ -319,6 +327,7 @@ pub fn best_start(
   rota: Rota,
   days: Int,
   window: Span,
+  seams: [Visit] = [],
   may_run_longer: Bool = false,
 ) -> Start? {
   claim if result is some(start) { window.covers(start.run.sold) }
@@ -339,7 +348,7 @@ pub fn best_start(
     // If the gap has days to spare, a later start may suit the crews where this one doesn't.
     if paste.day + days < gap.until { day = paste.day + 1 }
     wanted = Span { from: paste.day, until: min(paste.day + days, limit) }
-    if longest_run(busy, rota, wanted) is some(run) {
+    if longest_run(busy, rota, wanted, seams) is some(run) {
       if run.sold.size() == days { return Start { paste, run } }
       if run.sold.size() > (best?.run.sold.size() else 0) { best = Start { paste, run } }
     }

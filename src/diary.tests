@@ -90,7 +90,7 @@ test "a replacement gets the earliest of the longest runs that the board and the
   rota = Rota { crews: [], free: Map.of(crew_days, day => (day, Text("van"))) }
   for may_run_longer in [false, true] {
     sizes = sizes_to_try(days, may_run_longer)
-    expect best_start(spans(busy), spans(out), rota, days, window, may_run_longer)?.run.sold
+    expect best_start(spans(busy), spans(out), rota, days, window, [], may_run_longer)?.run.sold
       == best_by_trying(spans(busy), spans(out), crew_days, sizes, window)
   }
 }
@@ -130,7 +130,7 @@ test "extra days run on through an outage, but never end in one" (
   rota = Rota { crews: [], free: Map.of(crew_days, day => (day, Text("van"))) }
   for may_run_longer in [false, true] {
     sizes = sizes_to_try(days, may_run_longer)
-    expect extra_run(spans(busy), spans(out), rota, days, window, may_run_longer)
+    expect extra_run(spans(busy), spans(out), rota, days, window, [], may_run_longer)
       == extra_by_trying(spans(busy), spans(out), crew_days, sizes, window)
   }
 }

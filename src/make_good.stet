@@ -3,6 +3,7 @@ import ./campaign { Campaign }
 import ./days { Day, Span }
 import ./diary { Boards, Rota, Run, Start }
 import ./hiding
+import ./joining
 import ./outage
 import ./posting { Posting, Visit }
 import ./site { Site }
@@ -51,9 +52,9 @@ pub fn make_good(edit state: State, id: Text, today: Day) {
 fn make_all_good(edit state: State, ids: [Text], lost_from: Day?, today: Day) {
   claim state.is_replan_of(old state, today)
 
-  var afresh = copy state
+  before = copy state
   first = Round { lost_from, today, has_first_choice: lost_from is not none }
-  has_met_longer_way = take_turns(edit state, ids, first)
+  has_met_longer_way = take_turns(edit state, before, ids, first)
   if not has_met_longer_way { return }
 
   // Only a buyer who would otherwise be left short may have a way that's longer than is enough.
@@ -61,12 +62,13 @@ fn make_all_good(edit state: State, ids: [Text], lost_from: Day?, today: Day) {
   if short.is_empty() { return }
 
   // Such a way may make the others needless, or need their crew, so everything is done again.
-  _ = take_turns(edit afresh, ids, Round { ..first, may_run_longer: short })
+  var afresh = copy before
+  _ = take_turns(edit afresh, before, ids, Round { ..first, may_run_longer: short })
   is_changed = short.any(id => missing_from(afresh, id, today) != missing_from(state, id, today))
 
   // But that can take what another buyer needed, so it has to do as well as using what's left over.
   if ids.any(id => missing_from(afresh, id, today) > 0) {
-    _ = take_turns(edit state, short, Round { lost_from, today, may_run_longer: short })
+    _ = take_turns(edit state, before, short, Round { lost_from, today, may_run_longer: short })
   }
 
   if is_changed
@@ -87,20 +89,27 @@ data Round {
   may_run_longer: List<Text> = [],
 }
 
-// Returns whether any campaign met a way that would be enough if it ran longer.
-fn take_turns(edit state: State, ids: [Text], first: Round) -> Bool {
-  claim state.is_replan_of(old state, first.today)
+// `before` is how things were when the make-good began. Returns whether any campaign met a way that
+// would be enough if it ran longer.
+fn take_turns(edit state: State, before: State, ids: [Text], first: Round) -> Bool {
+  proved require state.is_replan_of(before, first.today)
+  claim state.is_replan_of(before, first.today)
 
-  // Extra days can move a cover, which frees a crew for a campaign that has had its turn.
+  // Joining stretches frees a crew for a campaign that has had its turn, and so can extra days, by
+  // moving a cover.
   var boards = Boards(), round = copy first, has_met_longer_way = false
   loop {
     covers = ids.map(id => covers_of(state, id))
+    var has_moved = false
     for id in ids {
-      if take_turn(edit state, edit boards, id, round) { has_met_longer_way = true }
+      first_new = before.postings.count_under(id)
+      if take_turn(edit state, edit boards, id, first_new, round) { has_met_longer_way = true }
+
+      // This leaves each board taken for the same days, so `boards` is still right.
+      if joining.join_stretches(edit state, before, id, round.today) { has_moved = true }
     }
 
     round.has_first_choice = false
-    var has_moved = false
     for at, id in ids {
       if covers_of(state, id).first_items(covers[at].size) != covers[at] { has_moved = true }
     }
@@ -111,7 +120,14 @@ fn take_turns(edit state: State, ids: [Text], first: Round) -> Bool {
 
 fn covers_of(state: State, id: Str) -> List<Visit> { state.postings_of(id).map(each => each.cover) }
 
-fn take_turn(edit state: State, edit boards: Boards, id: Str, round: Round) -> Bool {
+// The campaign's postings from `first_new` on have been added by this make-good.
+fn take_turn(
+  edit state: State,
+  edit boards: Boards,
+  id: Str,
+  first_new: Int,
+  round: Round,
+) -> Bool {
   claim state.is_replan_of(old state, round.today)
 
   (campaign, today) = (state.campaign(id), round.today)
@@ -119,7 +135,7 @@ fn take_turn(edit state: State, edit boards: Boards, id: Str, round: Round) -> B
 
   state.drop_lapsed(today)
   for key in state.postings.all().under(id).keys() { _ = state.catch_up(key, today) }
-  start = Search {
+  var start = Search {
     id,
     campaign,
     today,
@@ -128,6 +144,7 @@ fn take_turn(edit state: State, edit boards: Boards, id: Str, round: Round) -> B
     postings: state.postings_of(id),
   }
 
+  for at in first_new..start.postings.size { start.note_added(at) }
   var thrifty = copy start, other_state = copy state
   thrifty.attempt(edit state, edit boards, round.lost_from)
   if thrifty.missing(state) == 0 or thrifty.begun.is_empty() { return thrifty.has_met_longer_way }
@@ -160,6 +177,7 @@ type Search {
   has_met_longer_way: Bool = false,
   boards: Boards = Boards(),
   begun: Set<Text> = Set(),  // the districts for which ways have been taken one at a time
+  added: Map<Text, List<Int>> = Map(),  // by site, where this make-good's are in `postings`
   rotas: Map<Text, Rota> = Map(),
   rivals: Map<Text, List<Span>> = Map(),
 }
@@ -385,20 +403,31 @@ fn Search.best_start(
   days: Int,
   window: Span,
 ) -> Start? {
-  district = site.place.district
+  (district, seams) = (site.place.district, @seams(id, site.audience, site.rate))
 
   // A search that finds nothing tries every site, so each is ruled out by the least work.
   var busy = @boards.taken_days(state, id, @today), out = state.outage_days(id)
-  _ = try diary.best_start(busy, out, @rota(district), days, window, may_run_longer: true)
+  _ = try diary.best_start(busy, out, @rota(district), days, window, seams, may_run_longer: true)
 
   out += diary.crowded_days(@postings, site.place, @campaign.terms.spacing)
-  _ = try diary.best_start(busy, out, @rota(district), days, window, may_run_longer: true)
+  _ = try diary.best_start(busy, out, @rota(district), days, window, seams, may_run_longer: true)
 
   busy += @rival_days(state, id)
-  start = try diary.best_start(busy, out, @rota(district), days, window, may_run_longer: true)
+  start =
+    try diary.best_start(busy, out, @rota(district), days, window, seams, may_run_longer: true)
   if start.run.sold.size() <= days or @may_run_longer { return start }
   @has_met_longer_way = true
-  diary.best_start(busy, out, @rota(district), days, window)
+  diary.best_start(busy, out, @rota(district), days, window, seams)
+}
+
+fn Search.note_added(edit self, at: Int) { @added.get_or_insert(@postings[at].site, []).push(at) }
+
+// The pastes of the postings that a stretch with those figures could be joined to.
+fn Search.seams(self, site: Str, audience: Int, rate: Int) -> List<Visit> {
+  added = @added.get(site) else return []
+  added
+    .filter(at => (@postings[at].audience, @postings[at].rate) == (audience, rate))
+    .map(at => @postings[at].paste)
 }
 
 // Leaves out the rivals that are gone before a poster could go up, or come after it's covered. To
@@ -421,6 +450,7 @@ fn Search.replace(edit self, edit state: State, id: Str, site: Site, start: Star
   posting = Posting { ..start.posting(@campaign.terms.brand, id, site), is_replacement: true }
   state.add_posting(@id, posting)
   @postings.push(posting)
+  @note_added(@postings.size - 1)
   @refresh(state, id, [start.paste.day, start.run.cover.day])
 }
 
@@ -438,13 +468,14 @@ fn Search.extra_run(edit self, state: State, at: Int, days: Int) -> Run? {
   from = posting.sold.until
   window = Span { from, until: min(terms.deadline(), diary.free_until(crowded, from)) }
   out = state.outage_days(posting.site)
-  run = try diary.extra_run(busy, out, rota, days, window, may_run_longer: true)
+  seams = @seams(posting.site, posting.audience, posting.rate)
+  run = try diary.extra_run(busy, out, rota, days, window, seams, may_run_longer: true)
   if outage.count_clear(state.outages, posting.site, run.sold) <= days or @may_run_longer {
     return run
   }
 
   @has_met_longer_way = true
-  diary.extra_run(busy, out, rota, days, window)
+  diary.extra_run(busy, out, rota, days, window, seams)
 }
 
 fn Search.extend(edit self, edit state: State, at: Int, days: Int) -> Effect {

@@ -111,7 +111,7 @@ test "a site that's only free for short stretches is used for each of them" {
 
   // Every day from the loss on is used before any that's earlier.
   expect runs(lose_n1(edit state))
-    == ["n1 10..17", "n2 19..21", "n2 17..18", "n2 10..12", "n2 13..15", "n2 16..17"]
+    == ["n1 10..17", "n2 19..21", "n2 16..18", "n2 10..12", "n2 13..15"]
   expect missing(state) == 0
 }
 
@@ -555,4 +555,35 @@ test "a longer way doesn't take the board that makes another buyer whole" {
   state.losses.put(("b", "gone"), Span { from: 27, until: 99 })
   lose_a(edit state, 18)
   expect runs(state.postings_of("zoom")) == ["a 19..19", "b 19..26"] and missing(state) == 1_000
+}
+
+// ## Stretches that run end to end
+
+test "extra days are joined to a replacement on their own board, unless its figures have changed" {
+  (rate, expected) = each((100, "a 10..24"), (90, "a 10..21, a 21..24"))
+  var state = march_agency(Terms { ..no_slack(), grace_days: 5 }, [("a", 1_000, 100)], [])
+  _ = state.sites.update("a", site => site.rate = rate)
+  jobs.paste(edit state, ("fizz", 1), 10)
+
+  // 4,500 are missing. Five extra days would overshoot, so the three after its cover come first.
+  _ = state.postings.update(("fizz", 1), posting => posting.cover.day = 21)
+  state.add_posting("fizz", Posting {
+    ..samples.sample_posting("fizz", 5, 6),
+    audience: 500,
+    stage: :covered(5, 6),
+    is_replacement: true,
+  })
+
+  change(edit state, draft => make_good(edit draft, "fizz", 10), today: 10)
+  expect runs(state.postings_of("fizz").filter(each => each.site == "a")).join(", ") == expected
+  expect missing(state) == 0
+}
+
+test "a posting from an earlier make-good keeps its first day" {
+  var state = march_agency(no_slack(), [("a", 1_000, 100)], [("b", 500, 50)])
+  state.losses.put(("b", "closed"), Span { from: 0, until: 12 })
+  lose_a(edit state, 12)
+  state.losses.remove(("b", "closed"))
+  change(edit state, draft => make_good(edit draft, "fizz", 1), today: 1)
+  expect runs(state.postings_of("fizz")) == ["a 5..12", "b 12..19", "b 5..12"]
 }

@@ -28,10 +28,15 @@ fn missing_in(state: State, id: Str, districts: [Text]) -> Int {
   )
 }
 
-data Turn { id: Text, today: Day, may_run_longer: Bool }
+// `had` is how many postings the campaign had before the make-good.
+data Turn { id: Text, had: Int, today: Day, may_run_longer: Bool }
+
+fn is_alike(a: Posting, b: Posting) -> Bool {
+  (a.site, a.audience, a.rate) == (b.site, b.audience, b.rate) and a.is_open() and b.is_open()
+}
 
 fn open_ways(state: State, turn: Turn, districts: [Text], missing: Int, window: Span) -> List<Way> {
-  Turn { id, today, may_run_longer } = turn
+  Turn { id, had, today, may_run_longer } = turn
   (terms, postings) = (state.campaign(id).terms, state.postings_of(id))
   var ways = List<Way>()
   for at, was in postings {
@@ -49,8 +54,16 @@ fn open_ways(state: State, turn: Turn, districts: [Text], missing: Int, window: 
 
     rota = Rota(state, was.place.district, rest).with_visit(was.cover)
     out = state.outage_days(was.site)
-    run = diary.extra_run(busy, out, rota, missing.ceil_div(was.audience), rest, may_run_longer)
-      else continue
+    seams = postings[had..].filter(each => is_alike(each, was)).map(each => each.paste)
+    run = diary.extra_run(
+      busy,
+      out,
+      rota,
+      missing.ceil_div(was.audience),
+      rest,
+      seams,
+      may_run_longer,
+    ) else continue
     posting = Posting { ..was, sold: Span { ..was.sold, until: run.sold.until }, cover: run.cover }
     added = List.filled_by(run.sold.size(), i => run.sold.from + i)
     in_view = added.count(day => not out.any(days => days.has(day)))
@@ -64,7 +77,9 @@ fn open_ways(state: State, turn: Turn, districts: [Text], missing: Int, window: 
       busy = diary.busy_days(state, site_id, state.rivals_of(terms.brand), today)
       unsold = state.outage_days(site_id) + diary.crowded_days(postings, site.place, terms.spacing)
       days = missing.ceil_div(site.audience)
-      start = diary.best_start(busy, unsold, rota, days, window, may_run_longer) else continue
+      seams = postings[had..].filter(each => each.site == site_id).map(each => each.paste)
+      start =
+        diary.best_start(busy, unsold, rota, days, window, seams, may_run_longer) else continue
       posting = Posting { ..start.posting(terms.brand, site_id, site), is_replacement: true }
       (price, reach) = (posting.price(state.outages), posting.expected_audience(state.outages))
       ways.push(Way { number: postings.size + 1, posting, is_extra: false, price, reach })
@@ -167,20 +182,42 @@ fn take_turn(edit state: State, turn: Turn, lost_from: Day?, has_first_choice: B
   if missing_in(other, id, all) < missing_in(state, id, all) { state = other }
 }
 
-// The campaigns take turns, until a round moves no cover.
+// Joins a new stretch to one that ends as it begins, under the lower number, for as long as it can.
+fn join(edit state: State, turn: Turn) {
+  postings = state.postings_of(turn.id)
+  for second in turn.had..postings.size {
+    later = postings[second]
+    first = postings.find_where(
+      each => is_alike(each, later) and each.sold.until == later.sold.from
+    ) else continue
+    var fewer = copy postings
+    sold = Span { ..postings[first].sold, until: later.sold.until }
+    fewer[min(first, second)] = Posting { ..postings[first], sold, cover: later.cover }
+    _ = fewer.remove(max(first, second))
+    state.postings.remove((turn.id, postings.size))
+    for at, posting in fewer { state.postings.put((turn.id, at + 1), posting) }
+    return join(edit state, turn)
+  }
+}
+
+// The campaigns take turns, until a round changes nothing.
 fn take_turns(edit state: State, turns: [Turn], lost_from: Day?, is_first: Bool) {
   var has_first_choice = is_first and lost_from is not none
   loop {
     before = state.postings.all().to_list()
-    for turn in turns { take_turn(edit state, turn, lost_from, has_first_choice) }
-    if before.all(((key, was)) => state.posting(key).cover == was.cover) { return }
+    for turn in turns {
+      take_turn(edit state, turn, lost_from, has_first_choice)
+      join(edit state, turn)
+    }
+
+    if state.postings.all().to_list() == before { return }
     has_first_choice = false
   }
 }
 
 fn plain_make_good(edit state: State, ids: [Text], lost_from: Day?, today: Day) {
   var afresh = copy state
-  usual = ids.map(id => Turn { id, today, may_run_longer: false })
+  usual = ids.map(id => Turn { id, had: state.postings_of(id).size, today, may_run_longer: false })
   take_turns(edit state, usual, lost_from, is_first: true)
 
   everywhere: List<Text> = ["north", "south"]
@@ -346,7 +383,7 @@ test "whatever it costs, a buyer isn't left short when one way would make up the
   _ = stopping.lose_site(edit stopped, "a", "loss", lost, 5)
   missing = missing_in(stopped, "fizz", ["north"])
   window = Span { from: lost.from, until: state.campaign("fizz").terms.deadline() }
-  turn = Turn { id: "fizz", today: 5, may_run_longer: true }
+  turn = Turn { id: "fizz", had: state.postings_of("fizz").size, today: 5, may_run_longer: true }
   if not open_ways(stopped, turn, ["north"], missing, window).any(way => way.reach >= missing) {
     return
   }
