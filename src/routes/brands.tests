@@ -203,7 +203,7 @@ test "a correction needs a manager and a valid category" {
   })
 }
 
-// The ticket has no case for these two. NOTES.md says why they're refused.
+// Rivals are kept apart, even if that keeps a wrong category for a while.
 test "a correction that would put rivals in sight names their boards, and changes nothing" {
   with_server(() => {
     agency = open_agency()
@@ -214,6 +214,44 @@ test "a correction that would put rivals in sight names their boards, and change
 
     expect agency.boss.post("{vroom}/cancel", "").status() == 200
     agency.correct()
+  })
+}
+
+// A short loss would only cost Zoom a day, since it gets a again for the rest.
+test "a refusal to put rivals in sight advises waiting, and that works" {
+  (is_sightline, is_canceled) = (each(false, true), each(false, true))
+  with_server(() => {
+    var agency = open_agency()
+    vroom = path_of(agency.ask("/campaigns", "vroom"))
+    if is_sightline {
+      expect agency.boss.delete("/sites/a/sightlines/b").status() == 204
+      agency.correct()
+    }
+
+    (path, body) = if is_sightline {
+      ("/sites/a/sightlines/b", "")
+    } else {
+      ("/brands/zoom", `{"category":"car"}`)
+    }
+
+    refused = agency.boss.put(path, body)
+    expect is_refused(refused, "rivals_in_sight")
+    expect refused.text_at("message").cut_text(". ").1
+      == "Try again once one of the two posters is covered or dropped."
+
+    if is_canceled {
+      expect agency.boss.post("{vroom}/cancel", "").status() == 200
+    } else {
+      agency.skip(4)
+      for campaign in [agency.zoom, vroom] {
+        _ = agency.boss.post("{campaign}/postings/1/paste", "")
+      }
+
+      agency.skip(14)
+      agency.report(agency.zoom, "cover")
+    }
+
+    expect agency.boss.put(path, body).status() == if is_sightline { 204 } else { 200 }
   })
 }
 
