@@ -1,7 +1,7 @@
 # Notes
 
 ## Open questions
-- What should a correction do when it would make rivals of two brands that have boards in sight of each other at the same time? The ticket says that a correction works for any brand, and moves nothing, but then rule 1 would be broken, or one buyer's paste would be held up and cost them days. For now it gets 409 `rivals_in_sight` and changes nothing, as a new sightline between them does. It works once one of the two posters is covered or dropped, which a loss or a cancellation can bring forward.
+None.
 
 ## Rules that must always hold
 1. My poster is never up within sight of a rival's, even one that is hidden by an outage or is only waiting to be covered.
@@ -14,7 +14,7 @@
 8. A make-good never takes a way when another that's open to it costs less for each person I'm missing, unless it's the first choice after a loss or an outage. Rule 4 comes first: it doesn't leave me short to save money.
 9. I'm never charged for a day on which my board was out, nor told that it reached anyone, and an outage takes no other day from me.
 10. Withdrawing an outage never leaves me with more audience missing, and never takes a day that has begun or that I first booked.
-11. Correcting a category never changes my boards, my days, my bill or my audience.
+11. Correcting a category changes none of my boards, my days, my bill or my audience when it's made. But it's accepted past a new rival's overdue poster, and my paste then waits for that to be covered and can lose days.
 12. A brand has just one category at a time, in all of its campaigns, old and new.
 13. A loss or an outage is never refused because its make-goods get in each other's way.
 14. When I'm told that my budget is too small, the price that I'm given would book my request.
@@ -72,9 +72,9 @@ Make-goods
 - A make-good sells no day more than `grace_days` after the latest day that the campaign could have ended.
 
 Inventory
-- A sightline goes both ways, and doesn't chain. One between boards that rivals already have at the same time is refused, until one of them is reported lost and, if it's up, covered.
+- A sightline goes both ways, and doesn't chain. One between boards that rivals already have at the same time is refused, until one of the two posters is covered or dropped.
 - A site can't move while it has bookings.
 - A brand's category can be corrected at any time, and again. From then on only the new one counts, in the campaigns that it already has too. A correction starts no make-good.
-- A correction is refused only if it would put rivals in sight of each other: their posters are both up, or are booked for the same day, counting the days of their pastes and covers. A poster that's overdue for covering doesn't stop one if the other is booked for after its cover's day, but that paste then has to wait for it.
+- A correction is refused only if it would put rivals in sight of each other: their posters are both up, or are booked for the same day, counting the days of their pastes and covers. Rule 1 comes first, so it gets 409 `rivals_in_sight` until one of the two posters is covered or dropped. A poster that's overdue for covering doesn't stop one if the other is booked for after its cover's day, but that paste then has to wait for it.
 - Names of sites, districts, roads, brands, categories and crews are 1 to 40 lower-case letters, digits and hyphens.
 - The limits are 20,000 sites, 100 sightlines for each, 1,000 crews, and 500 boards and 26 fortnights for a booking. `stagger_days` goes up to 13, `grace_days` to 56, and a budget to 1,000,000,000,000 cents.

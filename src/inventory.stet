@@ -39,7 +39,7 @@ pub fn add_sightline(edit state: State, a: Str, b: Str, today: Day) {
   for site in [a, b] { state.catch_up_site(site, today) }
   if not rules.can_face_each_other(state, a, b) {
     fail error.conflict(
-      "Rivals have these two sites at the same time. Report one as lost, and have it covered.",
+      "Rivals have these two sites at the same time. Try again once one of the two posters is covered or dropped.",
       code: "rivals_in_sight",
     )
   }
@@ -79,7 +79,7 @@ pub fn save_brand(edit state: State, id: Code, category: Code, today: Day) {
   if rules.find_rival_in_sight(state, id) is some((site, other)) {
     fail error.with_sentence(
       error.conflict(code: "rivals_in_sight"),
-      `Its poster on {site} would be in sight of a rival's on {rival_site}. Report one as lost, and have it covered.`,
+      `Its poster on {site} would be in sight of a rival's on {rival_site}. Try again once one of the two posters is covered or dropped.`,
       [("site", site), ("rival_site", other)],
     )
   }
