@@ -2,7 +2,7 @@
 import error
 import ./campaign { Campaign, max_budget, Terms }
 import ./days { Day }
-import ./diary { Rota, Run, Start }
+import ./diary { Roster, Rota, Run, Start }
 import ./opening { Opening }
 import ./selection { BoardCount, Want }
 import ./site { Site }
@@ -24,7 +24,8 @@ pub fn book(edit state: State, id: Str, campaign: Campaign, today: Day) {
   state.drop_lapsed(today)
   state.campaigns.insert(id, campaign)
 
-  request = Request { id, terms, openings: opening.find_all(state, terms, today) }
+  roster = Roster(state)
+  request = Request { id, terms, openings: opening.find_all(state, roster, terms, today), roster }
   fill(edit state, request, Aim { goal: :most_people, budget: terms.budget }) catch _ {
     fill_at_any_price(edit state, request)
     price = worth_of(state, request).price
@@ -51,7 +52,7 @@ fn fill_at_any_price(edit state: State, request: Request) {
 }
 
 // `openings` is by district.
-type Request { id: Text, terms: Terms, openings: Map<Text, List<Opening>> }
+type Request { id: Text, terms: Terms, openings: Map<Text, List<Opening>>, roster: Roster }
 
 spec fn Request.is_live(self, state: State) -> Bool {
   @terms.start > 0
@@ -70,6 +71,10 @@ spec fn Request.is_sold_fairly(self, before: State, after: State) -> Bool {
 
 fn Request.openings_in(self, district: Str) -> read List<Opening> {
   @openings.get(district) else panic("each of its districts has an entry")
+}
+
+fn Request.rota(self, state: State, district: Str) -> Rota {
+  opening.rota_for(state, @roster, @terms, district)
 }
 
 type Shortage = too_few_sites(district: Text) | no_crew(district: Text) | too_dear
@@ -235,7 +240,7 @@ fn choose(state: State, request: Request, wants: [Want], aim: Aim) -> List<Openi
   (terms, booked) = (request.terms, state.postings_of(request.id))
   var left = List<Opening>()
   for Want { district, .. } in wants {
-    rota = opening.rota_for(state, terms, district)
+    rota = request.rota(state, district)
     has_sites = state.sites.count_by(it => it.district, district) > 0
     if has_sites and opening.starts(terms, [], [], rota).is_empty() {
       fail Shortage.no_crew(district)
@@ -265,7 +270,7 @@ fn book_crews(edit state: State, request: Request, district: Str, chosen: [Openi
   proved require every board in chosen { board.site.place.district == district }
   claim request.is_sold_fairly(old state, state)
 
-  var rota = opening.rota_for(state, request.terms, district)
+  var rota = request.rota(state, district)
   for board in opening.in_order_of_need(chosen, request.terms, rota) {
     invariant request.is_sold_fairly(old state, state)
 
@@ -291,7 +296,7 @@ fn try_every_set(edit state: State, request: Request, want: Want, aim: Aim) -> B
 
   if want.boards > small_request.max_boards { return false }
   (terms, booked) = (request.terms, state.postings_of(request.id))
-  var rota = opening.rota_for(state, terms, want.district)
+  var rota = request.rota(state, want.district)
   left = request.openings_in(want.district).filter(each => each.is_left(terms, booked, rota))
   if left.size > small_request.max_sites { return false }
 

@@ -140,10 +140,31 @@ pub fn Rota.new(state: State, district: Str, days: Span) -> Rota {
   rota
 }
 
+// For a booking, which makes each district's rota many times. Reading a crew that serves hundreds
+// of districts would be most of that work, so this keeps only how many it serves.
+pub type Roster { crews: Map<Text, (Int, Crew)> = Map() }
+
+pub fn Roster.new(state: State) -> Roster {
+  var roster = Roster {}
+  for row in state.crews.all() {
+    crew = row.value()
+    roster.crews[row.key()] = (crew.districts.size, Crew { ..crew, districts: [] })
+  }
+
+  roster
+}
+
+// The crews are in the same order as a new rota's, but no day has been looked up yet.
+pub fn Roster.blank_rota(self, state: State, district: Str) -> Rota {
+  ids = state.crews.all_with_key(it => it.district, district).keys()
+  Rota { crews: ids.sorted_by(id => @crews[id].0).map(id => (id, @crews[id].1)) }
+}
+
 // Call this again for a day once a job has been booked on it.
 pub fn Rota.look_up(edit self, state: State, day: Day) {
   for (id, crew) in @crews {
-    if state.jobs_booked(Visit { day, crew: id }) < crew.capacity(day) {
+    capacity = crew.capacity(day)
+    if capacity > 0 and state.jobs_booked(Visit { day, crew: id }) < capacity {
       @free[day] = id
       return
     }
@@ -256,7 +277,7 @@ pub fn longest_run(busy: [Span], rota: Rota, wanted: Span, seams: [Visit] = []) 
 
 // Returns the `wanted` days, and the fewest after them that let a crew cover the poster in time.
 // The run stops by `limit`, and doesn't end on a day that's `out`.
-fn covered_run(busy: [Span], out: [Span], rota: Rota, wanted: Span, limit: Day) -> Run? {
+pub fn covered_run(busy: [Span], out: [Span], rota: Rota, wanted: Span, limit: Day) -> Run? {
   claim if result is some(run) {
     run.sold.from == wanted.from
       and wanted.until <= run.sold.until <= limit

@@ -1,7 +1,7 @@
 // The sites that a new campaign could have, and the days on which it could have them.
 import ./campaign { Terms }
 import ./days { Day, Span }
-import ./diary { Boards, Rota, Start }
+import ./diary { Boards, Roster, Rota, Start }
 import ./posting { Posting }
 import ./site { Site }
 import ./state { State }
@@ -9,23 +9,31 @@ import ./state { State }
 // `out` is the site's outages, in which a poster may only await its cover.
 pub data Opening { id: Text, site: Site, busy: List<Span>, out: List<Span> }
 
-fn days_on_offer(terms: Terms) -> Span {
-  Span { from: terms.start, until: terms.start + terms.stagger_days + terms.run_days() }
+// It has only the days on which a poster could be pasted or covered.
+pub fn rota_for(state: State, roster: Roster, terms: Terms, district: Str) -> Rota {
+  var rota = roster.blank_rota(state, district)
+  for day in terms.start..=(terms.start + terms.stagger_days) { rota.look_up(state, day) }
+  for day in (terms.start + terms.run_days())..=last_cover(terms) { rota.look_up(state, day) }
+  rota
 }
 
-pub fn rota_for(state: State, terms: Terms, district: Str) -> Rota {
-  Rota(state, district, days_on_offer(terms))
+fn last_cover(terms: Terms) -> Day {
+  terms.start + terms.stagger_days + terms.run_days() + diary.max_cover_wait
 }
 
 // By district. Reading the boards and their rivals is most of a large request's work, so it's done
 // once, however many sets are then tried.
-pub fn find_all(state: State, terms: Terms, today: Day) -> Map<Text, List<Opening>> {
-  (brand, on_offer) = (state.brand(terms.brand), days_on_offer(terms))
-  in_use = Span { ..on_offer, until: on_offer.until + diary.max_cover_wait }
+pub fn find_all(
+  state: State,
+  roster: Roster,
+  terms: Terms,
+  today: Day,
+) -> Map<Text, List<Opening>> {
+  (brand, in_use) = (state.brand(terms.brand), Span { from: terms.start, until: last_cover(terms) })
   var found = Map<Text, List<Opening>>(), boards = Boards()
   for want in terms.wants {
     var openings = List<Opening>()
-    rota = rota_for(state, terms, want.district)
+    rota = rota_for(state, roster, terms, want.district)
     for (id, site) in state.sites_in(want.district) {
       all = diary.taken_days(state, id, today) + boards.rival_days(state, id, brand, today)
       busy = all.filter(days => days.overlaps(in_use))
@@ -48,8 +56,8 @@ pub fn starts(terms: Terms, busy: [Span], out: [Span], rota: Rota) -> List<Start
     wanted = Span { from: day, until: day + terms.run_days() }
     if out.any(days => days.overlaps(wanted)) { continue }
     paste = rota.visit_on(day) else continue
-    run = diary.longest_run(busy, rota, wanted) else continue
-    if run.sold == wanted { found.push(Start { paste, run }) }
+    run = diary.covered_run(busy, [], rota, wanted, limit: wanted.until) else continue
+    found.push(Start { paste, run })
   }
 
   found
