@@ -14,6 +14,8 @@ pub fn spaced_sets(openings: [Opening], count: Int, spacing: Meters) -> List<Lis
   var sets = List<List<Opening>>()
   for at, last in openings {
     clear = openings[..at].filter(each => not each.site.place.is_near(last.site.place, spacing))
+
+    // allow(may-not-terminate): It goes one level deeper for each board, and there are at most three.
     for others in spaced_sets(clear, count - 1, spacing) { sets.push(others + [last]) }
   }
 
@@ -45,6 +47,8 @@ fn plan_the_rest(
     for cover in start.run.cover.day..=last_cover {
       if not has_room(state, rota, planned, cover) { continue }
       planned.push(Visits { paste, cover })
+
+      // allow(may-not-terminate): It goes one level deeper for each board, and there are at most three.
       if plan_the_rest(state, terms, rota, boards, edit planned) { return true }
       _ = planned.pop()
     }
