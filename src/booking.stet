@@ -118,22 +118,29 @@ type Method = together | in_turn
 // `wants` is in the order in which the districts choose.
 data Attempt { method: Method, wants: List<Want> }
 
-// A district that goes first can take the room at a border, or the crew, that another needed.
+// A district that goes first can take the room at a border, or the crew, that another needed. Up to
+// three are tried in every order, and more than that from either end.
 fn first_attempts(wants: List<Want>) -> List<Attempt> {
   if wants.size == 1 { return [Attempt { method: :in_turn, wants }] }
-  Method.all.flat_map(method => [
-    Attempt { method, wants },
-    Attempt { method, wants: wants.reversed() },
-  ])
+  var attempts = List<Attempt>()
+  for method in Method.all {
+    for first in 0..(if wants.size == 3 { 3 } else { 1 }) {
+      order = wants[first..] + wants[..first]
+      attempts.push(Attempt { method, wants: order })
+      attempts.push(Attempt { method, wants: order.reversed() })
+    }
+  }
+
+  attempts
 }
 
-// With three districts or more, one that's short may not have gone first in any of those.
+// With more districts, one that's short may not have gone first in any of those.
 fn retry_for(shortage: Shortage, wants: [Want]) -> Attempt? {
   (:too_few_sites(district) | :no_crew(district)) = shortage else return none
   Attempt { method: :in_turn, wants: wants.sorted_by(want => want.district != district) }
 }
 
-const max_attempts = 6
+const max_retries = 2
 
 // Books the best set that any attempt finds, or else nothing.
 fn fill(edit state: State, request: Request, aim: Aim) {
@@ -142,7 +149,7 @@ fn fill(edit state: State, request: Request, aim: Aim) {
 
   (before, wants) = (copy state, request.terms.wants_by_name())
   var attempts = first_attempts(wants), best: (Int, Int)? = none, shortages = List<Shortage>()
-  for at in 0..max_attempts {
+  for at in 0..(attempts.size + max_retries) {
     if at == attempts.size { break }
     var draft = copy before
     make_attempt(edit draft, request, attempts[at], aim) catch shortage {

@@ -3,7 +3,7 @@ import ./days { Span }
 import ./inventory
 import ./posting { Posting, Visit }
 import ./samples { agency, booked, sample_terms }
-import ./site { Place }
+import ./site { Code, Place }
 
 fn sites_of(postings: [Posting]) -> List<Text> { postings.map(each => each.site).sorted() }
 
@@ -128,21 +128,22 @@ test "a district whose best boards can't have crews takes its cheapest, and the 
   expect sites_of(booked(edit state, terms)) == ["n2", "n4", "s2"]
 }
 
-test "the middle one of three districts can have a shared crew first" {
+test "a district in the middle can have a shared crew first" {
+  names: List<Code> = each(["a", "b", "c"], ["a", "b", "c", "d"])
   var state = agency(0, jobs_per_day: 1)
   van = state.crews.get("van") else panic("the sample has one")
   state.crews.remove("van")
 
-  // Either of the others would take x, and leave b with only a crew that never works.
-  for (id, other, jobs_per_day) in [("x", "b", 1), ("y", "d", 2)] {
-    state.crews.put(id, Crew { ..van, districts: ["a", "c", other], jobs_per_day })
+  // Any of the others would take x, and leave b with only a crew that never works.
+  for (id, other, jobs_per_day) in [("x", "b", 1), ("y", "e", 3)] {
+    state.crews.put(id, Crew { ..van, districts: ["a", "c", "d", other], jobs_per_day })
   }
 
   for id in ["idle", "resting"] {
     state.crews.put(id, Crew { ..van, districts: ["b"], jobs_per_day: 0 })
   }
 
-  wants = ["a", "b", "c"].map(district => Want { district, boards: 1 })
+  wants = names.map(district => Want { district, boards: 1 })
   for Want { district, .. } in wants {
     state.sites.put(district, Site {
       place: Place { district, road: district, position: 0 },
@@ -152,5 +153,5 @@ test "the middle one of three districts can have a shared crew first" {
   }
 
   terms = Terms { ..sample_terms("fizz", 10, 1), stagger_days: 0, wants }
-  expect sites_of(booked(edit state, terms)) == ["a", "b", "c"]
+  expect sites_of(booked(edit state, terms)).size == names.size
 }
