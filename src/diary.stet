@@ -21,11 +21,6 @@ fn expected_hold(posting: Posting, today: Day) -> Span {
   }
 }
 
-// The days that a new poster can't hold the site, if its brand has those rivals.
-pub fn busy_days(state: State, site: Str, rivals: Set<Text>, today: Day) -> List<Span> {
-  taken_days(state, site, today) + rival_days(state, site, rivals, today)
-}
-
 // The days that the board itself is lost or has another poster. `except` is one that's being
 // extended.
 pub fn taken_days(state: State, site: Str, today: Day, except: PostingKey? = none) -> List<Span> {
@@ -41,19 +36,6 @@ pub fn taken_days(state: State, site: Str, today: Day, except: PostingKey? = non
   busy
 }
 
-// The days that one of those brands is in sight of the board.
-pub fn rival_days(state: State, site: Str, rivals: Set<Text>, today: Day) -> List<Span> {
-  var busy = List<Span>()
-  for neighbor in state.in_sight_of(site) {
-    for row in state.postings.all_with_key(it => it.open, neighbor) {
-      other = row.value()
-      if rivals.has(other.brand) { busy.push(days_in_view(other, today)) }
-    }
-  }
-
-  busy
-}
-
 // Crews keep no order within a day, so one rival can't be pasted on the day that the other is
 // covered.
 fn days_in_view(posting: Posting, today: Day) -> Span {
@@ -61,8 +43,8 @@ fn days_in_view(posting: Posting, today: Day) -> Span {
   Span { from: hold.from - 1, until: hold.until + 1 }
 }
 
-// Gives the same answers as `taken_days` and `rival_days` on one day, but reads each board only
-// once. A loss may look at every site for each of its campaigns.
+// Reads each board only once, so it serves for one day. A board is in sight of many others, and a
+// loss may look at every site for each of its campaigns.
 pub type Boards {
   taken: Map<Text, List<Span>> = Map(),
   in_view: Map<Text, List<(Brand, Span)>> = Map(),
@@ -74,6 +56,7 @@ pub fn Boards.taken_days(edit self, state: State, site: Str, today: Day) -> List
   @taken.get_or_insert_by(site, () => taken_days(state, site, today))
 }
 
+// The days that one of the brand's rivals is in sight of the board.
 pub fn Boards.rival_days(
   edit self,
   state: State,

@@ -31,6 +31,14 @@ fn missing_in(state: State, id: Str, districts: [Text]) -> Int {
 // `had` is how many postings the campaign had before the make-good.
 data Turn { id: Text, had: Int, today: Day, may_run_longer: Bool }
 
+// No poster in these agencies is overdue.
+fn rival_days(state: State, site: Str, brand: Code) -> List<Span> {
+  in_sight = state.in_sight_of(site).flat_map(other => state.open_on(other).map(row => row.1))
+  in_sight
+    .filter(each => state.are_rivals(each.brand, brand))
+    .map(each => Span { from: each.paste.day - 1, until: each.cover.day + 1 })
+}
+
 fn is_alike(a: Posting, b: Posting) -> Bool {
   (a.site, a.audience, a.rate) == (b.site, b.audience, b.rate) and a.is_open() and b.is_open()
 }
@@ -45,7 +53,7 @@ fn open_ways(state: State, turn: Turn, districts: [Text], missing: Int, window: 
     }
 
     busy = diary.taken_days(state, was.site, today, except: (id, at + 1))
-      + diary.rival_days(state, was.site, state.rivals_of(terms.brand), today)
+      + rival_days(state, was.site, terms.brand)
     crowded = diary.crowded_days(postings, was.place, terms.spacing)
     var rest = Span { from: was.sold.until, until: was.sold.until }
     while rest.until < terms.deadline() and not crowded.any(days => days.has(rest.until)) {
@@ -74,7 +82,7 @@ fn open_ways(state: State, turn: Turn, districts: [Text], missing: Int, window: 
   for district in districts {
     rota = Rota(state, district, window)
     for (site_id, site) in state.sites_in(district) {
-      busy = diary.busy_days(state, site_id, state.rivals_of(terms.brand), today)
+      busy = diary.taken_days(state, site_id, today) + rival_days(state, site_id, terms.brand)
       unsold = state.outage_days(site_id) + diary.crowded_days(postings, site.place, terms.spacing)
       days = missing.ceil_div(site.audience)
       seams = postings[had..].filter(each => each.site == site_id).map(each => each.paste)

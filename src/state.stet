@@ -124,12 +124,6 @@ pub fn State.are_rivals(self, a: Code, b: Code) -> Bool {
   @brand(a).competes_with(@brand(b))
 }
 
-// For a search, which would otherwise look up the brand of every posting that it meets.
-pub fn State.rivals_of(self, name: Code) -> Set<Text> {
-  names = @categories.all_with_key(it => it.category, @brand(name).category).keys()
-  Set.of(names.filter(other => other != name))
-}
-
 // The postings that are up on a board, or are booked to go up on it.
 pub fn State.open_on(self, site: Str) -> List<(PostingKey, Posting)> {
   claim every key: PostingKey {
