@@ -121,6 +121,10 @@ data Attempt { method: Method, wants: List<Want> }
 // A district that goes first can take the room at a border, or the crew, that another needed. Up to
 // three are tried in every order, and more than that from either end.
 fn first_attempts(wants: List<Want>) -> List<Attempt> {
+  claim every attempt in result {
+    every want in attempt.wants { wants.has(want) }
+  }
+
   if wants.size == 1 { return [Attempt { method: :in_turn, wants }] }
   var attempts = List<Attempt>()
   for method in Method.all {
