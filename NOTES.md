@@ -25,7 +25,7 @@ None.
 Booking
 - The planner enters a budget that the buyer has approved. It never changes afterward.
 - Rivals are different brands in one category.
-- A campaign starts on any day from tomorrow. Each board goes up within `stagger_days` of that, as early as a crew can come, and runs whole fortnights from its own first day.
+- A campaign starts on any day from tomorrow. Each board goes up within `stagger_days` of that, as early as a crew can come without leaving another of its boards with none, and runs whole fortnights from its own first day.
 - Spacing is measured along one road, across district borders too, and only between a campaign's own boards. It counts only sold days, so a poster may await its cover near another of them.
 - The search aims for the largest audience within the budget, and then for the lower price. It may miss the very best set.
 - With two districts, a request does at least as well as with either one choosing its boards and crews first: filled before refused, then the larger audience, then the lower price.

@@ -36,7 +36,7 @@ A **manager** can do everything, and a **planner** all but the first group. A **
 | | `DELETE /people/:id` | Shuts an account out |
 | | `PUT /sites/:id` | `district`, `road`, `position_m`, `daily_audience`, `daily_rate_cents` |
 | | `PUT`, `DELETE /sites/:id/sightlines/:other` | Says whether two boards can be seen together |
-| | `PUT /brands/:id` | `category`. Adds a brand, or corrects its category in all its campaigns. A correction that would put rivals in sight of each other gets 409 `rivals_in_sight`, with the brand's `site` and the `rival_site` |
+| | `PUT /brands/:id` | `category`. Adds a brand, or corrects its category in all its campaigns. A correction that would put rivals in sight of each other gets 409 `rivals_in_sight`, with the brand's `site` and the `rival_site`, until one of those posters is covered or dropped |
 | | `PUT /crews/:id` | `foreman`, `districts`, `jobs_per_day`, `weekdays` = mon to fri, `days_off` = [] |
 | Planner | `GET /people`, `/sites`, `/brands`, `/crews`, `/losses`, `/outages` | |
 | | `POST /campaigns` | `brand`, `buyer`, `start`, `fortnights`, `budget_cents`, `districts` (each a `district` and its `boards`), `spacing_m` = 300, `stagger_days` = 3, `grace_days` = 14 |
@@ -55,12 +55,14 @@ A **manager** can do everything, and a **planner** all but the first group. A **
 | Signed in | `POST /password`, `/logout` | `password` and `new_password`, for the first |
 | Anyone | `POST /login`, `GET /healthz` | `name` and `password`, for the first |
 
-`buyer` and `foreman` are ids from /people. Lists take `?limit=` and `?from=`, which is the last page's `next`. Send an `idempotency-key` header to retry a write safely. A booking that can't be filled books nothing, and gets 409 with `too_few_sites`, `no_crew`, `over_budget` or `too_late`.
+`buyer` and `foreman` are ids from /people. Lists take `?limit=` and `?from=`, which is the last page's `next`. Send an `idempotency-key` header to retry a write safely. A booking that can't be filled books nothing, and gets 409 with `too_few_sites`, `no_crew`, `over_budget` or `too_late`. `over_budget` has the `price_cents` that would book it.
 
 ## What the searches may miss
 
-- **A request that could be filled may be refused,** at a district border or over a shared crew. Districts choose their boards and crews one after another, and don't go back. So one district's board can be too near those that the next needed (`too_few_sites`), or it can take the last of a crew that they share (`no_crew`).
-- **A make-good needn't find the very cheapest set of ways.** It takes extra days and replacements one at a time, by the lowest price for each missing person. If that leaves the buyer short, it makes one more attempt with the larger boards, but it doesn't try every combination.
+- **A larger request that could be filled may be refused.** In one district, up to three boards among up to eight free sites get every choice of sites, days and crews tried. Beyond that, boards are chosen before their crews, each takes the earliest days that it can, and those that got a crew are kept while the rest are chosen again. So one board can take the last visit, or the room along a road, that another needed.
+- **A larger request needn't get the very best set,** when money is tight or crews are few. If the boards with the largest audience can't all have crews, it may get the cheapest ones instead. The price that `over_budget` names always books the request, but a cheaper set may have been missed.
+- **Districts choose one after another, and don't go back.** Two or three are tried in every order. More are tried by name from either end, and then up to twice more with one that fell short going first. So at a border, or over a shared crew or a tight budget, a request can miss a set in which every district gives up its own best, and is refused if that's the only kind. The order in which the districts are listed makes no difference.
+- **A make-good needn't find the very cheapest set of ways.** It takes extra days and replacements one at a time, by the lowest price for each missing person. If that leaves the buyer short, it makes one more attempt with the larger boards, and then lets ways run longer to reach a crew, but it doesn't try every combination.
 - **There's no limit on how many replacements a campaign gets.** One large board can be replaced by thousands of small ones.
 
 ## How far to trust it
@@ -94,11 +96,12 @@ The service knows what's on a board only from the crews' reports, and all of thi
 **Only tested**
 - That a valid booking, paste or cover is accepted, and that a booking has the terms that were sent.
 - That the choice of boards, and of a replacement's days, is good, and that a crew that's cut back hands over its jobs whenever others have room. Each is compared with trying them all, on small cases.
-- That a make-good takes the first choice or the cheapest way for each missing person, and that it doesn't leave a buyer short when one way in their district, from the loss on, would make it all up. It's compared with a slow version that finds every way afresh, on small agencies, after losses and outages.
-- That a lost audience is made up whenever there's room, however late the loss is reported. A simulated agency with two districts goes through losses, outages, cancellations, holidays and late crews. It checks every bill and audience against its own record of the boards, and looks for a free day whenever any is still missing.
+- That a small request in one district gets its best set, and is refused only if it has none, and that two districts do at least as well as with either going first. Both are compared with trying every site, day and crew, on drawn agencies. Those are also asked again at the price that a refusal names, and with their districts in another order, before and after losses.
+- That a make-good takes the first choice or the cheapest way for each missing person, and that it doesn't leave a buyer short when one way in their district, from the loss on, would make it all up. It's compared with a slow version that finds every way afresh, on small agencies, after losses and outages. That also covers when a way may run longer than is enough, and that a loss which hits several campaigns is accepted.
+- That a lost audience is made up whenever there's room, however late the loss is reported. A simulated agency with two districts goes through losses, outages, cancellations, holidays and late crews. It checks every bill and audience against its own record of the boards, and looks for a free run of any length whenever any is still missing. It also checks that stretches which run end to end are joined.
 - That an outage names the right campaigns, that `days_out` is right, and that a withdrawal gives back all that it can, from the highest number down, and frees the crews.
 - That a correction is refused only when it would put rivals in sight, and that later bookings and make-goods aren't held back by the old category. The simulated agency corrects its brands too.
 - That a buyer's list leaves none of their own out, and that nothing else, such as its cursor, gives another's campaign away. The server is played with and without one, and an outsider's replies are compared.
 - That only a crew's foreman or a planner can see or report its jobs, and that a planner can't use a manager's routes.
 - That a crash or a retry neither loses nor doubles a booking.
-- Speed. With 20,000 sites in one district and 156,000 postings, a booking of 500 boards took up to 1 s, and a loss that hit a year of campaigns 2 s. One for which each of them had to try every site took up to 3 s (slow/big_loss.py), or 14 s with 100 sightlines for each site, and giving one campaign 19,999 replacements up to 8 s. Other writes wait meanwhile. A request that needs over 25 s gets 422 `over_cpu` and saves nothing. A loss could need that if thousands of free sites are in sight of rivals, and can then be reported a few months at a time. So could one that takes many thousands of replacements and fills up hundreds of crews. An outage takes about as long as a loss, and withdrawing one that had 19,999 replacements took under 2 s with 20 crews. Correcting a category took under 2 s with 520,000 postings (slow/big_correction.py), and under 1 s with 156,000 and 100 sightlines for each site.
+- Speed. With 20,000 sites in one district and 156,000 postings, a booking of 500 boards took up to 1 s, and a loss that hit a year of campaigns 2 s. With 100 sightlines for each site, a quote for 500 boards took 1 s in one district, and under 2 s in two (slow/big_quote.py). A loss for which each of them had to try every site took up to 3 s (slow/big_loss.py), or 14 s with 100 sightlines for each site, and giving one campaign 19,999 replacements up to 8 s. A make-good that needs longer ways can take up to three times as long. Other writes wait meanwhile. A request that needs over 25 s gets 422 `over_cpu` and saves nothing. A loss could need that if thousands of free sites are in sight of rivals, and can then be reported a few months at a time. So could one that takes many thousands of replacements and fills up hundreds of crews. An outage takes about as long as a loss, and withdrawing one that had 19,999 replacements took under 2 s with 20 crews. Correcting a category took under 2 s with 520,000 postings (slow/big_correction.py), and under 1 s with 156,000 and 100 sightlines for each site.

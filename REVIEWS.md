@@ -126,3 +126,7 @@ These weren't in the first review. README.md or NOTES.md names each, unless it s
 - Two managers shutting each other out at once. Odd names and passwords, and sessions after a new password, a logout and a restart. A 500-board booking repeated under a key that a quote had used.
 - Every list, read to its end at three page sizes. The 101st sightline. Odd numbers and repeated fields in JSON. The first day that can be booked, in three time zones.
 - Data from the first build that landed, and going back to that build, which is refused. A journal that's cut short or has a bit changed, a data folder reached through a link, and a second server on the same data.
+
+## Since these reviews
+
+Bugs 1, 2, 3, 4 and 6 are mended. So are the gaps about a way that's never made longer, the order of two districts that share a crew, and a tight budget in a small request. NOTES.md has the owner's answer on corrections. Bugs 5, 7 and 8 are still open.
