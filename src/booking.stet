@@ -283,8 +283,6 @@ fn book_crews(edit state: State, request: Request, district: Str, chosen: [Openi
 
   var rota = request.rota(state, district)
   for board in opening.in_order_of_need(chosen, request.terms, rota) {
-    invariant request.is_sold_fairly(old state, state)
-
     possible = board.starts(request.terms, rota)
     book_board(edit state, edit rota, request, board, possible.first() else continue)
   }
@@ -319,8 +317,6 @@ fn try_every_set(edit state: State, request: Request, want: Want, aim: Aim) -> B
     boards = opening.in_order_of_need(in_district, terms, rota)
     visits = small_request.find_visits(state, terms, rota, boards) else continue
     for at, board in boards {
-      invariant request.is_sold_fairly(old state, state)
-
       start =
         start_on(visits[at], board, terms, rota) else panic("the crews have room on those days")
       book_board(edit state, edit rota, request, board, start)

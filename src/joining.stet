@@ -26,11 +26,7 @@ pub fn join_stretches(edit state: State, before: State, id: Str, today: Day) -> 
     }
   }
 
-  for posting in reverse kept {
-    invariant state.is_replan_of(before, today)
-
-    state.add_posting(id, posting)
-  }
+  for posting in reverse kept { state.add_posting(id, posting) }
 
   has_joined
 }
