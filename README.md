@@ -104,4 +104,4 @@ The service knows what's on a board only from the crews' reports, and all of thi
 - That a buyer's list leaves none of their own out, and that nothing else, such as its cursor, gives another's campaign away. The server is played with and without one, and an outsider's replies are compared.
 - That only a crew's foreman or a planner can see or report its jobs, and that a planner can't use a manager's routes.
 - That a crash or a retry neither loses nor doubles a booking.
-- Speed. With 20,000 sites in one district and 156,000 postings, a booking of 500 boards took up to 1 s, and a loss that hit a year of campaigns 2 s. With 100 sightlines for each site, a quote for 500 boards took 1 s in one district, and under 2 s in two (slow/big_quote.py). A loss for which each of them had to try every site took up to 3 s (slow/big_loss.py), or 14 s with 100 sightlines for each site, and giving one campaign 19,999 replacements up to 8 s. A make-good that needs longer ways can take up to three times as long. Other writes wait meanwhile. A request that needs over 25 s gets 422 `over_cpu` and saves nothing. A loss could need that if thousands of free sites are in sight of rivals, and can then be reported a few months at a time. So could one that takes many thousands of replacements and fills up hundreds of crews. An outage takes about as long as a loss, and withdrawing one that had 19,999 replacements took under 2 s with 20 crews. Correcting a category took under 2 s with 520,000 postings (slow/big_correction.py), and under 1 s with 156,000 and 100 sightlines for each site.
+- Speed. With 20,000 sites in one district and 156,000 postings, a booking of 500 boards took up to 1 s, and a loss that hit a year of campaigns 2 s. With 100 sightlines for each site, a quote for 500 boards took under 2 s, in one district or two, and up to 6 s on a busy machine (slow/big_quote.py). A loss for which each of them had to try every site took up to 3 s (slow/big_loss.py), or 14 s with 100 sightlines for each site, and giving one campaign 19,999 replacements up to 8 s. A make-good that needs longer ways can take up to three times as long. Other writes wait meanwhile. A request that needs over 25 s gets 422 `over_cpu` and saves nothing. A loss could need that if thousands of free sites are in sight of rivals, and can then be reported a few months at a time. So could one that takes many thousands of replacements and fills up hundreds of crews. An outage takes about as long as a loss, and withdrawing one that had 19,999 replacements took under 2 s with 20 crews. Correcting a category took under 2 s with 520,000 postings (slow/big_correction.py), and under 1 s with 156,000 and 100 sightlines for each site.
