@@ -1,6 +1,28 @@
 # Billboards by the Fortnight
 
-An HTTP service that books sets of billboards for advertising campaigns. A planner asks for a number of boards in each district, with dates and a budget. The service picks spaced-out sites with large audiences, keeps rival brands out of each other's sight, and books crews to paste and cover each poster. When a site is lost, or is hidden for some days by an *outage*, it makes up the audience with other sites or extra days. NOTES.md has the finer rules.
+This is an HTTP service for a media agency that sells space on billboards. A planner asks for a number of boards in each district, with dates and a budget that the buyer has approved. The service picks well-spaced boards with large audiences, keeps competing brands out of each other's sight, and books crews to put each poster up and to cover it afterward. If a board is lost or hidden, it finds other boards or extra days to make up the audience.
+
+This page says how to run it and how far to trust it. NOTES.md has the finer rules.
+
+## The words that it uses
+
+| Word | Meaning |
+|-|-|
+| Site, board | A site is one billboard. It has a place on a road in a district, a daily audience, and a daily rate in cents. |
+| Sightline | A sightline records that two boards can be seen together. |
+| Rivals | Rivals are different brands in one category, such as two colas. |
+| Campaign | A campaign is what one booking makes: a set of boards for one brand, for a whole number of fortnights. Its *terms* are what the planner asked for. |
+| Posting | A posting is one campaign's poster on one board. Its *sold days* are those that the buyer gets. |
+| Paste, cover | A crew *pastes* a poster to put it up, and *covers* it once its days are over. Each of those is one *job*. A poster that will never go up is *dropped*. |
+| Spacing | The spacing is the least distance along a road between two of a campaign's boards. |
+| Stagger | The stagger is how many days after a campaign's start a poster may go up, so that the crews needn't paste them all at once. |
+| Loss | A loss takes a site off sale, for a while or for good. The poster that was on it is gone. |
+| Outage | In an outage a board is hidden, as by scaffolding, while its poster stays up. A sold day in an outage is a *day out*, which costs nothing and reaches nobody. |
+| Audience | An audience counts a person once for each day and board. A campaign is *promised* one when it's booked. What it's now *expected* to reach can be less, and the rest is *missing*. |
+| Make-good | A make-good makes up a campaign's missing audience. The agency *waives* whatever that costs over the budget, and the bill shows how much. |
+| Way | A way is one step of a make-good. It's either extra days on one of the campaign's posters, or one stretch of days on a *replacement* site. |
+| Grace | The days of grace are how much longer than was booked a campaign may run, for a make-good. |
+| Correction | A correction moves a brand to another category. |
 
 ## Running it
 
