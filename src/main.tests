@@ -6,7 +6,10 @@ import server/access_test { Customer }
 import server/request_search
 import server/scenarios { Reply, TestClient, anonymous, day, wait }
 import server/two_worlds
-import ./scenes { add_person, campaign_form, crew_form, logged_in, open_agency, site_form }
+import ./days { Weekday }
+import ./scenes {
+  add_person, campaign_form, BookingForm, CrewForm, logged_in, open_agency, site_form,
+}
 import ./scenes { with_server }
 
 with scenarios
@@ -26,13 +29,13 @@ fn set_up_customer(name: Str) -> Customer {
   _ = boss.put("/brands/{name}", `{"category":"cola"}`)
 
   // The idle crew has no jobs, so any change to it is allowed.
-  every_day = `"weekdays":["mon","tue","wed","thu","fri","sat","sun"]`
+  weekdays = copy Weekday.all[..]
   for (crew_id, district) in [("{name}-idle", "{name}-elsewhere"), ("{name}", "{name}")] {
-    crew = crew_form(id, 3).replace(`["north","south"]`, "[\"{district}\"],{every_day}")
-    expect boss.put("/crews/{crew_id}", crew).status() == 200
+    crew = CrewForm { foreman: id, jobs_per_day: 3, districts: [district], weekdays }
+    expect boss.put("/crews/{crew_id}", crew.body()).status() == 200
   }
 
-  form = campaign_form(name, id, date_in(1), 3).replace("north", name)
+  form = campaign_form(name, id, date_in(1), 3, district: name).body()
   expect boss.post("/quotes", form).status() == 200
   postings = "/campaigns/{boss.post("/campaigns", form).text_at("id")}/postings"
   wait(day)
@@ -88,18 +91,19 @@ test "a buyer can't tell that another has a campaign" {
     agency = open_agency()
     (boss, bo_id) = (agency.boss, add_person(agency.boss, "bo", "partner"))
     _ = boss.put("/sites/s1", site_form("south", 9_000, 500, 100))
-    for_bo = campaign_form("pop", bo_id, "2027-04-05", 1).replace("north", "south")
-    expect boss.post("/campaigns", for_bo).status() == 201
+    for_bo = campaign_form("pop", bo_id, "2027-04-05", 1, district: "south")
+    expect boss.post("/campaigns", for_bo.body()).status() == 201
 
     (ann, bo) = (logged_in("ann"), logged_in("bo"))
     hidden = worlds.secretly(
       owner: ann,
       outsiders: [bo, anonymous()],
-      () => boss.post("/campaigns", campaign_form("fizz", agency.buyer_id, "2027-03-02", 2)),
+      () => boss.post("/campaigns", campaign_form("fizz", agency.buyer_id, "2027-03-02", 2).body()),
     )
 
     // Ann's campaign is now between the two pages of Bo's list.
-    expect boss.post("/campaigns", for_bo.replace("2027-04-05", "2027-05-03")).status() == 201
+    expect boss.post("/campaigns", BookingForm { ..for_bo, start: "2027-05-03" }.body()).status()
+      == 201
     next = bo.get("/campaigns?limit=1").text_at("next")
     last_page = bo.get("/campaigns?limit=1&from={next}")
     expect last_page.text_at("items.0.start") == "2027-04-05"
@@ -120,7 +124,7 @@ test "a buyer can't tell that another has a campaign" {
 
 fn book(planner: TestClient, buyer_id: Str, i: Int) -> Reply {
   form = campaign_form("fizz", buyer_id, "2027-03-08", 2)
-  planner.with_header("idempotency-key", "key-{i}").post("/campaigns", form)
+  planner.with_header("idempotency-key", "key-{i}").post("/campaigns", form.body())
 }
 
 // This runs many times, with a crash, a power loss, a full disk or a failed sync at each write.

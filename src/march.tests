@@ -1,10 +1,10 @@
 // Helpers for cases that run on the real server from Thursday 1 March 2040. A day is given as its
 // date in March, so 32 is 1 April.
-import json { Json }
+import json
 import time
 import server/scenarios { Reply, TestClient, day, move_clock }
 import ./days { Weekday }
-import ./scenes { logged_in }
+import ./scenes { BookingForm, CrewForm, logged_in, site_form, Want }
 
 // The manager is also every campaign's buyer, and the crew's foreman.
 pub data Agency { boss: TestClient, id: Text }
@@ -24,8 +24,8 @@ pub fn open_agency() -> Agency {
   agency
 }
 
-fn date(of_march: Int) -> time.Date {
-  days.date_of(days.day_of(time.Date { year: 2040, month: 3, day: 1 }) + of_march - 1)
+fn date(of_march: Int) -> Text {
+  "{days.date_of(days.day_of(time.Date { year: 2040, month: 3, day: 1 }) + of_march - 1)}"
 }
 
 // `off` has the first and the last day of its holiday.
@@ -35,14 +35,14 @@ pub fn Agency.set_crew(
   weekdays: [Weekday] = Weekday.all,
   off: (Int, Int) = (1, 0),
 ) {
-  districts: List<Text> = ["north", "south"]
-  form = json.object()
-    .put("foreman", @id)
-    .put("districts", districts)
-    .put("jobs_per_day", jobs_per_day)
-    .put("weekdays", weekdays.map(each => Text(each.name)))
-    .put("days_off", List.filled_by(off.1 - off.0 + 1, i => date(off.0 + i)))
-  expect @boss.put("/crews/van", form.finish()).status() == 200
+  form = CrewForm {
+    foreman: @id,
+    jobs_per_day,
+    weekdays: some(copy weekdays),
+    days_off: List.filled_by(off.1 - off.0 + 1, i => date(off.0 + i)),
+  }
+
+  expect @boss.put("/crews/van", form.body()).status() == 200
 }
 
 // A site with no `position` has a road to itself, and the others share one.
@@ -54,36 +54,37 @@ pub fn Agency.add_site(
   position: Int? = none,
   district: Str = "north",
 ) {
-  form = scenes.site_form(district, position else 0, audience, rate)
-  on_its_road = if position is none { form.replace("high-street", id) } else { form }
-  expect @boss.put("/sites/{id}", on_its_road).status() == 200
+  road = if position is none { id } else { "high-street" }
+  form = site_form(district, position else 0, audience, rate, road)
+  expect @boss.put("/sites/{id}", form).status() == 200
 }
 
-pub data Want is Json { district: Text, boards: Int }
-
+// A term that's none gets the server's default.
 pub data Order {
   brand: Text = "fizz",
   start: Int = 5,
   fortnights: Int = 1,
   budget: Int = 10_000,
   wants: List<Want> = [Want { district: "north", boards: 1 }],
-  spacing: Int = 300,
-  stagger: Int = 3,
-  grace: Int = 14,
+  spacing: Int? = none,
+  stagger: Int? = none,
+  grace: Int? = none,
 }
 
 pub fn Agency.ask(self, order: Order, route: Str = "/campaigns") -> Reply {
-  form = json.object()
-    .put("brand", order.brand)
-    .put("buyer", @id)
-    .put("start", date(order.start))
-    .put("fortnights", order.fortnights)
-    .put("budget_cents", order.budget)
-    .put("districts", order.wants)
-    .put("spacing_m", order.spacing)
-    .put("stagger_days", order.stagger)
-    .put("grace_days", order.grace)
-  @boss.post(route, form.finish())
+  form = BookingForm {
+    brand: order.brand,
+    buyer: @id,
+    start: date(order.start),
+    districts: order.wants,
+    fortnights: order.fortnights,
+    budget_cents: order.budget,
+    spacing_m: order.spacing,
+    stagger_days: order.stagger,
+    grace_days: order.grace,
+  }
+
+  @boss.post(route, form.body())
 }
 
 // Returns the campaign's path.

@@ -1,7 +1,8 @@
 // Helpers for the tests that run the real server on a simulated network, disk and clock. Each of
 // those starts on Monday 2027-03-01.
-import json
+import json { Json }
 import server/scenarios { TestClient, anonymous, as_user }
+import ./days { Weekday }
 import ./main
 
 pub fn with_server(scene: fn()) { with_settings([], scene) }
@@ -16,10 +17,16 @@ pub fn logged_in(name: Str) -> TestClient {
     .with_login(anonymous().post("/login", "name={name}&password={name}+password", :form))
 }
 
-pub fn site_form(district: Str, position: Int, audience: Int, rate: Int) -> Text {
+pub fn site_form(
+  district: Str,
+  position: Int,
+  audience: Int,
+  rate: Int,
+  road: Str = "high-street",
+) -> Text {
   json.object()
     .put("district", district)
-    .put("road", "high-street")
+    .put("road", road)
     .put("position_m", position)
     .put("daily_audience", audience)
     .put("daily_rate_cents", rate)
@@ -32,13 +39,21 @@ pub fn add_person(boss: TestClient, name: Str, role: Str) -> Text {
   boss.post("/people", form.finish()).text_at("id")
 }
 
+// In this and in BookingForm, a field that's none isn't sent, and so gets the server's default.
+pub data CrewForm {
+  foreman: Text,
+  jobs_per_day: Int,
+  districts: List<Text> = ["north", "south"],
+  weekdays: List<Weekday>? = none,
+  days_off: List<Text>? = none,
+}
+
+CrewForm is Json
+
+pub fn CrewForm.body(self) -> Text { json.encode(self) }
+
 pub fn crew_form(foreman: Str, jobs_per_day: Int) -> Text {
-  districts: List<Text> = ["north", "south"]
-  json.object()
-    .put("foreman", foreman)
-    .put("districts", districts)
-    .put("jobs_per_day", jobs_per_day)
-    .finish()
+  CrewForm { foreman, jobs_per_day }.body()
 }
 
 pub data Agency { boss: TestClient, buyer_id: Text, foreman_id: Text }
@@ -57,15 +72,31 @@ pub fn open_agency() -> Agency {
   Agency { boss, buyer_id, foreman_id }
 }
 
-// Asks for a fortnight in the north, with plenty of money.
-pub fn campaign_form(brand: Str, buyer: Str, start: Str, boards: Int) -> Text {
-  terms = json.object()
-    .put("brand", brand)
-    .put("buyer", buyer)
-    .put("start", start)
-    .put("fortnights", 1)
-    .put("budget_cents", 1_000_000)
-  terms.put("districts", [Want { district: "north", boards }]).finish()
+pub data Want { district: Text, boards: Int }
+
+pub data BookingForm {
+  brand: Text,
+  buyer: Text,
+  start: Text,
+  districts: List<Want>,
+  fortnights: Int = 1,
+  budget_cents: Int = 1_000_000,
+  spacing_m: Int? = none,
+  stagger_days: Int? = none,
+  grace_days: Int? = none,
 }
 
-data Want is json.Json { district: Text, boards: Int }
+BookingForm is Json
+
+pub fn BookingForm.body(self) -> Text { json.encode(self) }
+
+// Asks for a fortnight, with plenty of money.
+pub fn campaign_form(
+  brand: Str,
+  buyer: Str,
+  start: Str,
+  boards: Int,
+  district: Str = "north",
+) -> BookingForm {
+  BookingForm { brand, buyer, start, districts: [Want { district, boards }] }
+}

@@ -1,7 +1,10 @@
 import json
 import tasks
 import server/scenarios { Reply, TestClient, day, kill, move_clock, start }
-import /src/scenes { add_person, campaign_form, crew_form, logged_in, site_form, with_server }
+import /src/days { Weekday }
+import /src/scenes {
+  add_person, campaign_form, BookingForm, CrewForm, logged_in, site_form, with_server,
+}
 
 with scenarios
 
@@ -28,8 +31,13 @@ fn open_agency() -> Agency {
     expect agency.file(brand, category).status() == 200
   }
 
-  every_day = `],"weekdays":["mon","tue","wed","thu","fri","sat","sun"]`
-  _ = boss.put("/crews/van", crew_form(agency.buyer_id, 9).replace("]", every_day))
+  crew = CrewForm {
+    foreman: agency.buyer_id,
+    jobs_per_day: 9,
+    weekdays: some(copy Weekday.all[..]),
+  }
+
+  _ = boss.put("/crews/van", crew.body())
   agency.add_site("a", 1_000, 100)
   agency.zoom = path_of(agency.ask("/campaigns", "zoom"))
   agency.add_site("b", 800, 80, in_sight_of: "a")
@@ -48,7 +56,7 @@ fn Agency.correct(self) {
 fn Agency.category_of_zoom(self) -> Text { @boss.get("/brands").text_at("items.2.category") }
 
 fn Agency.add_site(self, id: Str, audience: Int, rate: Int, in_sight_of: Str? = none) {
-  form = site_form("north", 0, audience, rate).replace("high-street", id)
+  form = site_form("north", 0, audience, rate, road: id)
   expect @boss.put("/sites/{id}", form).status() == 200
   if in_sight_of is some(other) {
     expect @boss.put("/sites/{id}/sightlines/{other}", "").status() == 204
@@ -58,7 +66,10 @@ fn Agency.add_site(self, id: Str, audience: Int, rate: Int, in_sight_of: Str? = 
 // Asks for one board for a fortnight, from that day of March.
 fn Agency.ask(self, route: Str, brand: Str, first: Int = 5) -> Reply {
   form = campaign_form(brand, @buyer_id, "2040-03-{first.zero_pad(2)}", 1)
-  @boss.post(route, form.replace("1000000", `10000,"stagger_days":0,"grace_days":0`))
+  @boss.post(
+    route,
+    BookingForm { ..form, budget_cents: 10_000, stagger_days: 0, grace_days: 0 }.body(),
+  )
 }
 
 fn path_of(booking: Reply) -> Text { "/campaigns/{booking.text_at("id")}" }

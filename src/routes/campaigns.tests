@@ -1,7 +1,9 @@
 import tasks
 import server/scenarios { TestClient, kill, start, wait, hour }
 import /src/march { Order }
-import /src/scenes { add_person, campaign_form, logged_in, open_agency, with_server }
+import /src/scenes {
+  add_person, campaign_form, BookingForm, CrewForm, logged_in, open_agency, with_server,
+}
 
 with scenarios
 
@@ -10,8 +12,8 @@ test "a booking is saved once, survives a crash, and is seen by its buyer alone"
     agency = open_agency()
     form = campaign_form("fizz", agency.buyer_id, "2027-03-08", 3)
     planner = agency.boss.with_header("idempotency-key", "k")
-    made = planner.post("/campaigns", form)
-    expect made.status() == 201 and planner.post("/campaigns", form).body == made.body
+    made = planner.post("/campaigns", form.body())
+    expect made.status() == 201 and planner.post("/campaigns", form.body()).body == made.body
     expect made.int_at("price_cents") == 3 * 14 * 100
     expect made.text_at("postings.0.last_day") == "2027-03-21"
     expect made.text_at("postings.2.paste.date") == "2027-03-09"
@@ -21,7 +23,7 @@ test "a booking is saved once, survives a crash, and is seen by its buyer alone"
     (ann, fred, path) = (logged_in("ann"), logged_in("fred"), "/campaigns/{made.text_at("id")}")
     expect ann.get(path).body == made.body and ann.get("/campaigns").int_at("items.size") == 1
     expect fred.get(path).status() == 404 and fred.get("/campaigns").int_at("items.size") == 0
-    expect ann.post("/campaigns", form).status() == 403
+    expect ann.post("/campaigns", form.body()).status() == 403
   })
 }
 
@@ -30,13 +32,14 @@ test "a quote holds nothing, and a refusal says why" {
     agency = open_agency()
     form = campaign_form("fizz", agency.buyer_id, "2027-03-08", 4)
     for _ in 0..2 {
-      expect agency.boss.post("/quotes", form).int_at("postings.size") == 4
+      expect agency.boss.post("/quotes", form.body()).int_at("postings.size") == 4
     }
 
-    refused = agency.boss.post("/campaigns", form.replace("1000000", "5599"))
+    refused = agency.boss.post("/campaigns", BookingForm { ..form, budget_cents: 5_599 }.body())
     expect refused.status() == 409 and refused.text_at("error") == "over_budget"
     expect refused.text_at("message").contains("costs 5600 cents")
-    too_many = agency.boss.post("/campaigns", form.replace(`"boards":4`, `"boards":5`))
+    five = campaign_form("fizz", agency.buyer_id, "2027-03-08", 5)
+    too_many = agency.boss.post("/campaigns", five.body())
     expect too_many.text_at("error") == "too_few_sites" and too_many.text_at("district") == "north"
     expect agency.boss.get("/campaigns").int_at("items.size") == 0
   })
@@ -46,15 +49,15 @@ test "a request that makes no sense gets 400" {
   with_server(() => {
     agency = open_agency()
     form = campaign_form("fizz", agency.buyer_id, "2027-03-08", 1)
-    want = `{"district":"north","boards":1}`
+    want = scenes.Want { district: "north", boards: 1 }
     for bad in [
-      form.replace("fizz", "unknown"),
-      form.replace(agency.buyer_id, "nobody"),
-      form.replace("2027", "9999"),
-      form.replace(want, ""),
-      form.replace(want, "{want},{want}"),
+      BookingForm { ..form, brand: "unknown" },
+      BookingForm { ..form, buyer: "nobody" },
+      BookingForm { ..form, start: "9999-03-08" },
+      BookingForm { ..form, districts: [] },
+      BookingForm { ..form, districts: [want, want] },
     ] {
-      expect agency.boss.post("/campaigns", bad).status() == 400
+      expect agency.boss.post("/campaigns", bad.body()).status() == 400
     }
   })
 }
@@ -66,7 +69,7 @@ test "when planners race to book rivals on boards in sight of each other, only o
     brands = ["fizz", "pop"]
     statuses = simulate(only: [], () => tasks.map_index(2, i => {
       form = campaign_form(brands[i], agency.buyer_id, "2027-03-08", 1)
-      agency.boss.post("/campaigns", form).status()
+      agency.boss.post("/campaigns", form.body()).status()
     }))
 
     expect statuses.has(201) and statuses.has(409)
@@ -77,9 +80,9 @@ test "the day changes at midnight in the agency's time zone" {
   scenes.with_settings(["TIME_ZONE=Australia/Sydney"], () => {
     agency = open_agency()
     form = campaign_form("fizz", agency.buyer_id, "2027-03-02", 1)
-    expect agency.boss.post("/quotes", form).status() == 200
+    expect agency.boss.post("/quotes", form.body()).status() == 200
     wait(hour * 4)
-    expect agency.boss.post("/quotes", form).text_at("error") == "too_late"
+    expect agency.boss.post("/quotes", form.body()).text_at("error") == "too_late"
   })
 }
 
@@ -87,10 +90,10 @@ test "a campaign that's canceled before it starts costs nothing, and its sites c
   with_server(() => {
     agency = open_agency()
     form = campaign_form("fizz", agency.buyer_id, "2027-03-08", 4)
-    id = agency.boss.post("/campaigns", form).text_at("id")
-    expect agency.boss.post("/campaigns", form).status() == 409
+    id = agency.boss.post("/campaigns", form.body()).text_at("id")
+    expect agency.boss.post("/campaigns", form.body()).status() == 409
     expect agency.boss.post("/campaigns/{id}/cancel", "").int_at("price_cents") == 0
-    expect agency.boss.post("/campaigns", form).status() == 201
+    expect agency.boss.post("/campaigns", form.body()).status() == 201
     expect agency.boss.post("/campaigns/nothing/cancel", "").status() == 404
   })
 }
@@ -99,7 +102,7 @@ test "a campaign that's handed to another buyer is no longer seen by the first" 
   with_server(() => {
     agency = open_agency()
     form = campaign_form("fizz", agency.buyer_id, "2027-03-08", 1)
-    path = "/campaigns/{agency.boss.post("/campaigns", form).text_at("id")}"
+    path = "/campaigns/{agency.boss.post("/campaigns", form.body()).text_at("id")}"
     handover = json.object().put("buyer", add_person(agency.boss, "bo", "partner")).finish()
     expect logged_in("ann").put("{path}/buyer", handover).status() == 403
     expect agency.boss.put("{path}/buyer", handover).status() == 204
@@ -123,7 +126,7 @@ test "a buyer's pages have all their own campaigns and no others, even from some
     buyers = [agency.buyer_id, add_person(agency.boss, "bo", "partner")]
     ids = List.filled_by(6, i => {
       form = campaign_form("fizz", buyers[i % 2], "2027-0{4 + i}-01", 1)
-      agency.boss.post("/campaigns", form).text_at("id")
+      agency.boss.post("/campaigns", form.body()).text_at("id")
     })
 
     (ann, bo) = (logged_in("ann"), logged_in("bo"))
@@ -138,25 +141,27 @@ test "a buyer's pages have all their own campaigns and no others, even from some
   })
 }
 
-// Adds fields to a JSON object.
-fn with_fields(form: Str, fields: Str) -> Text { "\{{fields},{form[1..]}" }
+fn ask_for_quote(agency: scenes.Agency, form: BookingForm) -> scenarios.Reply {
+  agency.boss.post("/quotes", form.body())
+}
 
 test "a booking follows the length, spacing and stagger that were sent, and the crew's days off" {
   with_server(() => {
     agency = open_agency()
-    (boss, form) = (agency.boss, campaign_form("fizz", agency.buyer_id, "2027-03-08", 3))
-    longer = boss.post("/quotes", form.replace(`"fortnights":1`, `"fortnights":2`))
+    form = campaign_form("fizz", agency.buyer_id, "2027-03-08", 3)
+    longer = ask_for_quote(agency, BookingForm { ..form, fortnights: 2 })
     expect longer.text_at("postings.0.last_day") == "2027-04-04"
 
-    expect boss.post("/quotes", with_fields(form, `"spacing_m":500`)).status() == 200
-    expect boss.post("/quotes", with_fields(form, `"spacing_m":501`)).text_at("error")
+    expect ask_for_quote(agency, BookingForm { ..form, spacing_m: 500 }).status() == 200
+    expect ask_for_quote(agency, BookingForm { ..form, spacing_m: 501 }).text_at("error")
       == "too_few_sites"
-    expect boss.post("/quotes", with_fields(form, `"stagger_days":1`)).status() == 200
-    expect boss.post("/quotes", with_fields(form, `"stagger_days":0`)).text_at("error") == "no_crew"
+    expect ask_for_quote(agency, BookingForm { ..form, stagger_days: 1 }).status() == 200
+    expect ask_for_quote(agency, BookingForm { ..form, stagger_days: 0 }).text_at("error")
+      == "no_crew"
 
-    crew = with_fields(scenes.crew_form(agency.foreman_id, 2), `"days_off":["2027-03-08"]`)
-    expect boss.put("/crews/van", crew).status() == 200
-    expect boss.post("/quotes", form).text_at("postings.0.paste.date") == "2027-03-09"
+    crew = CrewForm { foreman: agency.foreman_id, jobs_per_day: 2, days_off: some(["2027-03-08"]) }
+    expect agency.boss.put("/crews/van", crew.body()).status() == 200
+    expect ask_for_quote(agency, form).text_at("postings.0.paste.date") == "2027-03-09"
   })
 }
 
@@ -168,7 +173,8 @@ test "a make-good stops at the days of grace that were sent, and shows what's st
     }
 
     form = campaign_form("fizz", agency.buyer_id, "2027-03-02", 1)
-    made = agency.boss.post("/campaigns", with_fields(form, `"stagger_days":0,"grace_days":1`))
+    made =
+      agency.boss.post("/campaigns", BookingForm { ..form, stagger_days: 0, grace_days: 1 }.body())
 
     wait(hour * 72)  // The crew is two days late.
     made_good = agency.boss.post("/campaigns/{made.text_at("id")}/make-good", "")
@@ -180,7 +186,7 @@ test "a make-good stops at the days of grace that were sent, and shows what's st
 // ## Requests that only some choices of sites, days and crews can fill
 
 fn two_boards() -> Order {
-  Order { wants: [march.Want { district: "north", boards: 2 }] }
+  Order { wants: [scenes.Want { district: "north", boards: 2 }] }
 }
 
 // The crew does one job a day, and a and b both have to be covered on 19 March.
@@ -219,7 +225,7 @@ test "no price is named that's more than a budget may be" {
   with_server(() => {
     agency = march.open_agency()
     for at in 0..28 { agency.add_site("s{at}", 1_000, 100_000_000) }
-    order = Order { fortnights: 26, wants: [march.Want { district: "north", boards: 28 }] }
+    order = Order { fortnights: 26, wants: [scenes.Want { district: "north", boards: 28 }] }
     expect agency.ask(order).text_at("error") == "too_few_sites"
   })
 }
@@ -252,7 +258,7 @@ test "a board waits for its cover, when another can only be covered that day" {
 // ## The order of a request's districts
 
 fn one_in_each(districts: [Str]) -> Order {
-  Order { wants: districts.map(district => march.Want { district, boards: 1 }) }
+  Order { wants: districts.map(district => scenes.Want { district, boards: 1 }) }
 }
 
 test "a request gets the same boards at a border, however its districts are listed or named" {
@@ -264,9 +270,9 @@ test "a request gets the same boards at a border, however its districts are list
     agency.add_site("c", 9_000, 100, 1_000, far)
     agency.add_site("d", 500, 100, 2_000, far)
     for listed in [[near, far], [far, near]] {
-      quote = agency.ask(one_in_each(listed), "/quotes")
-      expect march.outcome(quote) == "a 03-05 to 03-18, c 03-05 to 03-18: 2800 to pay, 0 missing"
-      expect quote.int_at("audience.promised") == 152_600
+      quoted = agency.ask(one_in_each(listed), "/quotes")
+      expect march.outcome(quoted) == "a 03-05 to 03-18, c 03-05 to 03-18: 2800 to pay, 0 missing"
+      expect quoted.int_at("audience.promised") == 152_600
     }
   })
 }

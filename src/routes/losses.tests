@@ -1,6 +1,6 @@
 import server/scenarios { day, kill, move_clock, start, wait }
 import /src/march { Order }
-import /src/scenes { campaign_form, logged_in, open_agency, site_form, with_server }
+import /src/scenes { campaign_form, BookingForm, logged_in, open_agency, site_form, with_server }
 
 with scenarios
 
@@ -14,9 +14,9 @@ test "a lost site is off sale until the loss is withdrawn" {
 
     id = boss.post("/sites/n1/losses", `{"first_day":"2027-03-20"}`).text_at("loss.id")
     expect boss.get("/losses").json_at("items.0.last_day") == "null"
-    expect boss.post("/quotes", form).text_at("error") == "too_few_sites"
+    expect boss.post("/quotes", form.body()).text_at("error") == "too_few_sites"
     expect boss.delete("/sites/n1/losses/{id}").status() == 204
-    expect boss.post("/quotes", form).status() == 200
+    expect boss.post("/quotes", form.body()).status() == 200
   })
 }
 
@@ -24,8 +24,12 @@ test "a buyer who loses a site gets another, and pays for neither twice nor over
   with_server(() => {
     agency = open_agency()
     (boss, ann, fred) = (agency.boss, logged_in("ann"), logged_in("fred"))
-    form = campaign_form("fizz", agency.buyer_id, "2027-03-02", 1).replace("1000000", "1500")
-    path = "/campaigns/{boss.post("/campaigns", form).text_at("id")}"
+    form = BookingForm {
+      ..campaign_form("fizz", agency.buyer_id, "2027-03-02", 1),
+      budget_cents: 1_500,
+    }
+
+    path = "/campaigns/{boss.post("/campaigns", form.body()).text_at("id")}"
     wait(day)
     expect fred.post("{path}/postings/1/paste", "").status() == 204
 
@@ -55,7 +59,7 @@ test "a loss that kept a poster from going up is made good, however late it's re
   with_server(() => {
     agency = open_agency()
     form = campaign_form("fizz", agency.buyer_id, "2027-03-02", 1)
-    path = "/campaigns/{agency.boss.post("/campaigns", form).text_at("id")}"
+    path = "/campaigns/{agency.boss.post("/campaigns", form.body()).text_at("id")}"
     wait(day * (1 + days_later))
     boss = logged_in("boss")
     if is_pasted {
@@ -72,7 +76,7 @@ test "of two attempts at a make-good, only the one that's kept is saved" {
   with_server(() => {
     agency = open_agency()
     (boss, form) = (agency.boss, campaign_form("fizz", agency.buyer_id, "2027-03-02", 1))
-    path = "/campaigns/{boss.post("/campaigns", form).text_at("id")}"
+    path = "/campaigns/{boss.post("/campaigns", form.body()).text_at("id")}"
 
     // Only 15 March is free. n2 is cheaper but isn't enough, and it's too near n3.
     _ = boss.put("/sites/n2", site_form("north", 500, 600, 60))

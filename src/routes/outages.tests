@@ -1,7 +1,10 @@
 // These follow the cases in the ticket on outages. Each begins on 1 March 2040.
 import tasks
 import server/scenarios { TestClient, day, kill, move_clock, start }
-import /src/scenes { add_person, campaign_form, crew_form, logged_in, site_form, with_server }
+import /src/days { date_of, Weekday }
+import /src/scenes {
+  add_person, campaign_form, BookingForm, CrewForm, logged_in, site_form, with_server,
+}
 
 with scenarios
 
@@ -19,26 +22,36 @@ fn open_agency() -> Agency {
   boss = logged_in("boss")
   agency = Agency { boss, buyer_id: add_person(boss, "ann", "partner") }
   for brand in ["fizz", "pop"] { _ = boss.put("/brands/{brand}", `{"category":"cola"}`) }
-  every_day = `],"weekdays":["mon","tue","wed","thu","fri","sat","sun"]`
-  _ = boss.put("/crews/van", crew_form(agency.buyer_id, 9).replace("]", every_day))
+  crew = CrewForm {
+    foreman: agency.buyer_id,
+    jobs_per_day: 9,
+    weekdays: some(copy Weekday.all[..]),
+  }
+
+  _ = boss.put("/crews/van", crew.body())
   agency.add_site("a", 1_000, 100)
   agency
 }
 
 fn Agency.add_site(self, id: Str, audience: Int, rate: Int) {
-  form = site_form("north", 0, audience, rate).replace("high-street", id)
+  form = site_form("north", 0, audience, rate, road: id)
   expect @boss.put("/sites/{id}", form).status() == 200
 }
 
-// Asks for one board from 5 March, with a budget of 10,000. `terms` are any more of the form's
-// fields.
-fn Agency.form(self, brand: Str, terms: Str = "") -> Text {
-  campaign_form(brand, @buyer_id, march(5), 1).replace("1000000", "10000{terms}")
+// Asks for one board from 5 March, with a budget of 10,000. Given days of grace, it has no stagger.
+fn Agency.form(self, brand: Str, grace_days: Int? = none) -> Text {
+  form = campaign_form(brand, @buyer_id, march(5), 1)
+  BookingForm {
+    ..form,
+    budget_cents: 10_000,
+    stagger_days: grace_days.map(_ => 0),
+    grace_days,
+  }.body()
 }
 
-fn with_fizz(terms: Str = "") -> Agency {
+fn with_fizz(grace_days: Int? = none) -> Agency {
   agency = open_agency()
-  id = agency.boss.post("/campaigns", agency.form("fizz", terms)).text_at("id")
+  id = agency.boss.post("/campaigns", agency.form("fizz", grace_days)).text_at("id")
   Agency { ..agency, campaign: "/campaigns/{id}" }
 }
 
@@ -148,11 +161,9 @@ test "an outage comes off a canceled campaign's bill, and isn't made good" {
   })
 }
 
-const no_slack = `,"stagger_days":0,"grace_days":0`
-
 test "a hidden poster is pasted and covered as it was booked, and keeps rivals out of sight" {
   with_server(() => {
-    var agency = with_fizz(no_slack)
+    var agency = with_fizz(grace_days: 0)
     _ = agency.hide_a(5, 18)
     expect agency.figures(["price_cents", "audience.missing"]) == [0, 14_000]
 
@@ -247,12 +258,12 @@ test "a replacement keeps the day that has begun when its outage is withdrawn" {
 }
 
 test "a poster stays up through an outage, if there are days to be had after it" {
-  (terms, plan, figures) = each(
-    ("", "a 5 to 22, 4 out, cover 23", [1_400, 14_000, 0]),
-    (`,"stagger_days":0,"grace_days":2`, "a 5 to 18, 2 out, cover 19", [1_200, 12_000, 2_000]),
+  (grace_days, plan, figures) = each(
+    (none, "a 5 to 22, 4 out, cover 23", [1_400, 14_000, 0]),
+    (some(2), "a 5 to 18, 2 out, cover 19", [1_200, 12_000, 2_000]),
   )
   with_server(() => {
-    agency = with_fizz(terms)
+    agency = with_fizz(grace_days)
     _ = agency.hide_a(17, 20)
     expect agency.plan() == [plan] and agency.figures(totals) == figures
   })
@@ -260,7 +271,7 @@ test "a poster stays up through an outage, if there are days to be had after it"
 
 test "an outage's dates are corrected by reporting the right ones and withdrawing the old" {
   with_server(() => {
-    agency = with_fizz(no_slack)
+    agency = with_fizz(grace_days: 0)
     agency.add_site("e", 600, 60)
     agency.add_site("g", 400, 48)
     wrong = agency.hide_a(17, 18)

@@ -7,7 +7,7 @@ test "a buyer is charged from the day that the crew pastes until the last day so
   with_server(() => {
     agency = open_agency()
     form = campaign_form("fizz", agency.buyer_id, "2027-03-02", 1)
-    path = "/campaigns/{agency.boss.post("/campaigns", form).text_at("id")}"
+    path = "/campaigns/{agency.boss.post("/campaigns", form.body()).text_at("id")}"
     (ann, fred) = (logged_in("ann"), logged_in("fred"))
     expect fred.get("/crews/van/jobs").int_at("jobs.size") == 0
     expect fred.get("/crews/van/jobs?date=2027-03-16").text_at("jobs.0.task") == "cover"
