@@ -1,10 +1,7 @@
-import json
 import tasks
-import server/scenarios { Reply, TestClient, day, kill, move_clock, start }
-import /src/days { Weekday }
-import /src/scenes {
-  add_person, campaign_form, BookingForm, CrewForm, logged_in, site_form, with_server,
-}
+import server/scenarios { kill, start }
+import /src/march { Agency, is_refused, no_slack, Order, outcome, path_of }
+import /src/scenes { add_person, logged_in, with_server }
 
 with scenarios
 
@@ -17,150 +14,84 @@ test "a brand has one category, which has one spelling" {
   })
 }
 
-// The rest follow the cases in the ticket on correcting a category. Each begins on 1 March 2040.
+// ## Correcting a category
 
-// `zoom` is the path of Zoom's campaign.
-type Agency { boss: TestClient, buyer_id: Text, zoom: Text = "" }
-
-// Zoom was filed under cola by mistake, and has booked a. The site b is in sight of that.
-fn open_agency() -> Agency {
-  move_clock(day * 4_749)
-  boss = logged_in("boss")
-  var agency = Agency { boss, buyer_id: add_person(boss, "ann", "partner") }
-  for (brand, category) in [("fizz", "cola"), ("vroom", "car"), ("zoom", "cola")] {
-    expect agency.file(brand, category).status() == 200
-  }
-
-  crew = CrewForm {
-    foreman: agency.buyer_id,
-    jobs_per_day: 9,
-    weekdays: some(copy Weekday.all[..]),
-  }
-
-  _ = boss.put("/crews/van", crew.body())
+// Zoom was filed under cola by mistake, and has booked a. The site b is in sight of that. Also
+// returns Zoom's campaign.
+fn with_zoom_misfiled() -> (Agency, Text) {
+  agency = march.open_agency()
+  expect agency.file("zoom", "cola").status() == 200
   agency.add_site("a", 1_000, 100)
-  agency.zoom = path_of(agency.ask("/campaigns", "zoom"))
+  zoom = agency.book(order("zoom"))
   agency.add_site("b", 800, 80, in_sight_of: "a")
-  agency
+  (agency, zoom)
 }
 
-fn Agency.file(self, brand: Str, category: Str) -> Reply {
-  @boss.put("/brands/{brand}", json.object().put("category", category).finish())
-}
+fn order(brand: Str, first: Int = 5) -> Order { Order { ..no_slack, brand, start: first } }
 
-fn Agency.correct(self) {
-  reply = @file("zoom", "car")
+fn correct(agency: Agency) {
+  reply = agency.file("zoom", "car")
   expect reply.status() == 200 and reply.body == `{"id":"zoom","category":"car"}`
 }
 
-fn Agency.category_of_zoom(self) -> Text { @boss.get("/brands").text_at("items.2.category") }
-
-fn Agency.add_site(self, id: Str, audience: Int, rate: Int, in_sight_of: Str? = none) {
-  form = site_form("north", 0, audience, rate, road: id)
-  expect @boss.put("/sites/{id}", form).status() == 200
-  if in_sight_of is some(other) {
-    expect @boss.put("/sites/{id}/sightlines/{other}", "").status() == 204
-  }
-}
-
-// Asks for one board for a fortnight, from that day of March.
-fn Agency.ask(self, route: Str, brand: Str, first: Int = 5) -> Reply {
-  form = campaign_form(brand, @buyer_id, "2040-03-{first.zero_pad(2)}", 1)
-  @boss.post(
-    route,
-    BookingForm { ..form, budget_cents: 10_000, stagger_days: 0, grace_days: 0 }.body(),
-  )
-}
-
-fn path_of(booking: Reply) -> Text { "/campaigns/{booking.text_at("id")}" }
-
-// Moves on by that many days, and signs in again.
-fn Agency.skip(edit self, count: Int) {
-  move_clock(day * count)
-  @boss = logged_in("boss")
-}
-
-fn Agency.report(self, campaign: Str, task: Str) {
-  expect @boss.post("{campaign}/postings/1/{task}", "").status() == 204
-}
-
-fn Agency.lose_from_the_12th(self, site: Str) {
-  expect @boss.post("/sites/{site}/losses", `{"first_day":"2040-03-12"}`).status() == 201
-}
-
-fn is_refused(reply: Reply, code: Str) -> Bool {
-  reply.status() == 409 and reply.text_at("error") == code
-}
-
-// A campaign's postings by the days of March, its price and its missing audience.
-fn outcome(shown: Reply) -> Text {
-  postings = List.filled_by(shown.int_at("postings.size"), at => {
-    dates = ["first_day", "last_day"].map(field => {
-      Text(shown.text_at("postings.{at}.{field}").trim_prefix("2040-03-").trim_prefix("0"))
-    })
-
-    "{shown.text_at("postings.{at}.site")} {dates.join(" to ")}"
-  })
-
-  (price, missing) = (shown.int_at("price_cents"), shown.int_at("audience.missing"))
-  "{postings.join(", ")}: {price} to pay, {missing} missing"
+fn category_of_zoom(agency: Agency) -> Text {
+  agency.boss.get("/brands").text_at("items.3.category")
 }
 
 test "a correction frees the boards in sight for the brand's old rivals" {
   with_server(() => {
-    var agency = open_agency()
-    before = agency.boss.get(agency.zoom).body
-    expect is_refused(agency.ask("/campaigns", "fizz"), "too_few_sites")
+    var (agency, zoom) = with_zoom_misfiled()
+    before = agency.boss.get(zoom).body
+    expect is_refused(agency.ask(order("fizz")), "too_few_sites")
 
-    agency.correct()
-    expect agency.category_of_zoom() == "car" and agency.boss.get(agency.zoom).body == before
-    fizz = agency.ask("/campaigns", "fizz")
+    correct(agency)
+    expect category_of_zoom(agency) == "car" and agency.boss.get(zoom).body == before
+    fizz = agency.ask(order("fizz"))
     expect outcome(fizz) == "b 5 to 18: 1120 to pay, 0 missing"
 
     agency.skip(4)
-    for campaign in [agency.zoom, path_of(fizz)] { agency.report(campaign, "paste") }
+    for campaign in [zoom, path_of(fizz)] { agency.report(campaign, "paste") }
   })
 }
 
 test "a running campaign keeps its new rivals away, even after a restart" {
   with_server(() => {
-    var agency = open_agency()
+    var (agency, zoom) = with_zoom_misfiled()
     agency.skip(4)
-    agency.report(agency.zoom, "paste")
+    agency.report(zoom, "paste")
     agency.skip(5)
-    expect agency.ask("/quotes", "vroom", 12).text_at("postings.0.site") == "b"
+    expect agency.quote(order("vroom", 12)).text_at("postings.0.site") == "b"
 
-    agency.correct()
+    correct(agency)
     kill()
     start([])
-    zoom = agency.boss.get(agency.zoom)
-    expect zoom.int_at("charged_cents") == 500 and zoom.int_at("price_cents") == 1_400
-    expect is_refused(agency.ask("/quotes", "vroom", 12), "too_few_sites")
-    expect outcome(agency.ask("/campaigns", "fizz", 12)) == "b 12 to 25: 1120 to pay, 0 missing"
+    expect agency.figures(zoom, ["charged_cents", "price_cents"]) == [500, 1_400]
+    expect is_refused(agency.quote(order("vroom", 12)), "too_few_sites")
+    expect outcome(agency.ask(order("fizz", 12))) == "b 12 to 25: 1120 to pay, 0 missing"
   })
 }
 
 test "a category can be corrected back, and sent again" {
   with_server(() => {
-    agency = open_agency()
-    agency.correct()
+    (agency, _) = with_zoom_misfiled()
+    correct(agency)
     for _ in 0..2 {
       expect agency.file("zoom", "cola").status() == 200
-      expect is_refused(agency.ask("/campaigns", "fizz"), "too_few_sites")
+      expect is_refused(agency.ask(order("fizz")), "too_few_sites")
     }
   })
 }
 
 test "a correction starts no make-good, but a planner can ask for one" {
   with_server(() => {
-    agency = open_agency()
+    (agency, _) = with_zoom_misfiled()
     agency.add_site("c", 800, 80)
-    fizz = path_of(agency.ask("/campaigns", "fizz"))
-    agency.lose_from_the_12th("c")
+    fizz = agency.book(order("fizz"))
+    agency.lose("c", 12)
     before = agency.boss.get(fizz)
     expect outcome(before) == "c 5 to 11: 560 to pay, 5600 missing"
 
-    agency.correct()
+    correct(agency)
     expect agency.boss.get(fizz).body == before.body
     expect outcome(agency.boss.post("{fizz}/make-good", ""))
       == "c 5 to 11, b 5 to 11: 1120 to pay, 0 missing"
@@ -169,62 +100,62 @@ test "a correction starts no make-good, but a planner can ask for one" {
 
 test "an old campaign's replacement is in the new category" {
   with_server(() => {
-    agency = open_agency()
-    agency.correct()
-    expect agency.ask("/campaigns", "fizz").text_at("postings.0.site") == "b"
+    (agency, zoom) = with_zoom_misfiled()
+    correct(agency)
+    expect agency.ask(order("fizz")).text_at("postings.0.site") == "b"
     agency.add_site("d", 1_000, 100, in_sight_of: "b")
-    agency.lose_from_the_12th("a")
-    expect outcome(agency.boss.get(agency.zoom)) == "a 5 to 11, d 12 to 18: 1400 to pay, 0 missing"
+    agency.lose("a", 12)
+    expect outcome(agency.boss.get(zoom)) == "a 5 to 11, d 12 to 18: 1400 to pay, 0 missing"
   })
 }
 
 test "a brand can be corrected once its campaign is over" {
   with_server(() => {
-    var agency = open_agency()
+    var (agency, zoom) = with_zoom_misfiled()
     for (days, task) in [(4, "paste"), (14, "cover")] {
       agency.skip(days)
-      agency.report(agency.zoom, task)
+      agency.report(zoom, task)
     }
 
     agency.skip(43)
-    agency.correct()
-    expect agency.boss.get(agency.zoom).int_at("charged_cents") == 1_400
+    correct(agency)
+    expect agency.boss.get(zoom).int_at("charged_cents") == 1_400
   })
 }
 
 test "a brand can be corrected once its campaign is canceled" {
   with_server(() => {
-    var agency = open_agency()
-    expect agency.boss.post("{agency.zoom}/cancel", "").status() == 200
+    var (agency, zoom) = with_zoom_misfiled()
+    expect agency.boss.post("{zoom}/cancel", "").status() == 200
     agency.skip(each(0, 61))
-    agency.correct()
+    correct(agency)
   })
 }
 
 test "a correction needs a manager and a valid category" {
   with_server(() => {
-    agency = open_agency()
+    (agency, _) = with_zoom_misfiled()
     _ = add_person(agency.boss, "pat", "planner")
     for name in ["pat", "ann"] {
       expect logged_in(name).put("/brands/zoom", `{"category":"car"}`).status() == 403
     }
 
     expect agency.file("zoom", "Not Valid").status() == 400
-    expect agency.category_of_zoom() == "cola"
+    expect category_of_zoom(agency) == "cola"
   })
 }
 
 // Rivals are kept apart, even if that keeps a wrong category for a while.
 test "a correction that would put rivals in sight names their boards, and changes nothing" {
   with_server(() => {
-    agency = open_agency()
-    vroom = path_of(agency.ask("/campaigns", "vroom"))
+    (agency, _) = with_zoom_misfiled()
+    vroom = agency.book(order("vroom"))
     refused = agency.file("zoom", "car")
-    expect is_refused(refused, "rivals_in_sight") and agency.category_of_zoom() == "cola"
+    expect is_refused(refused, "rivals_in_sight") and category_of_zoom(agency) == "cola"
     expect refused.text_at("site") == "a" and refused.text_at("rival_site") == "b"
 
     expect agency.boss.post("{vroom}/cancel", "").status() == 200
-    agency.correct()
+    correct(agency)
   })
 }
 
@@ -232,11 +163,11 @@ test "a correction that would put rivals in sight names their boards, and change
 test "a refusal to put rivals in sight advises waiting, and that works" {
   (is_sightline, is_canceled) = (each(false, true), each(false, true))
   with_server(() => {
-    var agency = open_agency()
-    vroom = path_of(agency.ask("/campaigns", "vroom"))
+    var (agency, zoom) = with_zoom_misfiled()
+    vroom = agency.book(order("vroom"))
     if is_sightline {
       expect agency.boss.delete("/sites/a/sightlines/b").status() == 204
-      agency.correct()
+      correct(agency)
     }
 
     (path, body) = if is_sightline {
@@ -254,12 +185,10 @@ test "a refusal to put rivals in sight advises waiting, and that works" {
       expect agency.boss.post("{vroom}/cancel", "").status() == 200
     } else {
       agency.skip(4)
-      for campaign in [agency.zoom, vroom] {
-        _ = agency.boss.post("{campaign}/postings/1/paste", "")
-      }
+      for campaign in [zoom, vroom] { _ = agency.boss.post("{campaign}/postings/1/paste", "") }
 
       agency.skip(14)
-      agency.report(agency.zoom, "cover")
+      agency.report(zoom, "cover")
     }
 
     expect agency.boss.put(path, body).status() == if is_sightline { 204 } else { 200 }
@@ -268,12 +197,12 @@ test "a refusal to put rivals in sight advises waiting, and that works" {
 
 test "when a correction and a new rival's booking come at once, just one of them gets through" {
   with_server(() => {
-    agency = open_agency()
+    (agency, _) = with_zoom_misfiled()
     statuses = simulate(only: [], () => tasks.map_index(2, i => {
       if i == 0 { return agency.file("zoom", "car").status() }
-      agency.ask("/campaigns", "vroom").status()
+      agency.ask(order("vroom")).status()
     }))
 
-    expect statuses == if agency.category_of_zoom() == "car" { [200, 409] } else { [409, 201] }
+    expect statuses == if category_of_zoom(agency) == "car" { [200, 409] } else { [409, 201] }
   })
 }

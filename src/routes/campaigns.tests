@@ -1,6 +1,6 @@
 import tasks
 import server/scenarios { TestClient, kill, start, wait, hour }
-import /src/march { Order }
+import /src/march { boards, one_in_each, Order }
 import /src/scenes {
   add_person, campaign_form, BookingForm, CrewForm, logged_in, open_agency, with_server,
 }
@@ -185,10 +185,6 @@ test "a make-good stops at the days of grace that were sent, and shows what's st
 
 // ## Requests that only some choices of sites, days and crews can fill
 
-fn two_boards() -> Order {
-  Order { wants: [scenes.Want { district: "north", boards: 2 }] }
-}
-
 // The crew does one job a day, and a and b both have to be covered on 19 March.
 fn with_one_cover_for_two(rates: [Int; 3], positions: [Int?; 3]) -> march.Agency {
   agency = march.open_agency()
@@ -205,10 +201,10 @@ test "the price that a refusal names is that of a set with crews, and it books t
   budget = each(840, 1_540)
   with_server(() => {
     agency = with_one_cover_for_two([100, 10, 50], [none, none, none])
-    refused = agency.ask(Order { ..two_boards(), budget: 839 })
+    refused = agency.ask(Order { ..boards(2), budget: 839 })
     expect refused.text_at("error") == "over_budget" and refused.text_at("price_cents") == "840"
-    expect march.outcome(agency.ask(Order { ..two_boards(), budget }))
-      == "b 03-05 to 03-18, c 03-06 to 03-19: 840 to pay, 0 missing"
+    expect march.outcome(agency.ask(Order { ..boards(2), budget }))
+      == "b 5 to 18, c 6 to 19: 840 to pay, 0 missing"
   })
 }
 
@@ -216,7 +212,7 @@ test "no price is named for a request that the crews can't fill" {
   with_server(() => {
     agency = with_one_cover_for_two([100, 10, 50], [none, none, none])
     for budget in [839, 840, 10_000] {
-      expect agency.ask(Order { ..two_boards(), budget, stagger: 0 }).text_at("error") == "no_crew"
+      expect agency.ask(Order { ..boards(2), budget, stagger: 0 }).text_at("error") == "no_crew"
     }
   })
 }
@@ -225,7 +221,7 @@ test "no price is named that's more than a budget may be" {
   with_server(() => {
     agency = march.open_agency()
     for at in 0..28 { agency.add_site("s{at}", 1_000, 100_000_000) }
-    order = Order { fortnights: 26, wants: [scenes.Want { district: "north", boards: 28 }] }
+    order = Order { ..boards(28), fortnights: 26 }
     expect agency.ask(order).text_at("error") == "too_few_sites"
   })
 }
@@ -233,8 +229,7 @@ test "no price is named that's more than a budget may be" {
 test "the best board is given up when it leaves no second one with a crew" {
   with_server(() => {
     agency = with_one_cover_for_two([100, 100, 100], [0, none, 200])
-    expect march.outcome(agency.ask(two_boards()))
-      == "b 03-05 to 03-18, c 03-06 to 03-19: 2800 to pay, 0 missing"
+    expect march.outcome(agency.ask(boards(2))) == "b 5 to 18, c 6 to 19: 2800 to pay, 0 missing"
   })
 }
 
@@ -246,8 +241,8 @@ test "a board waits for its cover, when another can only be covered that day" {
     _ = agency.book(Order { brand: "zoom", start: 19 })
     agency.add_site("b", 1_000, 100)
 
-    made = agency.ask(Order { ..two_boards(), stagger: 0 })
-    expect march.outcome(made) == "a 03-05 to 03-18, b 03-05 to 03-18: 2520 to pay, 0 missing"
+    made = agency.ask(Order { ..boards(2), stagger: 0 })
+    expect march.outcome(made) == "b 5 to 18, a 5 to 18: 2520 to pay, 0 missing"
     for at in 0..2 {
       expected = if made.text_at("postings.{at}.site") == "a" { "2040-03-19" } else { "2040-03-20" }
       expect made.text_at("postings.{at}.cover.date") == expected
@@ -256,10 +251,6 @@ test "a board waits for its cover, when another can only be covered that day" {
 }
 
 // ## The order of a request's districts
-
-fn one_in_each(districts: [Str]) -> Order {
-  Order { wants: districts.map(district => scenes.Want { district, boards: 1 }) }
-}
 
 test "a request gets the same boards at a border, however its districts are listed or named" {
   (near, far) = each(("north", "south"), ("south", "north"))
@@ -270,8 +261,9 @@ test "a request gets the same boards at a border, however its districts are list
     agency.add_site("c", 9_000, 100, 1_000, far)
     agency.add_site("d", 500, 100, 2_000, far)
     for listed in [[near, far], [far, near]] {
-      quoted = agency.ask(one_in_each(listed), "/quotes")
-      expect march.outcome(quoted) == "a 03-05 to 03-18, c 03-05 to 03-18: 2800 to pay, 0 missing"
+      quoted = agency.quote(one_in_each(listed))
+      expect march.runs(quoted).sorted() == ["a 5 to 18", "c 5 to 18"]
+      expect quoted.int_at("price_cents") == 2_800 and quoted.int_at("audience.missing") == 0
       expect quoted.int_at("audience.promised") == 152_600
     }
   })
@@ -290,6 +282,6 @@ test "a make-good is the same, however its campaign's districts were listed" {
     agency.add_site("n2", 2_000, 150, 0, "north")
     agency.add_site("s2", 2_500, 300, 100, "south")
     expect march.outcome(agency.boss.post("{path}/make-good", ""))
-      == "n 03-05 to 03-17, n2 03-05 to 03-05, s 03-05 to 03-17: 2750 to pay, 0 missing"
+      == "n 5 to 17, s 5 to 17, n2 5 to 5: 2750 to pay, 0 missing"
   })
 }

@@ -1,5 +1,5 @@
-import server/scenarios { day, kill, move_clock, start, wait }
-import /src/march { Order }
+import server/scenarios { day, kill, start, wait }
+import /src/march { no_slack, Order }
 import /src/scenes { campaign_form, BookingForm, logged_in, open_agency, site_form, with_server }
 
 with scenarios
@@ -116,12 +116,12 @@ test "a loss or an outage that hits two campaigns makes each good as far as ther
       agency.lose(id, first_lost, 20)
     }
 
-    if is_outage { agency.hide("a", 5, 306) } else { agency.lose("a", 5) }
+    if is_outage { _ = agency.hide("a", 5, 306) } else { agency.lose("a", 5) }
     (fizz, zoom) = (agency.boss.get(paths[0]), agency.boss.get(paths[1]))
-    expect march.runs(fizz).trim_prefix("a 03-05 to 03-18, ")
-      == "w 03-05 to 03-19, w 03-21 to 04-01, x 03-21 to 04-01"
-    expect march.runs(zoom).trim_prefix("a 03-19 to 04-01, ")
-      == "w 04-02 to 04-15, x 04-02 to 04-15, y 03-21 to 04-15"
+    expect march.runs(fizz)[0] == if is_outage { "a 5 to 18" } else { "a dropped" }
+    expect march.runs(zoom)[0] == if is_outage { "a 19 to 32" } else { "a dropped" }
+    expect march.runs(fizz)[1..].sorted() == ["w 21 to 32", "w 5 to 19", "x 21 to 32"]
+    expect march.runs(zoom)[1..].sorted() == ["w 33 to 46", "x 33 to 46", "y 21 to 46"]
     expect fizz.int_at("audience.missing") == 136_100 and zoom.int_at("audience.missing") == 134_600
   })
 }
@@ -140,8 +140,7 @@ test "a replacement may await its cover near another of the campaign's boards" {
 
     agency.lose("a", 12)
     shown = agency.boss.get(path)
-    expect march.outcome(shown)
-      == "a 03-07 to 03-11, b 03-13 to 03-18, c 03-08 to 03-12: 1400 to pay, 0 missing"
+    expect march.outcome(shown) == "a 7 to 11, b 13 to 18, c 8 to 12: 1400 to pay, 0 missing"
     expect shown.text_at("postings.2.cover.date") == "2040-03-14"
   })
 }
@@ -151,16 +150,15 @@ test "a replacement runs on until a crew can cover it, if the buyer would otherw
     var agency = march.open_agency()
     agency.set_crew(9, off: (11, 18))
     agency.add_site("a", 1_000, 100)
-    path = agency.book(Order { stagger: 0, grace: 0 })
+    path = agency.book(no_slack)
     agency.add_site("b", 9_000, 200)
-    move_clock(day * 4)
-    expect logged_in("boss").post("{path}/postings/1/paste", "").status() == 204
-    move_clock(day * 4)
-    agency.boss = logged_in("boss")
+    agency.skip(4)
+    agency.report(path, "paste")
+    agency.skip(4)
 
     agency.lose("a", 10)
     shown = agency.boss.get(path)
-    expect march.outcome(shown) == "a 03-05 to 03-09, b 03-10 to 03-12: 1100 to pay, 0 missing"
+    expect march.outcome(shown) == "a 5 to 9, b 10 to 12: 1100 to pay, 0 missing"
     expect shown.text_at("postings.1.cover.date") == "2040-03-19"
   })
 }
@@ -172,9 +170,9 @@ test "extra days run on until a crew can cover them, if the buyer would otherwis
     agency.add_site("a", 1_000, 100)
     path = agency.book(Order { grace: 7 })
 
-    agency.hide("a", 16, 18)
+    _ = agency.hide("a", 16, 18)
     shown = agency.boss.get(path)
-    expect march.outcome(shown) == "a 03-05 to 03-23: 1600 to pay, 0 missing"
+    expect march.outcome(shown) == "a 5 to 23: 1600 to pay, 0 missing"
     expect shown.text_at("postings.0.cover.date") == "2040-03-30"
   })
 }
@@ -186,12 +184,11 @@ test "a make-good's stretches that run end to end on one site are one posting" {
     agency = march.open_agency()
     agency.set_crew(jobs_per_day)
     agency.add_site("a", 1_000, 100)
-    path = agency.book(Order { stagger: 0, grace: 0 })
+    path = agency.book(no_slack)
     agency.add_site("b", 500, 50)
 
     agency.lose("a", 12)
-    expect march.outcome(agency.boss.get(path))
-      == "a 03-05 to 03-11, b 03-05 to 03-18: 1400 to pay, 0 missing"
+    expect march.outcome(agency.boss.get(path)) == "a 5 to 11, b 5 to 18: 1400 to pay, 0 missing"
     jobs = agency.boss.get("/crews/van/jobs?date=2040-03-12")
     expect jobs.int_at("jobs.size") == 1 and jobs.text_at("jobs.0.site") == "a"
   })
