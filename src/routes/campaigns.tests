@@ -98,6 +98,26 @@ test "a campaign that's canceled before it starts costs nothing, and its sites c
   })
 }
 
+test "a canceled campaign lets its site move, and is the same if it's canceled again or made good" {
+  with_server(() => {
+    agency = march.open_agency()
+    agency.add_site("a", 1_000, 100)
+    path = agency.book(Order {})
+    moved = scenes.site_form("north", 50, 1_000, 100, road: "a")
+    expect march.is_refused(agency.boss.put("/sites/a", moved), "in_use")
+
+    canceled = agency.boss.post("{path}/cancel", "")
+    expect canceled.status() == 200 and canceled.int_at("price_cents") == 0
+    expect canceled.json_at("audience") == `{"promised":14000,"expected":0,"missing":0}`
+    for action in ["cancel", "make-good"] {
+      again = agency.boss.post("{path}/{action}", "")
+      expect again.status() == 200 and again.body == canceled.body
+    }
+
+    expect agency.boss.put("/sites/a", moved).status() == 200
+  })
+}
+
 test "a campaign that's handed to another buyer is no longer seen by the first" {
   with_server(() => {
     agency = open_agency()
@@ -208,6 +228,20 @@ test "the price that a refusal names is that of a set with crews, and it books t
   })
 }
 
+test "a budget of nothing books a board that's free of charge" {
+  with_server(() => {
+    agency = march.open_agency()
+    agency.add_site("a", 1_000, 100)
+    agency.add_site("b", 10, 0)
+    made = agency.ask(Order { budget: 0 })
+    expect march.outcome(made) == "b 5 to 18: 0 to pay, 0 missing"
+    expect made.int_at("audience.promised") == 140
+
+    refused = agency.ask(Order { budget: 0 })
+    expect march.is_refused(refused, "over_budget") and refused.text_at("price_cents") == "1400"
+  })
+}
+
 test "no price is named for a request that the crews can't fill" {
   with_server(() => {
     agency = with_one_cover_for_two([100, 10, 50], [none, none, none])
@@ -265,6 +299,53 @@ test "a request gets the same boards at a border, however its districts are list
       expect march.runs(quoted).sorted() == ["a 5 to 18", "c 5 to 18"]
       expect quoted.int_at("price_cents") == 2_800 and quoted.int_at("audience.missing") == 0
       expect quoted.int_at("audience.promised") == 152_600
+    }
+  })
+}
+
+test "the district in the middle of three gets its best board, in any order" {
+  with_server(() => {
+    agency = march.open_agency()
+    agency.set_crew(9, districts: ["east", "north", "south"])
+    for (id, audience, position, district) in [
+      ("a", 1_000, 0, "east"),
+      ("b", 1_100, 900, "east"),
+      ("c", 9_000, 1_000, "north"),
+      ("d", 500, 5_000, "north"),
+      ("e", 1_100, 1_100, "south"),
+      ("f", 1_000, 2_000, "south"),
+    ] {
+      agency.add_site(id, audience, 100, position, district)
+    }
+
+    for listed in [
+      ["east", "north", "south"],
+      ["east", "south", "north"],
+      ["north", "east", "south"],
+      ["north", "south", "east"],
+      ["south", "east", "north"],
+      ["south", "north", "east"],
+    ] {
+      quoted = agency.quote(one_in_each(listed))
+      expect march.runs(quoted).sorted() == ["a 5 to 18", "c 5 to 18", "f 5 to 18"]
+      expect quoted.int_at("audience.promised") == 154_000 and quoted.int_at("price_cents") == 4_200
+    }
+  })
+}
+
+test "a refusal names the district that has no crew or no sites, whatever the order or the budget" {
+  with_server(() => {
+    agency = march.open_agency()
+    agency.set_crew(9, districts: ["north"])
+    agency.add_site("a", 1_000, 100)
+    agency.add_site("b", 1_000, 100, district: "south")
+    for (short, code) in [("south", "no_crew"), ("west", "too_few_sites")] {
+      for listed in [["north", short], [short, "north"]] {
+        for budget in [10_000, 0] {
+          refused = agency.quote(Order { ..one_in_each(listed), budget })
+          expect march.is_refused(refused, code) and refused.text_at("district") == short
+        }
+      }
     }
   })
 }

@@ -193,3 +193,45 @@ test "a make-good's stretches that run end to end on one site are one posting" {
     expect jobs.int_at("jobs.size") == 1 and jobs.text_at("jobs.0.site") == "a"
   })
 }
+
+test "a late poster runs on until a crew can cover it, and asking again changes nothing" {
+  with_server(() => {
+    var agency = march.open_agency()
+    agency.set_crew(9, march.monday_to_friday, off: (20, 29), districts: ["north"])
+    agency.add_site("a", 1_000, 100)
+    path = agency.book(Order { grace: 7 })
+    agency.skip(6)
+    agency.report(path, "paste")
+
+    made_good = agency.boss.post("{path}/make-good", "")
+    expect agency.plan(path) == ["a 7 to 23, 0 out, cover 30"]
+    expect agency.figures(path, ["price_cents", "audience.expected"]) == [1_700, 17_000]
+    expect agency.boss.post("{path}/make-good", "").body == made_good.body
+  })
+}
+
+// The crews that paste and cover each of a campaign's postings.
+fn crews_of(campaign: scenarios.Reply) -> List<Text> {
+  List.filled_by(campaign.int_at("postings.size"), at => {
+    ["paste", "cover"].map(task => campaign.text_at("postings.{at}.{task}.crew")).join(" then ")
+  })
+}
+
+test "each job goes to the crew with the fewest districts that has room, after a loss too" {
+  with_server(() => {
+    agency = march.open_agency()
+    agency.set_crew(1, districts: ["north"])
+    agency.set_crew(9, id: "rover")
+    agency.add_site("a", 1_000, 100)
+    agency.add_site("b", 900, 100)
+    path = agency.book(Order { ..march.boards(2), stagger: 0, grace: 0 })
+    expect march.runs(agency.boss.get(path)) == ["a 5 to 18", "b 5 to 18"]
+    expect crews_of(agency.boss.get(path)) == ["van then van", "rover then rover"]
+
+    agency.add_site("c", 1_800, 100)
+    agency.lose("b", 13)
+    expect agency.plan(path)[1..] == ["b 5 to 12, 0 out, cover 13", "c 13 to 15, 0 out, cover 16"]
+    expect crews_of(agency.boss.get(path)) == ["van then van", "rover then van", "rover then van"]
+    expect agency.figures(path, ["price_cents", "audience.missing"]) == [2_500, 0]
+  })
+}

@@ -228,3 +228,20 @@ test "when planners withdraw one outage and report another at once, the buyer ge
     expect agency.figures(fizz, totals) == [1_400, 14_000, 0]
   })
 }
+
+test "days that ran on to reach a crew are given back with the rest, and nothing is then waived" {
+  with_server(() => {
+    agency = with_site_a()
+    agency.set_crew(9, march.monday_to_friday, off: (20, 29), districts: ["north"])
+    fizz = agency.book(Order { budget: 1_400, grace: 7 })
+    fields = ["price_cents", "waived_cents", "audience.expected"]
+
+    outage = agency.hide("a", 16, 18)
+    expect agency.plan(fizz) == ["a 5 to 23, 3 out, cover 30"]
+    expect agency.figures(fizz, fields) == [1_400, 200, 16_000]
+
+    expect agency.boss.delete(outage).status() == 204
+    expect agency.plan(fizz) == ["a 5 to 18, 0 out, cover 19"]
+    expect agency.figures(fizz, fields) == [1_400, 0, 14_000]
+  })
+}

@@ -1,4 +1,5 @@
 import server/scenarios { anonymous, kill, start }
+import /src/march
 import /src/scenes { logged_in, site_form, with_server }
 
 with scenarios
@@ -39,5 +40,23 @@ test "a sightline joins two known sites, both ways" {
     expect boss.get("/sites").json_at("items.1.in_sight_of") == `["n1"]`
     expect boss.delete("/sites/n2/sightlines/n1").status() == 204
     expect boss.get("/sites").json_at("items.0.in_sight_of") == "[]"
+  })
+}
+
+test "sites are listed by name, in pages of 1 to 500" {
+  with_server(() => {
+    agency = march.open_agency()
+    for id in ["c", "a", "b"] { agency.add_site(id, 1_000, 100) }
+    first = agency.boss.get("/sites?limit=2")
+    expect first.int_at("items.size") == 2
+    expect first.text_at("items.0.id") == "a" and first.text_at("items.1.id") == "b"
+
+    last = agency.boss.get("/sites?limit=2&from={first.text_at("next")}")
+    expect last.int_at("items.size") == 1 and last.text_at("items.0.id") == "c"
+    expect last.json_at("next") == "null"
+
+    for (limit, status) in [(500, 200), (0, 400), (501, 400)] {
+      expect agency.boss.get("/sites?limit={limit}").status() == status
+    }
   })
 }
