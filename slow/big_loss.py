@@ -7,38 +7,25 @@ It takes a few minutes, so the gate doesn't run it:
 """
 import os
 import sys
-import tempfile
-from concurrent.futures import ThreadPoolExecutor
 
 sys.path.insert(0, os.path.join(os.path.dirname(os.path.abspath(__file__)), "..", "test"))
-from largest import BOARDS, FORTNIGHTS, SITES, START
-from largest import call, headers, request_for, slowest, start_server
+from harness import BOARDS, EVERY_DAY, FORTNIGHTS, SITES, START, Server
+from harness import add_sightlines, call, check_times, for_each_site, request_for, save_crew, save_site
 
 SITES_ON_A_ROAD = 40
 
 
-def for_each_site(send):
-    with ThreadPoolExecutor(8) as pool:
-        list(pool.map(send, range(SITES)))
+def save_sites(audience, rate):
+    for_each_site(lambda i: save_site(
+        i, "city", f"road-{i // SITES_ON_A_ROAD}", i % SITES_ON_A_ROAD * 100, audience, rate
+    ))
 
 
-def save_site(i, audience=1_000, rate=100):
-    call("PUT", f"/sites/s{i}", {
-        "district": "city", "road": f"road-{i // SITES_ON_A_ROAD}",
-        "position_m": i % SITES_ON_A_ROAD * 100, "daily_audience": audience,
-        "daily_rate_cents": rate,
-    })
-
-
-def open_agency():
-    login = call("POST", "/login", {"name": "boss", "password": "a long password"})
-    headers["authorization"] = f"Bearer {login['token']}"
-    for_each_site(save_site)
+def open_agency(boss):
+    save_sites(audience=1_000, rate=100)
     for i in range(200):
-        crew = {"foreman": login["id"], "districts": ["city"], "jobs_per_day": 1_000}
-        call("PUT", f"/crews/c{i}", {**crew, "weekdays": "mon tue wed thu fri sat sun".split()})
+        save_crew(i, boss, ["city"], 1_000, weekdays=EVERY_DAY)
     call("PUT", "/brands/b0", {"category": "cola"})
-    return login["id"]
 
 
 def book_a_year(buyer, fortnights=1, spacing=0, **terms):
@@ -79,27 +66,18 @@ def no_money_to_spare(buyer):
     site = book_a_year(buyer, budget_cents=BOARDS * 14 * 100)
     for _ in range(7):
         book_a_year(buyer)
-    for_each_site(lambda i: save_site(i, audience=1_500, rate=200))
+    save_sites(audience=1_500, rate=200)
     return site
 
 
 def check(fill, missing):
-    with tempfile.TemporaryDirectory() as folder:
-        os.chdir(folder)
-        server = start_server()
-        try:
-            site = fill(open_agency())
-            for_each_site(lambda i: [
-                call("PUT", f"/sites/s{i}/sightlines/s{(i + step) % SITES}", status=204)
-                for step in range(1, 8)
-            ])
-            campaigns = lose(site, timed_as=fill.__name__)["campaigns"]
-            print(f"{fill.__name__}: {slowest[fill.__name__]:.3f} s")
-            assert [each["audience"]["missing"] for each in campaigns] == [missing] * FORTNIGHTS
-            assert slowest[fill.__name__] < 12, "that's half of the time that a request may take"
-        finally:
-            server.kill()
-            server.wait()
+    with Server() as server:
+        open_agency(server.boss)
+        site = fill(server.boss)
+        add_sightlines(14)
+        campaigns = lose(site, timed_as=fill.__name__)["campaigns"]
+        assert [each["audience"]["missing"] for each in campaigns] == [missing] * FORTNIGHTS
+        check_times()
 
 
 check(sold_out, missing=14_000)

@@ -6,28 +6,13 @@ It takes about a quarter of an hour, so the gate doesn't run it:
     stet build && PROGRAM=$PWD/tmp/main PORT=8091 slow/big_quote.py
 """
 import os
-import random
 import sys
-import tempfile
-from concurrent.futures import ThreadPoolExecutor
 
 sys.path.insert(0, os.path.join(os.path.dirname(os.path.abspath(__file__)), "..", "test"))
-from largest import BOARDS, FORTNIGHTS, SITES
-from largest import call, headers, local, request_for, slowest, start_server
+from harness import BOARDS, FORTNIGHTS, Server, add_sightlines, call, check_times, for_each_site
+from harness import request_for, save_crew, save_drawn_site
 
 CAMPAIGNS_EACH_FORTNIGHT, SIGHTLINES = 12, 100
-
-
-def for_each_site(send):
-    with ThreadPoolExecutor(8) as pool:
-        list(pool.map(send, range(SITES)))
-    local.connection = None  # The server closes one that's been idle for long.
-
-
-def log_in():
-    login = call("POST", "/login", {"name": "boss", "password": "a long password"})
-    headers["authorization"] = f"Bearer {login['token']}"
-    return login["id"]
 
 
 def request_in(districts, *terms):
@@ -38,18 +23,9 @@ def request_in(districts, *terms):
 def open_agency(boss, districts):
     """Each road runs through every district. No two of the booked brands are rivals, so any
     sightline can be added, but b0 is a rival of b1."""
-    def add_site(i):
-        numbers = random.Random(i)
-        audience = numbers.randint(1_000, 90_000)
-        call("PUT", f"/sites/s{i}", {
-            "district": districts[i % 100 * len(districts) // 100], "road": f"road-{i // 100}",
-            "position_m": i % 100 * 120,
-            "daily_audience": audience, "daily_rate_cents": audience // numbers.randint(5, 15),
-        })
-
-    for_each_site(add_site)
+    for_each_site(lambda i: save_drawn_site(i, districts[i % 100 * len(districts) // 100]))
     for i in range(200):
-        call("PUT", f"/crews/c{i}", {"foreman": boss, "districts": districts, "jobs_per_day": 100})
+        save_crew(i, boss, districts, 100)
     for i in range(6):
         call("PUT", f"/brands/b{i}", {"category": f"category-{max(i, 1)}"})
     for fortnight in range(FORTNIGHTS):
@@ -57,10 +33,7 @@ def open_agency(boss, districts):
             call("POST", "/campaigns", request_in(districts, boss, 2 + n % 4, fortnight, 1), 201)
     rival = request_for(boss, 1, 0, FORTNIGHTS)
     call("POST", "/campaigns", {**rival, "districts": [{"district": districts[0], "boards": 50}]}, 201)
-    for_each_site(lambda i: [
-        call("PUT", f"/sites/s{i}/sightlines/s{(i + step) % SITES}", status=204)
-        for step in range(1, SIGHTLINES // 2 + 1)
-    ])
+    add_sightlines(SIGHTLINES)
 
 
 def check(boss, districts):
@@ -70,21 +43,11 @@ def check(boss, districts):
         refusal = call("POST", "/quotes", {**request, "budget_cents": 1}, 409, f"refusal for {name}")
         request["budget_cents"] = int(refusal["price_cents"])
         call("POST", "/quotes", request, timed_as=f"quote for {name} at the price that was named")
-    for name, seconds in slowest.items():
-        print(f"{' and '.join(districts)}, {name}: {seconds:.3f} s")
-    assert max(slowest.values()) < 12, "that's half of the time that a request may take"
-    slowest.clear()
+    check_times()
 
 
-if __name__ == "__main__":
-    for districts in [["city"], ["north", "south"]]:
-        with tempfile.TemporaryDirectory() as folder:
-            os.chdir(folder)
-            server = start_server()
-            try:
-                boss = log_in()
-                open_agency(boss, districts)
-                check(boss, districts)
-            finally:
-                server.kill()
-                server.wait()
+for districts in [["city"], ["north", "south"]]:
+    print(f"In {' and '.join(districts)}:")
+    with Server() as server:
+        open_agency(server.boss, districts)
+        check(server.boss, districts)

@@ -1,33 +1,25 @@
 #!/usr/bin/env python3
 """Makes up for one large board with all the other sites, which is the most ways that there can be."""
-from concurrent.futures import ThreadPoolExecutor
 from datetime import timedelta
 
-from largest import FOR_YEARS, SITES, START, call, headers, request_for, slowest, start_server
+from harness import EVERY_DAY, FOR_YEARS, SITES, START, Server
+from harness import call, for_each_site, request_for, save_crew, save_site
 
 
 def add_site(i, audience, rate):
-    call("PUT", f"/sites/s{i}", {
-        "district": "city", "road": f"road-{i}", "position_m": 0,
-        "daily_audience": audience, "daily_rate_cents": rate,
-    })
+    save_site(i, "city", f"road-{i}", 0, audience, rate)
 
 
 def add_small_sites(numbers):
-    with ThreadPoolExecutor(8) as pool:
-        list(pool.map(lambda i: add_site(i, 1, 1), numbers))
+    for_each_site(lambda i: add_site(i, 1, 1), numbers)
 
 
-server = start_server()
-try:
-    login = call("POST", "/login", {"name": "boss", "password": "a long password"})
-    headers["authorization"] = f"Bearer {login['token']}"
+with Server() as server:
     for i in range(20):
-        crew = {"foreman": login["id"], "districts": ["city"], "jobs_per_day": 1_000}
-        call("PUT", f"/crews/c{i}", {**crew, "weekdays": "mon tue wed thu fri sat sun".split()})
+        save_crew(i, server.boss, ["city"], 1_000, weekdays=EVERY_DAY)
     call("PUT", "/brands/b0", {"category": "cola"})
     add_site(0, SITES - 1, 100)
-    request = request_for(login["id"], 0, 0, 1)
+    request = request_for(server.boss, 0, 0, 1)
     request.update(stagger_days=0, grace_days=0, districts=[{"district": "city", "boards": 1}])
     path = f"/campaigns/{call('POST', '/campaigns', request, 201)['id']}"
 
@@ -50,7 +42,3 @@ try:
     call("DELETE", f"{outages}/{outage['outage']['id']}", None, 204, "withdrawal")
     stages = [posting["stage"] for posting in call("GET", path)["postings"]]
     assert stages == ["booked"] + ["dropped"] * (SITES - 2)
-finally:
-    server.kill()
-    for name, seconds in slowest.items():
-        print(f"{name}: {seconds:.3f} s")
