@@ -2,8 +2,9 @@
 import error
 import ./campaign { Campaign, max_budget, Terms }
 import ./days { Day }
-import ./diary { Roster, Rota, Run, Start }
+import ./diary { Run, Start }
 import ./opening { Opening }
+import ./rota { Roster, Rota }
 import ./selection { BoardCount, Want }
 import ./site { Site }
 import ./small_request { Visits }

@@ -1,89 +1,11 @@
-// When a board is free for a brand, and when there's a crew to paste or cover it.
-import ./brand { Brand }
-import ./crew { Crew }
-import ./days { Day, end_of_time, fortnight, Span }
+// The runs of days that a board's diary and its district's crews leave room for.
+import ./days { Day, end_of_time, Span }
 import ./posting { Posting, Visit }
+import ./rota { Rota }
 import ./site { Code, Meters, Place, Site }
-import ./state { PostingKey, State }
 
 // A poster is covered within a week of its last day, so a crew that works weekly can do it.
 pub const max_cover_wait = 6
-
-// ## Boards
-
-// Nobody knows when an overdue poster will be covered, so we plan on its taking another fortnight.
-fn expected_hold(posting: Posting, today: Day) -> Span {
-  is_overdue = posting.is_up() and posting.cover.day < today
-  if is_overdue {
-    Span { from: posting.paste.day, until: today + fortnight }
-  } else {
-    posting.hold()
-  }
-}
-
-// The days that the board itself is lost or has another poster. `except` is one that's being
-// extended.
-pub fn taken_days(state: State, site: Str, today: Day, except: PostingKey? = none) -> List<Span> {
-  var busy = state.lost_days(site)
-
-  // This runs for every site in a search, so it reads the rows in place, and doesn't call
-  // `open_on`.
-  for row in state.postings.all_with_key(it => it.open, site) {
-    if except is some(key) and row.key() == key { continue }
-    busy.push(expected_hold(row.value(), today))
-  }
-
-  busy
-}
-
-// Crews keep no order within a day, so one rival can't be pasted on the day that the other is
-// covered.
-fn days_in_view(posting: Posting, today: Day) -> Span {
-  hold = expected_hold(posting, today)
-  Span { from: hold.from - 1, until: hold.until + 1 }
-}
-
-// Reads each board only once, so it serves for one day. A board is in sight of many others, and a
-// loss may look at every site for each of its campaigns.
-pub type Boards {
-  taken: Map<Text, List<Span>> = Map(),
-  in_view: Map<Text, List<(Brand, Span)>> = Map(),
-}
-
-pub fn Boards.new() -> Boards { Boards {} }
-
-pub fn Boards.taken_days(edit self, state: State, site: Str, today: Day) -> List<Span> {
-  @taken.get_or_insert_by(site, () => taken_days(state, site, today))
-}
-
-// The days that one of the brand's rivals is in sight of the board.
-pub fn Boards.rival_days(
-  edit self,
-  state: State,
-  site: Str,
-  brand: Brand,
-  today: Day,
-) -> List<Span> {
-  var busy = List<Span>()
-  for neighbor in state.in_sight_of(site) {
-    posters = @in_view.get_or_insert_by(neighbor, () => {
-      state.open_on(neighbor)
-        .map(((_, each)) => (state.brand(each.brand), days_in_view(each, today)))
-    })
-
-    for (other, days) in posters {
-      if other.competes_with(brand) { busy.push(days) }
-    }
-  }
-
-  busy
-}
-
-// Call this once a posting on the board has changed.
-pub fn Boards.forget(edit self, site: Str) {
-  _ = @taken.swap_remove(site)
-  _ = @in_view.swap_remove(site)
-}
 
 // The days on which a campaign already has a board that's too near `place`. They can't be sold, but
 // a poster may await its cover on them.
@@ -105,102 +27,6 @@ pub fn free_until(busy: [Span], from: Day) -> Day {
 
   until
 }
-
-// ## Crews
-
-// A crew with room for another job in one district, for each day that has one.
-pub type Rota { crews: List<(Text, Crew)>, free: Map<Int, Text> = Map() }
-
-// Local crews come first, to save the ones that other districts may need.
-fn crews_for(state: State, district: Str) -> List<(Text, Crew)> {
-  crews = state.crews.all_with_key(it => it.district, district).to_list()
-  crews.sorted_by(((_, crew)) => crew.districts.size)
-}
-
-pub fn Rota.new(state: State, district: Str, days: Span) -> Rota {
-  var rota = Rota { crews: crews_for(state, district) }
-  for day in days.from..=(days.until + max_cover_wait) { rota.look_up(state, day) }
-  rota
-}
-
-// For a booking, which makes each district's rota many times. Reading a crew that serves hundreds
-// of districts would be most of that work, so this keeps only how many it serves.
-pub type Roster { crews: Map<Text, (Int, Crew)> = Map() }
-
-pub fn Roster.new(state: State) -> Roster {
-  var roster = Roster {}
-  for row in state.crews.all() {
-    crew = row.value()
-    roster.crews[row.key()] = (crew.districts.size, Crew { ..crew, districts: [] })
-  }
-
-  roster
-}
-
-// The crews are in the same order as a new rota's, but no day has been looked up yet.
-pub fn Roster.blank_rota(self, state: State, district: Str) -> Rota {
-  ids = state.crews.all_with_key(it => it.district, district).keys()
-  Rota { crews: ids.sorted_by(id => @crews[id].0).map(id => (id, @crews[id].1)) }
-}
-
-// Call this again for a day once a job has been booked on it.
-pub fn Rota.look_up(edit self, state: State, day: Day) {
-  for (id, crew) in @crews {
-    capacity = crew.capacity(day)
-    if capacity > 0 and state.jobs_booked(Visit { day, crew: id }) < capacity {
-      @free[day] = id
-      return
-    }
-  }
-
-  _ = @free.swap_remove(day)
-}
-
-// Whether the district's crews can do that many more jobs between them.
-pub fn Rota.has_room(self, state: State, day: Day, jobs: Int) -> Bool {
-  if not @free.has(day) { return false }
-  var room = 0
-  for (id, crew) in @crews {
-    room += max(crew.capacity(day) - state.jobs_booked(Visit { day, crew: id }), 0)
-    if room >= jobs { return true }
-  }
-
-  false
-}
-
-pub fn Rota.visit_on(self, day: Day) -> Visit? { Visit { day, crew: try @free.get(day) } }
-
-// A visit that's being moved can stay where it is, even if its crew is now full.
-pub fn Rota.with_visit(take self, visit: Visit) -> Rota {
-  @free[visit.day] = visit.crew
-  self
-}
-
-pub fn Rota.first_visit(self, days: Span) -> Visit? {
-  claim if result is some(visit) { days.has(visit.day) }
-
-  for day in days.from..days.until {
-    if @visit_on(day) is some(visit) { return visit }
-  }
-
-  none
-}
-
-// The same as a new rota's `first_visit`, but it looks no further than the day that it finds.
-// Withdrawing an outage can bring thousands of covers forward by a year.
-pub fn first_free_visit(state: State, district: Str, days: Span) -> Visit? {
-  claim if result is some(visit) { days.has(visit.day) }
-
-  var rota = Rota { crews: crews_for(state, district) }
-  for day in days.from..days.until {
-    rota.look_up(state, day)
-    if rota.visit_on(day) is some(visit) { return visit }
-  }
-
-  none
-}
-
-// ## Both
 
 // Days that can be sold, and the visit that covers the poster after them.
 pub data Run { sold: Span, cover: Visit }

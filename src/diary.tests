@@ -1,30 +1,4 @@
-import ./inventory
-import ./samples { agency, sample_posting }
-
-fn span(from: Day, until: Day) -> Span { Span { from, until } }
-
-fn busy_days(state: State, site: Str, brand: Code, today: Day) -> List<Span> {
-  var boards = Boards()
-  boards.taken_days(state, site, today) + boards.rival_days(state, site, state.brand(brand), today)
-}
-
-test "a poster takes its own board, and keeps rivals off those in sight for a day on each side" {
-  var state = agency(3)
-  inventory.add_sightline(edit state, "n1", "n2", 0)
-  state.postings.put(("a", 1), sample_posting("fizz", 10, 24, wait: 2))
-
-  expect busy_days(state, "n1", each("fizz", "pop"), 0) == [span(10, 26)]
-  expect busy_days(state, "n2", "pop", 0) == [span(9, 27)]
-  expect busy_days(state, "n2", "fizz", 0).is_empty()
-  expect busy_days(state, "n3", "pop", 0).is_empty()
-}
-
-test "an overdue poster is expected to stay for another fortnight" {
-  var state = agency(1)
-  state.postings.put(("a", 1), Posting { ..sample_posting("fizz", 10, 24), stage: :up(10) })
-  expect busy_days(state, "n1", "pop", 24) == [span(10, 24)]
-  expect busy_days(state, "n1", "pop", 25) == [span(10, 39)]
-}
+import ./samples { agency, span }
 
 test "a run ends in time for a crew to cover it" {
   var state = agency(1)
@@ -36,21 +10,20 @@ test "a run ends in time for a crew to cover it" {
   expect longest_run([span(10, 30)], rota, span(4, 19)) is none
 }
 
-test "a full crew passes its jobs to one that serves more districts" {
-  var state = agency(1, jobs_per_day: 1)
-  van = state.crews.get("van") else panic("the sample has one")
-  state.crews.put("rover", Crew { ..van, districts: ["north", "south"] })
-  state.postings.put(("a", 1), sample_posting("fizz", 10, 24))
-  rota = Rota(state, "north", span(9, 10))
-  expect rota.visit_on(9)?.crew == "van" and rota.visit_on(10)?.crew == "rover"
-}
-
 type NearDay = Int where 0 <= it <= 30
 type Length = Int where 1 <= it <= 12
 type Stretches = List<(NearDay, Length)> where it.size <= 4
 
 fn spans(stretches: Stretches) -> List<Span> {
   stretches.map(((from, size)) => span(from, from + size))
+}
+
+// Of the first 50 days, the crew works on just those.
+fn rota_with(crew_days: [Int]) -> Rota {
+  var state = agency(0)
+  days_off = List.filled_by(50, day => Day(day)).filter(day => not crew_days.has(day))
+  _ = state.crews.update("van", crew => crew.days_off = days_off)
+  Rota(state, "north", span(0, 43))
 }
 
 // The lengths that a run may have, best first.
@@ -92,7 +65,7 @@ test "a replacement gets the earliest of the longest runs that the board and the
 ) {
   (window, away) = (span(from, 36), spans(holidays))
   crew_days = List.filled_by(50, day => day).filter(day => not away.any(each => each.has(day)))
-  rota = Rota { crews: [], free: Map.of(crew_days, day => (day, Text("van"))) }
+  rota = rota_with(crew_days)
   for may_run_longer in [false, true] {
     sizes = sizes_to_try(days, may_run_longer)
     expect best_start(spans(busy), spans(out), rota, days, window, [], may_run_longer)?.run.sold
@@ -132,7 +105,7 @@ test "extra days run on through an outage, but never end in one" (
 ) {
   (window, away) = (span(from, 36), spans(holidays))
   crew_days = List.filled_by(50, day => day).filter(day => not away.any(each => each.has(day)))
-  rota = Rota { crews: [], free: Map.of(crew_days, day => (day, Text("van"))) }
+  rota = rota_with(crew_days)
   for may_run_longer in [false, true] {
     sizes = sizes_to_try(days, may_run_longer)
     expect extra_run(spans(busy), spans(out), rota, days, window, [], may_run_longer)

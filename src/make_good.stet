@@ -1,11 +1,13 @@
 // Makes up a campaign's missing audience, with replacement sites or extra days.
+import ./boards { Boards, taken_days }
 import ./campaign { Campaign }
 import ./days { Day, Span }
-import ./diary { Boards, Rota, Run, Start }
+import ./diary { Run, Start }
 import ./hiding
 import ./joining
 import ./outage
 import ./posting { Posting, Visit }
+import ./rota { Rota }
 import ./site { Site }
 import ./state { PostingKey, State }
 import ./stopping
@@ -461,8 +463,7 @@ fn Search.extra_run(edit self, state: State, at: Int, days: Int) -> Run? {
   is_running = posting.is_open() and @today < posting.sold.until
   if not is_running { return none }
 
-  busy =
-    diary.taken_days(state, posting.site, @today, except: key) + @rival_days(state, posting.site)
+  busy = taken_days(state, posting.site, @today, except: key) + @rival_days(state, posting.site)
   crowded = diary.crowded_days(@postings, posting.place, terms.spacing)
   rota = @rota(posting.place.district).with_visit(posting.cover)
   from = posting.sold.until

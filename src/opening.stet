@@ -1,8 +1,10 @@
 // The sites that a new campaign could have, and the days on which it could have them.
+import ./boards { Boards, taken_days }
 import ./campaign { Terms }
 import ./days { Day, Span }
-import ./diary { Boards, Roster, Rota, Start }
+import ./diary { Start }
 import ./posting { Posting }
+import ./rota { Roster, Rota }
 import ./site { Site }
 import ./state { State }
 
@@ -35,7 +37,7 @@ pub fn find_all(
     var openings = List<Opening>()
     rota = rota_for(state, roster, terms, want.district)
     for (id, site) in state.sites_in(want.district) {
-      all = diary.taken_days(state, id, today) + boards.rival_days(state, id, brand, today)
+      all = taken_days(state, id, today) + boards.rival_days(state, id, brand, today)
       busy = all.filter(days => days.overlaps(in_use))
       opening = Opening { id, site, busy, out: state.outage_days(id) }
       if not opening.starts(terms, rota).is_empty() { openings.push(opening) }

@@ -1,13 +1,15 @@
 // Compares make-goods with a slow version of the rules in NOTES.md, which finds every way afresh
 // before it takes one. It leaves a board's free days to diary.stet, which has a model of its own.
 import random
+import ./boards
 import ./campaign { Terms }
 import ./days { Day, end_of_time, Span }
-import ./diary { Rota }
+import ./diary
 import ./hiding
 import ./inventory
 import ./make_good
 import ./posting { Posting }
+import ./rota { Rota }
 import ./samples { agency, booked, change, posting_on, sample_terms }
 import ./selection { Want }
 import ./site { Code, Place, Site }
@@ -52,7 +54,7 @@ fn open_ways(state: State, turn: Turn, districts: [Text], missing: Int, window: 
       continue
     }
 
-    busy = diary.taken_days(state, was.site, today, except: (id, at + 1))
+    busy = boards.taken_days(state, was.site, today, except: (id, at + 1))
       + rival_days(state, was.site, terms.brand)
     crowded = diary.crowded_days(postings, was.place, terms.spacing)
     var rest = Span { from: was.sold.until, until: was.sold.until }
@@ -82,7 +84,7 @@ fn open_ways(state: State, turn: Turn, districts: [Text], missing: Int, window: 
   for district in districts {
     rota = Rota(state, district, window)
     for (site_id, site) in state.sites_in(district) {
-      busy = diary.taken_days(state, site_id, today) + rival_days(state, site_id, terms.brand)
+      busy = boards.taken_days(state, site_id, today) + rival_days(state, site_id, terms.brand)
       unsold = state.outage_days(site_id) + diary.crowded_days(postings, site.place, terms.spacing)
       days = missing.ceil_div(site.audience)
       seams = postings[had..].filter(each => each.site == site_id).map(each => each.paste)

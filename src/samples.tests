@@ -13,6 +13,8 @@ import ./selection { Want }
 import ./site { Code, Place, Site }
 import ./state { State }
 
+pub fn span(from: Day, until: Day) -> Span { Span { from, until } }
+
 pub fn no_outages() -> Outages { State {}.outages }
 
 // A posting at 100 cents and 1,000 people a day, which is covered `wait` days after it ends.

@@ -1,8 +1,9 @@
 // For a few boards among a few sites, every set and every choice of days can be tried.
 import ./campaign { Terms }
 import ./days { Day, Span }
-import ./diary { Rota }
+import ./diary
 import ./opening { Opening }
+import ./rota { Rota }
 import ./site { Meters }
 import ./state { State }
 

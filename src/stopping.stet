@@ -1,7 +1,7 @@
 // Posters that stop early, because their site is lost or their campaign is canceled.
 import error
 import ./days { Day, Span }
-import ./diary
+import ./rota
 import ./rules
 import ./state { PostingKey, State }
 
@@ -70,7 +70,7 @@ pub fn stop(edit state: State, key: PostingKey, day: Day, today: Day) {
   first = max(stopped.sold.until, today + 1)
   if stopped.is_open() and first < stopped.cover.day {
     sooner = Span { from: first, until: stopped.cover.day }
-    if diary.first_free_visit(state, stopped.place.district, sooner) is some(visit) {
+    if rota.first_free_visit(state, stopped.place.district, sooner) is some(visit) {
       stopped.cover = visit
     }
   }
