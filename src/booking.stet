@@ -4,7 +4,7 @@ import ./campaign { Campaign, max_budget, Terms }
 import ./days { Day }
 import ./diary { Run, Start }
 import ./opening { Opening }
-import ./rota { Roster, Rota }
+import ./rota { Rota }
 import ./selection { BoardCount, Want }
 import ./site { Site }
 import ./small_request { Visits }
@@ -25,8 +25,7 @@ pub fn book(edit state: State, id: Str, campaign: Campaign, today: Day) {
   state.drop_lapsed(today)
   state.campaigns.insert(id, campaign)
 
-  roster = Roster(state)
-  request = Request { id, terms, openings: opening.find_all(state, roster, terms, today), roster }
+  request = Request { id, terms, openings: opening.find_all(state, terms, today) }
   fill(edit state, request, Aim { goal: :most_people, budget: terms.budget }) catch _ {
     fill_at_any_price(edit state, request)
     price = worth_of(state, request).price
@@ -53,7 +52,7 @@ fn fill_at_any_price(edit state: State, request: Request) {
 }
 
 // `openings` is by district.
-type Request { id: Text, terms: Terms, openings: Map<Text, List<Opening>>, roster: Roster }
+type Request { id: Text, terms: Terms, openings: Map<Text, List<Opening>> }
 
 spec fn Request.is_live(self, state: State) -> Bool {
   @terms.start > 0
@@ -75,7 +74,7 @@ fn Request.openings_in(self, district: Str) -> read List<Opening> {
 }
 
 fn Request.rota(self, state: State, district: Str) -> Rota {
-  opening.rota_for(state, @roster, @terms, district)
+  opening.rota_for(state, @terms, district)
 }
 
 type Shortage = too_few_sites(district: Text) | no_crew(district: Text) | too_dear
@@ -295,7 +294,7 @@ fn book_board(edit state: State, edit rota: Rota, request: Request, board: Openi
   claim request.is_sold_fairly(old state, state)
 
   state.add_posting(request.id, start.posting(request.terms.brand, board.id, board.site))
-  for day in [start.paste.day, start.run.cover.day] { rota.look_up(state, day) }
+  for day in [start.paste.day, start.run.cover.day] { rota.refresh(state, day) }
 }
 
 // Books the best of all the sets that can have crews, if there are few enough to try. Returns

@@ -7,6 +7,11 @@ import ./site { Code, Meters, Place, Site }
 // A poster is covered within a week of its last day, so a crew that works weekly can do it.
 pub const max_cover_wait = 6
 
+// The days on which a crew may be needed for a run that's within `window`.
+pub fn visit_days(window: Span) -> Span {
+  Span { ..window, until: window.until + max_cover_wait + 1 }
+}
+
 // The days on which a campaign already has a board that's too near `place`. They can't be sold, but
 // a poster may await its cover on them.
 pub fn crowded_days(postings: [Posting], place: Place, spacing: Meters) -> List<Span> {

@@ -3,7 +3,7 @@ import ./samples { agency, span }
 test "a run ends in time for a crew to cover it" {
   var state = agency(1)
   _ = state.crews.update("van", crew => crew.weekdays = [:mon])  // Those are days 4, 11, 18 and 25.
-  rota = Rota(state, "north", span(4, 20))
+  rota = Rota(state, "north", [visit_days(span(4, 20))])
   expect longest_run([], rota, span(4, 19))
     == Run { sold: span(4, 19), cover: Visit { day: 25, crew: "van" } }
   expect longest_run([span(24, 30)], rota, span(4, 19))?.sold == span(4, 18)
@@ -23,7 +23,7 @@ fn rota_with(crew_days: [Int]) -> Rota {
   var state = agency(0)
   days_off = List.filled_by(50, day => Day(day)).filter(day => not crew_days.has(day))
   _ = state.crews.update("van", crew => crew.days_off = days_off)
-  Rota(state, "north", span(0, 43))
+  Rota(state, "north", [span(0, 50)])
 }
 
 // The lengths that a run may have, best first.

@@ -495,7 +495,9 @@ fn Search.extend(edit self, edit state: State, at: Int, days: Int) -> Effect {
 fn Search.load_rotas(edit self, state: State, districts: [Text]) {
   days = Span { from: max(@campaign.terms.start, @today + 1), until: @campaign.terms.deadline() }
   for district in districts {
-    if not @rotas.has(district) { @rotas[district] = Rota(state, district, days) }
+    if not @rotas.has(district) {
+      @rotas[district] = Rota(state, district, [diary.visit_days(days)])
+    }
   }
 }
 
@@ -511,7 +513,7 @@ fn Search.refresh(edit self, state: State, site: Str, changed: [Day]) -> Effect 
   for _, edit rota in @rotas {
     for day in changed {
       had_crew = rota.visit_on(day) is not none
-      rota.look_up(state, day)
+      rota.refresh(state, day)
       has_crew = rota.visit_on(day) is not none
       if had_crew and not has_crew { effect.filled.push_unique(day) }
       if has_crew and not had_crew { effect.has_freed_crew = true }

@@ -62,7 +62,7 @@ fn open_ways(state: State, turn: Turn, districts: [Text], missing: Int, window: 
       rest.until += 1
     }
 
-    rota = Rota(state, was.place.district, rest).with_visit(was.cover)
+    rota = Rota(state, was.place.district, [diary.visit_days(rest)]).with_visit(was.cover)
     out = state.outage_days(was.site)
     seams = postings[had..].filter(each => is_alike(each, was)).map(each => each.paste)
     run = diary.extra_run(
@@ -82,7 +82,7 @@ fn open_ways(state: State, turn: Turn, districts: [Text], missing: Int, window: 
   }
 
   for district in districts {
-    rota = Rota(state, district, window)
+    rota = Rota(state, district, [diary.visit_days(window)])
     for (site_id, site) in state.sites_in(district) {
       busy = boards.taken_days(state, site_id, today) + rival_days(state, site_id, terms.brand)
       unsold = state.outage_days(site_id) + diary.crowded_days(postings, site.place, terms.spacing)
