@@ -53,10 +53,25 @@ pub fn Start.posting(self, brand: Code, id: Str, site: Site) -> Posting {
   }
 }
 
+// What limits the runs on one board.
+pub data Diary {
+  busy: [Span],  // The board can't hold the poster on these days.
+  out: [Span],   // It can on these, but they can't be sold.
+
+  // The pastes of the postings that a run would be joined to, if it ended as one of them began.
+  seams: [Visit],
+}
+
+// What a search found. `usual` has as many days as were asked for, or comes closest. If it falls
+// short or is none, `longer` is the shortest run that has more, and so reaches a crew.
+pub data Found<T> { usual: T?, longer: T? = none }
+
+pub fn Found.is_nothing(self) -> Bool { @usual is none and @longer is none }
+
+// ## Runs from a given day
+
 // Returns as many of the `wanted` days as the board and the crews allow, starting with the first.
-// `seams` are the pastes of postings that the run would be joined to if it ended on their first
-// day. It then needs no cover, so that paste stands in for one until they're joined.
-pub fn longest_run(busy: [Span], rota: Rota, wanted: Span, seams: [Visit] = []) -> Run? {
+fn Diary.longest_run(self, rota: Rota, wanted: Span) -> Run? {
   claim if result is some(run) {
     run.sold.from == wanted.from and wanted.covers(run.sold) and run.sold.until <= run.cover.day
   }
@@ -65,23 +80,29 @@ pub fn longest_run(busy: [Span], rota: Rota, wanted: Span, seams: [Visit] = []) 
   claim if result is some(run) { run.cover.day <= (run.sold.until - 1) + 7 }
 
   claim if result is some(run) {
-    every span in busy {
+    every span in @busy {
       not span.overlaps(Span { from: wanted.from, until: run.cover.day })
     }
   }
 
   if wanted.size() == 0 { return none }
-  limit = free_until(busy, wanted.from)
-  if wanted.from < limit <= wanted.until
-      and seams.first_where(paste => paste.day == limit) is some(paste) {
-    return Run { sold: Span { from: wanted.from, until: limit }, cover: paste }
-  }
+  free = Span { from: wanted.from, until: free_until(@busy, wanted.from) }
+  @run_to_seam(wanted, free) else run_to_cover(rota, wanted, free)
+}
 
-  for day in wanted.until..=min(wanted.until + max_cover_wait, limit) {
+// A run that will be joined to the next posting needs no cover, so that posting's paste stands in
+// for one until they're joined.
+fn Diary.run_to_seam(self, wanted: Span, free: Span) -> Run? {
+  if free.size() == 0 or wanted.until < free.until { return none }
+  Run { sold: free, cover: try @seams.first_where(paste => paste.day == free.until) }
+}
+
+fn run_to_cover(rota: Rota, wanted: Span, free: Span) -> Run? {
+  for day in wanted.until..=min(wanted.until + max_cover_wait, free.until) {
     if rota.visit_on(day) is some(cover) { return Run { sold: wanted, cover } }
   }
 
-  for day in reverse (wanted.from + 1)..min(wanted.until, limit + 1) {
+  for day in reverse (wanted.from + 1)..min(wanted.until, free.until + 1) {
     cover = rota.visit_on(day) else continue
     return Run { sold: Span { from: wanted.from, until: day }, cover }
   }
@@ -90,8 +111,8 @@ pub fn longest_run(busy: [Span], rota: Rota, wanted: Span, seams: [Visit] = []) 
 }
 
 // Returns the `wanted` days, and the fewest after them that let a crew cover the poster in time.
-// The run stops by `limit`, and doesn't end on a day that's `out`.
-pub fn covered_run(busy: [Span], out: [Span], rota: Rota, wanted: Span, limit: Day) -> Run? {
+// The run stops by `limit`, and doesn't end on a day that's out.
+pub fn Diary.covered_run(self, rota: Rota, wanted: Span, limit: Day) -> Run? {
   claim if result is some(run) {
     run.sold.from == wanted.from
       and wanted.until <= run.sold.until <= limit
@@ -99,17 +120,17 @@ pub fn covered_run(busy: [Span], out: [Span], rota: Rota, wanted: Span, limit: D
   }
 
   claim if result is some(run) {
-    (every span in out { not span.has(run.sold.until - 1) }) and every span in busy {
+    (every span in @out { not span.has(run.sold.until - 1) }) and every span in @busy {
       not span.overlaps(Span { from: wanted.from, until: run.cover.day })
     }
   }
 
-  last_cover = min(free_until(busy, wanted.from), limit + max_cover_wait)
+  last_cover = min(free_until(@busy, wanted.from), limit + max_cover_wait)
   var until = wanted.until
   while until <= min(limit, last_cover) {
     cover = try rota.first_visit(Span { from: until, until: last_cover + 1 })
     until = max(until, cover.day - max_cover_wait)
-    hidden = out.first_where(span => span.has(until - 1))
+    hidden = @out.first_where(span => span.has(until - 1))
       else return Run { sold: Span { from: wanted.from, until }, cover }
     until = hidden.until + 1
   }
@@ -117,84 +138,90 @@ pub fn covered_run(busy: [Span], out: [Span], rota: Rota, wanted: Span, limit: D
   none
 }
 
-// Returns as many as it can of `days` more for a poster, from the start of `window`. The run may go
-// on through days that are `out`, which don't count, but it never ends on one. If it may run longer
-// to reach a crew, it does that sooner than fall short.
-pub fn extra_run(
-  busy: [Span],
-  out: [Span],
-  rota: Rota,
-  days: Int,
-  window: Span,
-  seams: [Visit] = [],
-  may_run_longer: Bool = false,
-) -> Run? {
-  claim if result is some(run) {
-    run.sold.from == window.from
-      and window.covers(run.sold)
-      and every span in out { not span.has(run.sold.until - 1) }
+// ## Extra days
+
+spec fn Diary.can_extend_by(self, run: Run, window: Span) -> Bool {
+  run.sold.from == window.from
+    and window.covers(run.sold)
+    and every span in @out { not span.has(run.sold.until - 1) }
+}
+
+// Looks for `days` more for a poster, from the start of `window`. A run may go on through days that
+// are out, which don't count, but it never ends on one.
+pub fn Diary.extra_run(self, rota: Rota, days: Int, window: Span) -> Found<Run> {
+  claim if result.usual is some(run) { @can_extend_by(run, window) }
+  claim if result.longer is some(run) { @can_extend_by(run, window) }
+
+  var wanted = Span { from: window.from, until: window.from }, left = days
+  while left > 0 and wanted.until < window.until {
+    if not @out.any(span => span.has(wanted.until)) { left -= 1 }
+    wanted.until += 1
   }
 
-  var until = window.from, left = days
-  while left > 0 and until < window.until {
-    if not out.any(span => span.has(until)) { left -= 1 }
-    until += 1
-  }
+  covered = if left == 0 { @covered_run(rota, wanted, window.until) } else { none }
+  if covered?.sold == wanted { return Found { usual: covered } }
+  Found { usual: @longest_extra_run(rota, wanted), longer: covered }
+}
 
-  if may_run_longer and left == 0 {
-    enough = Span { from: window.from, until }
-    if covered_run(busy, out, rota, enough, window.until) is some(run) { return run }
-  }
+fn Diary.longest_extra_run(self, rota: Rota, wanted: Span) -> Run? {
+  claim if result is some(run) { @can_extend_by(run, wanted) }
 
+  var until = wanted.until
   loop {
-    run = try longest_run(busy, rota, Span { from: window.from, until }, seams)
-    hidden = out.first_where(span => span.has(run.sold.until - 1)) else return run
-    until = max(hidden.from, window.from)
+    run = try @longest_run(rota, Span { from: wanted.from, until })
+    hidden = @out.first_where(span => span.has(run.sold.until - 1)) else return run
+    until = max(hidden.from, wanted.from)
   }
 }
 
-// Returns the earliest run of that many days within `window`, or else the longest. It has no day
-// that's `out`, though it may await its cover on one. If it may run longer to reach a crew, the
-// shortest that does comes before any that falls short.
-pub fn best_start(
-  busy: [Span],
-  out: [Span],
-  rota: Rota,
-  days: Int,
-  window: Span,
-  seams: [Visit] = [],
-  may_run_longer: Bool = false,
-) -> Start? {
-  claim if result is some(start) { window.covers(start.run.sold) }
+// ## New postings
 
-  var best: Start? = none, longer: Start? = none, day = window.from
+// Looks for the earliest run of that many days within `window`, or else the longest. It has no day
+// that's out, though it may await its cover on one.
+pub fn Diary.best_start(self, rota: Rota, days: Int, window: Span) -> Found<Start> {
+  claim if result.usual is some(start) { window.covers(start.run.sold) }
+  claim if result.longer is some(start) { window.covers(start.run.sold) }
+
+  var found = Found<Start> { usual: none }, from = window.from
+  while @first_gap(rota, Span { from, until: window.until }) is some(Gap { paste, until }) {
+    wanted = Span { from: paste.day, until: min(paste.day + days, until) }
+    if @longest_run(rota, wanted) is some(run) {
+      if run.sold.size() == days { return Found { usual: Start { paste, run } } }
+      if run.sold.size() > (found.usual?.run.sold.size() else 0) {
+        found.usual = Start { paste, run }
+      }
+    }
+
+    // If the gap has days to spare, a later start or a later end may suit the crews.
+    from = if wanted.until < until { paste.day + 1 } else { until }
+    if wanted.until < until and @covered_run(rota, wanted, until) is some(run) {
+      if run.sold.size() < (found.longer?.run.sold.size() else end_of_time) {
+        found.longer = Start { paste, run }
+      }
+    }
+  }
+
+  found
+}
+
+// A visit that could paste a poster, and the first day after it that can't be sold.
+data Gap { paste: Visit, until: Day }
+
+fn Diary.first_gap(self, rota: Rota, window: Span) -> Gap? {
+  claim if result is some(gap) { window.from <= gap.paste.day < gap.until <= window.until }
+
+  var day = window.from
   while day < window.until {
-    if (busy.first_where(span => span.has(day)) else out.first_where(span => span.has(day)))
+    if (@busy.first_where(span => span.has(day)) else @out.first_where(span => span.has(day)))
         is some(span) {
       day = span.until
       continue
     }
 
-    limit = min(free_until(out, day), window.until)
-    gap = Span { from: day, until: min(free_until(busy, day), limit) }
-    day = gap.until
-    paste = rota.first_visit(gap) else continue
-
-    // If the gap has days to spare, a later start may suit the crews where this one doesn't.
-    if paste.day + days < gap.until { day = paste.day + 1 }
-    wanted = Span { from: paste.day, until: min(paste.day + days, limit) }
-    if longest_run(busy, rota, wanted, seams) is some(run) {
-      if run.sold.size() == days { return Start { paste, run } }
-      if run.sold.size() > (best?.run.sold.size() else 0) { best = Start { paste, run } }
-    }
-
-    if may_run_longer and paste.day + days < gap.until {
-      run = covered_run(busy, out, rota, wanted, limit) else continue
-      if run.sold.size() < (longer?.run.sold.size() else end_of_time) {
-        longer = Start { paste, run }
-      }
-    }
+    until = min(min(free_until(@busy, day), free_until(@out, day)), window.until)
+    if rota.first_visit(Span { from: day, until }) is some(paste) { return Gap { paste, until } }
+    day = until
   }
 
-  longer else best
+  none
 }

@@ -1,13 +1,15 @@
 import ./samples { agency, span }
 
+fn busy_on(busy: [Span]) -> Diary { Diary { busy, out: [], seams: [] } }
+
 test "a run ends in time for a crew to cover it" {
   var state = agency(1)
   _ = state.crews.update("van", crew => crew.weekdays = [:mon])  // Those are days 4, 11, 18 and 25.
   rota = Rota(state, "north", [visit_days(span(4, 20))])
-  expect longest_run([], rota, span(4, 19))
+  expect busy_on([]).longest_run(rota, span(4, 19))
     == Run { sold: span(4, 19), cover: Visit { day: 25, crew: "van" } }
-  expect longest_run([span(24, 30)], rota, span(4, 19))?.sold == span(4, 18)
-  expect longest_run([span(10, 30)], rota, span(4, 19)) is none
+  expect busy_on([span(24, 30)]).longest_run(rota, span(4, 19))?.sold == span(4, 18)
+  expect busy_on([span(10, 30)]).longest_run(rota, span(4, 19)) is none
 }
 
 type NearDay = Int where 0 <= it <= 30
@@ -66,10 +68,11 @@ test "a replacement gets the earliest of the longest runs that the board and the
   (window, away) = (span(from, 36), spans(holidays))
   crew_days = List.filled_by(50, day => day).filter(day => not away.any(each => each.has(day)))
   rota = rota_with(crew_days)
-  for may_run_longer in [false, true] {
+  (busy_days, out_days) = (spans(busy), spans(out))
+  found = Diary { busy: busy_days, out: out_days, seams: [] }.best_start(rota, days, window)
+  for (start, may_run_longer) in [(found.usual, false), (found.longer else found.usual, true)] {
     sizes = sizes_to_try(days, may_run_longer)
-    expect best_start(spans(busy), spans(out), rota, days, window, [], may_run_longer)?.run.sold
-      == best_by_trying(spans(busy), spans(out), crew_days, sizes, window)
+    expect start?.run.sold == best_by_trying(busy_days, out_days, crew_days, sizes, window)
   }
 }
 
@@ -106,9 +109,10 @@ test "extra days run on through an outage, but never end in one" (
   (window, away) = (span(from, 36), spans(holidays))
   crew_days = List.filled_by(50, day => day).filter(day => not away.any(each => each.has(day)))
   rota = rota_with(crew_days)
-  for may_run_longer in [false, true] {
+  (busy_days, out_days) = (spans(busy), spans(out))
+  found = Diary { busy: busy_days, out: out_days, seams: [] }.extra_run(rota, days, window)
+  for (run, may_run_longer) in [(found.usual, false), (found.longer else found.usual, true)] {
     sizes = sizes_to_try(days, may_run_longer)
-    expect extra_run(spans(busy), spans(out), rota, days, window, [], may_run_longer)
-      == extra_by_trying(spans(busy), spans(out), crew_days, sizes, window)
+    expect run == extra_by_trying(busy_days, out_days, crew_days, sizes, window)
   }
 }

@@ -2,7 +2,7 @@
 import ./boards { Boards, taken_days }
 import ./campaign { Campaign }
 import ./days { Day, Span }
-import ./diary { Run, Start }
+import ./diary { Diary, Found, Run, Start }
 import ./hiding
 import ./joining
 import ./outage
@@ -409,17 +409,25 @@ fn Search.best_start(
 
   // A search that finds nothing tries every site, so each is ruled out by the least work.
   var busy = @boards.taken_days(state, id, @today), out = state.outage_days(id)
-  _ = try diary.best_start(busy, out, @rota(district), days, window, seams, may_run_longer: true)
+  if Diary { busy, out, seams }.best_start(@rota(district), days, window).is_nothing() {
+    return none
+  }
 
   out += diary.crowded_days(@postings, site.place, @campaign.terms.spacing)
-  _ = try diary.best_start(busy, out, @rota(district), days, window, seams, may_run_longer: true)
+  if Diary { busy, out, seams }.best_start(@rota(district), days, window).is_nothing() {
+    return none
+  }
 
   busy += @rival_days(state, id)
-  start =
-    try diary.best_start(busy, out, @rota(district), days, window, seams, may_run_longer: true)
-  if start.run.sold.size() <= days or @may_run_longer { return start }
+  found = Diary { busy, out, seams }.best_start(@rota(district), days, window)
+  @choose(found)
+}
+
+fn Search.choose<T>(edit self, take found: Found<T>) -> T? {
+  if found.longer is none { return found.usual }
+  if @may_run_longer { return found.longer }
   @has_met_longer_way = true
-  diary.best_start(busy, out, @rota(district), days, window, seams)
+  found.usual
 }
 
 fn Search.note_added(edit self, at: Int) { @added.get_or_insert(@postings[at].site, []).push(at) }
@@ -470,13 +478,7 @@ fn Search.extra_run(edit self, state: State, at: Int, days: Int) -> Run? {
   window = Span { from, until: min(terms.deadline(), diary.free_until(crowded, from)) }
   out = state.outage_days(posting.site)
   seams = @seams(posting.site, posting.audience, posting.rate)
-  run = try diary.extra_run(busy, out, rota, days, window, seams, may_run_longer: true)
-  if outage.count_clear(state.outages, posting.site, run.sold) <= days or @may_run_longer {
-    return run
-  }
-
-  @has_met_longer_way = true
-  diary.extra_run(busy, out, rota, days, window, seams)
+  @choose(Diary { busy, out, seams }.extra_run(rota, days, window))
 }
 
 fn Search.extend(edit self, edit state: State, at: Int, days: Int) -> Effect {

@@ -2,7 +2,7 @@
 import ./boards { Boards, taken_days }
 import ./campaign { Terms }
 import ./days { Day, Span }
-import ./diary { Start }
+import ./diary { Diary, Start }
 import ./posting { Posting }
 import ./rota { Rota }
 import ./site { Site }
@@ -52,7 +52,8 @@ pub fn starts(terms: Terms, busy: [Span], out: [Span], rota: Rota) -> List<Start
     wanted = Span { from: day, until: day + terms.run_days() }
     if out.any(days => days.overlaps(wanted)) { continue }
     paste = rota.visit_on(day) else continue
-    run = diary.covered_run(busy, [], rota, wanted, limit: wanted.until) else continue
+    run = Diary { busy, out, seams: [] }.covered_run(rota, wanted, limit: wanted.until)
+      else continue
     found.push(Start { paste, run })
   }
 

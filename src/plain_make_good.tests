@@ -4,7 +4,7 @@ import random
 import ./boards
 import ./campaign { Terms }
 import ./days { Day, end_of_time, Span }
-import ./diary
+import ./diary { Diary }
 import ./hiding
 import ./inventory
 import ./make_good
@@ -65,15 +65,8 @@ fn open_ways(state: State, turn: Turn, districts: [Text], missing: Int, window: 
     rota = Rota(state, was.place.district, [diary.visit_days(rest)]).with_visit(was.cover)
     out = state.outage_days(was.site)
     seams = postings[had..].filter(each => is_alike(each, was)).map(each => each.paste)
-    run = diary.extra_run(
-      busy,
-      out,
-      rota,
-      missing.ceil_div(was.audience),
-      rest,
-      seams,
-      may_run_longer,
-    ) else continue
+    found = Diary { busy, out, seams }.extra_run(rota, missing.ceil_div(was.audience), rest)
+    run = (if may_run_longer { found.longer else found.usual } else { found.usual }) else continue
     posting = Posting { ..was, sold: Span { ..was.sold, until: run.sold.until }, cover: run.cover }
     added = List.filled_by(run.sold.size(), i => run.sold.from + i)
     in_view = added.count(day => not out.any(days => days.has(day)))
@@ -88,8 +81,9 @@ fn open_ways(state: State, turn: Turn, districts: [Text], missing: Int, window: 
       unsold = state.outage_days(site_id) + diary.crowded_days(postings, site.place, terms.spacing)
       days = missing.ceil_div(site.audience)
       seams = postings[had..].filter(each => each.site == site_id).map(each => each.paste)
+      found = Diary { busy, out: unsold, seams }.best_start(rota, days, window)
       start =
-        diary.best_start(busy, unsold, rota, days, window, seams, may_run_longer) else continue
+        (if may_run_longer { found.longer else found.usual } else { found.usual }) else continue
       posting = Posting { ..start.posting(terms.brand, site_id, site), is_replacement: true }
       (price, reach) = (posting.price(state.outages), posting.expected_audience(state.outages))
       ways.push(Way { number: postings.size + 1, posting, is_extra: false, price, reach })
