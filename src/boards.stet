@@ -36,32 +36,48 @@ fn days_in_view(posting: Posting, today: Day) -> Span {
   Span { from: hold.from - 1, until: hold.until + 1 }
 }
 
-// Reads each board only once, so it serves for one day. A board is in sight of many others, and a
-// loss may look at every site for each of its campaigns.
+// Reads each board only once. A board is in sight of many others, and a loss may look at every site
+// for each of its campaigns. It answers from its own copy of the State, so what it remembers is
+// always true of that.
 pub type Boards {
+  state: Frozen<State>,
+  today: Day,
   taken: Map<Text, List<Span>> = Map(),
   in_view: Map<Text, List<(Brand, Span)>> = Map(),
 }
 
-pub fn Boards.new() -> Boards { Boards {} }
+pub fn Boards.new(state: State, today: Day) -> Boards {
+  Boards { state: Frozen.of(copy state), today }
+}
 
-pub fn Boards.taken_days(edit self, state: State, site: Str, today: Day) -> List<Span> {
-  @taken.get_or_insert_by(site, () => taken_days(state, site, today))
+// Moves on to `later`, which is its State after some more edits to the postings alone.
+pub fn Boards.catch_up(edit self, later: State) {
+  var changed = Set<Text>()
+  _ = later.postings.all_changes(@state.postings, (_, was, new) => {
+    if was is some(posting) { changed.add(posting.site) }
+    if new is some(posting) { changed.add(posting.site) }
+    true
+  })
+
+  for site in changed {
+    _ = @taken.swap_remove(site)
+    _ = @in_view.swap_remove(site)
+  }
+
+  @state = Frozen.of(copy later)
+}
+
+pub fn Boards.days_taken(edit self, site: Str) -> List<Span> {
+  @taken.get_or_insert_by(site, () => taken_days(@state, site, @today))
 }
 
 // The days that one of the brand's rivals is in sight of the board.
-pub fn Boards.rival_days(
-  edit self,
-  state: State,
-  site: Str,
-  brand: Brand,
-  today: Day,
-) -> List<Span> {
+pub fn Boards.rival_days(edit self, site: Str, brand: Brand) -> List<Span> {
   var busy = List<Span>()
-  for neighbor in state.in_sight_of(site) {
+  for neighbor in @state.in_sight_of(site) {
     posters = @in_view.get_or_insert_by(neighbor, () => {
-      state.open_on(neighbor)
-        .map(((_, each)) => (state.brand(each.brand), days_in_view(each, today)))
+      @state.open_on(neighbor)
+        .map(((_, each)) => (@state.brand(each.brand), days_in_view(each, @today)))
     })
 
     for (other, days) in posters {
@@ -70,10 +86,4 @@ pub fn Boards.rival_days(
   }
 
   busy
-}
-
-// Call this once a posting on the board has changed.
-pub fn Boards.forget(edit self, site: Str) {
-  _ = @taken.swap_remove(site)
-  _ = @in_view.swap_remove(site)
 }

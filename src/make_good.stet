@@ -99,15 +99,13 @@ fn take_turns(edit state: State, before: State, ids: [Text], first: Round) -> Bo
 
   // Joining stretches frees a crew for a campaign that has had its turn, and so can extra days, by
   // moving a cover.
-  var boards = Boards(), round = copy first, has_met_longer_way = false
+  var boards = Boards(state, first.today), round = copy first, has_met_longer_way = false
   loop {
     covers = ids.map(id => covers_of(state, id))
     var has_moved = false
     for id in ids {
       first_new = before.postings.count_under(id)
       if take_turn(edit state, edit boards, id, first_new, round) { has_met_longer_way = true }
-
-      // This leaves each board taken for the same days, so `boards` is still right.
       if joining.join_stretches(edit state, before, id, round.today) { has_moved = true }
     }
 
@@ -137,6 +135,7 @@ fn take_turn(
 
   state.drop_lapsed(today)
   for key in state.postings.all().under(id).keys() { _ = state.catch_up(key, today) }
+  boards.catch_up(state)
   var start = Search {
     id,
     campaign,
@@ -144,9 +143,10 @@ fn take_turn(
     has_first_choice: round.has_first_choice,
     may_run_longer: round.may_run_longer.has(id),
     postings: state.postings_of(id),
+    first_new,
   }
 
-  for at in first_new..start.postings.size { start.note_added(at) }
+  for at in 0..start.postings.size { start.note_site(at) }
   var thrifty = copy start, other_state = copy state
   thrifty.attempt(edit state, edit boards, round.lost_from)
   if thrifty.missing(state) == 0 or thrifty.begun.is_empty() { return thrifty.has_met_longer_way }
@@ -157,9 +157,6 @@ fn take_turn(
   other.attempt(edit other_state, edit boards, round.lost_from)
   if other.missing(other_state) < thrifty.missing(state) {
     state.postings = take other_state.postings
-  } else {
-    // The second attempt has read these boards without the first one's posters on them.
-    for posting in thrifty.postings { boards.forget(posting.site) }
   }
 
   thrifty.has_met_longer_way or other.has_met_longer_way
@@ -175,11 +172,11 @@ type Search {
   has_first_choice: Bool,
   may_run_longer: Bool,
   postings: List<Posting>,
+  first_new: Int,
   is_thrifty: Bool = true,
   has_met_longer_way: Bool = false,
-  boards: Boards = Boards(),
   begun: Set<Text> = Set(),  // the districts for which ways have been taken one at a time
-  added: Map<Text, List<Int>> = Map(),  // by site, where this make-good's are in `postings`
+  on_site: Map<Text, List<Int>> = Map(),  // where each site's are in `postings`
   rotas: Map<Text, Rota> = Map(),
   rivals: Map<Text, List<Span>> = Map(),
 }
@@ -206,28 +203,23 @@ fn Search.attempt(edit self, edit state: State, edit boards: Boards, lost_from: 
   claim state.is_replan_of(old state, @today)
 
   (earliest, deadline) = (max(@campaign.terms.start, @today + 1), @campaign.terms.deadline())
-  swap(edit boards, edit @boards)
 
   // Replacements begin with the loss if they can, and otherwise run before it.
   if lost_from is some(from) and earliest < from < deadline {
-    @run(edit state, Span { from, until: deadline })
+    @run(edit state, edit boards, Span { from, until: deadline })
   }
 
   // `take_by_value` gives a site one stretch of days at a time, and it may be free for several.
   loop {
     before = @missing(state)
-    @run(edit state, Span { from: earliest, until: deadline })
+    @run(edit state, edit boards, Span { from: earliest, until: deadline })
     if @is_thrifty or @missing(state) == before { break }
   }
-
-  // This attempt may not be the one that's kept.
-  for posting in @postings { @boards.forget(posting.site) }
-  swap(edit boards, edit @boards)
 }
 
 // A district's audience is made up in that district if it can be, and otherwise in the campaign's
 // others. Replacements go up and come down within `window`.
-fn Search.run(edit self, edit state: State, window: Span) {
+fn Search.run(edit self, edit state: State, edit boards: Boards, window: Span) {
   proved require state.campaigns.row(@id) == @campaign and @may_sell(window)
   claim state.is_replan_of(old state, @today)
 
@@ -236,20 +228,30 @@ fn Search.run(edit self, edit state: State, window: Span) {
     local = @postings.filter(posting => posting.place.district == district)
     @make_up(
       edit state,
+      edit boards,
       [district],
       min(@campaign.audience(local, state.outages).missing, @missing(state)),
       window,
     )
   }
 
-  if districts.size > 1 { @make_up(edit state, districts, @missing(state), window) }
+  if districts.size > 1 {
+    @make_up(edit state, edit boards, districts, @missing(state), window)
+  }
 }
 
 fn Search.missing(self, state: State) -> Int {
   @campaign.audience(@postings, state.outages).missing
 }
 
-fn Search.make_up(edit self, edit state: State, districts: [Text], missing: Int, window: Span) {
+fn Search.make_up(
+  edit self,
+  edit state: State,
+  edit boards: Boards,
+  districts: [Text],
+  missing: Int,
+  window: Span,
+) {
   proved require missing == 0 or @is_live(state)
   proved require @may_sell(window) and every district in districts { @wants(district) }
   claim state.is_replan_of(old state, @today)
@@ -257,16 +259,20 @@ fn Search.make_up(edit self, edit state: State, districts: [Text], missing: Int,
   if missing == 0 { return }
   @load_rotas(state, districts)
   var offers = @offers(state, districts)
-  if not @is_thrifty { return @take_by_value(edit state, offers, missing, window) }
+  if not @is_thrifty {
+    return @take_by_value(edit state, edit boards, offers, missing, window)
+  }
+
   is_first = @has_first_choice and not districts.any(district => @begun.has(district))
-  if is_first and @take_single_way(edit state, offers, missing, window) { return }
+  if is_first and @take_single_way(edit state, edit boards, offers, missing, window) { return }
 
   var queue = Queue(offers, missing), left = missing
   loop {
     invariant @is_live(state) and every offer in offers { @may_take(offer) }
 
-    best = queue.cheapest(offers, left, offer => @find_way(state, offer, left, window)) else return
-    effect = @take_way(edit state, offers[best.at], left, window)
+    best = queue.cheapest(offers, left, offer => @find_way(state, edit boards, offer, left, window))
+      else return
+    effect = @take_way(edit state, edit boards, offers[best.at], left, window)
     @begun.extend(districts)
     left -= best.people
     if left == 0 { return }
@@ -283,24 +289,33 @@ fn Search.make_up(edit self, edit state: State, districts: [Text], missing: Int,
 
 // Goes through the offers once, by audience for the money, so that a large board isn't passed over.
 // As soon as one would be enough, it ends with the cheapest that is.
-fn Search.take_by_value(edit self, edit state: State, offers: [Offer], missing: Int, window: Span) {
+fn Search.take_by_value(
+  edit self,
+  edit state: State,
+  edit boards: Boards,
+  offers: [Offer],
+  missing: Int,
+  window: Span,
+) {
   proved require @is_live(state) and @may_sell(window)
   proved require every offer in offers { @may_take(offer) }
   claim state.is_replan_of(old state, @today)
 
-  if @take_single_way(edit state, offers, missing, window) { return }
+  if @take_single_way(edit state, edit boards, offers, missing, window) { return }
   var ranks = List.filled_by(offers.size, at => offers[at].rank(at, 1, offers[at].audience))
   ranks.sort_with((a, b) => a.is_before(b))
   var left = missing
   for rank in ranks {
     offer = offers[rank.at]
-    way = @find_way(state, offer, left, window) else continue
+    way = @find_way(state, edit boards, offer, left, window) else continue
     if way.days * offer.audience >= left { break }
-    _ = @take_way(edit state, offer, left, window)
+    _ = @take_way(edit state, edit boards, offer, left, window)
     left -= way.days * offer.audience
   }
 
-  if left < missing { _ = @take_single_way(edit state, offers, left, window) }
+  if left < missing {
+    _ = @take_single_way(edit state, edit boards, offers, left, window)
+  }
 }
 
 fn Search.offers(self, state: State, districts: [Text]) -> List<Offer> {
@@ -325,6 +340,7 @@ fn Search.offers(self, state: State, districts: [Text]) -> List<Offer> {
 fn Search.take_single_way(
   edit self,
   edit state: State,
+  edit boards: Boards,
   offers: [Offer],
   missing: Int,
   window: Span,
@@ -348,7 +364,7 @@ fn Search.take_single_way(
   for rank in ranks {
     if ways.earlier(rank, best) != rank { break }
     offer = offers[rank.at]
-    way = @find_way(state, offer, missing, window) else continue
+    way = @find_way(state, edit boards, offer, missing, window) else continue
     if way.days < way.enough { continue }
     if not @is_thrifty or offer.is_in_proportion(way.days, missing, unspent) {
       best = ways.earlier(offer.rank(rank.at, way.days, missing), best)
@@ -356,22 +372,29 @@ fn Search.take_single_way(
   }
 
   chosen = best else return false
-  _ = @take_way(edit state, offers[chosen.at], missing, window)
+  _ = @take_way(edit state, edit boards, offers[chosen.at], missing, window)
   true
 }
 
 // A way runs for the fewest days that are enough, or longer if it must and may, or else for as many
 // as it can have.
-fn Search.find_way(edit self, state: State, offer: Offer, missing: Int, window: Span) -> Way? {
+fn Search.find_way(
+  edit self,
+  state: State,
+  edit boards: Boards,
+  offer: Offer,
+  missing: Int,
+  window: Span,
+) -> Way? {
   enough = offer.days_to_reach(missing)
   match offer.remedy {
     :extra_days(at) => {
-      run = try @extra_run(state, at, enough)
+      run = try @extra_run(state, edit boards, at, enough)
       days = outage.count_clear(state.outages, @postings[at].site, run.sold)
       Way { days, enough, visits: [run.cover.day] }
     }
     :replacement(id, site) => {
-      Start { paste, run } = try @best_start(state, id, site, enough, window)
+      Start { paste, run } = try @best_start(state, edit boards, id, site, enough, window)
       Way { days: run.sold.size(), enough, visits: [paste.day, run.cover.day] }
     }
   }
@@ -380,6 +403,7 @@ fn Search.find_way(edit self, state: State, offer: Offer, missing: Int, window: 
 fn Search.take_way(
   edit self,
   edit state: State,
+  edit boards: Boards,
   offer: Offer,
   missing: Int,
   window: Span,
@@ -389,9 +413,10 @@ fn Search.take_way(
 
   days = offer.days_to_reach(missing)
   match offer.remedy {
-    :extra_days(at) => @extend(edit state, at, days)
+    :extra_days(at) => @extend(edit state, edit boards, at, days)
     :replacement(id, site) => {
-      start = @best_start(state, id, site, days, window) else panic("only an open way is taken")
+      start = @best_start(state, edit boards, id, site, days, window)
+        else panic("only an open way is taken")
       @replace(edit state, id, site, start)
     }
   }
@@ -400,6 +425,7 @@ fn Search.take_way(
 fn Search.best_start(
   edit self,
   state: State,
+  edit boards: Boards,
   id: Str,
   site: Site,
   days: Int,
@@ -408,7 +434,9 @@ fn Search.best_start(
   (district, seams) = (site.place.district, @seams(id, site.audience, site.rate))
 
   // A search that finds nothing tries every site, so each is ruled out by the least work.
-  var busy = @boards.taken_days(state, id, @today), out = state.outage_days(id)
+  // An attempt changes only the boards that its campaign has, so `boards` is right about the rest.
+  var busy = if @on_site.has(id) { taken_days(state, id, @today) } else { boards.days_taken(id) }
+  var out = state.outage_days(id)
   if Diary { busy, out, seams }.best_start(@rota(district), days, window).is_nothing() {
     return none
   }
@@ -418,7 +446,7 @@ fn Search.best_start(
     return none
   }
 
-  busy += @rival_days(state, id)
+  busy += @rival_days(state, edit boards, id)
   found = Diary { busy, out, seams }.best_start(@rota(district), days, window)
   @choose(found)
 }
@@ -430,23 +458,25 @@ fn Search.choose<T>(edit self, take found: Found<T>) -> T? {
   found.usual
 }
 
-fn Search.note_added(edit self, at: Int) { @added.get_or_insert(@postings[at].site, []).push(at) }
+fn Search.note_site(edit self, at: Int) { @on_site.get_or_insert(@postings[at].site, []).push(at) }
 
 // The pastes of the postings that a stretch with those figures could be joined to.
 fn Search.seams(self, site: Str, audience: Int, rate: Int) -> List<Visit> {
-  added = @added.get(site) else return []
-  added
-    .filter(at => (@postings[at].audience, @postings[at].rate) == (audience, rate))
+  own = @on_site.get(site) else return []
+  own
+    .filter(
+      at => at >= @first_new and (@postings[at].audience, @postings[at].rate) == (audience, rate)
+    )
     .map(at => @postings[at].paste)
 }
 
 // Leaves out the rivals that are gone before a poster could go up, or come after it's covered. To
 // keep them all for every site could take more memory than a request has.
-fn Search.rival_days(edit self, state: State, site: Str) -> List<Span> {
+fn Search.rival_days(edit self, state: State, edit boards: Boards, site: Str) -> List<Span> {
   if not @rivals.has(site) {
     terms = @campaign.terms
     in_use = Span { from: terms.start, until: terms.deadline() + diary.max_cover_wait }
-    all = @boards.rival_days(state, site, state.brand(terms.brand), @today)
+    all = boards.rival_days(site, state.brand(terms.brand))
     @rivals[site] = all.filter(days => days.overlaps(in_use))
   }
 
@@ -460,18 +490,19 @@ fn Search.replace(edit self, edit state: State, id: Str, site: Site, start: Star
   posting = Posting { ..start.posting(@campaign.terms.brand, id, site), is_replacement: true }
   state.add_posting(@id, posting)
   @postings.push(posting)
-  @note_added(@postings.size - 1)
-  @refresh(state, id, [start.paste.day, start.run.cover.day])
+  @note_site(@postings.size - 1)
+  @refresh(state, [start.paste.day, start.run.cover.day])
 }
 
 // The run that gives a poster `days` more, or comes closest.
-fn Search.extra_run(edit self, state: State, at: Int, days: Int) -> Run? {
+fn Search.extra_run(edit self, state: State, edit boards: Boards, at: Int, days: Int) -> Run? {
   key: PostingKey = (@id, at + 1)
   (terms, posting) = (@campaign.terms, state.posting(key))
   is_running = posting.is_open() and @today < posting.sold.until
   if not is_running { return none }
 
-  busy = taken_days(state, posting.site, @today, except: key) + @rival_days(state, posting.site)
+  busy = taken_days(state, posting.site, @today, except: key)
+    + @rival_days(state, edit boards, posting.site)
   crowded = diary.crowded_days(@postings, posting.place, terms.spacing)
   rota = @rota(posting.place.district).with_visit(posting.cover)
   from = posting.sold.until
@@ -481,17 +512,17 @@ fn Search.extra_run(edit self, state: State, at: Int, days: Int) -> Run? {
   @choose(Diary { busy, out, seams }.extra_run(rota, days, window))
 }
 
-fn Search.extend(edit self, edit state: State, at: Int, days: Int) -> Effect {
+fn Search.extend(edit self, edit state: State, edit boards: Boards, at: Int, days: Int) -> Effect {
   proved require @is_live(state)
   claim state.is_replan_of(old state, @today)
 
   key: PostingKey = (@id, at + 1)
   posting = state.posting(key)
-  run = @extra_run(state, at, days) else panic("only an open way is taken")
+  run = @extra_run(state, edit boards, at, days) else panic("only an open way is taken")
   sold = Span { from: posting.sold.from, until: run.sold.until }
   @postings[at] = Posting { ..posting, sold, cover: run.cover }
   state.postings.put(key, @postings[at])
-  @refresh(state, posting.site, [posting.cover.day, run.cover.day])
+  @refresh(state, [posting.cover.day, run.cover.day])
 }
 
 fn Search.load_rotas(edit self, state: State, districts: [Text]) {
@@ -507,10 +538,8 @@ fn Search.rota(self, district: Str) -> read Rota {
   @rotas.get(district) else panic("make_up loads its districts' rotas")
 }
 
-// A brand isn't its own rival, so only this site's days have changed. But districts can share a
-// crew, so a job in one can change the rota of another.
-fn Search.refresh(edit self, state: State, site: Str, changed: [Day]) -> Effect {
-  @boards.forget(site)
+// Districts can share a crew, so a job in one can change the rota of another.
+fn Search.refresh(edit self, state: State, changed: [Day]) -> Effect {
   var effect = Effect {}
   for _, edit rota in @rotas {
     for day in changed {

@@ -26,12 +26,12 @@ fn last_cover(terms: Terms) -> Day {
 // once, however many sets are then tried.
 pub fn find_all(state: State, terms: Terms, today: Day) -> Map<Text, List<Opening>> {
   (brand, in_use) = (state.brand(terms.brand), Span { from: terms.start, until: last_cover(terms) })
-  var found = Map<Text, List<Opening>>(), boards = Boards()
+  var found = Map<Text, List<Opening>>(), boards = Boards(state, today)
   for want in terms.wants {
     var openings = List<Opening>()
     rota = rota_for(state, terms, want.district)
     for (id, site) in state.sites_in(want.district) {
-      all = taken_days(state, id, today) + boards.rival_days(state, id, brand, today)
+      all = taken_days(state, id, today) + boards.rival_days(id, brand)
       busy = all.filter(days => days.overlaps(in_use))
       opening = Opening { id, site, busy, out: state.outage_days(id) }
       if not opening.starts(terms, rota).is_empty() { openings.push(opening) }
