@@ -2,9 +2,10 @@ import ./campaign { Terms }
 import ./days { end_of_time }
 import ./inventory
 import ./jobs
+import ./posting { Posting }
 import ./samples { agency, booked, change, sample_terms }
 import ./selection { Want }
-import ./site { Code, DailyAudience, DailyRate, Place }
+import ./site { Code, DailyAudience, DailyRate, Place, Site }
 import ./stopping
 
 // Loses n1 for good from day 17, which takes 7 days of 1,000 people from a campaign that starts on
