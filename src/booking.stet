@@ -6,6 +6,7 @@ import ./diary { Run, Start }
 import ./opening { Opening }
 import ./rota { Rota }
 import ./selection { BoardCount, Want }
+import ./shortage { over_budget, Shortage }
 import ./site { Site }
 import ./small_request { Visits }
 import ./state { State }
@@ -42,11 +43,7 @@ fn fill_at_any_price(edit state: State, request: Request) {
   fill(edit state, request, Aim { goal: :lowest_price, budget: max_budget }) catch _ {
     // Dearer boards may suit the crews or the spacing where the cheapest don't.
     fill(edit state, request, Aim { goal: :most_people, budget: max_budget }) catch shortage {
-      fail match shortage {
-        :too_few_sites(district) => too_few_sites(district)
-        :no_crew(district) => no_crew(district)
-        :too_dear => beyond_any_budget(request.terms.wants_by_name()[0].district)
-      }
+      fail shortage.refusal(request.terms.wants_by_name()[0].district)
     }
   }
 }
@@ -76,8 +73,6 @@ fn Request.openings_in(self, district: Str) -> read List<Opening> {
 fn Request.rota(self, state: State, district: Str) -> Rota {
   opening.rota_for(state, @terms, district)
 }
-
-type Shortage = too_few_sites(district: Text) | no_crew(district: Text) | too_dear
 
 // ## Comparing sets
 
@@ -265,11 +260,6 @@ fn choose(state: State, request: Request, wants: [Want], aim: Aim) -> List<Openi
   chosen = match aim.goal {
     :most_people => selection.choose(sites, wants, terms.spacing, daily_budget)
     :lowest_price => selection.choose_cheapest(sites, wants, terms.spacing, daily_budget)
-  } catch shortage {
-    fail match shortage {
-      :too_few_sites(district) => Shortage.too_few_sites(district)
-      :over_budget(_) => Shortage.too_dear
-    }
   }
 
   chosen.map(at => left[at])
@@ -334,39 +324,4 @@ fn start_on(visits: Visits, board: Opening, terms: Terms, rota: Rota) -> Start? 
   possible = board.starts(terms, rota)
   start = try possible.first_where(start => start.paste.day == visits.paste)
   Start { ..start, run: Run { ..start.run, cover: try rota.visit_on(visits.cover) } }
-}
-
-// ## Refusals
-
-fn no_crew(district: Str) -> error.Error {
-  error.with_sentence(
-    error.conflict(code: "no_crew"),
-    `The crews in {district} can't paste and cover that many posters on those dates.`,
-    [("district", district)],
-  )
-}
-
-fn too_few_sites(district: Str) -> error.Error {
-  error.with_sentence(
-    error.conflict(code: "too_few_sites"),
-    `Too few sites in {district} are free, clear of rivals and far enough apart on those dates.`,
-    [("district", district)],
-  )
-}
-
-// No budget may be as large as the price, so it's no use naming it.
-fn beyond_any_budget(district: Str) -> error.Error {
-  error.with_sentence(
-    error.conflict(code: "too_few_sites"),
-    `Too few sites in {district} are free on those dates, at a price that any budget could cover.`,
-    [("district", district)],
-  )
-}
-
-fn over_budget(price: Int) -> error.Error {
-  error.with_sentence(
-    error.conflict(code: "over_budget"),
-    `The cheapest set of boards that was found costs {price_cents} cents.`,
-    [("price_cents", "{price}")],
-  )
 }

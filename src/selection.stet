@@ -4,14 +4,13 @@
 // by dynamic programming along its roads. A search then finds the trade-off that just fits the
 // budget. Districts choose one after another, so where a road crosses a border, the first to choose
 // can be in the other's way.
+import ./shortage { Shortage }
 import ./site { Code, Meters, Place, Site }
 
 pub const max_boards = 500
 
 pub type BoardCount = Int where 1 <= it <= max_boards
 pub data Want { district: Code, boards: BoardCount }
-
-pub type Shortage = too_few_sites(district: Text) | over_budget(least_daily_price: Int)
 
 // Returns positions in `sites`. Each district may be wanted only once.
 pub fn choose(sites: [Site], wants: [Want], spacing: Meters, daily_budget: Int) -> List<Int> {
@@ -100,14 +99,13 @@ fn audience_of(boards: [Board], chosen: [Int]) -> Int { chosen.sum(at => boards[
 
 // Returns a set that's within the budget, and leaves the lanes in the order that gave it.
 fn cheapest_set(boards: [Board], edit lanes: List<Lane>, daily_budget: Int) -> List<Int> {
-  var least_price: Int? = none, short_district = ""
+  var is_too_dear = false, short_district = ""
   for _ in 0..max(lanes.size, 1) {
     match best_set(boards, lanes, board => -F64(board.rate)) {
       :ok(chosen) => {
-        price = price_of(boards, chosen)
-        if price <= daily_budget { return chosen }
-        if least_price is some(earlier) { fail Shortage.over_budget(min(earlier, price)) }
-        least_price = price
+        if price_of(boards, chosen) <= daily_budget { return chosen }
+        if is_too_dear { break }  // It has already been tried from the other end.
+        is_too_dear = true
         lanes.reverse()
       }
       :short(at) => {
@@ -118,8 +116,7 @@ fn cheapest_set(boards: [Board], edit lanes: List<Lane>, daily_budget: Int) -> L
     }
   }
 
-  if least_price is some(price) { fail Shortage.over_budget(price) }
-  fail Shortage.too_few_sites(short_district)
+  fail if is_too_dear { Shortage.too_dear } else { Shortage.too_few_sites(short_district) }
 }
 
 type Found = ok(List<Int>) | short(lane: Int)

@@ -16,7 +16,8 @@ test "a tight budget buys the best value, and a loose one the most people" {
   sites = [site(0, 100, 90), site(1, 80, 50), site(2, 70, 50), site(3, 5, 10), site(4, 5, 10)]
   expect choose(sites, north(2), 0, 140).sorted() == [0, 1]
   expect choose(sites, north(2), 0, 100).sorted() == [1, 2]
-  expect choose(sites, north(2), 0, 19) fails Shortage.over_budget(20)
+  expect choose(sites, north(2), 0, 20).sorted() == [3, 4]
+  expect choose(sites, north(2), 0, 19) fails Shortage.too_dear
 }
 
 test "a district gives way at its border to one that has no other choice" {
