@@ -1,9 +1,10 @@
+import ./campaign { Terms }
 import ./crew { Crew }
 import ./days { Span }
 import ./inventory
 import ./posting { Posting, Visit }
 import ./samples { agency, booked, sample_terms }
-import ./site { Code, Place }
+import ./site { Code, Place, Site }
 
 fn sites_of(postings: [Posting]) -> List<Text> { postings.map(each => each.site).sorted() }
 

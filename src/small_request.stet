@@ -1,16 +1,49 @@
 // For a few boards among a few sites, every set and every choice of days can be tried.
 import ./campaign { Terms }
 import ./days { Day, Span }
-import ./diary
+import ./diary { Run, Start }
 import ./opening { Opening }
+import ./request { Aim, Request }
 import ./rota { Rota }
+import ./selection { Want }
 import ./site { Meters }
 import ./state { State }
 
-pub const max_boards = 3
-pub const max_sites = 8
+const max_boards = 3
+const max_sites = 8
 
-pub fn spaced_sets(openings: [Opening], count: Int, spacing: Meters) -> List<List<Opening>> {
+// Books the best of all the sets that can have crews, if there are few enough to try. Returns
+// whether it did.
+pub fn book_best_set(edit state: State, request: Request, want: Want, aim: Aim) -> Bool {
+  proved require request.is_live(state) and request.wants(want.district)
+  claim request.is_sold_fairly(old state, state)
+
+  if want.boards > max_boards { return false }
+  (terms, booked) = (request.terms, state.postings_of(request.id))
+  var rota = request.rota(state, want.district)
+  left = request.openings_in(want.district).filter(each => each.is_left(terms, booked, rota))
+  if left.size > max_sites { return false }
+
+  unspent = aim.budget - request.worth(state).price
+  sets = spaced_sets(left, want.boards, terms.spacing)
+  for set in sets.sorted_by(each => aim.goal.rank(request.worth_of_set(each))) {
+    if request.worth_of_set(set).price > unspent { continue }
+    in_district = set.filter(each => each.site.place.district == want.district)
+    boards = opening.in_order_of_need(in_district, terms, rota)
+    visits = find_visits(state, terms, rota, boards) else continue
+    for at, board in boards {
+      start =
+        start_on(visits[at], board, terms, rota) else panic("the crews have room on those days")
+      request.book_board(edit state, edit rota, board, start)
+    }
+
+    return true
+  }
+
+  false
+}
+
+fn spaced_sets(openings: [Opening], count: Int, spacing: Meters) -> List<List<Opening>> {
   if count == 0 { return [[]] }
   var sets = List<List<Opening>>()
   for at, last in openings {
@@ -23,11 +56,11 @@ pub fn spaced_sets(openings: [Opening], count: Int, spacing: Meters) -> List<Lis
   sets
 }
 
-pub data Visits { paste: Day, cover: Day }
+data Visits { paste: Day, cover: Day }
 
 // Returns days for each of one district's boards that its crews can all manage, if there are any.
 // Each board in turn goes up and is covered as early as the rest allow.
-pub fn find_visits(state: State, terms: Terms, rota: Rota, boards: [Opening]) -> List<Visits>? {
+fn find_visits(state: State, terms: Terms, rota: Rota, boards: [Opening]) -> List<Visits>? {
   var planned = List<Visits>()
   if plan_the_rest(state, terms, rota, boards, edit planned) { planned } else { none }
 }
@@ -60,4 +93,12 @@ fn plan_the_rest(
 
 fn has_room(state: State, rota: Rota, planned: [Visits], day: Day) -> Bool {
   rota.has_room(state, day, 1 + planned.count(each => each.paste == day or each.cover == day))
+}
+
+fn start_on(visits: Visits, board: Opening, terms: Terms, rota: Rota) -> Start? {
+  claim if result is some(start) { opening.is_whole_run(terms, start.run.sold) }
+
+  possible = board.starts(terms, rota)
+  start = try possible.first_where(start => start.paste.day == visits.paste)
+  Start { ..start, run: Run { ..start.run, cover: try rota.visit_on(visits.cover) } }
 }
