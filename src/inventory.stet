@@ -4,7 +4,7 @@ import ./crew { Crew }
 import ./days { Day }
 import ./handover { Handover }
 import ./posting { Visit }
-import ./rules
+import ./rules/rules
 import ./site { Code, Site }
 import ./state { PostingKey, Sightline, State }
 

@@ -2,7 +2,7 @@
 // posting.
 import ./days { Day, Span }
 import ./posting { Posting }
-import ./rules
+import ./rules/rules
 import ./state { State }
 
 // `before` is how things were when the make-good began. Postings that have been added since then

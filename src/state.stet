@@ -7,7 +7,7 @@ import ./crew { Crew }
 import ./days { Day, Span }
 import ./outage { Outages }
 import ./posting { Posting, Visit }
-import ./rules
+import ./rules/rules
 import ./site { Code, Site }
 
 // Two boards that can be seen together. It's stored under both (a, b) and (b, a).
@@ -262,240 +262,94 @@ pub State is saved_state.Stored {
   keeps_members = true
 
   // This runs after every change, whichever route made it. If a rule is broken, nothing is saved.
+  // A `guard_rule` is only checked, and a `keeps_rule` is also proved for every route.
   fn rules(before: State, after: State, edit tx: Tx) {
-    // A new table won't compile until it's listed here. Give it a rule, or write `name: _`.
-    State { sites, sightlines, losses, categories, crews, campaigns, postings, outages } = after
+    // A new table won't compile until it's listed here. See whether it needs a rule.
+    State {
+      sites,
+      crews,
+      sightlines: _,
+      losses: _,
+      categories: _,
+      campaigns: _,
+      postings: _,
+      outages: _,
+    } = after
 
-    // The proofs about rivals and charges rest on this.
-    keeps_record = postings.all_changes(before.postings, (_, was, new) => {
-      posting = new else return false
-      earlier = was else return posting.stage is :booked | :dropped
-      rules.is_same_poster(earlier, posting) and rules.keeps_reports(earlier, posting)
-    })
+    change = rules.Change { before, after, today: days.today(tx.now) }
 
-    kept_record = tx.keeps_rule("a poster's record is never rewritten", keeps_record)
+    // ## Posters
+
+    kept_record = tx.keeps_rule("a poster's record is never rewritten", change.keeps_records())
     proved require kept_record
 
-    today = days.today(tx.now)
-    keeps_the_past = postings.all_changes(before.postings, (_, was, new) => {
-      posting = new else return true
-      rules.is_reported_on(was, posting, today)
-    })
-
-    kept_the_past = tx.keeps_rule("nothing is backdated", keeps_the_past)
+    kept_the_past = tx.keeps_rule("nothing is backdated", change.backdates_nothing())
     proved require kept_the_past
 
-    has_own_board = postings.all_changes(before.postings, (key, _, new) => {
-      new is some(posting) and rules.has_board_to_itself(after, key, posting)
-    })
+    tx.guard_rule("a board has one poster at a time", change.has_one_poster_at_a_time())
 
-    tx.guard_rule("a board has one poster at a time", has_own_board)
+    // ## Brands
 
-    // This can be broken by saving a posting, adding a sightline or correcting a category.
-    postings_are_apart = postings.all_new_values(
-      before.postings,
-      posting => posting,
-      posting => {
-        after.in_sight_of(posting.site).all(site => rules.can_face(after, posting, site))
-      },
-    )
-
-    sightlines_are_clear = sightlines.all_changes(before.sightlines, ((a, b), _, new) => {
-      new is none or rules.can_face_each_other(after, a, b)
-    })
-
-    brands_are_clear = categories.all_changes(before.categories, (brand, was, new) => {
-      was is none or new is none or rules.find_rival_in_sight(after, brand) is none
-    })
-
-    tx.guard_rule(
-      "rivals are never in sight of each other",
-      postings_are_apart and sightlines_are_clear and brands_are_clear,
-    )
-
-    // Only a test that breaks a rule on purpose skips the proof.
-    if not tx.skips_proof {
-      proved require if before.has_rivals_apart() { after.has_rivals_apart() }
-      proved require if before.has_one_poster_a_board() { after.has_one_poster_a_board() }
-
-      // No poster is taken to be up or covered as a side effect of something else.
-      proved require after.has_same_posters(before) or after.has_only_reports(before)
-    }
-
-    sells_no_lost_day = postings.all_new_values(
-      before.postings,
-      posting => posting,
-      posting => {
-        after.lost_days(posting.site).all(lost => not lost.overlaps(posting.sold))
-      },
-    )
-
-    loses_no_sold_day = losses.all_changes(before.losses, ((site, _), _, new) => {
-      lost = new else return true
-      postings.all_with_key(it => it.site, site).values().all(each => not each.sold.overlaps(lost))
-    })
-
-    tx.guard_rule("a lost day is never sold", sells_no_lost_day and loses_no_sold_day)
-
-    sells_no_day_out = postings.all_changes(before.postings, (_, was, new) => {
-      posting = new else return true
-      rules.avoids_outages(outage.on_site(outages, posting.site), was, posting)
-    })
-
-    tx.guard_rule("only extra days run through an outage", sells_no_day_out)
-
-    adds_outage = not outages.all_changes(before.outages, (_, was, _) => was is not none)
-    if adds_outage {
-      takes_no_day = postings.all_changes(before.postings, (_, was, new) => {
-        (earlier, posting) = (was else return true, new else return true)
-        posting.as_of(today).sold.covers(earlier.as_of(today).sold)
-      })
-
-      tx.guard_rule("an outage takes no day from a buyer", takes_no_day)
-    }
-
-    withdraws_outage = not outages.all_old_rows(before.outages, _ => false)
-    if withdraws_outage {
-      var edited = Map<Text, Campaign>()
-      only_gives_back = postings.all_changes(before.postings, ((id, _), was, new) => {
-        (earlier, posting) = (was else return false, new else return false)
-        campaign = campaigns.get(id) else return false
-        edited[id] = campaign
-        rules.only_gives_back(campaign.terms, earlier, posting, today)
-      })
-
-      none_is_shorter = edited.all((id, campaign) => {
-        rules.missing(after, id, campaign, today) <= rules.missing(before, id, campaign, today)
-      })
-
-      tx.guard_rule(
-        "withdrawing an outage takes only days that are spare",
-        only_gives_back and none_is_shorter,
-      )
-    }
-
-    // This can be broken by booking a visit, or by changing or removing a crew.
-    visits_fit = postings.all_changes(before.postings, (_, was, new) => {
-      posting = new else return true
-      booked_before = was?.visits() else []
-      posting.visits().all(visit => {
-        booked_before.has(visit) or rules.crew_can_make(after, posting, visit)
-      })
-    })
-
-    crews_fit =
-      crews.all_changes(before.crews, (id, _, _) => rules.can_do_its_jobs(after, id, today))
-    tx.guard_rule("a crew is booked only for what it can do", visits_fit and crews_fit)
-
-    meets_terms = campaigns.all_changes(before.campaigns, (id, was, new) => {
-      campaign = new else return true
-      was is not none or rules.meets_terms(after.postings_of(id), campaign.terms)
-    })
-
-    tx.guard_rule("a new campaign gets what was asked for", meets_terms)
-
-    sells_within_terms = postings.all_changes(before.postings, ((id, _), was, new) => {
-      posting = new else return true
-      rules.keeps_to_terms(campaigns.get(id), was, posting, today)
-    })
-
-    kept_within_terms =
-      tx.keeps_rule("a day is sold only within a campaign's terms", sells_within_terms)
-    proved require kept_within_terms
-
-    // The promised audience is that of the postings that aren't replacements.
-    keeps_promise = postings.all_changes(before.postings, ((id, _), was, new) => {
-      was is not none or new?.is_replacement == before.campaigns.has(id)
-    })
-
-    kept_promise = tx.keeps_rule("the promised audience never changes", keeps_promise)
-    proved require kept_promise
-
-    // The expected audience is that of the days that are sold.
-    sells_days_up = postings.all_changes(before.postings, (_, was, new) => {
-      rules.still_agrees_with_reports(was, new else return true)
-    })
-
-    kept_days_up = tx.keeps_rule("a day that a poster missed isn't counted", sells_days_up)
-    proved require kept_days_up
-
-    has_same_terms = campaigns.all_changes(before.campaigns, (_, was, new) => {
-      was is none or new?.terms == was?.terms
-    })
-
-    kept_terms = tx.keeps_rule("a campaign's budget and other terms never change", has_same_terms)
-    proved require kept_terms
-
-    stays_stopped = campaigns.all_changes(before.campaigns, (id, was, new) => {
-      is_canceled = new?.is_canceled == true
-      if was?.is_canceled == true { return is_canceled }
-      not is_canceled or after.postings_of(id).all(posting => rules.has_stopped(posting, today))
-    })
-
-    kept_stopped = tx.keeps_rule("a canceled campaign stops at once, and for good", stays_stopped)
-    proved require kept_stopped
-
-    // Only a campaign that has gained days can have lost its spacing.
-    var grown = Set<Text>()
-    _ = postings.all_changes(before.postings, ((id, _), was, new) => {
-      if new is some(posting) and not (was is some(earlier) and earlier.sold.covers(posting.sold)) {
-        grown.add(id)
-      }
-
-      true
-    })
-
-    are_spaced = grown.all(id => {
-      campaigns.get(id) is some(campaign) and rules.is_spaced(after.postings_of(id), campaign.terms)
-    })
-
-    tx.guard_rule("a campaign's boards are spaced as was asked", are_spaced)
-
-    // Spacing, districts and prices are judged by a posting's copy of its site.
-    copies_site = postings.all_changes(before.postings, (_, was, new) => {
-      Posting { site, place, audience, rate, .. } = new else return true
-      was is not none or sites.get(site) == Site { place, audience, rate }
-    })
-
-    stays_in_place = sites.all_changes(before.sites, (id, _, new) => {
-      after.open_on(id).all(((_, posting)) => new?.place == posting.place)
-    })
-
-    tx.guard_rule("a posting has its site's place and figures", copies_site and stays_in_place)
-
-    // Rivals are told by this table alone.
-    names_a_brand = campaigns.all_new_values(
-      before.campaigns,
-      campaign => campaign.terms.brand,
-      brand => categories.has(brand),
-    )
-
-    keeps_category = categories.all_changes(before.categories, (brand, _, new) => {
-      new is not none or before.campaigns.count_by(it => it.brand, brand) == 0
-    })
+    tx.guard_rule("rivals are never in sight of each other", change.keeps_rivals_apart())
 
     kept_category =
-      tx.keeps_rule("a campaign's brand has a category", names_a_brand and keeps_category)
+      tx.keeps_rule("a campaign's brand has a category", change.gives_brands_a_category())
     proved require kept_category
 
-    // A lapsed poster may be stored as dropped, which is how its buyer was already shown it.
-    keeps_bookings = categories.all_changes(before.categories, (_, was, _) => was is none)
-      or (campaigns.all_changes(before.campaigns, (_, _, _) => false)
-        and outages.all_changes(before.outages, (_, _, _) => false)
-        and postings.all_changes(before.postings, (_, was, new) => {
-          was?.as_of(today) == new?.as_of(today)
-        }))
-
-    kept_bookings = tx.keeps_rule("correcting a category changes no campaign", keeps_bookings)
+    kept_bookings = tx.keeps_rule(
+      "correcting a category changes no campaign",
+      change.correction_keeps_campaigns(),
+    )
     proved require kept_bookings
 
-    is_mutual = sightlines.all_changes(before.sightlines, ((a, b), _, _) => {
-      sightlines.has((a, b)) == sightlines.has((b, a))
-    })
+    // ## Losses and outages
 
-    tx.guard_rule("a sightline goes both ways", is_mutual)
+    tx.guard_rule("a lost day is never sold", change.sells_no_lost_day())
+    tx.guard_rule("only extra days run through an outage", change.sells_around_outages())
+    tx.guard_rule("an outage takes no day from a buyer", change.outage_takes_no_day())
+    tx.guard_rule(
+      "withdrawing an outage takes only days that are spare",
+      change.withdrawal_takes_spare_days(),
+    )
 
-    // These quotas keep the search for a campaign's boards short.
+    // ## Crews
+
+    tx.guard_rule("a crew is booked only for what it can do", change.fits_crews())
+
+    // ## Campaigns
+
+    tx.guard_rule("a new campaign gets what was asked for", change.fills_new_campaigns())
+
+    kept_within_terms =
+      tx.keeps_rule("a day is sold only within a campaign's terms", change.sells_within_terms())
+    proved require kept_within_terms
+
+    kept_promise = tx.keeps_rule("the promised audience never changes", change.keeps_promises())
+    proved require kept_promise
+
+    kept_days_up =
+      tx.keeps_rule("a day that a poster missed isn't counted", change.counts_no_missed_day())
+    proved require kept_days_up
+
+    kept_terms =
+      tx.keeps_rule("a campaign's budget and other terms never change", change.has_same_terms())
+    proved require kept_terms
+
+    kept_stopped = tx.keeps_rule(
+      "a canceled campaign stops at once, and for good",
+      change.stops_canceled_campaigns(),
+    )
+    proved require kept_stopped
+
+    tx.guard_rule("a campaign's boards are spaced as was asked", change.keeps_spacing())
+
+    // ## Sites
+
+    tx.guard_rule("a posting has its site's place and figures", change.agrees_with_sites())
+    tx.guard_rule("a sightline goes both ways", change.has_mutual_sightlines())
+
+    // ## Quotas, which keep the search for a campaign's boards short
+
     tx.guard_rule(
       "there are at most 20,000 sites",
       sites.size() <= 20_000,
@@ -508,8 +362,19 @@ pub State is saved_state.Stored {
     )
     tx.guard_rule(
       "a site has at most 100 sightlines",
-      sightlines.all_changes(before.sightlines, ((a, _), _, _) => sightlines.count_under(a) <= 100),
+      change.has_sightlines_within(100),
       message: "A site has too many sightlines.",
     )
+
+    // ## Facts about the posters that are up, which are proved and never run
+
+    // Only a test that breaks a rule on purpose skips the proof.
+    if not tx.skips_proof {
+      proved require if before.has_rivals_apart() { after.has_rivals_apart() }
+      proved require if before.has_one_poster_a_board() { after.has_one_poster_a_board() }
+
+      // No poster is taken to be up or covered as a side effect of something else.
+      proved require after.has_same_posters(before) or after.has_only_reports(before)
+    }
   }
 }

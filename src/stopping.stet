@@ -2,7 +2,7 @@
 import error
 import ./days { Day, Span }
 import ./rota
-import ./rules
+import ./rules/rules
 import ./state { PostingKey, State }
 
 // Takes a site off sale for those days, which may have begun already. Each poster that had any of
