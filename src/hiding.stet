@@ -47,14 +47,13 @@ pub fn withdraw(edit state: State, site: Str, outage_id: Str, today: Day) {
 fn give_back(edit state: State, id: Str, today: Day) {
   claim state.is_replan_of(old state, today)
 
-  campaign = state.campaign(id)
-  audience = campaign.audience(state.postings_as_of(id, today), state.outages)
+  (terms, audience) = (state.campaign(id).terms, state.audience_as_of(id, today))
   var spare = audience.expected - audience.promised
   if spare < 0 { return }
 
   for key in state.postings.all().under(id).reversed().keys() {
     posting = state.posting(key).as_of(today)
-    until = earliest_end(posting, campaign.terms, state.outages, spare, today)
+    until = earliest_end(posting, terms, state.outages, spare, today)
     if until == posting.sold.until { continue }
     stopping.stop(edit state, key, until, today)
     spare -= posting.expected_audience(state.outages)

@@ -72,30 +72,31 @@ fn make_all_good(edit state: State, ids: [Text], lost_from: Day?, today: Day) {
   before = copy state
   usual = Pass { ids, lost_from, today, has_first_choice: lost_from is not none }
   if make_pass(edit state, before, usual) is :none_withheld { return }
-  short = ids.filter(id => missing_from(state, id, today) > 0)
+  missing_at_first = missing_by_id(state, ids, today)
+  short = ids.filter(id => missing_at_first[id] > 0)
   if short.is_empty() { return }
 
   // Such a way may make the others needless, or need their crew, so the second pass starts afresh.
   var afresh = copy before
   _ = make_pass(edit afresh, before, Pass { ..usual, may_run_longer: short })
-  if ids.all(id => missing_from(afresh, id, today) == 0) {
+  missing_afresh = missing_by_id(afresh, ids, today)
+  if missing_afresh.all((_, missing) => missing == 0) {
     state.postings = take afresh.postings
     return
   }
 
   // But that can take what another buyer needed. So a third pass gives longer ways just the room
   // that the first left over, and the second is kept only if it helped and leaves nobody worse off.
-  is_changed = short.any(id => missing_from(afresh, id, today) != missing_from(state, id, today))
+  is_changed = short.any(id => missing_afresh[id] != missing_at_first[id])
   left_over = Pass { ids: short, lost_from, today, has_first_choice: false, may_run_longer: short }
   _ = make_pass(edit state, before, left_over)
-  if is_changed
-      and ids.all(id => missing_from(afresh, id, today) <= missing_from(state, id, today)) {
+  if is_changed and ids.all(id => missing_afresh[id] <= state.audience_as_of(id, today).missing) {
     state.postings = take afresh.postings
   }
 }
 
-fn missing_from(state: State, id: Str, today: Day) -> Int {
-  state.campaign(id).audience(state.postings_as_of(id, today), state.outages).missing
+fn missing_by_id(state: State, ids: [Text], today: Day) -> Map<Text, Int> {
+  Map.of(ids, id => (id, state.audience_as_of(id, today).missing))
 }
 
 // `before` is how things were when the make-good began.

@@ -2,7 +2,7 @@
 import server/saved_state { Tx }
 import server/store
 import ./brand { Brand }
-import ./campaign { Campaign }
+import ./campaign { Audience, Campaign }
 import ./crew { Crew }
 import ./days { Day, Span }
 import ./outage { Outages }
@@ -174,6 +174,10 @@ pub fn State.postings_of(self, campaign_id: Str) -> List<Posting> {
 
 pub fn State.postings_as_of(self, campaign_id: Str, today: Day) -> List<Posting> {
   @postings_of(campaign_id).map(posting => posting.as_of(today))
+}
+
+pub fn State.audience_as_of(self, campaign_id: Str, today: Day) -> Audience {
+  @campaign(campaign_id).audience(@postings_as_of(campaign_id, today), @outages)
 }
 
 pub fn State.add_posting(edit self, campaign_id: Str, take posting: Posting) {

@@ -21,16 +21,12 @@ pub fn lose_site(edit state: State, site: Str, loss_id: Str, lost: Span, today: 
     if posting.sold.overlaps(lost) {
       stop(edit state, key, lost.from, today)
       affected.add(key.0)
-    } else if posting.missed().overlaps(lost) and is_short(state, key.0, today) {
+    } else if posting.missed().overlaps(lost) and state.audience_as_of(key.0, today).missing > 0 {
       affected.add(key.0)
     }
   }
 
   affected.keys()
-}
-
-fn is_short(state: State, id: Str, today: Day) -> Bool {
-  state.campaign(id).audience(state.postings_as_of(id, today), state.outages).missing > 0
 }
 
 pub fn cancel(edit state: State, id: Str, today: Day) {
