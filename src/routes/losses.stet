@@ -5,10 +5,11 @@ import time
 import server/http { Created, Reply, Request, Response }
 import server/verbs { Verbs }
 import /src/access { Planner }
-import /src/days { date_of, day_of, end_of_time, SentDate, Span }
+import /src/days { date_of, end_of_time, SentDate, Span }
 import /src/make_good
 import /src/site { Code }
 import /src/state { database }
+import ./dates
 import ./paging { Listing, Wanted }
 import ./views { Summary }
 
@@ -39,18 +40,8 @@ data LossForm is Json { first_day: SentDate, last_day: SentDate? }
 
 data Reported is Json { loss: LossView, campaigns: List<Summary> }
 
-pub fn sent_days(first_day: SentDate, last_day: SentDate?) -> Span {
-  from = day_of(first_day)
-  until = if last_day is some(last) { day_of(last) + 1 } else { end_of_time }
-  if until <= from {
-    fail error.with_field(error.bad_request("It ends before it begins."), "last_day")
-  }
-
-  Span { from, until }
-}
-
 fn report(planner: Planner, request: Request, id: Code, form: LossForm) -> Response {
-  lost = sent_days(form.first_day, form.last_day)
+  lost = dates.sent_days(form.first_day, form.last_day)
   database.write(request, planner, (state, tx) => {
     (loss_id, today) = (tx.new_id(), days.today(tx.now))
     affected = make_good.after_loss(edit state, id, loss_id, lost, today)

@@ -9,7 +9,7 @@ import /src/hiding
 import /src/make_good
 import /src/site { Code }
 import /src/state { database }
-import ./losses
+import ./dates
 import ./paging { Listing, Wanted }
 import ./views { Summary }
 
@@ -38,7 +38,7 @@ data OutageForm is Json { first_day: SentDate, last_day: SentDate }
 data Reported is Json { outage: OutageView, campaigns: List<Summary> }
 
 fn report(planner: Planner, request: Request, id: Code, form: OutageForm) -> Response {
-  out = losses.sent_days(form.first_day, form.last_day)
+  out = dates.sent_days(form.first_day, form.last_day)
   database.write(request, planner, (state, tx) => {
     (outage_id, today) = (tx.new_id(), days.today(tx.now))
     affected = make_good.after_outage(edit state, id, outage_id, out, today)
