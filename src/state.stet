@@ -19,12 +19,6 @@ pub SiteIndexes is store.Indexes<Text, Site> {
   fn add_keys(edit self, _id: Text, site: Site) { @district.add(site.place.district) }
 }
 
-pub data BrandIndexes { category: store.Index<Text> }
-
-pub BrandIndexes is store.Indexes<Text, Code> {
-  fn add_keys(edit self, _brand: Text, category: Code) { @category.add(category) }
-}
-
 pub data CrewIndexes { district: store.Index<Text> }
 
 pub CrewIndexes is store.Indexes<Text, Crew> {
@@ -66,8 +60,7 @@ pub type State {
   pub sites: store.Table<Text, Site, store.InMemory, SiteIndexes> = store.Table(),
   pub sightlines: store.Table<(Text, Text), Sightline> = store.Table(),
   pub losses: store.Table<(Text, Text), Span> = store.Table(),  // by site and id
-  // by brand
-  pub categories: store.Table<Text, Code, store.InMemory, BrandIndexes> = store.Table(),
+  pub categories: store.Table<Text, Code> = store.Table(),      // by brand
   pub crews: store.Table<Text, Crew, store.InMemory, CrewIndexes> = store.Table(),
   pub campaigns: store.Table<Text, Campaign, store.InMemory, CampaignIndexes> = store.Table(),
   pub postings: store.Table<PostingKey, Posting, store.InMemory, PostingIndexes> = store.Table(),
