@@ -9,6 +9,7 @@ import ./days { Day }
 import ./large_request
 import ./opening
 import ./request { Aim, Request }
+import ./rota { Roster }
 import ./selection { Want }
 import ./shortage { over_budget, Shortage }
 import ./small_request
@@ -31,7 +32,8 @@ pub fn book(edit state: State, id: Str, campaign: Campaign, today: Day) {
   state.drop_lapsed(today)
   state.campaigns.insert(id, campaign)
 
-  request = Request { id, terms, openings: opening.find_all(state, terms, today) }
+  roster = Roster(state)
+  request = Request { id, terms, openings: opening.find_all(state, roster, terms, today), roster }
   book_best_attempt(edit state, request, Aim { goal: :most_people, budget: terms.budget }) catch _ {
     book_at_any_price(edit state, request)
     price = request.worth(state).price

@@ -4,7 +4,7 @@ import ./campaign { Terms }
 import ./days { Day, Span }
 import ./diary { Diary, Start }
 import ./posting { Posting }
-import ./rota { Rota }
+import ./rota { Roster, Rota }
 import ./site { Site }
 import ./state { State }
 
@@ -12,10 +12,10 @@ import ./state { State }
 pub data Opening { id: Text, site: Site, busy: List<Span>, out: List<Span> }
 
 // It has only the days on which a poster could be pasted or covered.
-pub fn rota_for(state: State, terms: Terms, district: Str) -> Rota {
+pub fn rota_for(state: State, roster: Roster, terms: Terms, district: Str) -> Rota {
   pastes = Span { from: terms.start, until: terms.start + terms.stagger_days + 1 }
   covers = Span { from: terms.start + terms.run_days(), until: last_cover(terms) + 1 }
-  Rota(state, district, [pastes, covers])
+  Rota(state, district, [pastes, covers], roster)
 }
 
 fn last_cover(terms: Terms) -> Day {
@@ -24,12 +24,17 @@ fn last_cover(terms: Terms) -> Day {
 
 // By district. Reading the boards and their rivals is most of a large request's work, so it's done
 // once, however many sets are then tried.
-pub fn find_all(state: State, terms: Terms, today: Day) -> Map<Text, List<Opening>> {
+pub fn find_all(
+  state: State,
+  roster: Roster,
+  terms: Terms,
+  today: Day,
+) -> Map<Text, List<Opening>> {
   (brand, in_use) = (state.brand(terms.brand), Span { from: terms.start, until: last_cover(terms) })
   var found = Map<Text, List<Opening>>(), boards = Boards(state, today)
   for want in terms.wants {
     var openings = List<Opening>()
-    rota = rota_for(state, terms, want.district)
+    rota = rota_for(state, roster, terms, want.district)
     for (id, site) in state.sites_in(want.district) {
       all = taken_days(state, id, today) + boards.rival_days(id, brand)
       busy = all.filter(days => days.overlaps(in_use))

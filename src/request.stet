@@ -2,11 +2,11 @@
 import ./campaign { Terms }
 import ./diary { Start }
 import ./opening { Opening }
-import ./rota { Rota }
+import ./rota { Roster, Rota }
 import ./state { State }
 
 // `id` is its campaign's, and `openings` is by district.
-pub data Request { id: Text, terms: Terms, openings: Map<Text, List<Opening>> }
+pub data Request { id: Text, terms: Terms, openings: Map<Text, List<Opening>>, roster: Roster }
 
 pub spec fn Request.is_live(self, state: State) -> Bool {
   @terms.start > 0
@@ -28,7 +28,7 @@ pub fn Request.openings_in(self, district: Str) -> read List<Opening> {
 }
 
 pub fn Request.rota(self, state: State, district: Str) -> Rota {
-  opening.rota_for(state, @terms, district)
+  opening.rota_for(state, @roster, @terms, district)
 }
 
 pub fn Request.book_board(self, edit state: State, edit rota: Rota, board: Opening, start: Start) {

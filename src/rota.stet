@@ -4,19 +4,30 @@ import ./days { Day, Span }
 import ./posting { Visit }
 import ./state { State }
 
-// A booking makes each district's rota many times, and a crew can serve hundreds of districts. So
-// this has only how many it serves.
+// What a rota needs of a crew. A crew can serve hundreds of districts, so this has only how many.
 data Member { id: Text, district_count: Int, hours: Hours }
 
-// Local crews come first, to save the ones that other districts may need.
-fn crews_in(state: State, district: Str) -> List<Member> {
-  var crews = List<Member>()
-  for row in state.crews.all_with_key(it => it.district, district) {
-    crew = row.value()
-    crews.push(Member { id: row.key(), district_count: crew.districts.size, hours: crew.hours() })
-  }
+fn read_member(state: State, id: Str) -> Member {
+  state.crews.read(id, crew => Member {
+    id,
+    district_count: crew.districts.size,
+    hours: crew.hours(),
+  }) else panic("the id came from the table")
+}
 
-  crews.sort_by(each => each.district_count)
+// Crews that have been read ahead, which changes nothing but the speed. A booking makes each
+// district's rota many times, and reading the crews would be most of that work.
+pub type Roster { members: Map<Text, Member> = Map() }
+
+pub fn Roster.new(state: State) -> Roster {
+  Roster { members: Map.of(state.crews.all().keys(), id => (id, read_member(state, id))) }
+}
+
+// Local crews come first, to save the ones that other districts may need.
+fn crews_in(state: State, district: Str, roster: Roster = Roster {}) -> List<Member> {
+  ids = state.crews.all_with_key(it => it.district, district).keys()
+  var crews = ids.map(id => roster.members.get(id) else read_member(state, id))
+  crews.sort_by_int(each => each.district_count)
   crews
 }
 
@@ -38,8 +49,8 @@ fn first_with_room(crews: [Member], state: State, day: Day) -> Text? {
 // full.
 pub type Rota { crews: List<Member>, free: Map<Int, Text?> = Map() }
 
-pub fn Rota.new(state: State, district: Str, spans: [Span]) -> Rota {
-  var rota = Rota { crews: crews_in(state, district) }
+pub fn Rota.new(state: State, district: Str, spans: [Span], roster: Roster = Roster {}) -> Rota {
+  var rota = Rota { crews: crews_in(state, district, roster) }
   for days in spans {
     for day in days.from..days.until { rota.refresh(state, day) }
   }
