@@ -26,87 +26,162 @@ This page says how to run it and how far to trust it. NOTES.md has the finer rul
 
 ## Running it
 
-    stet build
-    ADMIN_NAME=boss ADMIN_PASSWORD='a long password' TIME_ZONE=Europe/London tmp/main
+Build the server and start it:
 
-It listens on 127.0.0.1:8080 (`HOST`, `PORT`) and keeps its data in data/ (`DATA`). The two `ADMIN_` settings add the first manager. `TIME_ZONE` says when a day begins, and is UTC if it isn't set.
+```sh
+stet build
+ADMIN_NAME=boss ADMIN_PASSWORD='a long password' TIME_ZONE=Europe/London tmp/main
+```
 
-This books a campaign, and then loses its site. The manager stands in as buyer and foreman.
+It listens on 127.0.0.1:8080, which `HOST` and `PORT` can change. It keeps its data in the folder data/, or the one that `DATA` names. The two `ADMIN_` settings add the first manager. `TIME_ZONE` says when a day begins, and is UTC if it isn't set.
+
+### Booking a campaign
+
+Run the rest in a second terminal, with Python 3 and curl 7.82 or later. First sign in, and add two sites, a brand and a crew. Each of those calls prints what it saved.
 
 ```sh
 field() { python3 -c "import json, sys; print(json.load(sys.stdin)['$1'])"; }
 login=$(curl -s 127.0.0.1:8080/login --json '{"name": "boss", "password": "a long password"}')
 token=$(echo "$login" | field token) me=$(echo "$login" | field id)
-api() { curl -s -X "$1" "127.0.0.1:8080$2" -H "Authorization: Bearer $token" --json "$3"; echo; }
+api() { curl -s -X "$1" "127.0.0.1:8080$2" -H "Authorization: Bearer $token" ${3:+--json} ${3:+"$3"}; echo; }
 
 api PUT /sites/n1 '{"district": "north", "road": "a1", "position_m": 0, "daily_audience": 9000, "daily_rate_cents": 2500}'
 api PUT /sites/n2 '{"district": "north", "road": "a1", "position_m": 800, "daily_audience": 7000, "daily_rate_cents": 2000}'
 api PUT /brands/fizz '{"category": "cola"}'
 api PUT /crews/van '{"foreman": "'$me'", "districts": ["north"], "jobs_per_day": 8}'
-api POST /campaigns '{"brand": "fizz", "buyer": "'$me'", "start": "2040-03-05", "fortnights": 1,
-  "budget_cents": 40000, "districts": [{"district": "north", "boards": 1}]}'
+```
+
+Then ask for one board for a fortnight. The manager stands in as the buyer here, and as the crew's foreman above.
+
+```sh
+booking=$(api POST /campaigns '{"brand": "fizz", "buyer": "'$me'", "start": "2040-03-05", "fortnights": 1,
+  "budget_cents": 40000, "districts": [{"district": "north", "boards": 1}]}')
+echo "$booking"
+```
+
+The campaign gets n1, which has the larger audience. This is the reply, with some of its fields left out:
+
+```json
+{"brand": "fizz", "price_cents": 35000, "waived_cents": 0, "charged_cents": 0,
+ "audience": {"promised": 126000, "expected": 126000, "missing": 0},
+ "postings": [{"number": 1, "site": "n1", "first_day": "2040-03-05", "last_day": "2040-03-18",
+               "paste": {"date": "2040-03-05", "crew": "van"}, "cover": {"date": "2040-03-19", "crew": "van"}}]}
+```
+
+### Losing a site
+
+Now report that n1 is lost for good from 12 March, and look at the campaign again.
+
+```sh
 api POST /sites/n1/losses '{"first_day": "2040-03-12"}'
+api GET "/campaigns/$(echo "$booking" | field id)"
+```
+
+The first call prints the loss, and the totals of each campaign that it affects. The second shows that n1 now stops on 11 March, and that nine days on n2 make up for the seven that were lost:
+
+```json
+{"price_cents": 35500, "audience": {"promised": 126000, "expected": 126000, "missing": 0},
+ "postings": [{"number": 1, "site": "n1", "is_replacement": false, "first_day": "2040-03-05", "last_day": "2040-03-11"},
+              {"number": 2, "site": "n2", "is_replacement": true, "first_day": "2040-03-12", "last_day": "2040-03-20"}]}
 ```
 
 ## Routes
 
-A **manager** can do everything, and a **planner** all but the first group. A **partner** is a buyer or a crew's foreman, and sees only their own campaigns and jobs.
+Each account has one of three roles. A **manager** can use every route, and a **planner** can use all but the manager's. A **partner** is a buyer or a crew's foreman, and sees only their own campaigns and jobs. A field that's shown with `=` may be left out, and then has that value.
 
-| Who | Route | Body, with defaults |
-|-|-|-|
-| Manager | `POST /people` | `name`, `password`, `role` (partner, planner or manager) |
-| | `DELETE /people/:id` | Shuts an account out |
-| | `PUT /sites/:id` | `district`, `road`, `position_m`, `daily_audience`, `daily_rate_cents` |
-| | `PUT`, `DELETE /sites/:id/sightlines/:other` | Says whether two boards can be seen together |
-| | `PUT /brands/:id` | `category`. Adds a brand, or corrects its category in all its campaigns. A correction that would put rivals in sight of each other gets 409 `rivals_in_sight`, with the brand's `site` and the `rival_site`, until one of those posters is covered or dropped |
-| | `PUT /crews/:id` | `foreman`, `districts`, `jobs_per_day`, `weekdays` = mon to fri, `days_off` = [] |
-| Planner | `GET /people`, `/sites`, `/brands`, `/crews`, `/losses`, `/outages` | |
-| | `POST /campaigns` | `brand`, `buyer`, `start`, `fortnights`, `budget_cents`, `districts` (each a `district` and its `boards`), `spacing_m` = 300, `stagger_days` = 3, `grace_days` = 14 |
-| | `POST /quotes` | The same, but nothing is held or saved, not even the reply's `id` |
-| | `POST /campaigns/:id/cancel` | |
-| | `POST /campaigns/:id/make-good` | Tries to make up whatever audience is missing |
-| | `PUT /campaigns/:id/buyer` | `buyer` |
-| | `POST /sites/:id/losses` | `first_day`, `last_day` = for good. Makes good each campaign that it affects |
-| | `DELETE /sites/:id/losses/:loss` | Puts the site back on sale |
-| | `POST /sites/:id/outages` | `first_day`, `last_day`. For a board that's hidden while its poster stays up. Makes good each campaign that has a sold day in it |
-| | `DELETE /sites/:id/outages/:outage` | Its days count again, and its campaigns give back the make-good days that they no longer need |
-| Buyer | `GET /campaigns`, `/campaigns/:id` | The postings, the bill and the audience |
-| Foreman | `GET /crews/:id/jobs?date=` | Without a date, today's and the overdue ones |
-| | `POST /campaigns/:id/postings/:number/paste` | Send this **before** pasting, and paste only on a 204 |
-| | `POST /campaigns/:id/postings/:number/cover` | Send this **after** covering |
-| Signed in | `POST /password`, `/logout` | `password` and `new_password`, for the first |
-| Anyone | `POST /login`, `GET /healthz` | `name` and `password`, for the first |
+| Who | Route | What it does | Body |
+|-|-|-|-|
+| Manager | `POST /people` | Adds an account. | `name`, `password`, `role` (partner, planner or manager) |
+| | `DELETE /people/:id` | Shuts an account out. | |
+| | `PUT /sites/:id` | Adds or changes a site. New figures apply only to later postings, and a site can't move while it has bookings. | `district`, `road`, `position_m`, `daily_audience`, `daily_rate_cents` |
+| | `PUT`, `DELETE /sites/:id/sightlines/:other` | Adds or removes a sightline. | |
+| | `PUT /brands/:id` | Adds a brand, or corrects its category in all its campaigns. | `category` |
+| | `PUT /crews/:id` | Adds or changes a crew. | `foreman`, `districts`, `jobs_per_day`, `weekdays` = mon to fri, `days_off` = [] |
+| Planner | `GET /people`, `/sites`, `/brands`, `/crews`, `/losses`, `/outages` | Lists them. | |
+| | `POST /campaigns` | Books a campaign. | `brand`, `buyer`, `start`, `fortnights`, `budget_cents`, `districts` (each a `district` and its `boards`), `spacing_m` = 300, `stagger_days` = 3, `grace_days` = 14 |
+| | `POST /quotes` | Shows what a booking would get. Nothing is held or saved, not even the reply's `id`. | The same as for a campaign |
+| | `POST /campaigns/:id/cancel` | Cancels a campaign. | |
+| | `POST /campaigns/:id/make-good` | Tries to make up whatever audience is missing. | |
+| | `PUT /campaigns/:id/buyer` | Hands a campaign to another buyer. | `buyer` |
+| | `POST /sites/:id/losses` | Reports a loss, and makes good each campaign that it affects. | `first_day`, `last_day` = for good |
+| | `DELETE /sites/:id/losses/:loss` | Puts the site back on sale. | |
+| | `POST /sites/:id/outages` | Reports an outage, and makes good each campaign that has a sold day in it. | `first_day`, `last_day` |
+| | `DELETE /sites/:id/outages/:outage` | Withdraws an outage. Its campaigns give back the make-good days that they no longer need. | |
+| Buyer | `GET /campaigns`, `/campaigns/:id` | Shows the bill and the audience, and for one campaign its postings too. | |
+| Foreman | `GET /crews/:id/jobs?date=` | Lists a day's jobs. Without a date, it lists today's and the overdue ones. | |
+| | `POST /campaigns/:id/postings/:number/paste` | Clears a paste. Send it **before** pasting, and paste only on a 204. | |
+| | `POST /campaigns/:id/postings/:number/cover` | Reports a cover. Send it **after** covering. | |
+| Signed in | `POST /password` | Changes the caller's password. | `password`, `new_password` |
+| | `POST /logout` | Signs out. | |
+| Anyone | `POST /login` | Signs in, and returns a `token`. | `name`, `password` |
+| | `GET /healthz` | Says whether the server is up. | |
 
-`buyer` and `foreman` are ids from /people. Lists take `?limit=` and `?from=`, which is the last page's `next`. Send an `idempotency-key` header to retry a write safely. A booking that can't be filled books nothing, and gets 409 with `too_few_sites`, `no_crew`, `over_budget` or `too_late`. `over_budget` has the `price_cents` that would book it.
+A `buyer` or a `foreman` is an id from /people. A list takes `?limit=`, from 1 to 500, and `?from=`, which is the `next` of the page before. To retry a write safely, send it with an `idempotency-key` header.
+
+A booking that can't be filled books nothing, and gets 409 with `too_few_sites`, `no_crew`, `over_budget` or `too_late`. An `over_budget` has the `price_cents` that would book it. A correction that would put rivals in sight of each other gets 409 `rivals_in_sight`, with the brand's `site` and the `rival_site`, until one of those posters is covered or dropped.
 
 ## What the searches may miss
 
-- **A larger request that could be filled may be refused.** In one district, up to three boards among up to eight free sites get every choice of sites, days and crews tried. Beyond that, boards are chosen before their crews, each takes the earliest days that it can, and those that got a crew are kept while the rest are chosen again. So one board can take the last visit, or the room along a road, that another needed.
-- **A larger request needn't get the very best set,** when money is tight or crews are few. If the boards with the largest audience can't all have crews, it may get the cheapest ones instead. The price that `over_budget` names always books the request, but a cheaper set may have been missed.
+- **A large request that could be filled may be refused.** A *small request* is for up to three boards in one district, among up to eight free sites. Every choice of sites, days and crews is tried for it, so it's refused only if none fills it within the budget. For any other, boards are chosen before their crews, each takes the earliest days that it can, and those that got a crew are kept while the rest are chosen again. So one board can take the last visit, or the room along a road, that another needed.
+- **A large request needn't get the very best set,** when money is tight or crews are few. If the boards with the largest audience can't all have crews, it may get the cheapest ones instead. The price that `over_budget` names always books the request, but a cheaper set may have been missed.
 - **Districts choose one after another, and don't go back.** Two or three are tried in every order. More are tried by name from either end, and then up to twice more with one that fell short going first. So at a border, or over a shared crew or a tight budget, a request can miss a set in which every district gives up its own best, and is refused if that's the only kind. The order in which the districts are listed makes no difference.
 - **A make-good needn't find the very cheapest set of ways.** It takes extra days and replacements one at a time, by the lowest price for each missing person. If that leaves the buyer short, it makes one more attempt with the larger boards, and then lets ways run longer to reach a crew, but it doesn't try every combination.
 - **There's no limit on how many replacements a campaign gets.** One large board can be replaced by thousands of small ones.
+
+## Known limits
+
+- **A loss or an outage can get 413, and then isn't recorded,** in a campaign with hundreds of districts that each have hundreds of crews. That was seen with 200 districts and 1,000 crews that each had 400 days off.
+- **A very large booking can take dearer boards when cheaper ones with the same audience are free.** A quote for 500 boards for a year cost 0.6% more than it had to.
+- **A loss can get 500, and then isn't recorded, at the largest figures that a site may have.** That was seen with daily audiences of 100,000,000, and a replacement that cost 100,000,000 cents a day.
+- **Cutting back a very busy crew can run out of time.** With 78,000 postings on one crew, it took 18 s with 10 sightlines for each site, and got 422 `over_cpu` with 40.
+- **A shut-out foreman's crew still gets jobs,** and can't be changed without naming another foreman. An account can't be let back in, and its name can't be used again.
+
+## Speed
+
+Other writes wait while one is being worked out. A request that needs over 25 s gets 422 `over_cpu`, and saves nothing. The table gives the longest time that was measured for each request, with 20,000 sites. A busy machine can take three times as long.
+
+| Request | Size | Time | Script |
+|-|-|-|-|
+| A booking of 500 boards | 156,000 postings | 1 s | test/largest.py, at its larger setting |
+| A quote for 500 boards, in one district or two | 156,000 postings, and 100 sightlines for each site | 2 s | slow/big_quote.py |
+| A loss that hits a year of campaigns | 156,000 postings | 2 s | test/largest.py, at its larger setting |
+| The same, when each campaign has to try every site | 14 sightlines for each site | 3 s | slow/big_loss.py |
+| | 100 sightlines for each site | 14 s | |
+| A make-good that ends with 19,999 replacements | 20 crews | 8 s | test/many_replacements.py |
+| Withdrawing an outage that had 19,999 replacements | 20 crews | 2 s | test/many_replacements.py |
+| A correction | 520,000 postings | 2 s | slow/big_correction.py |
+| | 156,000 postings, and 100 sightlines for each site | 1 s | |
+
+An outage takes about as long as a loss. A make-good can take up to three times as long if it needs a *longer way*, which runs for more days than are enough so that a crew can cover it.
+
+A loss can run out of time if thousands of free sites are in sight of rivals, and can then be reported a few months at a time. It can also run out if it takes many thousands of replacements and fills up hundreds of crews, or takes two stretches on each of 10,000 sites.
 
 ## How far to trust it
 
 The service knows what's on a board only from the crews' reports, and all of this rests on those. The proofs also trust the store and the machine's clock. They say what each change keeps true, so they don't vouch for rows that another version saved.
 
-**Proved for every route,** including any that's added later
+### Proved for every route
+
+These hold for any route that's added later too.
 - Two rivals' posters are never up on boards that are recorded as in sight of each other, and two posters are never up on one board. A poster counts until it's covered, however late that is, and rivals are told by the categories that their brands have now.
 - A poster that's up stays up until it's covered. A paste or a cover is dated the day that it's reported, and is never a side effect of another change. Those dates never change.
-- A *posting*, which is one campaign's poster on one board, is never removed. Its brand, site, rate and daily audience never change.
+- A posting is never removed. Its brand, site, rate and daily audience never change.
 - A campaign's budget and other terms never change. Its brand always has just one category.
 - At the moment that a category is corrected, nobody's boards, days, bill or audience change. It can still cost a buyer days afterward, if their paste has to wait for a new rival's overdue poster to be covered.
 - Every posting, including a replacement, is of its campaign's brand, and is recorded as in one of its districts. No day is sold that has already begun, or is before the campaign's start or after its days of grace.
 - A canceled campaign has no days from the day that it's canceled, and never gains any. It stays canceled. Its posters stay up until they're covered.
 - The promised audience never changes, and a poster that's pasted late or dropped gives up the days that it missed.
 
-**Proved of what a buyer is shown.** This covers a campaign's totals, and who can read them. The sites, dates and stages that are listed for its postings are only tested. So are the campaign that a write shows in its reply, and that the routes pass on the right caller and date and send the result as JSON.
+### Proved of what a buyer is shown
+
+This covers a campaign's totals, and who can read them. The sites, dates and stages that are listed for its postings are only tested. So are the campaign that a write shows in its reply, and that the routes pass on the right caller and date and send the result as JSON.
 - A posting is charged its rate for each of its sold days that's over, if its poster was up and the day is in no outage, and for no other day. The bill is the sum of those charges, or the budget if that's less. The price never goes over the budget either. That a loss or a cancellation leaves the earlier days sold, and so on the bill, is only tested.
 - The promised audience is a whole run on the boards that were first booked. The expected audience and the price count only the sold days on which a poster was up or still can be, and that are in no outage. Unless the campaign is canceled, any shortfall is shown as missing.
 - A buyer's list has only their own campaigns, and they can open each of their own. Asking for someone else's gets just the refusal that it would if there were no campaigns.
 
-**Checked on every change.** One that would break any of these is refused, and nothing is saved. So if a search makes a mistake, a valid request can get 500.
+### Checked on every change
+
+A change that would break any of these is refused, and nothing is saved. So if a search makes a mistake, a valid request can get 500.
 - Bookings don't overlap on a board, and rivals aren't booked in sight of each other, counting the days until their covers. That holds after a correction too.
 - A lost day isn't sold, and a campaign's boards are spaced as was asked.
 - A booking has no day in an outage. A replacement doesn't begin or end in one, and extra days don't end in one.
@@ -115,15 +190,19 @@ The service knows what's on a board only from the crews' reports, and all of thi
 - A new posting has its site's district, position, rate and audience, and a booked site doesn't move.
 - A job goes only to a crew that serves the district and has room that day. A crew can't be cut back below its jobs from tomorrow on.
 
-**Only tested**
-- That a valid booking, paste or cover is accepted, and that a booking has the terms that were sent.
-- That the choice of boards, and of a replacement's days, is good, and that a crew that's cut back hands over its jobs whenever others have room. Each is compared with trying them all, on small cases.
-- That a small request in one district gets its best set, and is refused only if it has none, and that two districts do at least as well as with either going first. Both are compared with trying every site, day and crew, on drawn agencies. Those are also asked again at the price that a refusal names, and with their districts in another order, before and after losses.
-- That a make-good takes the first choice or the cheapest way for each missing person, and that it doesn't leave a buyer short when one way in their district, from the loss on, would make it all up. It's compared with a slow version that finds every way afresh, on small agencies, after losses and outages. That also covers when a way may run longer than is enough, and that a loss which hits several campaigns is accepted.
-- That a lost audience is made up whenever there's room, however late the loss is reported. A simulated agency with two districts goes through losses, outages, cancellations, holidays and late crews. It checks every bill and audience against its own record of the boards, and looks for a free run of any length whenever any is still missing. It also checks that stretches which run end to end are joined.
-- That an outage names the right campaigns, that `days_out` is right, and that a withdrawal gives back all that it can, from the highest number down, and frees the crews.
-- That a correction is refused only when it would put rivals in sight, and that later bookings and make-goods aren't held back by the old category. The simulated agency corrects its brands too.
-- That a buyer's list leaves none of their own out, and that nothing else, such as its cursor, gives another's campaign away. The server is played with and without one, and an outsider's replies are compared.
-- That only a crew's foreman or a planner can see or report its jobs, and that a planner can't use a manager's routes.
-- That a crash or a retry neither loses nor doubles a booking.
-- Speed. With 20,000 sites in one district and 156,000 postings, a booking of 500 boards took up to 1 s, and a loss that hit a year of campaigns 2 s. With 100 sightlines for each site, a quote for 500 boards took under 2 s, in one district or two, and up to 6 s on a busy machine (slow/big_quote.py). A loss for which each of them had to try every site took up to 3 s (slow/big_loss.py), or 14 s with 100 sightlines for each site, and giving one campaign 19,999 replacements up to 8 s. A make-good that needs longer ways can take up to three times as long. Other writes wait meanwhile. A request that needs over 25 s gets 422 `over_cpu` and saves nothing. A loss could need that if thousands of free sites are in sight of rivals, and can then be reported a few months at a time. So could one that takes many thousands of replacements and fills up hundreds of crews. An outage takes about as long as a loss, and withdrawing one that had 19,999 replacements took under 2 s with 20 crews. Correcting a category took under 2 s with 520,000 postings (slow/big_correction.py), and under 1 s with 156,000 and 100 sightlines for each site.
+### Only tested
+
+Nothing proves these. The tests try them on examples, and on cases that are drawn at random.
+- A valid booking, paste or cover is accepted, and a booking has the terms that were sent.
+- The choice of boards, and of a replacement's days, is good. A crew that's cut back hands over its jobs whenever others have room. Each of those is compared with trying every choice, on small cases.
+- A small request gets its best set, and is refused only if it has none. Two districts do at least as well as with either going first. Both are compared with trying every site, day and crew.
+- The price that a refusal names books the request. The order of a request's districts changes nothing, before or after losses.
+- A make-good takes the ways that NOTES.md describes, and a longer way only when it may. It's compared with a slow version that finds every way afresh, on small agencies, after losses and outages. It doesn't leave a buyer short when one way in their district, from the loss on, would make it all up. A loss that hits several campaigns is accepted.
+- A lost audience is made up whenever there's room, however late the loss is reported, and stretches that run end to end are joined. A simulated agency with two districts goes through losses, outages, cancellations, holidays and late crews. It checks every bill and audience against its own record of the boards, and looks for a free run of any length whenever any audience is still missing.
+- An outage names the right campaigns, and `days_out` is right. A withdrawal gives back all that it can, from the highest-numbered posting down, and frees the crews.
+- A correction is refused only when it would put rivals in sight, and later bookings and make-goods aren't held back by the old category. The simulated agency corrects its brands too.
+- A buyer's list leaves none of their own campaigns out, and nothing else, such as its cursor, gives another's away. The server is played with and without the other's campaign, and an outsider's replies are compared.
+- Only a crew's foreman or a planner can see or report its jobs, and a planner can't use a manager's routes.
+- A crash or a retry neither loses nor doubles a booking.
+
+`stet prove --thorough` checks the proofs, and `stet test --thorough --scripts` runs the tests. The scripts in slow/ take minutes, and each says how to run it.
