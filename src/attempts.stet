@@ -32,7 +32,7 @@ fn scopes_from_loss(turn: Turn, lost_from: Day?) -> List<Scope> {
 
 // ## By price
 
-// Whether an attempt had to take any ways one at a time, or had no use for more than first choices.
+// Whether an attempt took any ways one at a time. Only those can have shut out a larger one.
 pub type Taken = first_choices_at_most | cheap_ways
 
 // Takes the first choice if there is one, and otherwise the cheapest ways for each missing person.

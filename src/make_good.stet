@@ -58,11 +58,11 @@ data Pass {
   lost_from: Day?,
   today: Day,
   has_first_choice: Bool,
-  // the campaigns that may have a way that's longer than is enough
-  may_run_longer: List<Text> = [],
+  may_run_longer: List<Text> = [],  // the campaigns that may have longer ways
 }
 
-// Whether a pass found a way that would have been enough if its campaign could have had it longer.
+// A longer way runs for more days than are enough, to reach a crew. This says whether a pass found
+// one for a campaign that couldn't have it.
 type LongerWays = withheld | none_withheld
 
 fn make_all_good(edit state: State, ids: [Text], lost_from: Day?, today: Day) {
