@@ -84,7 +84,10 @@ const districts: List<Code> = ["north", "south", "east", "west"]
 fn draw_agency(edit rng: random.Rng, district_count: Int, sites_each: Int) -> State {
   var state = agency(0)
   state.crews.remove("van")
-  state.campaigns.put("pop", Campaign { terms: sample_terms("pop", 24, 1), buyer: "bo" })
+
+  // Pop's terms allow every day that its postings are given below, since a loss makes it good too.
+  terms = Terms { ..sample_terms("pop", 1, 1), grace_days: 37 }
+  state.campaigns.put("pop", Campaign { terms, buyer: "bo" })
   for at in 0..(district_count + rng.below(2)) {
     home = at % district_count
     served = districts.filter(each => each == districts[home] or rng.below(2) == 0)
